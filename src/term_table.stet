@@ -1,0 +1,94 @@
+// Collects like terms in an open-addressed hash table, keyed by their packed exponents.
+//
+// A slot is empty exactly when its coefficient is zero, so a canceled term can't stay in the table.
+// Probing is linear, and a removal closes its own gap, so there are no tombstones either.
+import ./fraction { Fraction }
+import ./monomial { Monomial }
+
+pub data Term { monomial: Monomial, coefficient: Fraction }
+
+// The number of slots is a power of two, and at most half of them are in use.
+pub type TermTable { slots: List<Term>, pub readonly size: Size }
+
+const empty_slot = Term { monomial: monomial.constant, coefficient: fraction.zero }
+
+pub fn TermTable.new() -> TermTable { TermTable { slots: List.filled(2, empty_slot), size: 0 } }
+
+// Adds a term to its like term, if any. Returns false, with the terms as they were, if the sum
+// doesn't fit.
+pub inline fn TermTable.add(edit self, term: Term) -> Bool {
+  if term.coefficient.is_zero() { return true }
+
+  at = @find_slot(term.monomial)
+  held = @slots[at].coefficient
+  if held.is_zero() {
+    @slots[at] = term
+    @size += 1
+    if 2 * @size > @slots.size { @reserve(0) }
+    return true
+  }
+
+  sum = held.plus(term.coefficient) else return false
+  if sum.is_zero() { @remove_at(at) } else { @slots[at].coefficient = sum }
+  true
+}
+
+// Makes room for more terms. Call this before adding another table's terms: they come in the order
+// of their hashes, and would pile up at one end of a table that's too small for them.
+pub fn TermTable.reserve(edit self, more: Size) {
+  var capacity = @slots.size
+  while capacity < 2 * (@size + more) { capacity *= 2 }
+  if capacity == @slots.size { return }
+
+  previous = replace(edit @slots, List.filled(capacity, empty_slot))
+  for term in previous {
+    if not term.coefficient.is_zero() { @slots[@find_slot(term.monomial)] = term }
+  }
+}
+
+pub fn TermTable.negate(edit self) {
+  for edit term in @slots { term.coefficient = term.coefficient.negated() }
+}
+
+// Returns the terms in no particular order.
+pub fn TermTable.terms(self) -> List<Term> {
+  claim every term in result { term.coefficient.numerator != 0 }
+
+  @slots.filter(term => not term.coefficient.is_zero())
+}
+
+// Returns the slot where the search for a monomial starts. Folding the two halves of the product
+// together lets every field of the word reach every bit of the hash.
+inline fn TermTable.home(self, key: Monomial) -> Int {
+  golden_ratio: u64 = 0x9e37_79b9_7f4a_7c15
+  hash = (key.mul_high(golden_ratio) ^ (key *% golden_ratio)) *% golden_ratio
+  Int(hash.mul_high(u64(@slots.size)))
+}
+
+// Returns the slot that holds the monomial, or else the empty one where it belongs.
+inline fn TermTable.find_slot(self, key: Monomial) -> Int {
+  var at = @home(key)
+  while @slots[at].monomial != key and not @slots[at].coefficient.is_zero() {
+    at = (at + 1) & (@slots.size - 1)
+  }
+
+  at
+}
+
+// Moves back each later term of the run whose search would otherwise stop at the gap.
+fn TermTable.remove_at(edit self, removed: Int) {
+  mask = @slots.size - 1
+  var gap = removed, at = (removed + 1) & mask
+  while not @slots[at].coefficient.is_zero() {
+    distance_from_home = (at - @home(@slots[at].monomial)) & mask
+    if distance_from_home >= ((at - gap) & mask) {
+      @slots[gap] = @slots[at]
+      gap = at
+    }
+
+    at = (at + 1) & mask
+  }
+
+  @slots[gap] = empty_slot
+  @size -= 1
+}
