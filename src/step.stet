@@ -42,7 +42,7 @@ pub fn label(before: [Term], after: [Term]) -> Label {
 }
 
 // Returns what `before` has to be multiplied by to give `after`, or none if no fraction will do.
-fn ratio(before: Fraction, after: Fraction) -> Fraction? { after.times(try before.inverse()) }
+pub fn ratio(before: Fraction, after: Fraction) -> Fraction? { after.times(try before.inverse()) }
 
 fn has_same_monomials(before: [Term], after: [Term]) -> Bool {
   before.size == after.size
