@@ -9,9 +9,7 @@ import ./monomial
 import ./polynomial { Refusal }
 import ./step
 import ./term_table { Term }
-
-// A line that should hold an equation, without its comment.
-pub data Line { number: Int, text: Text }
+import ./transcript { Line }
 
 pub data Tally {
   rearrangements: Int = 0,

@@ -73,6 +73,10 @@ pub fn Tokens.next(edit self) -> Token {
     return :unknown(Unknown { letter: first, subscript: @subscript() })
   }
 
+  if first == '\u{fffd}' {
+    fail @error("this character is damaged, or the file isn't UTF-8")
+  }
+
   fail @error("unexpected character {describe(first)}")
 }
 
