@@ -5,6 +5,9 @@ import ./term_table { Term, TermTable }
 
 pub type Refusal = exponent_too_large | fraction_too_large | division_by_zero | division_by_unknown
 
+// A large product mostly waits for memory, so it asks for each slot this many terms ahead.
+const prefetch_distance = 16
+
 const unit = Term { monomial: monomial.constant, coefficient: fraction.one }
 
 pub fn of_term(term: Term) -> TermTable {
@@ -17,7 +20,7 @@ pub fn of_number(number: Fraction) -> TermTable {
   of_term(Term { monomial: monomial.constant, coefficient: number })
 }
 
-// Adds the smaller to the larger, so that a long sum takes linear time however it's grouped.
+// Adds the smaller to the larger, so that a long sum is quick however it's grouped.
 pub fn add(edit total: TermTable, take other: TermTable) {
   if other.size > total.size { swap(edit total, edit other) }
   total.reserve(other.size)
@@ -32,7 +35,11 @@ pub fn product(layout: Layout, a: TermTable, b: TermTable) -> TermTable {
   var collected = TermTable()
   for multiplier in a.terms() {
     collected.reserve(row.size)
-    for term in row {
+    for at, term in row {
+      if row.get(at + prefetch_distance) is some(later) {
+        collected.prefetch(multiplier.monomial +% later.monomial)
+      }
+
       collect(edit collected, term_product(layout, multiplier, term))
     }
   }

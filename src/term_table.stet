@@ -33,6 +33,9 @@ pub inline fn TermTable.add(edit self, term: Term) -> Bool {
   true
 }
 
+// Starts loading the slot for a monomial that will be added soon. It's only a hint.
+pub inline fn TermTable.prefetch(self, key: Monomial) { @slots.prefetch(@home(key)) }
+
 // Makes room for more terms. Call this before adding another table's terms: they come in the order
 // of their hashes, and would pile up at one end of a table that's too small for them.
 pub fn TermTable.reserve(edit self, more: Size) {
@@ -58,7 +61,8 @@ pub fn TermTable.terms(self) -> List<Term> {
 }
 
 // Returns the slot where the search for a monomial starts. Folding the two halves of the product
-// together lets every field of the word reach every bit of the hash.
+// together lets every field of the word reach every bit of the hash. With the low half alone,
+// exponents that step by a Fibonacci number all land together.
 inline fn TermTable.home(self, key: Monomial) -> Int {
   golden_ratio: u64 = 0x9e37_79b9_7f4a_7c15
   hash = (key.mul_high(golden_ratio) ^ (key *% golden_ratio)) *% golden_ratio
