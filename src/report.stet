@@ -21,7 +21,7 @@ pub data Tally {
 pub Tally is Shown {
   fn text(self) -> Text {
     "{@rearrangements.with_noun("rearrangement")}, {@scalings.with_noun("scaling")}, "
-      + "{@unexplained} unexplained, {@not_checked} not checked"
+      + "{@unexplained.with_commas()} unexplained, {@not_checked.with_commas()} not checked"
   }
 }
 

@@ -74,3 +74,6 @@ test "the letters of an unreadable line take no room from the unknowns" {
 }
 
 expect printable("\tx\t= \u{1b}[2J ") == "x = \u{fffd}[2J"
+
+expect "{Tally { rearrangements: 1000, scalings: 1, unexplained: 2000, not_checked: 3000 }}"
+  == "1,000 rearrangements, 1 scaling, 2,000 unexplained, 3,000 not checked"
