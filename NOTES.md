@@ -5,6 +5,8 @@
   the two apart. It's called a rearrangement, since moving every term across does the same.
 - **Should roots, and division by an unknown, be understood?** Both are common in the sources, but
   neither expands into terms with whole exponents. Such a line is reported as not checked.
+- **Does `10/2x` mean (10/2)x or 10/(2x)?** It's read as the first, since `1/2x` is the usual way to
+  transcribe "half a thing".
 - **How large is "too large to hold"?** A numerator or a denominator may reach 2^63 - 1. The unknowns
   of a problem share one 64-bit word equally, so the largest exponent depends on how many there are.
 
@@ -16,3 +18,19 @@
 4. A fraction is exact or is reported as too large. It's never rounded or wrapped.
 5. A canceled term is removed at once, and no other term is lost with it.
 6. A line that couldn't be read or expanded is reported, and never passes for a checked one.
+
+## Other rules
+- A line that can't be read or expanded is passed over: the next is compared with the one before it,
+  and the report names that line. The letters of an unreadable line don't count as unknowns.
+- A line is also too large if a value along the way is, as in `2^63/2`, or the sum of some of a
+  product's like terms. So is a step whose factor doesn't fit.
+- A decimal has at most 18 places, apart from trailing zeros, and its digits have to fit in a numerator.
+- In a problem with more than 64 unknowns, no line is checked.
+- An unexplained step's terms are compared under the factor that fits the most of them. A factor
+  other than 1 or -1 needs two terms. A tie goes to 1, then -1, then the highest term's factor.
+- Terms are listed by falling powers of the unknowns, which are taken in Unicode order. `X` isn't `x`.
+- One identity after another, such as `0 = 0` and `x = x`, is a rearrangement.
+- Anything to the power 0 is 1, even 0. A divisor may have unknowns if they all cancel.
+- Doubtful notation is refused: `x2`, `2 1/2`, `x^2^3`, `+x`, `.5` and `a = b = c`. The letters `sqrt`,
+  `cbrt` and `root`, in either case, are never a product.
+- A line with only a comment doesn't end a problem.
