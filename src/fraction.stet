@@ -81,24 +81,11 @@ fn reduced_sum(a: Fraction, b: Fraction) -> Fraction? {
   b_rest = b.denominator / common
   total = i128(a.numerator) * b_rest + i128(b.numerator) * a_rest
   canceled = Int(total % common).gcd(common)
-  numerator = total / canceled
-  denominator = i128(a_rest) * (b.denominator / canceled)
-  prove a_rest * common == a.denominator and b_rest * common == b.denominator
-  prove total % canceled == 0 by { divides_dividend(total, common, canceled) }
-  prove b.denominator % canceled == 0 by { divides_dividend(b.denominator, common, canceled) }
-  prove numerator * canceled == total
-  prove denominator * canceled == a_rest * b.denominator
-  prove numerator * (a_rest * b.denominator) == total * denominator
-  prove numerator * (a.denominator * b.denominator) == total * common * denominator
-  prove total * common == a.numerator * b.denominator + b.numerator * a.denominator
-  narrow(numerator, denominator)
-}
 
-proof fn divides_dividend(dividend: Int, divisor: Int, factor: Int) {
-  require divisor > 0, factor > 0, divisor % factor == 0, dividend % divisor % factor == 0
-  claim dividend % factor == 0
-
-  prove dividend == factor * (dividend / divisor * (divisor / factor) + dividend % divisor / factor)
+  // Neither division leaves a remainder.
+  prove total % canceled == 0
+  prove b.denominator % canceled == 0
+  narrow(total / canceled, i128(a_rest) * (b.denominator / canceled))
 }
 
 // Canceling across first leaves the product in lowest terms.

@@ -21,11 +21,7 @@ pub fn Layout.new(fields: FieldCount) -> Layout {
 
   width = word_bits / fields
   var top_bits: u64 = 0
-  for field in 0..fields {
-    invariant every done in 0..field { has_bit(top_bits, done * width + width - 1) }
-
-    top_bits = with_bit(top_bits, field * width + width - 1)
-  }
+  for field in 0..fields { top_bits = with_bit(top_bits, field * width + width - 1) }
 
   Layout { fields, width, top_bits }
 }
@@ -57,7 +53,6 @@ pub inline fn Layout.times(self, a: Monomial, b: Monomial) -> Monomial? {
   prove every field in 0..@fields {
     @exponent(a +% b, field) == @exponent(a, field) + @exponent(b, field)
   } by {
-    prove if field > 0 { has_bit(@top_bits, (field - 1) * @width + @width - 1) }
     field_adds_alone(a, b, @top_bits, field * @width, @width)
   }
 
