@@ -1,8 +1,9 @@
 // stepcheck [FILE]
 import cli
+import cores
 import io
+import ./batches { Batches }
 import ./report { Tally }
-import ./transcript
 
 // Labels each step of a worked algebra problem as rearrangement, scaling or unexplained.
 //
@@ -15,16 +16,28 @@ data Options {
 
 Options is cli.Cli { file as "FILE" }
 
-fn read_input(file: cli.FileOrDash?) -> List<u8> { io.reader_or_stdin(file?.path()).read_all() }
+type Failure = unreadable(io.Error) | unwritable(io.Error)
 
-// Each problem's report is written as soon as it's ready, since a later one may take long.
-fn write_reports(contents: [u8]) -> Tally {
-  var tally = Tally {}
-  for lines in transcript.problems(contents) {
-    io.write_stdout(report.check_problem(lines, edit tally) + "\n")
-  }
+fn write(bytes: [u8]) {
+  io.write_stdout(bytes) catch e { fail Failure.unwritable(e) }
+}
 
-  io.write_stdout("{tally}\n")
+// Each batch's report is written as soon as those before it are, since a later one may take long.
+fn check_transcript(file: cli.FileOrDash?) -> Tally {
+  input = io.reader_or_stdin(file?.path()) catch e { fail Failure.unreadable(e) }
+  (tally, _) = cores.fold_stream(
+    Batches(input),
+    (edit source) => source.next() catch e { fail Failure.unreadable(e) },
+    :in_order,
+    Tally {},
+    batch => report.check_batch(batch),
+    (edit total, take checked) => {
+      write(checked.text)
+      total.add(checked.tally)
+    },
+  )
+
+  write("{tally}\n")
   tally
 }
 
@@ -34,10 +47,12 @@ fn exit_code(tally: Tally) -> u8 {
 
 fn main() -> u8 {
   options = cli.read<Options>("stepcheck") catch e { return cli.report(e) }
-  contents = read_input(options.file) catch e { return io.report(2, "stepcheck: {e}") }
-  tally = write_reports(contents) catch e {
-    if e.reason is :closed { return 141 }  // The usual quiet end after `| head`.
-    return io.report(3, "stepcheck: the report is incomplete: {e}")
+  tally = check_transcript(options.file) catch failure {
+    return match failure {
+      :unreadable(e) => io.report(2, "stepcheck: {e}")
+      :unwritable(e) if e.reason is :closed => 141  // The usual quiet end after `| head`.
+      :unwritable(e) => io.report(3, "stepcheck: the report is incomplete: {e}")
+    }
   }
 
   // A double-spaced transcript has no steps, and mustn't pass for one without slips.

@@ -1,5 +1,7 @@
 // These tests run the real main on a simulated machine.
+import sim
 import server/scenarios { CommandResult, run_command, start_command }
+import ./plain
 
 const sample = """
   # A square and ten roots
@@ -77,5 +79,28 @@ test "a reader that goes away ends the tool with 141" with scenarios {
     process = start_command("in")
     process.close_output()
     expect process.wait_for_exit(1m) == 141
+  })
+}
+
+const scraps: List<Text> = [
+  "x = 1\n",
+  "2x = 2",
+  "\n",
+  "\n",
+  "\r\n",
+  "\r",
+  " ",
+  "\t",
+  "\u{a0}",
+  "\u{b}",
+  "# note",
+  "\u{feff}",
+]
+
+test "batches divide a transcript as the plain version does" (size: u8) with scenarios {
+  input = "\u{feff}".repeat(Sim.below(4)) + List.filled_by(size, _ => sim.one_of(scraps)).join("")
+  trace(input)
+  with_tool(() => {
+    expect run_command("", input: input).stdout == plain.output(input)
   })
 }

@@ -1,6 +1,7 @@
 // Checks the steps of one problem, and words the findings.
 import printf
 import unicode
+import ./batches { Batch }
 import ./equation { Equation }
 import ./expansion { Alphabet }
 import ./fraction
@@ -9,7 +10,7 @@ import ./monomial
 import ./polynomial { Refusal }
 import ./step
 import ./term_table { Term }
-import ./transcript { Line }
+import ./transcript { Line, Place }
 
 pub data Tally {
   rearrangements: Int = 0,
@@ -25,12 +26,32 @@ pub Tally is Shown {
   }
 }
 
+pub fn Tally.add(edit self, other: Tally) {
+  @rearrangements += other.rearrangements
+  @scalings += other.scalings
+  @unexplained += other.unexplained
+  @not_checked += other.not_checked
+}
+
+pub data Report { text: List<u8> = [], tally: Tally = Tally {} }
+
+// Each problem's report ends with a blank line.
+pub fn check_batch(batch: Batch) -> Report {
+  var report = Report {}, place = Place { at: 0, line_number: batch.first_line }
+  loop {
+    lines = transcript.next_problem(batch, edit place)
+    if lines.is_empty() { return report }
+    report.text.extend(check_problem(lines, edit report.tally))
+    report.text.push('\n')
+  }
+}
+
 type Reading = equation(Equation) | unreadable(Text)
 type Expanded { line_number: Int, terms: List<Term> }
 type NotChecked { reason: Text }
 
 // Each line is compared with the last one before it that could be expanded.
-pub fn check_problem(lines: [Line], edit tally: Tally) -> Text {
+fn check_problem(lines: [Line], edit tally: Tally) -> Text {
   readings = lines.map(line => read(line.text))
   alphabet = Alphabet.of(readings.filter_map(reading => {
     if reading is :equation(source) { source } else { none }

@@ -1,31 +1,45 @@
 // Divides a transcript into problems.
 import unicode
+import ./batches { Batch }
 
 // A line that should hold an equation, without its comment.
 pub data Line { number: Int, text: Text }
 
+// The start of a line in a batch.
+pub data Place { at: Int, line_number: Int }
+
+// Reads a problem and moves past it. It has no lines only if the batch has no more equations.
+//
 // A blank line ends a problem, and a line with only a comment doesn't. Bytes that aren't UTF-8
 // become U+FFFD, which no equation accepts, so they're harmless only in a comment.
-pub fn problems(contents: [u8]) -> List<List<Line>> {
-  whole_text = contents.utf8_lossy()
-  var found = List<List<Line>>(), current = List<Line>()
-  for at, line in whole_text.trim_prefix("\u{feff}").lines() {
-    (text, comment) = line.cut('#')
+pub fn next_problem(batch: Batch, edit place: Place) -> List<Line> {
+  var lines = List<Line>()
+  while place.at < batch.text.size {
+    (line, _) = batch.text[place.at..].cut('\n')
+    number = place.line_number
+    place = Place { at: place.at + line.size + 1, line_number: number + 1 }
+
+    (bytes, comment) = line.cut('#')
+    text = bytes.trim_end().utf8_lossy()
     if not unicode.trim(text).is_empty() {
-      current.push(Line { number: at + 1, text: text.trim_end() })
-    } else if comment is none and not current.is_empty() {
-      found.push(replace(edit current, []))
+      lines.push(Line { number, text })
+    } else if comment is none and not lines.is_empty() {
+      break
     }
   }
 
-  if not current.is_empty() { found.push(current) }
-  found
+  lines
 }
 
 test "blank lines divide problems, and comments don't" {
-  expect problems("\u{feff}# title\r\n\r\na # f. 3r\r\n# aside\n b\n \u{a0}\n\nc") == [
-    [Line { number: 3, text: "a" }, Line { number: 5, text: " b" }],
-    [Line { number: 8, text: "c" }],
-  ]
-  expect problems("").is_empty()
+  batch = Batch {
+    first_line: 1,
+    text: copy "# title\r\n\r\na # f. 3r\r\n# aside\n b\n \u{a0}\n\nc\n\n".bytes,
+  }
+
+  var place = Place { at: 0, line_number: 1 }
+  expect next_problem(batch, edit place)
+    == [Line { number: 3, text: "a" }, Line { number: 5, text: " b" }]
+  expect next_problem(batch, edit place) == [Line { number: 8, text: "c" }]
+  expect next_problem(batch, edit place).is_empty()
 }

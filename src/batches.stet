@@ -1,0 +1,49 @@
+// Cuts a transcript into batches of whole problems as it's read, so that cores can share it.
+import io
+
+// Every line of the text ends with a line feed.
+pub data Batch { first_line: Int, text: List<u8> }
+
+pub type Batches { input: io.Reader, next_line: Int = 1 }
+
+pub fn Batches.new(take input: io.Reader) -> Batches { Batches { input } }
+
+// A batch is a small share of what came before it. So a short transcript of slow problems is
+// spread over the cores, and a long one isn't slowed by handing out each problem separately.
+const share_of_input = 32
+const largest_batch = 64 * 1024
+
+const byte_order_mark = "\u{feff}"
+
+pub fn Batches.next(edit self) -> Batch? {
+  size = @end_of_problem(after: min(@input.position() / share_of_input, largest_batch))
+  if size == 0 { return none }
+
+  var text = @input.buffered()[..size]
+  if @next_line == 1 {
+    // Some editors add a mark to a file that already has one.
+    for _ in 0..2 { text = text.strip_prefix(byte_order_mark) else text }
+  }
+
+  var batch = Batch { first_line: @next_line, text: copy text }
+  if not batch.text.ends_with("\n") { batch.text.push('\n') }
+  @input.skip(size)
+  @next_line += count_lines(batch.text)
+  batch
+}
+
+// Reads on to the end of the first blank line past this offset, and returns its offset in the
+// buffer. The end of the input will do instead.
+fn Batches.end_of_problem(edit self, after: Int) -> Int {
+  var at = after, is_blank = false
+  while @input.fill(at + 1) > at {
+    byte = @input.buffered()[at]
+    at += 1
+    if byte == '\n' and is_blank { return at }
+    is_blank = byte == '\n' or (is_blank and byte is ' ' | '\t' | '\r')
+  }
+
+  @input.buffered().size
+}
+
+simd fn count_lines(text: [u8]) -> Int { text.count(byte => byte == '\n') }
