@@ -1,0 +1,57 @@
+// Makes up equations and transcripts, for comparing the fast code with the plain version.
+import sim
+
+// What a formula is made of. A choice that's listed twice is twice as likely.
+pub data Style { atoms: List<Text>, powers: List<Text>, divisors: List<Text> }
+
+pub const everyday = Style {
+  atoms: ["x", "x", "y", "z", "0", "1", "2", "3", "12", "2.5"],
+  powers: ["^2", "^2", "^3", " ^1"],
+  divisors: ["2", "3", "-4", "0.5", "2^2"],
+}
+
+// These are near the limits of the shortcuts, or of the program.
+pub const extreme = Style {
+  atoms: "x x y a R t x_1 ش 0 1 7 46341 2147483648 3037000500 0.000000001 9223372036854775807".words()
+    .map(word => copy word),
+  powers: ["^0", "^2", "^2", "^9", "^10", "²"],
+  divisors: ["2", "3", "0", "65537", "2147483647", "3037000501", "x", "(3 - 1)", "(x - x)"],
+}
+
+pub fn formula(style: Style, depth: Int) -> Text {
+  var text = factor(style, depth)
+  for _ in 0..Sim.below(4) {
+    text += match Sim.below(8) {
+      0 => "/{sim.one_of(style.divisors)}"
+      1 => "{sim.one_of(["", " "])}({formula(style, 0)})"
+      2 => sim.one_of(["x", " y", "z^2"])
+      else => "{sim.one_of([" + ", " + ", " - ", "-", "*"])}{factor(style, depth)}"
+    }
+  }
+
+  text
+}
+
+fn factor(style: Style, depth: Int) -> Text {
+  base = if depth > 0 and Sim.below(3) == 0 {
+    "({formula(style, depth - 1)})"
+  } else {
+    sim.one_of(style.atoms)
+  }
+
+  power = if Sim.below(4) == 0 { sim.one_of(style.powers) } else { "" }
+  "{sim.one_of(["", "", "", "", "-"])}{base}{power}"
+}
+
+// Returns the text with one character put in or taken out.
+pub fn miscopied(text: Str) -> Text {
+  var chars = text.char_list()
+  at = Sim.below(chars.size)
+  if Sim.below(2) == 0 {
+    chars.remove(at)
+  } else {
+    chars.insert(at, sim.one_of("01x .^()+-*/=_#\t\r".char_list()))
+  }
+
+  Text.from_chars(chars)
+}

@@ -1,0 +1,64 @@
+import ./equation
+import ./expansion { Alphabet }
+import ./fraction { Fraction }
+import ./random_text
+
+// Returns none if the line is declined.
+fn short_terms(line: Str) -> List<Text>? {
+  var letters = Letters(), terms = SmallTable(), spare = List.filled(spare_tables, SmallTable())
+  end = expand("{line}\n", 0, edit letters, edit terms, edit spare) catch _ { return none }
+  if end != line.size { return none }
+
+  var found = List<Text>()
+  terms.each_slot(at => {
+    factors = letters.seen.filter_map(
+      letter => match letters.exponent(terms.monomials[at], letter) {
+        0 => none
+        1 => "{Char(letter)}"
+        times => "{Char(letter)}^{times}"
+      }
+    )
+    name = if factors.is_empty() { "constant" } else { factors.join(" ") }
+    found.push("{Fraction(terms.numerators[at], terms.denominator)} {name}")
+  })
+
+  found.sorted()
+}
+
+fn general_terms(line: Str) -> List<Text> {
+  source = equation.parse(line)
+  alphabet = Alphabet.of([source]) else panic("these tests use few unknowns")
+  alphabet.expand(source).map(term => "{term.coefficient} {alphabet.name(term.monomial)}").sorted()
+}
+
+test "everyday lines are accepted" {
+  line = each(
+    "1/2 x^2 + 5x = 28",
+    "x^2 + (10 - x)^2 = 58",
+    "-2.50(b - A)(b + A)^3/-3 = 2^3*r t/0.5^2 ",
+    "((((x + 1)*2^2))) = 0",
+    "a + b + c + d = e f g h",
+  )
+  expect short_terms(line) == general_terms(line)
+}
+
+test "mistakes, rarer notation and large values are declined" {
+  mistake =
+    each("x", "x = y = 1", "x2 = 1", "2 1/2 = x", "x^2^3 = 1", "+x = 1", "(x = 1)", "1. = x")
+  expect short_terms(mistake) is none
+  expect short_terms(each("Sqrt(x) = 1", "root = 1", "1/x = 1", "x/0 = 1", "x^2.5 = 1")) is none
+}
+
+test "what doesn't fit in a small table is declined" {
+  expect short_terms(each("abcdefghi = 0", "((x^9)^9)^2 = 0", "(99x)^9 = 0", "99^9 = 0")) is none
+  expect short_terms("{"(".repeat(100_000)}x{")".repeat(100_000)} = 1") is none
+}
+
+test "an accepted line has the general code's terms" (is_extreme: Bool, has_slip: Bool) {
+  style = if is_extreme { random_text.extreme } else { random_text.everyday }
+  var line = "{random_text.formula(style, 2)} = {random_text.formula(style, 1)}"
+  if has_slip { line = random_text.miscopied(line) }
+
+  trace(line)
+  if short_terms(line) is some(found) { expect found == general_terms(line) }
+}
