@@ -3,7 +3,8 @@ import cli
 import cores
 import io
 import ./batches { Batches }
-import ./report { Tally }
+import ./findings { Tally }
+import ./report
 
 // Labels each step of a worked algebra problem as rearrangement, scaling or unexplained.
 //

@@ -4,11 +4,11 @@ import printf
 import unicode
 import ./equation { Equation }
 import ./expansion { Alphabet }
+import ./findings { Tally }
 import ./fraction
 import ./mismatch { Mismatch }
 import ./monomial
 import ./polynomial { Refusal }
-import ./report { Tally }
 import ./step
 import ./term_table { Term }
 import ./transcript { Line }

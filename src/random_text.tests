@@ -55,3 +55,27 @@ pub fn miscopied(text: Str) -> Text {
 
   Text.from_chars(chars)
 }
+
+// Returns some lines that are mostly related, and then a blank one.
+pub fn problem(style: Style) -> Text {
+  var left = formula(style, 1), right = formula(style, 0), text = ""
+  for _ in 0..1 + Sim.below(5) {
+    line = "{left} = {right}"
+    text += sim.one_of(["", "", "", " ", "# note\n"])
+    text += if Sim.below(12) == 0 { miscopied(line) } else { line }
+    text += sim.one_of(["\n", "\n", "\n", "\r\n", "  # aside\n", " \n"])
+
+    (other, by) = (factor(style, 0), sim.one_of(style.divisors))
+    (left, right) = match Sim.below(7) {
+      0 => (right, left)
+      1 => ("{left} + {other}", "{other} + {right}")
+      2 => ("{by}({left})", "{by}({right})")
+      3 => ("({left})/{by}", "({right})/{by} + {other}")
+      4 => (right, "{left} - {other}")
+      5 => ("{left} + {other}", right)
+      else => (formula(style, 1), right)
+    }
+  }
+
+  text + sim.one_of(["\n", "\n", "\r\n", " \n\n", "\t\n"])
+}

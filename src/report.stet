@@ -4,46 +4,30 @@ import unicode
 import ./batches { Batch }
 import ./equation { Equation }
 import ./expansion { Alphabet }
+import ./findings { Findings }
 import ./fraction
 import ./mismatch { Mismatch }
 import ./monomial
 import ./polynomial { Refusal }
+import ./short_problem { ShortChecker }
 import ./step
 import ./term_table { Term }
 import ./transcript { Line, Place }
 
-pub data Tally {
-  rearrangements: Int = 0,
-  scalings: Int = 0,
-  unexplained: Int = 0,
-  not_checked: Int = 0,
-}
-
-pub Tally is Shown {
-  fn text(self) -> Text {
-    "{@rearrangements.with_noun("rearrangement")}, {@scalings.with_noun("scaling")}, "
-      + "{@unexplained.with_commas()} unexplained, {@not_checked.with_commas()} not checked"
-  }
-}
-
-pub fn Tally.add(edit self, other: Tally) {
-  @rearrangements += other.rearrangements
-  @scalings += other.scalings
-  @unexplained += other.unexplained
-  @not_checked += other.not_checked
-}
-
-pub data Report { text: List<u8> = [], tally: Tally = Tally {} }
-
 // Each problem's report ends with a blank line.
-pub fn check_batch(batch: Batch) -> Report {
-  var report = Report {}, place = Place { at: 0, line_number: batch.first_line }
-  loop {
+pub fn check_batch(batch: Batch) -> Findings {
+  var found = Findings {}, place = Place { at: 0, line_number: batch.first_line }
+  var short = ShortChecker()
+  found.text.reserve(4 * batch.text.size)
+  while place.at < batch.text.size {
+    if short.check(batch, edit place, edit found) { continue }
+
     lines = transcript.next_problem(batch, edit place)
-    if lines.is_empty() { return report }
-    report.text.extend(check_problem(lines, edit report.tally))
-    report.text.push('\n')
+    check_problem(lines, edit found)
+    if not lines.is_empty() { found.text.push('\n') }
   }
+
+  found
 }
 
 type Reading = equation(Equation) | unreadable(Text)
@@ -51,28 +35,25 @@ type Expanded { line_number: Int, terms: List<Term> }
 type NotChecked { reason: Text }
 
 // Each line is compared with the last one before it that could be expanded.
-fn check_problem(lines: [Line], edit tally: Tally) -> Text {
+fn check_problem(lines: [Line], edit found: Findings) {
   readings = lines.map(line => read(line.text))
   alphabet = Alphabet.of(readings.filter_map(reading => {
     if reading is :equation(source) { source } else { none }
   }))
 
-  var report = "", previous: Expanded? = none
+  var previous: Expanded? = none
   for at, line in lines {
-    report.add("line {line.number}: {printable(line.text)}\n")
+    found.add_line(line.number, printable(line.text))
     _ = {
       letters = alphabet
         else fail NotChecked { reason: "this problem has more than {monomial.word_bits} unknowns" }
       current = Expanded { line_number: line.number, terms: expand(letters, readings[at]) }
-      if previous is some(before) { report.add(check_step(letters, before, current, edit tally)) }
+      if previous is some(before) { check_step(letters, before, current, edit found) }
       previous = current
     } catch e {
-      tally.not_checked += 1
-      report.add("  not checked: {e.reason}\n")
+      found.add_not_checked(e.reason)
     }
   }
-
-  report
 }
 
 fn read(text: Str) -> Reading {
@@ -103,33 +84,16 @@ fn explain(refusal: Refusal, alphabet: Alphabet) -> Text {
   }
 }
 
-fn check_step(alphabet: Alphabet, before: Expanded, after: Expanded, edit tally: Tally) -> Text {
-  source = "line {before.line_number}"
-  match step.label(before.terms, after.terms) {
-    :rearrangement => {
-      tally.rearrangements += 1
-      "  rearrangement of {source}\n"
-    }
-    :sides_exchanged => {
-      tally.rearrangements += 1
-      "  rearrangement of {source}, with the sides exchanged\n"
-    }
-    :scaling(factor) => {
-      tally.scalings += 1
-      "  scaling of {source} by {factor}\n"
-    }
-    :factor_too_large => {
-      tally.not_checked += 1
-      "  not checked: the factor from {source} is too large to hold\n"
-    }
-    :unexplained => {
-      tally.unexplained += 1
-      found = mismatch.find(before.terms, after.terms)
-      "  unexplained: not a rearrangement or scaling of {source}, though it may be sound\n"
-        + "  terms of left - right that differ ({found.agreeing} in agreement):\n"
-        + mismatch_table(alphabet, found, source, "line {after.line_number}")
-    }
-  }
+fn check_step(alphabet: Alphabet, before: Expanded, after: Expanded, edit found: Findings) {
+  label = step.label(before.terms, after.terms)
+  found.add_label(label, before.line_number)
+  if label is not :unexplained { return }
+
+  differences = mismatch.find(before.terms, after.terms)
+  found.introduce_mismatch(differences.agreeing)
+  found.text.extend(
+    mismatch_table(alphabet, differences, "line {before.line_number}", "line {after.line_number}")
+  )
 }
 
 // If the terms were compared under a factor, a middle column has the earlier line's, scaled by it.

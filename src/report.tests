@@ -1,14 +1,21 @@
+import ./findings { Tally }
+import ./plain
+import ./random_text
+
 // Returns the report without the lines that repeat the input, and then the tally.
-fn findings(texts: [Str]) -> Text {
-  lines = List.filled_by(texts.size, at => Line { number: at + 1, text: texts[at] })
-  var tally = Tally {}
-  report = check_problem(lines, edit tally)
-  found = report.lines().filter(line => not line.starts_with("line ")).map(line => line[2..])
-  "{found.join("\n")}\n{tally}"
+fn summary(texts: [Str]) -> Text {
+  report =
+    output(texts.join("\n")).lines().filter(line => line != "" and not line.starts_with("line "))
+  report.map(line => line.trim_prefix("  ")).join("\n")
+}
+
+fn output(transcript: Str) -> Text {
+  found = check_batch(Batch { first_line: 1, text: concat([transcript, "\n"]) })
+  "{found.text.utf8_lossy()}{found.tally}\n"
 }
 
 test "each step is labeled against the line before it" {
-  expect findings(["2x^2 + 10x = 48", "x^2 + 5x = 24", "x^2 = 24 - 5x", "24 - 5x = x^2"]) == """
+  expect summary(["2x^2 + 10x = 48", "x^2 + 5x = 24", "x^2 = 24 - 5x", "24 - 5x = x^2"]) == """
     scaling of line 1 by 1/2
     rearrangement of line 2
     rearrangement of line 3, with the sides exchanged
@@ -17,7 +24,7 @@ test "each step is labeled against the line before it" {
 }
 
 test "a sound step that's unexplained isn't called false" {
-  expect findings(["x^2 = 5x", "x = 5"]) == """
+  expect summary(["x^2 = 5x", "x = 5"]) == """
     unexplained: not a rearrangement or scaling of line 1, though it may be sound
     terms of left - right that differ (0 in agreement):
       term      line 1  line 2
@@ -29,7 +36,7 @@ test "a sound step that's unexplained isn't called false" {
 }
 
 test "a slip in a scaling is shown beside the scaled term" {
-  expect findings(["a + b + c + 2^62 d = 3", "4a + 4b + 4c + d = 21"]) == """
+  expect summary(["a + b + c + 2^62 d = 3", "4a + 4b + 4c + d = 21"]) == """
     unexplained: not a rearrangement or scaling of line 1, though it may be sound
     terms of left - right that differ (3 in agreement):
       term                   line 1    times 4  line 2
@@ -40,7 +47,7 @@ test "a slip in a scaling is shown beside the scaled term" {
 }
 
 test "a line that can't be checked is reported, and the next is compared with the one before" {
-  expect findings(["x = y", "x^4294967296 = y", "x = 2^63", "x = 1/0", "1/x = y", "x", "2x = 2y"])
+  expect summary(["x = y", "x^4294967296 = y", "x = 2^63", "x = 1/0", "1/x = y", "x", "2x = 2y"])
     == """
       not checked: an exponent is too large to hold (the most is 4294967295 in a problem with 2 unknowns)
       not checked: a numerator or denominator is too large to hold (the most is 2^63 - 1)
@@ -53,7 +60,7 @@ test "a line that can't be checked is reported, and the next is compared with th
 }
 
 test "a line whose factor is too large still starts the next step" {
-  expect findings(["x/2^62 = 0", "4x = 0", "x = 0"]) == """
+  expect summary(["x/2^62 = 0", "4x = 0", "x = 0"]) == """
     not checked: the factor from line 1 is too large to hold
     scaling of line 2 by 1/4
     0 rearrangements, 1 scaling, 0 unexplained, 1 not checked
@@ -61,7 +68,7 @@ test "a line whose factor is too large still starts the next step" {
 }
 
 test "a problem with too many unknowns is reported" {
-  expect findings(["{List.filled_by(64, n => "x_{n}").join(" + ")} = 0", "y = 0"]) == """
+  expect summary(["{List.filled_by(64, n => "x_{n}").join(" + ")} = 0", "y = 0"]) == """
     not checked: this problem has more than 64 unknowns
     not checked: this problem has more than 64 unknowns
     0 rearrangements, 0 scalings, 0 unexplained, 2 not checked
@@ -69,7 +76,7 @@ test "a problem with too many unknowns is reported" {
 }
 
 test "the letters of an unreadable line take no room from the unknowns" {
-  expect findings(["x^5000000000 = 1", "and then he says", "1 = x^5000000000"])
+  expect summary(["x^5000000000 = 1", "and then he says", "1 = x^5000000000"])
     .contains("rearrangement of line 1")
 }
 
@@ -77,3 +84,10 @@ expect printable("\tx\t= \u{1b}[2J ") == "x = \u{fffd}[2J"
 
 expect "{Tally { rearrangements: 1000, scalings: 1, unexplained: 2000, not_checked: 3000 }}"
   == "1,000 rearrangements, 1 scaling, 2,000 unexplained, 3,000 not checked"
+
+test "made-up problems get the plain version's report" (is_extreme: Bool) {
+  style = if is_extreme { random_text.extreme } else { random_text.everyday }
+  transcript = List.filled_by(4, _ => random_text.problem(style)).join("")
+  trace(transcript)
+  expect output(transcript) == plain.output(transcript)
+}

@@ -1,0 +1,82 @@
+// Words what was found, and counts the steps of each kind.
+import ./fraction { Fraction }
+import ./step { Label }
+
+pub data Tally {
+  rearrangements: Int = 0,
+  scalings: Int = 0,
+  unexplained: Int = 0,
+  not_checked: Int = 0,
+}
+
+pub Tally is Shown {
+  fn text(self) -> Text {
+    "{@rearrangements.with_noun("rearrangement")}, {@scalings.with_noun("scaling")}, "
+      + "{@unexplained.with_commas()} unexplained, {@not_checked.with_commas()} not checked"
+  }
+}
+
+pub fn Tally.add(edit self, other: Tally) {
+  @rearrangements += other.rearrangements
+  @scalings += other.scalings
+  @unexplained += other.unexplained
+  @not_checked += other.not_checked
+}
+
+pub data Findings { text: List<u8> = [], tally: Tally = Tally {} }
+
+pub inline fn Findings.add_line(edit self, number: Int, printable: [u8]) {
+  @add_numbered("line ", number, ": ")
+  @text.extend(printable)
+  @text.push('\n')
+}
+
+pub fn Findings.add_not_checked(edit self, reason: Str) {
+  @tally.not_checked += 1
+  @text.extend("  not checked: {reason}\n")
+}
+
+// Labels the step from the line whose number is `source`.
+pub inline fn Findings.add_label(edit self, label: Label, source: Int) {
+  match label {
+    :rearrangement => {
+      @tally.rearrangements += 1
+      @add_numbered("  rearrangement of line ", source, "\n")
+    }
+    :sides_exchanged => {
+      @tally.rearrangements += 1
+      @add_numbered("  rearrangement of line ", source, ", with the sides exchanged\n")
+    }
+    :scaling(factor) => {
+      @tally.scalings += 1
+      @add_numbered("  scaling of line ", source, " by ")
+      add_fraction(edit @text, factor)
+      @text.push('\n')
+    }
+    :unexplained => {
+      @tally.unexplained += 1
+      @text.extend("  unexplained: not a rearrangement or scaling of ")
+      @add_numbered("line ", source, ", though it may be sound\n")
+    }
+    :factor_too_large => @add_not_checked("the factor from line {source} is too large to hold")
+  }
+}
+
+// A table of the terms has to follow.
+pub inline fn Findings.introduce_mismatch(edit self, agreeing: Int) {
+  @add_numbered("  terms of left - right that differ (", agreeing, " in agreement):\n")
+}
+
+inline fn Findings.add_numbered(edit self, before: Str, number: Int, after: Str) {
+  @text.extend(before)
+  @text.extend_number(number, 10)
+  @text.extend(after)
+}
+
+pub inline fn add_fraction(edit text: List<u8>, number: Fraction) {
+  text.extend_number(number.numerator, 10)
+  if number.denominator != 1 {
+    text.push('/')
+    text.extend_number(number.denominator, 10)
+  }
+}
