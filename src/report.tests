@@ -91,3 +91,17 @@ test "made-up problems get the plain version's report" (is_extreme: Bool) {
   trace(transcript)
   expect output(transcript) == plain.output(transcript)
 }
+
+type Small = Int where -4 <= it <= 4
+
+// Factors often tie here. The letters come in another order than the alphabet's.
+test "a slip in a short line gets the plain version's table" (
+  rows: [(Small, Small); 7],
+  halved: (Bool, Bool),
+) {
+  names = ["z", "b^2", "B", "z b", "", "b", "z^3"]
+  before = List.filled_by(7, at => "{rows[at].0}{names[at]}").join(" + ")
+  after = List.filled_by(7, at => "{rows[at].1}{names[at]}").join(" + ")
+  transcript = "({before})/{1 + Int(halved.0)} = 0\n({after})/{1 + Int(halved.1)} = 0\n"
+  expect output(transcript) == plain.output(transcript)
+}

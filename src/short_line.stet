@@ -9,7 +9,7 @@ import ./small_table { Declined, SmallTable, max_unknowns, small }
 // Gives each letter a byte of the word when it's first seen.
 // - `first_powers` has the monomial for each letter that's been seen, and zero for other bytes.
 // - `seen` is in alphabetical order.
-pub type Letters { first_powers: [Monomial; 256], pub readonly seen: List<u8> }
+pub type Letters { first_powers: [Monomial; 256], seen: List<u8> }
 
 pub fn Letters.new() -> Letters { Letters { first_powers: [0; 256], seen: [] } }
 
@@ -20,7 +20,34 @@ pub inline fn Letters.make_room(edit self) {
   @seen.clear()
 }
 
-pub inline fn Letters.exponent(self, powers: Monomial, letter: u8) -> u8 {
+// Returns a number that orders monomials by the powers of the unknowns, taken alphabetically.
+pub fn Letters.rank(self, powers: Monomial) -> u64 {
+  var rank: u64 = 0
+  for letter in @seen { rank = (rank << 8) | @exponent(powers, letter) }
+  rank
+}
+
+// Writes a monomial in the form "x^2 y".
+pub fn Letters.add_name(self, powers: Monomial, edit text: List<u8>) {
+  if powers == monomial.constant { return text.extend("constant") }
+
+  for letter in @seen {
+    times = @exponent(powers, letter)
+    if times == 0 { continue }
+
+    text.push(letter)
+    if times > 1 {
+      text.push('^')
+      text.extend_number(times, 10)
+    }
+
+    text.push(' ')
+  }
+
+  _ = text.pop()
+}
+
+inline fn Letters.exponent(self, powers: Monomial, letter: u8) -> u8 {
   u8.wrap(powers >> @first_powers[letter].trailing_zeros())
 }
 

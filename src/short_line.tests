@@ -11,15 +11,9 @@ fn short_terms(line: Str) -> List<Text>? {
 
   var found = List<Text>()
   terms.each_slot(at => {
-    factors = letters.seen.filter_map(
-      letter => match letters.exponent(terms.monomials[at], letter) {
-        0 => none
-        1 => "{Char(letter)}"
-        times => "{Char(letter)}^{times}"
-      }
-    )
-    name = if factors.is_empty() { "constant" } else { factors.join(" ") }
-    found.push("{Fraction(terms.numerators[at], terms.denominator)} {name}")
+    var name = List<u8>()
+    letters.add_name(terms.monomials[at], edit name)
+    found.push("{Fraction(terms.numerators[at], terms.denominator)} {name.utf8_lossy()}")
   })
 
   found.sorted()

@@ -1,20 +1,26 @@
 // Checks a problem whose lines are all short, with no allocation. Most problems are like that.
 import ./batches { Batch }
 import ./findings { Findings }
-import ./fraction { Fraction }
 import ./short_line { Letters, skip_spaces }
+import ./short_mismatch { Workspace }
 import ./small_table { Declined, SmallTable }
 import ./step { Label }
 import ./transcript { Place }
 
 // The lines of a problem take turns in the two tables of `lines`.
-pub type ShortChecker { letters: Letters, lines: [SmallTable; 2], spare: List<SmallTable> }
+pub type ShortChecker {
+  letters: Letters,
+  lines: [SmallTable; 2],
+  spare: List<SmallTable>,
+  workspace: Workspace,
+}
 
 pub fn ShortChecker.new() -> ShortChecker {
   ShortChecker {
     letters: Letters(),
     lines: [SmallTable(); 2],
     spare: List.filled(short_line.spare_tables, SmallTable()),
+    workspace: Workspace(),
   }
 }
 
@@ -53,8 +59,10 @@ inline fn ShortChecker.check_or_decline(
       found.add_line(number, text[from..at].trim_end())
       if previous is some(source) {
         step_label = label(@lines[1 - turn], @lines[turn])
-        if step_label is :unexplained { fail Declined {} }
         found.add_label(step_label, source)
+        if step_label is :unexplained {
+          @workspace.show(@letters, @lines[1 - turn], @lines[turn], (source, number), edit found)
+        }
       }
 
       (previous, turn) = (number, 1 - turn)
@@ -90,5 +98,5 @@ inline fn label(before: SmallTable, after: SmallTable) -> Label {
   (above, below) = (first_after * before.denominator, first_before * after.denominator)
   if above == below { return :rearrangement }
   if above == -below { return :sides_exchanged }
-  :scaling(Fraction(above * below.sign(), below.abs()))
+  :scaling(short_mismatch.quotient(above, below))
 }

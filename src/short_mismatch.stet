@@ -1,0 +1,150 @@
+// Finds and lays out the terms that differ between two short lines. The rules are those of
+// mismatch.stet, but no fraction is reduced until it's shown.
+import ./findings { Findings }
+import ./fraction { Fraction }
+import ./monomial { Monomial }
+import ./short_line { Letters }
+import ./small_table { SmallTable }
+
+// One monomial's numerator in each line, which is zero where the line lacks it.
+type Row { monomial: Monomial, before: Int, after: Int }
+
+// Whether the same factor takes both rows from before to after.
+inline fn Row.is_like(self, other: Row) -> Bool { @before * other.after == @after * other.before }
+
+// Space to work in, which is kept from one step to the next. The table's cells are written one
+// after another in `cells`, and `ends` says where each stops.
+pub type Workspace { rows: List<Row> = [], cells: List<u8> = [], ends: List<Size> = [] }
+
+pub fn Workspace.new() -> Workspace { Workspace {} }
+
+pub fn Workspace.show(
+  edit self,
+  letters: Letters,
+  before: SmallTable,
+  after: SmallTable,
+  line_numbers: (Int, Int),
+  edit found: Findings,
+) {
+  @line_up(before, after)
+  unchanged = Row { monomial: 0, before: before.denominator, after: after.denominator }
+  closest = closest_row(@rows, unchanged, letters)
+
+  count = @rows.size
+  @rows.retain(row => not row.is_like(closest))
+  if @rows.size > 1 { @rows.sort_by(row => ~letters.rank(row.monomial)) }
+  found.introduce_mismatch(count - @rows.size)
+
+  is_scaled = not closest.is_like(unchanged)
+  @cells.clear()
+  @ends.clear()
+  @add_cell((edit text) => text.extend("term"))
+  @add_heading(line_numbers.0)
+  if is_scaled {
+    @add_cell((edit text) => {
+      text.extend("times ")
+      factor = quotient(closest.after * before.denominator, closest.before * after.denominator)
+      findings.add_fraction(edit text, factor)
+    })
+  }
+
+  @add_heading(line_numbers.1)
+  for at in 0..@rows.size {
+    row = @rows[at]
+    @add_cell((edit text) => letters.add_name(row.monomial, edit text))
+    @add_number(row.before, before.denominator)
+    if is_scaled {
+      @add_number(row.before * closest.after, closest.before * after.denominator)
+    }
+
+    @add_number(row.after, after.denominator)
+  }
+
+  @lay_out(if is_scaled { 4 } else { 3 }, edit found.text)
+}
+
+pub inline fn quotient(above: Int, below: Int) -> Fraction {
+  if below == 1 { fraction.whole(above) } else { Fraction(above * below.sign(), below.abs()) }
+}
+
+inline fn Workspace.line_up(edit self, before: SmallTable, after: SmallTable) {
+  @rows.clear()
+  before.each_slot(at => {
+    key = before.monomials[at]
+    @rows.push(Row { monomial: key, before: before.numerators[at], after: after.numerator_of(key) })
+  })
+
+  after.each_slot(at => {
+    key = after.monomials[at]
+    if before.numerator_of(key) == 0 {
+      @rows.push(Row { monomial: key, before: 0, after: after.numerators[at] })
+    }
+  })
+}
+
+// Returns a row whose factor fits the most rows. A tie goes to 1, then to -1, and then to the
+// factor of the highest term.
+inline fn closest_row(rows: [Row], unchanged: Row, letters: Letters) -> Row {
+  negated = Row { ..unchanged, after: -unchanged.after }
+  (kept, flipped) = (votes(rows, unchanged), votes(rows, negated))
+  var closest = if flipped > kept { negated } else { unchanged }
+
+  // Any one term can be scaled to match, so it takes two to suggest a scaling.
+  var most = max(max(kept, flipped), 1), closest_rank = u64.max_value()
+  if rows.size - kept - flipped <= most { return closest }
+
+  for row in rows {
+    if row.before == 0 or row.after == 0 { continue }
+
+    count = votes(rows, row)
+    if count < most { continue }
+
+    rank = letters.rank(row.monomial)
+    if count > most or rank > closest_rank { (closest, most, closest_rank) = (row, count, rank) }
+  }
+
+  closest
+}
+
+inline fn votes(rows: [Row], candidate: Row) -> Int { rows.count(row => row.is_like(candidate)) }
+
+inline fn Workspace.add_cell(edit self, write: fn(edit List<u8>)) {
+  write(edit @cells)
+  @ends.push(@cells.size)
+}
+
+inline fn Workspace.add_heading(edit self, line_number: Int) {
+  @add_cell((edit text) => {
+    text.extend("line ")
+    text.extend_number(line_number, 10)
+  })
+}
+
+inline fn Workspace.add_number(edit self, above: Int, below: Int) {
+  @add_cell((edit text) => findings.add_fraction(edit text, quotient(above, below)))
+}
+
+// The first column is aligned left, and the others right.
+inline fn Workspace.lay_out(self, columns: Int, edit text: List<u8>) {
+  var widths = [0; 4], start = 0, column = 0
+  for end in @ends {
+    widths[column] = max(widths[column], end - start)
+    (start, column) = (end, if column + 1 == columns { 0 } else { column + 1 })
+  }
+
+  start = 0
+  for row in @ends.chunks(columns) {
+    text.extend("    ")
+    text.extend(@cells[start..row[0]])
+    var padding = widths[0] - (row[0] - start)
+    for at in 1..columns {
+      cell = @cells[row[at - 1]..row[at]]
+      text.grow_by(padding + 2 + widths[at] - cell.size, ' ')
+      text.extend(cell)
+      padding = 0
+    }
+
+    text.push('\n')
+    start = row[columns - 1]
+  }
+}
