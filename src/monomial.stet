@@ -8,6 +8,13 @@ pub type Monomial = u64
 // The monomial of a plain number, in every layout.
 pub const constant: Monomial = 0
 
+// Folding the two halves of the product together lets every field of the word reach every bit of
+// the hash. With the low half alone, exponents that step by a Fibonacci number all land together.
+pub inline fn hash(key: Monomial) -> u64 {
+  golden_ratio: u64 = 0x9e37_79b9_7f4a_7c15
+  (key.mul_high(golden_ratio) ^ (key *% golden_ratio)) *% golden_ratio
+}
+
 pub type FieldCount = Int where 1 <= it <= word_bits
 
 // Divides the word into equal fields, one for each unknown, with field 0 in the lowest bits.

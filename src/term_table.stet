@@ -60,13 +60,9 @@ pub fn TermTable.terms(self) -> List<Term> {
   @slots.filter(term => not term.coefficient.is_zero())
 }
 
-// Returns the slot where the search for a monomial starts. Folding the two halves of the product
-// together lets every field of the word reach every bit of the hash. With the low half alone,
-// exponents that step by a Fibonacci number all land together.
+// Returns the slot where the search for a monomial starts.
 inline fn TermTable.home(self, key: Monomial) -> Int {
-  golden_ratio: u64 = 0x9e37_79b9_7f4a_7c15
-  hash = (key.mul_high(golden_ratio) ^ (key *% golden_ratio)) *% golden_ratio
-  Int(hash.mul_high(u64(@slots.size)))
+  Int(monomial.hash(key).mul_high(u64(@slots.size)))
 }
 
 // Returns the slot that holds the monomial, or else the empty one where it belongs.
