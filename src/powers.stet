@@ -1,0 +1,106 @@
+// Expands a power of a sum by the binomial theorem.
+//
+// If a sum is P + Q, where P and Q share no unknown, then the powers of each are far smaller than
+// those of the whole, and few of the terms in their products are alike. So little more work is done
+// than the answer has terms.
+import ./monomial { Layout, Monomial }
+import ./whole_table { WholeTable, WholeTerm, unit }
+
+// A product that has yet to be multiplied out. The factor isn't zero.
+pub data Product { factor: Int, left: List<WholeTerm>, right: List<WholeTerm> }
+
+// A multiple of a power of a sum. The base is from the highest monomial down, its first numerator
+// is positive, and its numerators have no common divisor. So equal powers have equal bases.
+pub data Power { factor: Int, base: List<WholeTerm>, exponent: Int }
+
+// The sum has at least two terms.
+pub fn Power.new(take sum: List<WholeTerm>, exponent: Int) -> Power {
+  sum.sort_by(term => ~term.monomial)
+  common = common_divisor(sum, 0) * sum[0].numerator.sign()
+  for edit term in sum { term.numerator /= common }
+  Power { factor: common.pow(exponent), base: sum, exponent }
+}
+
+// Returns the greatest divisor of all the numerators and of one more number.
+pub fn common_divisor(terms: [WholeTerm], number: Int) -> Int {
+  var common = number
+  for term in terms {
+    if common == 1 { break }
+    common = common.gcd(term.numerator)
+  }
+
+  common
+}
+
+// Returns products that add up to this power.
+pub fn Power.products(self, layout: Layout) -> List<Product> {
+  (first, second) = split(layout, @base)
+  if second.all(term => term.monomial == monomial.constant) {
+    var raised: List<WholeTerm> = [unit], collected = WholeTable()
+    for _ in 0..@exponent { raised = multiplied(raised, @base, edit collected) }
+    return [Product { factor: @factor, left: [unit], right: raised }]
+  }
+
+  var falling = all_powers(second, @exponent), found = List<Product>(), factor = @factor
+  for left in take all_powers(first, @exponent) {
+    right = falling.pop() else panic("both halves have as many powers")
+    found.push(Product { factor, left, right })
+    factor = Int(i128(factor) * falling.size / found.size)
+  }
+
+  found
+}
+
+// Returns every power of the sum from 0 up to the highest.
+fn all_powers(sum: [WholeTerm], highest: Int) -> List<List<WholeTerm>> {
+  var found: List<List<WholeTerm>> = [[unit]], collected = WholeTable()
+  for exponent in 0..highest { found.push(multiplied(found[exponent], sum, edit collected)) }
+  found
+}
+
+pub fn multiplied(a: [WholeTerm], b: [WholeTerm], edit scratch: WholeTable) -> List<WholeTerm> {
+  scratch.clear()
+  scratch.add_product(1, a, b)
+  copy scratch.terms
+}
+
+// Divides a sum into two that share no unknown, about evenly if it can. The second has the
+// constant.
+fn split(layout: Layout, sum: [WholeTerm]) -> (List<WholeTerm>, List<WholeTerm>) {
+  unknown_sets = sum.map(term => unknowns_in(layout, term.monomial))
+  var chosen: u64 = 0
+  for seed in unknown_sets {
+    if (seed & ~chosen) == 0 { continue }
+
+    wider = with_linked_unknowns(chosen | seed, unknown_sets)
+    if chosen != 0 and 2 * unknown_sets.count(set => (set & wider) != 0) > sum.size { break }
+    chosen = wider
+  }
+
+  var first = List<WholeTerm>(), second = List<WholeTerm>()
+  for at, term in sum {
+    if (unknown_sets[at] & chosen) != 0 { first.push(term) } else { second.push(term) }
+  }
+
+  (first, second)
+}
+
+// Adds every unknown that shares a term with one of these, and so on.
+fn with_linked_unknowns(unknowns: u64, unknown_sets: [u64]) -> u64 {
+  var wider = unknowns
+  for set in unknown_sets {
+    if (set & wider) != 0 { wider |= set }
+  }
+
+  if wider == unknowns { wider } else { with_linked_unknowns(wider, unknown_sets) }
+}
+
+// Returns a bit for each field whose exponent isn't zero.
+pub fn unknowns_in(layout: Layout, powers: Monomial) -> u64 {
+  var set: u64 = 0
+  for field in 0..layout.fields {
+    if layout.exponent(powers, field) != 0 { set |= u64(1) << field }
+  }
+
+  set
+}
