@@ -1,0 +1,111 @@
+// Works out how large a polynomial's exponents and numerators can be, without expanding it.
+//
+// Nothing is assumed to cancel, so the bounds hold for a sum of any of the like terms, whichever
+// order they're collected in. If they fit, then the general code wouldn't refuse the line either.
+import ./monomial { Layout, Monomial }
+import ./powers
+import ./small_table { Declined }
+import ./whole_table { WholeTerm }
+
+// - `largest` is at least the size of any one numerator.
+// - `total` is at least the sum of their sizes, unless it's `unknown_total`.
+// - `exponents` has at least the highest exponent of each unknown.
+pub type Bounds { largest: Int, total: Int, exponents: Monomial }
+
+// A total may be too large to hold when no numerator is, so totals saturate at this.
+const unknown_total = Int.max_value()
+
+pub fn Bounds.of(terms: [WholeTerm]) -> Bounds {
+  var found = Bounds { largest: 0, total: 0, exponents: monomial.constant }
+  for term in terms {
+    found.largest = max(found.largest, term.numerator.abs())
+    found.total = found.total.saturating_add(term.numerator.abs())
+    found.exponents |= term.monomial
+  }
+
+  found
+}
+
+pub fn Bounds.plus(self, other: Bounds) -> Bounds {
+  Bounds {
+    largest: fitting(@largest.saturating_add(other.largest)),
+    total: @total.saturating_add(other.total),
+    exponents: @exponents | other.exponents,
+  }
+}
+
+pub fn Bounds.scaled(self, factor: Int) -> Bounds {
+  Bounds {
+    ..self,
+    largest: product(@largest, factor.abs()),
+    total: @total.saturating_mul(factor.abs()),
+  }
+}
+
+// Each term of one side meets at most one of the other's to make a given monomial.
+pub fn Bounds.times(self, other: Bounds, layout: Layout) -> Bounds {
+  Bounds {
+    largest: fitting(
+      min(@total.saturating_mul(other.largest), other.total.saturating_mul(@largest))
+    ),
+    total: @total.saturating_mul(other.total),
+    exponents: layout.times(@exponents, other.exponents) else fail Declined {},
+  }
+}
+
+// The exponent is at least 1. If the terms are known, they may give a closer bound.
+pub fn Bounds.raised(self, exponent: Int, terms: [WholeTerm], layout: Layout) -> Bounds {
+  for field in 0..layout.fields {
+    if layout.exponent(@exponents, field) > layout.max_exponent() / u64(exponent) {
+      fail Declined {}
+    }
+  }
+
+  largest = if terms.size > 1 and share_no_unknown(terms, layout) {
+    largest_multinomial(terms, exponent)
+  } else {
+    product(@largest, power(@total, exponent - 1))
+  }
+
+  total = @total.checked_pow(exponent) else unknown_total
+  Bounds { largest, total, exponents: @exponents * u64(exponent) }
+}
+
+fn share_no_unknown(terms: [WholeTerm], layout: Layout) -> Bool {
+  var seen: u64 = 0
+  for term in terms {
+    unknowns = powers.unknowns_in(layout, term.monomial)
+    if (seen & unknowns) != 0 { return false }
+    seen |= unknowns
+  }
+
+  true
+}
+
+// Taking a term again gains less each time, so always taking the best one gives the largest. The
+// answer grows so fast that a huge exponent is soon declined.
+fn largest_multinomial(terms: [WholeTerm], exponent: Int) -> Int {
+  var uses = List.filled(terms.size, 1), largest = 1
+  for taken in 1..=exponent {
+    var best = 0
+    for at, term in terms {
+      gain = i128(term.numerator.abs()) * uses[best]
+      if gain > i128(terms[best].numerator.abs()) * uses[at] { best = at }
+    }
+
+    grown = (i128(largest) * terms[best].numerator.abs()).mul_div(taken, uses[best], :down)
+    largest = fitting(Int.of(grown else fail Declined {}) else fail Declined {})
+    uses[best] += 1
+  }
+
+  largest
+}
+
+// These two are for numbers that aren't negative.
+pub fn product(a: Int, b: Int) -> Int { fitting(a.saturating_mul(b)) }
+pub fn power(base: Int, exponent: Int) -> Int { base.checked_pow(exponent) else fail Declined {} }
+
+fn fitting(size: Int) -> Int {
+  if size == unknown_total { fail Declined {} }
+  size
+}

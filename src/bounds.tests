@@ -1,0 +1,55 @@
+import ./whole_table { WholeTable, unit }
+
+const layout = Layout(8)
+
+type Small = Int where -9 <= it <= 9
+
+fn sum_of(keys: [u64], numerators: [Int]) -> List<WholeTerm> {
+  List
+    .filled_by(keys.size, at => WholeTerm { monomial: keys[at], numerator: numerators[at] })
+    .filter(term => term.numerator != 0)
+}
+
+fn without_signs(terms: [WholeTerm]) -> List<WholeTerm> {
+  terms.map(term => WholeTerm { ..term, numerator: term.numerator.abs() })
+}
+
+fn expect_within(terms: [WholeTerm], limit: Bounds) {
+  expect Bounds.of(terms).largest <= limit.largest and Bounds.of(terms).total <= limit.total
+  for term in terms {
+    expect 8.all_below(field => {
+      layout.exponent(term.monomial, field) <= layout.exponent(limit.exponents, field)
+    })
+  }
+}
+
+test "a power, a product and a sum stay within bounds, even if nothing cancels" (
+  numerators: [Small; 4],
+  shares_unknown: Bool,
+  times: u8,
+) {
+  keys: [u64; 4] = [0, 0x02, 0x0100, if shares_unknown { 0x01 } else { 0x03050000 }]
+  (sum, exponent) = (sum_of(keys, numerators.map(n => Int(n))), 1 + times % 8)
+
+  var raised: List<WholeTerm> = [unit], collected = WholeTable()
+  for _ in 0..exponent {
+    raised = powers.multiplied(raised, without_signs(sum), edit collected)
+  }
+
+  limit = Bounds.of(sum).raised(exponent, sum, layout)
+  expect_within(raised, limit)
+  if not shares_unknown { expect limit.largest == Bounds.of(raised).largest }
+
+  longer = powers.multiplied(raised, without_signs(sum), edit collected)
+  expect_within(longer, limit.times(Bounds.of(sum), layout))
+  collected.add_product(3, [unit], raised)
+  expect_within(collected.terms, Bounds.of(longer).plus(limit.scaled(-3)))
+}
+
+test "a power is declined once it doesn't fit" {
+  (x, sum) = (sum_of([1], [-1]), sum_of([1, 0], [1, -1]))
+  expect Bounds.of(sum).raised(66, sum, layout).largest == 7219428434016265740
+  expect Bounds.of(sum).raised(each(67, 1 << 62), sum, Layout(1)) fails Declined {}
+  expect Bounds.of(x).raised(1 << 62, x, Layout(1)).exponents == 1 << 62
+  expect Bounds.of(x).raised(256, x, layout) fails Declined {}
+}
