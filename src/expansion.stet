@@ -61,9 +61,12 @@ fn pop(edit stack: List<TermTable>) -> TermTable {
   stack.pop() else panic("the parser gives every operation its operands")
 }
 
+pub fn Alphabet.field(self, unknown: Unknown) -> Int {
+  @unknowns.find(unknown) else panic("the alphabet has every unknown of its problem")
+}
+
 fn Alphabet.first_power(self, unknown: Unknown) -> TermTable {
-  field = @unknowns.find(unknown) else panic("the alphabet has every unknown of its problem")
-  polynomial.of_term(Term { monomial: @layout.unknown(field), coefficient: fraction.one })
+  polynomial.of_term(Term { monomial: @layout.unknown(@field(unknown)), coefficient: fraction.one })
 }
 
 // Writes a monomial in the form "x^2 y".

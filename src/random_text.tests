@@ -79,3 +79,25 @@ pub fn problem(style: Style) -> Text {
 
   text + sim.one_of(["\n", "\n", "\r\n", " \n\n", "\t\n"])
 }
+
+const sums: List<Text> = ["x + 1", "2 - 2x", "x/2 + y/3", "3y + 2x", "x - y", "x^2 + x/5 - 1"]
+
+// The sums often repeat. Near the limit, about half of these formulas are too large.
+pub fn powers_of_sums(is_near_limit: Bool) -> Text {
+  usual = sim.one_of(sums)
+  highest = if is_near_limit { 24 } else { 5 }
+  usual_exponent = Sim.below(highest)
+  [a, b, c] = List.filled_by(3, _ => {
+    sum = if Sim.below(3) == 0 { sim.one_of(sums) } else { usual }
+    "({sum})^{if Sim.below(2) == 0 { Sim.below(highest) } else { usual_exponent }}"
+  }) else panic("there are three")
+
+  number = sim.one_of(["1", "2", "-3", "0", "1/2", "y", usual])
+  sim.one_of([
+    "{a}({b} + {number})",
+    "({a} - {number})({b} + {c})",
+    "{a}{b}/7 - {c}({number})",
+    "({a} + {number})^2 - {b}",
+    "({number})({a})^3 + {b}{c}",
+  ])
+}

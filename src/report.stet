@@ -6,6 +6,7 @@ import ./equation { Equation }
 import ./expansion { Alphabet }
 import ./findings { Findings }
 import ./fraction
+import ./large_line { LargeLine }
 import ./mismatch { Mismatch }
 import ./monomial
 import ./polynomial { Refusal }
@@ -67,8 +68,11 @@ fn printable(text: Str) -> Text {
 fn expand(alphabet: Alphabet, reading: Reading) -> List<Term> {
   match reading {
     :unreadable(reason) => fail NotChecked { reason }
-    :equation(source) => alphabet.expand(source) catch refusal {
-      fail NotChecked { reason: explain(refusal, alphabet) }
+    :equation(source) => {
+      if LargeLine.of(source, alphabet) is some(large) { return large.terms() }
+      alphabet.expand(source) catch refusal {
+        fail NotChecked { reason: explain(refusal, alphabet) }
+      }
     }
   }
 }

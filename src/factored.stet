@@ -1,0 +1,169 @@
+// A polynomial over one denominator, whose larger parts aren't multiplied out until they're needed.
+//
+// Each operation first checks its bounds, and declines if anything might not fit.
+import ./bounds { Bounds }
+import ./fraction { Fraction }
+import ./monomial { Layout }
+import ./powers { Power, Product }
+import ./small_table { Declined }
+import ./whole_table { WholeTable, WholeTerm, unit }
+
+// The numerator is the sum of the collected terms, the powers and the products.
+pub type Factored {
+  collected: WholeTable,
+  powers: List<Power> = [],
+  products: List<Product> = [],
+  pub readonly denominator: Int,
+  limits: Bounds,
+}
+
+// More parts than this are collected, since they might take more room than their sum.
+const most_parts = 16
+
+// A product with a shorter side than this is hardly larger than its factors.
+const shortest_side = 8
+
+pub fn Factored.new(term: WholeTerm, denominator: Int) -> Factored {
+  var collected = WholeTable()
+  if term.numerator != 0 { collected.add_row(unit, [term]) }
+  Factored { collected, denominator, limits: Bounds.of([term]) }
+}
+
+pub fn Factored.of_number(number: Fraction) -> Factored {
+  Factored(WholeTerm { ..unit, numerator: number.numerator }, number.denominator)
+}
+
+// Returns products that add up to the numerator.
+pub fn Factored.into_products(take self, layout: Layout) -> List<Product> {
+  var found = take @products
+  for power in @powers { found.append(power.products(layout)) }
+  found.push(Product { factor: 1, left: [unit], right: (take @collected).into_terms() })
+  found
+}
+
+pub fn Factored.negate(edit self) { @scale_numerator(-1) }
+
+pub fn Factored.add(edit self, take other: Factored, layout: Layout) {
+  if @denominator != other.denominator {
+    common = @denominator.gcd(other.denominator)
+    (own_rest, other_rest) = (@denominator / common, other.denominator / common)
+    @denominator = bounds.product(@denominator, other_rest)
+    @scale_numerator(other_rest)
+    other.scale_numerator(own_rest)
+  }
+
+  // Adding the smaller to the larger makes a long sum quick however it's grouped.
+  @limits = @limits.plus(other.limits)
+  if other.collected.terms.size > @collected.terms.size {
+    swap(edit @collected, edit other.collected)
+  }
+
+  @collected.add_row(unit, other.collected.terms)
+  @powers.append(take other.powers)
+  @products.append(take other.products)
+  if @part_count() > most_parts { @collect(layout) }
+}
+
+pub fn Factored.multiply(edit self, take other: Factored, layout: Layout) {
+  if @constant() is not none { swap(edit self, edit other) }
+  if other.constant() is some(number) { return @scale(number, other.denominator) }
+
+  @collect(layout)
+  other.collect(layout)
+  @limits = @limits.times(other.limits, layout)
+  @denominator = bounds.product(@denominator, other.denominator)
+
+  left = replace(edit @collected, WholeTable()).into_terms()
+  right = (take other.collected).into_terms()
+  if min(left.size, right.size) < shortest_side {
+    @collected.add_product(1, left, right)
+  } else {
+    @products.push(Product { factor: 1, left, right })
+  }
+}
+
+pub fn Factored.divide(edit self, take divisor: Factored, layout: Layout) {
+  divisor.collect(layout)
+  number = divisor.constant() else fail Declined {}
+  if number == 0 { fail Declined {} }
+  @scale(divisor.denominator * number.sign(), number.abs())
+}
+
+pub fn Factored.raise(edit self, exponent: Int, layout: Layout) {
+  if exponent == 0 { self = Factored(unit, 1) }
+  if exponent <= 1 { return }
+
+  @collect(layout)
+  @limits = @limits.raised(exponent, @collected.terms, layout)
+  @denominator = bounds.power(@denominator, exponent)
+
+  base = replace(edit @collected, WholeTable()).into_terms()
+  if base.size > 1 {
+    @powers.push(Power(base, exponent))
+  } else if base is [only] {
+    raised = WholeTerm {
+      monomial: only.monomial * u64(exponent),
+      numerator: only.numerator.pow(exponent),
+    }
+
+    @collected.add_row(unit, [raised])
+  }
+}
+
+fn Factored.part_count(self) -> Int { @powers.size + @products.size }
+
+// Returns the numerator, if it's plainly a number.
+fn Factored.constant(self) -> Int? {
+  if @part_count() > 0 { return none }
+  @collected_constant()
+}
+
+fn Factored.collected_constant(self) -> Int? {
+  match @collected.terms {
+    [] => 0
+    [only] if only.monomial == monomial.constant => only.numerator
+    else => none
+  }
+}
+
+fn Factored.scale(edit self, above: Int, below: Int) {
+  if above == 0 {
+    self = Factored.of_number(fraction.zero)
+    return
+  }
+
+  @denominator = bounds.product(@denominator, below)
+  @scale_numerator(above)
+  if @part_count() == 0 { @reduce() }
+}
+
+fn Factored.scale_numerator(edit self, factor: Int) {
+  if factor == 1 { return }
+
+  @limits = @limits.scaled(factor)
+  @collected.change_numerators(numerator => numerator * factor)
+  for edit power in @powers { power.factor *= factor }
+  for edit product in @products { product.factor *= factor }
+}
+
+// Multiplies out every part.
+fn Factored.collect(edit self, layout: Layout) {
+  for power in @powers.take() { @products.append(power.products(layout)) }
+  for product in @products.take() {
+    @collected.add_product(product.factor, product.left, product.right)
+  }
+
+  @reduce()
+}
+
+// Cancels what the denominator shares with every term, and makes the bounds exact. All the terms
+// have to have been collected.
+fn Factored.reduce(edit self) {
+  common = powers.common_divisor(@collected.terms, @denominator)
+  if common > 1 {
+    @denominator /= common
+    @collected.change_numerators(numerator => numerator / common)
+  }
+
+  @limits = Bounds.of(@collected.terms)
+}

@@ -1,0 +1,57 @@
+import sim
+import ./random_text
+
+// Returns false if the line is declined.
+fn has_general_terms(line: Str) -> Bool {
+  source = equation.parse(line)
+  alphabet = Alphabet.of([source]) else panic("these tests use few unknowns")
+  large = evaluate(source, alphabet) catch Declined {} { return false }
+  expect large.terms() == alphabet.expand(source)
+  true
+}
+
+test "large lines are accepted, up to the limits" {
+  expect has_general_terms(
+    each(
+      "(1 + x + y + z)^4 ((1 + x + y + z)^4 + 1) = 0",
+      "(a + b + c + d)^3 (a + b - c - d)^3/(3 - 1) = 1/3",
+      "((a + b)^2 - (c + d)^2)^5 = (x - x)^7 + 0(a + b)^2 + (a + b)^0",
+      "(x + 1)^66 = (-x)^4611686018427387904",
+      "{List.filled_by(40, n => "(x - {n}/2)^3").join(" + ")} = 0",
+    )
+  )
+}
+
+test "what the general code refuses is declined" {
+  expect not has_general_terms(
+    each(
+      "(x + 1)^67 = 0",
+      "(x + 1)^67 - (x + 1)^67 = 0",
+      "0(x + 1)^67 = 0",
+      "((x + 1)^67)^0 = 0",
+      "(x + 1)^66 + (x + 1)^66 = 0",
+      "(x/2 + 1)^63 = 0",
+      "(x^2147483648 + y)^2 = 0",
+      "(x + 1)^9/(x - x) = 0",
+      "(x + 1)^9/(x + 1) = 0",
+    )
+  )
+}
+
+test "an accepted line has the general code's terms" (is_extreme: Bool) {
+  style = if is_extreme { random_text.extreme } else { random_text.everyday }
+  line = "{random_text.formula(style, 2)} = {random_text.formula(style, 1)}"
+  trace(line)
+  _ = has_general_terms(line)
+}
+
+test "so has an accepted line of high powers" (is_near_limit: Bool) {
+  line = "{random_text.powers_of_sums(is_near_limit)} = {sim.one_of(["0", "1/3", "x"])}"
+  trace(line)
+  _ = has_general_terms(line)
+}
+
+test "only a line with many terms is worth it" {
+  expect has_few_terms(equation.parse("(x + y)^5 = x^18446744073709551615"))
+  expect not has_few_terms(equation.parse(each("(x + y)^7 = 0", "(x + y)^99 = 0")))
+}
