@@ -3,17 +3,21 @@
 // Each operation first checks its bounds, and declines if anything might not fit.
 import ./bounds { Bounds }
 import ./fraction { Fraction }
-import ./monomial { Layout }
+import ./monomial { Layout, Monomial }
 import ./powers { Power, Product }
 import ./small_table { Declined }
 import ./whole_table { WholeTable, WholeTerm, unit }
 
 // The numerator is the sum of the collected terms, the powers and the products.
+//
+// The unknowns may be in other units than the line's own (see large_line.stet). Going back to those
+// multiplies a term's denominator by at most `unit_divisor`.
 pub type Factored {
   collected: WholeTable,
   powers: List<Power> = [],
   products: List<Product> = [],
   pub readonly denominator: Int,
+  unit_divisor: Int = 1,
   limits: Bounds,
 }
 
@@ -32,6 +36,20 @@ pub fn Factored.new(term: WholeTerm, denominator: Int) -> Factored {
 pub fn Factored.of_number(number: Fraction) -> Factored {
   Factored(WholeTerm { ..unit, numerator: number.numerator }, number.denominator)
 }
+
+// Returns `size` times a new unknown, which stands for the line's own divided by `size`.
+pub fn Factored.of_unknown(first_power: Monomial, size: Int) -> Factored {
+  Factored {
+    ..Factored(WholeTerm { monomial: first_power, numerator: size }, 1),
+    unit_divisor: size,
+  }
+}
+
+// Returns the terms of the numerator, apart from those that haven't been multiplied out.
+pub fn Factored.collected_terms(self) -> [WholeTerm] { @collected.terms }
+
+// Declines if a denominator might not fit in the line's own units.
+pub fn Factored.check_denominators(self) { _ = bounds.product(@denominator, @unit_divisor) }
 
 // Returns products that add up to the numerator.
 pub fn Factored.into_products(take self, layout: Layout) -> List<Product> {
@@ -54,6 +72,7 @@ pub fn Factored.add(edit self, take other: Factored, layout: Layout) {
 
   // Adding the smaller to the larger makes a long sum quick however it's grouped.
   @limits = @limits.plus(other.limits)
+  @unit_divisor = max(@unit_divisor, other.unit_divisor)
   if other.collected.terms.size > @collected.terms.size {
     swap(edit @collected, edit other.collected)
   }
@@ -72,6 +91,7 @@ pub fn Factored.multiply(edit self, take other: Factored, layout: Layout) {
   other.collect(layout)
   @limits = @limits.times(other.limits, layout)
   @denominator = bounds.product(@denominator, other.denominator)
+  @unit_divisor = bounds.product(@unit_divisor, other.unit_divisor)
 
   left = replace(edit @collected, WholeTable()).into_terms()
   right = (take other.collected).into_terms()
@@ -96,6 +116,7 @@ pub fn Factored.raise(edit self, exponent: Int, layout: Layout) {
   @collect(layout)
   @limits = @limits.raised(exponent, @collected.terms, layout)
   @denominator = bounds.power(@denominator, exponent)
+  @unit_divisor = bounds.power(@unit_divisor, exponent)
 
   base = replace(edit @collected, WholeTable()).into_terms()
   if base.size > 1 {

@@ -3,13 +3,22 @@ import ./equation { Equation }
 import ./expansion { Alphabet }
 import ./factored { Factored }
 import ./fraction { Fraction }
+import ./monomial { Layout }
 import ./powers { Product }
 import ./small_table { Declined }
 import ./term_table { Term }
-import ./whole_table { WholeTable, WholeTerm }
+import ./whole_table { WholeTable }
 
 // The left side minus the right side is the sum of the products, over the denominator.
-pub type LargeLine { pub readonly products: List<Product>, pub readonly denominator: Int }
+//
+// Each field's unknown is counted in its own unit. With a unit of 2, the monomials have x/2 in
+// place of x. That makes (x/2 + y/3 + 1)^20 a power of a sum of whole terms, whose numerators would
+// otherwise be too large over their one denominator of 6^20.
+pub type LargeLine {
+  pub readonly products: List<Product>,
+  pub readonly denominator: Int,
+  pub readonly units: List<Int>,
+}
 
 // With no more terms than this, the general code is quicker.
 const few_terms = 64
@@ -17,18 +26,36 @@ const few_terms = 64
 // Returns none for a line with few terms, and for any that the general code might refuse.
 pub fn LargeLine.of(source: Equation, alphabet: Alphabet) -> LargeLine? {
   if has_few_terms(source) { return none }
-  evaluate(source, alphabet) catch Declined {} { return none }
+  evaluate_in_any_units(source, alphabet)
+}
+
+fn evaluate_in_any_units(source: Equation, alphabet: Alphabet) -> LargeLine? {
+  ones = List.filled(alphabet.layout.fields, 1)
+  var better = copy ones
+  evaluate(source, alphabet, ones, edit better) catch Declined {} {
+    if better == ones { return none }
+
+    units = copy better
+    evaluate(source, alphabet, units, edit better) catch Declined {} { return none }
+  }
 }
 
 // Returns the terms from the highest monomial down.
-pub fn LargeLine.terms(self) -> List<Term> {
+pub fn LargeLine.terms(self, layout: Layout) -> List<Term> {
   var collected = WholeTable()
   for product in @products {
     collected.add_product(product.factor, product.left, product.right)
   }
 
   var terms = collected.terms.map(term => {
-    Term { monomial: term.monomial, coefficient: Fraction(term.numerator, @denominator) }
+    var below = @denominator
+    for field, size in @units {
+      if size > 1 {
+        below *= size.pow(Int(layout.exponent(term.monomial, field)))
+      }
+    }
+
+    Term { monomial: term.monomial, coefficient: Fraction(term.numerator, below) }
   })
 
   terms.sort_by(term => ~term.monomial)
@@ -55,19 +82,23 @@ fn has_few_terms(source: Equation) -> Bool {
   true
 }
 
-fn evaluate(source: Equation, alphabet: Alphabet) -> LargeLine {
+// Suggests better units as it goes, in case it has to decline.
+fn evaluate(source: Equation, alphabet: Alphabet, units: [Int], edit better: [Int]) -> LargeLine {
   layout = alphabet.layout
   var stack = List<Factored>()
   for operation in source.operations {
     match operation {
       :number(number) => stack.push(Factored.of_number(number))
       :unknown(unknown) => {
-        first_power = WholeTerm { monomial: layout.unknown(alphabet.field(unknown)), numerator: 1 }
-        stack.push(Factored(first_power, 1))
+        field = alphabet.field(unknown)
+        stack.push(Factored.of_unknown(layout.unknown(field), units[field]))
       }
       :negate => stack[stack.size - 1].negate()
-      :power(exponent) =>
-        stack[stack.size - 1].raise(Int.of(exponent) else fail Declined {}, layout)
+      :power(exponent) => {
+        edit base = stack[stack.size - 1]
+        suggest_units(base, layout, edit better)
+        base.raise(Int.of(exponent) else fail Declined {}, layout)
+      }
       :add => {
         right = pop(edit stack)
         stack[stack.size - 1].add(right, layout)
@@ -81,10 +112,29 @@ fn evaluate(source: Equation, alphabet: Alphabet) -> LargeLine {
         stack[stack.size - 1].divide(right, layout)
       }
     }
+
+    stack[stack.size - 1].check_denominators()
   }
 
   difference = pop(edit stack)
-  LargeLine { denominator: difference.denominator, products: difference.into_products(layout) }
+  LargeLine {
+    units,
+    denominator: difference.denominator,
+    products: difference.into_products(layout),
+  }
+}
+
+// A good unit for an unknown is the denominator that it has in the base of a power.
+fn suggest_units(base: Factored, layout: Layout, edit better: [Int]) {
+  if base.denominator == 1 { return }
+
+  for term in base.collected_terms() {
+    for field, edit size in better {
+      if term.monomial == layout.unknown(field) {
+        size = max(size, Fraction(term.numerator, base.denominator).denominator)
+      }
+    }
+  }
 }
 
 fn pop<T>(edit stack: List<T>) -> T {

@@ -5,8 +5,8 @@ import ./random_text
 fn has_general_terms(line: Str) -> Bool {
   source = equation.parse(line)
   alphabet = Alphabet.of([source]) else panic("these tests use few unknowns")
-  large = evaluate(source, alphabet) catch Declined {} { return false }
-  expect large.terms() == alphabet.expand(source)
+  large = evaluate_in_any_units(source, alphabet) else return false
+  expect large.terms(alphabet.layout) == alphabet.expand(source)
   true
 }
 
@@ -16,6 +16,8 @@ test "large lines are accepted, up to the limits" {
       "(1 + x + y + z)^4 ((1 + x + y + z)^4 + 1) = 0",
       "(a + b + c + d)^3 (a + b - c - d)^3/(3 - 1) = 1/3",
       "((a + b)^2 - (c + d)^2)^5 = (x - x)^7 + 0(a + b)^2 + (a + b)^0",
+      "(x/2 + y/3 + 1)^2 (x/7 + 1)^18 (y/5 - 1) = 1",
+      "(x/8 + y/7)^10 ((x/8 + y/7)^10 + 1) = x/3",
       "(x + 1)^66 = (-x)^4611686018427387904",
       "{List.filled_by(40, n => "(x - {n}/2)^3").join(" + ")} = 0",
     )
@@ -31,6 +33,8 @@ test "what the general code refuses is declined" {
       "((x + 1)^67)^0 = 0",
       "(x + 1)^66 + (x + 1)^66 = 0",
       "(x/2 + 1)^63 = 0",
+      "(x/8 + y/7)^20/8 = 0",
+      "(x/8 + y/7)^20 x/8 = 0",
       "(x^2147483648 + y)^2 = 0",
       "(x + 1)^9/(x - x) = 0",
       "(x + 1)^9/(x + 1) = 0",

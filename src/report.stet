@@ -69,7 +69,7 @@ fn expand(alphabet: Alphabet, reading: Reading) -> List<Term> {
   match reading {
     :unreadable(reason) => fail NotChecked { reason }
     :equation(source) => {
-      if LargeLine.of(source, alphabet) is some(large) { return large.terms() }
+      if LargeLine.of(source, alphabet) is some(large) { return large.terms(alphabet.layout) }
       alphabet.expand(source) catch refusal {
         fail NotChecked { reason: explain(refusal, alphabet) }
       }
