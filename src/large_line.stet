@@ -1,4 +1,5 @@
 // Expands an equation that may have many terms, as far as a sum of products.
+import ./bands
 import ./equation { Equation }
 import ./expansion { Alphabet }
 import ./factored { Factored }
@@ -6,6 +7,7 @@ import ./fraction { Fraction }
 import ./monomial { Layout }
 import ./powers { Product }
 import ./small_table { Declined }
+import ./step { Label }
 import ./term_table { Term }
 import ./whole_table { WholeTable }
 
@@ -14,11 +16,7 @@ import ./whole_table { WholeTable }
 // Each field's unknown is counted in its own unit. With a unit of 2, the monomials have x/2 in
 // place of x. That makes (x/2 + y/3 + 1)^20 a power of a sum of whole terms, whose numerators would
 // otherwise be too large over their one denominator of 6^20.
-pub type LargeLine {
-  pub readonly products: List<Product>,
-  pub readonly denominator: Int,
-  pub readonly units: List<Int>,
-}
+pub type LargeLine { products: List<Product>, denominator: Int, units: List<Int> }
 
 // With no more terms than this, the general code is quicker.
 const few_terms = 64
@@ -38,6 +36,21 @@ fn evaluate_in_any_units(source: Equation, alphabet: Alphabet) -> LargeLine? {
     units = copy better
     evaluate(source, alphabet, units, edit better) catch Declined {} { return none }
   }
+}
+
+// Returns the step's label if the lines are found to be equivalent. Otherwise it returns none, and
+// their terms have to be compared in full.
+pub fn equivalence(before: LargeLine, after: LargeLine, layout: Layout) -> Label? {
+  if before.units != after.units { return none }
+
+  // The ratio is the same for every term, so any one can stand for them all.
+  ratio = try bands.common_ratio(before.products, after.products, layout)
+  step.label(before.sample(ratio.before), after.sample(ratio.after))
+}
+
+fn LargeLine.sample(self, numerator: Int) -> List<Term> {
+  if numerator == 0 { return [] }
+  [Term { monomial: monomial.constant, coefficient: Fraction(numerator, @denominator) }]
 }
 
 // Returns the terms from the highest monomial down.

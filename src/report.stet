@@ -32,7 +32,8 @@ pub fn check_batch(batch: Batch) -> Findings {
 }
 
 type Reading = equation(Equation) | unreadable(Text)
-type Expanded { line_number: Int, terms: List<Term> }
+type Expansion = terms(List<Term>) | large(LargeLine)
+type Expanded { line_number: Int, expansion: Expansion }
 type NotChecked { reason: Text }
 
 // Each line is compared with the last one before it that could be expanded.
@@ -48,7 +49,7 @@ fn check_problem(lines: [Line], edit found: Findings) {
     _ = {
       letters = alphabet
         else fail NotChecked { reason: "this problem has more than {monomial.word_bits} unknowns" }
-      current = Expanded { line_number: line.number, terms: expand(letters, readings[at]) }
+      current = Expanded { line_number: line.number, expansion: expand(letters, readings[at]) }
       if previous is some(before) { check_step(letters, before, current, edit found) }
       previous = current
     } catch e {
@@ -65,15 +66,22 @@ fn printable(text: Str) -> Text {
   printf.replace_control_chars(unicode.trim(text).replace("\t", " "))
 }
 
-fn expand(alphabet: Alphabet, reading: Reading) -> List<Term> {
+fn expand(alphabet: Alphabet, reading: Reading) -> Expansion {
   match reading {
     :unreadable(reason) => fail NotChecked { reason }
     :equation(source) => {
-      if LargeLine.of(source, alphabet) is some(large) { return large.terms(alphabet.layout) }
-      alphabet.expand(source) catch refusal {
+      if LargeLine.of(source, alphabet) is some(large) { return :large(large) }
+      :terms(alphabet.expand(source) catch refusal {
         fail NotChecked { reason: explain(refusal, alphabet) }
-      }
+      })
     }
+  }
+}
+
+fn Expansion.all_terms(self, alphabet: Alphabet) -> List<Term> {
+  match self {
+    :terms(terms) => terms
+    :large(large) => large.terms(alphabet.layout)
   }
 }
 
@@ -89,11 +97,18 @@ fn explain(refusal: Refusal, alphabet: Alphabet) -> Text {
 }
 
 fn check_step(alphabet: Alphabet, before: Expanded, after: Expanded, edit found: Findings) {
-  label = step.label(before.terms, after.terms)
+  if before.expansion is :large(first)
+      and after.expansion is :large(second)
+      and large_line.equivalence(first, second, alphabet.layout) is some(label) {
+    return found.add_label(label, before.line_number)
+  }
+
+  (was, now) = (before.expansion.all_terms(alphabet), after.expansion.all_terms(alphabet))
+  label = step.label(was, now)
   found.add_label(label, before.line_number)
   if label is not :unexplained { return }
 
-  differences = mismatch.find(before.terms, after.terms)
+  differences = mismatch.find(was, now)
   found.introduce_mismatch(differences.agreeing)
   found.text.extend(
     mismatch_table(alphabet, differences, "line {before.line_number}", "line {after.line_number}")

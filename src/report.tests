@@ -105,3 +105,25 @@ test "a slip in a short line gets the plain version's table" (
   transcript = "({before})/{1 + Int(halved.0)} = 0\n({after})/{1 + Int(halved.1)} = 0\n"
   expect output(transcript) == plain.output(transcript)
 }
+
+test "steps between high powers get the plain version's report" (is_near_limit: Bool) {
+  (left, right) = (random_text.powers_of_sums(is_near_limit), random_text.powers_of_sums(false))
+  transcript = """
+    {left} = {right}
+    {right} = {left}
+    ({left})/6 = ({right})/6
+    {left} - ({right}) = 0
+    {left} = {right} + x
+    {left} = {left}
+    {right} = {right}
+    0 = 0
+
+    """
+  trace(transcript)
+  expect output(transcript) == plain.output(transcript)
+}
+
+test "the factor between large lines may be too large" {
+  expect summary(["(x + 1)^9/2^62 = 0", "4(x + 1)^9 = 0"])
+    .starts_with("not checked: the factor from line 1 is too large to hold")
+}

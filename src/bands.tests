@@ -1,0 +1,57 @@
+type Small = Int where -2 <= it <= 2
+
+// The numerators are those of a polynomial in one unknown, from the constant up.
+fn terms_of(numerators: [Int]) -> List<WholeTerm> {
+  List
+    .filled_by(numerators.size, at => WholeTerm { monomial: u64(at), numerator: numerators[at] })
+    .filter(term => term.numerator != 0)
+}
+
+fn product_of(factor: Int, left: [Int], right: [Int]) -> Product {
+  Product { factor, left: terms_of(left), right: terms_of(right) }
+}
+
+test "a change to any one term of a product is noticed, however many bands there are" (
+  left: [Small; 4],
+  right: [Small; 6],
+  slip: (u8, Small),
+  count: u8,
+  shares: u8,
+) {
+  var plain = List.filled(10, 0)
+  for i, a in left {
+    for j, b in right { plain[i + j] += a * b }
+  }
+
+  var copied = plain.map(numerator => -2 * numerator)
+  copied[slip.0 % 10] += slip.1
+
+  found = common_ratio_in_bands(
+    [product_of(3, left.map(n => Int(n)), right.map(n => Int(n)))],
+    [product_of(1, copied, [1])],
+    1 + count % 12,
+    1 + shares % 4,
+  )
+
+  is_proportional = 10.all_below(i => {
+    (plain[i] == 0) == (copied[i] == 0)
+      and 10.all_below(j => plain[i] * copied[j] == plain[j] * copied[i])
+  })
+
+  expect (found is not none) == is_proportional
+  if found is some(ratio) {
+    expect (ratio == no_terms) == plain.all(numerator => numerator == 0)
+    expect 10.all_below(at => 3 * plain[at] * ratio.after == copied[at] * ratio.before)
+  }
+}
+
+test "bands that each have a ratio of their own don't agree" {
+  (before, after) = ([product_of(1, [1], [1, 1])], [product_of(1, [1], [2, 3])])
+  expect common_ratio_in_bands(before, after, 2, each(1, 2)) is none
+}
+
+test "as many terms, but other ones, don't agree" {
+  before = [product_of(1, [1], [1, 1])]
+  expect common_ratio_in_bands(before, [product_of(1, [1], [0, 0, 1, 1])], each(1, 2), 1) is none
+  expect common_ratio_in_bands(before, [product_of(1, [1], [1, 0, 0, 1])], each(1, 2), 1) is none
+}
