@@ -1,5 +1,8 @@
 // A polynomial over one denominator, whose larger parts aren't multiplied out until they're needed.
 //
+// Powers stay powers for as long as the laws of exponents allow, since expanding one is far less
+// work than multiplying two that have been expanded.
+//
 // Each operation first checks its bounds, and declines if anything might not fit.
 import ./bounds { Bounds }
 import ./fraction { Fraction }
@@ -87,12 +90,25 @@ pub fn Factored.multiply(edit self, take other: Factored, layout: Layout) {
   if @constant() is not none { swap(edit self, edit other) }
   if other.constant() is some(number) { return @scale(number, other.denominator) }
 
+  // A^m A^n is A^(m + n).
+  if (@powers.first() else other.powers.first()) is some(first)
+      and @series_in(first.base) is some(own)
+      and other.series_in(first.base) is some(others) {
+    base = copy first.base
+    @multiply_bounds(other, layout)
+    return @set_series(base, series_product(own, others))
+  }
+
+  // A^n B^n is (AB)^n, which is less work if AB has no more terms than A^2.
+  if @only_power() is some(a) and other.only_power() is some(b) and a.has_shape_of(b) {
+    @multiply_bounds(other, layout)
+    @powers = [a.times(b)]
+    return
+  }
+
   @collect(layout)
   other.collect(layout)
-  @limits = @limits.times(other.limits, layout)
-  @denominator = bounds.product(@denominator, other.denominator)
-  @unit_divisor = bounds.product(@unit_divisor, other.unit_divisor)
-
+  @multiply_bounds(other, layout)
   left = replace(edit @collected, WholeTable()).into_terms()
   right = (take other.collected).into_terms()
   if min(left.size, right.size) < shortest_side {
@@ -113,11 +129,17 @@ pub fn Factored.raise(edit self, exponent: Int, layout: Layout) {
   if exponent == 0 { self = Factored(unit, 1) }
   if exponent <= 1 { return }
 
-  @collect(layout)
-  @limits = @limits.raised(exponent, @collected.terms, layout)
-  @denominator = bounds.power(@denominator, exponent)
-  @unit_divisor = bounds.power(@unit_divisor, exponent)
+  // (A^m)^n is A^(mn).
+  if @powers.first() is some(first) and @series_in(first.base) is some(series) {
+    base = copy first.base
+    @raise_bounds(exponent, [], layout)
+    var raised = copy series
+    for _ in 1..exponent { raised = series_product(raised, series) }
+    return @set_series(base, raised)
+  }
 
+  @collect(layout)
+  @raise_bounds(exponent, @collected.terms, layout)
   base = replace(edit @collected, WholeTable()).into_terms()
   if base.size > 1 {
     @powers.push(Power(base, exponent))
@@ -129,6 +151,71 @@ pub fn Factored.raise(edit self, exponent: Int, layout: Layout) {
 
     @collected.add_row(unit, [raised])
   }
+}
+
+fn Factored.multiply_bounds(edit self, other: Factored, layout: Layout) {
+  @limits = @limits.times(other.limits, layout)
+  @denominator = bounds.product(@denominator, other.denominator)
+  @unit_divisor = bounds.product(@unit_divisor, other.unit_divisor)
+}
+
+fn Factored.raise_bounds(edit self, exponent: Int, terms: [WholeTerm], layout: Layout) {
+  @limits = @limits.raised(exponent, terms, layout)
+  @denominator = bounds.power(@denominator, exponent)
+  @unit_divisor = bounds.power(@unit_divisor, exponent)
+}
+
+// If the numerator is plainly a sum of multiples of the base's powers, returns how many times it
+// has each power, from 0 up.
+fn Factored.series_in(self, base: [WholeTerm]) -> List<Int>? {
+  if not @products.is_empty() or @powers.any(power => power.base != base) { return none }
+
+  var series: List<Int> = if @collected_constant() is some(number) {
+    [number]
+  } else {
+    [0, try @collected_multiple_of(base)]
+  }
+
+  for power in @powers {
+    series.grow_to(power.exponent + 1, 0)
+    series[power.exponent] += power.factor
+  }
+
+  series
+}
+
+fn Factored.collected_multiple_of(self, base: [WholeTerm]) -> Int? {
+  factor = @collected.numerator_of(base[0].monomial) / base[0].numerator
+  is_multiple = factor != 0
+    and @collected.terms.size == base.size
+    and base.all(term => @collected.numerator_of(term.monomial) == i128(factor) * term.numerator)
+  if is_multiple { factor } else { none }
+}
+
+fn Factored.set_series(edit self, base: [WholeTerm], series: [Int]) {
+  @collected.clear()
+  @powers.clear()
+  for exponent, factor in series {
+    if factor == 0 { continue }
+    if exponent == 0 {
+      @collected.add_row(unit, [WholeTerm { ..unit, numerator: factor }])
+    } else {
+      @powers.push(Power { factor, base, exponent })
+    }
+  }
+}
+
+fn series_product(a: [Int], b: [Int]) -> List<Int> {
+  var series = List.filled(a.size + b.size - 1, 0)
+  for i, first in a {
+    for j, second in b { series[i + j] += first * second }
+  }
+
+  series
+}
+
+fn Factored.only_power(self) -> Power? {
+  if @part_count() == 1 and @collected.terms.is_empty() { @powers.first() } else { none }
 }
 
 fn Factored.part_count(self) -> Int { @powers.size + @products.size }

@@ -59,3 +59,18 @@ test "only a line with many terms is worth it" {
   expect has_few_terms(equation.parse("(x + y)^5 = x^18446744073709551615"))
   expect not has_few_terms(equation.parse(each("(x + y)^7 = 0", "(x + y)^99 = 0")))
 }
+
+// Multiplying out the factors first would take up to 38 million products of terms.
+test "the laws of exponents keep a product of powers small" {
+  (sum, signed) = ("(a + b + c + d + e + f)", "(a + b + c - d - e - f)")
+  line = each(
+    "{sum}^11 (2{sum}^13 + 1) = 0",
+    "({sum}^11 + 1/2)^2 = 0",
+    "{sum}^23 (2f + 2e + 2d + 2c + 2b + 2a) = 0",
+    "{sum}^12 {signed}^12 = 0",
+  )
+  source = equation.parse(line)
+  alphabet = Alphabet.of([source]) else panic("six unknowns fit")
+  found = LargeLine.of(source, alphabet) else panic("these lines fit")
+  expect found.products.sum(product => product.left.size * product.right.size) < 200_000
+}

@@ -21,6 +21,21 @@ pub fn Power.new(take sum: List<WholeTerm>, exponent: Int) -> Power {
   Power { factor: common.pow(exponent), base: sum, exponent }
 }
 
+// Whether the two have the same exponent, and their bases the same monomials.
+pub fn Power.has_shape_of(self, other: Power) -> Bool {
+  @exponent == other.exponent
+    and @base.map(term => term.monomial) == other.base.map(term => term.monomial)
+}
+
+pub fn Power.times(self, other: Power) -> Power {
+  require @exponent == other.exponent
+
+  var scratch = WholeTable()
+  var product = Power(multiplied(@base, other.base, edit scratch), @exponent)
+  product.factor *= @factor * other.factor
+  product
+}
+
 // Returns the greatest divisor of all the numerators and of one more number.
 pub fn common_divisor(terms: [WholeTerm], number: Int) -> Int {
   var common = number

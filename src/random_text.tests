@@ -99,5 +99,7 @@ pub fn powers_of_sums(is_near_limit: Bool) -> Text {
     "{a}{b}/7 - {c}({number})",
     "({a} + {number})^2 - {b}",
     "({number})({a})^3 + {b}{c}",
+    "(x + 2y + 1)^{usual_exponent} (4 - 2x + 2y)^{usual_exponent}/3 - {a}",
+    "{a}({number})({b} - {c})",
   ])
 }
