@@ -1,10 +1,11 @@
 // Compares two sums of products without ever holding all their terms.
 //
-// A monomial's band is its word's remainder by a prime. Multiplying monomials adds their words, and
-// so their bands, which tells us the pairs of terms that make up any one band. Like terms are in
-// the same band, so each can be collected and compared alone, in tables that stay in the cache.
+// A monomial's band is the remainder, by a prime, of some fields of its word. Multiplying monomials
+// adds their words, and so their bands, which tells us the pairs of terms that make up any one
+// band. Like terms are in the same band, so each can be collected and compared alone, in tables
+// that stay in the cache.
 import parallel
-import ./monomial { Layout }
+import ./monomial { Layout, Monomial }
 import ./powers { Product }
 import ./whole_table { WholeTable, WholeTerm }
 
@@ -17,49 +18,89 @@ const no_terms = Ratio { before: 0, after: 0 }
 const primes: List<Int> = [3, 5, 11, 19, 37, 59, 107, 227, 467, 1019, 2027, 4079]
 
 // Bands are about this size, unless that would cut the products' rows shorter than `shortest_row`.
-const pairs_in_band = 4096
-const shortest_row = 8
+const pairs_in_band = 1024
+const shortest_row = 32
 
 // Less work than this isn't worth handing to another core.
 const pairs_for_a_core = 128 * 1024
 const most_shares = 8
 
+// The mask has whole fields.
+type Banding { mask: u64, count: Int }
+
+inline fn Banding.band_of(self, term: WholeTerm) -> Int {
+  Int((term.monomial & @mask) % u64(@count))
+}
+
 // Returns none unless the two sums have the same monomials, and all their numerators are in one
 // ratio.
 pub fn common_ratio(before: [Product], after: [Product], layout: Layout) -> Ratio? {
   pairs = max(count_pairs(before), count_pairs(after))
-  count = band_count(min(most_bands(before), most_bands(after)), pairs, layout)
-  shares = (pairs / pairs_for_a_core).clamp(1, min(count, most_shares))
-  common_ratio_in_bands(before, after, count, shares)
+  banding = choose_banding(before, after, layout)
+  shares = (pairs / pairs_for_a_core).clamp(1, min(banding.count, most_shares))
+  common_ratio_in_bands(before, after, banding, shares)
 }
 
-fn count_pairs(products: [Product]) -> Int {
-  products.sum(each => each.left.size * each.right.size)
+fn count_pairs(products: [Product]) -> Int { products.sum(product => product.pairs()) }
+
+// Any banding gives the same answer. The two sides of a power's products share no unknown, so if
+// only those on the left count, then each right side stays in one piece.
+fn choose_banding(before: [Product], after: [Product], layout: Layout) -> Banding {
+  larger = if count_pairs(before) >= count_pairs(after) { before } else { after }
+  var mask = u64.max_value()
+  if larger.max_by(product => product.pairs()) is some(largest) and used_bits(largest.left) != 0 {
+    mask = whole_fields(used_bits(largest.left), layout)
+  }
+
+  pairs = count_pairs(larger)
+  cut_rows = count_cut_rows(before, mask) + count_cut_rows(after, mask)
+  most = min(pairs / pairs_in_band, pairs / max(cut_rows * shortest_row, 1))
+
+  // If every field's unit had a remainder of 1, all the terms of one degree would share a band.
+  count = primes.last_where(prime => {
+    prime <= most and (layout.fields == 1 or layout.unknown(1) % u64(prime) != 1)
+  })
+
+  Banding { mask, count: count else 1 }
 }
 
-fn most_bands(products: [Product]) -> Int {
-  rows = products.sum(each => min(each.left.size, each.right.size))
-  pairs = count_pairs(products)
-  if pairs <= pairs_in_band { Int.max_value() } else { pairs / (rows * shortest_row) }
+fn used_bits(terms: [WholeTerm]) -> u64 {
+  var bits: u64 = 0
+  for term in terms { bits |= term.monomial }
+  bits
 }
 
-// If every field's unit had a remainder of 1, all the terms of one degree would share a band.
-fn band_count(most: Int, pairs: Int, layout: Layout) -> Int {
-  primes.last_where(prime => {
-    prime <= min(most, pairs / pairs_in_band)
-      and (layout.fields == 1 or layout.unknown(1) % u64(prime) != 1)
-  }) else 1
+fn whole_fields(bits: Monomial, layout: Layout) -> u64 {
+  var mask: u64 = 0
+  for field in 0..layout.fields {
+    if layout.exponent(bits, field) != 0 { mask |= layout.unknown(field) * layout.max_exponent() }
+  }
+
+  mask
 }
 
-fn common_ratio_in_bands(before: [Product], after: [Product], count: Int, shares: Int) -> Ratio? {
-  banded_before = before.map(product => BandedProduct(product, count))
-  banded_after = after.map(product => BandedProduct(product, count))
+// Counts the rows that would have a piece in every band.
+fn count_cut_rows(products: [Product], mask: u64) -> Int {
+  products.sum(product => {
+    is_cut = (used_bits(product.left) & mask) != 0 and (used_bits(product.right) & mask) != 0
+    if is_cut { min(product.left.size, product.right.size) } else { 0 }
+  })
+}
+
+fn common_ratio_in_bands(
+  before: [Product],
+  after: [Product],
+  banding: Banding,
+  shares: Int,
+) -> Ratio? {
+  banded_before = before.map(product => BandedProduct(product, banding))
+  banded_after = after.map(product => BandedProduct(product, banding))
   ratios = parallel.filled_by(shares, share => {
     var was = WholeTable(), now = WholeTable(), ratio: Ratio? = no_terms
     var band = share
-    while band < count and ratio is some(so_far) {
-      collect_band(banded_before, band, edit was)
-      collect_band(banded_after, band, edit now)
+    while band < banding.count and ratio is some(so_far) {
+      collect_band(banded_before, band, banding.count, edit was)
+      collect_band(banded_after, band, banding.count, edit now)
       ratio = ratio_of_terms(was, now.terms, so_far)
       band += shares
     }
@@ -107,45 +148,58 @@ fn ratio_of_terms(before: WholeTable, after: [WholeTerm], so_far: Ratio) -> Rati
   ratio
 }
 
-// The shorter side's terms have the factor in them. The longer side's are sorted by band, and
-// `starts` says where each band begins, and where the last one ends.
-type BandedProduct { shorter: List<(WholeTerm, Int)>, longer: List<WholeTerm>, starts: List<Int> }
+// Terms in the order of their bands. `starts` says where each band begins, and where the last ends.
+type Banded { terms: List<WholeTerm>, starts: List<u32> }
 
-fn BandedProduct.new(product: Product, count: Int) -> BandedProduct {
-  (shorter, longer) = if product.left.size <= product.right.size {
-    (product.left[..], product.right[..])
-  } else {
-    (product.right[..], product.left[..])
+fn Banded.new(terms: [WholeTerm], banding: Banding) -> Banded {
+  if (used_bits(terms) & banding.mask) == 0 {
+    return Banded { terms, starts: [0, u32(terms.size)] }
   }
 
-  var starts = List.filled(count + 1, 0), sorted = List.filled(longer.size, whole_table.unit)
-  for term in longer { starts[band_of(term, count)] += 1 }
-  for band in 0..count { starts[band + 1] += starts[band] }
-  for term in reverse longer {
-    edit start = starts[band_of(term, count)]
-    start -= 1
-    sorted[start] = term
+  bands = terms.map(term => u16(banding.band_of(term)))
+  var starts = List<u32>.filled(banding.count + 1, 0)
+  for band in bands { starts[band] += 1 }
+  for band in 0..banding.count { starts[band + 1] += starts[band] }
+
+  var sorted = List.filled(terms.size, whole_table.unit)
+  for at, band in reverse bands {
+    starts[band] -= 1
+    sorted[starts[band]] = terms[at]
   }
 
-  multipliers = shorter.map(term => {
-    (WholeTerm { ..term, numerator: product.factor * term.numerator }, band_of(term, count))
-  })
-
-  BandedProduct { shorter: multipliers, longer: sorted, starts }
+  Banded { terms: sorted, starts }
 }
 
-inline fn band_of(term: WholeTerm, count: Int) -> Int { Int(term.monomial % u64(count)) }
+fn Banded.band_count(self) -> Int { @starts.size - 1 }
 
-fn collect_band(products: [BandedProduct], band: Int, edit collected: WholeTable) {
+inline fn Banded.band(self, band: Int) -> [WholeTerm] {
+  if band < @band_count() { @terms[@starts[band]..@starts[band + 1]] } else { @terms[..0] }
+}
+
+// The outer side is the one with terms in fewer bands, and `outer_bands` lists those.
+type BandedProduct { factor: Int, outer: Banded, outer_bands: List<Int>, inner: Banded }
+
+fn BandedProduct.new(product: Product, banding: Banding) -> BandedProduct {
+  var outer = Banded(product.left, banding), inner = Banded(product.right, banding)
+  if outer.occupied_bands().size > inner.occupied_bands().size { swap(edit outer, edit inner) }
+  BandedProduct { factor: product.factor, outer_bands: outer.occupied_bands(), outer, inner }
+}
+
+fn Banded.occupied_bands(self) -> List<Int> {
+  var found = List<Int>()
+  for band in 0..@band_count() {
+    if not @band(band).is_empty() { found.push(band) }
+  }
+
+  found
+}
+
+fn collect_band(products: [BandedProduct], band: Int, count: Int, edit collected: WholeTable) {
   collected.clear()
   for product in products {
-    count = product.starts.size - 1
-    for (multiplier, own_band) in product.shorter {
-      other = band - own_band + count * Int(band < own_band)
-      collected.add_row(
-        multiplier,
-        product.longer[product.starts[other]..product.starts[other + 1]],
-      )
+    for outer in product.outer_bands {
+      inner = if band >= outer { band - outer } else { band - outer + count }
+      collected.add_product(product.factor, product.outer.band(outer), product.inner.band(inner))
     }
   }
 }

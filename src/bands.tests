@@ -11,6 +11,8 @@ fn product_of(factor: Int, left: [Int], right: [Int]) -> Product {
   Product { factor, left: terms_of(left), right: terms_of(right) }
 }
 
+fn in_bands(count: Int) -> Banding { Banding { mask: u64.max_value(), count } }
+
 test "a change to any one term of a product is noticed, however many bands there are" (
   left: [Small; 4],
   right: [Small; 6],
@@ -29,7 +31,7 @@ test "a change to any one term of a product is noticed, however many bands there
   found = common_ratio_in_bands(
     [product_of(3, left.map(n => Int(n)), right.map(n => Int(n)))],
     [product_of(1, copied, [1])],
-    1 + count % 12,
+    in_bands(1 + count % 12),
     1 + shares % 4,
   )
 
@@ -47,11 +49,33 @@ test "a change to any one term of a product is noticed, however many bands there
 
 test "bands that each have a ratio of their own don't agree" {
   (before, after) = ([product_of(1, [1], [1, 1])], [product_of(1, [1], [2, 3])])
-  expect common_ratio_in_bands(before, after, 2, each(1, 2)) is none
+  expect common_ratio_in_bands(before, after, in_bands(2), each(1, 2)) is none
 }
 
 test "as many terms, but other ones, don't agree" {
   before = [product_of(1, [1], [1, 1])]
-  expect common_ratio_in_bands(before, [product_of(1, [1], [0, 0, 1, 1])], each(1, 2), 1) is none
-  expect common_ratio_in_bands(before, [product_of(1, [1], [1, 0, 0, 1])], each(1, 2), 1) is none
+  expect common_ratio_in_bands(before, [product_of(1, [1], [0, 0, 1, 1])], in_bands(each(1, 2)), 1)
+    is none
+  expect common_ratio_in_bands(before, [product_of(1, [1], [1, 0, 0, 1])], in_bands(each(1, 2)), 1)
+    is none
+}
+
+test "a power agrees with its terms, when only some unknowns decide the band" {
+  layout = Layout(6)
+  sum = List.filled_by(6, field => WholeTerm { monomial: layout.unknown(field), numerator: 1 })
+  products = powers.Power(sum, 12).products(layout)
+
+  var collected = WholeTable()
+  for product in products {
+    collected.add_product(5 * product.factor, product.left, product.right)
+  }
+
+  var flat = [Product { factor: 1, left: [whole_table.unit], right: collected.terms }]
+
+  banding = choose_banding(products, flat, layout)
+  expect banding.count == 5 and banding.mask == 0x0fff_ffff_c000_0000
+  expect common_ratio(products, flat, layout) is some(ratio) and ratio.after == 5 * ratio.before
+
+  flat[0].right[each(0, 3000, 6187)].numerator += 1
+  expect common_ratio(products, flat, layout) is none
 }

@@ -9,6 +9,8 @@ import ./whole_table { WholeTable, WholeTerm, unit }
 // A product that has yet to be multiplied out. The factor isn't zero.
 pub data Product { factor: Int, left: List<WholeTerm>, right: List<WholeTerm> }
 
+pub fn Product.pairs(self) -> Int { @left.size * @right.size }
+
 // A multiple of a power of a sum. The base is from the highest monomial down, its first numerator
 // is positive, and its numerators have no common divisor. So equal powers have equal bases.
 pub data Power { factor: Int, base: List<WholeTerm>, exponent: Int }
