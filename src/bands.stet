@@ -194,12 +194,24 @@ fn Banded.occupied_bands(self) -> List<Int> {
   found
 }
 
-fn collect_band(products: [BandedProduct], band: Int, count: Int, edit collected: WholeTable) {
-  collected.clear()
+// Calls `visit` with each pair of lists whose product lies in the band.
+inline fn each_piece(
+  products: [BandedProduct],
+  band: Int,
+  count: Int,
+  visit: fn(Int, [WholeTerm], [WholeTerm]),
+) {
   for product in products {
     for outer in product.outer_bands {
       inner = if band >= outer { band - outer } else { band - outer + count }
-      collected.add_product(product.factor, product.outer.band(outer), product.inner.band(inner))
+      visit(product.factor, product.outer.band(outer), product.inner.band(inner))
     }
   }
+}
+
+fn collect_band(products: [BandedProduct], band: Int, count: Int, edit collected: WholeTable) {
+  var pairs = 0
+  each_piece(products, band, count, (_, a, b) => { pairs += a.size * b.size })
+  collected.clear(pairs)
+  each_piece(products, band, count, (factor, a, b) => collected.add_product(factor, a, b))
 }

@@ -56,6 +56,10 @@ pub fn Factored.check_denominators(self) { _ = bounds.product(@denominator, @uni
 
 // Returns products that add up to the numerator.
 pub fn Factored.into_products(take self, layout: Layout) -> List<Product> {
+  // In this order, equal lines tend to give their terms in the same order, which is quick to
+  // compare.
+  @powers.sort_by(power => -power.exponent)
+
   var found = take @products
   for power in @powers { found.append(power.products(layout)) }
   found.push(Product { factor: 1, left: [unit], right: (take @collected).into_terms() })
@@ -193,7 +197,7 @@ fn Factored.collected_multiple_of(self, base: [WholeTerm]) -> Int? {
 }
 
 fn Factored.set_series(edit self, base: [WholeTerm], series: [Int]) {
-  @collected.clear()
+  @collected = WholeTable()
   @powers.clear()
   for exponent, factor in series {
     if factor == 0 { continue }

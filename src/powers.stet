@@ -51,39 +51,59 @@ pub fn common_divisor(terms: [WholeTerm], number: Int) -> Int {
 
 // Returns products that add up to this power.
 pub fn Power.products(self, layout: Layout) -> List<Product> {
-  (first, second) = split(layout, @base)
-  if second.all(term => term.monomial == monomial.constant) {
+  (first, second) = split(layout, @base) else {
     var raised: List<WholeTerm> = [unit], collected = WholeTable()
     for _ in 0..@exponent { raised = multiplied(raised, @base, edit collected) }
     return [Product { factor: @factor, left: [unit], right: raised }]
   }
 
-  var falling = all_powers(second, @exponent), found = List<Product>(), factor = @factor
-  for left in take all_powers(first, @exponent) {
+  var falling = all_powers(layout, second, @exponent), found = List<Product>(), binomial = 1
+  for left in take all_powers(layout, first, @exponent) {
     right = falling.pop() else panic("both halves have as many powers")
-    found.push(Product { factor, left, right })
-    factor = Int(i128(factor) * falling.size / found.size)
+    found.push(Product { factor: @factor * binomial, left, right })
+    binomial = next_binomial(binomial, @exponent, found.size)
   }
 
   found
 }
 
+// Returns "n choose k", given "n choose k - 1".
+fn next_binomial(previous: Int, n: Int, k: Int) -> Int { Int(i128(previous) * (n - k + 1) / k) }
+
 // Returns every power of the sum from 0 up to the highest.
-fn all_powers(sum: [WholeTerm], highest: Int) -> List<List<WholeTerm>> {
+fn all_powers(layout: Layout, sum: [WholeTerm], highest: Int) -> List<List<WholeTerm>> {
   var found: List<List<WholeTerm>> = [[unit]], collected = WholeTable()
-  for exponent in 0..highest { found.push(multiplied(found[exponent], sum, edit collected)) }
+  (first, second) = split(layout, sum) else {
+    for exponent in 0..highest { found.push(multiplied(found[exponent], sum, edit collected)) }
+    return found
+  }
+
+  (lefts, rights) = (all_powers(layout, first, highest), all_powers(layout, second, highest))
+  for exponent in 1..=highest {
+    collected.clear(
+      List.filled_by(exponent + 1, k => lefts[k].size * rights[exponent - k].size).sum()
+    )
+    var binomial = 1
+    for taken in 0..=exponent {
+      collected.add_product(binomial, lefts[taken], rights[exponent - taken])
+      binomial = next_binomial(binomial, exponent, taken + 1)
+    }
+
+    found.push(copy collected.terms)
+  }
+
   found
 }
 
 pub fn multiplied(a: [WholeTerm], b: [WholeTerm], edit scratch: WholeTable) -> List<WholeTerm> {
-  scratch.clear()
+  scratch.clear(a.size * b.size)
   scratch.add_product(1, a, b)
   copy scratch.terms
 }
 
 // Divides a sum into two that share no unknown, about evenly if it can. The second has the
-// constant.
-fn split(layout: Layout, sum: [WholeTerm]) -> (List<WholeTerm>, List<WholeTerm>) {
+// constant. Returns none if it would have nothing else.
+fn split(layout: Layout, sum: [WholeTerm]) -> (List<WholeTerm>, List<WholeTerm>)? {
   unknown_sets = sum.map(term => unknowns_in(layout, term.monomial))
   var chosen: u64 = 0
   for seed in unknown_sets {
@@ -99,6 +119,7 @@ fn split(layout: Layout, sum: [WholeTerm]) -> (List<WholeTerm>, List<WholeTerm>)
     if (unknown_sets[at] & chosen) != 0 { first.push(term) } else { second.push(term) }
   }
 
+  if second.all(term => term.monomial == monomial.constant) { return none }
   (first, second)
 }
 

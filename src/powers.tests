@@ -5,15 +5,15 @@ fn of_pairs(pairs: [(u64, Int)]) -> List<WholeTerm> {
   pairs.map(((key, numerator)) => WholeTerm { monomial: key, numerator })
 }
 
-fn halves(keys: [u64]) -> (List<u64>, List<u64>) {
-  (first, second) = split(layout, of_pairs(keys.map(key => (key, 1))))
+fn halves(keys: [u64]) -> (List<u64>, List<u64>)? {
+  (first, second) = try split(layout, of_pairs(keys.map(key => (key, 1))))
   (first.map(term => term.monomial), second.map(term => term.monomial))
 }
 
 test "a sum is split between unknowns that share no term" {
   expect halves([0x01000000, 0x010000, 0x0100, 0x01, 0]) == ([0x01000000, 0x010000], [0x0100, 1, 0])
   expect halves([0x01000000, 0x010100, 0x0101, 0x02]) == ([0x01000000], [0x010100, 0x0101, 0x02])
-  expect halves([0x010000, 0x0101, 0x010100, 0]) == ([0x010000, 0x0101, 0x010100], [0])
+  expect halves([0x010000, 0x0101, 0x010100, 0]) is none
 }
 
 expect Power(of_pairs([(0, 4), (1, -6)]), 3)
@@ -31,7 +31,7 @@ test "the products add up to the sum multiplied by itself" (numerators: [Small; 
   var expected: List<WholeTerm> = [unit], collected = WholeTable()
   for _ in 0..times % 6 { expected = multiplied(expected, sum, edit collected) }
 
-  collected.clear()
+  collected.clear(0)
   for product in Power(sum, times % 6).products(layout) {
     collected.add_product(product.factor, product.left, product.right)
   }

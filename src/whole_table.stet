@@ -11,18 +11,23 @@ import ./monomial { Monomial }
 
 pub data WholeTerm { monomial: Monomial, numerator: Int }
 
-// A slot holds a position in `terms` plus one, or zero. The number of slots is a power of two.
-pub type WholeTable { pub readonly terms: List<WholeTerm>, slots: List<u32> }
+// A slot holds a position in `terms` plus one, or zero.
+pub type WholeTable { pub readonly terms: List<WholeTerm>, slots: List<u32>, most_terms: Size = 0 }
 
-const slots_per_term = 4
+const fewest_slots_per_term = 4
+const usual_slots_per_term = 8
 
 pub const unit = WholeTerm { monomial: monomial.constant, numerator: 1 }
 
 pub fn WholeTable.new() -> WholeTable { WholeTable { terms: [], slots: List.filled(4, 0) } }
 
-pub fn WholeTable.clear(edit self) {
+// Empties the table, and sizes it for a product with this many pairs of terms. They may well
+// collect into fewer, so it doesn't take more room than it has had before.
+pub fn WholeTable.clear(edit self, pairs: Int) {
+  @most_terms = max(@most_terms, @terms.size)
   @terms.clear()
-  @slots.fill(0)
+  @slots.clear()
+  @slots.grow_by(usual_slots_per_term * min(pairs, max(2 * @most_terms, 2048)) + 1, 0)
 }
 
 pub fn WholeTable.into_terms(take self) -> List<WholeTerm> { take @terms }
@@ -35,7 +40,7 @@ pub inline fn WholeTable.numerator_of(self, key: Monomial) -> Int {
 
 // Adds each of the row's terms, multiplied by this one. No numerator may be zero.
 pub fn WholeTable.add_row(edit self, multiplier: WholeTerm, row: [WholeTerm]) {
-  if slots_per_term * (@terms.size + row.size) > @slots.size { @grow(row.size) }
+  if fewest_slots_per_term * (@terms.size + row.size) > @slots.size { @grow(row.size) }
 
   for term in row {
     key = multiplier.monomial + term.monomial
@@ -67,10 +72,7 @@ pub inline fn WholeTable.change_numerators(edit self, change: fn(Int) -> Int) {
 
 fn WholeTable.grow(edit self, more: Size) {
   hint.no_inline()
-  var count = @slots.size
-  while count < slots_per_term * (@terms.size + more) { count *= 2 }
-
-  @slots = List.filled(count, 0)
+  @slots = List.filled(max(2 * @slots.size, fewest_slots_per_term * (@terms.size + more)), 0)
   for at, term in @terms {
     @slots[find_slot(@slots, @terms, term.monomial)] = u32(at + 1)
   }
@@ -80,10 +82,14 @@ inline fn home(slots: [u32], key: Monomial) -> Int {
   Int(monomial.hash(key).mul_high(u64(slots.size)))
 }
 
+inline fn following(slots: [u32], at: Int) -> Int {
+  if at + 1 < slots.size { at + 1 } else { 0 }
+}
+
 // Returns the slot that holds the monomial, or else the empty one where it belongs.
 inline fn find_slot(slots: [u32], terms: [WholeTerm], key: Monomial) -> Int {
   var at = home(slots, key)
-  while slots[at] != 0 and terms[slots[at] - 1].monomial != key { at = (at + 1) & (slots.size - 1) }
+  while slots[at] != 0 and terms[slots[at] - 1].monomial != key { at = following(slots, at) }
   at
 }
 
@@ -96,16 +102,15 @@ fn WholeTable.remove_at(edit self, removed: Int) {
   @terms.swap_remove(position - 1)
 
   // Move back each later slot of the run whose search would otherwise stop at the gap.
-  mask = @slots.size - 1
-  var gap = removed, at = (removed + 1) & mask
+  var gap = removed, at = following(@slots, removed)
   while @slots[at] != 0 {
-    distance_from_home = (at - home(@slots, @terms[@slots[at] - 1].monomial)) & mask
-    if distance_from_home >= ((at - gap) & mask) {
+    distance_from_home = (at - home(@slots, @terms[@slots[at] - 1].monomial)).floor_mod(@slots.size)
+    if distance_from_home >= (at - gap).floor_mod(@slots.size) {
       @slots[gap] = @slots[at]
       gap = at
     }
 
-    at = (at + 1) & mask
+    at = following(@slots, at)
   }
 
   @slots[gap] = 0

@@ -22,7 +22,7 @@ test "a product's canceled terms are gone" {
   collected.add_product(3, List.filled_by(1000, n => term(u64(n), 1)), [term(1, 1), term(0, -1)])
   expect collected.terms.sorted_by(found => found.monomial) == [term(0, -3), term(1000, 3)]
 
-  collected.clear()
+  collected.clear(0)
   expect collected.terms.is_empty() and collected.numerator_of(0) == 0
 }
 
