@@ -2,6 +2,7 @@
 //
 // It declines every mistake and all rarer notation, so it never has to say what's wrong. The text
 // has to end with a line feed, which stops every scan.
+import arrays
 import hint
 import ./monomial { Monomial }
 import ./small_table { Declined, SmallTable, max_unknowns, small }
@@ -78,21 +79,117 @@ pub inline fn expand(
   edit terms: SmallTable,
   edit spare: [SmallTable],
 ) -> Size {
-  terms.clear()
-  var at = start
-  for sign in [1, -1] {
-    at = add_sum(text, at, sign, edit letters, edit terms, edit spare)
-    if sign == 1 {
-      if text[at] != '=' { fail Declined {} }
-      at += 1
-    }
-  }
-
-  at
+  (end, equals_signs) = read_sum(text, start, edit letters, edit terms, edit spare)
+  if equals_signs != 1 { fail Declined {} }
+  end
 }
 
-// Adds or subtracts a sum of products, and returns the offset of what follows it.
-inline fn add_sum(
+// Replaces the terms with a sum of products, in which those after an = sign are subtracted. Returns
+// the offset of what follows the sum, and the number of = signs in it.
+inline fn read_sum(
+  text: [u8],
+  start: Size,
+  edit letters: Letters,
+  edit terms: SmallTable,
+  edit spare: [SmallTable],
+) -> (Size, Int) {
+  terms.clear()
+  var at = start, sign: Sign = 1, side: Sign = 1, equals_signs: Size = 0
+  loop {
+    at = add_usual_term(text, at, sign, letters, edit terms)
+      else add_product(text, at, sign, edit letters, edit terms, edit spare)
+
+    // Which sign comes next is hard to predict, so only the end of the sum takes a branch.
+    next = text[at]
+    if separators[next].sign == 0 { return (at, equals_signs) }
+    equals_signs += Int(next == '=')
+    side = if next == '=' { -1 } else { side }
+    (at, sign) = (at + 1, side * separators[next].sign)
+  }
+}
+
+type Sign = Int where -1 <= it <= 1
+
+// What a byte means after a term. The sign is that of the next term, or zero if there's none.
+type Separator { ends_term: Bool, sign: i8 where -1 <= it <= 1 }
+
+const separators: [Separator; 256] = arrays.filled_by(byte => match u8(byte) {
+  '+' | '=' => Separator { ends_term: true, sign: 1 }
+  '-' => Separator { ends_term: true, sign: -1 }
+  ')' | '#' | '\r' | '\n' => Separator { ends_term: true, sign: 0 }
+  else => Separator { ends_term: false, sign: 0 }
+})
+
+// A usual term, with the spaces around it, is shorter than this.
+const window_size = 32
+
+// Adds a term such as -3x^2, 5/4, x/2, 1/2 x or 2*x, and returns the offset of what follows it.
+// Returns none for any other. Which parts a term has is hard to predict, so this hardly branches.
+inline fn add_usual_term(
+  text: [u8],
+  start: Size,
+  sign: Sign,
+  letters: Letters,
+  edit terms: SmallTable,
+) -> Size? {
+  if start + window_size > text.size { return none }
+
+  window = text[start..start + window_size]
+  space = Int(window[0] == ' ')
+  is_negated = window[space] == '-'
+  first_at = space + Int(is_negated)
+  first = read_piece(window, first_at, letters, false)
+  if first.end == first_at { return none }
+
+  numerator = first.number * (if is_negated { -sign } else { sign })
+  end = first.end + Int(window[first.end] == ' ')
+  if separators[window[end]].ends_term {
+    terms.add(first.powers, numerator, 1)
+    return start + end
+  }
+
+  second = read_piece(window, end + 1, letters, true)
+  second_end = second.end + Int(window[second.end] == ' ')
+  if not separators[window[second_end]].ends_term { return none }
+
+  if window[end] == '/' and window[end + 1].is_digit() and second.number > 0 {
+    terms.add(first.powers + second.powers, numerator, second.number)
+  } else if window[end] == '*' and second.end > end + 1 {
+    terms.add(first.powers + second.powers, numerator * second.number, 1)
+  } else {
+    return none
+  }
+
+  start + second_end
+}
+
+data Piece { number: u16, powers: Monomial, end: Int }
+
+// Reads up to four digits, a letter that's been seen, and ^2. Any of them may be missing.
+inline fn read_piece(window: [u8], start: Int, letters: Letters, allows_space: Bool) -> Piece {
+  require 0 <= start <= window.size - 9
+
+  // Each byte of `values` is below 10 just where there's a digit.
+  values = u64(window.load_le32(start) ^ 0x3030_3030)
+  not_digits = ((values + 0x80_7676_7676) | values) & 0x80_8080_8080
+  digit_count = min(not_digits.trailing_zeros() / 8, 4)
+  digits = u32.wrap(values <<% (32 - 8 * digit_count))
+  pairs = ((digits *% 0x0a01) >> 8) & 0x00ff_00ff
+  number = u16((pairs *% 0x64_0001) >> 16)
+
+  var at = start + digit_count
+  if allows_space { at += Int(window[at] == ' ') & Int(digit_count > 0) }
+  first_power = letters.first_powers[window[at]]
+  is_squared = Int(window.load_le16(at + 1) == 0x325e)
+  Piece {
+    number: if digit_count == 0 { 1 } else { number },
+    powers: first_power <<% is_squared,
+    end: at + (if first_power == 0 { 0 } else { 1 + 2 * is_squared }),
+  }
+}
+
+// Adds or subtracts any product, and returns the offset of what follows it.
+fn add_product(
   text: [u8],
   start: Size,
   sign: Int,
@@ -100,6 +197,8 @@ inline fn add_sum(
   edit terms: SmallTable,
   edit spare: [SmallTable],
 ) -> Size {
+  hint.no_inline()
+
   // The product so far is this term, times the first spare table if it has had parentheses.
   var numerator = sign, denominator = 1, powers = monomial.constant, has_parentheses = false
   var at = start, is_dividing = false
@@ -141,9 +240,7 @@ inline fn add_sum(
       terms.add(powers, numerator, denominator)
     }
 
-    if next is not '+' | '-' { return at }
-    (numerator, denominator) = (if next == '+' { sign } else { -sign }, 1)
-    (powers, has_parentheses, at) = (monomial.constant, false, at + 1)
+    return at
   }
 }
 
@@ -163,11 +260,10 @@ fn multiply_by_parentheses(
     return end
   }
 
-  spare[0].clear()
-  var at = add_sum(text, start, 1, edit letters, edit spare[0], edit spare[1..])
-  if text[at] != ')' { fail Declined {} }
+  (closing, equals_signs) = read_sum(text, start, edit letters, edit spare[0], edit spare[1..])
+  if text[closing] != ')' or equals_signs > 0 { fail Declined {} }
 
-  at += 1
+  var at: Size = closing + 1
   times = exponent(text, edit at)
   if times > 1 { spare[1].set(spare[0]) }
   for _ in 1..times { multiply(edit spare[0], spare[1], edit spare[2]) }

@@ -1,3 +1,4 @@
+import sim
 import ./equation
 import ./expansion { Alphabet }
 import ./fraction { Fraction }
@@ -50,9 +51,21 @@ test "what doesn't fit in a small table is declined" {
 
 test "an accepted line has the general code's terms" (is_extreme: Bool, has_slip: Bool) {
   style = if is_extreme { random_text.extreme } else { random_text.everyday }
-  var line = "{random_text.formula(style, 2)} = {random_text.formula(style, 1)}"
+  var line =
+    "{random_text.formula(style, 2)} = {random_text.formula(style, 1)}{" ".repeat(Sim.below(40))}"
   if has_slip { line = random_text.miscopied(line) }
 
   trace(line)
   if short_terms(line) is some(found) { expect found == general_terms(line) }
+}
+
+// The spaces at the end leave room for the last term's window.
+test "every short run of a usual term's parts is read as the general code reads it" {
+  parts = ["", "0", "7", "1234", "x", "^2", "/", "*", " ", "-"]
+  first = each(parts)
+  for n in 0..1000 {
+    term = "{first}{parts[n % 10]}{parts[n / 10 % 10]}{parts[n / 100]}"
+    line = "x + {term} = 1{" ".repeat(window_size)}"
+    if short_terms(line) is some(found) { expect found == general_terms(line) }
+  }
 }

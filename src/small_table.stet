@@ -20,6 +20,9 @@ const top_bits: u64 = 0x8080_8080_8080_8080
 const slot_count = 64
 const most_crowded = 48
 
+pub type Small = Int where -max_small <= it <= max_small
+type Count = Int where 0 <= it <= max_small
+type Denominator = Int where 1 <= it <= max_small
 pub type Slot = Int where 0 <= it < slot_count
 
 // - `used` has a bit for each slot that holds a term. What's in the other slots means nothing.
@@ -27,9 +30,9 @@ pub type Slot = Int where 0 <= it < slot_count
 pub type SmallTable {
   pub readonly monomials: [Monomial; slot_count],
   pub readonly numerators: [Int; slot_count],
-  pub readonly denominator: Int,
+  pub readonly denominator: Denominator,
   pub readonly used: u64,
-  weight: Int,
+  weight: Count,
 }
 
 pub fn SmallTable.new() -> SmallTable {
@@ -42,8 +45,13 @@ pub fn SmallTable.new() -> SmallTable {
   }
 }
 
-pub inline fn small(number: Int) -> Int {
+pub inline fn small(number: Int) -> Small {
   if not (-max_small <= number <= max_small) { fail Declined {} }
+  number
+}
+
+inline fn count(number: Int) -> Count {
+  if number > max_small { fail Declined {} }
   number
 }
 
@@ -68,9 +76,9 @@ inline fn each_bit<E>(bits: u64, visit: fn(Slot) fails E) {
 // Returns zero if there's no such term.
 pub inline fn SmallTable.numerator_of(self, key: Monomial) -> Int { @numerator_at(@find_slot(key)) }
 
-pub inline fn SmallTable.add(edit self, key: Monomial, numerator: Int, denominator: Int) {
+pub inline fn SmallTable.add(edit self, key: Monomial, numerator: Small, denominator: Small) {
   scaled = @over_own_denominator(numerator, denominator)
-  @weight = small(@weight + scaled.abs())
+  @weight = count(@weight + scaled.abs())
   @collect(key, scaled)
 }
 
@@ -106,7 +114,7 @@ pub fn SmallTable.set(edit self, other: SmallTable) {
 }
 
 // Returns a fraction's numerator over the table's denominator, which grows first if it has to.
-inline fn SmallTable.over_own_denominator(edit self, numerator: Int, denominator: Int) -> Int {
+inline fn SmallTable.over_own_denominator(edit self, numerator: Small, denominator: Small) -> Int {
   own = @denominator
   if denominator == 1 { return numerator * own }
   if u32(own) % u32(denominator) == 0 { return numerator * (u32(own) / u32(denominator)) }
@@ -133,14 +141,17 @@ inline fn SmallTable.numerator_at(self, at: Slot) -> Int {
   @numerators[at] & -Int((@used >> at) & 1)
 }
 
-inline fn home(key: Monomial) -> Slot { Int((key *% 0x9e37_79b9_7f4a_7c15) >> 58) }
+// With this multiplier, no two terms of a quadratic in five unknowns, or a cubic in three, collide.
+inline fn home(key: Monomial) -> Slot { Int((key *% 0x85ef_d5a6_f35d_c3b3) >> 58) }
 
 inline fn following(at: Slot) -> Slot { (at + 1) % slot_count }
 
 // Returns the slot that holds the monomial, or else the empty one where it belongs.
 inline fn SmallTable.find_slot(self, key: Monomial) -> Slot {
   var at = home(key)
-  while ((@monomials[at] ^ key) & (0 -% ((@used >> at) & 1))) != 0 {
+
+  // An empty slot usually still has the same monomial from an earlier line, so that's tested first.
+  while @monomials[at] != key and @is_used(at) {
     if @used.count_ones() > most_crowded { fail Declined {} }
     at = following(at)
   }

@@ -15,7 +15,7 @@ pub data WholeTerm { monomial: Monomial, numerator: Int }
 pub type WholeTable { pub readonly terms: List<WholeTerm>, slots: List<u32>, most_terms: Size = 0 }
 
 const fewest_slots_per_term = 4
-const usual_slots_per_term = 8
+const usual_slots_per_term = 6
 
 pub const unit = WholeTerm { monomial: monomial.constant, numerator: 1 }
 
