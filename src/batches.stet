@@ -11,7 +11,7 @@ pub fn Batches.new(take input: io.Reader) -> Batches { Batches { input } }
 // A batch is a small share of what came before it. So a short transcript of slow problems is
 // spread over the cores, and a long one isn't slowed by handing out each problem separately.
 const share_of_input = 32
-const largest_batch = 64 * 1024
+const largest_batch = 32 * 1024
 
 const byte_order_mark = "\u{feff}"
 

@@ -78,10 +78,10 @@ fn expand(alphabet: Alphabet, reading: Reading) -> Expansion {
   }
 }
 
-fn Expansion.all_terms(self, alphabet: Alphabet) -> List<Term> {
+inline fn Expansion.with_terms(self, alphabet: Alphabet, use: fn([Term])) {
   match self {
-    :terms(terms) => terms
-    :large(large) => large.terms(alphabet.layout)
+    :terms(terms) => use(terms)
+    :large(large) => use(large.terms(alphabet.layout))
   }
 }
 
@@ -103,16 +103,17 @@ fn check_step(alphabet: Alphabet, before: Expanded, after: Expanded, edit found:
     return found.add_label(label, before.line_number)
   }
 
-  (was, now) = (before.expansion.all_terms(alphabet), after.expansion.all_terms(alphabet))
-  label = step.label(was, now)
-  found.add_label(label, before.line_number)
-  if label is not :unexplained { return }
+  before.expansion.with_terms(alphabet, was => after.expansion.with_terms(alphabet, now => {
+    label = step.label(was, now)
+    found.add_label(label, before.line_number)
+    if label is not :unexplained { return }
 
-  differences = mismatch.find(was, now)
-  found.introduce_mismatch(differences.agreeing)
-  found.text.extend(
-    mismatch_table(alphabet, differences, "line {before.line_number}", "line {after.line_number}")
-  )
+    differences = mismatch.find(was, now)
+    found.introduce_mismatch(differences.agreeing)
+    found.text.extend(
+      mismatch_table(alphabet, differences, "line {before.line_number}", "line {after.line_number}")
+    )
+  }))
 }
 
 // If the terms were compared under a factor, a middle column has the earlier line's, scaled by it.
