@@ -41,6 +41,19 @@ pub fn common_ratio(before: [Product], after: [Product], layout: Layout) -> Rati
   common_ratio_in_bands(before, after, banding, shares)
 }
 
+// Returns the collected terms in no particular order.
+pub fn all_terms(products: [Product], layout: Layout) -> List<WholeTerm> {
+  banding = choose_banding(products, [], layout)
+  banded = products.map(product => BandedProduct(product, banding))
+  var terms = List<WholeTerm>(), collected = WholeTable()
+  for band in 0..banding.count {
+    collect_band(banded, band, banding.count, edit collected)
+    terms.extend(collected.terms)
+  }
+
+  terms
+}
+
 fn count_pairs(products: [Product]) -> Int { products.sum(product => product.pairs()) }
 
 // Any banding gives the same answer. The two sides of a power's products share no unknown, so if

@@ -76,6 +76,9 @@ test "a power agrees with its terms, when only some unknowns decide the band" {
   expect banding.count == 5 and banding.mask == 0x0fff_ffff_c000_0000
   expect common_ratio(products, flat, layout) is some(ratio) and ratio.after == 5 * ratio.before
 
+  expect all_terms(products, layout).map(term => (term.monomial, 5 * term.numerator)).sorted()
+    == collected.terms.map(term => (term.monomial, term.numerator)).sorted()
+
   flat[0].right[each(0, 3000, 6187)].numerator += 1
   expect common_ratio(products, flat, layout) is none
 }

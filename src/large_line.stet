@@ -1,4 +1,5 @@
 // Expands an equation that may have many terms, as far as a sum of products.
+import parallel
 import ./bands
 import ./equation { Equation }
 import ./expansion { Alphabet }
@@ -9,7 +10,6 @@ import ./powers { Product }
 import ./small_table { Declined }
 import ./step { Label }
 import ./term_table { Term }
-import ./whole_table { WholeTable }
 
 // The left side minus the right side is the sum of the products, over the denominator.
 //
@@ -55,12 +55,9 @@ fn LargeLine.sample(self, numerator: Int) -> List<Term> {
 
 // Returns the terms from the highest monomial down.
 pub fn LargeLine.terms(self, layout: Layout) -> List<Term> {
-  var collected = WholeTable()
-  for product in @products {
-    collected.add_product(product.factor, product.left, product.right)
-  }
-
-  var terms = collected.terms.map(term => {
+  var collected = bands.all_terms(@products, layout)
+  parallel.sort_by(edit collected, term => ~term.monomial)
+  collected.map(term => {
     var below = @denominator
     for field, size in @units {
       if size > 1 {
@@ -70,9 +67,6 @@ pub fn LargeLine.terms(self, layout: Layout) -> List<Term> {
 
     Term { monomial: term.monomial, coefficient: Fraction(term.numerator, below) }
   })
-
-  terms.sort_by(term => ~term.monomial)
-  terms
 }
 
 // Counts the terms as if none were alike.
