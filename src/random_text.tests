@@ -6,8 +6,8 @@ pub data Style { atoms: List<Text>, powers: List<Text>, divisors: List<Text> }
 
 pub const everyday = Style {
   atoms: ["x", "x", "y", "z", "0", "1", "2", "3", "12", "2.5"],
-  powers: ["^2", "^2", "^3", " ^1"],
-  divisors: ["2", "3", "-4", "0.5", "2^2"],
+  powers: ["^2", "^2", "^3", " ^1", "²"],
+  divisors: ["2", "3", "-4", "0.5", "2^2", "(-2/3)"],
 }
 
 // These are near the limits of the shortcuts, or of the program.

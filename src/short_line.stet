@@ -1,4 +1,4 @@
-// Reads a short equation in ASCII and expands it in the same pass, straight into a small table.
+// Reads a short equation and expands it in the same pass, straight into a small table.
 //
 // It declines every mistake and all rarer notation, so it never has to say what's wrong. The text
 // has to end with a line feed, which stops every scan.
@@ -219,7 +219,14 @@ fn add_product(
     } else if first == '-' {
       (numerator, at) = (-numerator, at + 1)
       continue
-    } else if first == '(' and not is_dividing {
+    } else if first == '(' and is_dividing {
+      free = Int(has_parentheses)
+      at = multiply_by_parentheses(text, at + 1, false, edit letters, edit spare[free..])
+      divisor = spare[free].numerator_of(monomial.constant)
+      if divisor == 0 or spare[free].used.count_ones() > 1 { fail Declined {} }
+      numerator = small(numerator * spare[free].denominator * divisor.sign())
+      denominator = small(denominator * divisor.abs())
+    } else if first == '(' {
       at = multiply_by_parentheses(text, at + 1, has_parentheses, edit letters, edit spare)
       has_parentheses = true
     } else {
@@ -301,12 +308,17 @@ fn power(base: Int, times: Int) -> Int { small(base.checked_pow(times) else fail
 // be declined, like any other number that follows an operand.
 inline fn exponent(text: [u8], edit at: Size) -> Int {
   at = skip_spaces(text, at)
-  if text[at] != '^' { return 1 }
+  if text[at] != '^' and text[at] != "²"[0] { return 1 }
 
-  digit = text[at + 1]
-  if digit is not '1'..='9' { fail Declined {} }
+  times = match text[at..at + 2] {
+    ['^', digit] if digit is '1'..='9' => Int(digit - '0')
+    written if written == "²".bytes => 2
+    written if written == "³".bytes => 3
+    else => fail Declined {}
+  }
+
   at = skip_spaces(text, at + 2)
-  Int(digit - '0')
+  times
 }
 
 pub inline fn skip_spaces(text: [u8], start: Size) -> Size {

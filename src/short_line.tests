@@ -32,6 +32,8 @@ test "everyday lines are accepted" {
     "x^2 + (10 - x)^2 = 58",
     "-2.50(b - A)(b + A)^3/-3 = 2^3*r t/0.5^2 ",
     "((((x + 1)*2^2))) = 0",
+    "(x + 1)²/(-3/2)^3 = x³/(x - x + 2)(x - 1)",
+    "x/720 + y/840 + z/1260 + 1/1680 = x^2/2520",
     "a + b + c + d = e f g h",
   )
   expect short_terms(line) == general_terms(line)
@@ -41,7 +43,9 @@ test "mistakes, rarer notation and large values are declined" {
   mistake =
     each("x", "x = y = 1", "x2 = 1", "2 1/2 = x", "x^2^3 = 1", "+x = 1", "(x = 1)", "1. = x")
   expect short_terms(mistake) is none
-  expect short_terms(each("Sqrt(x) = 1", "root = 1", "1/x = 1", "x/0 = 1", "x^2.5 = 1")) is none
+  expect short_terms(
+    each("Sqrt(x) = 1", "root = 1", "1/x = 1", "x/0 = 1", "1/(x + 1) = 1", "x^2.5 = 1")
+  ) is none
 }
 
 test "what doesn't fit in a small table is declined" {

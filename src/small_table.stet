@@ -1,5 +1,5 @@
 // An open-addressed table for the few terms of a short line. It never allocates, and its fractions
-// share one denominator, so collecting them takes no gcd.
+// share one denominator, so collecting them seldom takes a gcd.
 //
 // It declines anything that's nearly too large. What it accepts is so far inside the program's
 // limits that no order of the same additions, in lowest terms, could overflow.
@@ -119,10 +119,18 @@ inline fn SmallTable.over_own_denominator(edit self, numerator: Small, denominat
   if denominator == 1 { return numerator * own }
   if u32(own) % u32(denominator) == 0 { return numerator * (u32(own) / u32(denominator)) }
 
-  @denominator = small(own * denominator)
-  @weight = small(@weight * denominator)
-  each_bit(@used, at => { @numerators[at] *= denominator })
-  numerator * own
+  // A gcd is slow, so it's only taken once the denominator is getting large.
+  common = if own * denominator > 1 << 12 { own.gcd(denominator) } else { 1 }
+  (own_rest, more) = if common == 1 {
+    (own, denominator)
+  } else {
+    (own / common, denominator / common)
+  }
+
+  @denominator = small(own * more)
+  @weight = small(@weight * more)
+  each_bit(@used, at => { @numerators[at] *= more })
+  numerator * own_rest
 }
 
 inline fn SmallTable.collect(edit self, key: Monomial, numerator: Int) {

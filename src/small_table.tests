@@ -21,7 +21,7 @@ test "a crowded table whose terms keep canceling agrees with a Map" (seed: u32) 
   keys = List.filled_by(1 + rng.below(most_crowded), _ => u64(rng.below(1 << 62)) & ~top_bits)
   for _ in 0..200 {
     key = keys[rng.below(keys.size)]
-    var amount = Fraction(rng.below(5) - 2, 1 + rng.below(4))
+    var amount = Fraction(rng.below(5) - 2, [1, 2, 3, 4, 90, 140][rng.below(6)])
     if model.get(key) is some(held) and rng.below(2) == 0 { amount = held.negated() }
 
     collected.add(key, amount.numerator, amount.denominator)
