@@ -87,7 +87,7 @@ pub fn Factored.add(edit self, take other: Factored, layout: Layout) {
   @collected.add_row(unit, other.collected.terms)
   @powers.append(take other.powers)
   @products.append(take other.products)
-  if @part_count() > most_parts { @collect(layout) }
+  if @part_count() > most_parts { @multiply_out(layout) }
 }
 
 pub fn Factored.multiply(edit self, take other: Factored, layout: Layout) {
@@ -258,14 +258,16 @@ fn Factored.scale_numerator(edit self, factor: Int) {
   for edit product in @products { product.factor *= factor }
 }
 
-// Multiplies out every part.
 fn Factored.collect(edit self, layout: Layout) {
+  @multiply_out(layout)
+  @reduce()
+}
+
+fn Factored.multiply_out(edit self, layout: Layout) {
   for power in @powers.take() { @products.append(power.products(layout)) }
   for product in @products.take() {
     @collected.add_product(product.factor, product.left, product.right)
   }
-
-  @reduce()
 }
 
 // Cancels what the denominator shares with every term, and makes the bounds exact. All the terms

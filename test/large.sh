@@ -28,6 +28,14 @@ awk 'BEGIN {
 }' > telescoping
 expect_tally telescoping "$one_rearrangement"
 
+# A long sum of small powers, which mustn't take time for each pair of them.
+awk 'BEGIN {
+  for (i = 0; i < 100000; i++) printf "(x^%d + 1)^2 - x^%d - 2x^%d + ", i, 2 * i, i
+  print "x = 0"
+  print "x = -100000"
+}' > squares
+expect_tally squares "$one_rearrangement"
+
 awk 'BEGIN {
   for (i = 0; i < 100000; i++) print "2x^2 + 10x = 48\nx^2 + 5x = 24\n(x + 5/2)^2 = 121/4\n"
 }' > many
