@@ -9,15 +9,44 @@ expect_tally() {
 
 one_rearrangement='1 rearrangement, 0 scalings, 0 unexplained, 0 not checked'
 
-# Nine million products of terms, which collect into 35,960.
+# A product of powers of one sum, which has 35,960 terms.
 sum='(1 + x + y + z + t)'
 printf '%s\n' "$sum^14 ($sum^14 + 1) = 0" "$sum^28 = -$sum^14" > dense
 expect_tally dense "$one_rearrangement"
+
+# Nine million products of terms, since the sums differ.
+other='(1 + x + y + z + t^2)'
+printf '%s\n' "$sum^14 ($other^14 + 1) = 0" "$other^14 $sum^14 = -$sum^14" > unrelated
+expect_tally unrelated "$one_rearrangement"
+
+sum='(x/2 + y/3 + z + t + 1)'
+printf '%s\n' "$sum^10 ($sum^10 + 1) = 0" "$sum^20 = -$sum^10" > fractions
+expect_tally fractions "$one_rearrangement"
+
+printf '%s\n' '(a + b + c + d + e + f)^9 (a + b + c - d - e - f)^9 = 0' \
+  '((a + b + c)^2 - (d + e + f)^2)^9 = 0' > canceling
+expect_tally canceling "$one_rearrangement"
 
 # Half a million terms in ten unknowns.
 sum='(a + b + c + d + e + f + g + h + i + j)'
 printf '%s\n' "$sum^13 = 1" "$sum^12 $sum/3 = 1/3" > wide
 expect_tally wide '0 rearrangements, 1 scaling, 0 unexplained, 0 not checked'
+
+# 1.3 million terms, and then a slip in just one of them.
+printf '%s\n' "$sum^15 = 1" "2$sum^15 = 2" "$sum^15 = 1 + a^2 b c d^3 e f g h^2 i j^2" > widest
+"$PROGRAM" widest > out || [ $? = 1 ]
+tail -n 8 out > found
+cat > expected <<'END'
+  scaling of line 1 by 2
+line 3: (a + b + c + d + e + f + g + h + i + j)^15 = 1 + a^2 b c d^3 e f g h^2 i j^2
+  unexplained: not a rearrangement or scaling of line 2, though it may be sound
+  terms of left - right that differ (1307504 in agreement):
+    term                              line 2    times 1/2       line 3
+    a^2 b c d^3 e f g h^2 i j^2  54486432000  27243216000  27243215999
+
+0 rearrangements, 1 scaling, 1 unexplained, 0 not checked
+END
+diff expected found
 
 # All but two terms cancel. The exponents step by a Fibonacci number, which a weaker hash clusters.
 awk 'BEGIN {
@@ -40,3 +69,13 @@ awk 'BEGIN {
   for (i = 0; i < 100000; i++) print "2x^2 + 10x = 48\nx^2 + 5x = 24\n(x + 5/2)^2 = 121/4\n"
 }' > many
 expect_tally many '100,000 rearrangements, 100,000 scalings, 0 unexplained, 0 not checked'
+
+# However the cores share the work, the report is in order, with the right line numbers.
+awk 'BEGIN {
+  for (n = 1; n < 400000; n += 4) {
+    printf "line %d: 2x^2 + 10x = 48\n", n
+    printf "line %d: x^2 + 5x = 24\n  scaling of line %d by 1/2\n", n + 1, n
+    printf "line %d: (x + 5/2)^2 = 121/4\n  rearrangement of line %d\n\n", n + 2, n + 1
+  }
+}' > expected
+cat many | STET_CORES=4 "$PROGRAM" | sed '$d' | cmp - expected

@@ -34,5 +34,8 @@ fi
 expect_exit 2 "$PROGRAM" missing
 expect_text err 'no such file or folder'
 
+expect_exit 2 "$PROGRAM" .
+expect_text err folder
+
 expect_exit 0 "$PROGRAM" --help
 expect_text out usage
