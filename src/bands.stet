@@ -25,7 +25,7 @@ const shortest_row = 32
 const pairs_for_a_core = 128 * 1024
 const most_shares = 8
 
-// The mask has whole fields.
+// The mask has all the bits of the fields that count.
 type Banding { mask: u64, count: Int }
 
 inline fn Banding.band_of(self, term: WholeTerm) -> Int {

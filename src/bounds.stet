@@ -4,7 +4,7 @@
 // order they're collected in. If they fit, then the general code wouldn't refuse the line either.
 import ./monomial { Layout, Monomial }
 import ./powers
-import ./small_table { Declined }
+import ./shortcut { Declined }
 import ./whole_table { WholeTerm }
 
 // - `largest` is at least the size of any one numerator.

@@ -8,7 +8,7 @@ import ./bounds { Bounds }
 import ./fraction { Fraction }
 import ./monomial { Layout, Monomial }
 import ./powers { Power, Product }
-import ./small_table { Declined }
+import ./shortcut { Declined }
 import ./whole_table { WholeTable, WholeTerm, unit }
 
 // The numerator is the sum of the collected terms, the powers and the products.

@@ -7,7 +7,7 @@ import ./factored { Factored }
 import ./fraction { Fraction }
 import ./monomial { Layout }
 import ./powers { Product }
-import ./small_table { Declined }
+import ./shortcut { Declined }
 import ./step { Label }
 import ./term_table { Term }
 

@@ -1,4 +1,5 @@
-// Checks the steps of one problem, and words the findings.
+// Checks the steps of each problem, by a shortcut if there is one, and otherwise by the general
+// code.
 import printf
 import unicode
 import ./batches { Batch }

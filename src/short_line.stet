@@ -5,67 +5,9 @@
 import arrays
 import hint
 import ./monomial { Monomial }
-import ./small_table { Declined, SmallTable, max_unknowns, small }
-
-// Gives each letter a byte of the word when it's first seen.
-// - `first_powers` has the monomial for each letter that's been seen, and zero for other bytes.
-// - `seen` is in alphabetical order.
-pub type Letters { first_powers: [Monomial; 256], seen: List<u8> }
-
-pub fn Letters.new() -> Letters { Letters { first_powers: [0; 256], seen: [] } }
-
-// Call this between problems. Most use the same few letters, so those keep their places.
-pub inline fn Letters.make_room(edit self) {
-  if @seen.size <= max_unknowns / 2 { return }
-  for letter in @seen { @first_powers[letter] = 0 }
-  @seen.clear()
-}
-
-// Returns a number that orders monomials by the powers of the unknowns, taken alphabetically.
-pub fn Letters.rank(self, powers: Monomial) -> u64 {
-  var rank: u64 = 0
-  for letter in @seen { rank = (rank << 8) | @exponent(powers, letter) }
-  rank
-}
-
-// Writes a monomial in the form "x^2 y".
-pub fn Letters.add_name(self, powers: Monomial, edit text: List<u8>) {
-  if powers == monomial.constant { return text.extend("constant") }
-
-  for letter in @seen {
-    times = @exponent(powers, letter)
-    if times == 0 { continue }
-
-    text.push(letter)
-    if times > 1 {
-      text.push('^')
-      text.extend_number(times, 10)
-    }
-
-    text.push(' ')
-  }
-
-  _ = text.pop()
-}
-
-inline fn Letters.exponent(self, powers: Monomial, letter: u8) -> u8 {
-  u8.wrap(powers >> @first_powers[letter].trailing_zeros())
-}
-
-inline fn Letters.first_power(edit self, letter: u8) -> Monomial {
-  known = @first_powers[letter]
-  if known != 0 { known } else { @add(letter) }
-}
-
-fn Letters.add(edit self, letter: u8) -> Monomial {
-  hint.no_inline()
-  if @seen.size == max_unknowns { fail Declined {} }
-
-  @first_powers[letter] = u64(1) << (8 * @seen.size)
-  place = @seen.count(other => other < letter)
-  @seen.insert(place, letter)
-  @first_powers[letter]
-}
+import ./short_alphabet { Letters }
+import ./shortcut { Declined }
+import ./small_table { SmallTable, small }
 
 // Each level of parentheses works in one spare table, and needs two more for a product.
 pub const spare_tables = 8
@@ -173,14 +115,16 @@ inline fn read_piece(window: [u8], start: Int, letters: Letters, allows_space: B
   values = u64(window.load_le32(start) ^ 0x3030_3030)
   not_digits = ((values + 0x80_7676_7676) | values) & 0x80_8080_8080
   digit_count = min(not_digits.trailing_zeros() / 8, 4)
+
+  // With the digits at the top of the word, one product joins them in pairs, and one joins those.
   digits = u32.wrap(values <<% (32 - 8 * digit_count))
   pairs = ((digits *% 0x0a01) >> 8) & 0x00ff_00ff
   number = u16((pairs *% 0x64_0001) >> 16)
 
   var at = start + digit_count
   if allows_space { at += Int(window[at] == ' ') & Int(digit_count > 0) }
-  first_power = letters.first_powers[window[at]]
-  is_squared = Int(window.load_le16(at + 1) == 0x325e)
+  first_power = letters.known_first_power(window[at])
+  is_squared = Int(window.load_le16(at + 1) == "^2".bytes.load_le16(0))
   Piece {
     number: if digit_count == 0 { 1 } else { number },
     powers: first_power <<% is_squared,

@@ -3,7 +3,7 @@
 import ./findings { Findings }
 import ./fraction { Fraction }
 import ./monomial { Monomial }
-import ./short_line { Letters }
+import ./short_alphabet { Letters }
 import ./small_table { SmallTable }
 
 // One monomial's numerator in each line, which is zero where the line lacks it.

@@ -1,9 +1,11 @@
 // Checks a problem whose lines are all short, with no allocation. Most problems are like that.
 import ./batches { Batch }
 import ./findings { Findings }
-import ./short_line { Letters, skip_spaces }
+import ./short_alphabet { Letters }
+import ./short_line { skip_spaces }
 import ./short_mismatch { Workspace }
-import ./small_table { Declined, SmallTable }
+import ./shortcut { Declined }
+import ./small_table { SmallTable }
 import ./step { Label }
 import ./transcript { Place }
 

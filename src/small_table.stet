@@ -5,9 +5,7 @@
 // limits that no order of the same additions, in lowest terms, could overflow.
 import masks
 import ./monomial { Monomial }
-
-// A shortcut doesn't apply, so the general code has to give the answer.
-pub data Declined {}
+import ./shortcut { Declined }
 
 // Any two numbers up to this can be multiplied.
 pub const max_small = 1 << 31

@@ -11,7 +11,8 @@ import ./monomial { Monomial }
 
 pub data WholeTerm { monomial: Monomial, numerator: Int }
 
-// A slot holds a position in `terms` plus one, or zero.
+// A slot holds a position in `terms` plus one, or zero. `most_terms` is the most that it has had
+// when it was cleared.
 pub type WholeTable { pub readonly terms: List<WholeTerm>, slots: List<u32>, most_terms: Size = 0 }
 
 const fewest_slots_per_term = 4

@@ -1,0 +1,68 @@
+// The unknowns of short problems, each of which is one ASCII letter.
+import hint
+import ./monomial { Monomial }
+import ./shortcut { Declined }
+import ./small_table { max_unknowns }
+
+// Gives each letter a byte of the word when it's first seen.
+// - `first_powers` has the monomial for each letter that's been seen, and zero for other bytes.
+// - `seen` is in alphabetical order.
+pub type Letters { first_powers: [Monomial; 256], seen: List<u8> }
+
+pub fn Letters.new() -> Letters { Letters { first_powers: [0; 256], seen: [] } }
+
+// Call this between problems. Most use the same few letters, so those keep their places.
+pub inline fn Letters.make_room(edit self) {
+  if @seen.size <= max_unknowns / 2 { return }
+  for letter in @seen { @first_powers[letter] = 0 }
+  @seen.clear()
+}
+
+// Returns a number that orders monomials by the powers of the unknowns, taken alphabetically.
+pub fn Letters.rank(self, powers: Monomial) -> u64 {
+  var rank: u64 = 0
+  for letter in @seen { rank = (rank << 8) | @exponent(powers, letter) }
+  rank
+}
+
+// Writes a monomial in the form "x^2 y".
+pub fn Letters.add_name(self, powers: Monomial, edit text: List<u8>) {
+  if powers == monomial.constant { return text.extend("constant") }
+
+  for letter in @seen {
+    times = @exponent(powers, letter)
+    if times == 0 { continue }
+
+    text.push(letter)
+    if times > 1 {
+      text.push('^')
+      text.extend_number(times, 10)
+    }
+
+    text.push(' ')
+  }
+
+  _ = text.pop()
+}
+
+inline fn Letters.exponent(self, powers: Monomial, letter: u8) -> u8 {
+  u8.wrap(powers >> @first_powers[letter].trailing_zeros())
+}
+
+// Returns zero unless the byte is a letter that's been seen.
+pub inline fn Letters.known_first_power(self, byte: u8) -> Monomial { @first_powers[byte] }
+
+pub inline fn Letters.first_power(edit self, letter: u8) -> Monomial {
+  known = @first_powers[letter]
+  if known != 0 { known } else { @add(letter) }
+}
+
+fn Letters.add(edit self, letter: u8) -> Monomial {
+  hint.no_inline()
+  if @seen.size == max_unknowns { fail Declined {} }
+
+  @first_powers[letter] = u64(1) << (8 * @seen.size)
+  place = @seen.count(other => other < letter)
+  @seen.insert(place, letter)
+  @first_powers[letter]
+}
