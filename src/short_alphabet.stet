@@ -1,5 +1,4 @@
 // The unknowns of short problems, each of which is one ASCII letter.
-import hint
 import ./monomial { Monomial }
 import ./shortcut { Declined }
 import ./small_table { max_unknowns }
@@ -58,7 +57,6 @@ pub inline fn Letters.first_power(edit self, letter: u8) -> Monomial {
 }
 
 fn Letters.add(edit self, letter: u8) -> Monomial {
-  hint.no_inline()
   if @seen.size == max_unknowns { fail Declined {} }
 
   @first_powers[letter] = u64(1) << (8 * @seen.size)

@@ -2,8 +2,6 @@
 //
 // It declines every mistake and all rarer notation, so it never has to say what's wrong. The text
 // has to end with a line feed, which stops every scan.
-import arrays
-import hint
 import ./monomial { Monomial }
 import ./short_alphabet { Letters }
 import ./shortcut { Declined }
@@ -55,12 +53,15 @@ type Sign = Int where -1 <= it <= 1
 // What a byte means after a term. The sign is that of the next term, or zero if there's none.
 type Separator { ends_term: Bool, sign: i8 where -1 <= it <= 1 }
 
-const separators: [Separator; 256] = arrays.filled_by(byte => match u8(byte) {
-  '+' | '=' => Separator { ends_term: true, sign: 1 }
-  '-' => Separator { ends_term: true, sign: -1 }
-  ')' | '#' | '\r' | '\n' => Separator { ends_term: true, sign: 0 }
-  else => Separator { ends_term: false, sign: 0 }
-})
+const separators = separator_table()
+
+fn separator_table() -> [Separator; 256] {
+  var found = [Separator { ends_term: false, sign: 0 }; 256]
+  for byte in ")#\r\n".bytes { found[byte] = Separator { ends_term: true, sign: 0 } }
+  for byte in "+=".bytes { found[byte] = Separator { ends_term: true, sign: 1 } }
+  for byte in "-".bytes { found[byte] = Separator { ends_term: true, sign: -1 } }
+  found
+}
 
 // A usual term, with the spaces around it, is shorter than this.
 const window_size = 32
@@ -141,8 +142,6 @@ fn add_product(
   edit terms: SmallTable,
   edit spare: [SmallTable],
 ) -> Size {
-  hint.no_inline()
-
   // The product so far is this term, times the first spare table if it has had parentheses.
   var numerator = sign, denominator = 1, powers = monomial.constant, has_parentheses = false
   var at = start, is_dividing = false

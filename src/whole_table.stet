@@ -6,7 +6,6 @@
 // term_table.stet, a canceled term is removed at once, and closes its own gap.
 //
 // Callers work out beforehand that every exponent and numerator will fit.
-import hint
 import ./monomial { Monomial }
 
 pub data WholeTerm { monomial: Monomial, numerator: Int }
@@ -72,7 +71,6 @@ pub inline fn WholeTable.change_numerators(edit self, change: fn(Int) -> Int) {
 }
 
 fn WholeTable.grow(edit self, more: Size) {
-  hint.no_inline()
   @slots = List.filled(max(2 * @slots.size, fewest_slots_per_term * (@terms.size + more)), 0)
   for at, term in @terms {
     @slots[find_slot(@slots, @terms, term.monomial)] = u32(at + 1)
@@ -95,8 +93,6 @@ inline fn find_slot(slots: [u32], terms: [WholeTerm], key: Monomial) -> Int {
 }
 
 fn WholeTable.remove_at(edit self, removed: Int) {
-  hint.no_inline()
-
   // The last term of the list takes the place of the one that goes.
   position = @slots[removed]
   @slots[find_slot(@slots, @terms, @terms[@terms.size - 1].monomial)] = position
