@@ -9,6 +9,9 @@
   transcribe "half a thing".
 - **How large is "too large to hold"?** A numerator or a denominator may reach 2^63 - 1. The unknowns
   of a problem share one 64-bit word equally, so the largest exponent depends on how many there are.
+- **Does the spec's method allow rewriting a line before it's expanded?** It's taken to. `A^m A^n`
+  becomes `A^(m + n)`, a table's fractions may share one denominator, and a large line is collected
+  a part at a time. Both sides are still expanded in full, into tables keyed by packed exponents.
 
 ## Rules that must always hold
 1. Two lines are called equivalent only when their collected terms agree exactly, up to one nonzero
@@ -18,8 +21,12 @@
 4. A fraction is exact or is reported as too large. It's never rounded or wrapped.
 5. A canceled term is removed at once, and no other term is lost with it.
 6. A line that couldn't be read or expanded is reported, and never passes for a checked one.
+7. The report is the same on any number of cores, and whether or not a shortcut applies.
 
 ## Other rules
+- The report is written while the transcript is still being read, a batch of problems at a time. So
+  a program that pipes in a long transcript has to read the report as it goes. If reading fails
+  partway, the report stops without a tally, and the exit code is 2.
 - A line that can't be read or expanded is passed over: the next is compared with the one before it,
   and the report names that line. The letters of an unreadable line don't count as unknowns.
 - A line is also too large if a value along the way is, as in `2^63/2`, or the sum of some of a
