@@ -1,5 +1,6 @@
 // These tests run the real main on a simulated machine.
 import sim
+import system { FakeDisk, FakeEnv, FakeLog, FakeStdout, FsError, OpenFile, Stat }
 import server/scenarios { CommandResult, run_command, start_command }
 import ./plain
 
@@ -80,6 +81,41 @@ test "a reader that goes away ends the tool with 141" with scenarios {
     process.close_output()
     expect process.wait_for_exit(1m) == 141
   })
+}
+
+// Hands out its bytes a few at a time, and then fails where it should have ended.
+shared type FailingStdin { unread: List<u8> }
+
+FailingStdin is Stdin {
+  fn read(edit self, max_bytes: Int) -> Stdin.read {
+    if @unread.is_empty() { return :failed(:denied) }
+    rest = @unread.split_off(min(@unread.size, min(max_bytes, 7)))
+    :ok(replace(edit @unread, rest))
+  }
+
+  fn read_into(edit self, edit into: [u8]) -> Stdin.read_into {
+    :ok(bytes) = @read(into.size) else return :failed(:denied)
+    into[..bytes.size].copy_from(bytes)
+    :ok(bytes.size)
+  }
+
+  fn open_file(self) -> Stdin.open_file { :stream }
+  fn stat_file(self) -> Stdin.stat_file { :stream }
+}
+
+test "a read that fails partway leaves the problems before it, no tally, and exit code 2"
+    with Env = FakeEnv.new(),
+      Log = FakeLog.new(),
+      Stdout, Console = FakeStdout.new(),
+      Fs, Disk, FileInfo, FileControl = FakeDisk.new() {
+  size = each(0..=sample.size)
+  with Stdin = FailingStdin { unread: copy sample.bytes[..size] } { expect main() == 2 }
+
+  // The second problem has no blank line after it, so more of it might have followed.
+  has_first_problem = sample.bytes[..size].contains("\n\n")
+  first_report = sample_report.cut_text("\n\n").0 + "\n\n"
+  expect Stdout.out.utf8_lossy() == if has_first_problem { first_report } else { "" }
+  expect Log.lines == [`stepcheck: "standard input": access is denied`]
 }
 
 const scraps: List<Text> = [
