@@ -198,6 +198,29 @@ fn reduced_product(a: Fraction, b: Fraction) -> Fraction? {
   narrow(above, below)
 }
 
+// Whether a times b equals c times d, even if neither product fits.
+pub fn are_products_equal(a: Fraction, b: Fraction, c: Fraction, d: Fraction) -> Bool {
+  claim result == have_one_product(a, b, c, d)
+
+  (left, right) = (wide_product(a, b), wide_product(c, d))
+  proof {
+    (above, below) = (a.numerator * b.numerator, a.denominator * b.denominator)
+    (other_above, other_below) = (c.numerator * d.numerator, c.denominator * d.denominator)
+    same_value(left.0, left.1, right.0, right.1, other_above, other_below)
+    same_value(other_above, other_below, left.0, left.1, above, below)
+    if left.0 * right.1 == right.0 * left.1 {
+      coprime.lowest_terms_are_unique(left.0, left.1, right.0, right.1)
+    }
+  }
+
+  left == right
+}
+
+pub spec fn have_one_product(a: Fraction, b: Fraction, c: Fraction, d: Fraction) -> Bool {
+  a.numerator * b.numerator * (c.denominator * d.denominator)
+    == c.numerator * d.numerator * (a.denominator * b.denominator)
+}
+
 // Returns a numerator and a denominator. Canceling across first leaves them in lowest terms.
 inline fn wide_product(a: Fraction, b: Fraction) -> (i128, i128) {
   claim result.1 > 0 and are_coprime(result.0, result.1)

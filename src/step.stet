@@ -20,29 +20,128 @@ spec fn is_multiple(after: [Term], before: [Term], factor: Fraction) -> Bool {
   }
 }
 
+// The same, for a factor of any size.
+spec fn is_proportional(after: [Term], before: [Term]) -> Bool {
+  after.size == before.size and every at in 0..before.size {
+    after[at].monomial == before[at].monomial
+      and fraction.have_one_product(
+        after[at].coefficient,
+        before[0].coefficient,
+        before[at].coefficient,
+        after[0].coefficient,
+      )
+  }
+}
+
+pub spec fn has_no_zeros(terms: [Term]) -> Bool {
+  every term in terms { term.coefficient.numerator != 0 }
+}
+
 pub fn label(before: [Term], after: [Term]) -> Label {
-  claim if before == after { result is :rearrangement }
-  claim if result is :rearrangement { before == after }
+  claim (result is :rearrangement) == (before == after)
   claim if result is :sides_exchanged { is_multiple(after, before, fraction.minus_one) }
-  claim if result is :scaling(factor) { is_multiple(after, before, factor) }
+  claim if result is :scaling(factor) {
+    is_multiple(after, before, factor) and factor != fraction.one and factor != fraction.minus_one
+  }
+
+  // No equivalent step is called unexplained, and no slip hides behind a factor that's too large.
+  claim if has_no_zeros(before) and has_no_zeros(after) {
+    (result is :unexplained) == not is_proportional(after, before)
+  }
+
+  claim if has_no_zeros(before) and result is :factor_too_large {
+    every factor: Fraction { not is_multiple(after, before, factor) }
+  }
 
   if before == after { return :rearrangement }
   if not has_same_monomials(before, after) { return :unexplained }
 
   // If any factor works, it's this one.
-  factor = ratio(before[0].coefficient, after[0].coefficient) else {
-    // A ratio that fits can't equal one that doesn't.
-    any_fits =
-      before.size.any_below(at => ratio(before[at].coefficient, after[at].coefficient) is not none)
-    return if any_fits { :unexplained } else { :factor_too_large }
+  (first_before, first_after) = (before[0].coefficient, after[0].coefficient)
+  factor = ratio(first_before, first_after) else {
+    has_one_ratio = before.size.all_below(at => {
+      fraction.are_products_equal(
+        after[at].coefficient,
+        first_before,
+        before[at].coefficient,
+        first_after,
+      )
+    })
+
+    return if has_one_ratio { :factor_too_large } else { :unexplained }
+  }
+
+  prove every at in 0..before.size {
+    fraction.is_product(after[at].coefficient, before[at].coefficient, factor)
+      == fraction.have_one_product(
+        after[at].coefficient,
+        first_before,
+        before[at].coefficient,
+        first_after,
+      )
+  } by {
+    has_same_factor(
+      before[at].coefficient,
+      after[at].coefficient,
+      first_before,
+      first_after,
+      factor,
+    )
   }
 
   if factor.is_zero() or not scales_to(before, after, factor) { return :unexplained }
+  prove every at in 0..before.size {
+    if factor == fraction.one { before[at] == after[at] }
+  } by {
+    fraction.equal_values_are_equal(
+      before[at].coefficient,
+      after[at].coefficient,
+      before[at].coefficient.numerator,
+      before[at].coefficient.denominator,
+    )
+  }
+
   if factor == fraction.minus_one { :sides_exchanged } else { :scaling(factor) }
 }
 
 // Returns what `before` has to be multiplied by to give `after`, or none if no fraction will do.
-pub fn ratio(before: Fraction, after: Fraction) -> Fraction? { after.times(try before.inverse()) }
+pub fn ratio(before: Fraction, after: Fraction) -> Fraction? {
+  claim if result is some(factor) {
+    before.numerator != 0 and fraction.is_product(after, before, factor)
+  }
+
+  claim every factor: Fraction {
+    if before.numerator != 0 and fraction.is_product(after, before, factor) { result == factor }
+  }
+
+  inverse = try before.inverse()
+  prove every factor: Fraction {
+    fraction.is_product(after, before, factor) == fraction.is_product(factor, after, inverse)
+  }
+
+  after.times(inverse)
+}
+
+proof fn has_same_factor(
+  before: Fraction,
+  after: Fraction,
+  first_before: Fraction,
+  first_after: Fraction,
+  factor: Fraction,
+) {
+  require first_before.numerator != 0, fraction.is_product(first_after, first_before, factor)
+  claim fraction.is_product(after, before, factor)
+    == fraction.have_one_product(after, first_before, before, first_after)
+
+  fraction.same_value(
+    after.numerator * before.denominator,
+    before.numerator * after.denominator,
+    factor.numerator,
+    factor.denominator,
+    first_after.numerator * first_before.denominator,
+    first_before.numerator * first_after.denominator,
+  )
+}
 
 fn has_same_monomials(before: [Term], after: [Term]) -> Bool {
   before.size == after.size
@@ -51,6 +150,9 @@ fn has_same_monomials(before: [Term], after: [Term]) -> Bool {
 
 fn scales_to(before: [Term], after: [Term], factor: Fraction) -> Bool {
   require before.size == after.size
+  claim result == every at in 0..before.size {
+    fraction.is_product(after[at].coefficient, before[at].coefficient, factor)
+  }
 
   before.size.all_below(at => before[at].coefficient.times(factor) == after[at].coefficient)
 }

@@ -41,6 +41,9 @@ test "nearly is not exactly" {
 test "a factor that's too large is reported, unless another term rules it out" {
   expect label_of("x/2^62 = 1/2^62", "4x = 4") == :factor_too_large
   expect label_of("x/2^62 = 1", "4x = 4") == :unexplained
+
+  // No term's ratio fits here, but they differ, so there's no factor to be too large.
+  expect label_of("x/2^62 + y/2^62 = 0", "4x + 8y = 0") == :unexplained
 }
 
 type Small = Int where -3 <= it <= 3
