@@ -7,6 +7,28 @@ import ./monomial { Monomial }
 
 pub data Term { monomial: Monomial, coefficient: Fraction }
 
+// A monomial's coefficient in a list of terms, which is zero if the list lacks it.
+pub spec fn coefficient_in(terms: [Term], key: Monomial) -> Fraction {
+  opaque
+
+  claim if result.numerator == 0 {
+    result == fraction.zero
+      and every term in terms { term.monomial != key or term.coefficient.numerator == 0 }
+  } else {
+    any term in terms { term.monomial == key and term.coefficient == result }
+  }
+
+  terms.first_where(term => term.monomial == key and term.coefficient.numerator != 0)?.coefficient
+    else fraction.zero
+}
+
+// The terms are as an expansion leaves them: from the highest monomial down, with no zeros.
+pub spec fn is_collected(terms: [Term]) -> Bool {
+  (every term in terms { term.coefficient.numerator != 0 }) and every j in 0..terms.size {
+    every i in 0..j { terms[i].monomial > terms[j].monomial }
+  }
+}
+
 // The number of slots is a power of two, and at most half of them are in use.
 pub type TermTable { slots: List<Term>, pub readonly size: Size }
 
