@@ -4,6 +4,7 @@
 // Probing is linear, and a removal closes its own gap, so there are no tombstones either.
 import ./fraction { Fraction }
 import ./monomial { Monomial }
+import ./probing { passes }
 
 pub data Term { monomial: Monomial, coefficient: Fraction }
 
@@ -29,88 +30,265 @@ pub spec fn is_collected(terms: [Term]) -> Bool {
   }
 }
 
-// The number of slots is a power of two, and at most half of them are in use.
+// At most half of the slots are in use.
 pub type TermTable { slots: List<Term>, pub readonly size: Size }
+  claim is_power_of_two(@slots.size)
+  claim are_distinct(@slots)
+  claim are_reachable(@slots, none)
+  claim @size == @slots.count(term => term.coefficient.numerator != 0)
 
 const empty_slot = Term { monomial: monomial.constant, coefficient: fraction.zero }
 
-pub fn TermTable.new() -> TermTable { TermTable { slots: List.filled(2, empty_slot), size: 0 } }
+pub fn TermTable.new() -> TermTable {
+  claim every key: Monomial { result.coefficient(key) == fraction.zero }
+
+  TermTable { slots: List.filled(2, empty_slot), size: 0 }
+}
+
+pub spec fn TermTable.coefficient(self, key: Monomial) -> Fraction { coefficient_in(@slots, key) }
 
 // Adds a term to its like term, if any. Returns false, with the terms as they were, if the sum
 // doesn't fit.
 pub inline fn TermTable.add(edit self, term: Term) -> Bool {
+  spec held_before = (old self).coefficient(term.monomial)
+  claim if result {
+    fraction.is_sum(@coefficient(term.monomial), held_before, term.coefficient)
+  }
+
+  claim if not result {
+    every sum: Fraction { not fraction.is_sum(sum, held_before, term.coefficient) }
+  }
+
+  claim every key: Monomial {
+    if key != term.monomial or not result { @coefficient(key) == (old self).coefficient(key) }
+  }
+
   if term.coefficient.is_zero() { return true }
 
-  at = @find_slot(term.monomial)
+  at = find_slot(@slots, term.monomial)
   held = @slots[at].coefficient
   if held.is_zero() {
-    @slots[at] = term
+    put(edit @slots, at, term)
     @size += 1
     if 2 * @size > @slots.size { @reserve(0) }
     return true
   }
 
   sum = held.plus(term.coefficient) else return false
-  if sum.is_zero() { @remove_at(at) } else { @slots[at].coefficient = sum }
+  if sum.is_zero() {
+    remove_at(edit @slots, at)
+    @size -= 1
+  } else {
+    put(edit @slots, at, Term { ..term, coefficient: sum })
+  }
+
   true
 }
 
 // Starts loading the slot for a monomial that will be added soon. It's only a hint.
-pub inline fn TermTable.prefetch(self, key: Monomial) { @slots.prefetch(@home(key)) }
+pub inline fn TermTable.prefetch(self, key: Monomial) { @slots.prefetch(home(key, @slots.size)) }
 
 // Makes room for more terms. Call this before adding another table's terms: they come in the order
 // of their hashes, and would pile up at one end of a table that's too small for them.
 pub fn TermTable.reserve(edit self, more: Size) {
-  var capacity = @slots.size
-  while capacity < 2 * (@size + more) { capacity *= 2 }
-  if capacity == @slots.size { return }
+  claim every key: Monomial { @coefficient(key) == (old self).coefficient(key) }
 
-  previous = replace(edit @slots, List.filled(capacity, empty_slot))
-  for term in previous {
-    if not term.coefficient.is_zero() { @slots[@find_slot(term.monomial)] = term }
+  var capacity = @slots.size
+  while capacity < 2 * (@size + more) {
+    invariant is_power_of_two(capacity)
+
+    capacity *= 2
   }
+
+  if capacity > @slots.size { @slots = rehashed(@slots, capacity) }
+}
+
+fn rehashed(previous: [Term], capacity: Int) -> List<Term> {
+  proved require is_power_of_two(capacity) and are_distinct(previous)
+  claim result.size == capacity and are_distinct(result) and are_reachable(result, none)
+  claim count_used(result) == count_used(previous)
+  claim every key: Monomial { coefficient_in(result, key) == coefficient_in(previous, key) }
+
+  var slots = List.filled(capacity, empty_slot)
+  for at, term in previous {
+    invariant slots.size == capacity and are_distinct(slots) and are_reachable(slots, none)
+    invariant count_used(slots) == count_used(previous[..at])
+    invariant every i in 0..at {
+      if is_used(previous, i) {
+        coefficient_in(slots, previous[i].monomial) == previous[i].coefficient
+      }
+    }
+
+    invariant every key: Monomial {
+      if coefficient_in(slots, key).numerator != 0 {
+        any i in 0..at { is_used(previous, i) and previous[i].monomial == key }
+      }
+    }
+
+    if term.coefficient.is_zero() { continue }
+    free = find_slot(slots, term.monomial)
+    put(edit slots, free, term)
+  }
+
+  slots
 }
 
 pub fn TermTable.negate(edit self) {
+  claim every key: Monomial { @coefficient(key) == (old self).coefficient(key).negated() }
+
   for edit term in @slots { term.coefficient = term.coefficient.negated() }
 }
 
 // Returns the terms in no particular order.
 pub fn TermTable.terms(self) -> List<Term> {
   claim every term in result { term.coefficient.numerator != 0 }
+  claim result.size == @size and are_distinct(result)
+  claim every key: Monomial { coefficient_in(result, key) == @coefficient(key) }
 
   @slots.filter(term => not term.coefficient.is_zero())
 }
 
+spec fn is_power_of_two(size: Int) -> Bool { size > 0 and (size & (size - 1)) == 0 }
+
+spec fn is_used(slots: [Term], at: Int) -> Bool {
+  0 <= at < slots.size and slots[at].coefficient.numerator != 0
+}
+
+spec fn count_used(slots: [Term]) -> Int { slots.count(term => term.coefficient.numerator != 0) }
+
+// No two terms are alike.
+pub spec fn are_distinct(slots: [Term]) -> Bool {
+  every i in 0..slots.size {
+    every j in 0..slots.size {
+      if i != j and is_used(slots, i) and is_used(slots, j) {
+        slots[i].monomial != slots[j].monomial
+      }
+    }
+  }
+}
+
+// No search for a term stops at an empty slot before it, other than a gap that's being closed.
+spec fn are_reachable(slots: [Term], gap: Int?) -> Bool {
+  every at in 0..slots.size {
+    every slot in 0..slots.size {
+      if is_used(slots, at) and passes(home_of(slots[at].monomial, slots.size), slot, at) {
+        is_used(slots, slot) or slot == gap
+      }
+    }
+  }
+}
+
+// Whether a search for the monomial stops at this slot.
+spec fn is_slot_for(slots: [Term], key: Monomial, at: Int) -> Bool {
+  0 <= at < slots.size
+    and (slots[at].monomial == key or not is_used(slots, at))
+    and every slot in 0..slots.size {
+      if passes(home_of(key, slots.size), slot, at) {
+        is_used(slots, slot) and slots[slot].monomial != key
+      }
+    }
+}
+
+spec fn home_of(key: Monomial, size: Int) -> Int {
+  opaque
+
+  claim if size > 0 { 0 <= result < size }
+
+  Int(monomial.hash(key)) * size / (1 << 64)
+}
+
 // Returns the slot where the search for a monomial starts.
-inline fn TermTable.home(self, key: Monomial) -> Int {
-  Int(monomial.hash(key).mul_high(u64(@slots.size)))
+inline fn home(key: Monomial, size: Size) -> Int {
+  claim result == home_of(key, size)
+
+  Int(monomial.hash(key).mul_high(u64(size)))
+}
+
+// Returns how many steps a search takes from one slot to another.
+inline fn distance(from: Int, to: Int, size: Size) -> Int {
+  proved require is_power_of_two(size) and 0 <= from < size and 0 <= to < size
+  claim result == if from <= to { to - from } else { to - from + size } by bits
+
+  (to - from) & (size - 1)
+}
+
+inline fn following(at: Int, size: Size) -> Int {
+  proved require is_power_of_two(size) and 0 <= at < size
+  claim result == if at + 1 < size { at + 1 } else { 0 } by bits
+
+  (at + 1) & (size - 1)
 }
 
 // Returns the slot that holds the monomial, or else the empty one where it belongs.
-inline fn TermTable.find_slot(self, key: Monomial) -> Int {
-  var at = @home(key)
-  while @slots[at].monomial != key and not @slots[at].coefficient.is_zero() {
-    at = (at + 1) & (@slots.size - 1)
+inline fn find_slot(slots: [Term], key: Monomial) -> Int {
+  proved require is_power_of_two(slots.size) and are_distinct(slots) and are_reachable(slots, none)
+  claim is_slot_for(slots, key, result)
+  claim slots[result].coefficient.numerator == 0
+    or slots[result].coefficient == coefficient_in(slots, key)
+  claim is_used(slots, result) == (coefficient_in(slots, key).numerator != 0)
+
+  var at = home(key, slots.size)
+  while slots[at].monomial != key and not slots[at].coefficient.is_zero() {
+    invariant 0 <= at < slots.size
+    invariant every slot in 0..slots.size {
+      if passes(home_of(key, slots.size), slot, at) {
+        is_used(slots, slot) and slots[slot].monomial != key
+      }
+    }
+
+    at = following(at, slots.size)
   }
 
   at
 }
 
+inline fn put(edit slots: [Term], at: Int, term: Term) {
+  proved require are_distinct(slots) and are_reachable(slots, none)
+  proved require is_slot_for(slots, term.monomial, at) and term.coefficient.numerator != 0
+  claim are_distinct(slots) and are_reachable(slots, none)
+  claim count_used(slots) == count_used(old slots) + Int(not is_used(old slots, at))
+  claim coefficient_in(slots, term.monomial) == term.coefficient
+  claim every key: Monomial {
+    if key != term.monomial { coefficient_in(slots, key) == coefficient_in(old slots, key) }
+  }
+
+  slots[at] = term
+}
+
 // Moves back each later term of the run whose search would otherwise stop at the gap.
-fn TermTable.remove_at(edit self, removed: Int) {
-  mask = @slots.size - 1
-  var gap = removed, at = (removed + 1) & mask
-  while not @slots[at].coefficient.is_zero() {
-    distance_from_home = (at - @home(@slots[at].monomial)) & mask
-    if distance_from_home >= ((at - gap) & mask) {
-      @slots[gap] = @slots[at]
+fn remove_at(edit slots: [Term], removed: Int) {
+  spec removed_key = (old slots)[removed].monomial
+  proved require is_power_of_two(slots.size) and are_distinct(slots) and are_reachable(slots, none)
+  proved require is_used(slots, removed)
+  claim are_distinct(slots) and are_reachable(slots, none)
+  claim count_used(slots) == count_used(old slots) - 1
+  claim coefficient_in(slots, removed_key) == fraction.zero
+  claim every key: Monomial {
+    if key != removed_key { coefficient_in(slots, key) == coefficient_in(old slots, key) }
+  }
+
+  size = slots.size
+  slots[removed] = empty_slot
+  spec remaining = slots
+  var gap = removed, at = following(removed, size)
+  while not slots[at].coefficient.is_zero() {
+    invariant 0 <= gap < size and 0 <= at < size and not is_used(slots, gap)
+    invariant are_distinct(slots) and are_reachable(slots, gap)
+    invariant count_used(slots) == count_used(old slots) - 1
+    invariant every key: Monomial { coefficient_in(slots, key) == coefficient_in(remaining, key) }
+
+    // No search for a term that has been left where it was crosses the gap.
+    invariant every kept in 0..size {
+      if is_used(slots, kept) and (at == gap or passes(gap, kept, at)) {
+        not passes(home_of(slots[kept].monomial, size), gap, kept)
+      }
+    }
+
+    if distance(home(slots[at].monomial, size), at, size) >= distance(gap, at, size) {
+      slots.swap(gap, at)
       gap = at
     }
 
-    at = (at + 1) & mask
+    at = following(at, size)
   }
-
-  @slots[gap] = empty_slot
-  @size -= 1
 }

@@ -12,7 +12,7 @@ fn add_to_both(edit collected: TermTable, edit model: Map<u64, Int>, key: u64, a
 
   expect collected.size == model.size and collected.terms().size == model.size
   for each_key, total in model {
-    expect collected.slots[collected.find_slot(each_key)] == whole_term(each_key, total)
+    expect collected.slots[find_slot(collected.slots, each_key)] == whole_term(each_key, total)
   }
 }
 
@@ -38,7 +38,7 @@ test "terms that keep canceling in a crowded table don't hide the others" {
 test "a removal closes its gap across the end of the table" {
   var collected = TermTable(), model = Map<u64, Int>()
   collected.reserve(4)
-  at_last_slot = List.filled_by(200, n => u64(n)).filter(key => collected.home(key) == 7)[..4]
+  at_last_slot = List.filled_by(200, n => u64(n)).filter(key => home(key, 8) == 7)[..4]
   for key in at_last_slot { add_to_both(edit collected, edit model, key, 1) }
   for key in at_last_slot { add_to_both(edit collected, edit model, key, -1) }
   expect collected.slots.size == 8
