@@ -22,13 +22,27 @@ pub type Layout { pub readonly fields: FieldCount, width: FieldCount, top_bits: 
   claim @width == word_bits / @fields
   claim @fields * @width <= word_bits
   claim every field in 0..@fields { has_bit(@top_bits, field * @width + @width - 1) }
+  claim every bit in 0..64 {
+    if has_bit(@top_bits, bit) {
+      any field in 0..@fields { bit == field * @width + @width - 1 }
+    }
+  }
 
 pub fn Layout.new(fields: FieldCount) -> Layout {
   claim result.fields == fields
 
   width = word_bits / fields
   var top_bits: u64 = 0
-  for field in 0..fields { top_bits = with_bit(top_bits, field * width + width - 1) }
+  for field in 0..fields {
+    invariant every done in 0..field { has_bit(top_bits, done * width + width - 1) }
+    invariant every bit in 0..64 {
+      if has_bit(top_bits, bit) {
+        any done in 0..field { bit == done * width + width - 1 }
+      }
+    }
+
+    top_bits = with_bit(top_bits, field * width + width - 1)
+  }
 
   Layout { fields, width, top_bits }
 }
@@ -37,6 +51,8 @@ pub fn Layout.max_exponent(self) -> u64 { u64.max_value() >> (word_bits - @width
 
 pub fn Layout.exponent(self, monomial: Monomial, field: Int) -> u64 {
   require 0 <= field < @fields
+  claim result <= @max_exponent()
+  claim if monomial == constant { result == 0 }
 
   bits_at(monomial, field * @width, @width)
 }
@@ -44,16 +60,61 @@ pub fn Layout.exponent(self, monomial: Monomial, field: Int) -> u64 {
 // Returns the first power of the unknown in this field.
 pub fn Layout.unknown(self, field: Int) -> Monomial {
   require 0 <= field < @fields
+  claim every other in 0..@fields { @exponent(result, other) == Int(other == field) } by {
+    prove other == field
+      or other * @width + @width <= field * @width
+      or field * @width + @width <= other * @width
+    one_bit_is_in_one_field(field * @width, other * @width, @width)
+  }
 
   u64(1) << (field * @width)
 }
 
+// Each unknown's exponent is the sum of its two, so nothing has spilled.
+pub spec fn Layout.is_product(self, product: Monomial, a: Monomial, b: Monomial) -> Bool {
+  every field in 0..@fields {
+    @exponent(product, field) == @exponent(a, field) + @exponent(b, field)
+  }
+}
+
+pub spec fn Layout.has_room_for(self, a: Monomial, b: Monomial) -> Bool {
+  every field in 0..@fields { @exponent(a, field) + @exponent(b, field) <= @max_exponent() }
+}
+
+// Code that knows there's room can just add the two words.
+pub proof fn adds_without_spilling(layout: Layout, a: Monomial, b: Monomial) {
+  require layout.has_room_for(a, b)
+  claim layout.is_product(a +% b, a, b)
+
+  no_carries(layout, a, b, layout.fields)
+  prove every field in 0..layout.fields {
+    layout.exponent(a +% b, field) == layout.exponent(a, field) + layout.exponent(b, field)
+  } by {
+    field_carries(a, b, field * layout.width, layout.width)
+  }
+}
+
+proof fn no_carries(layout: Layout, a: Monomial, b: Monomial, count: Int) {
+  require layout.has_room_for(a, b), 0 <= count <= layout.fields
+  decreases count
+  claim every field in 0..count {
+    not has_bit(carries(a, b), field * layout.width + layout.width - 1)
+  }
+
+  if count > 0 {
+    no_carries(layout, a, b, count - 1)
+    prove layout.exponent(a, count - 1) + layout.exponent(b, count - 1) <= layout.max_exponent()
+    prove count == 1 or not has_bit(carries(a, b), (count - 2) * layout.width + layout.width - 1)
+    field_carries(a, b, (count - 1) * layout.width, layout.width)
+  }
+}
+
 // Returns none if an exponent would outgrow its field.
 pub inline fn Layout.times(self, a: Monomial, b: Monomial) -> Monomial? {
-  claim if result is some(product) {
-    every field in 0..@fields {
-      @exponent(product, field) == @exponent(a, field) + @exponent(b, field)
-    }
+  claim if result is some(product) { @is_product(product, a, b) }
+  claim if @has_room_for(a, b) { result is not none } by {
+    no_carries(self, a, b, @fields)
+    shares_a_bit(carries(a, b), @top_bits)
   }
 
   if (carries(a, b) & @top_bits) != 0 { return none }
@@ -81,7 +142,7 @@ fn with_bit(word: u64, bit: Int) -> u64 {
   require 0 <= bit < word_bits
   claim has_bit(result, bit)
   claim every other in 0..64 {
-    if has_bit(word, other) { has_bit(result, other) }
+    has_bit(result, other) == (has_bit(word, other) or other == bit)
   }
 
   word | (u64(1) << bit)
@@ -93,4 +154,24 @@ proof fn field_adds_alone(a: u64, b: u64, top_bits: u64, offset: Int, width: Fie
   require offset == 0 or has_bit(top_bits, offset - 1), has_bit(top_bits, offset + width - 1)
   claim bits_at(a +% b, offset, width)
     == bits_at(a, offset, width) + bits_at(b, offset, width) by bits
+}
+
+// A field that has room, and that no carry enters, holds the sum and has no carry of its own.
+proof fn field_carries(a: u64, b: u64, offset: Int, width: FieldCount) {
+  require 0 <= offset <= word_bits - width, offset == 0 or not has_bit(carries(a, b), offset - 1)
+  require bits_at(a, offset, width) + bits_at(b, offset, width)
+    <= u64.max_value() >> (word_bits - width)
+  claim not has_bit(carries(a, b), offset + width - 1) by bits
+  claim bits_at(a +% b, offset, width)
+    == bits_at(a, offset, width) + bits_at(b, offset, width) by bits
+}
+
+proof fn shares_a_bit(a: u64, b: u64) {
+  claim (a & b) == 0 or any bit in 0..64 { has_bit(a, bit) and has_bit(b, bit) } by bits
+}
+
+proof fn one_bit_is_in_one_field(bit: Int, offset: Int, width: FieldCount) {
+  require 0 <= bit < word_bits, 0 <= offset <= word_bits - width
+  require bit <= offset or bit >= offset + width
+  claim bits_at(u64(1) << bit, offset, width) == Int(bit == offset) by bits
 }
