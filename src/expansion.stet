@@ -1,5 +1,6 @@
 // Expands an equation into collected terms, with everything moved to the left side.
-import ./equation { Equation }
+import ./equation { Equation, Operation }
+import ./evaluation { Point, Rational, scale }
 import ./fraction
 import ./monomial { FieldCount, Layout, Monomial }
 import ./polynomial
@@ -24,37 +25,120 @@ pub fn Alphabet.of(equations: [Equation]) -> Alphabet? {
   Alphabet { unknowns: unknowns.reversed(), layout: Layout(fields) }
 }
 
+// The left side minus the right side at a point, or none if it divides by zero there.
+pub spec fn Alphabet.value(self, source: Equation, point: Point) -> Rational? {
+  (try @stack_after(source.operations, point)).last()
+}
+
+pub spec fn Alphabet.stack_after(self, operations: [Operation], point: Point) -> List<Rational>? {
+  opaque
+  last = operations.last() else return []
+  @run(last, try @stack_after(operations[..operations.size - 1], point), point)
+}
+
+pub spec fn Alphabet.run(
+  self,
+  operation: Operation,
+  stack: [Rational],
+  point: Point,
+) -> List<Rational>? {
+  size = stack.size
+  match operation {
+    :number(number) => stack + [Rational { above: number.numerator, below: number.denominator }]
+    :unknown(unknown) =>
+      stack + [Rational { above: point.number(try @unknowns.find(unknown)), below: 1 }]
+    :negate if size >= 1 => stack[..size - 1] + [stack[size - 1].negated()]
+    :power(exponent) if size >= 1 => stack[..size - 1] + [stack[size - 1].power(exponent)]
+    :add if size >= 2 => stack[..size - 2] + [stack[size - 2].plus(stack[size - 1])]
+    :multiply if size >= 2 => stack[..size - 2] + [stack[size - 2].times(stack[size - 1])]
+    :divide if size >= 2 and stack[size - 1].above != 0 =>
+      stack[..size - 2] + [stack[size - 2].times(stack[size - 1].inverse())]
+    else => none
+  }
+}
+
+spec fn have_values(stack: [TermTable], values: List<Rational>?, point: Point) -> Bool {
+  values is some(each_value)
+    and each_value.size == stack.size
+    and every at in 0..stack.size { each_value[at].equals(stack[at].value(point), scale()) }
+}
+
 // Returns the terms of the left side minus the right side, from the highest monomial down. The
 // equation has to be one of those that the alphabet was made for.
 pub fn Alphabet.expand(self, source: Equation) -> List<Term> {
+  claim if succeeds { term_table.is_collected(result) }
+  claim every point: Point {
+    if succeeds and point.layout == @layout {
+      @value(source, point) is some(value)
+        and value.equals(term_table.value_of(result, point), scale())
+    }
+  }
+
   var stack = List<TermTable>()
-  for operation in source.operations {
-    match operation {
-      :number(number) => stack.push(polynomial.of_number(number))
-      :unknown(unknown) => stack.push(@first_power(unknown))
-      :negate => stack[stack.size - 1].negate()
-      :power(exponent) => {
-        base = pop(edit stack)
-        stack.push(polynomial.power(@layout, base, exponent))
-      }
-      :add => {
-        right = pop(edit stack)
-        polynomial.add(edit stack[stack.size - 1], right)
-      }
-      :multiply => {
-        (right, left) = (pop(edit stack), pop(edit stack))
-        stack.push(polynomial.product(@layout, left, right))
-      }
-      :divide => {
-        (right, left) = (pop(edit stack), pop(edit stack))
-        stack.push(polynomial.quotient(@layout, left, right))
+  for at in 0..source.operations.size {
+    invariant every point: Point {
+      if point.layout == @layout {
+        have_values(stack, @stack_after(source.operations[..at], point), point)
       }
     }
+
+    @apply(source.operations, at, edit stack)
   }
 
   var terms = pop(edit stack).terms()
   terms.sort_by(term => ~term.monomial)
   terms
+}
+
+inline fn Alphabet.apply(self, operations: [Operation], at: Int, edit stack: List<TermTable>) {
+  require 0 <= at < operations.size
+  proved require every point: Point {
+    if point.layout == @layout {
+      have_values(stack, @stack_after(operations[..at], point), point)
+    }
+  }
+
+  claim every point: Point {
+    if succeeds and point.layout == @layout {
+      have_values(stack, @stack_after(operations[..at + 1], point), point)
+    }
+  } by {
+    unfold @stack_after(operations[..at + 1], point) 1
+    if @stack_after(operations[..at], point) is some(values) and values.size > 0 {
+      (right, second) = (values[values.size - 1], (old stack)[values.size - 1].value(point))
+      top = stack[stack.size - 1].value(point)
+      if operations[at] is :power(exponent) {
+        evaluation.scaled_power_has_value(right, second, exponent, top)
+      }
+
+      if values.size > 1 {
+        (left, first) = (values[values.size - 2], (old stack)[values.size - 2].value(point))
+        evaluation.scaled_results_have_values(left, right, first, second, top)
+      }
+    }
+  }
+
+  match operations[at] {
+    :number(number) => stack.push(polynomial.of_number(number))
+    :unknown(unknown) => stack.push(@first_power(unknown))
+    :negate => stack[stack.size - 1].negate()
+    :power(exponent) => {
+      base = pop(edit stack)
+      stack.push(polynomial.power(@layout, base, exponent))
+    }
+    :add => {
+      right = pop(edit stack)
+      polynomial.add(edit stack[stack.size - 1], right)
+    }
+    :multiply => {
+      (right, left) = (pop(edit stack), pop(edit stack))
+      stack.push(polynomial.product(@layout, left, right))
+    }
+    :divide => {
+      (right, left) = (pop(edit stack), pop(edit stack))
+      stack.push(polynomial.quotient(@layout, left, right))
+    }
+  }
 }
 
 fn pop(edit stack: List<TermTable>) -> TermTable {
@@ -66,6 +150,15 @@ pub fn Alphabet.field(self, unknown: Unknown) -> Int {
 }
 
 fn Alphabet.first_power(self, unknown: Unknown) -> TermTable {
+  claim every point: Point {
+    if succeeds and point.layout == @layout {
+      @unknowns.find(unknown) is some(field)
+        and result.value(point) == point.number(field) * scale()
+    }
+  } by {
+    evaluation.of_unknown(point, @field(unknown))
+  }
+
   polynomial.of_term(Term { monomial: @layout.unknown(@field(unknown)), coefficient: fraction.one })
 }
 

@@ -1,7 +1,8 @@
 // Arithmetic on polynomials, each of which is a table of collected terms.
+import ./evaluation { Point, is_power, scale }
 import ./fraction { Fraction }
 import ./monomial { Layout }
-import ./term_table { Term, TermTable }
+import ./term_table { Term, TermTable, value_of }
 
 pub type Refusal = exponent_too_large | fraction_too_large | division_by_zero | division_by_unknown
 
@@ -11,31 +12,71 @@ const prefetch_distance = 16
 const unit = Term { monomial: monomial.constant, coefficient: fraction.one }
 
 pub fn of_term(term: Term) -> TermTable {
+  claim succeeds and every point: Point { result.value(point) == term.value(point) }
+
   var collected = TermTable()
   collect(edit collected, term)
   collected
 }
 
 pub fn of_number(number: Fraction) -> TermTable {
+  claim succeeds and every point: Point { result.value(point) == evaluation.scaled(number) }
+
   of_term(Term { monomial: monomial.constant, coefficient: number })
 }
 
 // Adds the smaller to the larger, so that a long sum is quick however it's grouped.
 pub fn add(edit total: TermTable, take other: TermTable) {
+  claim if succeeds {
+    every point: Point {
+      total.value(point) == (old total).value(point) + (old other).value(point)
+    }
+  }
+
   if other.size > total.size { swap(edit total, edit other) }
   total.reserve(other.size)
-  for term in other.terms() { collect(edit total, term) }
+  spec larger = total
+  terms = other.terms()
+  for at, term in terms {
+    invariant every point: Point {
+      total.value(point) == larger.value(point) + value_of(terms[..at], point)
+    }
+
+    collect(edit total, term)
+  }
 }
 
 // Each pair's product is collected as soon as it's made, so only surviving terms take up room.
 pub fn product(layout: Layout, a: TermTable, b: TermTable) -> TermTable {
+  claim if succeeds {
+    every point: Point {
+      if point.layout == layout {
+        result.value(point) * scale() == a.value(point) * b.value(point)
+      }
+    }
+  }
+
   if a.size > b.size { return product(layout, b, a) }
 
-  row = b.terms()
+  (column, row) = (a.terms(), b.terms())
   var collected = TermTable()
-  for multiplier in a.terms() {
+  for done, multiplier in column {
+    invariant every point: Point {
+      if point.layout == layout {
+        collected.value(point) * scale() == value_of(column[..done], point) * value_of(row, point)
+      }
+    }
+
     collected.reserve(row.size)
     for at, term in row {
+      invariant every point: Point {
+        if point.layout == layout {
+          collected.value(point) * scale()
+            == value_of(column[..done], point) * value_of(row, point)
+              + multiplier.value(point) * value_of(row[..at], point)
+        }
+      }
+
       if row.get(at + prefetch_distance) is some(later) {
         collected.prefetch(multiplier.monomial +% later.monomial)
       }
@@ -49,15 +90,47 @@ pub fn product(layout: Layout, a: TermTable, b: TermTable) -> TermTable {
 
 // The divisor has to come to a plain number.
 pub fn quotient(layout: Layout, dividend: TermTable, divisor: TermTable) -> TermTable {
+  claim if succeeds {
+    every point: Point {
+      if point.layout == layout {
+        divisor.value(point) != 0
+          and result.value(point) * divisor.value(point) == dividend.value(point) * scale()
+      }
+    }
+  }
+
   terms = divisor.terms()
   if terms.any(term => term.monomial != monomial.constant) { fail Refusal.division_by_unknown }
 
   number = terms.first()?.coefficient else fraction.zero
-  product(layout, dividend, of_number(number.inverse() else fail Refusal.division_by_zero))
+  inverse = number.inverse() else fail Refusal.division_by_zero
+  prove terms.size == 1 by {
+    prove terms.size < 2 or terms[0].monomial != terms[1].monomial
+  }
+
+  proof evaluation.scaled_product(fraction.one, number, inverse)
+  quotient = product(layout, dividend, of_number(inverse))
+  prove every point: Point {
+    if point.layout == layout {
+      quotient.value(point) * divisor.value(point) == dividend.value(point) * scale()
+    }
+  } by {
+    prove divisor.value(point) == evaluation.scaled(number)
+    prove (quotient.value(point) * divisor.value(point) - dividend.value(point) * scale()) * scale()
+      == 0
+  }
+
+  quotient
 }
 
 // Anything to the power 0 is 1.
 pub fn power(layout: Layout, base: TermTable, exponent: u64) -> TermTable {
+  claim if succeeds {
+    every point: Point {
+      if point.layout == layout { is_power(result.value(point), base.value(point), exponent) }
+    }
+  }
+
   if exponent == 0 { return of_term(unit) }
 
   terms = base.terms()
@@ -72,14 +145,49 @@ pub fn power(layout: Layout, base: TermTable, exponent: u64) -> TermTable {
   // Squaring would multiply two large tables, which is slower than many passes with a small one.
   // The coefficients of a sum's powers grow so fast that a huge exponent soon overflows.
   var raised = copy base
-  for _ in 1..exponent { raised = product(layout, raised, base) }
+  for done in 1..exponent {
+    invariant every point: Point {
+      if point.layout == layout { is_power(raised.value(point), base.value(point), done) }
+    }
+
+    raised = product(layout, raised, base)
+  }
+
   raised
 }
 
 fn term_power(layout: Layout, base: Term, exponent: u64) -> Term {
+  claim if succeeds {
+    every point: Point {
+      if point.layout == layout { is_power(result.value(point), base.value(point), exponent) }
+    }
+  }
+
   var raised = unit
   for bit in reverse 0..exponent.bit_width() {
+    invariant every point: Point {
+      if point.layout == layout {
+        is_power(raised.value(point), base.value(point), Int(exponent) >> bit)
+      }
+    }
+
+    spec half = Int(exponent) >> (bit + 1)
+    prove Int(exponent) >> bit == 2 * half + ((exponent >> bit) & 1)
+    spec root = raised
     raised = term_product(layout, raised, raised)
+    prove every point: Point {
+      if point.layout == layout { is_power(raised.value(point), base.value(point), 2 * half) }
+    } by {
+      evaluation.powers_multiply(
+        raised.value(point),
+        root.value(point),
+        root.value(point),
+        base.value(point),
+        half,
+        half,
+      )
+    }
+
     if ((exponent >> bit) & 1) == 1 { raised = term_product(layout, raised, base) }
   }
 
@@ -87,10 +195,29 @@ fn term_power(layout: Layout, base: Term, exponent: u64) -> Term {
 }
 
 inline fn term_product(layout: Layout, a: Term, b: Term) -> Term {
-  Term {
+  claim if succeeds {
+    every point: Point {
+      if point.layout == layout {
+        result.value(point) * scale() == a.value(point) * b.value(point)
+      }
+    }
+  }
+
+  product = Term {
     monomial: layout.times(a.monomial, b.monomial) else fail Refusal.exponent_too_large,
     coefficient: a.coefficient.times(b.coefficient) else fail Refusal.fraction_too_large,
   }
+
+  proof evaluation.scaled_product(product.coefficient, a.coefficient, b.coefficient)
+  prove every point: Point {
+    if point.layout == layout {
+      point.value_of(product.monomial) == point.value_of(a.monomial) * point.value_of(b.monomial)
+    }
+  } by {
+    evaluation.of_product(point, product.monomial, a.monomial, b.monomial)
+  }
+
+  product
 }
 
 inline fn collect(edit collected: TermTable, term: Term) {

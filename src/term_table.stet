@@ -2,6 +2,7 @@
 //
 // A slot is empty exactly when its coefficient is zero, so a canceled term can't stay in the table.
 // Probing is linear, and a removal closes its own gap, so there are no tombstones either.
+import ./evaluation { Point }
 import ./fraction { Fraction }
 import ./monomial { Monomial }
 import ./probing { passes }
@@ -23,6 +24,13 @@ pub spec fn coefficient_in(terms: [Term], key: Monomial) -> Fraction {
     else fraction.zero
 }
 
+// The value of a term, and of a sum of terms, in units of 1 / `evaluation.scale()`.
+pub spec fn Term.value(self, point: Point) -> Int {
+  evaluation.scaled(@coefficient) * point.value_of(@monomial)
+}
+
+pub spec fn value_of(terms: [Term], point: Point) -> Int { terms.sum(term => term.value(point)) }
+
 // The terms are as an expansion leaves them: from the highest monomial down, with no zeros.
 pub spec fn is_collected(terms: [Term]) -> Bool {
   (every term in terms { term.coefficient.numerator != 0 }) and every j in 0..terms.size {
@@ -41,11 +49,14 @@ const empty_slot = Term { monomial: monomial.constant, coefficient: fraction.zer
 
 pub fn TermTable.new() -> TermTable {
   claim every key: Monomial { result.coefficient(key) == fraction.zero }
+  claim every point: Point { result.value(point) == 0 }
 
   TermTable { slots: List.filled(2, empty_slot), size: 0 }
 }
 
 pub spec fn TermTable.coefficient(self, key: Monomial) -> Fraction { coefficient_in(@slots, key) }
+
+pub spec fn TermTable.value(self, point: Point) -> Int { value_of(@slots, point) }
 
 // Adds a term to its like term, if any. Returns false, with the terms as they were, if the sum
 // doesn't fit.
@@ -63,6 +74,10 @@ pub inline fn TermTable.add(edit self, term: Term) -> Bool {
     if key != term.monomial or not result { @coefficient(key) == (old self).coefficient(key) }
   }
 
+  claim every point: Point {
+    if result { @value(point) == (old self).value(point) + term.value(point) }
+  }
+
   if term.coefficient.is_zero() { return true }
 
   at = find_slot(@slots, term.monomial)
@@ -75,6 +90,7 @@ pub inline fn TermTable.add(edit self, term: Term) -> Bool {
   }
 
   sum = held.plus(term.coefficient) else return false
+  proof evaluation.scaled_sum(sum, held, term.coefficient)
   if sum.is_zero() {
     remove_at(edit @slots, at)
     @size -= 1
@@ -92,6 +108,7 @@ pub inline fn TermTable.prefetch(self, key: Monomial) { @slots.prefetch(home(key
 // of their hashes, and would pile up at one end of a table that's too small for them.
 pub fn TermTable.reserve(edit self, more: Size) {
   claim every key: Monomial { @coefficient(key) == (old self).coefficient(key) }
+  claim every point: Point { @value(point) == (old self).value(point) }
 
   var capacity = @slots.size
   while capacity < 2 * (@size + more) {
@@ -108,11 +125,13 @@ fn rehashed(previous: [Term], capacity: Int) -> List<Term> {
   claim result.size == capacity and are_distinct(result) and are_reachable(result, none)
   claim count_used(result) == count_used(previous)
   claim every key: Monomial { coefficient_in(result, key) == coefficient_in(previous, key) }
+  claim every point: Point { value_of(result, point) == value_of(previous, point) }
 
   var slots = List.filled(capacity, empty_slot)
   for at, term in previous {
     invariant slots.size == capacity and are_distinct(slots) and are_reachable(slots, none)
     invariant count_used(slots) == count_used(previous[..at])
+    invariant every point: Point { value_of(slots, point) == value_of(previous[..at], point) }
     invariant every i in 0..at {
       if is_used(previous, i) {
         coefficient_in(slots, previous[i].monomial) == previous[i].coefficient
@@ -135,6 +154,13 @@ fn rehashed(previous: [Term], capacity: Int) -> List<Term> {
 
 pub fn TermTable.negate(edit self) {
   claim every key: Monomial { @coefficient(key) == (old self).coefficient(key).negated() }
+  claim every point: Point { @value(point) == -(old self).value(point) }
+
+  prove every number: Fraction {
+    evaluation.scaled(number.negated()) == -evaluation.scaled(number)
+  } by {
+    evaluation.scaled_negation(number)
+  }
 
   for edit term in @slots { term.coefficient = term.coefficient.negated() }
 }
@@ -144,6 +170,7 @@ pub fn TermTable.terms(self) -> List<Term> {
   claim every term in result { term.coefficient.numerator != 0 }
   claim result.size == @size and are_distinct(result)
   claim every key: Monomial { coefficient_in(result, key) == @coefficient(key) }
+  claim every point: Point { value_of(result, point) == @value(point) }
 
   @slots.filter(term => not term.coefficient.is_zero())
 }
@@ -252,6 +279,11 @@ inline fn put(edit slots: [Term], at: Int, term: Term) {
     if key != term.monomial { coefficient_in(slots, key) == coefficient_in(old slots, key) }
   }
 
+  claim every point: Point {
+    value_of(slots, point)
+      == value_of(old slots, point) - (old slots)[at].value(point) + term.value(point)
+  }
+
   slots[at] = term
 }
 
@@ -267,6 +299,10 @@ fn remove_at(edit slots: [Term], removed: Int) {
     if key != removed_key { coefficient_in(slots, key) == coefficient_in(old slots, key) }
   }
 
+  claim every point: Point {
+    value_of(slots, point) == value_of(old slots, point) - (old slots)[removed].value(point)
+  }
+
   size = slots.size
   slots[removed] = empty_slot
   spec remaining = slots
@@ -276,6 +312,7 @@ fn remove_at(edit slots: [Term], removed: Int) {
     invariant are_distinct(slots) and are_reachable(slots, gap)
     invariant count_used(slots) == count_used(old slots) - 1
     invariant every key: Monomial { coefficient_in(slots, key) == coefficient_in(remaining, key) }
+    invariant every point: Point { value_of(slots, point) == value_of(remaining, point) }
 
     // No search for a term that has been left where it was crosses the gap.
     invariant every kept in 0..size {
