@@ -37,11 +37,15 @@ pub proof fn of_unknown(point: Point, field: Int) {
   }
 }
 
-pub proof fn of_product(point: Point, product: Monomial, a: Monomial, b: Monomial) {
-  require point.layout.is_product(product, a, b)
-  claim point.value_of(product) == point.value_of(a) * point.value_of(b)
-
-  of_product_of_fields(point, product, a, b, point.layout.fields)
+pub proof fn of_product(layout: Layout, product: Monomial, a: Monomial, b: Monomial) {
+  require layout.is_product(product, a, b)
+  claim every point: Point {
+    if point.layout == layout {
+      point.value_of(product) == point.value_of(a) * point.value_of(b)
+    }
+  } by {
+    of_product_of_fields(point, product, a, b, layout.fields)
+  }
 }
 
 proof fn of_product_of_fields(

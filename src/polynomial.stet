@@ -209,14 +209,7 @@ inline fn term_product(layout: Layout, a: Term, b: Term) -> Term {
   }
 
   proof evaluation.scaled_product(product.coefficient, a.coefficient, b.coefficient)
-  prove every point: Point {
-    if point.layout == layout {
-      point.value_of(product.monomial) == point.value_of(a.monomial) * point.value_of(b.monomial)
-    }
-  } by {
-    evaluation.of_product(point, product.monomial, a.monomial, b.monomial)
-  }
-
+  proof evaluation.of_product(layout, product.monomial, a.monomial, b.monomial)
   product
 }
 

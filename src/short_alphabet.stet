@@ -7,6 +7,20 @@ import ./small_table { max_unknowns }
 // - `first_powers` has the monomial for each letter that's been seen, and zero for other bytes.
 // - `seen` is in alphabetical order.
 pub type Letters { first_powers: [Monomial; 256], seen: List<u8> }
+  // No two letters share a byte of the word.
+  claim @seen.size <= max_unknowns and every letter: u8 {
+    @first_powers[letter] == 0
+      or (@seen.has(letter)
+        and any field in 0..@seen.size { @first_powers[letter] == u64(1) << (8 * field) })
+  }
+  claim every a: u8 {
+    every b: u8 {
+      if a != b and @first_powers[a] != 0 { @first_powers[a] != @first_powers[b] }
+    }
+  }
+
+// A small power of such a monomial stays in its own byte.
+pub spec fn is_first_power(key: Monomial) -> Bool { (key & ~0x0101_0101_0101_0101) == 0 }
 
 pub fn Letters.new() -> Letters { Letters { first_powers: [0; 256], seen: [] } }
 
@@ -49,14 +63,22 @@ inline fn Letters.exponent(self, powers: Monomial, letter: u8) -> u8 {
 }
 
 // Returns zero unless the byte is a letter that's been seen.
-pub inline fn Letters.known_first_power(self, byte: u8) -> Monomial { @first_powers[byte] }
+pub inline fn Letters.known_first_power(self, byte: u8) -> Monomial {
+  claim is_first_power(result)
+
+  @first_powers[byte]
+}
 
 pub inline fn Letters.first_power(edit self, letter: u8) -> Monomial {
+  claim if succeeds { is_first_power(result) }
+
   known = @first_powers[letter]
   if known != 0 { known } else { @add(letter) }
 }
 
 fn Letters.add(edit self, letter: u8) -> Monomial {
+  claim if succeeds { is_first_power(result) }
+
   if @seen.size == max_unknowns { fail Declined {} }
 
   @first_powers[letter] = u64(1) << (8 * @seen.size)

@@ -111,6 +111,7 @@ data Piece { number: u16, powers: Monomial, end: Int }
 // Reads up to four digits, a letter that's been seen, and ^2. Any of them may be missing.
 inline fn read_piece(window: [u8], start: Int, letters: Letters, allows_space: Bool) -> Piece {
   require 0 <= start <= window.size - 9
+  claim (result.powers & ~0x0303_0303_0303_0303) == 0
 
   // Each byte of `values` is below 10 just where there's a digit.
   values = u64(window.load_le32(start) ^ 0x3030_3030)
@@ -146,6 +147,8 @@ fn add_product(
   var numerator = sign, denominator = 1, powers = monomial.constant, has_parentheses = false
   var at = start, is_dividing = false
   loop {
+    invariant small_table.is_low(powers)
+
     at = skip_spaces(text, at)
     first = text[at]
     if first.is_digit() {
@@ -250,6 +253,8 @@ fn power(base: Int, times: Int) -> Int { small(base.checked_pow(times) else fail
 // Reads a power from 1 to 9, if there is one, and any spaces around it. A second digit is left to
 // be declined, like any other number that follows an operand.
 inline fn exponent(text: [u8], edit at: Size) -> Int {
+  claim if succeeds { 1 <= result <= 9 }
+
   at = skip_spaces(text, at)
   if text[at] != '^' and text[at] != "²"[0] { return 1 }
 

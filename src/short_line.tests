@@ -11,11 +11,11 @@ fn short_terms(line: Str) -> List<Text>? {
   if end != line.size { return none }
 
   var found = List<Text>()
-  terms.each_slot(at => {
+  for at in terms.used_slots() {
     var name = List<u8>()
     letters.add_name(terms.monomials[at], edit name)
     found.push("{Fraction(terms.numerators[at], terms.denominator)} {name.utf8_lossy()}")
-  })
+  }
 
   found.sorted()
 }

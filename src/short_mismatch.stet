@@ -69,17 +69,17 @@ pub inline fn quotient(above: Int, below: Int) -> Fraction {
 
 inline fn Workspace.line_up(edit self, before: SmallTable, after: SmallTable) {
   @rows.clear()
-  before.each_slot(at => {
+  for at in before.used_slots() {
     key = before.monomials[at]
     @rows.push(Row { monomial: key, before: before.numerators[at], after: after.numerator_of(key) })
-  })
+  }
 
-  after.each_slot(at => {
+  for at in after.used_slots() {
     key = after.monomials[at]
     if before.numerator_of(key) == 0 {
       @rows.push(Row { monomial: key, before: 0, after: after.numerators[at] })
     }
-  })
+  }
 }
 
 // Returns a row whose factor fits the most rows. A tie goes to 1, then to -1, and then to the

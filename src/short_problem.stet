@@ -89,11 +89,11 @@ inline fn after_line_end(text: [u8], at: Size) -> Size {
 inline fn label(before: SmallTable, after: SmallTable) -> Label {
   // If any factor works, it's the one between these two numerators.
   var first_before = 0, first_after = 0, differences = 0
-  before.each_slot(at => {
+  for at in before.used_slots() {
     (was, now) = (before.numerators[at], after.numerator_of(before.monomials[at]))
     if first_before == 0 { (first_before, first_after) = (was, now) }
     differences += Int(now == 0) + Int(was * first_after != now * first_before)
-  })
+  }
 
   if differences > 0 or before.used.count_ones() != after.used.count_ones() { return :unexplained }
 

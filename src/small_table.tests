@@ -3,10 +3,10 @@ import ./fraction { Fraction }
 
 fn SmallTable.coefficients(self) -> Map<Monomial, Fraction> {
   var found = Map<Monomial, Fraction>()
-  @each_slot(at => {
+  for at in @used_slots() {
     expect @find_slot(@monomials[at]) == at
     found[@monomials[at]] = Fraction(@numerators[at], @denominator)
-  })
+  }
 
   found
 }

@@ -1,0 +1,85 @@
+// What a list of terms with whole numerators means, for the proofs of both shortcuts.
+import ./evaluation { Point }
+import ./monomial { Monomial }
+import ./whole_table { WholeTerm }
+
+pub spec fn value_of(terms: [WholeTerm], point: Point) -> Int {
+  terms.sum(term => term.numerator * point.value_of(term.monomial))
+}
+
+// The total of the terms that have this monomial.
+pub spec fn numerator_in(terms: [WholeTerm], key: Monomial) -> Int {
+  claim result == 0 or any term in terms { term.monomial == key and term.numerator != 0 }
+
+  terms.sum(term => if term.monomial == key { term.numerator } else { 0 })
+}
+
+pub spec fn has_no_zeros(terms: [WholeTerm]) -> Bool {
+  every term in terms { term.numerator != 0 }
+}
+
+// No two terms are alike, unless one is zero.
+pub spec fn are_distinct(terms: [WholeTerm]) -> Bool {
+  every i in 0..terms.size {
+    every j in 0..terms.size {
+      if i != j and terms[i].numerator != 0 and terms[j].numerator != 0 {
+        terms[i].monomial != terms[j].monomial
+      }
+    }
+  }
+}
+
+pub proof fn has_own_numerators(terms: [WholeTerm]) {
+  require are_distinct(terms)
+  claim every at in 0..terms.size {
+    if terms[at].numerator != 0 {
+      numerator_in(terms, terms[at].monomial) == terms[at].numerator
+    }
+  } by {
+    prove numerator_in(terms.without(at), terms[at].monomial) == 0
+  }
+}
+
+pub spec fn count_of(terms: [WholeTerm]) -> Int { terms.count(term => term.numerator != 0) }
+
+// Whether each monomial of the first list is in the second.
+pub spec fn is_among(a: [WholeTerm], b: [WholeTerm]) -> Bool {
+  every key: Monomial {
+    if numerator_in(a, key) != 0 { numerator_in(b, key) != 0 }
+  }
+}
+
+// So two lists of as many terms need only be compared in one direction.
+pub proof fn counts_decide(a: [WholeTerm], b: [WholeTerm]) {
+  require are_distinct(a), are_distinct(b), is_among(a, b)
+  decreases a.size
+  claim count_of(a) <= count_of(b)
+  claim (count_of(a) == count_of(b)) == is_among(b, a)
+
+  has_own_numerators(a)
+  has_own_numerators(b)
+  if a.last() is some(last) {
+    rest = a[..a.size - 1]
+    if last.numerator == 0 {
+      counts_decide(rest, b)
+    } else if b.find_where(term => term.monomial == last.monomial and term.numerator != 0)
+        is some(at) {
+      counts_decide(rest, b.without(at))
+    }
+  }
+}
+
+pub proof fn of_multiple(multiple: [WholeTerm], terms: [WholeTerm], factor: Int) {
+  require multiple.size == terms.size,
+    every at in 0..terms.size {
+      multiple[at].monomial == terms[at].monomial
+        and multiple[at].numerator == terms[at].numerator * factor
+    }
+
+  decreases terms.size
+  claim every point: Point { value_of(multiple, point) == factor * value_of(terms, point) }
+
+  if terms.size > 0 {
+    of_multiple(multiple[..terms.size - 1], terms[..terms.size - 1], factor)
+  }
+}
