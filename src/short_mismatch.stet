@@ -64,6 +64,8 @@ pub fn Workspace.show(
 }
 
 pub inline fn quotient(above: Int, below: Int) -> Fraction {
+  claim result.equals(above, below)
+
   if below == 1 { fraction.whole(above) } else { Fraction(above * below.sign(), below.abs()) }
 }
 

@@ -1,6 +1,8 @@
 // Checks a problem whose lines are all short, with no allocation. Most problems are like that.
 import ./batches { Batch }
+import ./evaluation { Rational }
 import ./findings { Findings }
+import ./monomial { Monomial }
 import ./short_alphabet { Letters }
 import ./short_line { skip_spaces }
 import ./short_mismatch { Workspace }
@@ -8,6 +10,7 @@ import ./shortcut { Declined }
 import ./small_table { SmallTable }
 import ./step { Label }
 import ./transcript { Place }
+import ./whole_terms
 
 // The lines of a problem take turns in the two tables of `lines`.
 pub type ShortChecker {
@@ -86,19 +89,111 @@ inline fn after_line_end(text: [u8], at: Size) -> Size {
   at + 2
 }
 
+// Whether `after` is `before` with every coefficient multiplied by `above / below`, which isn't
+// zero.
+spec fn is_multiple(after: SmallTable, before: SmallTable, above: Int, below: Int) -> Bool {
+  is_in_ratio(before, after, below * before.denominator, above * after.denominator)
+}
+
+spec fn is_in_ratio(before: SmallTable, after: SmallTable, was: Int, now: Int) -> Bool {
+  was != 0
+    and now != 0
+    and every key: Monomial { before.numerator(key) * now == after.numerator(key) * was }
+}
+
 inline fn label(before: SmallTable, after: SmallTable) -> Label {
+  claim if succeeds {
+    (result is :rearrangement) == is_multiple(after, before, 1, 1)
+  }
+
+  claim if succeeds {
+    match result {
+      :rearrangement => true
+      :sides_exchanged => is_multiple(after, before, -1, 1)
+      :scaling(factor) => is_multiple(after, before, factor.numerator, factor.denominator)
+        and factor.numerator.abs() != factor.denominator
+      :unexplained => every factor: Rational {
+        not is_multiple(after, before, factor.above, factor.below)
+      }
+      :factor_too_large => false
+    }
+  }
+
+  (was, now) = common_ratio(before, after) else {
+    prove every factor: Rational { not is_multiple(after, before, factor.above, factor.below) } by {
+      rules_out(before, after, factor.below * before.denominator, factor.above * after.denominator)
+    }
+
+    return :unexplained
+  }
+
+  (above, below) = (now * before.denominator, was * after.denominator)
+  if above == below { return :rearrangement }
+  if above == -below { return :sides_exchanged }
+  :scaling(short_mismatch.quotient(above, below))
+}
+
+// Returns one monomial's two numerators, if all the others are in the same ratio. They're zeros if
+// there are no terms.
+inline fn common_ratio(before: SmallTable, after: SmallTable) -> (Int, Int)? {
+  claim if succeeds and result is some((was, now)) {
+    if was == 0 {
+      now == 0 and every key: Monomial { before.numerator(key) == 0 and after.numerator(key) == 0 }
+    } else {
+      is_in_ratio(before, after, was, now)
+        and any key: Monomial { before.numerator(key) == was and after.numerator(key) == now }
+    }
+  }
+
+  claim if succeeds and result is none { has_no_ratio(before, after) }
+
+  proof small_table.has_its_slots(before)
+  proof small_table.has_its_slots(after)
+
   // If any factor works, it's the one between these two numerators.
   var first_before = 0, first_after = 0, differences = 0
   for at in before.used_slots() {
+    invariant before.has_slots(_rest) and differences >= 0
+    invariant if first_before == 0 {
+      first_after == 0 and differences == 0 and _rest.bits == before.used
+    } else {
+      any key: Monomial {
+        before.numerator(key) == first_before and after.numerator(key) == first_after
+      }
+    }
+
+    invariant differences == 0 or has_no_ratio(before, after)
+    invariant differences > 0 or every done in 0..64 {
+      if has_bit(before.used, done) and not has_bit(_rest.bits, done) {
+        first_after != 0
+          and before.numerators[done] * first_after
+            == after.numerator(before.monomials[done]) * first_before
+      }
+    }
+
     (was, now) = (before.numerators[at], after.numerator_of(before.monomials[at]))
     if first_before == 0 { (first_before, first_after) = (was, now) }
     differences += Int(now == 0) + Int(was * first_after != now * first_before)
   }
 
-  if differences > 0 or before.used.count_ones() != after.used.count_ones() { return :unexplained }
+  if differences > 0 { return none }
 
-  (above, below) = (first_after * before.denominator, first_before * after.denominator)
-  if above == below { return :rearrangement }
-  if above == -below { return :sides_exchanged }
-  :scaling(short_mismatch.quotient(above, below))
+  proof whole_terms.counts_decide(before.terms(), after.terms())
+  if before.used.count_ones() != after.used.count_ones() { return none }
+  (first_before, first_after)
+}
+
+// One line lacks a term of the other's, or two terms are in different ratios.
+spec fn has_no_ratio(before: SmallTable, after: SmallTable) -> Bool {
+  (any key: Monomial { (before.numerator(key) == 0) != (after.numerator(key) == 0) })
+    or any a: Monomial {
+      any b: Monomial {
+        before.numerator(a) * after.numerator(b) != after.numerator(a) * before.numerator(b)
+      }
+    }
+}
+
+proof fn rules_out(before: SmallTable, after: SmallTable, was: Int, now: Int) {
+  require has_no_ratio(before, after)
+  claim not is_in_ratio(before, after, was, now)
 }

@@ -493,3 +493,47 @@ proof fn gains(
   claim (now + factor * row) * (old_below * below)
     == (was * below + above * row * old_below) * new_below
 }
+
+// The table's terms are those in the slots that it says are used.
+pub proof fn has_its_slots(table: SmallTable) {
+  claim are_distinct(table.terms())
+    and whole_terms.count_of(table.terms()) == table.used.count_ones()
+  claim every at in 0..slot_count {
+    if has_bit(table.used, at) {
+      table.numerators[at] != 0 and table.numerator(table.monomials[at]) == table.numerators[at]
+    }
+  }
+
+  claim every key: Monomial {
+    table.numerator(key) == 0
+      or any at in 0..slot_count { has_bit(table.used, at) and table.monomials[at] == key }
+  }
+
+  whole_terms.has_own_numerators(table.terms())
+  counts_bits(table.terms(), table.used, slot_count)
+}
+
+proof fn counts_bits(terms: [WholeTerm], used: u64, count: Int) {
+  require terms.size == 64,
+    0 <= count <= 64,
+    every at in 0..64 { (terms[at].numerator != 0) == has_bit(used, at) }
+  decreases count
+  claim whole_terms.count_of(terms[..count]) == low_bits(used, count).count_ones()
+
+  if count > 0 {
+    counts_bits(terms, used, count - 1)
+    one_more_bit(used, count)
+  }
+}
+
+spec fn low_bits(word: u64, count: Int) -> u64 {
+  if count <= 0 { 0 } else if count >= 64 { word } else { word & (u64.max_value() >> (64 - count)) }
+}
+
+proof fn one_more_bit(word: u64, count: Int) {
+  require 0 < count <= 64
+  claim low_bits(word, count).count_ones()
+      == low_bits(word, count - 1).count_ones() + Int(has_bit(word, count - 1)) by {
+    cases count
+  }
+}
