@@ -26,14 +26,9 @@ pub fn Workspace.show(
   line_numbers: (Int, Int),
   edit found: Findings,
 ) {
-  @line_up(before, after)
   unchanged = Row { monomial: 0, before: before.denominator, after: after.denominator }
-  closest = closest_row(@rows, unchanged, letters)
-
-  count = @rows.size
-  @rows.retain(row => not row.is_like(closest))
-  if @rows.size > 1 { @rows.sort_by(row => ~letters.rank(row.monomial)) }
-  found.introduce_mismatch(count - @rows.size)
+  (closest, agreeing) = find_differing(edit @rows, before, after, unchanged, letters)
+  found.introduce_mismatch(agreeing)
 
   is_scaled = not closest.is_like(unchanged)
   @cells.clear()
@@ -69,17 +64,86 @@ pub inline fn quotient(above: Int, below: Int) -> Fraction {
   if below == 1 { fraction.whole(above) } else { Fraction(above * below.sign(), below.abs()) }
 }
 
-inline fn Workspace.line_up(edit self, before: SmallTable, after: SmallTable) {
-  @rows.clear()
+// The rows have the two lines' own numerators, and no monomial has two rows.
+spec fn are_rows_of(rows: [Row], before: SmallTable, after: SmallTable) -> Bool {
+  (every j in 0..rows.size {
+    every i in 0..j { rows[i].monomial != rows[j].monomial }
+  }) and every row in rows { row == row_of(row.monomial, before, after) }
+}
+
+spec fn row_of(key: Monomial, before: SmallTable, after: SmallTable) -> Row {
+  Row { monomial: key, before: before.numerator(key), after: after.numerator(key) }
+}
+
+spec fn has_row(rows: [Row], key: Monomial) -> Bool {
+  any row in rows { row.monomial == key }
+}
+
+// Leaves the terms that differ in `rows`. Returns a row that has the factor they're compared under,
+// and the number of terms that agree.
+inline fn find_differing(
+  edit rows: List<Row>,
+  before: SmallTable,
+  after: SmallTable,
+  unchanged: Row,
+  letters: Letters,
+) -> (Row, Int) {
+  proved require unchanged.before != 0 and unchanged.after != 0
+  claim if succeeds {
+    result.0.before != 0 and result.0.after != 0 and are_rows_of(rows, before, after)
+  }
+
+  // Every term that differs is listed, and no other.
+  claim every key: Monomial {
+    if succeeds {
+      has_row(rows, key)
+        == (before.numerator(key) * result.0.after != after.numerator(key) * result.0.before)
+    }
+  }
+
+  line_up(edit rows, before, after)
+  closest = closest_row(rows, unchanged, letters)
+
+  count = rows.size
+  rows.retain(row => not row.is_like(closest))
+  prove every row in rows {
+    before.numerator(row.monomial) * closest.after != after.numerator(row.monomial) * closest.before
+  }
+
+  if rows.size > 1 { rows.sort_by(row => ~letters.rank(row.monomial)) }
+  (closest, count - rows.size)
+}
+
+inline fn line_up(edit rows: List<Row>, before: SmallTable, after: SmallTable) {
+  claim if succeeds { are_rows_of(rows, before, after) }
+  claim every key: Monomial {
+    if succeeds {
+      has_row(rows, key) == (before.numerator(key) != 0 or after.numerator(key) != 0)
+    }
+  }
+
+  proof small_table.has_its_slots(before)
+  proof small_table.has_its_slots(after)
+  rows.clear()
   for at in before.used_slots() {
+    invariant before.has_slots(_rest) and are_rows_of(rows, before, after)
+    invariant every key: Monomial { has_row(rows, key) == before.has_passed(key, _rest) }
+
     key = before.monomials[at]
-    @rows.push(Row { monomial: key, before: before.numerators[at], after: after.numerator_of(key) })
+    prove not has_row(rows, key)
+    rows.push(Row { monomial: key, before: before.numerators[at], after: after.numerator_of(key) })
   }
 
   for at in after.used_slots() {
+    invariant after.has_slots(_rest) and are_rows_of(rows, before, after)
+    invariant every key: Monomial {
+      has_row(rows, key) == (before.numerator(key) != 0 or after.has_passed(key, _rest))
+    }
+
     key = after.monomials[at]
+    prove before.numerator(key) != 0 or not has_row(rows, key)
     if before.numerator_of(key) == 0 {
-      @rows.push(Row { monomial: key, before: 0, after: after.numerators[at] })
+      rows.push(Row { monomial: key, before: 0, after: after.numerators[at] })
     }
   }
 }
@@ -87,6 +151,9 @@ inline fn Workspace.line_up(edit self, before: SmallTable, after: SmallTable) {
 // Returns a row whose factor fits the most rows. A tie goes to 1, then to -1, and then to the
 // factor of the highest term.
 inline fn closest_row(rows: [Row], unchanged: Row, letters: Letters) -> Row {
+  proved require unchanged.before != 0 and unchanged.after != 0
+  claim result.before != 0 and result.after != 0
+
   negated = Row { ..unchanged, after: -unchanged.after }
   (kept, flipped) = (votes(rows, unchanged), votes(rows, negated))
   var closest = if flipped > kept { negated } else { unchanged }

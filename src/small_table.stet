@@ -454,6 +454,13 @@ pub spec fn SmallTable.has_slots(self, slots: Slots) -> Bool {
   }
 }
 
+// Whether a loop that has these slots left has been to the monomial's.
+pub spec fn SmallTable.has_passed(self, key: Monomial, rest: Slots) -> Bool {
+  any at in 0..slot_count {
+    has_bit(@used, at) and not has_bit(rest.bits, at) and @monomials[at] == key
+  }
+}
+
 spec fn SmallTable.value_in(self, slots: Slots, point: Point) -> Int {
   opaque
 
