@@ -32,7 +32,7 @@ const shortest_side = 8
 
 pub fn Factored.new(term: WholeTerm, denominator: Int) -> Factored {
   var collected = WholeTable()
-  if term.numerator != 0 { collected.add_row(unit, [term]) }
+  collected.add_terms([term])
   Factored { collected, denominator, limits: Bounds.of([term]) }
 }
 
@@ -84,7 +84,7 @@ pub fn Factored.add(edit self, take other: Factored, layout: Layout) {
     swap(edit @collected, edit other.collected)
   }
 
-  @collected.add_row(unit, other.collected.terms)
+  @collected.add_terms(other.collected.terms)
   @powers.append(take other.powers)
   @products.append(take other.products)
   if @part_count() > most_parts { @multiply_out(layout) }
@@ -153,7 +153,7 @@ pub fn Factored.raise(edit self, exponent: Int, layout: Layout) {
       numerator: only.numerator.pow(exponent),
     }
 
-    @collected.add_row(unit, [raised])
+    @collected.add_terms([raised])
   }
 }
 
@@ -202,7 +202,7 @@ fn Factored.set_series(edit self, base: [WholeTerm], series: [Int]) {
   for exponent, factor in series {
     if factor == 0 { continue }
     if exponent == 0 {
-      @collected.add_row(unit, [WholeTerm { ..unit, numerator: factor }])
+      @collected.add_terms([WholeTerm { ..unit, numerator: factor }])
     } else {
       @powers.push(Power { factor, base, exponent })
     }
@@ -253,7 +253,7 @@ fn Factored.scale_numerator(edit self, factor: Int) {
   if factor == 1 { return }
 
   @limits = @limits.scaled(factor)
-  @collected.change_numerators(numerator => numerator * factor)
+  @collected.multiply(factor)
   for edit power in @powers { power.factor *= factor }
   for edit product in @products { product.factor *= factor }
 }
@@ -276,7 +276,7 @@ fn Factored.reduce(edit self) {
   common = powers.common_divisor(@collected.terms, @denominator)
   if common > 1 {
     @denominator /= common
-    @collected.change_numerators(numerator => numerator / common)
+    @collected.divide(common)
   }
 
   @limits = Bounds.of(@collected.terms)

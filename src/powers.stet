@@ -40,8 +40,26 @@ pub fn Power.times(self, other: Power) -> Power {
 
 // Returns the greatest divisor of all the numerators and of one more number.
 pub fn common_divisor(terms: [WholeTerm], number: Int) -> Int {
+  claim result >= 0 or result == number
+  claim if result != 0 {
+    number % result == 0 and every term in terms { term.numerator % result == 0 }
+  }
+
+  claim if result == 0 {
+    number == 0 and every term in terms { term.numerator == 0 }
+  }
+
   var common = number
-  for term in terms {
+  for at, term in terms {
+    invariant common >= 0 or common == number
+    invariant if common != 0 {
+      number % common == 0 and every done in terms[..at] { done.numerator % common == 0 }
+    }
+
+    invariant if common == 0 {
+      number == 0 and every done in terms[..at] { done.numerator == 0 }
+    }
+
     if common == 1 { break }
     common = common.gcd(term.numerator)
   }

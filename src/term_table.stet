@@ -5,7 +5,7 @@
 import ./evaluation { Point }
 import ./fraction { Fraction }
 import ./monomial { Monomial }
-import ./probing { passes }
+import ./probing { home, home_of, passes }
 
 pub data Term { monomial: Monomial, coefficient: Fraction }
 
@@ -214,21 +214,6 @@ spec fn is_slot_for(slots: [Term], key: Monomial, at: Int) -> Bool {
         is_used(slots, slot) and slots[slot].monomial != key
       }
     }
-}
-
-spec fn home_of(key: Monomial, size: Int) -> Int {
-  opaque
-
-  claim if size > 0 { 0 <= result < size }
-
-  Int(monomial.hash(key)) * size / (1 << 64)
-}
-
-// Returns the slot where the search for a monomial starts.
-inline fn home(key: Monomial, size: Size) -> Int {
-  claim result == home_of(key, size)
-
-  Int(monomial.hash(key).mul_high(u64(size)))
 }
 
 // Returns how many steps a search takes from one slot to another.

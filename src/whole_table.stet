@@ -7,23 +7,35 @@
 //
 // Callers work out beforehand that every exponent and numerator will fit.
 import ./monomial { Monomial }
+import ./probing { passes }
+import ./whole_terms {
+  are_distinct, has_no_zeros, numerator_in, numerator_in_product, numerator_in_row,
+}
 
 pub data WholeTerm { monomial: Monomial, numerator: Int }
 
 // A slot holds a position in `terms` plus one, or zero. `most_terms` is the most that it has had
 // when it was cleared.
 pub type WholeTable { pub readonly terms: List<WholeTerm>, slots: List<u32>, most_terms: Size = 0 }
+  claim has_no_zeros(@terms) and are_distinct(@terms)
+  claim are_slots_of(@slots, @terms) and are_reachable(@slots, @terms, none)
 
 const fewest_slots_per_term = 4
 const usual_slots_per_term = 6
 
 pub const unit = WholeTerm { monomial: monomial.constant, numerator: 1 }
 
-pub fn WholeTable.new() -> WholeTable { WholeTable { terms: [], slots: List.filled(4, 0) } }
+pub fn WholeTable.new() -> WholeTable {
+  claim result.terms.size == 0
+
+  WholeTable { terms: [], slots: List.filled(4, 0) }
+}
 
 // Empties the table, and sizes it for a product with this many pairs of terms. They may well
 // collect into fewer, so it doesn't take more room than it has had before.
 pub fn WholeTable.clear(edit self, pairs: Int) {
+  claim @terms.size == 0
+
   @most_terms = max(@most_terms, @terms.size)
   @terms.clear()
   @slots.clear()
@@ -34,51 +46,149 @@ pub fn WholeTable.into_terms(take self) -> List<WholeTerm> { take @terms }
 
 // Returns zero if there's no such term.
 pub inline fn WholeTable.numerator_of(self, key: Monomial) -> Int {
+  claim result == numerator_in(@terms, key) by { whole_terms.has_own_numerators(@terms) }
+
   held = @slots[find_slot(@slots, @terms, key)]
   if held == 0 { 0 } else { @terms[held - 1].numerator }
 }
 
-// Adds each of the row's terms, multiplied by this one. No numerator may be zero.
-pub fn WholeTable.add_row(edit self, multiplier: WholeTerm, row: [WholeTerm]) {
-  if fewest_slots_per_term * (@terms.size + row.size) > @slots.size { @grow(row.size) }
+pub fn WholeTable.add_terms(edit self, terms: [WholeTerm]) {
+  claim every key: Monomial {
+    numerator_in(@terms, key) == numerator_in(old @terms, key) + numerator_in(terms, key)
+  }
 
-  for term in row {
-    key = multiplier.monomial + term.monomial
-    numerator = multiplier.numerator * term.numerator
-    at = find_slot(@slots, @terms, key)
-    held = @slots[at]
-    if held == 0 {
-      @terms.push(WholeTerm { monomial: key, numerator })
-      @slots[at] = u32(@terms.size)
-    } else {
-      sum = @terms[held - 1].numerator + numerator
-      @terms[held - 1].numerator = sum
-      if sum == 0 { @remove_at(at) }
+  @make_room(terms.size)
+  for at, term in terms {
+    invariant every key: Monomial {
+      numerator_in(@terms, key) == numerator_in(old @terms, key) + numerator_in(terms[..at], key)
     }
+
+    @add(term)
   }
 }
 
 pub fn WholeTable.add_product(edit self, factor: Int, a: [WholeTerm], b: [WholeTerm]) {
-  if a.size > b.size { return @add_product(factor, b, a) }
-  for term in a {
+  claim every key: Monomial {
+    numerator_in(@terms, key)
+      == numerator_in(old @terms, key) + factor * numerator_in_product(a, b, key)
+  }
+
+  if a.size > b.size {
+    proof whole_terms.product_commutes(a, b)
+    return @add_product(factor, b, a)
+  }
+
+  for at, term in a {
+    invariant every key: Monomial {
+      numerator_in(@terms, key)
+        == numerator_in(old @terms, key) + factor * numerator_in_product(a[..at], b, key)
+    }
+
     @add_row(WholeTerm { ..term, numerator: factor * term.numerator }, b)
   }
 }
 
-// No new numerator may be zero.
-pub inline fn WholeTable.change_numerators(edit self, change: fn(Int) -> Int) {
-  for edit term in @terms { term.numerator = change(term.numerator) }
-}
+// Adds each of the row's terms, multiplied by this one.
+fn WholeTable.add_row(edit self, multiplier: WholeTerm, row: [WholeTerm]) {
+  claim every key: Monomial {
+    numerator_in(@terms, key)
+      == numerator_in(old @terms, key)
+        + multiplier.numerator * numerator_in_row(multiplier.monomial, row, key)
+  }
 
-fn WholeTable.grow(edit self, more: Size) {
-  @slots = List.filled(max(2 * @slots.size, fewest_slots_per_term * (@terms.size + more)), 0)
-  for at, term in @terms {
-    @slots[find_slot(@slots, @terms, term.monomial)] = u32(at + 1)
+  @make_room(row.size)
+  for at, term in row {
+    invariant every key: Monomial {
+      numerator_in(@terms, key)
+        == numerator_in(old @terms, key)
+          + multiplier.numerator * numerator_in_row(multiplier.monomial, row[..at], key)
+    }
+
+    @add(WholeTerm {
+      monomial: multiplier.monomial + term.monomial,
+      numerator: multiplier.numerator * term.numerator,
+    })
   }
 }
 
-inline fn home(slots: [u32], key: Monomial) -> Int {
-  Int(monomial.hash(key).mul_high(u64(slots.size)))
+inline fn WholeTable.add(edit self, term: WholeTerm) {
+  claim every key: Monomial {
+    numerator_in(@terms, key)
+      == numerator_in(old @terms, key) + if key == term.monomial { term.numerator } else { 0 }
+  }
+
+  at = find_slot(@slots, @terms, term.monomial)
+  held = @slots[at]
+  if held == 0 {
+    if term.numerator == 0 { return }
+    @terms.push(term)
+    @slots[at] = u32(@terms.size)
+  } else {
+    sum = @terms[held - 1].numerator + term.numerator
+    if sum == 0 { @remove_at(at) } else { @terms[held - 1].numerator = sum }
+  }
+}
+
+pub fn WholeTable.multiply(edit self, factor: Int) {
+  require factor != 0
+  claim whole_terms.is_multiple(@terms, old @terms, factor)
+
+  for edit term in @terms { term.numerator *= factor }
+}
+
+pub fn WholeTable.divide(edit self, divisor: Int) {
+  proved require divisor != 0 and every term in @terms { term.numerator % divisor == 0 }
+  claim whole_terms.is_multiple(old @terms, @terms, divisor)
+
+  for edit term in @terms { term.numerator /= divisor }
+}
+
+inline fn WholeTable.make_room(edit self, more: Size) {
+  claim @terms == old @terms
+
+  fewest = fewest_slots_per_term * (@terms.size + more)
+  if fewest > @slots.size { @slots = slots_for(@terms, max(2 * @slots.size, fewest)) }
+}
+
+fn slots_for(terms: [WholeTerm], count: Int) -> List<u32> {
+  proved require has_no_zeros(terms) and are_distinct(terms)
+  claim are_slots_of(result, terms) and are_reachable(result, terms, none)
+
+  var slots = List<u32>.filled(count, 0)
+  for at, term in terms {
+    invariant are_slots_of(slots, terms[..at]) and are_reachable(slots, terms[..at], none)
+
+    slots[find_slot(slots, terms[..at], term.monomial)] = u32(at + 1)
+  }
+
+  slots
+}
+
+// Each term has just one slot.
+spec fn are_slots_of(slots: [u32], terms: [WholeTerm]) -> Bool {
+  (every held in slots { held <= terms.size })
+    and (every position in 0..terms.size {
+      any at in 0..slots.size { slots[at] == position + 1 }
+    })
+    and every i in 0..slots.size {
+      every j in 0..slots.size { i == j or slots[i] == 0 or slots[i] != slots[j] }
+    }
+}
+
+// No search for a term stops at an empty slot before it, other than a gap that's being closed.
+spec fn are_reachable(slots: [u32], terms: [WholeTerm], gap: Int?) -> Bool {
+  every at in 0..slots.size {
+    every slot in 0..slots.size {
+      slots[slot] != 0 or slot == gap or not is_on_the_way(slots, terms, slot, at)
+    }
+  }
+}
+
+// Whether the search for the term that's `at` one slot passes another.
+spec fn is_on_the_way(slots: [u32], terms: [WholeTerm], slot: Int, at: Int) -> Bool {
+  0 <= at < slots.size
+    and 0 < slots[at] <= terms.size
+    and passes(probing.home_of(terms[slots[at] - 1].monomial, slots.size), slot, at)
 }
 
 inline fn following(slots: [u32], at: Int) -> Int {
@@ -87,28 +197,66 @@ inline fn following(slots: [u32], at: Int) -> Int {
 
 // Returns the slot that holds the monomial, or else the empty one where it belongs.
 inline fn find_slot(slots: [u32], terms: [WholeTerm], key: Monomial) -> Int {
-  var at = home(slots, key)
-  while slots[at] != 0 and terms[slots[at] - 1].monomial != key { at = following(slots, at) }
+  proved require are_slots_of(slots, terms) and are_reachable(slots, terms, none)
+  claim 0 <= result < slots.size and is_searched(slots, terms, key, result)
+  claim if slots[result] == 0 {
+    every term in terms { term.monomial != key }
+  } else {
+    terms[slots[result] - 1].monomial == key
+  }
+
+  var at = probing.home(key, slots.size)
+  while slots[at] != 0 and terms[slots[at] - 1].monomial != key {
+    invariant is_searched(slots, terms, key, at)
+
+    at = following(slots, at)
+  }
+
   at
 }
 
+// Whether a search for the monomial gets as far as this slot.
+spec fn is_searched(slots: [u32], terms: [WholeTerm], key: Monomial, at: Int) -> Bool {
+  every slot in 0..slots.size {
+    if passes(probing.home_of(key, slots.size), slot, at) {
+      0 < slots[slot] <= terms.size and terms[slots[slot] - 1].monomial != key
+    }
+  }
+}
+
+// The last term of the list takes the place of the one that goes.
 fn WholeTable.remove_at(edit self, removed: Int) {
-  // The last term of the list takes the place of the one that goes.
+  proved require 0 <= removed < @slots.size and @slots[removed] != 0
+  claim @terms == (old @terms).swap_removed((old @slots)[removed] - 1)
+
   position = @slots[removed]
   @slots[find_slot(@slots, @terms, @terms[@terms.size - 1].monomial)] = position
+  @slots[removed] = 0
   @terms.swap_remove(position - 1)
+  close_gap(edit @slots, @terms, removed)
+}
 
-  // Move back each later slot of the run whose search would otherwise stop at the gap.
-  var gap = removed, at = following(@slots, removed)
-  while @slots[at] != 0 {
-    distance_from_home = (at - home(@slots, @terms[@slots[at] - 1].monomial)).floor_mod(@slots.size)
-    if distance_from_home >= (at - gap).floor_mod(@slots.size) {
-      @slots[gap] = @slots[at]
+// Moves back each later slot of the run whose search would otherwise stop at the gap.
+inline fn close_gap(edit slots: [u32], terms: [WholeTerm], emptied: Int) {
+  proved require 0 <= emptied < slots.size and slots[emptied] == 0
+  proved require are_slots_of(slots, terms) and are_reachable(slots, terms, emptied)
+  claim are_slots_of(slots, terms) and are_reachable(slots, terms, none)
+
+  var gap = emptied, at = following(slots, emptied)
+  while slots[at] != 0 {
+    invariant 0 <= gap < slots.size and 0 <= at < slots.size and slots[gap] == 0
+    invariant are_slots_of(slots, terms) and are_reachable(slots, terms, gap)
+
+    // No search for a term that has been left where it was crosses the gap.
+    invariant every kept in 0..slots.size {
+      if at == gap or passes(gap, kept, at) { not is_on_the_way(slots, terms, gap, kept) }
+    }
+
+    if passes(probing.home(terms[slots[at] - 1].monomial, slots.size), gap, at) {
+      slots.swap(gap, at)
       gap = at
     }
 
-    at = following(@slots, at)
+    at = following(slots, at)
   }
-
-  @slots[gap] = 0
 }

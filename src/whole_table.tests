@@ -8,7 +8,7 @@ test "a table whose terms keep canceling agrees with a Map" (seed: u32) {
   for _ in 0..300 {
     key = keys[rng.below(keys.size)]
     amount = if model.has(key) and rng.below(4) > 0 { -1 } else { 1 }
-    collected.add_row(unit, [term(key, amount)])
+    collected.add_terms([term(key, amount)])
     model.get_or_insert(key, 0) += amount
     model.retain((_, total) => total != 0)
 

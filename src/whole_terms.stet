@@ -14,6 +14,63 @@ pub spec fn numerator_in(terms: [WholeTerm], key: Monomial) -> Int {
   terms.sum(term => if term.monomial == key { term.numerator } else { 0 })
 }
 
+// The same for the products of one monomial with each term of a row, and of every pair of terms.
+// The words are added as whole numbers, so these only mean that if no exponent spills.
+pub spec fn numerator_in_row(first: Monomial, row: [WholeTerm], key: Monomial) -> Int {
+  row.sum(term => if first + term.monomial == key { term.numerator } else { 0 })
+}
+
+pub spec fn numerator_in_product(a: [WholeTerm], b: [WholeTerm], key: Monomial) -> Int {
+  a.sum(term => term.numerator * numerator_in_row(term.monomial, b, key))
+}
+
+spec fn numerator_in_pair(x: WholeTerm, y: WholeTerm, key: Monomial) -> Int {
+  if x.monomial + y.monomial == key { x.numerator * y.numerator } else { 0 }
+}
+
+proof fn by_pairs(x: WholeTerm, row: [WholeTerm], key: Monomial) {
+  decreases row.size
+  claim x.numerator * numerator_in_row(x.monomial, row, key)
+    == row.sum(y => numerator_in_pair(x, y, key))
+  claim x.numerator * numerator_in_row(x.monomial, row, key)
+    == row.sum(y => numerator_in_pair(y, x, key))
+
+  if row.size > 0 { by_pairs(x, row[..row.size - 1], key) }
+}
+
+pub proof fn product_commutes(a: [WholeTerm], b: [WholeTerm]) {
+  claim every key: Monomial {
+    numerator_in_product(a, b, key) == numerator_in_product(b, a, key)
+  } by {
+    prove every x in a {
+      x.numerator * numerator_in_row(x.monomial, b, key) == b.sum(y => numerator_in_pair(x, y, key))
+    } by {
+      by_pairs(x, b, key)
+    }
+
+    prove every y in b {
+      y.numerator * numerator_in_row(y.monomial, a, key) == a.sum(x => numerator_in_pair(x, y, key))
+    } by {
+      by_pairs(y, a, key)
+    }
+
+    sum_by_rows_or_columns(
+      a,
+      b,
+      (x, y) => numerator_in_pair(x, y, key),
+      x => x.numerator * numerator_in_row(x.monomial, b, key),
+      y => y.numerator * numerator_in_row(y.monomial, a, key),
+    )
+  }
+}
+
+pub spec fn is_multiple(multiple: [WholeTerm], terms: [WholeTerm], factor: Int) -> Bool {
+  multiple.size == terms.size and every at in 0..terms.size {
+    multiple[at].monomial == terms[at].monomial
+      and multiple[at].numerator == terms[at].numerator * factor
+  }
+}
+
 pub spec fn has_no_zeros(terms: [WholeTerm]) -> Bool {
   every term in terms { term.numerator != 0 }
 }
@@ -70,11 +127,7 @@ pub proof fn counts_decide(a: [WholeTerm], b: [WholeTerm]) {
 }
 
 pub proof fn of_multiple(multiple: [WholeTerm], terms: [WholeTerm], factor: Int) {
-  require multiple.size == terms.size,
-    every at in 0..terms.size {
-      multiple[at].monomial == terms[at].monomial
-        and multiple[at].numerator == terms[at].numerator * factor
-    }
+  require is_multiple(multiple, terms, factor)
 
   decreases terms.size
   claim every point: Point { value_of(multiple, point) == factor * value_of(terms, point) }
