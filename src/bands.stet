@@ -6,8 +6,9 @@
 // that stay in the cache.
 import parallel
 import ./monomial { Layout, Monomial }
-import ./powers { Product }
+import ./powers { Product, all_have_room }
 import ./whole_table { WholeTable, WholeTerm }
+import ./whole_terms { degree, have_room }
 
 // The numerators that one monomial has in each sum, or two zeros if there are no terms.
 pub data Ratio { before: Int, after: Int }
@@ -26,7 +27,7 @@ const pairs_for_a_core = 128 * 1024
 const most_shares = 8
 
 // The mask has all the bits of the fields that count.
-type Banding { mask: u64, count: Int }
+type Banding { layout: Layout, mask: u64, count: Int }
 
 inline fn Banding.band_of(self, term: WholeTerm) -> Int {
   Int((term.monomial & @mask) % u64(@count))
@@ -35,6 +36,8 @@ inline fn Banding.band_of(self, term: WholeTerm) -> Int {
 // Returns none unless the two sums have the same monomials, and all their numerators are in one
 // ratio.
 pub fn common_ratio(before: [Product], after: [Product], layout: Layout) -> Ratio? {
+  proved require all_have_room(before, layout) and all_have_room(after, layout)
+
   pairs = max(count_pairs(before), count_pairs(after))
   banding = choose_banding(before, after, layout)
   shares = (pairs / pairs_for_a_core).clamp(1, min(banding.count, most_shares))
@@ -43,11 +46,13 @@ pub fn common_ratio(before: [Product], after: [Product], layout: Layout) -> Rati
 
 // Returns the collected terms in no particular order.
 pub fn all_terms(products: [Product], layout: Layout) -> List<WholeTerm> {
+  proved require all_have_room(products, layout)
+
   banding = choose_banding(products, [], layout)
   banded = products.map(product => BandedProduct(product, banding))
   var terms = List<WholeTerm>(), collected = WholeTable()
   for band in 0..banding.count {
-    collect_band(banded, band, banding.count, edit collected)
+    collect_band(banded, band, banding, edit collected)
     terms.extend(collected.terms)
   }
 
@@ -59,6 +64,8 @@ fn count_pairs(products: [Product]) -> Int { products.sum(product => product.pai
 // Any banding gives the same answer. The two sides of a power's products share no unknown, so if
 // only those on the left count, then each right side stays in one piece.
 fn choose_banding(before: [Product], after: [Product], layout: Layout) -> Banding {
+  claim result.layout == layout
+
   larger = if count_pairs(before) >= count_pairs(after) { before } else { after }
   var mask = u64.max_value()
   if larger.max_by(product => product.pairs()) is some(largest) and used_bits(largest.left) != 0 {
@@ -74,7 +81,7 @@ fn choose_banding(before: [Product], after: [Product], layout: Layout) -> Bandin
     prime <= most and (layout.fields == 1 or layout.unknown(1) % u64(prime) != 1)
   })
 
-  Banding { mask, count: count else 1 }
+  Banding { layout, mask, count: count else 1 }
 }
 
 fn used_bits(terms: [WholeTerm]) -> u64 {
@@ -106,14 +113,16 @@ fn common_ratio_in_bands(
   banding: Banding,
   shares: Int,
 ) -> Ratio? {
+  proved require all_have_room(before, banding.layout) and all_have_room(after, banding.layout)
+
   banded_before = before.map(product => BandedProduct(product, banding))
   banded_after = after.map(product => BandedProduct(product, banding))
   ratios = parallel.filled_by(shares, share => {
     var was = WholeTable(), now = WholeTable(), ratio: Ratio? = no_terms
     var band = share
     while band < banding.count and ratio is some(so_far) {
-      collect_band(banded_before, band, banding.count, edit was)
-      collect_band(banded_after, band, banding.count, edit now)
+      collect_band(banded_before, band, banding, edit was)
+      collect_band(banded_after, band, banding, edit now)
       ratio = ratio_of_terms(was, now.terms, so_far)
       band += shares
     }
@@ -165,6 +174,12 @@ fn ratio_of_terms(before: WholeTable, after: [WholeTerm], so_far: Ratio) -> Rati
 type Banded { terms: List<WholeTerm>, starts: List<u32> }
 
 fn Banded.new(terms: [WholeTerm], banding: Banding) -> Banded {
+  claim every layout: Layout {
+    every field in 0..layout.fields {
+      degree(result.terms, layout, field) <= degree(terms, layout, field)
+    }
+  }
+
   if (used_bits(terms) & banding.mask) == 0 {
     return Banded { terms, starts: [0, u32(terms.size)] }
   }
@@ -176,6 +191,8 @@ fn Banded.new(terms: [WholeTerm], banding: Banding) -> Banded {
 
   var sorted = List.filled(terms.size, whole_table.unit)
   for at, band in reverse bands {
+    invariant every term in sorted { term == whole_table.unit or terms.has(term) }
+
     starts[band] -= 1
     sorted[starts[band]] = terms[at]
   }
@@ -193,6 +210,10 @@ inline fn Banded.band(self, band: Int) -> [WholeTerm] {
 type BandedProduct { factor: Int, outer: Banded, outer_bands: List<Int>, inner: Banded }
 
 fn BandedProduct.new(product: Product, banding: Banding) -> BandedProduct {
+  claim if have_room(product.left, product.right, banding.layout) {
+    have_room(result.outer.terms, result.inner.terms, banding.layout)
+  }
+
   var outer = Banded(product.left, banding), inner = Banded(product.right, banding)
   if outer.occupied_bands().size > inner.occupied_bands().size { swap(edit outer, edit inner) }
   BandedProduct { factor: product.factor, outer_bands: outer.occupied_bands(), outer, inner }
@@ -222,9 +243,23 @@ inline fn each_piece(
   }
 }
 
-fn collect_band(products: [BandedProduct], band: Int, count: Int, edit collected: WholeTable) {
+fn collect_band(
+  products: [BandedProduct],
+  band: Int,
+  banding: Banding,
+  edit collected: WholeTable,
+) {
+  proved require every product in products {
+    have_room(product.outer.terms, product.inner.terms, banding.layout)
+  }
+
   var pairs = 0
-  each_piece(products, band, count, (_, a, b) => { pairs += a.size * b.size })
+  each_piece(products, band, banding.count, (_, a, b) => { pairs += a.size * b.size })
   collected.clear(pairs)
-  each_piece(products, band, count, (factor, a, b) => collected.add_product(factor, a, b))
+  each_piece(
+    products,
+    band,
+    banding.count,
+    (factor, a, b) => collected.add_product(factor, a, b, banding.layout),
+  )
 }

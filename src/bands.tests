@@ -11,7 +11,7 @@ fn product_of(factor: Int, left: [Int], right: [Int]) -> Product {
   Product { factor, left: terms_of(left), right: terms_of(right) }
 }
 
-fn in_bands(count: Int) -> Banding { Banding { mask: u64.max_value(), count } }
+fn in_bands(count: Int) -> Banding { Banding { layout: Layout(1), mask: u64.max_value(), count } }
 
 test "a change to any one term of a product is noticed, however many bands there are" (
   left: [Small; 4],
@@ -67,7 +67,7 @@ test "a power agrees with its terms, when only some unknowns decide the band" {
 
   var collected = WholeTable()
   for product in products {
-    collected.add_product(5 * product.factor, product.left, product.right)
+    collected.add_product(5 * product.factor, product.left, product.right, layout)
   }
 
   var flat = [Product { factor: 1, left: [whole_table.unit], right: collected.terms }]

@@ -6,6 +6,7 @@ import ./monomial { Layout, Monomial }
 import ./powers
 import ./shortcut { Declined }
 import ./whole_table { WholeTerm }
+import ./whole_terms { degree }
 
 // - `largest` is at least the size of any one numerator.
 // - `total` is at least the sum of their sizes, unless it's `unknown_total`.
@@ -15,26 +16,61 @@ pub type Bounds { largest: Int, total: Int, exponents: Monomial }
 // A total may be too large to hold when no numerator is, so totals saturate at this.
 const unknown_total = Int.max_value()
 
+pub spec fn Bounds.highest(self, layout: Layout, field: Int) -> Int {
+  require 0 <= field < layout.fields
+  claim 0 <= result <= layout.max_exponent()
+
+  layout.exponent(@exponents, field)
+}
+
 pub fn Bounds.of(terms: [WholeTerm]) -> Bounds {
+  claim every layout: Layout {
+    every field in 0..layout.fields {
+      degree(terms, layout, field) <= result.highest(layout, field)
+    }
+  }
+
   var found = Bounds { largest: 0, total: 0, exponents: monomial.constant }
-  for term in terms {
+  for at, term in terms {
+    invariant every layout: Layout {
+      every field in 0..layout.fields {
+        every done in terms[..at] {
+          layout.exponent(done.monomial, field) <= found.highest(layout, field)
+        }
+      }
+    }
+
     found.largest = max(found.largest, term.numerator.abs())
     found.total = found.total.saturating_add(term.numerator.abs())
-    found.exponents |= term.monomial
+    found.exponents = monomial.covering(found.exponents, term.monomial)
   }
 
   found
 }
 
 pub fn Bounds.plus(self, other: Bounds) -> Bounds {
+  claim if succeeds {
+    every layout: Layout {
+      every field in 0..layout.fields {
+        result.highest(layout, field) >= max(@highest(layout, field), other.highest(layout, field))
+      }
+    }
+  }
+
   Bounds {
     largest: fitting(@largest.saturating_add(other.largest)),
     total: @total.saturating_add(other.total),
-    exponents: @exponents | other.exponents,
+    exponents: monomial.covering(@exponents, other.exponents),
   }
 }
 
 pub fn Bounds.scaled(self, factor: Int) -> Bounds {
+  claim if succeeds {
+    every layout: Layout {
+      every field in 0..layout.fields { result.highest(layout, field) == @highest(layout, field) }
+    }
+  }
+
   Bounds {
     ..self,
     largest: product(@largest, factor.abs()),
@@ -44,6 +80,12 @@ pub fn Bounds.scaled(self, factor: Int) -> Bounds {
 
 // Each term of one side meets at most one of the other's to make a given monomial.
 pub fn Bounds.times(self, other: Bounds, layout: Layout) -> Bounds {
+  claim if succeeds {
+    every field in 0..layout.fields {
+      result.highest(layout, field) == @highest(layout, field) + other.highest(layout, field)
+    }
+  }
+
   Bounds {
     largest: fitting(
       min(@total.saturating_mul(other.largest), other.total.saturating_mul(@largest))
@@ -55,7 +97,17 @@ pub fn Bounds.times(self, other: Bounds, layout: Layout) -> Bounds {
 
 // The exponent is at least 1. If the terms are known, they may give a closer bound.
 pub fn Bounds.raised(self, exponent: Int, terms: [WholeTerm], layout: Layout) -> Bounds {
+  claim if succeeds {
+    every field in 0..layout.fields {
+      result.highest(layout, field) == exponent * @highest(layout, field)
+    }
+  }
+
   for field in 0..layout.fields {
+    invariant every done in 0..field {
+      layout.exponent(@exponents, done) * exponent <= layout.max_exponent()
+    }
+
     if layout.exponent(@exponents, field) > layout.max_exponent() / u64(exponent) {
       fail Declined {}
     }
@@ -68,7 +120,9 @@ pub fn Bounds.raised(self, exponent: Int, terms: [WholeTerm], layout: Layout) ->
   }
 
   total = @total.checked_pow(exponent) else unknown_total
-  Bounds { largest, total, exponents: @exponents * u64(exponent) }
+  exponents = @exponents * u64(exponent)
+  proof monomial.multiplies_without_spilling(layout, @exponents, exponent)
+  Bounds { largest, total, exponents }
 }
 
 fn share_no_unknown(terms: [WholeTerm], layout: Layout) -> Bool {

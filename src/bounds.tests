@@ -33,16 +33,16 @@ test "a power, a product and a sum stay within bounds, even if nothing cancels" 
 
   var raised: List<WholeTerm> = [unit], collected = WholeTable()
   for _ in 0..exponent {
-    raised = powers.multiplied(raised, without_signs(sum), edit collected)
+    raised = powers.multiplied(raised, without_signs(sum), layout, edit collected)
   }
 
   limit = Bounds.of(sum).raised(exponent, sum, layout)
   expect_within(raised, limit)
   if not shares_unknown { expect limit.largest == Bounds.of(raised).largest }
 
-  longer = powers.multiplied(raised, without_signs(sum), edit collected)
+  longer = powers.multiplied(raised, without_signs(sum), layout, edit collected)
   expect_within(longer, limit.times(Bounds.of(sum), layout))
-  collected.add_product(3, [unit], raised)
+  collected.add_product(3, [unit], raised, layout)
   expect_within(collected.terms, Bounds.of(longer).plus(limit.scaled(-3)))
 }
 

@@ -10,6 +10,7 @@ import ./monomial { Layout, Monomial }
 import ./powers { Power, Product }
 import ./shortcut { Declined }
 import ./whole_table { WholeTable, WholeTerm, unit }
+import ./whole_terms { degree }
 
 // The numerator is the sum of the collected terms, the powers and the products.
 //
@@ -24,6 +25,22 @@ pub type Factored {
   limits: Bounds,
 }
 
+// Whether the limits cover every exponent that multiplying out the parts would give.
+pub spec fn Factored.is_bounded(self, layout: Layout) -> Bool { @is_within(@limits, layout) }
+
+spec fn Factored.is_within(self, limits: Bounds, layout: Layout) -> Bool {
+  (every power in @powers { power.is_valid() and power.exponent >= 1 })
+    and every field in 0..layout.fields {
+      degree(@collected.terms, layout, field) <= limits.highest(layout, field)
+        and (every power in @powers {
+          power.degree(layout, field) <= limits.highest(layout, field)
+        })
+        and every product in @products {
+          product.degree(layout, field) <= limits.highest(layout, field)
+        }
+    }
+}
+
 // More parts than this are collected, since they might take more room than their sum.
 const most_parts = 16
 
@@ -31,17 +48,23 @@ const most_parts = 16
 const shortest_side = 8
 
 pub fn Factored.new(term: WholeTerm, denominator: Int) -> Factored {
+  claim every layout: Layout { result.is_bounded(layout) }
+
   var collected = WholeTable()
   collected.add_terms([term])
   Factored { collected, denominator, limits: Bounds.of([term]) }
 }
 
 pub fn Factored.of_number(number: Fraction) -> Factored {
+  claim every layout: Layout { result.is_bounded(layout) }
+
   Factored(WholeTerm { ..unit, numerator: number.numerator }, number.denominator)
 }
 
 // Returns `size` times a new unknown, which stands for the line's own divided by `size`.
 pub fn Factored.of_unknown(first_power: Monomial, size: Int) -> Factored {
+  claim every layout: Layout { result.is_bounded(layout) }
+
   Factored {
     ..Factored(WholeTerm { monomial: first_power, numerator: size }, 1),
     unit_divisor: size,
@@ -56,19 +79,36 @@ pub fn Factored.check_denominators(self) { _ = bounds.product(@denominator, @uni
 
 // Returns products that add up to the numerator.
 pub fn Factored.into_products(take self, layout: Layout) -> List<Product> {
+  proved require @is_bounded(layout)
+  claim powers.all_have_room(result, layout)
+
   // In this order, equal lines tend to give their terms in the same order, which is quick to
   // compare.
   @powers.sort_by(power => -power.exponent)
 
   var found = take @products
-  for power in @powers { found.append(power.products(layout)) }
+  for power in @powers {
+    invariant powers.all_have_room(found, layout)
+
+    found.append(power.products(layout))
+  }
+
   found.push(Product { factor: 1, left: [unit], right: (take @collected).into_terms() })
   found
 }
 
-pub fn Factored.negate(edit self) { @scale_numerator(-1) }
+pub fn Factored.negate(edit self) {
+  claim every layout: Layout {
+    if succeeds and (old self).is_bounded(layout) { @is_bounded(layout) }
+  }
+
+  @scale_numerator(-1)
+}
 
 pub fn Factored.add(edit self, take other: Factored, layout: Layout) {
+  proved require @is_bounded(layout) and other.is_bounded(layout)
+  claim if succeeds { @is_bounded(layout) }
+
   if @denominator != other.denominator {
     common = @denominator.gcd(other.denominator)
     (own_rest, other_rest) = (@denominator / common, other.denominator / common)
@@ -91,6 +131,9 @@ pub fn Factored.add(edit self, take other: Factored, layout: Layout) {
 }
 
 pub fn Factored.multiply(edit self, take other: Factored, layout: Layout) {
+  proved require @is_bounded(layout) and other.is_bounded(layout)
+  claim if succeeds { @is_bounded(layout) }
+
   if @constant() is not none { swap(edit self, edit other) }
   if other.constant() is some(number) { return @scale(number, other.denominator) }
 
@@ -106,7 +149,7 @@ pub fn Factored.multiply(edit self, take other: Factored, layout: Layout) {
   // A^n B^n is (AB)^n, which is less work if AB has no more terms than A^2.
   if @only_power() is some(a) and other.only_power() is some(b) and a.has_shape_of(b) {
     @multiply_bounds(other, layout)
-    @powers = [a.times(b)]
+    @powers = [a.times(b, layout)]
     return
   }
 
@@ -116,13 +159,16 @@ pub fn Factored.multiply(edit self, take other: Factored, layout: Layout) {
   left = replace(edit @collected, WholeTable()).into_terms()
   right = (take other.collected).into_terms()
   if min(left.size, right.size) < shortest_side {
-    @collected.add_product(1, left, right)
+    @collected.add_product(1, left, right, layout)
   } else {
     @products.push(Product { factor: 1, left, right })
   }
 }
 
 pub fn Factored.divide(edit self, take divisor: Factored, layout: Layout) {
+  proved require @is_bounded(layout) and divisor.is_bounded(layout)
+  claim if succeeds { @is_bounded(layout) }
+
   divisor.collect(layout)
   number = divisor.constant() else fail Declined {}
   if number == 0 { fail Declined {} }
@@ -130,6 +176,9 @@ pub fn Factored.divide(edit self, take divisor: Factored, layout: Layout) {
 }
 
 pub fn Factored.raise(edit self, exponent: Int, layout: Layout) {
+  proved require @is_bounded(layout)
+  claim if succeeds { @is_bounded(layout) }
+
   if exponent == 0 { self = Factored(unit, 1) }
   if exponent <= 1 { return }
 
@@ -138,7 +187,12 @@ pub fn Factored.raise(edit self, exponent: Int, layout: Layout) {
     base = copy first.base
     @raise_bounds(exponent, [], layout)
     var raised = copy series
-    for _ in 1..exponent { raised = series_product(raised, series) }
+    for done in 1..exponent {
+      invariant raised.size - 1 == done * (series.size - 1)
+
+      raised = series_product(raised, series)
+    }
+
     return @set_series(base, raised)
   }
 
@@ -153,6 +207,7 @@ pub fn Factored.raise(edit self, exponent: Int, layout: Layout) {
       numerator: only.numerator.pow(exponent),
     }
 
+    proof monomial.multiplies_without_spilling(layout, only.monomial, exponent)
     @collected.add_terms([raised])
   }
 }
@@ -172,6 +227,13 @@ fn Factored.raise_bounds(edit self, exponent: Int, terms: [WholeTerm], layout: L
 // If the numerator is plainly a sum of multiples of the base's powers, returns how many times it
 // has each power, from 0 up.
 fn Factored.series_in(self, base: [WholeTerm]) -> List<Int>? {
+  proved require whole_terms.is_collected(base)
+  claim every layout: Layout {
+    if result is some(series) and @is_bounded(layout) {
+      is_series_within(series, base, @limits, layout)
+    }
+  }
+
   if not @products.is_empty() or @powers.any(power => power.base != base) { return none }
 
   var series: List<Int> = if @collected_constant() is some(number) {
@@ -181,6 +243,10 @@ fn Factored.series_in(self, base: [WholeTerm]) -> List<Int>? {
   }
 
   for power in @powers {
+    invariant every layout: Layout {
+      if @is_bounded(layout) { is_series_within(series, base, @limits, layout) }
+    }
+
     series.grow_to(power.exponent + 1, 0)
     series[power.exponent] += power.factor
   }
@@ -188,7 +254,22 @@ fn Factored.series_in(self, base: [WholeTerm]) -> List<Int>? {
   series
 }
 
+spec fn is_series_within(series: [Int], base: [WholeTerm], limits: Bounds, layout: Layout) -> Bool {
+  series.size > 0 and every field in 0..layout.fields {
+    (series.size - 1) * degree(base, layout, field) <= limits.highest(layout, field)
+  }
+}
+
 fn Factored.collected_multiple_of(self, base: [WholeTerm]) -> Int? {
+  proved require whole_terms.is_collected(base)
+  claim if result is not none {
+    every layout: Layout {
+      every field in 0..layout.fields {
+        degree(base, layout, field) <= degree(@collected.terms, layout, field)
+      }
+    }
+  }
+
   factor = @collected.numerator_of(base[0].monomial) / base[0].numerator
   is_multiple = factor != 0
     and @collected.terms.size == base.size
@@ -197,9 +278,18 @@ fn Factored.collected_multiple_of(self, base: [WholeTerm]) -> Int? {
 }
 
 fn Factored.set_series(edit self, base: [WholeTerm], series: [Int]) {
+  proved require whole_terms.is_collected(base) and @products.is_empty()
+  claim every layout: Layout {
+    if is_series_within(series, base, @limits, layout) { @is_bounded(layout) }
+  }
+
   @collected = WholeTable()
   @powers.clear()
   for exponent, factor in series {
+    invariant every layout: Layout {
+      if is_series_within(series, base, @limits, layout) { @is_bounded(layout) }
+    }
+
     if factor == 0 { continue }
     if exponent == 0 {
       @collected.add_terms([WholeTerm { ..unit, numerator: factor }])
@@ -210,6 +300,8 @@ fn Factored.set_series(edit self, base: [WholeTerm], series: [Int]) {
 }
 
 fn series_product(a: [Int], b: [Int]) -> List<Int> {
+  claim result.size == a.size + b.size - 1
+
   var series = List.filled(a.size + b.size - 1, 0)
   for i, first in a {
     for j, second in b { series[i + j] += first * second }
@@ -239,6 +331,10 @@ fn Factored.collected_constant(self) -> Int? {
 }
 
 fn Factored.scale(edit self, above: Int, below: Int) {
+  claim every layout: Layout {
+    if succeeds and (old self).is_bounded(layout) { @is_bounded(layout) }
+  }
+
   if above == 0 {
     self = Factored.of_number(fraction.zero)
     return
@@ -250,29 +346,52 @@ fn Factored.scale(edit self, above: Int, below: Int) {
 }
 
 fn Factored.scale_numerator(edit self, factor: Int) {
+  claim every layout: Layout {
+    if succeeds and (old self).is_bounded(layout) { @is_bounded(layout) }
+  }
+
+  claim @part_count() == (old self).part_count()
+
   if factor == 1 { return }
 
   @limits = @limits.scaled(factor)
   @collected.multiply(factor)
+  proof whole_terms.of_multiple(@collected.terms, old @collected.terms, factor)
   for edit power in @powers { power.factor *= factor }
   for edit product in @products { product.factor *= factor }
 }
 
 fn Factored.collect(edit self, layout: Layout) {
+  proved require @is_bounded(layout)
+  claim @is_bounded(layout) and @powers.is_empty() and @products.is_empty()
+
   @multiply_out(layout)
   @reduce()
 }
 
 fn Factored.multiply_out(edit self, layout: Layout) {
-  for power in @powers.take() { @products.append(power.products(layout)) }
+  proved require @is_bounded(layout)
+  claim @is_bounded(layout) and @powers.is_empty() and @products.is_empty()
+
+  for power in @powers.take() {
+    invariant @is_bounded(layout)
+
+    @products.append(power.products(layout))
+  }
+
   for product in @products.take() {
-    @collected.add_product(product.factor, product.left, product.right)
+    invariant @is_bounded(layout)
+
+    @collected.add_product(product.factor, product.left, product.right, layout)
   }
 }
 
 // Cancels what the denominator shares with every term, and makes the bounds exact. All the terms
 // have to have been collected.
 fn Factored.reduce(edit self) {
+  proved require @powers.is_empty() and @products.is_empty()
+  claim every layout: Layout { @is_bounded(layout) }
+
   common = powers.common_divisor(@collected.terms, @denominator)
   if common > 1 {
     @denominator /= common

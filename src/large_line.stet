@@ -16,7 +16,8 @@ import ./term_table { Term }
 // Each field's unknown is counted in its own unit. With a unit of 2, the monomials have x/2 in
 // place of x. That makes (x/2 + y/3 + 1)^20 a power of a sum of whole terms, whose numerators would
 // otherwise be too large over their one denominator of 6^20.
-pub type LargeLine { products: List<Product>, denominator: Int, units: List<Int> }
+pub type LargeLine { products: List<Product>, denominator: Int, units: List<Int>, layout: Layout }
+  claim powers.all_have_room(@products, @layout)
 
 // With no more terms than this, the general code is quicker.
 const few_terms = 64
@@ -40,11 +41,13 @@ fn evaluate_in_any_units(source: Equation, alphabet: Alphabet) -> LargeLine? {
 
 // Returns the step's label if the lines are found to be equivalent. Otherwise it returns none, and
 // their terms have to be compared in full.
-pub fn equivalence(before: LargeLine, after: LargeLine, layout: Layout) -> Label? {
+pub fn equivalence(before: LargeLine, after: LargeLine) -> Label? {
+  require before.layout == after.layout
+
   if before.units != after.units { return none }
 
   // The ratio is the same for every term, so any one can stand for them all.
-  ratio = try bands.common_ratio(before.products, after.products, layout)
+  ratio = try bands.common_ratio(before.products, after.products, before.layout)
   step.label(before.sample(ratio.before), after.sample(ratio.after))
 }
 
@@ -54,14 +57,14 @@ fn LargeLine.sample(self, numerator: Int) -> List<Term> {
 }
 
 // Returns the terms from the highest monomial down.
-pub fn LargeLine.terms(self, layout: Layout) -> List<Term> {
-  var collected = bands.all_terms(@products, layout)
+pub fn LargeLine.terms(self) -> List<Term> {
+  var collected = bands.all_terms(@products, @layout)
   parallel.sort_by(edit collected, term => ~term.monomial)
   collected.map(term => {
     var below = @denominator
     for field, size in @units {
       if size > 1 {
-        below *= size.pow(Int(layout.exponent(term.monomial, field)))
+        below *= size.pow(Int(@layout.exponent(term.monomial, field)))
       }
     }
 
@@ -94,6 +97,8 @@ fn evaluate(source: Equation, alphabet: Alphabet, units: [Int], edit better: [In
   layout = alphabet.layout
   var stack = List<Factored>()
   for operation in source.operations {
+    invariant every part in stack { part.is_bounded(layout) }
+
     match operation {
       :number(number) => stack.push(Factored.of_number(number))
       :unknown(unknown) => {
@@ -125,6 +130,7 @@ fn evaluate(source: Equation, alphabet: Alphabet, units: [Int], edit better: [In
 
   difference = pop(edit stack)
   LargeLine {
+    layout,
     units,
     denominator: difference.denominator,
     products: difference.into_products(layout),

@@ -6,7 +6,7 @@ fn has_general_terms(line: Str) -> Bool {
   source = equation.parse(line)
   alphabet = Alphabet.of([source]) else panic("these tests use few unknowns")
   large = evaluate_in_any_units(source, alphabet) else return false
-  expect large.terms(alphabet.layout) == alphabet.expand(source)
+  expect large.terms() == alphabet.expand(source)
   true
 }
 

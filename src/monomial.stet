@@ -94,6 +94,37 @@ pub proof fn adds_without_spilling(layout: Layout, a: Monomial, b: Monomial) {
   }
 }
 
+// Or it can multiply a word, to raise each of its unknowns.
+pub proof fn multiplies_without_spilling(layout: Layout, key: Monomial, times: Int) {
+  require times >= 0, key * times <= u64.max_value()
+  require every field in 0..layout.fields {
+    layout.exponent(key, field) * times <= layout.max_exponent()
+  }
+
+  decreases times
+  claim every field in 0..layout.fields {
+    layout.exponent(u64(key * times), field) == layout.exponent(key, field) * times
+  }
+
+  if times > 0 {
+    multiplies_without_spilling(layout, key, times - 1)
+    adds_without_spilling(layout, u64(key * (times - 1)), key)
+  }
+}
+
+// Returns a monomial that has at least each exponent of the two.
+pub inline fn covering(a: Monomial, b: Monomial) -> Monomial {
+  claim every layout: Layout {
+    every field in 0..layout.fields {
+      layout.exponent(result, field) >= max(layout.exponent(a, field), layout.exponent(b, field))
+    }
+  } by {
+    field_covers(a, b, field * layout.width, layout.width)
+  }
+
+  a | b
+}
+
 proof fn no_carries(layout: Layout, a: Monomial, b: Monomial, count: Int) {
   require layout.has_room_for(a, b), 0 <= count <= layout.fields
   decreases count
@@ -174,4 +205,10 @@ proof fn one_bit_is_in_one_field(bit: Int, offset: Int, width: FieldCount) {
   require 0 <= bit < word_bits, 0 <= offset <= word_bits - width
   require bit <= offset or bit >= offset + width
   claim bits_at(u64(1) << bit, offset, width) == Int(bit == offset) by bits
+}
+
+proof fn field_covers(a: u64, b: u64, offset: Int, width: FieldCount) {
+  require 0 <= offset < word_bits
+  claim bits_at(a | b, offset, width)
+    == (bits_at(a, offset, width) | bits_at(b, offset, width)) by bits
 }

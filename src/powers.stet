@@ -5,21 +5,51 @@
 // than the answer has terms.
 import ./monomial { Layout, Monomial }
 import ./whole_table { WholeTable, WholeTerm, unit }
+import ./whole_terms { degree, has_room_for_power, have_room, is_collected }
 
 // A product that has yet to be multiplied out. The factor isn't zero.
 pub data Product { factor: Int, left: List<WholeTerm>, right: List<WholeTerm> }
 
 pub fn Product.pairs(self) -> Int { @left.size * @right.size }
 
+pub spec fn Product.degree(self, layout: Layout, field: Int) -> Int {
+  require 0 <= field < layout.fields
+
+  degree(@left, layout, field) + degree(@right, layout, field)
+}
+
+// Whether the products can be multiplied out with no exponent spilling.
+pub spec fn all_have_room(products: [Product], layout: Layout) -> Bool {
+  every product in products { have_room(product.left, product.right, layout) }
+}
+
 // A multiple of a power of a sum. The base is from the highest monomial down, its first numerator
 // is positive, and its numerators have no common divisor. So equal powers have equal bases.
 pub data Power { factor: Int, base: List<WholeTerm>, exponent: Int }
 
+pub spec fn Power.degree(self, layout: Layout, field: Int) -> Int {
+  require 0 <= field < layout.fields
+
+  @exponent * degree(@base, layout, field)
+}
+
+pub spec fn Power.is_valid(self) -> Bool { @exponent >= 0 and is_collected(@base) }
+
 // The sum has at least two terms.
 pub fn Power.new(take sum: List<WholeTerm>, exponent: Int) -> Power {
+  proved require exponent >= 0 and is_collected(sum)
+  claim result.is_valid() and result.exponent == exponent
+  claim every layout: Layout {
+    every field in 0..layout.fields {
+      degree(result.base, layout, field) == degree(old sum, layout, field)
+    }
+  }
+
   sum.sort_by(term => ~term.monomial)
+  spec sorted = sum
   common = common_divisor(sum, 0) * sum[0].numerator.sign()
   for edit term in sum { term.numerator /= common }
+  proof whole_terms.of_multiple(sorted, sum, common)
   Power { factor: common.pow(exponent), base: sum, exponent }
 }
 
@@ -29,11 +59,16 @@ pub fn Power.has_shape_of(self, other: Power) -> Bool {
     and @base.map(term => term.monomial) == other.base.map(term => term.monomial)
 }
 
-pub fn Power.times(self, other: Power) -> Power {
+pub fn Power.times(self, other: Power, layout: Layout) -> Power {
   require @exponent == other.exponent
+  proved require @exponent >= 1 and have_room(@base, other.base, layout)
+  claim result.is_valid() and result.exponent == @exponent
+  claim every field in 0..layout.fields {
+    result.degree(layout, field) <= @degree(layout, field) + other.degree(layout, field)
+  }
 
   var scratch = WholeTable()
-  var product = Power(multiplied(@base, other.base, edit scratch), @exponent)
+  var product = Power(multiplied(@base, other.base, layout, edit scratch), @exponent)
   product.factor *= @factor * other.factor
   product
 }
@@ -69,15 +104,33 @@ pub fn common_divisor(terms: [WholeTerm], number: Int) -> Int {
 
 // Returns products that add up to this power.
 pub fn Power.products(self, layout: Layout) -> List<Product> {
+  proved require has_room_for_power(@base, @exponent, layout)
+  claim every product in result {
+    every field in 0..layout.fields { product.degree(layout, field) <= @degree(layout, field) }
+  }
+
   (first, second) = split(layout, @base) else {
     var raised: List<WholeTerm> = [unit], collected = WholeTable()
-    for _ in 0..@exponent { raised = multiplied(raised, @base, edit collected) }
+    for done in 0..@exponent {
+      invariant is_power_of(raised, @base, done, layout)
+
+      proof has_room_to_go_on(raised, @base, done, @exponent, layout)
+      raised = multiplied(raised, @base, layout, edit collected)
+    }
+
     return [Product { factor: @factor, left: [unit], right: raised }]
   }
 
   var falling = all_powers(layout, second, @exponent), found = List<Product>(), binomial = 1
-  for left in take all_powers(layout, first, @exponent) {
+  spec rights = falling
+  for taken, left in take all_powers(layout, first, @exponent) {
+    invariant found.size == taken and falling == rights[..rights.size - taken]
+    invariant every product in found {
+      every field in 0..layout.fields { product.degree(layout, field) <= @degree(layout, field) }
+    }
+
     right = falling.pop() else panic("both halves have as many powers")
+    proof halves_stay_within(left, right, first, second, @base, taken, @exponent, layout)
     found.push(Product { factor: @factor * binomial, left, right })
     binomial = next_binomial(binomial, @exponent, found.size)
   }
@@ -85,25 +138,103 @@ pub fn Power.products(self, layout: Layout) -> List<Product> {
   found
 }
 
+spec fn is_power_of(raised: [WholeTerm], sum: [WholeTerm], exponent: Int, layout: Layout) -> Bool {
+  every field in 0..layout.fields {
+    degree(raised, layout, field) <= exponent * degree(sum, layout, field)
+  }
+}
+
+spec fn are_powers_of(found: [List<WholeTerm>], sum: [WholeTerm], layout: Layout) -> Bool {
+  every exponent in 0..found.size { is_power_of(found[exponent], sum, exponent, layout) }
+}
+
+spec fn are_halves(
+  first: [WholeTerm],
+  second: [WholeTerm],
+  sum: [WholeTerm],
+  layout: Layout,
+) -> Bool {
+  every field in 0..layout.fields {
+    max(degree(first, layout, field), degree(second, layout, field)) <= degree(sum, layout, field)
+  }
+}
+
+proof fn has_room_to_go_on(
+  raised: [WholeTerm],
+  sum: [WholeTerm],
+  done: Int,
+  highest: Int,
+  layout: Layout,
+) {
+  require is_power_of(raised, sum, done, layout),
+    done < highest,
+    has_room_for_power(sum, highest, layout)
+  claim have_room(raised, sum, layout)
+}
+
+proof fn halves_stay_within(
+  left: [WholeTerm],
+  right: [WholeTerm],
+  first: [WholeTerm],
+  second: [WholeTerm],
+  sum: [WholeTerm],
+  taken: Int,
+  exponent: Int,
+  layout: Layout,
+) {
+  require are_halves(first, second, sum, layout), 0 <= taken <= exponent
+  require is_power_of(left, first, taken, layout),
+    is_power_of(right, second, exponent - taken, layout)
+  claim every field in 0..layout.fields {
+    degree(left, layout, field) + degree(right, layout, field)
+      <= exponent * degree(sum, layout, field)
+  }
+}
+
 // Returns "n choose k", given "n choose k - 1".
 fn next_binomial(previous: Int, n: Int, k: Int) -> Int { Int(i128(previous) * (n - k + 1) / k) }
 
 // Returns every power of the sum from 0 up to the highest.
 fn all_powers(layout: Layout, sum: [WholeTerm], highest: Int) -> List<List<WholeTerm>> {
+  proved require has_room_for_power(sum, highest, layout)
+  claim result.size == highest + 1 and are_powers_of(result, sum, layout)
+
   var found: List<List<WholeTerm>> = [[unit]], collected = WholeTable()
   (first, second) = split(layout, sum) else {
-    for exponent in 0..highest { found.push(multiplied(found[exponent], sum, edit collected)) }
+    for exponent in 0..highest {
+      invariant found.size == exponent + 1 and are_powers_of(found, sum, layout)
+
+      proof has_room_to_go_on(found[exponent], sum, exponent, highest, layout)
+      found.push(multiplied(found[exponent], sum, layout, edit collected))
+    }
+
     return found
   }
 
   (lefts, rights) = (all_powers(layout, first, highest), all_powers(layout, second, highest))
-  for exponent in 1..=highest {
+  for exponent in 1..highest + 1 {
+    invariant found.size == exponent and are_powers_of(found, sum, layout)
+
+    prove has_room_for_power(sum, exponent, layout)
+
     collected.clear(
       List.filled_by(exponent + 1, k => lefts[k].size * rights[exponent - k].size).sum()
     )
     var binomial = 1
-    for taken in 0..=exponent {
-      collected.add_product(binomial, lefts[taken], rights[exponent - taken])
+    for taken in 0..exponent + 1 {
+      invariant is_power_of(collected.terms, sum, exponent, layout)
+
+      proof halves_stay_within(
+        lefts[taken],
+        rights[exponent - taken],
+        first,
+        second,
+        sum,
+        taken,
+        exponent,
+        layout,
+      )
+      collected.add_product(binomial, lefts[taken], rights[exponent - taken], layout)
       binomial = next_binomial(binomial, exponent, taken + 1)
     }
 
@@ -113,15 +244,27 @@ fn all_powers(layout: Layout, sum: [WholeTerm], highest: Int) -> List<List<Whole
   found
 }
 
-pub fn multiplied(a: [WholeTerm], b: [WholeTerm], edit scratch: WholeTable) -> List<WholeTerm> {
+pub fn multiplied(
+  a: [WholeTerm],
+  b: [WholeTerm],
+  layout: Layout,
+  edit scratch: WholeTable,
+) -> List<WholeTerm> {
+  proved require have_room(a, b, layout)
+  claim is_collected(result) and every field in 0..layout.fields {
+    degree(result, layout, field) <= degree(a, layout, field) + degree(b, layout, field)
+  }
+
   scratch.clear(a.size * b.size)
-  scratch.add_product(1, a, b)
+  scratch.add_product(1, a, b, layout)
   copy scratch.terms
 }
 
 // Divides a sum into two that share no unknown, about evenly if it can. The second has the
 // constant. Returns none if it would have nothing else.
 fn split(layout: Layout, sum: [WholeTerm]) -> (List<WholeTerm>, List<WholeTerm>)? {
+  claim if result is some((first, second)) { are_halves(first, second, sum, layout) }
+
   unknown_sets = sum.map(term => unknowns_in(layout, term.monomial))
   var chosen: u64 = 0
   for seed in unknown_sets {
@@ -134,6 +277,8 @@ fn split(layout: Layout, sum: [WholeTerm]) -> (List<WholeTerm>, List<WholeTerm>)
 
   var first = List<WholeTerm>(), second = List<WholeTerm>()
   for at, term in sum {
+    invariant are_halves(first, second, sum, layout)
+
     if (unknown_sets[at] & chosen) != 0 { first.push(term) } else { second.push(term) }
   }
 

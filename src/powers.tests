@@ -29,11 +29,11 @@ test "the products add up to the sum multiplied by itself" (numerators: [Small; 
   if sum.size < 2 { return }
 
   var expected: List<WholeTerm> = [unit], collected = WholeTable()
-  for _ in 0..times % 6 { expected = multiplied(expected, sum, edit collected) }
+  for _ in 0..times % 6 { expected = multiplied(expected, sum, layout, edit collected) }
 
   collected.clear(0)
   for product in Power(sum, times % 6).products(layout) {
-    collected.add_product(product.factor, product.left, product.right)
+    collected.add_product(product.factor, product.left, product.right, layout)
   }
 
   expect collected.terms.sorted_by(term => term.monomial)

@@ -79,10 +79,10 @@ fn expand(alphabet: Alphabet, reading: Reading) -> Expansion {
   }
 }
 
-inline fn Expansion.with_terms(self, alphabet: Alphabet, use: fn([Term])) {
+inline fn Expansion.with_terms(self, use: fn([Term])) {
   match self {
     :terms(terms) => use(terms)
-    :large(large) => use(large.terms(alphabet.layout))
+    :large(large) => use(large.terms())
   }
 }
 
@@ -100,11 +100,11 @@ fn explain(refusal: Refusal, alphabet: Alphabet) -> Text {
 fn check_step(alphabet: Alphabet, before: Expanded, after: Expanded, edit found: Findings) {
   if before.expansion is :large(first)
       and after.expansion is :large(second)
-      and large_line.equivalence(first, second, alphabet.layout) is some(label) {
+      and large_line.equivalence(first, second) is some(label) {
     return found.add_label(label, before.line_number)
   }
 
-  before.expansion.with_terms(alphabet, was => after.expansion.with_terms(alphabet, now => {
+  before.expansion.with_terms(was => after.expansion.with_terms(now => {
     label = step.label(was, now)
     found.add_label(label, before.line_number)
     if label is not :unexplained { return }

@@ -5,19 +5,18 @@
 // a slot has only a term's position, so slots are cheap enough to leave most of them empty. As in
 // term_table.stet, a canceled term is removed at once, and closes its own gap.
 //
-// Callers work out beforehand that every exponent and numerator will fit.
-import ./monomial { Monomial }
+// Callers work out beforehand that every exponent and numerator will fit. They have to prove that
+// of the exponents, since a spill would trip no guard.
+import ./monomial { Layout, Monomial }
 import ./probing { passes }
-import ./whole_terms {
-  are_distinct, has_no_zeros, numerator_in, numerator_in_product, numerator_in_row,
-}
+import ./whole_terms { degree, is_collected, numerator_in, numerator_in_product, numerator_in_row }
 
 pub data WholeTerm { monomial: Monomial, numerator: Int }
 
 // A slot holds a position in `terms` plus one, or zero. `most_terms` is the most that it has had
 // when it was cleared.
 pub type WholeTable { pub readonly terms: List<WholeTerm>, slots: List<u32>, most_terms: Size = 0 }
-  claim has_no_zeros(@terms) and are_distinct(@terms)
+  claim is_collected(@terms)
   claim are_slots_of(@slots, @terms) and are_reachable(@slots, @terms, none)
 
 const fewest_slots_per_term = 4
@@ -42,7 +41,11 @@ pub fn WholeTable.clear(edit self, pairs: Int) {
   @slots.grow_by(usual_slots_per_term * min(pairs, max(2 * @most_terms, 2048)) + 1, 0)
 }
 
-pub fn WholeTable.into_terms(take self) -> List<WholeTerm> { take @terms }
+pub fn WholeTable.into_terms(take self) -> List<WholeTerm> {
+  claim result == old @terms and is_collected(result)
+
+  take @terms
+}
 
 // Returns zero if there's no such term.
 pub inline fn WholeTable.numerator_of(self, key: Monomial) -> Int {
@@ -53,12 +56,26 @@ pub inline fn WholeTable.numerator_of(self, key: Monomial) -> Int {
 }
 
 pub fn WholeTable.add_terms(edit self, terms: [WholeTerm]) {
+  claim every layout: Layout {
+    every field in 0..layout.fields {
+      degree(@terms, layout, field)
+        <= max(degree(old @terms, layout, field), degree(terms, layout, field))
+    }
+  }
+
   claim every key: Monomial {
     numerator_in(@terms, key) == numerator_in(old @terms, key) + numerator_in(terms, key)
   }
 
   @make_room(terms.size)
   for at, term in terms {
+    invariant every layout: Layout {
+      every field in 0..layout.fields {
+        degree(@terms, layout, field)
+          <= max(degree(old @terms, layout, field), degree(terms, layout, field))
+      }
+    }
+
     invariant every key: Monomial {
       numerator_in(@terms, key) == numerator_in(old @terms, key) + numerator_in(terms[..at], key)
     }
@@ -67,7 +84,19 @@ pub fn WholeTable.add_terms(edit self, terms: [WholeTerm]) {
   }
 }
 
-pub fn WholeTable.add_product(edit self, factor: Int, a: [WholeTerm], b: [WholeTerm]) {
+pub fn WholeTable.add_product(
+  edit self,
+  factor: Int,
+  a: [WholeTerm],
+  b: [WholeTerm],
+  layout: Layout,
+) {
+  proved require whole_terms.have_room(a, b, layout)
+  claim every field in 0..layout.fields {
+    degree(@terms, layout, field)
+      <= max(degree(old @terms, layout, field), degree(a, layout, field) + degree(b, layout, field))
+  }
+
   claim every key: Monomial {
     numerator_in(@terms, key)
       == numerator_in(old @terms, key) + factor * numerator_in_product(a, b, key)
@@ -75,21 +104,36 @@ pub fn WholeTable.add_product(edit self, factor: Int, a: [WholeTerm], b: [WholeT
 
   if a.size > b.size {
     proof whole_terms.product_commutes(a, b)
-    return @add_product(factor, b, a)
+    return @add_product(factor, b, a, layout)
   }
 
   for at, term in a {
+    invariant every field in 0..layout.fields {
+      degree(@terms, layout, field) <= max(
+        degree(old @terms, layout, field),
+        degree(a, layout, field) + degree(b, layout, field),
+      )
+    }
+
     invariant every key: Monomial {
       numerator_in(@terms, key)
         == numerator_in(old @terms, key) + factor * numerator_in_product(a[..at], b, key)
     }
 
-    @add_row(WholeTerm { ..term, numerator: factor * term.numerator }, b)
+    @add_row(WholeTerm { ..term, numerator: factor * term.numerator }, b, layout)
   }
 }
 
 // Adds each of the row's terms, multiplied by this one.
-fn WholeTable.add_row(edit self, multiplier: WholeTerm, row: [WholeTerm]) {
+fn WholeTable.add_row(edit self, multiplier: WholeTerm, row: [WholeTerm], layout: Layout) {
+  proved require every term in row { layout.has_room_for(multiplier.monomial, term.monomial) }
+  claim every field in 0..layout.fields {
+    degree(@terms, layout, field) <= max(
+      degree(old @terms, layout, field),
+      layout.exponent(multiplier.monomial, field) + degree(row, layout, field),
+    )
+  }
+
   claim every key: Monomial {
     numerator_in(@terms, key)
       == numerator_in(old @terms, key)
@@ -98,12 +142,20 @@ fn WholeTable.add_row(edit self, multiplier: WholeTerm, row: [WholeTerm]) {
 
   @make_room(row.size)
   for at, term in row {
+    invariant every field in 0..layout.fields {
+      degree(@terms, layout, field) <= max(
+        degree(old @terms, layout, field),
+        layout.exponent(multiplier.monomial, field) + degree(row, layout, field),
+      )
+    }
+
     invariant every key: Monomial {
       numerator_in(@terms, key)
         == numerator_in(old @terms, key)
           + multiplier.numerator * numerator_in_row(multiplier.monomial, row[..at], key)
     }
 
+    proof monomial.adds_without_spilling(layout, multiplier.monomial, term.monomial)
     @add(WholeTerm {
       monomial: multiplier.monomial + term.monomial,
       numerator: multiplier.numerator * term.numerator,
@@ -112,6 +164,13 @@ fn WholeTable.add_row(edit self, multiplier: WholeTerm, row: [WholeTerm]) {
 }
 
 inline fn WholeTable.add(edit self, term: WholeTerm) {
+  claim every layout: Layout {
+    every field in 0..layout.fields {
+      degree(@terms, layout, field)
+        <= max(degree(old @terms, layout, field), layout.exponent(term.monomial, field))
+    }
+  }
+
   claim every key: Monomial {
     numerator_in(@terms, key)
       == numerator_in(old @terms, key) + if key == term.monomial { term.numerator } else { 0 }
@@ -151,7 +210,7 @@ inline fn WholeTable.make_room(edit self, more: Size) {
 }
 
 fn slots_for(terms: [WholeTerm], count: Int) -> List<u32> {
-  proved require has_no_zeros(terms) and are_distinct(terms)
+  proved require is_collected(terms)
   claim are_slots_of(result, terms) and are_reachable(result, terms, none)
 
   var slots = List<u32>.filled(count, 0)

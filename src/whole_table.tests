@@ -19,7 +19,12 @@ test "a table whose terms keep canceling agrees with a Map" (seed: u32) {
 
 test "a product's canceled terms are gone" {
   var collected = WholeTable()
-  collected.add_product(3, List.filled_by(1000, n => term(u64(n), 1)), [term(1, 1), term(0, -1)])
+  collected.add_product(
+    3,
+    List.filled_by(1000, n => term(u64(n), 1)),
+    [term(1, 1), term(0, -1)],
+    Layout(1),
+  )
   expect collected.terms.sorted_by(found => found.monomial) == [term(0, -3), term(1000, 3)]
 
   collected.clear(0)
@@ -28,6 +33,9 @@ test "a product's canceled terms are gone" {
 
 test "a table stays small when its terms cancel" {
   var collected = WholeTable()
-  for key in 0..10_000 { collected.add_row(term(u64(key), 1), [unit, term(0, -1)]) }
+  for key in 0..10_000 {
+    collected.add_row(term(u64(key), 1), [unit, term(0, -1)], Layout(1))
+  }
+
   expect collected.terms.is_empty() and collected.slots.size == 8
 }

@@ -1,6 +1,6 @@
 // What a list of terms with whole numerators means, for the proofs of both shortcuts.
 import ./evaluation { Point }
-import ./monomial { Monomial }
+import ./monomial { Layout, Monomial }
 import ./whole_table { WholeTerm }
 
 pub spec fn value_of(terms: [WholeTerm], point: Point) -> Int {
@@ -71,6 +71,34 @@ pub spec fn is_multiple(multiple: [WholeTerm], terms: [WholeTerm], factor: Int) 
   }
 }
 
+// The highest exponent in one field.
+pub spec fn degree(terms: [WholeTerm], layout: Layout, field: Int) -> Int {
+  opaque
+
+  require 0 <= field < layout.fields
+  claim result >= 0 and every term in terms { layout.exponent(term.monomial, field) <= result }
+  claim result == 0 or any term in terms { layout.exponent(term.monomial, field) == result }
+
+  last = terms.last() else return 0
+  max(degree(terms[..terms.size - 1], layout, field), Int(layout.exponent(last.monomial, field)))
+}
+
+// Whether every term of one list can be multiplied by every term of the other.
+pub spec fn have_room(a: [WholeTerm], b: [WholeTerm], layout: Layout) -> Bool {
+  every field in 0..layout.fields {
+    degree(a, layout, field) + degree(b, layout, field) <= layout.max_exponent()
+  }
+}
+
+// Whether the sum can be raised to this power.
+pub spec fn has_room_for_power(sum: [WholeTerm], exponent: Int, layout: Layout) -> Bool {
+  exponent >= 0 and every field in 0..layout.fields {
+    exponent * degree(sum, layout, field) <= layout.max_exponent()
+  }
+}
+
+pub spec fn is_collected(terms: [WholeTerm]) -> Bool { has_no_zeros(terms) and are_distinct(terms) }
+
 pub spec fn has_no_zeros(terms: [WholeTerm]) -> Bool {
   every term in terms { term.numerator != 0 }
 }
@@ -131,6 +159,11 @@ pub proof fn of_multiple(multiple: [WholeTerm], terms: [WholeTerm], factor: Int)
 
   decreases terms.size
   claim every point: Point { value_of(multiple, point) == factor * value_of(terms, point) }
+  claim every layout: Layout {
+    every field in 0..layout.fields {
+      degree(multiple, layout, field) == degree(terms, layout, field)
+    }
+  }
 
   if terms.size > 0 {
     of_multiple(multiple[..terms.size - 1], terms[..terms.size - 1], factor)
