@@ -4,11 +4,15 @@
 // adds their words, and so their bands, which tells us the pairs of terms that make up any one
 // band. Like terms are in the same band, so each can be collected and compared alone, in tables
 // that stay in the cache.
+part proofs/bands
+
 import parallel
 import ./monomial { Layout, Monomial }
-import ./powers { Product, all_have_room }
+import ./powers { Product, all_have_room, numerator_in_products }
 import ./whole_table { WholeTable, WholeTerm }
-import ./whole_terms { degree, have_room }
+import ./whole_terms {
+  have_room, is_collected, numerator_in, numerator_in_product, numerator_in_row,
+}
 
 // The numerators that one monomial has in each sum, or two zeros if there are no terms.
 pub data Ratio { before: Int, after: Int }
@@ -28,15 +32,46 @@ const most_shares = 8
 
 // The mask has all the bits of the fields that count.
 type Banding { layout: Layout, mask: u64, count: Int }
+  claim @count >= 1 and @layout.is_whole_fields(@mask)
 
-inline fn Banding.band_of(self, term: WholeTerm) -> Int {
-  Int((term.monomial & @mask) % u64(@count))
+inline fn Banding.band_of(self, key: Monomial) -> Int {
+  claim 0 <= result < @count
+
+  Int((key & @mask) % u64(@count))
+}
+
+// Returns the band that `band` has to be multiplied by to give `product`.
+inline fn Banding.quotient(self, product: Int, band: Int) -> Int {
+  if product >= band { product - band } else { product - band + @count }
+}
+
+// Whether one monomial's two numerators are in this ratio, and neither is zero without the other.
+pub spec fn Ratio.fits(self, before: Int, after: Int) -> Bool {
+  if @before == 0 or @after == 0 {
+    before == 0 and after == 0
+  } else {
+    before * @after == after * @before
+  }
+}
+
+pub spec fn Ratio.is_common_to(self, before: [Product], after: [Product]) -> Bool {
+  @is_found_in(before, after) and every key: Monomial {
+    @fits(numerator_in_products(before, key), numerator_in_products(after, key))
+  }
+}
+
+pub spec fn Ratio.is_found_in(self, before: [Product], after: [Product]) -> Bool {
+  self == no_terms
+    or (@before != 0 and @after != 0 and any key: Monomial {
+      numerator_in_products(before, key) == @before and numerator_in_products(after, key) == @after
+    })
 }
 
 // Returns none unless the two sums have the same monomials, and all their numerators are in one
 // ratio.
 pub fn common_ratio(before: [Product], after: [Product], layout: Layout) -> Ratio? {
   proved require all_have_room(before, layout) and all_have_room(after, layout)
+  claim if result is some(ratio) { ratio.is_common_to(before, after) }
 
   pairs = max(count_pairs(before), count_pairs(after))
   banding = choose_banding(before, after, layout)
@@ -47,12 +82,22 @@ pub fn common_ratio(before: [Product], after: [Product], layout: Layout) -> Rati
 // Returns the collected terms in no particular order.
 pub fn all_terms(products: [Product], layout: Layout) -> List<WholeTerm> {
   proved require all_have_room(products, layout)
+  claim is_collected(result) and every key: Monomial {
+    numerator_in(result, key) == numerator_in_products(products, key)
+  }
 
   banding = choose_banding(products, [], layout)
-  banded = products.map(product => BandedProduct(product, banding))
+  banded = BandedSum(products, banding)
   var terms = List<WholeTerm>(), collected = WholeTable()
   for band in 0..banding.count {
-    collect_band(banded, band, banding, edit collected)
+    invariant is_collected(terms) and every term in terms { banding.band_of(term.monomial) < band }
+    invariant every key: Monomial {
+      numerator_in(terms, key)
+        == if banding.band_of(key) < band { numerator_in_products(products, key) } else { 0 }
+    }
+
+    banded.collect_band(band, banding, edit collected)
+    proof whole_terms.has_own_numerators(collected.terms)
     terms.extend(collected.terms)
   }
 
@@ -85,15 +130,26 @@ fn choose_banding(before: [Product], after: [Product], layout: Layout) -> Bandin
 }
 
 fn used_bits(terms: [WholeTerm]) -> u64 {
+  claim every term in terms { (term.monomial & ~result) == 0 }
+
   var bits: u64 = 0
-  for term in terms { bits |= term.monomial }
+  for at, term in terms {
+    invariant every done in 0..at { (terms[done].monomial & ~bits) == 0 }
+
+    bits |= term.monomial
+  }
+
   bits
 }
 
 fn whole_fields(bits: Monomial, layout: Layout) -> u64 {
+  claim layout.is_whole_fields(result)
+
   var mask: u64 = 0
   for field in 0..layout.fields {
-    if layout.exponent(bits, field) != 0 { mask |= layout.unknown(field) * layout.max_exponent() }
+    invariant layout.is_whole_fields(mask)
+
+    if layout.exponent(bits, field) != 0 { mask = layout.with_field(mask, field) }
   }
 
   mask
@@ -113,31 +169,82 @@ fn common_ratio_in_bands(
   banding: Banding,
   shares: Int,
 ) -> Ratio? {
+  require shares >= 1
   proved require all_have_room(before, banding.layout) and all_have_room(after, banding.layout)
+  claim if result is some(ratio) { ratio.is_common_to(before, after) }
 
-  banded_before = before.map(product => BandedProduct(product, banding))
-  banded_after = after.map(product => BandedProduct(product, banding))
-  ratios = parallel.filled_by(shares, share => {
-    var was = WholeTable(), now = WholeTable(), ratio: Ratio? = no_terms
-    var band = share
-    while band < banding.count and ratio is some(so_far) {
-      collect_band(banded_before, band, banding, edit was)
-      collect_band(banded_after, band, banding, edit now)
-      ratio = ratio_of_terms(was, now.terms, so_far)
-      band += shares
-    }
-
-    ratio
-  })
+  (banded_before, banded_after) = (BandedSum(before, banding), BandedSum(after, banding))
+  ratios = parallel.filled_by(
+    shares,
+    share => ratio_in_share(banded_before, banded_after, banding, share, shares),
+  )
 
   var common = no_terms
-  for ratio in ratios {
+  for share, ratio in ratios {
+    invariant common.is_found_in(before, after)
+    invariant every key: Monomial {
+      if banding.band_of(key) % shares < share {
+        common.fits(numerator_in_products(before, key), numerator_in_products(after, key))
+      }
+    }
+
     found = try ratio
     if not found.is_like(common) { return none }
+    prove every key: Monomial {
+      if banding.band_of(key) % shares == share and common != no_terms {
+        common.fits(numerator_in_products(before, key), numerator_in_products(after, key))
+      }
+    } by {
+      like_ratio_fits(
+        common,
+        found,
+        numerator_in_products(before, key),
+        numerator_in_products(after, key),
+      )
+    }
+
     if common == no_terms { common = found }
   }
 
   common
+}
+
+// Compares the bands whose remainder by `shares` is `share`.
+fn ratio_in_share(
+  before: BandedSum,
+  after: BandedSum,
+  banding: Banding,
+  share: Int,
+  shares: Int,
+) -> Ratio? {
+  proved require 0 <= share < shares and before.is_cut_by(banding) and after.is_cut_by(banding)
+  claim if result is some(ratio) {
+    ratio.is_found_in(before.source, after.source) and every key: Monomial {
+      if banding.band_of(key) % shares == share {
+        ratio.fits(before.numerator(key), after.numerator(key))
+      }
+    }
+  }
+
+  var was = WholeTable(), now = WholeTable(), ratio = no_terms, band = share
+  while band < banding.count {
+    invariant band >= 0
+      and band % shares == share
+      and ratio.is_found_in(before.source, after.source)
+    invariant every key: Monomial {
+      if banding.band_of(key) % shares == share and banding.band_of(key) < band {
+        ratio.fits(before.numerator(key), after.numerator(key))
+      }
+    }
+
+    before.collect_band(band, banding, edit was)
+    after.collect_band(band, banding, edit now)
+    ratio = try ratio_of_terms(was, now.terms, ratio)
+    proof next_in_share(band, shares)
+    band += shares
+  }
+
+  ratio
 }
 
 inline fn Ratio.is_like(self, other: Ratio) -> Bool {
@@ -146,6 +253,21 @@ inline fn Ratio.is_like(self, other: Ratio) -> Bool {
 
 // Returns none if the terms don't keep to the ratio of earlier bands, or to one of their own.
 fn ratio_of_terms(before: WholeTable, after: [WholeTerm], so_far: Ratio) -> Ratio? {
+  proved require is_collected(after) and (so_far.before == 0) == (so_far.after == 0)
+  claim if result is some(ratio) {
+    every key: Monomial {
+      ratio.fits(numerator_in(before.terms, key), numerator_in(after, key))
+    }
+  }
+
+  claim if result is some(ratio) and ratio != so_far {
+    so_far == no_terms and ratio.before != 0 and ratio.after != 0 and any key: Monomial {
+      numerator_in(before.terms, key) == ratio.before and numerator_in(after, key) == ratio.after
+    }
+  }
+
+  proof whole_terms.has_own_numerators(before.terms)
+  proof whole_terms.has_own_numerators(after)
   if before.terms.size != after.size { return none }
   first = after.first() else return so_far
 
@@ -156,6 +278,10 @@ fn ratio_of_terms(before: WholeTable, after: [WholeTerm], so_far: Ratio) -> Rati
 
   if ratio.before == 0 { return none }
   for at, term in after {
+    invariant every done in 0..at {
+      ratio.fits(numerator_in(before.terms, after[done].monomial), after[done].numerator)
+    }
+
     // Lines that are written alike often give their terms in the same order.
     beside = before.terms[at]
     was = if beside.monomial == term.monomial {
@@ -167,42 +293,74 @@ fn ratio_of_terms(before: WholeTable, after: [WholeTerm], so_far: Ratio) -> Rati
     if not ratio.is_like(Ratio { before: was, after: term.numerator }) { return none }
   }
 
+  proof whole_terms.counts_decide(after, before.terms)
   ratio
 }
 
 // Terms in the order of their bands. `starts` says where each band begins, and where the last ends.
-type Banded { terms: List<WholeTerm>, starts: List<u32> }
+type Banded { terms: List<WholeTerm>, starts: List<u32>, source: ProofOnly<List<WholeTerm>> }
 
 fn Banded.new(terms: [WholeTerm], banding: Banding) -> Banded {
-  claim every layout: Layout {
-    every field in 0..layout.fields {
-      degree(result.terms, layout, field) <= degree(terms, layout, field)
-    }
-  }
+  claim result.source == terms and result.is_cut_by(banding)
 
   if (used_bits(terms) & banding.mask) == 0 {
-    return Banded { terms, starts: [0, u32(terms.size)] }
+    prove every term in terms { (term.monomial & banding.mask) == 0 }
+    return Banded { terms, starts: [0, u32(terms.size)], source: proof_only(terms) }
   }
 
-  bands = terms.map(term => u16(banding.band_of(term)))
+  bands = terms.map(term => u16(banding.band_of(term.monomial)))
   var starts = List<u32>.filled(banding.count + 1, 0)
-  for band in bands { starts[band] += 1 }
-  for band in 0..banding.count { starts[band + 1] += starts[band] }
+  for at, band in bands {
+    invariant every each_band in 0..=banding.count {
+      starts[each_band] == banding.terms_in(terms[..at], each_band).size
+    }
+
+    starts[band] += 1
+  }
+
+  proof bands_follow_each_other(terms, banding)
+  for band in 0..banding.count {
+    invariant every each_band in 0..=banding.count {
+      starts[each_band]
+        == banding.terms_in(terms, each_band).size
+          + if each_band <= band { banding.start(terms, each_band) } else { 0 }
+    }
+
+    starts[band + 1] += starts[band]
+  }
 
   var sorted = List.filled(terms.size, whole_table.unit)
   for at, band in reverse bands {
-    invariant every term in sorted { term == whole_table.unit or terms.has(term) }
+    invariant every each_band in 0..=banding.count {
+      starts[each_band] == banding.place(terms, each_band, at)
+    }
 
+    invariant every done in at..terms.size { is_placed(sorted, terms, done, banding) }
+
+    proof takes_own_place(terms, at, banding)
     starts[band] -= 1
     sorted[starts[band]] = terms[at]
   }
 
-  Banded { terms: sorted, starts }
+  prove every band in 0..banding.count {
+    sorted[banding.start(terms, band)..banding.start(terms, band + 1)]
+      == banding.terms_in(terms, band)
+  } by {
+    placed_terms_make_band(sorted, terms, band, terms.size, banding)
+  }
+
+  Banded { terms: sorted, starts, source: proof_only(terms) }
 }
 
 fn Banded.band_count(self) -> Int { @starts.size - 1 }
 
 inline fn Banded.band(self, band: Int) -> [WholeTerm] {
+  claim every banding: Banding {
+    if @is_cut_by(banding) and 0 <= band < banding.count {
+      result == banding.terms_in(@source, band)
+    }
+  }
+
   if band < @band_count() { @terms[@starts[band]..@starts[band + 1]] } else { @terms[..0] }
 }
 
@@ -210,56 +368,101 @@ inline fn Banded.band(self, band: Int) -> [WholeTerm] {
 type BandedProduct { factor: Int, outer: Banded, outer_bands: List<Int>, inner: Banded }
 
 fn BandedProduct.new(product: Product, banding: Banding) -> BandedProduct {
-  claim if have_room(product.left, product.right, banding.layout) {
-    have_room(result.outer.terms, result.inner.terms, banding.layout)
+  proved require have_room(product.left, product.right, banding.layout)
+  claim result.is_cut_by(banding)
+    and every key: Monomial { result.numerator(key) == product.numerator(key) }
+
+  proof whole_terms.product_commutes(product.left, product.right)
+  var outer = Banded(product.left, banding), inner = Banded(product.right, banding)
+  if outer.occupied_bands(banding).size > inner.occupied_bands(banding).size {
+    swap(edit outer, edit inner)
   }
 
-  var outer = Banded(product.left, banding), inner = Banded(product.right, banding)
-  if outer.occupied_bands().size > inner.occupied_bands().size { swap(edit outer, edit inner) }
-  BandedProduct { factor: product.factor, outer_bands: outer.occupied_bands(), outer, inner }
+  BandedProduct { factor: product.factor, outer_bands: outer.occupied_bands(banding), outer, inner }
 }
 
-fn Banded.occupied_bands(self) -> List<Int> {
+fn Banded.occupied_bands(self, banding: Banding) -> List<Int> {
+  proved require @is_cut_by(banding)
+  claim banding.are_bands_of(result, @source, banding.count)
+
   var found = List<Int>()
   for band in 0..@band_count() {
+    invariant banding.are_bands_of(found, @source, band)
+
     if not @band(band).is_empty() { found.push(band) }
+  }
+
+  prove every term in @source { banding.band_of(term.monomial) < @starts.size - 1 } by {
+    prove banding.terms_in(@source, banding.band_of(term.monomial)).has(term)
   }
 
   found
 }
 
-// Calls `visit` with each pair of lists whose product lies in the band.
-inline fn each_piece(
-  products: [BandedProduct],
-  band: Int,
-  count: Int,
-  visit: fn(Int, [WholeTerm], [WholeTerm]),
-) {
-  for product in products {
-    for outer in product.outer_bands {
-      inner = if band >= outer { band - outer } else { band - outer + count }
-      visit(product.factor, product.outer.band(outer), product.inner.band(inner))
+// Counts the pairs of terms whose product lies in the band.
+fn BandedProduct.pairs_in(self, band: Int, banding: Banding) -> Int {
+  @outer_bands.sum(
+    outer => @outer.band(outer).size * @inner.band(banding.quotient(band, outer)).size
+  )
+}
+
+fn BandedProduct.add_band(self, band: Int, banding: Banding, edit collected: WholeTable) {
+  proved require @is_cut_by(banding) and 0 <= band < banding.count
+  claim every key: Monomial {
+    numerator_in(collected.terms, key)
+      == numerator_in(old collected.terms, key)
+        + if banding.band_of(key) == band { @numerator(key) } else { 0 }
+  }
+
+  for at, outer in @outer_bands {
+    invariant every key: Monomial {
+      numerator_in(collected.terms, key)
+        == numerator_in(old collected.terms, key)
+          + if banding.band_of(key) == band {
+            @factor * numerator_from(@outer_bands[..at], @outer.source, @inner.source, key, banding)
+          } else {
+            0
+          }
     }
+
+    proof piece_is_in_band(@outer.source, @inner.source, outer, band, banding)
+    collected.add_product(
+      @factor,
+      @outer.band(outer),
+      @inner.band(banding.quotient(band, outer)),
+      banding.layout,
+    )
+  }
+
+  proof pieces_add_up(@outer_bands, @outer.source, @inner.source, banding)
+}
+
+type BandedSum { products: List<BandedProduct>, source: ProofOnly<List<Product>> }
+
+fn BandedSum.new(products: [Product], banding: Banding) -> BandedSum {
+  proved require all_have_room(products, banding.layout)
+  claim result.source == products and result.is_cut_by(banding)
+
+  BandedSum {
+    products: products.map(product => BandedProduct(product, banding)),
+    source: proof_only(products),
   }
 }
 
-fn collect_band(
-  products: [BandedProduct],
-  band: Int,
-  banding: Banding,
-  edit collected: WholeTable,
-) {
-  proved require every product in products {
-    have_room(product.outer.terms, product.inner.terms, banding.layout)
+fn BandedSum.collect_band(self, band: Int, banding: Banding, edit collected: WholeTable) {
+  proved require @is_cut_by(banding) and 0 <= band < banding.count
+  claim every key: Monomial {
+    numerator_in(collected.terms, key)
+      == if banding.band_of(key) == band { @numerator(key) } else { 0 }
   }
 
-  var pairs = 0
-  each_piece(products, band, banding.count, (_, a, b) => { pairs += a.size * b.size })
-  collected.clear(pairs)
-  each_piece(
-    products,
-    band,
-    banding.count,
-    (factor, a, b) => collected.add_product(factor, a, b, banding.layout),
-  )
+  collected.clear(@products.sum(product => product.pairs_in(band, banding)))
+  for at, product in @products {
+    invariant every key: Monomial {
+      numerator_in(collected.terms, key)
+        == if banding.band_of(key) == band { numerator_in_products(@source[..at], key) } else { 0 }
+    }
+
+    product.add_band(band, banding, edit collected)
+  }
 }

@@ -18,7 +18,7 @@ pub spec fn Point.value_of(self, key: Monomial) -> Int {
   @value_of_fields(key, @layout.fields)
 }
 
-spec fn Point.value_of_fields(self, key: Monomial, count: Int) -> Int {
+pub spec fn Point.value_of_fields(self, key: Monomial, count: Int) -> Int {
   require count <= @layout.fields
   decreases count
   claim if key == monomial.constant { result == 1 }

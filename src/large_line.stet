@@ -2,22 +2,44 @@
 import parallel
 import ./bands
 import ./equation { Equation }
+import ./evaluation { Point, Rational }
 import ./expansion { Alphabet }
 import ./factored { Factored }
 import ./fraction { Fraction }
-import ./monomial { Layout }
+import ./monomial { Layout, Monomial }
 import ./powers { Product }
 import ./shortcut { Declined }
 import ./step { Label }
-import ./term_table { Term }
+import ./term_table { Term, coefficient_in }
+import ./whole_terms
 
 // The left side minus the right side is the sum of the products, over the denominator.
 //
 // Each field's unknown is counted in its own unit. With a unit of 2, the monomials have x/2 in
 // place of x. That makes (x/2 + y/3 + 1)^20 a power of a sum of whole terms, whose numerators would
 // otherwise be too large over their one denominator of 6^20.
-pub type LargeLine { products: List<Product>, denominator: Int, units: List<Int>, layout: Layout }
-  claim powers.all_have_room(@products, @layout)
+pub type LargeLine { products: List<Product>, denominator: Int, units: List<Unit>, layout: Layout }
+  claim powers.all_have_room(@products, @layout) and @units.size == @layout.fields
+
+type Unit = Int where it >= 1
+
+pub spec fn LargeLine.numerator(self, key: Monomial) -> Int {
+  powers.numerator_in_products(@products, key)
+}
+
+// In the line's own unknowns, a term's numerator is over this.
+pub spec fn LargeLine.denominator_of(self, key: Monomial) -> Int {
+  @denominator * Point { layout: @layout, numbers: @units }.value_of(key)
+}
+
+// Whether `after` is `before` with every coefficient multiplied by `above / below`, which isn't
+// zero.
+spec fn is_multiple(after: LargeLine, before: LargeLine, above: Int, below: Int) -> Bool {
+  above != 0 and below != 0 and before.units == after.units and every key: Monomial {
+    after.numerator(key) * (before.denominator * below)
+      == before.numerator(key) * (after.denominator * above)
+  }
+}
 
 // With no more terms than this, the general code is quicker.
 const few_terms = 64
@@ -29,7 +51,7 @@ pub fn LargeLine.of(source: Equation, alphabet: Alphabet) -> LargeLine? {
 }
 
 fn evaluate_in_any_units(source: Equation, alphabet: Alphabet) -> LargeLine? {
-  ones = List.filled(alphabet.layout.fields, 1)
+  ones = List<Unit>.filled(alphabet.layout.fields, 1)
   var better = copy ones
   evaluate(source, alphabet, ones, edit better) catch Declined {} {
     if better == ones { return none }
@@ -43,12 +65,114 @@ fn evaluate_in_any_units(source: Equation, alphabet: Alphabet) -> LargeLine? {
 // their terms have to be compared in full.
 pub fn equivalence(before: LargeLine, after: LargeLine) -> Label? {
   require before.layout == after.layout
+  claim if result is some(label) {
+    (label is :rearrangement) == is_multiple(after, before, 1, 1)
+  }
+
+  claim match result {
+    none | some(:rearrangement) => true
+    some(:sides_exchanged) => is_multiple(after, before, -1, 1)
+    some(:scaling(factor)) => is_multiple(after, before, factor.numerator, factor.denominator)
+      and factor != fraction.minus_one
+    some(:factor_too_large) => (any factor: Rational {
+      is_multiple(after, before, factor.above, factor.below)
+    })
+      and every factor: Fraction {
+        not is_multiple(after, before, factor.numerator, factor.denominator)
+      }
+    some(:unexplained) => false
+  }
 
   if before.units != after.units { return none }
 
   // The ratio is the same for every term, so any one can stand for them all.
   ratio = try bands.common_ratio(before.products, after.products, before.layout)
-  step.label(before.sample(ratio.before), after.sample(ratio.after))
+  (was, now) = (before.sample(ratio.before), after.sample(ratio.after))
+  proof if ratio.before != 0 {
+    samples_decide(before, after, ratio, was[0].coefficient, now[0].coefficient)
+  }
+
+  step.label(was, now)
+}
+
+proof fn samples_decide(
+  before: LargeLine,
+  after: LargeLine,
+  ratio: bands.Ratio,
+  was: Fraction,
+  now: Fraction,
+) {
+  require before.units == after.units, before.denominator > 0, after.denominator > 0
+  require ratio.before != 0, ratio.is_common_to(before.products, after.products)
+  require was.equals(ratio.before, before.denominator), now.equals(ratio.after, after.denominator)
+  claim any factor: Rational { is_multiple(after, before, factor.above, factor.below) }
+  claim every factor: Fraction {
+    is_multiple(after, before, factor.numerator, factor.denominator)
+      == fraction.is_product(now, was, factor)
+  } by {
+    ratio_decides(before, after, ratio, Rational {
+      above: factor.numerator,
+      below: factor.denominator,
+    })
+
+    (above, below) = (ratio.after * before.denominator, ratio.before * after.denominator)
+    fraction.same_value(
+      factor.numerator,
+      factor.denominator,
+      above,
+      below,
+      now.numerator * was.denominator,
+      was.numerator * now.denominator,
+    )
+  }
+
+  claim is_multiple(after, before, 1, 1) == (was == now) by {
+    ratio_decides(before, after, ratio, Rational { above: 1, below: 1 })
+    fraction.same_value(
+      now.numerator, now.denominator, ratio.before, before.denominator, was.numerator,
+      was.denominator,
+    )
+    fraction.same_value(
+      ratio.before, before.denominator, ratio.after, after.denominator, now.numerator,
+      now.denominator,
+    )
+    if now.equals(ratio.before, before.denominator) {
+      fraction.equal_values_are_equal(was, now, ratio.before, before.denominator)
+    }
+  }
+
+  ratio_decides(before, after, ratio, Rational {
+    above: ratio.after * before.denominator,
+    below: ratio.before * after.denominator,
+  })
+}
+
+proof fn ratio_decides(before: LargeLine, after: LargeLine, ratio: bands.Ratio, factor: Rational) {
+  spec (above, below) = (after.denominator * factor.above, before.denominator * factor.below)
+
+  require before.units == after.units,
+    before.denominator > 0,
+    after.denominator > 0,
+    factor.below != 0
+  require ratio.before != 0, ratio.is_common_to(before.products, after.products)
+
+  claim is_multiple(after, before, factor.above, factor.below)
+    == (ratio.after * below == ratio.before * above)
+
+  prove every key: Monomial {
+    if ratio.after * below == ratio.before * above {
+      after.numerator(key) * below == before.numerator(key) * above
+    }
+  } by {
+    fraction.same_value(
+      after.numerator(key),
+      before.numerator(key),
+      ratio.after,
+      ratio.before,
+      above,
+      below,
+    )
+  }
 }
 
 fn LargeLine.sample(self, numerator: Int) -> List<Term> {
@@ -58,18 +182,48 @@ fn LargeLine.sample(self, numerator: Int) -> List<Term> {
 
 // Returns the terms from the highest monomial down.
 pub fn LargeLine.terms(self) -> List<Term> {
+  claim term_table.is_collected(result)
+  claim every key: Monomial {
+    coefficient_in(result, key).equals(@numerator(key), @denominator_of(key))
+  }
+
   var collected = bands.all_terms(@products, @layout)
   parallel.sort_by(edit collected, term => ~term.monomial)
-  collected.map(term => {
-    var below = @denominator
-    for field, size in @units {
-      if size > 1 {
-        below *= size.pow(Int(@layout.exponent(term.monomial, field)))
-      }
+  proof whole_terms.has_own_numerators(collected)
+  var found = List<Term>()
+  found.reserve(collected.size)
+  for at, term in collected {
+    invariant found.size == at and every done in 0..at {
+      found[done].monomial == collected[done].monomial
+        and found[done].coefficient.numerator != 0
+        and found[done].coefficient.equals(
+          collected[done].numerator,
+          @denominator_of(collected[done].monomial),
+        )
     }
 
-    Term { monomial: term.monomial, coefficient: Fraction(term.numerator, below) }
-  })
+    found.push(Term {
+      monomial: term.monomial,
+      coefficient: Fraction(term.numerator, @own_denominator(term.monomial)),
+    })
+  }
+
+  found
+}
+
+inline fn LargeLine.own_denominator(self, key: Monomial) -> Int {
+  claim result == @denominator_of(key)
+
+  var below = @denominator
+  for field, size in @units {
+    invariant below
+      == @denominator * Point { layout: @layout, numbers: @units }.value_of_fields(key, field)
+
+    proof if size == 1 { power_of_one(@layout.exponent(key, field)) }
+    if size > 1 { below *= size.pow(Int(@layout.exponent(key, field))) }
+  }
+
+  below
 }
 
 // Counts the terms as if none were alike.
@@ -93,7 +247,9 @@ fn has_few_terms(source: Equation) -> Bool {
 }
 
 // Suggests better units as it goes, in case it has to decline.
-fn evaluate(source: Equation, alphabet: Alphabet, units: [Int], edit better: [Int]) -> LargeLine {
+fn evaluate(source: Equation, alphabet: Alphabet, units: [Unit], edit better: [Unit]) -> LargeLine {
+  require units.size == alphabet.layout.fields
+
   layout = alphabet.layout
   var stack = List<Factored>()
   for operation in source.operations {
@@ -138,7 +294,7 @@ fn evaluate(source: Equation, alphabet: Alphabet, units: [Int], edit better: [In
 }
 
 // A good unit for an unknown is the denominator that it has in the base of a power.
-fn suggest_units(base: Factored, layout: Layout, edit better: [Int]) {
+fn suggest_units(base: Factored, layout: Layout, edit better: [Unit]) {
   if base.denominator == 1 { return }
 
   for term in base.collected_terms() {
@@ -152,4 +308,11 @@ fn suggest_units(base: Factored, layout: Layout, edit better: [Int]) {
 
 fn pop<T>(edit stack: List<T>) -> T {
   stack.pop() else panic("the parser gives every operation its operands")
+}
+
+proof fn power_of_one(exponent: Int) {
+  decreases exponent
+  claim Int(1).power(exponent) == 1
+
+  if exponent > 0 { power_of_one(exponent - 1) }
 }

@@ -112,6 +112,33 @@ pub proof fn multiplies_without_spilling(layout: Layout, key: Monomial, times: I
   }
 }
 
+// Whether the mask has all of each field's bits, or none of them.
+pub spec fn Layout.is_whole_fields(self, mask: u64) -> Bool { (edges(mask) & ~@top_bits) == 0 }
+
+// The bits that differ from the next one up.
+spec fn edges(mask: u64) -> u64 { (mask ^ (mask >> 1)) & (u64.max_value() >> 1) }
+
+// Returns the mask with all of one more field's bits.
+pub fn Layout.with_field(self, mask: u64, field: Int) -> u64 {
+  require 0 <= field < @fields
+  claim if @is_whole_fields(mask) { @is_whole_fields(result) } by {
+    prove field == 0 or has_bit(@top_bits, (field - 1) * @width + @width - 1)
+    field_has_edges(mask, @top_bits, field * @width, @width)
+  }
+
+  mask | (@max_exponent() << (field * @width))
+}
+
+// Any of the fields can be added without the others.
+pub proof fn masked_fields_add(layout: Layout, a: Monomial, b: Monomial, mask: u64) {
+  require layout.has_room_for(a, b), layout.is_whole_fields(mask), a + b <= u64.max_value()
+  claim ((a +% b) & mask) == (a & mask) + (b & mask)
+
+  no_carries(layout, a, b, layout.fields)
+  shares_a_bit(carries(a, b), layout.top_bits)
+  masked_bits_add(a, b, mask, layout.top_bits)
+}
+
 // Returns a monomial that has at least each exponent of the two.
 pub inline fn covering(a: Monomial, b: Monomial) -> Monomial {
   claim every layout: Layout {
@@ -211,4 +238,16 @@ proof fn field_covers(a: u64, b: u64, offset: Int, width: FieldCount) {
   require 0 <= offset < word_bits
   claim bits_at(a | b, offset, width)
     == (bits_at(a, offset, width) | bits_at(b, offset, width)) by bits
+}
+
+proof fn field_has_edges(mask: u64, top_bits: u64, offset: Int, width: FieldCount) {
+  require 0 <= offset <= word_bits - width, (edges(mask) & ~top_bits) == 0
+  require offset == 0 or has_bit(top_bits, offset - 1), has_bit(top_bits, offset + width - 1)
+  claim (edges(mask | ((u64.max_value() >> (word_bits - width)) <<% offset)) & ~top_bits)
+    == 0 by bits
+}
+
+proof fn masked_bits_add(a: u64, b: u64, mask: u64, top_bits: u64) {
+  require (carries(a, b) & top_bits) == 0, (edges(mask) & ~top_bits) == 0, a + b <= u64.max_value()
+  claim ((a +% b) & mask) == (a & mask) + (b & mask) by bits
 }

@@ -23,6 +23,15 @@ pub spec fn all_have_room(products: [Product], layout: Layout) -> Bool {
   every product in products { have_room(product.left, product.right, layout) }
 }
 
+// What a monomial's numerator comes to, once the products are multiplied out and added up.
+pub spec fn numerator_in_products(products: [Product], key: Monomial) -> Int {
+  products.sum(product => product.numerator(key))
+}
+
+pub spec fn Product.numerator(self, key: Monomial) -> Int {
+  @factor * whole_terms.numerator_in_product(@left, @right, key)
+}
+
 // A multiple of a power of a sum. The base is from the highest monomial down, its first numerator
 // is positive, and its numerators have no common divisor. So equal powers have equal bases.
 pub data Power { factor: Int, base: List<WholeTerm>, exponent: Int }
