@@ -48,6 +48,27 @@ pub proof fn of_product(layout: Layout, product: Monomial, a: Monomial, b: Monom
   }
 }
 
+pub proof fn of_power(layout: Layout, key: Monomial, exponent: Int) {
+  require exponent >= 0, key * exponent <= u64.max_value()
+  require every field in 0..layout.fields {
+    layout.exponent(key, field) * exponent <= layout.max_exponent()
+  }
+
+  decreases exponent
+  claim every point: Point {
+    if point.layout == layout {
+      point.value_of(u64(key * exponent)) == point.value_of(key).power(exponent)
+    }
+  }
+
+  if exponent > 0 {
+    of_power(layout, key, exponent - 1)
+    monomial.multiplies_without_spilling(layout, key, exponent - 1)
+    monomial.multiplies_without_spilling(layout, key, exponent)
+    of_product(layout, u64(key * exponent), u64(key * (exponent - 1)), key)
+  }
+}
+
 proof fn of_product_of_fields(
   point: Point,
   product: Monomial,

@@ -3,9 +3,11 @@
 // If a sum is P + Q, where P and Q share no unknown, then the powers of each are far smaller than
 // those of the whole, and few of the terms in their products are alike. So little more work is done
 // than the answer has terms.
+import ./binomial
+import ./evaluation { Point }
 import ./monomial { Layout, Monomial }
 import ./whole_table { WholeTable, WholeTerm, unit }
-import ./whole_terms { degree, has_room_for_power, have_room, is_collected }
+import ./whole_terms { degree, has_room_for_power, have_room, is_collected, value_of }
 
 // A product that has yet to be multiplied out. The factor isn't zero.
 pub data Product { factor: Int, left: List<WholeTerm>, right: List<WholeTerm> }
@@ -32,6 +34,14 @@ pub spec fn Product.numerator(self, key: Monomial) -> Int {
   @factor * whole_terms.numerator_in_product(@left, @right, key)
 }
 
+pub spec fn Product.value(self, point: Point) -> Int {
+  @factor * value_of(@left, point) * value_of(@right, point)
+}
+
+pub spec fn value_of_products(products: [Product], point: Point) -> Int {
+  products.sum(product => product.value(point))
+}
+
 // A multiple of a power of a sum. The base is from the highest monomial down, its first numerator
 // is positive, and its numerators have no common divisor. So equal powers have equal bases.
 pub data Power { factor: Int, base: List<WholeTerm>, exponent: Int }
@@ -42,12 +52,20 @@ pub spec fn Power.degree(self, layout: Layout, field: Int) -> Int {
   @exponent * degree(@base, layout, field)
 }
 
+pub spec fn Power.value(self, point: Point) -> Int {
+  @factor * value_of(@base, point).power(@exponent)
+}
+
 pub spec fn Power.is_valid(self) -> Bool { @exponent >= 0 and is_collected(@base) }
 
 // The sum has at least two terms.
 pub fn Power.new(take sum: List<WholeTerm>, exponent: Int) -> Power {
   proved require exponent >= 0 and is_collected(sum)
   claim result.is_valid() and result.exponent == exponent
+  claim every point: Point {
+    result.value(point) == value_of(old sum, point).power(exponent)
+  }
+
   claim every layout: Layout {
     every field in 0..layout.fields {
       degree(result.base, layout, field) == degree(old sum, layout, field)
@@ -59,6 +77,13 @@ pub fn Power.new(take sum: List<WholeTerm>, exponent: Int) -> Power {
   common = common_divisor(sum, 0) * sum[0].numerator.sign()
   for edit term in sum { term.numerator /= common }
   proof whole_terms.of_multiple(sorted, sum, common)
+  prove every point: Point {
+    value_of(sorted, point).power(exponent)
+      == common.power(exponent) * value_of(sum, point).power(exponent)
+  } by {
+    power_of_product(common, value_of(sum, point), exponent)
+  }
+
   Power { factor: common.pow(exponent), base: sum, exponent }
 }
 
@@ -72,6 +97,12 @@ pub fn Power.times(self, other: Power, layout: Layout) -> Power {
   require @exponent == other.exponent
   proved require @exponent >= 1 and have_room(@base, other.base, layout)
   claim result.is_valid() and result.exponent == @exponent
+  claim every point: Point {
+    if point.layout == layout { result.value(point) == @value(point) * other.value(point) }
+  } by {
+    power_of_product(value_of(@base, point), value_of(other.base, point), @exponent)
+  }
+
   claim every field in 0..layout.fields {
     result.degree(layout, field) <= @degree(layout, field) + other.degree(layout, field)
   }
@@ -114,6 +145,10 @@ pub fn common_divisor(terms: [WholeTerm], number: Int) -> Int {
 // Returns products that add up to this power.
 pub fn Power.products(self, layout: Layout) -> List<Product> {
   proved require has_room_for_power(@base, @exponent, layout)
+  claim every point: Point {
+    if point.layout == layout { value_of_products(result, point) == @value(point) }
+  }
+
   claim every product in result {
     every field in 0..layout.fields { product.degree(layout, field) <= @degree(layout, field) }
   }
@@ -130,27 +165,48 @@ pub fn Power.products(self, layout: Layout) -> List<Product> {
     return [Product { factor: @factor, left: [unit], right: raised }]
   }
 
-  var falling = all_powers(layout, second, @exponent), found = List<Product>(), binomial = 1
+  var falling = all_powers(layout, second, @exponent), found = List<Product>(), ways = 1
   spec rights = falling
   for taken, left in take all_powers(layout, first, @exponent) {
-    invariant found.size == taken and falling == rights[..rights.size - taken]
+    invariant found.size == taken
+      and falling == rights[..rights.size - taken]
+      and ways == binomial.choose(@exponent, taken)
+    invariant every point: Point {
+      if point.layout == layout {
+        value_of_products(found, point)
+          == @factor * binomial.first_terms(
+            value_of(first, point),
+            value_of(second, point),
+            @exponent,
+            taken,
+          )
+      }
+    }
+
     invariant every product in found {
       every field in 0..layout.fields { product.degree(layout, field) <= @degree(layout, field) }
     }
 
     right = falling.pop() else panic("both halves have as many powers")
     proof halves_stay_within(left, right, first, second, @base, taken, @exponent, layout)
-    found.push(Product { factor: @factor * binomial, left, right })
-    binomial = next_binomial(binomial, @exponent, found.size)
+    found.push(Product { factor: @factor * ways, left, right })
+    ways = binomial.next(ways, @exponent, found.size)
   }
+
+  proof halves_make_power(first, second, @base, @exponent, layout)
 
   found
 }
 
 spec fn is_power_of(raised: [WholeTerm], sum: [WholeTerm], exponent: Int, layout: Layout) -> Bool {
-  every field in 0..layout.fields {
+  (every field in 0..layout.fields {
     degree(raised, layout, field) <= exponent * degree(sum, layout, field)
-  }
+  })
+    and every point: Point {
+      if point.layout == layout {
+        value_of(raised, point) == value_of(sum, point).power(exponent)
+      }
+    }
 }
 
 spec fn are_powers_of(found: [List<WholeTerm>], sum: [WholeTerm], layout: Layout) -> Bool {
@@ -163,9 +219,12 @@ spec fn are_halves(
   sum: [WholeTerm],
   layout: Layout,
 ) -> Bool {
-  every field in 0..layout.fields {
+  (every field in 0..layout.fields {
     max(degree(first, layout, field), degree(second, layout, field)) <= degree(sum, layout, field)
-  }
+  })
+    and every point: Point {
+      value_of(first, point) + value_of(second, point) == value_of(sum, point)
+    }
 }
 
 proof fn has_room_to_go_on(
@@ -200,8 +259,21 @@ proof fn halves_stay_within(
   }
 }
 
-// Returns "n choose k", given "n choose k - 1".
-fn next_binomial(previous: Int, n: Int, k: Int) -> Int { Int(i128(previous) * (n - k + 1) / k) }
+proof fn halves_make_power(
+  first: [WholeTerm],
+  second: [WholeTerm],
+  sum: [WholeTerm],
+  exponent: Int,
+  layout: Layout,
+) {
+  require are_halves(first, second, sum, layout), exponent >= 0
+  claim every point: Point {
+    binomial.first_terms(value_of(first, point), value_of(second, point), exponent, exponent + 1)
+      == value_of(sum, point).power(exponent)
+  } by {
+    binomial.theorem(value_of(first, point), value_of(second, point), exponent)
+  }
+}
 
 // Returns every power of the sum from 0 up to the highest.
 fn all_powers(layout: Layout, sum: [WholeTerm], highest: Int) -> List<List<WholeTerm>> {
@@ -229,9 +301,23 @@ fn all_powers(layout: Layout, sum: [WholeTerm], highest: Int) -> List<List<Whole
     collected.clear(
       List.filled_by(exponent + 1, k => lefts[k].size * rights[exponent - k].size).sum()
     )
-    var binomial = 1
+    var ways = 1
     for taken in 0..exponent + 1 {
-      invariant is_power_of(collected.terms, sum, exponent, layout)
+      invariant ways == binomial.choose(exponent, taken)
+      invariant every field in 0..layout.fields {
+        degree(collected.terms, layout, field) <= exponent * degree(sum, layout, field)
+      }
+
+      invariant every point: Point {
+        if point.layout == layout {
+          value_of(collected.terms, point) == binomial.first_terms(
+            value_of(first, point),
+            value_of(second, point),
+            exponent,
+            taken,
+          )
+        }
+      }
 
       proof halves_stay_within(
         lefts[taken],
@@ -243,10 +329,11 @@ fn all_powers(layout: Layout, sum: [WholeTerm], highest: Int) -> List<List<Whole
         exponent,
         layout,
       )
-      collected.add_product(binomial, lefts[taken], rights[exponent - taken], layout)
-      binomial = next_binomial(binomial, exponent, taken + 1)
+      collected.add_product(ways, lefts[taken], rights[exponent - taken], layout)
+      ways = binomial.next(ways, exponent, taken + 1)
     }
 
+    proof halves_make_power(first, second, sum, exponent, layout)
     found.push(copy collected.terms)
   }
 
@@ -260,6 +347,12 @@ pub fn multiplied(
   edit scratch: WholeTable,
 ) -> List<WholeTerm> {
   proved require have_room(a, b, layout)
+  claim every point: Point {
+    if point.layout == layout {
+      value_of(result, point) == value_of(a, point) * value_of(b, point)
+    }
+  }
+
   claim is_collected(result) and every field in 0..layout.fields {
     degree(result, layout, field) <= degree(a, layout, field) + degree(b, layout, field)
   }
@@ -286,7 +379,7 @@ fn split(layout: Layout, sum: [WholeTerm]) -> (List<WholeTerm>, List<WholeTerm>)
 
   var first = List<WholeTerm>(), second = List<WholeTerm>()
   for at, term in sum {
-    invariant are_halves(first, second, sum, layout)
+    invariant are_halves(first, second, sum[..at], layout)
 
     if (unknown_sets[at] & chosen) != 0 { first.push(term) } else { second.push(term) }
   }

@@ -7,9 +7,12 @@
 //
 // Callers work out beforehand that every exponent and numerator will fit. They have to prove that
 // of the exponents, since a spill would trip no guard.
+import ./evaluation { Point }
 import ./monomial { Layout, Monomial }
 import ./probing { passes }
-import ./whole_terms { degree, is_collected, numerator_in, numerator_in_product, numerator_in_row }
+import ./whole_terms {
+  degree, is_collected, numerator_in, numerator_in_product, numerator_in_row, value_of,
+}
 
 pub data WholeTerm { monomial: Monomial, numerator: Int }
 
@@ -56,6 +59,10 @@ pub inline fn WholeTable.numerator_of(self, key: Monomial) -> Int {
 }
 
 pub fn WholeTable.add_terms(edit self, terms: [WholeTerm]) {
+  claim every point: Point {
+    value_of(@terms, point) == value_of(old @terms, point) + value_of(terms, point)
+  }
+
   claim every layout: Layout {
     every field in 0..layout.fields {
       degree(@terms, layout, field)
@@ -69,6 +76,10 @@ pub fn WholeTable.add_terms(edit self, terms: [WholeTerm]) {
 
   @make_room(terms.size)
   for at, term in terms {
+    invariant every point: Point {
+      value_of(@terms, point) == value_of(old @terms, point) + value_of(terms[..at], point)
+    }
+
     invariant every layout: Layout {
       every field in 0..layout.fields {
         degree(@terms, layout, field)
@@ -92,6 +103,13 @@ pub fn WholeTable.add_product(
   layout: Layout,
 ) {
   proved require whole_terms.have_room(a, b, layout)
+  claim every point: Point {
+    if point.layout == layout {
+      value_of(@terms, point)
+        == value_of(old @terms, point) + factor * value_of(a, point) * value_of(b, point)
+    }
+  }
+
   claim every field in 0..layout.fields {
     degree(@terms, layout, field)
       <= max(degree(old @terms, layout, field), degree(a, layout, field) + degree(b, layout, field))
@@ -108,6 +126,13 @@ pub fn WholeTable.add_product(
   }
 
   for at, term in a {
+    invariant every point: Point {
+      if point.layout == layout {
+        value_of(@terms, point)
+          == value_of(old @terms, point) + factor * value_of(a[..at], point) * value_of(b, point)
+      }
+    }
+
     invariant every field in 0..layout.fields {
       degree(@terms, layout, field) <= max(
         degree(old @terms, layout, field),
@@ -127,6 +152,14 @@ pub fn WholeTable.add_product(
 // Adds each of the row's terms, multiplied by this one.
 fn WholeTable.add_row(edit self, multiplier: WholeTerm, row: [WholeTerm], layout: Layout) {
   proved require every term in row { layout.has_room_for(multiplier.monomial, term.monomial) }
+  claim every point: Point {
+    if point.layout == layout {
+      value_of(@terms, point)
+        == value_of(old @terms, point)
+          + multiplier.numerator * point.value_of(multiplier.monomial) * value_of(row, point)
+    }
+  }
+
   claim every field in 0..layout.fields {
     degree(@terms, layout, field) <= max(
       degree(old @terms, layout, field),
@@ -142,6 +175,15 @@ fn WholeTable.add_row(edit self, multiplier: WholeTerm, row: [WholeTerm], layout
 
   @make_room(row.size)
   for at, term in row {
+    invariant every point: Point {
+      if point.layout == layout {
+        value_of(@terms, point)
+          == value_of(old @terms, point)
+            + multiplier.numerator * point.value_of(multiplier.monomial)
+              * value_of(row[..at], point)
+      }
+    }
+
     invariant every field in 0..layout.fields {
       degree(@terms, layout, field) <= max(
         degree(old @terms, layout, field),
@@ -156,6 +198,12 @@ fn WholeTable.add_row(edit self, multiplier: WholeTerm, row: [WholeTerm], layout
     }
 
     proof monomial.adds_without_spilling(layout, multiplier.monomial, term.monomial)
+    proof evaluation.of_product(
+      layout,
+      multiplier.monomial +% term.monomial,
+      multiplier.monomial,
+      term.monomial,
+    )
     @add(WholeTerm {
       monomial: multiplier.monomial + term.monomial,
       numerator: multiplier.numerator * term.numerator,
@@ -164,6 +212,11 @@ fn WholeTable.add_row(edit self, multiplier: WholeTerm, row: [WholeTerm], layout
 }
 
 inline fn WholeTable.add(edit self, term: WholeTerm) {
+  claim every point: Point {
+    value_of(@terms, point)
+      == value_of(old @terms, point) + term.numerator * point.value_of(term.monomial)
+  }
+
   claim every layout: Layout {
     every field in 0..layout.fields {
       degree(@terms, layout, field)

@@ -169,3 +169,20 @@ pub proof fn of_multiple(multiple: [WholeTerm], terms: [WholeTerm], factor: Int)
     of_multiple(multiple[..terms.size - 1], terms[..terms.size - 1], factor)
   }
 }
+
+// Lists whose numerators are in one ratio have values in that ratio.
+pub proof fn of_like_numerators(multiple: [WholeTerm], terms: [WholeTerm], factor: Int) {
+  require is_collected(multiple), is_collected(terms), multiple.size == terms.size, factor != 0
+  require every term in terms {
+    numerator_in(multiple, term.monomial) == factor * term.numerator
+  }
+
+  decreases terms.size
+  claim every point: Point { value_of(multiple, point) == factor * value_of(terms, point) }
+
+  has_own_numerators(multiple)
+  if terms.last() is some(last)
+      and multiple.find_where(term => term.monomial == last.monomial) is some(at) {
+    of_like_numerators(multiple.without(at), terms[..terms.size - 1], factor)
+  }
+}
