@@ -270,3 +270,56 @@ pub proof fn scaled_results_have_values(
     has_equal_value(a.times(b.inverse()), first * scale(), scale() * second, found, scale())
   }
 }
+
+spec fn Rational.is_like(self, other: Rational) -> Bool { @equals(other.above, other.below) }
+
+pub proof fn equal_values_have_equal_powers(
+  a: Rational,
+  first: Rational,
+  exponent: Int,
+  found: Rational,
+) {
+  require a.is_like(first), first.power(exponent).is_like(found)
+  claim a.power(exponent).is_like(found)
+
+  power_has_value(a, first.above, first.below, exponent)
+  like_values(a.power(exponent), first.power(exponent), found)
+}
+
+pub proof fn equal_values_have_equal_results(
+  a: Rational,
+  b: Rational,
+  first: Rational,
+  second: Rational,
+  found: Rational,
+) {
+  require a.is_like(first), b.is_like(second), second.below != 0
+  claim if second.negated().is_like(found) { b.negated().is_like(found) }
+  claim if first.plus(second).is_like(found) { a.plus(b).is_like(found) }
+  claim if first.times(second).is_like(found) { a.times(b).is_like(found) }
+  claim if first.times(second.inverse()).is_like(found) {
+    b.above != 0 and a.times(b.inverse()).is_like(found)
+  }
+
+  like_values(b.negated(), second.negated(), found)
+  sum_has_value(
+    a,
+    b,
+    first.above * second.below,
+    second.above * first.below,
+    first.below * second.below,
+  )
+  like_values(a.plus(b), first.plus(second), found)
+  product_has_value(a, b, first.above, first.below, second.above, second.below)
+  like_values(a.times(b), first.times(second), found)
+  if second.above != 0 {
+    product_has_value(a, b.inverse(), first.above, first.below, second.below, second.above)
+    like_values(a.times(b.inverse()), first.times(second.inverse()), found)
+  }
+}
+
+proof fn like_values(a: Rational, b: Rational, c: Rational) {
+  claim if a.is_like(b) and b.is_like(c) { a.is_like(c) }
+
+  if a.is_like(b) and b.is_like(c) { has_equal_value(a, b.above, b.below, c.above, c.below) }
+}

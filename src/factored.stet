@@ -5,12 +5,14 @@
 //
 // Each operation first checks its bounds, and declines if anything might not fit.
 import ./bounds { Bounds }
-import ./fraction { Fraction }
+import ./evaluation { Point, Rational }
+import ./fraction { Denominator, Fraction }
 import ./monomial { Layout, Monomial }
-import ./powers { Power, Product }
+import ./powers { Power, Product, value_of_products }
+import ./series
 import ./shortcut { Declined }
 import ./whole_table { WholeTable, WholeTerm, unit }
-import ./whole_terms { degree }
+import ./whole_terms { degree, value_of }
 
 // The numerator is the sum of the collected terms, the powers and the products.
 //
@@ -20,9 +22,27 @@ pub type Factored {
   collected: WholeTable,
   powers: List<Power> = [],
   products: List<Product> = [],
-  pub readonly denominator: Int,
+  pub readonly denominator: Denominator,
   unit_divisor: Int = 1,
   limits: Bounds,
+}
+
+pub spec fn Factored.numerator(self, point: Point) -> Int {
+  value_of(@collected.terms, point)
+    + value_of_powers(@powers, point)
+    + value_of_products(@products, point)
+}
+
+spec fn value_of_powers(parts: [Power], point: Point) -> Int {
+  parts.sum(power => power.value(point))
+}
+
+pub spec fn Factored.value(self, point: Point) -> Rational {
+  Rational { above: @numerator(point), below: @denominator }
+}
+
+pub spec fn Factored.has_value(self, value: Rational, point: Point) -> Bool {
+  value.equals(@numerator(point), @denominator)
 }
 
 // Whether the limits cover every exponent that multiplying out the parts would give.
@@ -48,6 +68,10 @@ const most_parts = 16
 const shortest_side = 8
 
 pub fn Factored.new(term: WholeTerm, denominator: Int) -> Factored {
+  claim result.denominator == denominator and every point: Point {
+    result.numerator(point) == term.numerator * point.value_of(term.monomial)
+  }
+
   claim every layout: Layout { result.is_bounded(layout) }
 
   var collected = WholeTable()
@@ -56,6 +80,8 @@ pub fn Factored.new(term: WholeTerm, denominator: Int) -> Factored {
 }
 
 pub fn Factored.of_number(number: Fraction) -> Factored {
+  claim result.denominator == number.denominator
+    and every point: Point { result.numerator(point) == number.numerator }
   claim every layout: Layout { result.is_bounded(layout) }
 
   Factored(WholeTerm { ..unit, numerator: number.numerator }, number.denominator)
@@ -63,6 +89,10 @@ pub fn Factored.of_number(number: Fraction) -> Factored {
 
 // Returns `size` times a new unknown, which stands for the line's own divided by `size`.
 pub fn Factored.of_unknown(first_power: Monomial, size: Int) -> Factored {
+  claim result.denominator == 1 and every point: Point {
+    result.numerator(point) == size * point.value_of(first_power)
+  }
+
   claim every layout: Layout { result.is_bounded(layout) }
 
   Factored {
@@ -81,14 +111,26 @@ pub fn Factored.check_denominators(self) { _ = bounds.product(@denominator, @uni
 pub fn Factored.into_products(take self, layout: Layout) -> List<Product> {
   proved require @is_bounded(layout)
   claim powers.all_have_room(result, layout)
+  claim every point: Point {
+    if point.layout == layout {
+      value_of_products(result, point) == (old self).numerator(point)
+    }
+  }
 
   // In this order, equal lines tend to give their terms in the same order, which is quick to
   // compare.
   @powers.sort_by(power => -power.exponent)
 
+  spec (products, sorted) = (@products, @powers)
   var found = take @products
-  for power in @powers {
+  for at, power in @powers {
     invariant powers.all_have_room(found, layout)
+    invariant every point: Point {
+      if point.layout == layout {
+        value_of_products(found, point)
+          == value_of_products(products, point) + value_of_powers(sorted[..at], point)
+      }
+    }
 
     found.append(power.products(layout))
   }
@@ -98,6 +140,10 @@ pub fn Factored.into_products(take self, layout: Layout) -> List<Product> {
 }
 
 pub fn Factored.negate(edit self) {
+  claim every point: Point {
+    if succeeds { @has_value((old self).value(point).negated(), point) }
+  }
+
   claim every layout: Layout {
     if succeeds and (old self).is_bounded(layout) { @is_bounded(layout) }
   }
@@ -107,6 +153,12 @@ pub fn Factored.negate(edit self) {
 
 pub fn Factored.add(edit self, take other: Factored, layout: Layout) {
   proved require @is_bounded(layout) and other.is_bounded(layout)
+  claim every point: Point {
+    if succeeds and point.layout == layout {
+      @has_value((old self).value(point).plus((old other).value(point)), point)
+    }
+  }
+
   claim if succeeds { @is_bounded(layout) }
 
   if @denominator != other.denominator {
@@ -116,6 +168,22 @@ pub fn Factored.add(edit self, take other: Factored, layout: Layout) {
     @scale_numerator(other_rest)
     other.scale_numerator(own_rest)
   }
+
+  prove every point: Point {
+    (old self).value(point)
+      .plus((old other).value(point))
+      .equals(@numerator(point) + other.numerator(point), @denominator)
+  } by {
+    evaluation.sum_has_value(
+      (old self).value(point),
+      (old other).value(point),
+      @numerator(point),
+      other.numerator(point),
+      @denominator,
+    )
+  }
+
+  spec (first, second) = (self, other)
 
   // Adding the smaller to the larger makes a long sum quick however it's grouped.
   @limits = @limits.plus(other.limits)
@@ -127,14 +195,32 @@ pub fn Factored.add(edit self, take other: Factored, layout: Layout) {
   @collected.add_terms(other.collected.terms)
   @powers.append(take other.powers)
   @products.append(take other.products)
+  prove every point: Point {
+    @numerator(point) == first.numerator(point) + second.numerator(point)
+  }
+
   if @part_count() > most_parts { @multiply_out(layout) }
 }
 
 pub fn Factored.multiply(edit self, take other: Factored, layout: Layout) {
   proved require @is_bounded(layout) and other.is_bounded(layout)
+  claim every point: Point {
+    if succeeds and point.layout == layout {
+      @has_value((old self).value(point).times((old other).value(point)), point)
+    }
+  }
+
   claim if succeeds { @is_bounded(layout) }
 
   if @constant() is not none { swap(edit self, edit other) }
+
+  // Swapping the two doesn't change their product.
+  prove every point: Point {
+    @value(point).times(other.value(point))
+      == (old self).value(point).times((old other).value(point))
+  }
+
+  spec (multiplicand, multiplier) = (self, other)
   if other.constant() is some(number) { return @scale(number, other.denominator) }
 
   // A^m A^n is A^(m + n).
@@ -143,7 +229,7 @@ pub fn Factored.multiply(edit self, take other: Factored, layout: Layout) {
       and other.series_in(first.base) is some(others) {
     base = copy first.base
     @multiply_bounds(other, layout)
-    return @set_series(base, series_product(own, others))
+    return @set_series(base, series.product(own, others, base))
   }
 
   // A^n B^n is (AB)^n, which is less work if AB has no more terms than A^2.
@@ -155,6 +241,23 @@ pub fn Factored.multiply(edit self, take other: Factored, layout: Layout) {
 
   @collect(layout)
   other.collect(layout)
+  prove every point: Point {
+    if point.layout == layout {
+      (old self).value(point)
+        .times((old other).value(point))
+        .equals(@numerator(point) * other.numerator(point), @denominator * other.denominator)
+    }
+  } by {
+    evaluation.product_has_value(
+      multiplicand.value(point),
+      multiplier.value(point),
+      @numerator(point),
+      @denominator,
+      other.numerator(point),
+      other.denominator,
+    )
+  }
+
   @multiply_bounds(other, layout)
   left = replace(edit @collected, WholeTable()).into_terms()
   right = (take other.collected).into_terms()
@@ -167,36 +270,74 @@ pub fn Factored.multiply(edit self, take other: Factored, layout: Layout) {
 
 pub fn Factored.divide(edit self, take divisor: Factored, layout: Layout) {
   proved require @is_bounded(layout) and divisor.is_bounded(layout)
+  claim every point: Point {
+    if succeeds and point.layout == layout {
+      (old divisor).numerator(point) != 0
+        and @has_value((old self).value(point).times((old divisor).value(point).inverse()), point)
+    }
+  }
+
   claim if succeeds { @is_bounded(layout) }
 
   divisor.collect(layout)
   number = divisor.constant() else fail Declined {}
   if number == 0 { fail Declined {} }
   @scale(divisor.denominator * number.sign(), number.abs())
+  prove every point: Point {
+    if point.layout == layout {
+      @has_value((old self).value(point).times((old divisor).value(point).inverse()), point)
+    }
+  } by {
+    (above, below) = (divisor.denominator * number.sign(), number.abs())
+    evaluation.product_has_value(
+      (old self).value(point),
+      (old divisor).value(point).inverse(),
+      (old self).numerator(point),
+      old @denominator,
+      above,
+      below,
+    )
+    evaluation.has_equal_value(
+      (old self).value(point).times((old divisor).value(point).inverse()),
+      (old self).numerator(point) * above,
+      old @denominator * below,
+      @numerator(point),
+      @denominator,
+    )
+  }
 }
 
 pub fn Factored.raise(edit self, exponent: Int, layout: Layout) {
-  proved require @is_bounded(layout)
+  proved require @is_bounded(layout) and exponent >= 0
+  claim every point: Point {
+    if succeeds and point.layout == layout {
+      @has_value((old self).value(point).power(exponent), point)
+    }
+  }
+
   claim if succeeds { @is_bounded(layout) }
 
   if exponent == 0 { self = Factored(unit, 1) }
   if exponent <= 1 { return }
 
   // (A^m)^n is A^(mn).
-  if @powers.first() is some(first) and @series_in(first.base) is some(series) {
+  if @powers.first() is some(first) and @series_in(first.base) is some(factors) {
     base = copy first.base
     @raise_bounds(exponent, [], layout)
-    var raised = copy series
-    for done in 1..exponent {
-      invariant raised.size - 1 == done * (series.size - 1)
-
-      raised = series_product(raised, series)
-    }
-
-    return @set_series(base, raised)
+    return @set_series(base, series.power(factors, exponent, base))
   }
 
   @collect(layout)
+  prove every point: Point {
+    if point.layout == layout {
+      (old self).value(point)
+        .power(exponent)
+        .equals(@numerator(point).power(exponent), @denominator.power(exponent))
+    }
+  } by {
+    evaluation.power_has_value((old self).value(point), @numerator(point), @denominator, exponent)
+  }
+
   @raise_bounds(exponent, @collected.terms, layout)
   base = replace(edit @collected, WholeTable()).into_terms()
   if base.size > 1 {
@@ -208,6 +349,14 @@ pub fn Factored.raise(edit self, exponent: Int, layout: Layout) {
     }
 
     proof monomial.multiplies_without_spilling(layout, only.monomial, exponent)
+    proof evaluation.of_power(layout, only.monomial, exponent)
+    prove every point: Point {
+      value_of(base, point).power(exponent)
+        == raised.numerator * point.value_of(only.monomial).power(exponent)
+    } by {
+      power_of_product(only.numerator, point.value_of(only.monomial), exponent)
+    }
+
     @collected.add_terms([raised])
   }
 }
@@ -228,40 +377,59 @@ fn Factored.raise_bounds(edit self, exponent: Int, terms: [WholeTerm], layout: L
 // has each power, from 0 up.
 fn Factored.series_in(self, base: [WholeTerm]) -> List<Int>? {
   proved require whole_terms.is_collected(base)
+  claim if result is some(factors) {
+    every point: Point { series.value(factors, base, point) == @numerator(point) }
+  }
+
   claim every layout: Layout {
-    if result is some(series) and @is_bounded(layout) {
-      is_series_within(series, base, @limits, layout)
+    if result is some(factors) and @is_bounded(layout) {
+      is_series_within(factors, base, @limits, layout)
     }
   }
 
   if not @products.is_empty() or @powers.any(power => power.base != base) { return none }
 
-  var series: List<Int> = if @collected_constant() is some(number) {
+  var factors: List<Int> = if @collected_constant() is some(number) {
     [number]
   } else {
     [0, try @collected_multiple_of(base)]
   }
 
-  for power in @powers {
-    invariant every layout: Layout {
-      if @is_bounded(layout) { is_series_within(series, base, @limits, layout) }
+  for at, power in @powers {
+    invariant every point: Point {
+      series.value(factors, base, point)
+        == value_of(@collected.terms, point) + value_of_powers(@powers[..at], point)
     }
 
-    series.grow_to(power.exponent + 1, 0)
-    series[power.exponent] += power.factor
+    invariant every layout: Layout {
+      if @is_bounded(layout) { is_series_within(factors, base, @limits, layout) }
+    }
+
+    series.add(edit factors, power.factor, power.exponent, base)
   }
 
-  series
+  factors
 }
 
-spec fn is_series_within(series: [Int], base: [WholeTerm], limits: Bounds, layout: Layout) -> Bool {
-  series.size > 0 and every field in 0..layout.fields {
-    (series.size - 1) * degree(base, layout, field) <= limits.highest(layout, field)
+spec fn is_series_within(
+  factors: [Int],
+  base: [WholeTerm],
+  limits: Bounds,
+  layout: Layout,
+) -> Bool {
+  factors.size > 0 and every field in 0..layout.fields {
+    (factors.size - 1) * degree(base, layout, field) <= limits.highest(layout, field)
   }
 }
 
 fn Factored.collected_multiple_of(self, base: [WholeTerm]) -> Int? {
   proved require whole_terms.is_collected(base)
+  claim if result is some(factor) {
+    every point: Point {
+      value_of(@collected.terms, point) == factor * value_of(base, point)
+    }
+  }
+
   claim if result is not none {
     every layout: Layout {
       every field in 0..layout.fields {
@@ -274,20 +442,30 @@ fn Factored.collected_multiple_of(self, base: [WholeTerm]) -> Int? {
   is_multiple = factor != 0
     and @collected.terms.size == base.size
     and base.all(term => @collected.numerator_of(term.monomial) == i128(factor) * term.numerator)
+  proof if is_multiple {
+    whole_terms.of_like_numerators(@collected.terms, base, factor)
+  }
+
   if is_multiple { factor } else { none }
 }
 
-fn Factored.set_series(edit self, base: [WholeTerm], series: [Int]) {
+fn Factored.set_series(edit self, base: [WholeTerm], factors: [Int]) {
   proved require whole_terms.is_collected(base) and @products.is_empty()
+  claim @denominator == old @denominator
+    and every point: Point { @numerator(point) == series.value(factors, base, point) }
   claim every layout: Layout {
-    if is_series_within(series, base, @limits, layout) { @is_bounded(layout) }
+    if is_series_within(factors, base, @limits, layout) { @is_bounded(layout) }
   }
 
   @collected = WholeTable()
   @powers.clear()
-  for exponent, factor in series {
+  for exponent, factor in factors {
+    invariant every point: Point {
+      @numerator(point) == series.value(factors[..exponent], base, point)
+    }
+
     invariant every layout: Layout {
-      if is_series_within(series, base, @limits, layout) { @is_bounded(layout) }
+      if is_series_within(factors, base, @limits, layout) { @is_bounded(layout) }
     }
 
     if factor == 0 { continue }
@@ -297,17 +475,6 @@ fn Factored.set_series(edit self, base: [WholeTerm], series: [Int]) {
       @powers.push(Power { factor, base, exponent })
     }
   }
-}
-
-fn series_product(a: [Int], b: [Int]) -> List<Int> {
-  claim result.size == a.size + b.size - 1
-
-  var series = List.filled(a.size + b.size - 1, 0)
-  for i, first in a {
-    for j, second in b { series[i + j] += first * second }
-  }
-
-  series
 }
 
 fn Factored.only_power(self) -> Power? {
@@ -331,6 +498,13 @@ fn Factored.collected_constant(self) -> Int? {
 }
 
 fn Factored.scale(edit self, above: Int, below: Int) {
+  claim every point: Point {
+    if succeeds {
+      @numerator(point) * (old @denominator * below)
+        == (old self).numerator(point) * above * @denominator
+    }
+  }
+
   claim every layout: Layout {
     if succeeds and (old self).is_bounded(layout) { @is_bounded(layout) }
   }
@@ -346,6 +520,10 @@ fn Factored.scale(edit self, above: Int, below: Int) {
 }
 
 fn Factored.scale_numerator(edit self, factor: Int) {
+  claim @denominator == old @denominator and every point: Point {
+    if succeeds { @numerator(point) == factor * (old self).numerator(point) }
+  }
+
   claim every layout: Layout {
     if succeeds and (old self).is_bounded(layout) { @is_bounded(layout) }
   }
@@ -359,10 +537,25 @@ fn Factored.scale_numerator(edit self, factor: Int) {
   proof whole_terms.of_multiple(@collected.terms, old @collected.terms, factor)
   for edit power in @powers { power.factor *= factor }
   for edit product in @products { product.factor *= factor }
+  prove every point: Point {
+    value_of_powers(@powers, point) == factor * value_of_powers(old @powers, point)
+  } by {
+    powers_scale(@powers, old @powers, factor, point)
+  }
+
+  prove every point: Point {
+    value_of_products(@products, point) == factor * value_of_products(old @products, point)
+  } by {
+    products_scale(@products, old @products, factor, point)
+  }
 }
 
 fn Factored.collect(edit self, layout: Layout) {
   proved require @is_bounded(layout)
+  claim every point: Point {
+    if point.layout == layout { @has_value((old self).value(point), point) }
+  }
+
   claim @is_bounded(layout) and @powers.is_empty() and @products.is_empty()
 
   @multiply_out(layout)
@@ -371,15 +564,33 @@ fn Factored.collect(edit self, layout: Layout) {
 
 fn Factored.multiply_out(edit self, layout: Layout) {
   proved require @is_bounded(layout)
+  claim @denominator == old @denominator and every point: Point {
+    if point.layout == layout { @numerator(point) == (old self).numerator(point) }
+  }
+
   claim @is_bounded(layout) and @powers.is_empty() and @products.is_empty()
 
-  for power in @powers.take() {
+  spec parts = @powers
+  for at, power in @powers.take() {
+    invariant every point: Point {
+      if point.layout == layout {
+        @numerator(point) + value_of_powers(parts[at..], point) == (old self).numerator(point)
+      }
+    }
+
     invariant @is_bounded(layout)
 
     @products.append(power.products(layout))
   }
 
-  for product in @products.take() {
+  spec pending = @products
+  for at, product in @products.take() {
+    invariant every point: Point {
+      if point.layout == layout {
+        @numerator(point) + value_of_products(pending[at..], point) == (old self).numerator(point)
+      }
+    }
+
     invariant @is_bounded(layout)
 
     @collected.add_product(product.factor, product.left, product.right, layout)
@@ -390,13 +601,37 @@ fn Factored.multiply_out(edit self, layout: Layout) {
 // have to have been collected.
 fn Factored.reduce(edit self) {
   proved require @powers.is_empty() and @products.is_empty()
+  claim every point: Point { @has_value((old self).value(point), point) }
   claim every layout: Layout { @is_bounded(layout) }
 
   common = powers.common_divisor(@collected.terms, @denominator)
   if common > 1 {
     @denominator /= common
     @collected.divide(common)
+    proof whole_terms.of_multiple(old @collected.terms, @collected.terms, common)
   }
 
   @limits = Bounds.of(@collected.terms)
+}
+
+proof fn powers_scale(scaled: [Power], parts: [Power], factor: Int, point: Point) {
+  require scaled.size == parts.size,
+    every at in 0..parts.size { scaled[at].value(point) == factor * parts[at].value(point) }
+  decreases parts.size
+  claim value_of_powers(scaled, point) == factor * value_of_powers(parts, point)
+
+  if parts.size > 0 {
+    powers_scale(scaled[..parts.size - 1], parts[..parts.size - 1], factor, point)
+  }
+}
+
+proof fn products_scale(scaled: [Product], parts: [Product], factor: Int, point: Point) {
+  require scaled.size == parts.size,
+    every at in 0..parts.size { scaled[at].value(point) == factor * parts[at].value(point) }
+  decreases parts.size
+  claim value_of_products(scaled, point) == factor * value_of_products(parts, point)
+
+  if parts.size > 0 {
+    products_scale(scaled[..parts.size - 1], parts[..parts.size - 1], factor, point)
+  }
 }

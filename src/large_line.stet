@@ -1,7 +1,7 @@
 // Expands an equation that may have many terms, as far as a sum of products.
 import parallel
 import ./bands
-import ./equation { Equation }
+import ./equation { Equation, Operation }
 import ./evaluation { Point, Rational }
 import ./expansion { Alphabet }
 import ./factored { Factored }
@@ -32,6 +32,16 @@ pub spec fn LargeLine.denominator_of(self, key: Monomial) -> Int {
   @denominator * Point { layout: @layout, numbers: @units }.value_of(key)
 }
 
+// Whether this has the equation's value at every point.
+pub spec fn LargeLine.expands(self, source: Equation, alphabet: Alphabet) -> Bool {
+  @layout == alphabet.layout and every point: Point {
+    if point.layout == @layout {
+      alphabet.value(source, in_own_units(point, @units)) is some(value)
+        and value.equals(powers.value_of_products(@products, point), @denominator)
+    }
+  }
+}
+
 // Whether `after` is `before` with every coefficient multiplied by `above / below`, which isn't
 // zero.
 spec fn is_multiple(after: LargeLine, before: LargeLine, above: Int, below: Int) -> Bool {
@@ -46,11 +56,15 @@ const few_terms = 64
 
 // Returns none for a line with few terms, and for any that the general code might refuse.
 pub fn LargeLine.of(source: Equation, alphabet: Alphabet) -> LargeLine? {
+  claim if result is some(line) { line.expands(source, alphabet) }
+
   if has_few_terms(source) { return none }
   evaluate_in_any_units(source, alphabet)
 }
 
 fn evaluate_in_any_units(source: Equation, alphabet: Alphabet) -> LargeLine? {
+  claim if result is some(line) { line.expands(source, alphabet) }
+
   ones = List<Unit>.filled(alphabet.layout.fields, 1)
   var better = copy ones
   evaluate(source, alphabet, ones, edit better) catch Declined {} {
@@ -249,38 +263,14 @@ fn has_few_terms(source: Equation) -> Bool {
 // Suggests better units as it goes, in case it has to decline.
 fn evaluate(source: Equation, alphabet: Alphabet, units: [Unit], edit better: [Unit]) -> LargeLine {
   require units.size == alphabet.layout.fields
+  claim if succeeds { result.expands(source, alphabet) }
 
   layout = alphabet.layout
   var stack = List<Factored>()
-  for operation in source.operations {
-    invariant every part in stack { part.is_bounded(layout) }
+  for at in 0..source.operations.size {
+    invariant are_results_of(stack, source.operations[..at], alphabet, units)
 
-    match operation {
-      :number(number) => stack.push(Factored.of_number(number))
-      :unknown(unknown) => {
-        field = alphabet.field(unknown)
-        stack.push(Factored.of_unknown(layout.unknown(field), units[field]))
-      }
-      :negate => stack[stack.size - 1].negate()
-      :power(exponent) => {
-        edit base = stack[stack.size - 1]
-        suggest_units(base, layout, edit better)
-        base.raise(Int.of(exponent) else fail Declined {}, layout)
-      }
-      :add => {
-        right = pop(edit stack)
-        stack[stack.size - 1].add(right, layout)
-      }
-      :multiply => {
-        right = pop(edit stack)
-        stack[stack.size - 1].multiply(right, layout)
-      }
-      :divide => {
-        right = pop(edit stack)
-        stack[stack.size - 1].divide(right, layout)
-      }
-    }
-
+    apply(source.operations, at, alphabet, units, edit better, edit stack)
     stack[stack.size - 1].check_denominators()
   }
 
@@ -290,6 +280,108 @@ fn evaluate(source: Equation, alphabet: Alphabet, units: [Unit], edit better: [U
     units,
     denominator: difference.denominator,
     products: difference.into_products(layout),
+  }
+}
+
+// The same point, with each unknown counted in ones.
+spec fn in_own_units(point: Point, units: [Unit]) -> Point {
+  opaque
+
+  claim result.layout == point.layout
+    and every field in 0..units.size { result.number(field) == units[field] * point.number(field) }
+
+  Point {
+    layout: point.layout,
+    numbers: range_list(0, units.size)
+      .map(field => (units.get(field) else 1) * point.number(field)),
+  }
+}
+
+spec fn are_results_of(
+  stack: [Factored],
+  operations: [Operation],
+  alphabet: Alphabet,
+  units: [Unit],
+) -> Bool {
+  (every part in stack { part.is_bounded(alphabet.layout) }) and every point: Point {
+    if point.layout == alphabet.layout {
+      have_values(stack, alphabet.stack_after(operations, in_own_units(point, units)), point)
+    }
+  }
+}
+
+spec fn have_values(stack: [Factored], values: List<Rational>?, point: Point) -> Bool {
+  values is some(each_value)
+    and each_value.size == stack.size
+    and every at in 0..stack.size { stack[at].has_value(each_value[at], point) }
+}
+
+inline fn apply(
+  operations: [Operation],
+  at: Int,
+  alphabet: Alphabet,
+  units: [Unit],
+  edit better: [Unit],
+  edit stack: List<Factored>,
+) {
+  require 0 <= at < operations.size
+  proved require are_results_of(stack, operations[..at], alphabet, units)
+  claim if succeeds {
+    every part in stack { part.is_bounded(alphabet.layout) }
+  }
+
+  claim every point: Point {
+    if succeeds and point.layout == alphabet.layout {
+      have_values(
+        stack,
+        alphabet.stack_after(operations[..at + 1], in_own_units(point, units)),
+        point,
+      )
+    }
+  } by {
+    own = in_own_units(point, units)
+    unfold alphabet.stack_after(operations[..at + 1], own) 1
+    if operations[at] is :unknown(unknown) { evaluation.of_unknown(point, alphabet.field(unknown)) }
+    if alphabet.stack_after(operations[..at], own) is some(values) and values.size > 0 {
+      (right, second) = (values[values.size - 1], (old stack)[values.size - 1].value(point))
+      top = stack[stack.size - 1].value(point)
+      if operations[at] is :power(exponent) {
+        evaluation.equal_values_have_equal_powers(right, second, exponent, top)
+      }
+
+      evaluation.equal_values_have_equal_results(right, right, second, second, top)
+      if values.size > 1 {
+        (left, first) = (values[values.size - 2], (old stack)[values.size - 2].value(point))
+        evaluation.equal_values_have_equal_results(left, right, first, second, top)
+      }
+    }
+  }
+
+  layout = alphabet.layout
+  match operations[at] {
+    :number(number) => stack.push(Factored.of_number(number))
+    :unknown(unknown) => {
+      field = alphabet.field(unknown)
+      stack.push(Factored.of_unknown(layout.unknown(field), units[field]))
+    }
+    :negate => stack[stack.size - 1].negate()
+    :power(exponent) => {
+      edit base = stack[stack.size - 1]
+      suggest_units(base, layout, edit better)
+      base.raise(Int.of(exponent) else fail Declined {}, layout)
+    }
+    :add => {
+      right = pop(edit stack)
+      stack[stack.size - 1].add(right, layout)
+    }
+    :multiply => {
+      right = pop(edit stack)
+      stack[stack.size - 1].multiply(right, layout)
+    }
+    :divide => {
+      right = pop(edit stack)
+      stack[stack.size - 1].divide(right, layout)
+    }
   }
 }
 
