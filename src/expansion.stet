@@ -25,6 +25,16 @@ pub fn Alphabet.of(equations: [Equation]) -> Alphabet? {
   Alphabet { unknowns: unknowns.reversed(), layout: Layout(fields) }
 }
 
+// Whether the terms are collected, and have the equation's value at every point.
+pub spec fn Alphabet.are_terms_of(self, terms: [Term], source: Equation) -> Bool {
+  term_table.is_collected(terms) and every point: Point {
+    if point.layout == @layout {
+      @value(source, point) is some(value)
+        and value.equals(term_table.value_of(terms, point), scale())
+    }
+  }
+}
+
 // The left side minus the right side at a point, or none if it divides by zero there.
 pub spec fn Alphabet.value(self, source: Equation, point: Point) -> Rational? {
   (try @stack_after(source.operations, point)).last()
@@ -66,13 +76,7 @@ spec fn have_values(stack: [TermTable], values: List<Rational>?, point: Point) -
 // Returns the terms of the left side minus the right side, from the highest monomial down. The
 // equation has to be one of those that the alphabet was made for.
 pub fn Alphabet.expand(self, source: Equation) -> List<Term> {
-  claim if succeeds { term_table.is_collected(result) }
-  claim every point: Point {
-    if succeeds and point.layout == @layout {
-      @value(source, point) is some(value)
-        and value.equals(term_table.value_of(result, point), scale())
-    }
-  }
+  claim if succeeds { @are_terms_of(result, source) }
 
   var stack = List<TermTable>()
   for at in 0..source.operations.size {

@@ -28,19 +28,17 @@ spec fn has_row(rows: [Row], key: Monomial) -> Bool {
 }
 
 pub fn find(before: [Term], after: [Term]) -> Mismatch {
-  spec are_collected = is_collected(before) and is_collected(after)
+  proved require is_collected(before) and is_collected(after)
   claim result.factor.numerator != 0
-  claim if are_collected { are_rows_of(result.differing, before, after) }
+  claim are_rows_of(result.differing, before, after)
 
   // Every term that differs is listed, and no other.
-  claim if are_collected {
-    every key: Monomial {
-      has_row(result.differing, key) == not fraction.is_product(
-        coefficient_in(after, key),
-        coefficient_in(before, key),
-        result.factor,
-      )
-    }
+  claim every key: Monomial {
+    has_row(result.differing, key) == not fraction.is_product(
+      coefficient_in(after, key),
+      coefficient_in(before, key),
+      result.factor,
+    )
   }
 
   rows = line_up(before, after)
@@ -50,15 +48,15 @@ pub fn find(before: [Term], after: [Term]) -> Mismatch {
 }
 
 fn line_up(before: [Term], after: [Term]) -> List<Row> {
-  spec are_collected = is_collected(before) and is_collected(after)
-  claim if are_collected { is_lined_up(result, before, before.size, after, after.size) }
+  proved require is_collected(before) and is_collected(after)
+  claim is_lined_up(result, before, before.size, after, after.size)
 
   var rows = List<Row>(), next = 0
   for at, term in before {
-    invariant if are_collected { is_lined_up(rows, before, at, after, next) }
+    invariant is_lined_up(rows, before, at, after, next)
 
     while next < after.size and after[next].monomial > term.monomial {
-      invariant if are_collected { is_lined_up(rows, before, at, after, next) }
+      invariant is_lined_up(rows, before, at, after, next)
 
       rows.push(only_after(after[next]))
       next += 1
@@ -74,7 +72,7 @@ fn line_up(before: [Term], after: [Term]) -> List<Row> {
   }
 
   for at in next..after.size {
-    invariant if are_collected { is_lined_up(rows, before, before.size, after, at) }
+    invariant is_lined_up(rows, before, before.size, after, at)
 
     rows.push(only_after(after[at]))
   }

@@ -34,7 +34,10 @@ pub fn check_batch(batch: Batch) -> Findings {
 
 type Reading = equation(Equation) | unreadable(Text)
 type Expansion = terms(List<Term>) | large(LargeLine)
+
 type Expanded { line_number: Int, expansion: Expansion }
+  claim if @expansion is :terms(terms) { term_table.is_collected(terms) }
+
 type NotChecked { reason: Text }
 
 // Each line is compared with the last one before it that could be expanded.
@@ -67,7 +70,18 @@ fn printable(text: Str) -> Text {
   printf.replace_control_chars(unicode.trim(text).replace("\t", " "))
 }
 
+spec fn Expansion.expands(self, source: Equation, alphabet: Alphabet) -> Bool {
+  match self {
+    :terms(terms) => alphabet.are_terms_of(terms, source)
+    :large(large) => large.expands(source, alphabet)
+  }
+}
+
 fn expand(alphabet: Alphabet, reading: Reading) -> Expansion {
+  claim if succeeds {
+    reading is :equation(source) and result.expands(source, alphabet)
+  }
+
   match reading {
     :unreadable(reason) => fail NotChecked { reason }
     :equation(source) => {

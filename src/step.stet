@@ -1,8 +1,6 @@
 // Labels the step from one line to the next, given each line's collected terms.
-//
-// Each list of terms is as an expansion leaves it: from the highest monomial down, with no zeros.
 import ./fraction { Fraction }
-import ./term_table { Term }
+import ./term_table { Term, is_collected }
 
 // There is no case for "false". Taking a root is sound, for example, and yet changes the terms.
 pub type Label =
@@ -33,11 +31,8 @@ spec fn is_proportional(after: [Term], before: [Term]) -> Bool {
   }
 }
 
-pub spec fn has_no_zeros(terms: [Term]) -> Bool {
-  every term in terms { term.coefficient.numerator != 0 }
-}
-
 pub fn label(before: [Term], after: [Term]) -> Label {
+  proved require is_collected(before) and is_collected(after)
   claim (result is :rearrangement) == (before == after)
   claim if result is :sides_exchanged { is_multiple(after, before, fraction.minus_one) }
   claim if result is :scaling(factor) {
@@ -45,11 +40,9 @@ pub fn label(before: [Term], after: [Term]) -> Label {
   }
 
   // No equivalent step is called unexplained, and no slip hides behind a factor that's too large.
-  claim if has_no_zeros(before) and has_no_zeros(after) {
-    (result is :unexplained) == not is_proportional(after, before)
-  }
+  claim (result is :unexplained) == not is_proportional(after, before)
 
-  claim if has_no_zeros(before) and result is :factor_too_large {
+  claim if result is :factor_too_large {
     every factor: Fraction { not is_multiple(after, before, factor) }
   }
 
