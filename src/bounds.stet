@@ -2,11 +2,13 @@
 //
 // Nothing is assumed to cancel, so the bounds hold for a sum of any of the like terms, whichever
 // order they're collected in. If they fit, then the general code wouldn't refuse the line either.
+part proofs/bounds
+
 import ./monomial { Layout, Monomial }
 import ./powers
 import ./shortcut { Declined }
 import ./whole_table { WholeTerm }
-import ./whole_terms { degree }
+import ./whole_terms { degree, is_collected, numerator_in, numerator_in_product, numerator_in_row }
 
 // - `largest` is at least the size of any one numerator.
 // - `total` is at least the sum of their sizes, unless it's `unknown_total`.
@@ -16,6 +18,20 @@ pub type Bounds { largest: Int, total: Int, exponents: Monomial }
 // A total may be too large to hold when no numerator is, so totals saturate at this.
 const unknown_total = Int.max_value()
 
+// Signs don't matter here, and leaving terms out keeps it true. So whatever is claimed for all the
+// lists that are covered also holds partway through a sum, in any order.
+pub spec fn Bounds.covers(self, terms: [WholeTerm]) -> Bool {
+  @largest >= 0
+    and (every term in terms { -@largest <= term.numerator <= @largest })
+    and (@total == unknown_total or total_size(terms) <= @total)
+}
+
+spec fn total_size(terms: [WholeTerm]) -> Int {
+  claim result >= 0
+
+  terms.sum(term => max(term.numerator, -term.numerator))
+}
+
 pub spec fn Bounds.highest(self, layout: Layout, field: Int) -> Int {
   require 0 <= field < layout.fields
   claim 0 <= result <= layout.max_exponent()
@@ -24,6 +40,7 @@ pub spec fn Bounds.highest(self, layout: Layout, field: Int) -> Int {
 }
 
 pub fn Bounds.of(terms: [WholeTerm]) -> Bounds {
+  claim result.covers(terms)
   claim every layout: Layout {
     every field in 0..layout.fields {
       degree(terms, layout, field) <= result.highest(layout, field)
@@ -32,6 +49,7 @@ pub fn Bounds.of(terms: [WholeTerm]) -> Bounds {
 
   var found = Bounds { largest: 0, total: 0, exponents: monomial.constant }
   for at, term in terms {
+    invariant found.covers(terms[..at])
     invariant every layout: Layout {
       every field in 0..layout.fields {
         every done in terms[..at] {

@@ -55,6 +55,43 @@ test "so has an accepted line of high powers" (is_near_limit: Bool) {
   _ = has_general_terms(line)
 }
 
+// K is the number that's pushed to the edge of what the bounds accept, where a slip in them shows.
+const near_edges: List<Text> = [
+  "K(A)",
+  "(A)/K",
+  "K(A) + K(B)",
+  "K(A) - K(A)",
+  "(A)/K + (B)/3",
+  "K(x + 1)(x + y)(A)",
+  "(K x + y)^3 (x + y)^3 + A",
+  "(K x + K y + 1)^2 (A)",
+  "(K x^2 + K x + K)^4",
+  "((K x + K)^2 + 1)^2",
+  "(x/K + y/3 + 1)^7 (A)",
+  "(x^K + y + 1)^5 (A)",
+  "(x^K + y)^2 (x^K + y)^3 (x + 1)",
+]
+
+fn is_accepted(line: Str) -> Bool {
+  source = equation.parse(line)
+  alphabet = Alphabet.of([source]) else panic("these tests use few unknowns")
+  evaluate_in_any_units(source, alphabet) is not none
+}
+
+test "so has a line that's only just accepted" (_: u8) {
+  shapes = near_edges.map(shape => {
+    shape
+      .replace("A", random_text.powers_of_sums(false))
+      .replace("B", random_text.powers_of_sums(false))
+  })
+
+  for shape in shapes {
+    line = random_text.at_edge("{shape} = 0", text => is_accepted(text))
+    trace(line)
+    expect has_general_terms(line)
+  }
+}
+
 test "only a line with many terms is worth it" {
   expect has_few_terms(equation.parse("(x + y)^5 = x^18446744073709551615"))
   expect not has_few_terms(equation.parse(each("(x + y)^7 = 0", "(x + y)^99 = 0")))

@@ -103,3 +103,15 @@ pub fn powers_of_sums(is_near_limit: Bool) -> Text {
     "{a}({number})({b} - {c})",
   ])
 }
+
+// Replaces K with a number that passes the test, where the next one up doesn't. It has to pass
+// with 1.
+pub fn at_edge(shape: Str, is_accepted: fn(Str) -> Bool) -> Text {
+  var low = 1, high = Int.max_value()
+  while high - low > 1 {
+    middle = low + (high - low) / 2
+    if is_accepted(shape.replace("K", "{middle}")) { low = middle } else { high = middle }
+  }
+
+  shape.replace("K", "{low}")
+}

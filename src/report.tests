@@ -92,6 +92,31 @@ test "made-up problems get the plain version's report" (is_extreme: Bool) {
   expect output(transcript) == plain.output(transcript)
 }
 
+fn is_short(transcript: Str) -> Bool {
+  var short = ShortChecker(), place = Place { at: 0, line_number: 1 }, found = Findings {}
+  short.check(Batch { first_line: 1, text: concat([transcript, "\n"]) }, edit place, edit found)
+}
+
+test "a problem that's only just short gets the plain version's report" {
+  shapes = [
+    "K x = 0",
+    "x/K = 0",
+    "K x + K y = K",
+    "x/K + y/K = 1/K",
+    "K x + y/3 = 1/2",
+    "x/K + y/7 = 2",
+    "(K x + 1)^2 = y",
+    "(x/K + y)^3 = 0",
+    "K(x - 1)(K y + 2) = 0",
+    "(x + y)/(K/3 + 1) = 1",
+    "K^3 x = y/K^2",
+  ]
+  (first, second) = (each(shapes), each(shapes))
+  transcript =
+    [first, second].map(shape => random_text.at_edge(shape, line => is_short(line))).join("\n")
+  expect is_short(transcript) and output(transcript) == plain.output(transcript)
+}
+
 type Small = Int where -4 <= it <= 4
 
 // Factors often tie here. The letters come in another order than the alphabet's.
