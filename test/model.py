@@ -307,7 +307,15 @@ KINDS = [
 problems = [make() for count, make in KINDS for _ in range(count)]
 rng.shuffle(problems)
 transcript = "".join("\n".join(lines) + "\n\n" for lines in problems)
-ran = subprocess.run([os.environ["PROGRAM"]], input=transcript, capture_output=True, encoding="utf-8")
+
+
+def run(cores):
+    settings = {**os.environ, "STET_CORES": str(cores)}
+    return subprocess.run([os.environ["PROGRAM"]], input=transcript, env=settings, capture_output=True, encoding="utf-8")
+
+
+ran = run(4)
+assert run(1).stdout == ran.stdout, "the report depends on the number of cores"
 *reports, last_line = ran.stdout.split("\n\n")
 assert ran.returncode == 2 and len(reports) == len(problems), (ran.returncode, ran.stderr)
 
