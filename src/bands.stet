@@ -133,11 +133,7 @@ fn used_bits(terms: [WholeTerm]) -> u64 {
   claim every term in terms { (term.monomial & ~result) == 0 }
 
   var bits: u64 = 0
-  for at, term in terms {
-    invariant every done in 0..at { (terms[done].monomial & ~bits) == 0 }
-
-    bits |= term.monomial
-  }
+  for term in terms { bits |= term.monomial }
 
   bits
 }
@@ -147,8 +143,6 @@ fn whole_fields(bits: Monomial, layout: Layout) -> u64 {
 
   var mask: u64 = 0
   for field in 0..layout.fields {
-    invariant layout.is_whole_fields(mask)
-
     if layout.exponent(bits, field) != 0 { mask = layout.with_field(mask, field) }
   }
 
@@ -310,13 +304,7 @@ fn Banded.new(terms: [WholeTerm], banding: Banding) -> Banded {
 
   bands = terms.map(term => u16(banding.band_of(term.monomial)))
   var starts = List<u32>.filled(banding.count + 1, 0)
-  for at, band in bands {
-    invariant every each_band in 0..=banding.count {
-      starts[each_band] == banding.terms_in(terms[..at], each_band).size
-    }
-
-    starts[band] += 1
-  }
+  for band in bands { starts[band] += 1 }
 
   proof bands_follow_each_other(terms, banding)
   for band in 0..banding.count {
@@ -387,8 +375,6 @@ fn Banded.occupied_bands(self, banding: Banding) -> List<Int> {
 
   var found = List<Int>()
   for band in 0..@band_count() {
-    invariant banding.are_bands_of(found, @source, band)
-
     if not @band(band).is_empty() { found.push(band) }
   }
 

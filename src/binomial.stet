@@ -26,8 +26,6 @@ proof fn follows_from_previous(n: Int, k: Int) {
   if 1 <= k <= n {
     follows_from_previous(n - 1, k)
     follows_from_previous(n - 1, k - 1)
-    prove choose(n, k) == choose(n - 1, k - 1) + choose(n - 1, k)
-    prove choose(n, k - 1) == choose(n - 1, k - 2) + choose(n - 1, k - 1)
   }
 }
 
@@ -48,7 +46,6 @@ pub proof fn theorem(a: Int, b: Int, n: Int) {
   if n > 0 {
     theorem(a, b, n - 1)
     from_row_above(a, b, n, n + 1)
-    prove first_terms(a, b, n - 1, n + 1) == first_terms(a, b, n - 1, n)
   }
 }
 
@@ -61,10 +58,6 @@ proof fn from_row_above(a: Int, b: Int, n: Int, count: Int) {
   if count > 0 {
     from_row_above(a, b, n, count - 1)
     k = count - 1
-    prove choose(n, k) == choose(n - 1, k - 1) + choose(n - 1, k)
-    prove choose(n - 1, k - 1) * a.power(k) == choose(n - 1, k - 1) * a * a.power(k - 1)
     prove choose(n - 1, k) * b.power(n - k) == choose(n - 1, k) * b * b.power(n - 1 - k)
-    prove first_terms(a, b, n - 1, k)
-      == first_terms(a, b, n - 1, k - 1) + choose(n - 1, k - 1) * a.power(k - 1) * b.power(n - k)
   }
 }

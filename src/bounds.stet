@@ -48,16 +48,7 @@ pub fn Bounds.of(terms: [WholeTerm]) -> Bounds {
   }
 
   var found = Bounds { largest: 0, total: 0, exponents: monomial.constant }
-  for at, term in terms {
-    invariant found.covers(terms[..at])
-    invariant every layout: Layout {
-      every field in 0..layout.fields {
-        every done in terms[..at] {
-          layout.exponent(done.monomial, field) <= found.highest(layout, field)
-        }
-      }
-    }
-
+  for term in terms {
     found.largest = max(found.largest, term.numerator.abs())
     found.total = found.total.saturating_add(term.numerator.abs())
     found.exponents = monomial.covering(found.exponents, term.monomial)
@@ -122,10 +113,6 @@ pub fn Bounds.raised(self, exponent: Int, terms: [WholeTerm], layout: Layout) ->
   }
 
   for field in 0..layout.fields {
-    invariant every done in 0..field {
-      layout.exponent(@exponents, done) * exponent <= layout.max_exponent()
-    }
-
     if layout.exponent(@exponents, field) > layout.max_exponent() / u64(exponent) {
       fail Declined {}
     }

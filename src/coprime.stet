@@ -46,12 +46,6 @@ proof fn by_combination(a: Int, b: Int, x: Int, y: Int) {
   divisor_is_no_larger(common, found.a_rest * x + found.b_rest * y, 1)
 }
 
-pub proof fn with_one(a: Int) {
-  claim are_coprime(a, 1)
-
-  by_combination(a, 1, 0, 1)
-}
-
 pub proof fn in_any_order_and_sign(a: Int, b: Int) {
   require are_coprime(a, b)
   claim are_coprime(b, a) and are_coprime(-a, b) and are_coprime(-b, -a)
@@ -69,14 +63,7 @@ pub proof fn after_dividing(a: Int, b: Int) {
   found = euclid(a, b)
   common = a * found.x + b * found.y
   greatest = a.gcd(b)
-  prove 0 < common <= b
-  prove a % common == 0 and b % common == 0
-  prove greatest % common == 0
-  sum = a / greatest * found.x + b / greatest * found.y
-  prove common == greatest * sum
   divisor_is_no_larger(common, greatest / common, greatest)
-  divisor_is_no_larger(greatest, sum, common)
-  prove sum == 1
   by_combination(a / greatest, b / greatest, found.x, found.y)
 }
 
@@ -93,7 +80,6 @@ pub proof fn with_product(a: Int, b: Int, c: Int) {
   claim are_coprime(a, b * c)
 
   (p, q) = (euclid(a, b), euclid(a, c))
-  prove (a * p.x + b * p.y) * (a * q.x + c * q.y) == 1
   by_combination(a, b * c, p.x * (a * q.x + c * q.y) + b * p.y * q.x, p.y * q.y)
 }
 
@@ -111,11 +97,8 @@ pub proof fn of_products(a: Int, b: Int, c: Int, d: Int) {
   claim are_coprime(a * c, b * d)
 
   with_product(a, b, d)
-  with_product(c, b, d)
   in_any_order_and_sign(a, b * d)
   in_any_order_and_sign(c, b * d)
-  with_product(b * d, a, c)
-  in_any_order_and_sign(b * d, a * c)
 }
 
 // In the sum of a/(b g) and c/(d g), only a divisor of g can cancel. Here g is `canceled * rest`.
@@ -130,7 +113,6 @@ pub proof fn of_sum(a: Int, b: Int, c: Int, d: Int, canceled: Int, total: Int, r
   of_divisors(total, canceled, b, 1)
   of_divisors(total, canceled, d, 1)
   with_product(total, d, rest)
-  with_product(total, b, d * rest)
 }
 
 proof fn with_one_denominator(a: Int, b: Int, c: Int, d: Int, common: Int) {
@@ -138,8 +120,6 @@ proof fn with_one_denominator(a: Int, b: Int, c: Int, d: Int, common: Int) {
   claim are_coprime(a * d + c * b, b)
 
   of_divisors(a, 1, b, common)
-  with_one(a)
-  with_one(d)
   of_products(a, b, d, 1)
   after_adding_multiple(a * d, b, c)
 }

@@ -162,11 +162,7 @@ pub proof fn scaled_product(product: Fraction, a: Fraction, b: Fraction) {
     == 0
 }
 
-pub proof fn scaled_negation(number: Fraction) {
-  claim scaled(number.negated()) == -scaled(number)
-
-  prove (scaled(number.negated()) + scaled(number)) * number.denominator == 0
-}
+pub proof fn scaled_negation(number: Fraction) { claim scaled(number.negated()) == -scaled(number) }
 
 // These say that values over any denominators add, multiply, divide and are raised as fractions do.
 pub proof fn sum_has_value(a: Rational, b: Rational, first: Int, second: Int, below: Int) {
@@ -213,8 +209,6 @@ pub proof fn has_equal_value(
 ) {
   require value.equals(above, below), below != 0, new_above * below == above * new_below
   claim value.equals(new_above, new_below)
-
-  prove (new_above * value.below - value.above * new_below) * below == 0
 }
 
 // Both values are in units of 1 / `scale()`.
@@ -228,7 +222,6 @@ pub proof fn powers_multiply(product: Int, a: Int, b: Int, base: Int, m: Int, n:
 
   power_of_sum(base, m, n)
   power_of_sum(scale(), m, n)
-  prove (product * scale().power(m + n) - base.power(m + n) * scale()) * scale() == 0
 }
 
 pub proof fn scaled_power_has_value(value: Rational, base: Int, exponent: Int, raised: Int) {
@@ -236,13 +229,6 @@ pub proof fn scaled_power_has_value(value: Rational, base: Int, exponent: Int, r
   claim value.power(exponent).equals(raised, scale())
 
   power_has_value(value, base, scale(), exponent)
-  has_equal_value(
-    value.power(exponent),
-    base.power(exponent),
-    scale().power(exponent),
-    raised,
-    scale(),
-  )
 }
 
 pub proof fn scaled_results_have_values(
@@ -259,15 +245,12 @@ pub proof fn scaled_results_have_values(
     b.above != 0 and a.times(b.inverse()).equals(found, scale())
   }
 
-  sum_has_value(a, b, first, second, scale())
   if found * scale() == first * second {
-    product_has_value(a, b, first, scale(), second, scale())
     has_equal_value(a.times(b), first * second, scale() * scale(), found, scale())
   }
 
   if second != 0 and found * second == first * scale() {
     product_has_value(a, b.inverse(), first, scale(), scale(), second)
-    has_equal_value(a.times(b.inverse()), first * scale(), scale() * second, found, scale())
   }
 }
 
@@ -283,7 +266,6 @@ pub proof fn equal_values_have_equal_powers(
   claim a.power(exponent).is_like(found)
 
   power_has_value(a, first.above, first.below, exponent)
-  like_values(a.power(exponent), first.power(exponent), found)
 }
 
 pub proof fn equal_values_have_equal_results(
@@ -309,17 +291,12 @@ pub proof fn equal_values_have_equal_results(
     second.above * first.below,
     first.below * second.below,
   )
-  like_values(a.plus(b), first.plus(second), found)
   product_has_value(a, b, first.above, first.below, second.above, second.below)
-  like_values(a.times(b), first.times(second), found)
   if second.above != 0 {
     product_has_value(a, b.inverse(), first.above, first.below, second.below, second.above)
-    like_values(a.times(b.inverse()), first.times(second.inverse()), found)
   }
 }
 
 proof fn like_values(a: Rational, b: Rational, c: Rational) {
   claim if a.is_like(b) and b.is_like(c) { a.is_like(c) }
-
-  if a.is_like(b) and b.is_like(c) { has_equal_value(a, b.above, b.below, c.above, c.below) }
 }

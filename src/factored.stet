@@ -464,10 +464,6 @@ fn Factored.set_series(edit self, base: [WholeTerm], factors: [Int]) {
       @numerator(point) == series.value(factors[..exponent], base, point)
     }
 
-    invariant every layout: Layout {
-      if is_series_within(factors, base, @limits, layout) { @is_bounded(layout) }
-    }
-
     if factor == 0 { continue }
     if exponent == 0 {
       @collected.add_terms([WholeTerm { ..unit, numerator: factor }])

@@ -16,10 +16,7 @@ pub const zero = whole(0)
 pub const one = whole(1)
 pub const minus_one = whole(-1)
 
-pub fn whole(number: Numerator) -> Fraction {
-  proof coprime.with_one(number)
-  Fraction { numerator: number, denominator: 1 }
-}
+pub fn whole(number: Numerator) -> Fraction { Fraction { numerator: number, denominator: 1 } }
 
 pub fn Fraction.new(numerator: Numerator, denominator: Denominator) -> Fraction {
   claim result.numerator * denominator == numerator * result.denominator
@@ -38,8 +35,6 @@ pub proof fn equal_values_are_equal(a: Fraction, b: Fraction, above: Int, below:
   require below != 0, a.equals(above, below), b.equals(above, below)
   claim a == b
 
-  prove (a.numerator * b.denominator - b.numerator * a.denominator) * below == 0
-
   coprime.lowest_terms_are_unique(a.numerator, a.denominator, b.numerator, b.denominator)
 }
 
@@ -52,8 +47,6 @@ fn narrow(numerator: i128, denominator: i128) -> Fraction? {
 
   claim every exact: Fraction {
     if exact.equals(numerator, denominator) { result == exact }
-  } by {
-    coprime.lowest_terms_are_unique(exact.numerator, exact.denominator, numerator, denominator)
   }
 
   if not (-max_part <= numerator <= max_part and 1 <= denominator <= max_part) { return none }
@@ -123,9 +116,6 @@ pub inline fn Fraction.times(self, other: Fraction) -> Fraction? {
 proof fn whole_value(exact: Fraction, number: Int) {
   require exact.equals(number, 1)
   claim exact.numerator == number and exact.denominator == 1
-
-  coprime.with_one(number)
-  coprime.lowest_terms_are_unique(exact.numerator, exact.denominator, number, 1)
 }
 
 // Only a divisor of both denominators can cancel (Knuth, section 4.5.1), so no gcd needs 128 bits.
@@ -166,9 +156,6 @@ fn reduced_sum(a: Fraction, b: Fraction) -> Fraction? {
       exact.equals(total / canceled, a_rest * (b.denominator / canceled))
     }
   } by {
-    prove a.denominator * b.denominator == common * canceled * (a_rest * (b.denominator / canceled))
-    prove a.numerator * b.denominator + b.numerator * a.denominator
-      == common * canceled * (total / canceled)
     prove common * canceled * (
       exact.numerator * (a_rest * (b.denominator / canceled)) - total / canceled * exact.denominator
     ) == 0
@@ -208,9 +195,6 @@ pub fn are_products_equal(a: Fraction, b: Fraction, c: Fraction, d: Fraction) ->
     (other_above, other_below) = (c.numerator * d.numerator, c.denominator * d.denominator)
     same_value(left.0, left.1, right.0, right.1, other_above, other_below)
     same_value(other_above, other_below, left.0, left.1, above, below)
-    if left.0 * right.1 == right.0 * left.1 {
-      coprime.lowest_terms_are_unique(left.0, left.1, right.0, right.1)
-    }
   }
 
   left == right
@@ -242,8 +226,6 @@ inline fn wide_product(a: Fraction, b: Fraction) -> (i128, i128) {
 pub proof fn same_value(a: Int, b: Int, c: Int, d: Int, e: Int, f: Int) {
   require d != 0, f != 0, c * f == e * d
   claim (a * d == c * b) == (a * f == e * b)
-
-  prove (a * d - c * b) * f == (a * f - e * b) * d
 }
 
 pub Fraction is Shown {

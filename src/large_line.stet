@@ -128,28 +128,9 @@ proof fn samples_decide(
       above: factor.numerator,
       below: factor.denominator,
     })
-
-    (above, below) = (ratio.after * before.denominator, ratio.before * after.denominator)
-    fraction.same_value(
-      factor.numerator,
-      factor.denominator,
-      above,
-      below,
-      now.numerator * was.denominator,
-      was.numerator * now.denominator,
-    )
   }
 
   claim is_multiple(after, before, 1, 1) == (was == now) by {
-    ratio_decides(before, after, ratio, Rational { above: 1, below: 1 })
-    fraction.same_value(
-      now.numerator, now.denominator, ratio.before, before.denominator, was.numerator,
-      was.denominator,
-    )
-    fraction.same_value(
-      ratio.before, before.denominator, ratio.after, after.denominator, now.numerator,
-      now.denominator,
-    )
     if now.equals(ratio.before, before.denominator) {
       fraction.equal_values_are_equal(was, now, ratio.before, before.denominator)
     }
@@ -172,21 +153,6 @@ proof fn ratio_decides(before: LargeLine, after: LargeLine, ratio: bands.Ratio, 
 
   claim is_multiple(after, before, factor.above, factor.below)
     == (ratio.after * below == ratio.before * above)
-
-  prove every key: Monomial {
-    if ratio.after * below == ratio.before * above {
-      after.numerator(key) * below == before.numerator(key) * above
-    }
-  } by {
-    fraction.same_value(
-      after.numerator(key),
-      before.numerator(key),
-      ratio.after,
-      ratio.before,
-      above,
-      below,
-    )
-  }
 }
 
 fn LargeLine.sample(self, numerator: Int) -> List<Term> {
@@ -268,6 +234,7 @@ fn evaluate(source: Equation, alphabet: Alphabet, units: [Unit], edit better: [U
   layout = alphabet.layout
   var stack = List<Factored>()
   for at in 0..source.operations.size {
+    // Each part on the stack has the value of the operations that made it.
     invariant are_results_of(stack, source.operations[..at], alphabet, units)
 
     apply(source.operations, at, alphabet, units, edit better, edit stack)

@@ -34,7 +34,6 @@ pub fn Layout.new(fields: FieldCount) -> Layout {
   width = word_bits / fields
   var top_bits: u64 = 0
   for field in 0..fields {
-    invariant every done in 0..field { has_bit(top_bits, done * width + width - 1) }
     invariant every bit in 0..64 {
       if has_bit(top_bits, bit) {
         any done in 0..field { bit == done * width + width - 1 }
@@ -61,9 +60,6 @@ pub fn Layout.exponent(self, monomial: Monomial, field: Int) -> u64 {
 pub fn Layout.unknown(self, field: Int) -> Monomial {
   require 0 <= field < @fields
   claim every other in 0..@fields { @exponent(result, other) == Int(other == field) } by {
-    prove other == field
-      or other * @width + @width <= field * @width
-      or field * @width + @width <= other * @width
     one_bit_is_in_one_field(field * @width, other * @width, @width)
   }
 
@@ -122,7 +118,6 @@ spec fn edges(mask: u64) -> u64 { (mask ^ (mask >> 1)) & (u64.max_value() >> 1) 
 pub fn Layout.with_field(self, mask: u64, field: Int) -> u64 {
   require 0 <= field < @fields
   claim if @is_whole_fields(mask) { @is_whole_fields(result) } by {
-    prove field == 0 or has_bit(@top_bits, (field - 1) * @width + @width - 1)
     field_has_edges(mask, @top_bits, field * @width, @width)
   }
 
@@ -135,7 +130,6 @@ pub proof fn masked_fields_add(layout: Layout, a: Monomial, b: Monomial, mask: u
   claim ((a +% b) & mask) == (a & mask) + (b & mask)
 
   no_carries(layout, a, b, layout.fields)
-  shares_a_bit(carries(a, b), layout.top_bits)
   masked_bits_add(a, b, mask, layout.top_bits)
 }
 
@@ -170,10 +164,7 @@ proof fn no_carries(layout: Layout, a: Monomial, b: Monomial, count: Int) {
 // Returns none if an exponent would outgrow its field.
 pub inline fn Layout.times(self, a: Monomial, b: Monomial) -> Monomial? {
   claim if result is some(product) { @is_product(product, a, b) }
-  claim if @has_room_for(a, b) { result is not none } by {
-    no_carries(self, a, b, @fields)
-    shares_a_bit(carries(a, b), @top_bits)
-  }
+  claim if @has_room_for(a, b) { result is not none } by { no_carries(self, a, b, @fields) }
 
   if (carries(a, b) & @top_bits) != 0 { return none }
   prove every field in 0..@fields {
@@ -222,10 +213,6 @@ proof fn field_carries(a: u64, b: u64, offset: Int, width: FieldCount) {
   claim not has_bit(carries(a, b), offset + width - 1) by bits
   claim bits_at(a +% b, offset, width)
     == bits_at(a, offset, width) + bits_at(b, offset, width) by bits
-}
-
-proof fn shares_a_bit(a: u64, b: u64) {
-  claim (a & b) == 0 or any bit in 0..64 { has_bit(a, bit) and has_bit(b, bit) } by bits
 }
 
 proof fn one_bit_is_in_one_field(bit: Int, offset: Int, width: FieldCount) {

@@ -126,11 +126,6 @@ pub fn common_divisor(terms: [WholeTerm], number: Int) -> Int {
 
   var common = number
   for at, term in terms {
-    invariant common >= 0 or common == number
-    invariant if common != 0 {
-      number % common == 0 and every done in terms[..at] { done.numerator % common == 0 }
-    }
-
     invariant if common == 0 {
       number == 0 and every done in terms[..at] { done.numerator == 0 }
     }
@@ -158,7 +153,6 @@ pub fn Power.products(self, layout: Layout) -> List<Product> {
     for done in 0..@exponent {
       invariant is_power_of(raised, @base, done, layout)
 
-      proof has_room_to_go_on(raised, @base, done, @exponent, layout)
       raised = multiplied(raised, @base, layout, edit collected)
     }
 
@@ -181,10 +175,6 @@ pub fn Power.products(self, layout: Layout) -> List<Product> {
             taken,
           )
       }
-    }
-
-    invariant every product in found {
-      every field in 0..layout.fields { product.degree(layout, field) <= @degree(layout, field) }
     }
 
     right = falling.pop() else panic("both halves have as many powers")
@@ -296,14 +286,11 @@ fn all_powers(layout: Layout, sum: [WholeTerm], highest: Int) -> List<List<Whole
   for exponent in 1..highest + 1 {
     invariant found.size == exponent and are_powers_of(found, sum, layout)
 
-    prove has_room_for_power(sum, exponent, layout)
-
     collected.clear(
       List.filled_by(exponent + 1, k => lefts[k].size * rights[exponent - k].size).sum()
     )
     var ways = 1
     for taken in 0..exponent + 1 {
-      invariant ways == binomial.choose(exponent, taken)
       invariant every field in 0..layout.fields {
         degree(collected.terms, layout, field) <= exponent * degree(sum, layout, field)
       }

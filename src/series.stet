@@ -68,9 +68,6 @@ pub fn power(series: [Int], exponent: Int, base: [WholeTerm]) -> List<Int> {
   var raised = copy series
   for done in 1..exponent {
     invariant raised.size - 1 == done * (series.size - 1)
-    invariant every point: Point {
-      value(raised, base, point) == value(series, base, point).power(done)
-    }
 
     raised = product(raised, series, base)
   }

@@ -147,8 +147,6 @@ fn add_product(
   var numerator = sign, denominator = 1, powers = monomial.constant, has_parentheses = false
   var at = start, is_dividing = false
   loop {
-    invariant small_table.is_low(powers)
-
     at = skip_spaces(text, at)
     first = text[at]
     if first.is_digit() {

@@ -162,7 +162,6 @@ inline fn common_ratio(before: SmallTable, after: SmallTable) -> (Int, Int)? {
       }
     }
 
-    invariant differences == 0 or has_no_ratio(before, after)
     invariant differences > 0 or every done in 0..64 {
       if has_bit(before.used, done) and not has_bit(_rest.bits, done) {
         first_after != 0

@@ -341,6 +341,7 @@ inline fn SmallTable.find_slot(self, key: Monomial) -> Slot {
 
   // An empty slot usually still has the same monomial from an earlier line, so that's tested first.
   while @monomials[at] != key and is_set(@used, at) {
+    // Every slot so far has another term, so the monomial can only be here or further on.
     invariant @is_searched(key, at)
 
     if @used.count_ones() > most_crowded { fail Declined {} }
@@ -367,9 +368,6 @@ fn close_gap(
   var gap = emptied, at = following(emptied)
   while is_set(used, at) {
     invariant is_valid(monomials, numerators, used, gap) and not has_bit(used, gap)
-    invariant every point: Point {
-      value_of(terms_in(monomials, numerators, used), point) == value_of(before, point)
-    }
 
     // No search for a term that has been left where it was crosses the gap.
     invariant every kept in 0..slot_count {

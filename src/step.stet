@@ -108,9 +108,6 @@ pub fn ratio(before: Fraction, after: Fraction) -> Fraction? {
   }
 
   inverse = try before.inverse()
-  prove every factor: Fraction {
-    fraction.is_product(after, before, factor) == fraction.is_product(factor, after, inverse)
-  }
 
   after.times(inverse)
 }

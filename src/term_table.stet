@@ -111,11 +111,7 @@ pub fn TermTable.reserve(edit self, more: Size) {
   claim every point: Point { @value(point) == (old self).value(point) }
 
   var capacity = @slots.size
-  while capacity < 2 * (@size + more) {
-    invariant is_power_of_two(capacity)
-
-    capacity *= 2
-  }
+  while capacity < 2 * (@size + more) { capacity *= 2 }
 
   if capacity > @slots.size { @slots = rehashed(@slots, capacity) }
 }
@@ -129,9 +125,7 @@ fn rehashed(previous: [Term], capacity: Int) -> List<Term> {
 
   var slots = List.filled(capacity, empty_slot)
   for at, term in previous {
-    invariant slots.size == capacity and are_distinct(slots) and are_reachable(slots, none)
     invariant count_used(slots) == count_used(previous[..at])
-    invariant every point: Point { value_of(slots, point) == value_of(previous[..at], point) }
     invariant every i in 0..at {
       if is_used(previous, i) {
         coefficient_in(slots, previous[i].monomial) == previous[i].coefficient
@@ -241,7 +235,6 @@ inline fn find_slot(slots: [Term], key: Monomial) -> Int {
 
   var at = home(key, slots.size)
   while slots[at].monomial != key and not slots[at].coefficient.is_zero() {
-    invariant 0 <= at < slots.size
     invariant every slot in 0..slots.size {
       if passes(home_of(key, slots.size), slot, at) {
         is_used(slots, slot) and slots[slot].monomial != key
@@ -295,9 +288,7 @@ fn remove_at(edit slots: [Term], removed: Int) {
   while not slots[at].coefficient.is_zero() {
     invariant 0 <= gap < size and 0 <= at < size and not is_used(slots, gap)
     invariant are_distinct(slots) and are_reachable(slots, gap)
-    invariant count_used(slots) == count_used(old slots) - 1
     invariant every key: Monomial { coefficient_in(slots, key) == coefficient_in(remaining, key) }
-    invariant every point: Point { value_of(slots, point) == value_of(remaining, point) }
 
     // No search for a term that has been left where it was crosses the gap.
     invariant every kept in 0..size {

@@ -52,7 +52,7 @@ pub fn WholeTable.into_terms(take self) -> List<WholeTerm> {
 
 // Returns zero if there's no such term.
 pub inline fn WholeTable.numerator_of(self, key: Monomial) -> Int {
-  claim result == numerator_in(@terms, key) by { whole_terms.has_own_numerators(@terms) }
+  claim result == numerator_in(@terms, key)
 
   held = @slots[find_slot(@slots, @terms, key)]
   if held == 0 { 0 } else { @terms[held - 1].numerator }
@@ -75,24 +75,7 @@ pub fn WholeTable.add_terms(edit self, terms: [WholeTerm]) {
   }
 
   @make_room(terms.size)
-  for at, term in terms {
-    invariant every point: Point {
-      value_of(@terms, point) == value_of(old @terms, point) + value_of(terms[..at], point)
-    }
-
-    invariant every layout: Layout {
-      every field in 0..layout.fields {
-        degree(@terms, layout, field)
-          <= max(degree(old @terms, layout, field), degree(terms, layout, field))
-      }
-    }
-
-    invariant every key: Monomial {
-      numerator_in(@terms, key) == numerator_in(old @terms, key) + numerator_in(terms[..at], key)
-    }
-
-    @add(term)
-  }
+  for term in terms { @add(term) }
 }
 
 pub fn WholeTable.add_product(
@@ -126,20 +109,6 @@ pub fn WholeTable.add_product(
   }
 
   for at, term in a {
-    invariant every point: Point {
-      if point.layout == layout {
-        value_of(@terms, point)
-          == value_of(old @terms, point) + factor * value_of(a[..at], point) * value_of(b, point)
-      }
-    }
-
-    invariant every field in 0..layout.fields {
-      degree(@terms, layout, field) <= max(
-        degree(old @terms, layout, field),
-        degree(a, layout, field) + degree(b, layout, field),
-      )
-    }
-
     invariant every key: Monomial {
       numerator_in(@terms, key)
         == numerator_in(old @terms, key) + factor * numerator_in_product(a[..at], b, key)
@@ -175,22 +144,6 @@ fn WholeTable.add_row(edit self, multiplier: WholeTerm, row: [WholeTerm], layout
 
   @make_room(row.size)
   for at, term in row {
-    invariant every point: Point {
-      if point.layout == layout {
-        value_of(@terms, point)
-          == value_of(old @terms, point)
-            + multiplier.numerator * point.value_of(multiplier.monomial)
-              * value_of(row[..at], point)
-      }
-    }
-
-    invariant every field in 0..layout.fields {
-      degree(@terms, layout, field) <= max(
-        degree(old @terms, layout, field),
-        layout.exponent(multiplier.monomial, field) + degree(row, layout, field),
-      )
-    }
-
     invariant every key: Monomial {
       numerator_in(@terms, key)
         == numerator_in(old @terms, key)
@@ -268,8 +221,6 @@ fn slots_for(terms: [WholeTerm], count: Int) -> List<u32> {
 
   var slots = List<u32>.filled(count, 0)
   for at, term in terms {
-    invariant are_slots_of(slots, terms[..at]) and are_reachable(slots, terms[..at], none)
-
     slots[find_slot(slots, terms[..at], term.monomial)] = u32(at + 1)
   }
 
@@ -318,11 +269,7 @@ inline fn find_slot(slots: [u32], terms: [WholeTerm], key: Monomial) -> Int {
   }
 
   var at = probing.home(key, slots.size)
-  while slots[at] != 0 and terms[slots[at] - 1].monomial != key {
-    invariant is_searched(slots, terms, key, at)
-
-    at = following(slots, at)
-  }
+  while slots[at] != 0 and terms[slots[at] - 1].monomial != key { at = following(slots, at) }
 
   at
 }

@@ -120,8 +120,6 @@ pub proof fn has_own_numerators(terms: [WholeTerm]) {
     if terms[at].numerator != 0 {
       numerator_in(terms, terms[at].monomial) == terms[at].numerator
     }
-  } by {
-    prove numerator_in(terms.without(at), terms[at].monomial) == 0
   }
 }
 

@@ -86,8 +86,6 @@ proof fn takes_own_place(terms: [WholeTerm], at: Int, banding: Banding) {
     places_rise(terms, own, at, later, banding)
     places_rise(terms, own, at, terms.size, banding)
     places_rise(terms, other, later, terms.size, banding)
-    prove banding.start(terms, min(own, other) + 1) <= banding.start(terms, max(own, other))
-      or own == other
   }
 }
 
@@ -116,7 +114,6 @@ proof fn placed_terms_make_band(
 
   if count > 0 {
     placed_terms_make_band(sorted, terms, band, count - 1, banding)
-    prove is_placed(sorted, terms, count - 1, banding)
   }
 }
 
@@ -216,11 +213,6 @@ proof fn first_pieces_add_up(
 
   if bands.last() is some(last) {
     first_pieces_add_up(bands[..bands.size - 1], a, b, key, banding)
-    filter_sum(
-      a,
-      term => banding.band_of(term.monomial) == last,
-      term => term.numerator * numerator_in_row(term.monomial, b, key),
-    )
   }
 }
 
@@ -235,8 +227,4 @@ proof fn next_in_share(band: Int, shares: Int) {
 proof fn like_ratio_fits(ratio: Ratio, other: Ratio, before: Int, after: Int) {
   require ratio.before != 0, ratio.after != 0, other.is_like(ratio), other.fits(before, after)
   claim ratio.fits(before, after)
-
-  if other.before != 0 and other.after != 0 {
-    prove (before * ratio.after - after * ratio.before) * other.before == 0
-  }
 }

@@ -8,9 +8,6 @@ pub proof fn sum_is_covered(a: [WholeTerm], b: [WholeTerm], first: Bounds, secon
       sum.covers_numerator(numerator_in(a, key) + numerator_in(b, key))
     }
   }
-
-  whole_terms.has_own_numerators(a)
-  whole_terms.has_own_numerators(b)
 }
 
 pub proof fn multiple_is_covered(terms: [WholeTerm], factor: Int, limits: Bounds) {
@@ -54,9 +51,6 @@ proof fn each_term_meets_one(a: [WholeTerm], b: [WholeTerm], largest: Int, key: 
 
   if a.last() is some(last) {
     each_term_meets_one(a[..a.size - 1], b, largest, key)
-    whole_terms.has_own_numerators(b)
-    prove numerator_in_row(last.monomial, b, key)
-      == if key >= last.monomial { numerator_in(b, u64(key - last.monomial)) } else { 0 }
     prove -largest <= numerator_in_row(last.monomial, b, key) <= largest
   }
 }
