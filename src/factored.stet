@@ -213,15 +213,44 @@ pub fn Factored.multiply(edit self, take other: Factored, layout: Layout) {
   claim if succeeds { @is_bounded(layout) }
 
   if @constant() is not none { swap(edit self, edit other) }
+  if other.constant() is some(number) { return @scale(number, other.denominator) }
+  if @multiply_as_powers(other, layout) { return }
 
-  // Swapping the two doesn't change their product.
+  spec (first, second) = (self, other)
+  @collect(layout)
+  other.collect(layout)
   prove every point: Point {
-    @value(point).times(other.value(point))
-      == (old self).value(point).times((old other).value(point))
+    if point.layout == layout {
+      first.value(point)
+        .times(second.value(point))
+        .equals(@numerator(point) * other.numerator(point), @denominator * other.denominator)
+    }
+  } by {
+    evaluation.product_has_value(
+      first.value(point),
+      second.value(point),
+      @numerator(point),
+      @denominator,
+      other.numerator(point),
+      other.denominator,
+    )
   }
 
-  spec (multiplicand, multiplier) = (self, other)
-  if other.constant() is some(number) { return @scale(number, other.denominator) }
+  @multiply_collected(other, layout)
+}
+
+// Whether the numerator and the denominator are each the product of the two.
+spec fn Factored.is_product(self, a: Factored, b: Factored, layout: Layout) -> Bool {
+  @denominator == a.denominator * b.denominator and every point: Point {
+    if point.layout == layout { @numerator(point) == a.numerator(point) * b.numerator(point) }
+  }
+}
+
+// Returns false, and changes nothing, if no law of exponents applies.
+fn Factored.multiply_as_powers(edit self, other: Factored, layout: Layout) -> Bool {
+  proved require @is_bounded(layout) and other.is_bounded(layout)
+  claim if succeeds and result { @is_bounded(layout) and @is_product(old self, other, layout) }
+  claim if succeeds and not result { identical(self, old self) }
 
   // A^m A^n is A^(m + n).
   if (@powers.first() else other.powers.first()) is some(first)
@@ -229,33 +258,25 @@ pub fn Factored.multiply(edit self, take other: Factored, layout: Layout) {
       and other.series_in(first.base) is some(others) {
     base = copy first.base
     @multiply_bounds(other, layout)
-    return @set_series(base, series.product(own, others, base))
+    @set_series(base, series.product(own, others, base))
+    return true
   }
 
   // A^n B^n is (AB)^n, which is less work if AB has no more terms than A^2.
   if @only_power() is some(a) and other.only_power() is some(b) and a.has_shape_of(b) {
     @multiply_bounds(other, layout)
     @powers = [a.times(b, layout)]
-    return
+    return true
   }
 
-  @collect(layout)
-  other.collect(layout)
-  prove every point: Point {
-    if point.layout == layout {
-      (old self).value(point)
-        .times((old other).value(point))
-        .equals(@numerator(point) * other.numerator(point), @denominator * other.denominator)
-    }
-  } by {
-    evaluation.product_has_value(
-      multiplicand.value(point),
-      multiplier.value(point),
-      @numerator(point),
-      @denominator,
-      other.numerator(point),
-      other.denominator,
-    )
+  false
+}
+
+fn Factored.multiply_collected(edit self, take other: Factored, layout: Layout) {
+  proved require @is_bounded(layout) and other.is_bounded(layout)
+  proved require @part_count() == 0 and other.part_count() == 0
+  claim if succeeds {
+    @is_bounded(layout) and @is_product(old self, old other, layout)
   }
 
   @multiply_bounds(other, layout)
