@@ -4,6 +4,8 @@
 // work than multiplying two that have been expanded.
 //
 // Each operation first checks its bounds, and declines if anything might not fit.
+part proofs/factored
+
 import ./bounds { Bounds }
 import ./evaluation { Point, Rational }
 import ./fraction { Denominator, Fraction }
@@ -213,10 +215,15 @@ pub fn Factored.multiply(edit self, take other: Factored, layout: Layout) {
   claim if succeeds { @is_bounded(layout) }
 
   if @constant() is not none { swap(edit self, edit other) }
-  if other.constant() is some(number) { return @scale(number, other.denominator) }
+  spec (first, second) = (self, other)
+  if other.constant() is some(number) {
+    // A constant has one value everywhere.
+    prove every point: Point { second.numerator(point) == number }
+    return @scale(number, other.denominator)
+  }
+
   if @multiply_as_powers(other, layout) { return }
 
-  spec (first, second) = (self, other)
   @collect(layout)
   other.collect(layout)
   prove every point: Point {
@@ -629,26 +636,4 @@ fn Factored.reduce(edit self) {
   }
 
   @limits = Bounds.of(@collected.terms)
-}
-
-proof fn powers_scale(scaled: [Power], parts: [Power], factor: Int, point: Point) {
-  require scaled.size == parts.size,
-    every at in 0..parts.size { scaled[at].value(point) == factor * parts[at].value(point) }
-  decreases parts.size
-  claim value_of_powers(scaled, point) == factor * value_of_powers(parts, point)
-
-  if parts.size > 0 {
-    powers_scale(scaled[..parts.size - 1], parts[..parts.size - 1], factor, point)
-  }
-}
-
-proof fn products_scale(scaled: [Product], parts: [Product], factor: Int, point: Point) {
-  require scaled.size == parts.size,
-    every at in 0..parts.size { scaled[at].value(point) == factor * parts[at].value(point) }
-  decreases parts.size
-  claim value_of_products(scaled, point) == factor * value_of_products(parts, point)
-
-  if parts.size > 0 {
-    products_scale(scaled[..parts.size - 1], parts[..parts.size - 1], factor, point)
-  }
 }
