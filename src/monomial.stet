@@ -47,7 +47,11 @@ pub fn Layout.new(fields: FieldCount) -> Layout {
   Layout { fields, width, top_bits }
 }
 
-pub fn Layout.max_exponent(self) -> u64 { u64.max_value() >> (word_bits - @width) }
+pub fn Layout.max_exponent(self) -> u64 {
+  claim result == (1 << (word_bits / @fields)) - 1
+
+  u64.max_value() >> (word_bits - @width)
+}
 
 pub fn Layout.exponent(self, monomial: Monomial, field: Int) -> u64 {
   require 0 <= field < @fields
