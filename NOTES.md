@@ -30,11 +30,13 @@
 - A line that can't be read or expanded is passed over: the next is compared with the one before it,
   and the report names that line. The letters of an unreadable line don't count as unknowns.
 - A line is also too large if a value along the way is, as in `2^63/2`, or the sum of some of a
-  product's like terms. So is a step whose factor doesn't fit.
+  product's like terms. So is a step whose factor doesn't fit. A step with no one factor is
+  unexplained, however large its terms' ratios are.
 - A decimal has at most 18 places, apart from trailing zeros, and its digits have to fit in a numerator.
 - In a problem with more than 64 unknowns, no line is checked.
 - An unexplained step's terms are compared under the factor that fits the most of them. A factor
-  other than 1 or -1 needs two terms. A tie goes to 1, then -1, then the highest term's factor.
+  other than 1 or -1 needs two terms, and mustn't be too large to hold. A tie goes to 1, then -1,
+  then the highest term's factor.
 - Terms are listed by falling powers of the unknowns, which are taken in Unicode order. `X` isn't `x`.
 - One identity after another, such as `0 = 0` and `x = x`, is a rearrangement.
 - Anything to the power 0 is 1, even 0. A divisor may have unknowns if they all cancel.

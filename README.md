@@ -76,22 +76,45 @@ terms are always collected in an open-addressed table keyed by packed exponents,
 | limits | 20 large lines that are near a limit, or past it | 0.3 s | 36 MB |
 
 ## What's proved, and what's tested
-Proved of the general code, for every input:
-- Given two lines' collected terms, a step is labeled a rearrangement or a scaling only if they agree
-  exactly, up to the one nonzero factor that the label gives. The same terms are always a
-  rearrangement.
-- When two terms' packed exponents are combined and not refused, each unknown's exponent is exactly
-  the sum of its two, so nothing spills.
-- A sum, product or inverse of fractions that isn't refused is exact.
+### Proved, for every input
+The proofs are about calls that return. They don't show that the program never panics or always ends.
 
-Only tested:
-- **The shortcuts for short problems and large lines, which handle most steps.** They have their own
-  arithmetic and comparisons, which those proofs don't cover. Their reports are compared with the
-  general code's (`src/plain.tests`) on generated transcripts, including ones near the limits.
-- Reading and expanding equations, against a plain expansion and against exact evaluation at random
-  points. Each hash table and its removal of canceled terms, against a plain map.
-- That an exponent or a fraction is refused only when it doesn't fit, that fractions stay in lowest
-  terms, and that every scaling is recognized.
-- Which terms are shown as differing, the report's wording and order, and the exit codes.
+- **Labels.** Given two lines' collected terms, a step is a rearrangement or a scaling only if they
+  agree exactly, up to the one nonzero factor that the label gives. It's unexplained only if there's
+  no such factor, a scaling is never by 1 or -1, and a factor is called too large only if there is
+  one and it doesn't fit. This covers the general code and both shortcuts (`step.label`,
+  `short_problem.label` and `large_line.equivalence`), and comparing by bands leaves no term out.
+- **The terms that differ.** Under the nonzero factor that's chosen, every term that differs is
+  listed once, with each line's own coefficient, and no other is. Choosing that factor, counting the
+  terms in agreement and printing the table are only tested.
+- **Expansion.** Once a line has been read, what the general code or the shortcut for large lines
+  makes of it equals its left side minus its right side, as polynomials. The claims say so by
+  comparing values at whole numbers of any size (`src/evaluation.stet`). For a short line, only each
+  sum and product in its table is proved exact, and the pass that reads it and chooses those is
+  tested.
+- **Exponents.** When any of the three tables' terms are multiplied, each unknown's exponent is
+  exactly the sum of its two, so nothing spills. For large lines that's because the bounds leave room
+  for every exponent. The general code refuses a product of two monomials only if it doesn't fit.
+- **Fractions.** In the general code, a sum, product or inverse of fractions is exact and in lowest
+  terms. A sum or a product is refused only if it doesn't fit.
+- **The three hash tables.** No table holds a canceled term or two like ones, every term that it
+  holds can be found, and adding or canceling one term loses no other.
 
-Indexes and other arithmetic that aren't proved safe are checked as the program runs.
+### Checked as the program runs
+Indexes and arithmetic that aren't proved safe are checked, so a numerator can't wrap. If a shortcut
+accepted a line whose numerators were too large for it, the program would stop with exit code 101.
+
+### Only tested
+- **That the shortcuts accept only numerators and denominators that fit,** and so only lines that the
+  general code wouldn't refuse. The bounds of one sum, multiple or product are proved, but not a
+  power's, nor that they stay true through a whole line. Tests push a number in a line to the edge of
+  what each shortcut accepts, and compare with the general code there.
+- **Reading a line,** on either path, and that one which can be read and fits is never refused.
+- **The report:** which lines are compared, its wording and order, the tally and the exit codes, and
+  that it's the same on any number of cores and after a shortcut declines.
+- **That a read which fails partway** leaves no tally and exits with 2.
+
+Whole reports are compared with two slow versions, on generated transcripts that include ones near
+the limits. `src/plain.tests` is the general code without the shortcuts. `test/model.py` shares no
+code with the program, and takes a seed to try other transcripts. `test/values.py` checks labels a
+third way, by exact evaluation at random points.
