@@ -244,14 +244,6 @@ pub proof fn scaled_results_have_values(
   claim if second != 0 and found * second == first * scale() {
     b.above != 0 and a.times(b.inverse()).equals(found, scale())
   }
-
-  if found * scale() == first * second {
-    has_equal_value(a.times(b), first * second, scale() * scale(), found, scale())
-  }
-
-  if second != 0 and found * second == first * scale() {
-    product_has_value(a, b.inverse(), first, scale(), scale(), second)
-  }
 }
 
 spec fn Rational.is_like(self, other: Rational) -> Bool { @equals(other.above, other.below) }
@@ -283,20 +275,8 @@ pub proof fn equal_values_have_equal_results(
     b.above != 0 and a.times(b.inverse()).is_like(found)
   }
 
-  like_values(b.negated(), second.negated(), found)
-  sum_has_value(
-    a,
-    b,
-    first.above * second.below,
-    second.above * first.below,
-    first.below * second.below,
-  )
   product_has_value(a, b, first.above, first.below, second.above, second.below)
   if second.above != 0 {
     product_has_value(a, b.inverse(), first.above, first.below, second.below, second.above)
   }
-}
-
-proof fn like_values(a: Rational, b: Rational, c: Rational) {
-  claim if a.is_like(b) and b.is_like(c) { a.is_like(c) }
 }

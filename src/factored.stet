@@ -232,15 +232,6 @@ pub fn Factored.multiply(edit self, take other: Factored, layout: Layout) {
         .times(second.value(point))
         .equals(@numerator(point) * other.numerator(point), @denominator * other.denominator)
     }
-  } by {
-    evaluation.product_has_value(
-      first.value(point),
-      second.value(point),
-      @numerator(point),
-      @denominator,
-      other.numerator(point),
-      other.denominator,
-    )
   }
 
   @multiply_collected(other, layout)

@@ -31,13 +31,11 @@ pub fn product(a: [Int], b: [Int], base: [WholeTerm]) -> List<Int> {
   var series = List.filled(a.size + b.size - 1, 0)
   proof zeros_add_nothing(series, [], base)
   for i, first in a {
-    invariant series.size == a.size + b.size - 1
     invariant every point: Point {
       value(series, base, point) == value(a[..i], base, point) * value(b, base, point)
     }
 
     for j, second in b {
-      invariant series.size == a.size + b.size - 1
       invariant every point: Point {
         value(series, base, point)
           == value(a[..i], base, point) * value(b, base, point)
@@ -47,8 +45,6 @@ pub fn product(a: [Int], b: [Int], base: [WholeTerm]) -> List<Int> {
       prove every point: Point {
         value_of(base, point).power(i + j)
           == value_of(base, point).power(i) * value_of(base, point).power(j)
-      } by {
-        power_of_sum(value_of(base, point), i, j)
       }
 
       add(edit series, first * second, i + j, base)

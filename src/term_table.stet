@@ -126,11 +126,6 @@ fn rehashed(previous: [Term], capacity: Int) -> List<Term> {
   var slots = List.filled(capacity, empty_slot)
   for at, term in previous {
     invariant count_used(slots) == count_used(previous[..at])
-    invariant every i in 0..at {
-      if is_used(previous, i) {
-        coefficient_in(slots, previous[i].monomial) == previous[i].coefficient
-      }
-    }
 
     invariant every key: Monomial {
       if coefficient_in(slots, key).numerator != 0 {
