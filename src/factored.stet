@@ -245,7 +245,7 @@ spec fn Factored.is_product(self, a: Factored, b: Factored, layout: Layout) -> B
 }
 
 // Returns false, and changes nothing, if no law of exponents applies.
-fn Factored.multiply_as_powers(edit self, other: Factored, layout: Layout) -> Bool {
+inline fn Factored.multiply_as_powers(edit self, other: Factored, layout: Layout) -> Bool {
   proved require @is_bounded(layout) and other.is_bounded(layout)
   claim if succeeds and result { @is_bounded(layout) and @is_product(old self, other, layout) }
   claim if succeeds and not result { identical(self, old self) }
@@ -270,7 +270,7 @@ fn Factored.multiply_as_powers(edit self, other: Factored, layout: Layout) -> Bo
   false
 }
 
-fn Factored.multiply_collected(edit self, take other: Factored, layout: Layout) {
+inline fn Factored.multiply_collected(edit self, take other: Factored, layout: Layout) {
   proved require @is_bounded(layout) and other.is_bounded(layout)
   proved require @part_count() == 0 and other.part_count() == 0
   claim if succeeds {
