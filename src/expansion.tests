@@ -106,3 +106,9 @@ test "an expansion has the plain version's terms, from the highest down" (seed: 
     .filter_map((powers, amount) => if amount == 0 { none } else { (powers, "{amount}") })
   expect found == expected.sorted().reversed()
 }
+
+test "a power that's too large is refused before it's multiplied out" {
+  expect expanded(
+    "({sum_of_unknowns(10)})^{each(25, 51)} = 1"
+  ) fails polynomial.Refusal.fraction_too_large
+}
