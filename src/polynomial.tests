@@ -1,3 +1,5 @@
+import sim
+
 // Each unknown has eight bits, so in hex a monomial reads as its exponents.
 const layout = Layout(8)
 
@@ -49,4 +51,35 @@ test "only a nonzero number can divide" {
   expect shown(quotient(layout, x_plus(6), of_pairs([(0, -4)]))) == "0000:-3/2 0001:-1/4"
   expect quotient(layout, TermTable(), TermTable()) fails :division_by_zero
   expect quotient(layout, x_plus(1), x_plus(1)) fails :division_by_unknown
+}
+
+fn drawn_sum(keys: [u64], numerators: [Int], denominators: [Int]) -> TermTable {
+  var total = TermTable()
+  for key in keys {
+    coefficient = Fraction(sim.one_of(numerators), sim.one_of(denominators))
+    add(edit total, of_term(Term { monomial: key, coefficient }))
+  }
+
+  total
+}
+
+// With such small coefficients, there are millions of terms before the first one overflows.
+test "a power of many unknowns that's far too large is refused at once" (_: u8) {
+  wide = Layout(10)
+  keys = List.filled_by(10, field => wide.unknown(field)) + [monomial.constant]
+  base = drawn_sum(keys[Sim.below(2)..10 + Sim.below(2)], [1, 1, -1, 2], [1, 1, 1, 2, 3])
+  expect power(wide, base, u64(45 + Sim.below(19))) fails :fraction_too_large
+}
+
+test "a power is refused just when multiplying it out would be" (_: u8) {
+  keys: [u64; 3] = [0x01, 0x0200, sim.one_of([0, 0x010000, 0x02, 0x0101])]
+  base = drawn_sum(keys, [1, 1, -1, 2, -3, 1000], [1, 1, 1, 2, 3, 7])
+  var raised = copy base, exponent: u64 = 1
+  loop {
+    raised = product(layout, raised, base) catch _ { break }
+    exponent += 1
+  }
+
+  expect shown(power(layout, base, exponent)) == shown(raised)
+  expect power(layout, base, exponent + 1) fails :fraction_too_large
 }
