@@ -5,7 +5,6 @@
 part proofs/bounds
 
 import ./monomial { Layout, Monomial }
-import ./powers
 import ./shortcut { Declined }
 import ./whole_table { WholeTerm }
 import ./whole_terms { degree, is_collected, numerator_in, numerator_in_product, numerator_in_row }
@@ -118,7 +117,7 @@ pub fn Bounds.raised(self, exponent: Int, terms: [WholeTerm], layout: Layout) ->
     }
   }
 
-  largest = if terms.size > 1 and share_no_unknown(terms, layout) {
+  largest = if terms.size > 1 and layout.share_no_unknown(terms.map(term => term.monomial)) {
     largest_multinomial(terms, exponent)
   } else {
     product(@largest, power(@total, exponent - 1))
@@ -128,17 +127,6 @@ pub fn Bounds.raised(self, exponent: Int, terms: [WholeTerm], layout: Layout) ->
   exponents = @exponents * u64(exponent)
   proof monomial.multiplies_without_spilling(layout, @exponents, exponent)
   Bounds { largest, total, exponents }
-}
-
-fn share_no_unknown(terms: [WholeTerm], layout: Layout) -> Bool {
-  var seen: u64 = 0
-  for term in terms {
-    unknowns = powers.unknowns_in(layout, term.monomial)
-    if (seen & unknowns) != 0 { return false }
-    seen |= unknowns
-  }
-
-  true
 }
 
 // Taking a term again gains less each time, so always taking the best one gives the largest. The

@@ -1,4 +1,5 @@
 import ./whole_table { WholeTable, unit }
+import ./powers
 
 const layout = Layout(8)
 

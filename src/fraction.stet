@@ -55,6 +55,9 @@ fn narrow(numerator: i128, denominator: i128) -> Fraction? {
 
 pub fn Fraction.is_zero(self) -> Bool { @numerator == 0 }
 
+// Only for ranking fractions, since it's rounded.
+pub fn Fraction.rough_size(self) -> F64 { F64(@numerator.abs()) / F64(@denominator) }
+
 pub fn Fraction.negated(self) -> Fraction {
   claim result.numerator == -@numerator and result.denominator == @denominator
 

@@ -71,6 +71,27 @@ pub fn Layout.unknown(self, field: Int) -> Monomial {
   u64(1) << (field * @width)
 }
 
+// Returns a bit for each field whose exponent isn't zero.
+pub fn Layout.unknowns_in(self, monomial: Monomial) -> u64 {
+  var set: u64 = 0
+  for field in 0..@fields {
+    if @exponent(monomial, field) != 0 { set |= u64(1) << field }
+  }
+
+  set
+}
+
+pub fn Layout.share_no_unknown(self, monomials: [Monomial]) -> Bool {
+  var seen: u64 = 0
+  for monomial in monomials {
+    unknowns = @unknowns_in(monomial)
+    if (seen & unknowns) != 0 { return false }
+    seen |= unknowns
+  }
+
+  true
+}
+
 // Each unknown's exponent is the sum of its two, so nothing has spilled.
 pub spec fn Layout.is_product(self, product: Monomial, a: Monomial, b: Monomial) -> Bool {
   every field in 0..@fields {

@@ -137,10 +137,7 @@ pub fn power(layout: Layout, base: TermTable, exponent: u64) -> TermTable {
   if terms.is_empty() { return TermTable() }
   if terms is [only] { return of_term(term_power(layout, only, exponent)) }
 
-  // An unknown's highest power never cancels, so its overflow can be found before the long work.
-  for term in terms {
-    _ = term_power(layout, Term { ..unit, monomial: term.monomial }, exponent)
-  }
+  foresee_power(layout, terms, exponent)
 
   // Squaring would multiply two large tables, which is slower than many passes with a small one.
   // The coefficients of a sum's powers grow so fast that a huge exponent soon overflows.
@@ -154,6 +151,30 @@ pub fn power(layout: Layout, base: TermTable, exponent: u64) -> TermTable {
   }
 
   raised
+}
+
+// A power may have millions of terms before one overflows. So this first works out a few that are
+// likely to, and fails only if multiplying out would.
+fn foresee_power(layout: Layout, terms: [Term], exponent: u64) {
+  // An unknown's highest power never cancels.
+  for term in terms {
+    _ = term_power(layout, Term { ..unit, monomial: term.monomial }, exponent)
+  }
+
+  // With no unknown in common, the multinomial theorem gives each of the power's coefficients.
+  if not layout.share_no_unknown(terms.map(term => term.monomial)) { return }
+  for term in terms { _ = term_power(layout, term, exponent) }
+
+  // This is the largest coefficient of each power in turn, since a term gains less with each use.
+  var largest = fraction.one, uses = List.filled(terms.size, 0)
+  for taken in 0..exponent {
+    gains = List.filled_by(terms.size, at => terms[at].coefficient.rough_size() / F64(uses[at] + 1))
+    best = gains.find_max_by(gain => gain) else panic("a sum has terms")
+    uses[best] += 1
+    ways = Fraction(Int(taken) + 1, uses[best])
+    largest =
+      largest.times(terms[best].coefficient)?.times(ways) else fail Refusal.fraction_too_large
+  }
 }
 
 fn term_power(layout: Layout, base: Term, exponent: u64) -> Term {

@@ -308,7 +308,7 @@ pub fn multiplied(
 fn split(layout: Layout, sum: [WholeTerm]) -> (List<WholeTerm>, List<WholeTerm>)? {
   claim if result is some((first, second)) { are_halves(first, second, sum, layout) }
 
-  unknown_sets = sum.map(term => unknowns_in(layout, term.monomial))
+  unknown_sets = sum.map(term => layout.unknowns_in(term.monomial))
   var chosen: u64 = 0
   for seed in unknown_sets {
     if (seed & ~chosen) == 0 { continue }
@@ -337,14 +337,4 @@ fn with_linked_unknowns(unknowns: u64, unknown_sets: [u64]) -> u64 {
   }
 
   if wider == unknowns { wider } else { with_linked_unknowns(wider, unknown_sets) }
-}
-
-// Returns a bit for each field whose exponent isn't zero.
-pub fn unknowns_in(layout: Layout, powers: Monomial) -> u64 {
-  var set: u64 = 0
-  for field in 0..layout.fields {
-    if layout.exponent(powers, field) != 0 { set |= u64(1) << field }
-  }
-
-  set
 }
