@@ -79,3 +79,10 @@ awk 'BEGIN {
   }
 }' > expected
 cat many | STET_CORES=4 "$PROGRAM" | sed '$d' | cmp - expected
+
+# These products are too large, and each would take billions of steps to multiply out.
+sum='(a + b + c + d + e + f + g + h + i + j)'
+printf '%s\n' "$sum^13 $sum^13 = 1" "$sum^10 (a + b + c + d + e + f + g + h + i + j^6)^9 = 1" > refused
+timeout 30 "$PROGRAM" refused > out || [ $? = 2 ]
+sed -n 2p out | grep -q 'not checked: a numerator or denominator is too large'
+sed -n 4p out | grep -q 'not checked: an exponent is too large'
