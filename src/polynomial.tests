@@ -83,3 +83,43 @@ test "a power is refused just when multiplying it out would be" (_: u8) {
   expect shown(power(layout, base, exponent)) == shown(raised)
   expect power(layout, base, exponent + 1) fails :fraction_too_large
 }
+
+// Multiplying one of these out as far as its one bad term takes about a billion steps.
+test "a long product with a term that's too large is refused at once" (is_exponent: Bool, _: u8) {
+  wide = Layout(2)
+  [a, b] = List.filled_by(2, _ => {
+    var pairs = List.filled_by(40_000, at => (u64(at), 1 + at % 7))
+    at = Sim.below(pairs.size)
+    pairs[at] = if is_exponent {
+      (u64(at) + (1 << 31), 1)
+    } else {
+      (u64(at), sim.one_of([-1, 1]) << 32)
+    }
+
+    of_pairs(pairs)
+  }) else panic("there are two factors")
+
+  if is_exponent {
+    expect product(wide, a, b) fails :exponent_too_large
+  } else {
+    expect product(wide, a, b) fails :fraction_too_large
+  }
+}
+
+test "a long product is refused just when a term doesn't fit" {
+  // The coefficients rise to 151 and fall again, so the product's largest is the sum of their
+  // squares.
+  (wide, heights) = (Layout(2), List.filled_by(301, at => 1 + min(at, 300 - at)))
+  squares = heights.sum(height => height * height)
+  (most, room) = (fraction.max_part / squares, wide.max_exponent() - 600)
+  hill = of_pairs(List.filled_by(301, at => (u64(at), heights[at])))
+  moved = product(wide, hill, of_pairs([(room, most)]))
+  expect shown(product(wide, hill, moved)).contains("{(room + 300).hex(4)}:{squares * most} ")
+
+  expect product(wide, hill, product(wide, hill, of_pairs([
+    (room, most + 1),
+  ]))) fails :fraction_too_large
+  expect product(wide, hill, product(wide, hill, of_pairs([
+    (room + 1, most),
+  ]))) fails :exponent_too_large
+}
