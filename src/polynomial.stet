@@ -9,6 +9,9 @@ pub type Refusal = exponent_too_large | fraction_too_large | division_by_zero | 
 // A large product mostly waits for memory, so it asks for each slot this many terms ahead.
 const prefetch_distance = 16
 
+// If both factors have this many terms, looking ahead for an overflow costs little by comparison.
+const long_factor = 256
+
 const unit = Term { monomial: monomial.constant, coefficient: fraction.one }
 
 pub fn of_term(term: Term) -> TermTable {
@@ -59,6 +62,8 @@ pub fn product(layout: Layout, a: TermTable, b: TermTable) -> TermTable {
   if a.size > b.size { return product(layout, b, a) }
 
   (column, row) = (a.terms(), b.terms())
+  if column.size >= long_factor { foresee_product(layout, column, row) }
+
   var collected = TermTable()
   for done, multiplier in column {
     invariant every point: Point {
@@ -86,6 +91,37 @@ pub fn product(layout: Layout, a: TermTable, b: TermTable) -> TermTable {
   }
 
   collected
+}
+
+// Does the few steps of a product that are the most likely to overflow. So it fails only if the
+// whole product would.
+fn foresee_product(layout: Layout, column: [Term], row: [Term]) {
+  for field in 0..layout.fields {
+    _ = product_of_greatest(layout, column, row, term => layout.exponent(term.monomial, field))
+  }
+
+  // Like terms are summed in the product's own order, since a partial sum may be what overflows.
+  likely = product_of_greatest(layout, column, row, term => term.coefficient.rough_size()).monomial
+  partners = Map.of(row, term => (likely -% term.monomial, term))
+  var collected = TermTable()
+  for multiplier in column {
+    if partners.get(multiplier.monomial) is some(term) {
+      collect(edit collected, term_product(layout, multiplier, term))
+    }
+  }
+}
+
+fn product_of_greatest<K: Ordered>(
+  layout: Layout,
+  a: [Term],
+  b: [Term],
+  key: fn(Term) -> K,
+) -> Term {
+  term_product(
+    layout,
+    a.max_by(key) else panic("a long factor has terms"),
+    b.max_by(key) else panic("a long factor has terms"),
+  )
 }
 
 // The divisor has to come to a plain number.
