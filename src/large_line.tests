@@ -78,15 +78,19 @@ fn is_accepted(line: Str) -> Bool {
   evaluate_in_any_units(source, alphabet) is not none
 }
 
-test "so has a line that's only just accepted" (_: u8) {
-  shapes = near_edges.map(shape => {
-    shape
-      .replace("A", random_text.powers_of_sums(false))
-      .replace("B", random_text.powers_of_sums(false))
-  })
+fn with_drawn_parts(shape: Str) -> Text {
+  shape
+    .replace("A", random_text.powers_of_sums(false))
+    .replace("B", random_text.powers_of_sums(false))
+}
 
-  for shape in shapes {
-    line = random_text.at_edge("{shape} = 0", text => is_accepted(text))
+test "so has a line that's only just accepted" (_: u8) {
+  for shape in near_edges {
+    // Very rarely, the parts are past the bounds whatever K is, and there's no edge to find.
+    var drawn = with_drawn_parts(shape)
+    if not is_accepted("{drawn.replace("K", "1")} = 0") { drawn = with_drawn_parts(shape) }
+
+    line = random_text.at_edge("{drawn} = 0", text => is_accepted(text))
     trace(line)
     expect has_general_terms(line)
   }

@@ -152,3 +152,14 @@ test "the factor between large lines may be too large" {
   expect summary(["(x + 1)^9/2^62 = 0", "4(x + 1)^9 = 0"])
     .starts_with("not checked: the factor from line 1 is too large to hold")
 }
+
+test "a line that fits is checked, though it's past the bounds for large lines" {
+  (power, other) = ("(x^2 + x/5 - 1)^4", "(x/2 + y/3)^4")
+  expect summary([
+    "(x/1 + y/3 + 1)^7 ((1/2)({power})^3 + {other}{power}) = 0",
+    "(x + y/3 + 1)^7 (({power})^3 + 2{other}{power}) = 0",
+  ]) == """
+    scaling of line 1 by 2
+    0 rearrangements, 1 scaling, 0 unexplained, 0 not checked
+    """
+}
