@@ -91,5 +91,6 @@ loads = {
     "slip": steps((1, f"{ten}^15 = 1", f"{ten}^15 = 2")),
     "limits": steps((10, f"(1 + x + y + z + xy)^29 = 0", f"{dense}^16 ({dense}^16 + 1) = 0")),
 }
+Path(sys.argv[1]).mkdir(parents=True, exist_ok=True)
 for name, text in loads.items():
     Path(sys.argv[1], f"{name}.txt").write_text(text, encoding="utf-8")
