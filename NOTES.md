@@ -12,6 +12,18 @@
 - **Does the spec's method allow rewriting a line before it's expanded?** It's taken to. `A^m A^n`
   becomes `A^(m + n)`, a table's fractions may share one denominator, and a large line is collected
   a part at a time. Both sides are still expanded in full, into tables keyed by packed exponents.
+- **Should a line be refused for having too many terms?** Today nothing limits a line's time or
+  memory, and one line can hold up the rest of the report, or exhaust memory. With A a sum of ten
+  unknowns, `A^12 A^12` fits but would take hours, and `(A + ab)^51`, `(A^5)^6` and `A^10 A^10/a` are
+  refused only after long work. A limit would report these promptly, but also some lines that fit.
+- **Should `x^1/2` and `1e-5` be refused as doubtful?** They're read as half of x and as e - 5, though
+  a transcriber may mean a root and 0.00001.
+- **Should a problem with only one equation be pointed out?** It has no step, so it passes. A stray
+  blank line therefore hides the step across it, and the exit code can still be 0.
+- **Should a lone CR or U+2028 end a line?** Only LF and CR LF do. So after a `#`, an equation that
+  follows one of those is part of the comment, and is left out with no warning.
+- **Should Arabic-Indic digits, vowel marks and direction marks be read?** A line with one is
+  reported as not checked. They could be read as digits, and the marks ignored.
 
 ## Rules that must always hold
 1. Two lines are called equivalent only when their collected terms agree exactly, up to one nonzero
@@ -32,6 +44,7 @@
 - A line is also too large if a value along the way is, as in `2^63/2`, or the sum of some of a
   product's like terms. So is a step whose factor doesn't fit. A step with no one factor is
   unexplained, however large its terms' ratios are.
+- If a line has both an exponent and a fraction that are too large, either may be the reason given.
 - A decimal has at most 18 places, apart from trailing zeros, and its digits have to fit in a numerator.
 - In a problem with more than 64 unknowns, no line is checked.
 - An unexplained step's terms are compared under the factor that fits the most of them. A factor

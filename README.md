@@ -35,7 +35,7 @@ With no file, it reads standard input.
 | not checked | unknown, for the reason given, such as a number that's too large to hold |
 
 It exits with 0 if every step is explained, 1 if one is unexplained, 2 if anything couldn't be
-checked or there are no steps, and 3 if the report couldn't be written.
+checked or there are no steps, and 3 if the report couldn't be written (141 if a pipe was closed).
 
 ## Writing a transcript
 Use UTF-8, with one equation on each line and a blank line between problems. `#` starts a comment.
@@ -61,7 +61,10 @@ terms are always collected in an open-addressed table keyed by packed exponents,
   (`src/factored.stet`). They're then expanded and compared a band of terms at a time
   (`src/bands.stet`), so an equivalent step never holds all its terms.
 - **The general code** (`src/expansion.stet`) takes everything else, including whatever comes near a
-  limit. It alone decides that a line can't be read or is too large.
+  limit. It alone decides that a line can't be read or is too large. Before a power or a long
+  product, it tries the terms that are likeliest to overflow, so `(a + b + ... + j)^51` is refused at
+  once. If those fit, it multiplies out in full, which with ten unknowns can take minutes or hours,
+  and gigabytes, even for a line that's then refused.
 
 `python3 bench/loads.py FOLDER` writes these transcripts. The times are on four cores.
 
@@ -73,7 +76,7 @@ terms are always collected in an open-addressed table keyed by packed exponents,
 | arabic | 50,000 short problems with Arabic letters | 100 ms | 8 MB |
 | unrelated | 20 steps between products that no law of exponents shortens | 0.2 s | 7 MB |
 | slip | an unexplained step between lines of 1.3 million terms | 0.2 s | 120 MB |
-| limits | 20 large lines that are near a limit, or past it | 0.3 s | 36 MB |
+| limits | 20 large lines that are near a limit, or past it | 30 ms | 24 MB |
 
 ## What's proved, and what's tested
 ### Proved, for every input
@@ -110,6 +113,7 @@ accepted a line whose numerators were too large for it, the program would stop w
   power's, nor that they stay true through a whole line. Tests push a number in a line to the edge of
   what each shortcut accepts, and compare with the general code there.
 - **Reading a line,** on either path, and that one which can be read and fits is never refused.
+- **Looking ahead for an overflow:** that it refuses only what multiplying out would.
 - **The report:** which lines are compared, its wording and order, the tally and the exit codes, and
   that it's the same on any number of cores and after a shortcut declines.
 - **That a read which fails partway** leaves no tally and exits with 2.
