@@ -1,8 +1,10 @@
 #!/usr/bin/env python3
-"""Puts lines with very many terms in the middle of a transcript, whose report has to survive them."""
+"""Puts lines with very many terms in a transcript, whose report has to survive them: runaway.py [SEED]"""
 import os
+import random
 import resource
 import subprocess
+import sys
 
 TOO_MANY = "  not checked: it has too many terms to expand"
 A = "(a+b+c+d+e+f+g+h+i+j)"
@@ -39,3 +41,42 @@ def expect_verdict(line, verdict, cores=4, seconds=30):
 for side in [f"{A}^10 {A}^10/a", f"({A}^5)^6", f"{A}^12 {A}^12", f"({A} + ab)^51"]:
     for cores in [1, 4]:
         expect_verdict(f"{side} = 1", TOO_MANY, cores, seconds=5)
+
+
+rng = random.Random(int(sys.argv[1]) if len(sys.argv) > 1 else 1)
+
+
+def row(unknown, size):
+    return "(" + " + ".join(f"{unknown}^{power}" for power in range(size)) + ")"
+
+
+def grid(size):
+    """Has about this many terms, each with a coefficient of 1."""
+    width = rng.randint(500, 2000)
+    return f"({row('x', width)}{row('y', size // width)})"
+
+
+def nested(part, joiner, count):
+    return f"{part}{joiner}(" * count + "1" + ")" * count
+
+
+# Every operation can run away, by doing much at once or a little very often. All the numbers fit.
+for side in [
+    grid(rng.randint(20, 90) * 10**6),
+    "".join(f"(1 + x^{2**bit})" for bit in range(rng.randint(28, 31))),
+    f"({' + '.join(f'x^{rng.getrandbits(28)}' for _ in range(60))})^{rng.randint(7, 10)}",
+    row("x", rng.randint(100_000, 200_000)) * 2,
+    " + ".join(f"0({row('x', 3000)}^2)" for _ in range(100)),
+    " + ".join(f"z^{power}{grid(10**6)}" for power in range(60)),
+    nested(grid(10**6), " + ", 40),
+    nested(grid(10**6), "^1 * ", 40).replace("(1)", "(0)"),
+    grid(10**4) + rng.choice(["*1", "/1"]) * 10**6,
+    "-" * 10**6 + grid(10**5),
+    "(" * 10**6 + grid(10**4) + ")^1" * 10**6,
+]:
+    expect_verdict(f"{side} = 1", TOO_MANY, cores=rng.randint(1, 4))
+
+# However many terms these would have if none were alike, they collect into few.
+for factor in ["(x + 1)", "(x^100 - y^7)", "(b c d e f + 1)", f"({A} + a - 1 - {A})"]:
+    count = rng.randint(40, 60)
+    expect_verdict(f"2a + {factor * count} = 8 + {factor}^{count}", "  rearrangement of line 1")
