@@ -12,6 +12,14 @@ pub type Operation =
   | multiply
   | divide
 
+pub fn Operation.operand_count(self) -> Size {
+  match self {
+    :number(_) | :unknown(_) => 0
+    :negate | :power(_) => 1
+    :add | :multiply | :divide => 2
+  }
+}
+
 // Run on a stack, the operations leave one value: the left side minus the right side.
 pub type Equation { pub readonly operations: List<Operation> }
 

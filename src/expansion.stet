@@ -1,4 +1,5 @@
 // Expands an equation into collected terms, with everything moved to the left side.
+import ./budget { Budget }
 import ./equation { Equation, Operation }
 import ./evaluation { Point, Rational, scale }
 import ./fraction
@@ -75,10 +76,10 @@ spec fn have_values(stack: [TermTable], values: List<Rational>?, point: Point) -
 
 // Returns the terms of the left side minus the right side, from the highest monomial down. The
 // equation has to be one of those that the alphabet was made for.
-pub fn Alphabet.expand(self, source: Equation) -> List<Term> {
+pub fn Alphabet.expand(self, source: Equation, limits: Budget = Budget {}) -> List<Term> {
   claim if succeeds { @are_terms_of(result, source) }
 
-  var stack = List<TermTable>()
+  var stack = List<TermTable>(), budget = limits
   for at in 0..source.operations.size {
     invariant every point: Point {
       if point.layout == @layout {
@@ -86,7 +87,9 @@ pub fn Alphabet.expand(self, source: Equation) -> List<Term> {
       }
     }
 
-    @apply(source.operations, at, edit stack)
+    budget.release(stack.last_items(source.operations[at].operand_count()).sum(part => part.size))
+    @apply(source.operations, at, edit stack, edit budget)
+    budget.hold(stack[stack.size - 1].size)
   }
 
   var terms = pop(edit stack).terms()
@@ -94,7 +97,13 @@ pub fn Alphabet.expand(self, source: Equation) -> List<Term> {
   terms
 }
 
-inline fn Alphabet.apply(self, operations: [Operation], at: Int, edit stack: List<TermTable>) {
+inline fn Alphabet.apply(
+  self,
+  operations: [Operation],
+  at: Int,
+  edit stack: List<TermTable>,
+  edit budget: Budget,
+) {
   require 0 <= at < operations.size
   proved require every point: Point {
     if point.layout == @layout {
@@ -125,22 +134,26 @@ inline fn Alphabet.apply(self, operations: [Operation], at: Int, edit stack: Lis
   match operations[at] {
     :number(number) => stack.push(polynomial.of_number(number))
     :unknown(unknown) => stack.push(@first_power(unknown))
-    :negate => stack[stack.size - 1].negate()
+    :negate => {
+      budget.make(stack[stack.size - 1].size)
+      stack[stack.size - 1].negate()
+    }
     :power(exponent) => {
       base = pop(edit stack)
-      stack.push(polynomial.power(@layout, base, exponent))
+      stack.push(polynomial.power(@layout, base, exponent, edit budget))
     }
     :add => {
       right = pop(edit stack)
+      budget.make(min(stack[stack.size - 1].size, right.size))
       polynomial.add(edit stack[stack.size - 1], right)
     }
     :multiply => {
       (right, left) = (pop(edit stack), pop(edit stack))
-      stack.push(polynomial.product(@layout, left, right))
+      stack.push(polynomial.product(@layout, left, right, edit budget))
     }
     :divide => {
       (right, left) = (pop(edit stack), pop(edit stack))
-      stack.push(polynomial.quotient(@layout, left, right))
+      stack.push(polynomial.quotient(@layout, left, right, edit budget))
     }
   }
 }

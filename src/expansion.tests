@@ -112,3 +112,22 @@ test "a power that's too large is refused before it's multiplied out" {
     "({sum_of_unknowns(10)})^{each(25, 51)} = 1"
   ) fails polynomial.Refusal.fraction_too_large
 }
+
+test "a line is refused just when it makes or holds more terms than its budget" {
+  (line, to_make, to_hold) = each(
+    ("x = 1", 1 + 1, 2),
+    ("-(-(a + b + c)) = 0", 2 + 3 + 3, 3),
+    ("(a + b) + (c + d + e) = 0", 1 + 2 + 2, 5),
+    ("(a + b)(c + d + e)/2 = 0", 1 + 2 + 6 + 6, 7),
+    ("x^100 + (a + b)^0 = 0", 1 + 1 + 1, 3),
+    ("(x + 1)^3 = 0", 1 + 2 + 4 + 6, 4),
+    ("(x + 1)(x + 1)(x + 1) = 0", 3 + 4 + 6, 5),
+    ("(a + b - b)^9 = 0", 3 + 1, 3),
+    ("a + b + (c + d)(e + f)*0 = 0", 3 + 4, 6),
+  )
+  source = equation.parse(line)
+  alphabet = Alphabet.of([source]) else panic("these lines have few unknowns")
+  expect alphabet.expand(source, Budget { to_make, to_hold }) == alphabet.expand(source)
+  expect alphabet.expand(source, Budget { to_make: to_make - 1, to_hold }) fails :too_many_terms
+  expect alphabet.expand(source, Budget { to_make, to_hold: to_hold - 1 }) fails :too_many_terms
+}

@@ -1,10 +1,16 @@
 // Arithmetic on polynomials, each of which is a table of collected terms.
+import ./budget { Budget }
 import ./evaluation { Point, is_power, scale }
 import ./fraction { Fraction }
 import ./monomial { Layout }
 import ./term_table { Term, TermTable, value_of }
 
-pub type Refusal = exponent_too_large | fraction_too_large | division_by_zero | division_by_unknown
+pub type Refusal =
+  | exponent_too_large
+  | fraction_too_large
+  | too_many_terms
+  | division_by_zero
+  | division_by_unknown
 
 // A large product mostly waits for memory, so it asks for each slot this many terms ahead.
 const prefetch_distance = 16
@@ -50,7 +56,7 @@ pub fn add(edit total: TermTable, take other: TermTable) {
 }
 
 // Each pair's product is collected as soon as it's made, so only surviving terms take up room.
-pub fn product(layout: Layout, a: TermTable, b: TermTable) -> TermTable {
+pub fn product(layout: Layout, a: TermTable, b: TermTable, edit budget: Budget) -> TermTable {
   claim if succeeds {
     every point: Point {
       if point.layout == layout {
@@ -59,10 +65,11 @@ pub fn product(layout: Layout, a: TermTable, b: TermTable) -> TermTable {
     }
   }
 
-  if a.size > b.size { return product(layout, b, a) }
+  if a.size > b.size { return product(layout, b, a, edit budget) }
 
   (column, row) = (a.terms(), b.terms())
   if column.size >= long_factor { foresee_product(layout, column, row) }
+  budget.make(column.size * row.size)
 
   var collected = TermTable()
   for done, multiplier in column {
@@ -88,6 +95,8 @@ pub fn product(layout: Layout, a: TermTable, b: TermTable) -> TermTable {
 
       collect(edit collected, term_product(layout, multiplier, term))
     }
+
+    budget.check_room(collected.size)
   }
 
   collected
@@ -125,7 +134,12 @@ fn product_of_greatest<K: Ordered>(
 }
 
 // The divisor has to come to a plain number.
-pub fn quotient(layout: Layout, dividend: TermTable, divisor: TermTable) -> TermTable {
+pub fn quotient(
+  layout: Layout,
+  dividend: TermTable,
+  divisor: TermTable,
+  edit budget: Budget,
+) -> TermTable {
   claim if succeeds {
     every point: Point {
       if point.layout == layout {
@@ -145,7 +159,7 @@ pub fn quotient(layout: Layout, dividend: TermTable, divisor: TermTable) -> Term
   }
 
   proof evaluation.scaled_product(fraction.one, number, inverse)
-  quotient = product(layout, dividend, of_number(inverse))
+  quotient = product(layout, dividend, of_number(inverse), edit budget)
   prove every point: Point {
     if point.layout == layout {
       quotient.value(point) * divisor.value(point) == dividend.value(point) * scale()
@@ -160,7 +174,7 @@ pub fn quotient(layout: Layout, dividend: TermTable, divisor: TermTable) -> Term
 }
 
 // Anything to the power 0 is 1.
-pub fn power(layout: Layout, base: TermTable, exponent: u64) -> TermTable {
+pub fn power(layout: Layout, base: TermTable, exponent: u64, edit budget: Budget) -> TermTable {
   claim if succeeds {
     every point: Point {
       if point.layout == layout { is_power(result.value(point), base.value(point), exponent) }
@@ -169,6 +183,7 @@ pub fn power(layout: Layout, base: TermTable, exponent: u64) -> TermTable {
 
   if exponent == 0 { return of_term(unit) }
 
+  budget.make(base.size)
   terms = base.terms()
   if terms.is_empty() { return TermTable() }
   if terms is [only] { return of_term(term_power(layout, only, exponent)) }
@@ -183,7 +198,7 @@ pub fn power(layout: Layout, base: TermTable, exponent: u64) -> TermTable {
       if point.layout == layout { is_power(raised.value(point), base.value(point), done) }
     }
 
-    raised = product(layout, raised, base)
+    raised = product(layout, raised, base, edit budget)
   }
 
   raised

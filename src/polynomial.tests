@@ -17,40 +17,56 @@ fn shown(collected: TermTable) -> Text {
   terms.map(term => "{term.monomial.hex(4)}:{term.coefficient}").join(" ")
 }
 
+// Each of these three starts with a whole line's budget.
+fn product_of(fields: Layout, a: TermTable, b: TermTable) -> TermTable {
+  var budget = Budget {}
+  product(fields, a, b, edit budget)
+}
+
+fn quotient_of(fields: Layout, dividend: TermTable, divisor: TermTable) -> TermTable {
+  var budget = Budget {}
+  quotient(fields, dividend, divisor, edit budget)
+}
+
+fn power_of(fields: Layout, base: TermTable, exponent: u64) -> TermTable {
+  var budget = Budget {}
+  power(fields, base, exponent, edit budget)
+}
+
 fn x_plus(number: Int) -> TermTable { of_pairs([(0x01, 1), (0, number)]) }
 
 test "products collect like terms, and drop those that cancel" {
-  expect shown(product(layout, x_plus(3), x_plus(-3))) == "0000:-9 0002:1"
-  expect shown(product(layout, x_plus(3), TermTable())) == ""
-  expect shown(power(layout, of_pairs([(0x0100, 1), (0x0001, -2)]), 3))
+  expect shown(product_of(layout, x_plus(3), x_plus(-3))) == "0000:-9 0002:1"
+  expect shown(product_of(layout, x_plus(3), TermTable())) == ""
+  expect shown(power_of(layout, of_pairs([(0x0100, 1), (0x0001, -2)]), 3))
     == "0003:-8 0102:12 0201:-6 0300:1"
 }
 
 test "powers of zero, of one and to zero" {
-  expect shown(power(layout, TermTable(), 0)) == "0000:1"
-  expect shown(power(layout, TermTable(), u64.max_value())) == ""
-  expect shown(power(layout, of_pairs([(0, -1)]), u64.max_value())) == "0000:-1"
-  expect shown(power(layout, x_plus(5), 1)) == "0000:5 0001:1"
+  expect shown(power_of(layout, TermTable(), 0)) == "0000:1"
+  expect shown(power_of(layout, TermTable(), u64.max_value())) == ""
+  expect shown(power_of(layout, of_pairs([(0, -1)]), u64.max_value())) == "0000:-1"
+  expect shown(power_of(layout, x_plus(5), 1)) == "0000:5 0001:1"
 }
 
 test "an exponent that outgrows its field is refused" {
-  expect shown(power(layout, x_plus(0), 255)) == "00ff:1"
-  expect power(layout, x_plus(0), 256) fails :exponent_too_large
-  expect power(layout, x_plus(1), 256) fails :exponent_too_large
-  expect product(layout, of_pairs([(0xff, 1)]), x_plus(1)) fails :exponent_too_large
+  expect shown(power_of(layout, x_plus(0), 255)) == "00ff:1"
+  expect power_of(layout, x_plus(0), 256) fails :exponent_too_large
+  expect power_of(layout, x_plus(1), 256) fails :exponent_too_large
+  expect product_of(layout, of_pairs([(0xff, 1)]), x_plus(1)) fails :exponent_too_large
 }
 
 test "a coefficient that outgrows its word is refused" {
-  expect shown(power(layout, x_plus(1), 66)).contains("0021:7219428434016265740")
-  expect power(layout, x_plus(1), 67) fails :fraction_too_large
-  expect power(Layout(1), x_plus(1), u64.max_value()) fails :fraction_too_large
-  expect power(layout, of_pairs([(0, 2)]), 63) fails :fraction_too_large
+  expect shown(power_of(layout, x_plus(1), 66)).contains("0021:7219428434016265740")
+  expect power_of(layout, x_plus(1), 67) fails :fraction_too_large
+  expect power_of(Layout(1), x_plus(1), u64.max_value()) fails :fraction_too_large
+  expect power_of(layout, of_pairs([(0, 2)]), 63) fails :fraction_too_large
 }
 
 test "only a nonzero number can divide" {
-  expect shown(quotient(layout, x_plus(6), of_pairs([(0, -4)]))) == "0000:-3/2 0001:-1/4"
-  expect quotient(layout, TermTable(), TermTable()) fails :division_by_zero
-  expect quotient(layout, x_plus(1), x_plus(1)) fails :division_by_unknown
+  expect shown(quotient_of(layout, x_plus(6), of_pairs([(0, -4)]))) == "0000:-3/2 0001:-1/4"
+  expect quotient_of(layout, TermTable(), TermTable()) fails :division_by_zero
+  expect quotient_of(layout, x_plus(1), x_plus(1)) fails :division_by_unknown
 }
 
 fn drawn_sum(keys: [u64], numerators: [Int], denominators: [Int]) -> TermTable {
@@ -68,7 +84,7 @@ test "a power of many unknowns that's far too large is refused at once" (_: u8) 
   wide = Layout(10)
   keys = List.filled_by(10, field => wide.unknown(field)) + [monomial.constant]
   base = drawn_sum(keys[Sim.below(2)..10 + Sim.below(2)], [1, 1, -1, 2], [1, 1, 1, 2, 3])
-  expect power(wide, base, u64(45 + Sim.below(19))) fails :fraction_too_large
+  expect power_of(wide, base, u64(45 + Sim.below(19))) fails :fraction_too_large
 }
 
 test "a power is refused just when multiplying it out would be" (_: u8) {
@@ -76,12 +92,12 @@ test "a power is refused just when multiplying it out would be" (_: u8) {
   base = drawn_sum(keys, [1, 1, -1, 2, -3, 1000], [1, 1, 1, 2, 3, 7])
   var raised = copy base, exponent: u64 = 1
   loop {
-    raised = product(layout, raised, base) catch _ { break }
+    raised = product_of(layout, raised, base) catch _ { break }
     exponent += 1
   }
 
-  expect shown(power(layout, base, exponent)) == shown(raised)
-  expect power(layout, base, exponent + 1) fails :fraction_too_large
+  expect shown(power_of(layout, base, exponent)) == shown(raised)
+  expect power_of(layout, base, exponent + 1) fails :fraction_too_large
 }
 
 // Multiplying one of these out as far as its one bad term takes about a billion steps.
@@ -100,9 +116,9 @@ test "a long product with a term that's too large is refused at once" (is_expone
   }) else panic("there are two factors")
 
   if is_exponent {
-    expect product(wide, a, b) fails :exponent_too_large
+    expect product_of(wide, a, b) fails :exponent_too_large
   } else {
-    expect product(wide, a, b) fails :fraction_too_large
+    expect product_of(wide, a, b) fails :fraction_too_large
   }
 }
 
@@ -113,13 +129,13 @@ test "a long product is refused just when a term doesn't fit" {
   squares = heights.sum(height => height * height)
   (most, room) = (fraction.max_part / squares, wide.max_exponent() - 600)
   hill = of_pairs(List.filled_by(301, at => (u64(at), heights[at])))
-  moved = product(wide, hill, of_pairs([(room, most)]))
-  expect shown(product(wide, hill, moved)).contains("{(room + 300).hex(4)}:{squares * most} ")
+  moved = product_of(wide, hill, of_pairs([(room, most)]))
+  expect shown(product_of(wide, hill, moved)).contains("{(room + 300).hex(4)}:{squares * most} ")
 
-  expect product(wide, hill, product(wide, hill, of_pairs([
+  expect product_of(wide, hill, product_of(wide, hill, of_pairs([
     (room, most + 1),
   ]))) fails :fraction_too_large
-  expect product(wide, hill, product(wide, hill, of_pairs([
+  expect product_of(wide, hill, product_of(wide, hill, of_pairs([
     (room + 1, most),
   ]))) fails :exponent_too_large
 }

@@ -106,6 +106,7 @@ fn explain(refusal: Refusal, alphabet: Alphabet) -> Text {
     :exponent_too_large => "an exponent is too large to hold (the most is {layout.max_exponent()} "
       + "in a problem with {layout.fields.with_noun("unknown")})"
     :fraction_too_large => "a numerator or denominator is too large to hold (the most is 2^63 - 1)"
+    :too_many_terms => "it has too many terms to expand"
     :division_by_zero => "it divides by zero"
     :division_by_unknown => "it divides by an unknown, which can't be expanded into terms"
   }
