@@ -3,10 +3,12 @@ part proofs/large_line
 
 import parallel
 import ./bands
+import ./budget { Budget }
 import ./equation { Equation, Operation }
 import ./evaluation { Point, Rational }
 import ./expansion { Alphabet }
 import ./factored { Factored }
+import ./forecast
 import ./fraction { Fraction }
 import ./monomial { Layout, Monomial }
 import ./powers { Product }
@@ -60,7 +62,10 @@ const few_terms = 64
 pub fn LargeLine.of(source: Equation, alphabet: Alphabet) -> LargeLine? {
   claim if result is some(line) { line.expands(source, alphabet) }
 
-  if has_few_terms(source) { return none }
+  if has_few_terms(source) or not forecast.is_surely_within(Budget {}, source, alphabet) {
+    return none
+  }
+
   evaluate_in_any_units(source, alphabet)
 }
 

@@ -2,13 +2,18 @@
 //
 // It declines every mistake and all rarer notation, so it never has to say what's wrong. The text
 // has to end with a line feed, which stops every scan.
+import ./budget
 import ./monomial { Monomial }
 import ./short_alphabet { Letters }
 import ./shortcut { Declined }
-import ./small_table { SmallTable, small }
+import ./small_table { SmallTable, slot_count, small }
 
 // Each level of parentheses works in one spare table, and needs two more for a product.
 pub const spare_tables = 8
+
+// A longer line might make too many terms. No byte stands for more than four products of two full
+// tables, as each of ^9 does. Nor can a line this short hold too many, at a table for each byte.
+const longest_line = budget.most_made / (4 * slot_count * slot_count)
 
 // Leaves the left side minus the right side in `terms`. Returns the offset of the first byte, other
 // than a space, that can't continue the equation.
@@ -20,7 +25,7 @@ pub inline fn expand(
   edit spare: [SmallTable],
 ) -> Size {
   (end, equals_signs) = read_sum(text, start, edit letters, edit terms, edit spare)
-  if equals_signs != 1 { fail Declined {} }
+  if equals_signs != 1 or end - start > longest_line { fail Declined {} }
   end
 }
 

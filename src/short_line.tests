@@ -73,3 +73,15 @@ test "every short run of a usual term's parts is read as the general code reads 
     if short_terms(line) is some(found) { expect found == general_terms(line) }
   }
 }
+
+test "the longest line that's accepted doesn't have too many terms" {
+  part = each("(x + y + 1)^7 - ", "(x^5 + x^4 + x^3 + x^2 + x + 1)^8 - ", "-", "1*")
+  var count = longest_line / part.size + 1
+  expect short_terms("{part.repeat(count)}x = 0") is none
+
+  count -= 1 + "x = 0".size.ceil_div(part.size)
+  line = "{part.repeat(count)}x = 0"
+  expect short_terms(line) == general_terms(line)
+}
+
+expect longest_line * slot_count <= budget.most_held

@@ -22,7 +22,7 @@ pub const max_unknowns = 8
 pub const layout = Layout(max_unknowns)
 const top_bits: u64 = 0x8080_8080_8080_8080
 
-const slot_count = 64
+pub const slot_count = 64
 const most_crowded = 48
 
 pub type Small = Int where -max_small <= it <= max_small
