@@ -53,6 +53,8 @@ pub fn add(edit total: TermTable, take other: TermTable) {
 
     collect(edit total, term)
   }
+
+  total.shrink()
 }
 
 // Each pair's product is collected as soon as it's made, so only surviving terms take up room.
@@ -79,7 +81,8 @@ pub fn product(layout: Layout, a: TermTable, b: TermTable, edit budget: Budget) 
       }
     }
 
-    collected.reserve(row.size)
+    // Terms past the budget are refused, so they need no room.
+    collected.reserve(min(row.size, budget.to_hold - collected.size))
     for at, term in row {
       invariant every point: Point {
         if point.layout == layout {
@@ -94,11 +97,11 @@ pub fn product(layout: Layout, a: TermTable, b: TermTable, edit budget: Budget) 
       }
 
       collect(edit collected, term_product(layout, multiplier, term))
+      budget.check_room(collected.size)
     }
-
-    budget.check_room(collected.size)
   }
 
+  collected.shrink()
   collected
 }
 

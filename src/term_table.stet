@@ -47,6 +47,9 @@ pub type TermTable { slots: List<Term>, pub readonly size: Size }
 
 const empty_slot = Term { monomial: monomial.constant, coefficient: fraction.zero }
 
+// A table of this size isn't worth shrinking.
+const few_slots = 16
+
 pub fn TermTable.new() -> TermTable {
   claim every key: Monomial { result.coefficient(key) == fraction.zero }
   claim every point: Point { result.value(point) == 0 }
@@ -114,6 +117,18 @@ pub fn TermTable.reserve(edit self, more: Size) {
   while capacity < 2 * (@size + more) { capacity *= 2 }
 
   if capacity > @slots.size { @slots = rehashed(@slots, capacity) }
+}
+
+// Gives back the room that canceled terms have left, so that the time and memory which a table
+// takes depend on the terms that it still has.
+pub inline fn TermTable.shrink(edit self) {
+  claim every key: Monomial { @coefficient(key) == (old self).coefficient(key) }
+  claim every point: Point { @value(point) == (old self).value(point) }
+
+  var capacity = @slots.size
+  while capacity > max(8 * @size, few_slots) { capacity /= 2 }
+
+  if capacity < @slots.size { @slots = rehashed(@slots, capacity) }
 }
 
 fn rehashed(previous: [Term], capacity: Int) -> List<Term> {

@@ -59,3 +59,14 @@ test "a sum that doesn't fit is refused" {
   expect not collected.add(whole_term(5, 1))
   expect collected.terms() == [whole_term(5, fraction.max_part)]
 }
+
+test "a table gives back the room of its canceled terms, and keeps the rest" (kept: u8) {
+  var collected = TermTable()
+  for key in 0..10_000 { expect collected.add(whole_term(u64(key), 1)) }
+  for key in Int(kept)..10_000 { expect collected.add(whole_term(u64(key), -1)) }
+
+  collected.shrink()
+  expect 2 * Int(kept) <= collected.slots.size <= max(8 * Int(kept), 16)
+  expect collected.terms().sorted_by(term => term.monomial)
+    == List.filled_by(kept, key => whole_term(u64(key), 1))
+}

@@ -80,3 +80,7 @@ for side in [
 for factor in ["(x + 1)", "(x^100 - y^7)", "(b c d e f + 1)", f"({A} + a - 1 - {A})"]:
     count = rng.randint(40, 60)
     expect_verdict(f"2a + {factor * count} = 8 + {factor}^{count}", "  rearrangement of line 1")
+
+# Terms that have canceled cost nothing more.
+part = grid(10**6)
+expect_verdict(f"2a + {'-' * 10**5}({part} - {part}) = 8", "  rearrangement of line 1")
