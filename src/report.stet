@@ -1,14 +1,15 @@
 // Checks the steps of each problem, by a shortcut if there is one, and otherwise by the general
 // code.
+import arrays
 import printf
 import unicode
 import ./batches { Batch }
 import ./equation { Equation }
 import ./expansion { Alphabet }
 import ./findings { Findings }
-import ./fraction
+import ./fraction { Fraction }
 import ./large_line { LargeLine }
-import ./mismatch { Mismatch }
+import ./mismatch { Mismatch, Row }
 import ./monomial
 import ./polynomial { Refusal }
 import ./short_problem { ShortChecker }
@@ -126,27 +127,46 @@ fn check_step(alphabet: Alphabet, before: Expanded, after: Expanded, edit found:
 
     differences = mismatch.find(was, now)
     found.introduce_mismatch(differences.agreeing)
-    found.text.extend(
-      mismatch_table(alphabet, differences, "line {before.line_number}", "line {after.line_number}")
-    )
+    add_table(edit found.text, alphabet, differences, before.line_number, after.line_number)
   }))
 }
 
 // If the terms were compared under a factor, a middle column has the earlier line's, scaled by it.
-fn mismatch_table(alphabet: Alphabet, found: Mismatch, before: Str, after: Str) -> Text {
+// There may be millions of rows, so each is worded once to measure it and again to write it.
+fn add_table(edit text: List<u8>, alphabet: Alphabet, found: Mismatch, before: Int, after: Int) {
   is_scaled = found.factor != fraction.one
-  var heading: List<Text> = ["    term", before, after]
-  if is_scaled { heading.insert(2, "times {found.factor}") }
-
-  var rows: List<List<Text>> = [heading]
+  heading: Cells = ["term", "line {before}", "times {found.factor}", "line {after}"]
+  var widths = arrays.map(heading, cell => cell.size)
   for row in found.differing {
-    var cells: List<Text> = ["    {alphabet.name(row.monomial)}", "{row.before}", "{row.after}"]
-    if is_scaled {
-      cells.insert(2, row.before.times(found.factor).map(scaled => "{scaled}") else "too large")
+    for at, cell in cells_of(row, alphabet, found.factor) {
+      widths[at] = max(widths[at], unicode.display_width(cell))
     }
-
-    rows.push(cells)
   }
 
-  unicode.format_table(rows, [:left, :right, :right, :right])
+  add_row(edit text, heading, widths, is_scaled)
+  for row in found.differing {
+    add_row(edit text, cells_of(row, alphabet, found.factor), widths, is_scaled)
+  }
+}
+
+type Cells = [Text; 4]
+
+const scaled_column = 2
+
+fn cells_of(row: Row, alphabet: Alphabet, factor: Fraction) -> Cells {
+  scaled = row.before.times(factor).map(number => "{number}") else "too large"
+  [alphabet.name(row.monomial), "{row.before}", scaled, "{row.after}"]
+}
+
+// The term is aligned left, and the numbers right.
+fn add_row(edit text: List<u8>, cells: Cells, widths: [Int; 4], is_scaled: Bool) {
+  text.extend("    ")
+  text.extend(unicode.pad_end(cells[0], widths[0]))
+  for at in 1..cells.size {
+    if at == scaled_column and not is_scaled { continue }
+    text.grow_by(2 + widths[at] - cells[at].size, ' ')
+    text.extend(cells[at])
+  }
+
+  text.push('\n')
 }

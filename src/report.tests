@@ -163,3 +163,9 @@ test "a line that fits is checked, though it's past the bounds for large lines" 
     0 rearrangements, 1 scaling, 0 unexplained, 0 not checked
     """
 }
+
+test "a table's columns line up under letters of any width" {
+  transcript =
+    "{each("天", "ش", "𝑥")}^12 元^34 y + 2a + 4b = 1\n{each("a + 2b", "2a")} = 1000000/7\n"
+  expect output(transcript) == plain.output(transcript)
+}
