@@ -12,10 +12,6 @@
 - **Does the spec's method allow rewriting a line before it's expanded?** It's taken to. `A^m A^n`
   becomes `A^(m + n)`, a table's fractions may share one denominator, and a large line is collected
   a part at a time. Both sides are still expanded in full, into tables keyed by packed exponents.
-- **Should a line be refused for having too many terms?** Today nothing limits a line's time or
-  memory, and one line can hold up the rest of the report, or exhaust memory. With A a sum of ten
-  unknowns, `A^12 A^12` fits but would take hours, and `(A + ab)^51`, `(A^5)^6` and `A^10 A^10/a` are
-  refused only after long work. A limit would report these promptly, but also some lines that fit.
 - **Should `x^1/2` and `1e-5` be refused as doubtful?** They're read as half of x and as e - 5, though
   a transcriber may mean a root and 0.00001.
 - **Should a problem with only one equation be pointed out?** It has no step, so it passes. A stray
@@ -33,7 +29,9 @@
 4. A fraction is exact or is reported as too large. It's never rounded or wrapped.
 5. A canceled term is removed at once, and no other term is lost with it.
 6. A line that couldn't be read or expanded is reported, and never passes for a checked one.
-7. The report is the same on any number of cores, and whether or not a shortcut applies.
+7. The report is the same on any number of cores, and whether or not a shortcut applies. Which lines
+   are refused depends only on the transcript, and never on the clock or the free memory.
+8. A line with too many terms is reported by its number, and the lines after it are still checked.
 
 ## Other rules
 - The report is written while the transcript is still being read, a batch of problems at a time. So
@@ -44,7 +42,7 @@
 - A line is also too large if a value along the way is, as in `2^63/2`, or the sum of some of a
   product's like terms. So is a step whose factor doesn't fit. A step with no one factor is
   unexplained, however large its terms' ratios are.
-- If a line has both an exponent and a fraction that are too large, either may be the reason given.
+- If a line is past more than one limit, on exponents, fractions or terms, any may be the reason given.
 - A decimal has at most 18 places, apart from trailing zeros, and its digits have to fit in a numerator.
 - In a problem with more than 64 unknowns, no line is checked.
 - An unexplained step's terms are compared under the factor that fits the most of them. A factor

@@ -49,7 +49,20 @@ Use UTF-8, with one equation on each line and a blank line between problems. `#`
 
 Numerators and denominators go up to 2^63 - 1. The unknowns of a problem, at most 64, share one
 64-bit word, so an exponent can reach 4,294,967,295 with two unknowns, 255 with eight and 63 with ten.
-Only memory limits the number of terms.
+
+**A line has too many terms if expanding it, as it's written, would make more than 100 million terms
+in all, or hold more than 3 million at once.**
+
+- Multiplying m terms by n *makes* m × n. A power is multiplied up from 1 a factor at a time, but
+  that of a single term makes one at most. Dividing or negating is multiplying by a number, and adding
+  makes as many terms as the shorter part has.
+- The terms that are *held* are those of the part that's being worked out, and of earlier parts that
+  are waiting for it, such as the left side. Like terms count as one, and canceled ones don't count.
+
+So `(a + b + ... + j)^15`, which makes 20 million terms and holds 1.3 million, is checked, and so are
+forty factors of `(x + 1)`. The worst lines that we've tried take 22 seconds, or 1.3 GB with a table of
+six million differing terms. Each core may be working on such a line, and reading a line takes memory
+in proportion to its length.
 
 ## Speed
 Problems are checked on all cores as the transcript is read. Set `STET_CORES` to use fewer. Like
@@ -61,10 +74,10 @@ terms are always collected in an open-addressed table keyed by packed exponents,
   (`src/factored.stet`). They're then expanded and compared a band of terms at a time
   (`src/bands.stet`), so an equivalent step never holds all its terms.
 - **The general code** (`src/expansion.stet`) takes everything else, including whatever comes near a
-  limit. It alone decides that a line can't be read or is too large. Before a power or a long
-  product, it tries the terms that are likeliest to overflow, so `(a + b + ... + j)^51` is refused at
-  once. If those fit, it multiplies out in full, which with ten unknowns can take minutes or hours,
-  and gigabytes, even for a line that's then refused.
+  limit. It alone decides that a line can't be read, is too large or has too many terms
+  (`src/budget.stet`), so a large line takes its shortcut only if it's sure to be within that limit
+  (`src/forecast.stet`). Before a power or a long product, the general code tries the terms that are
+  likeliest to overflow, so `(a + b + ... + j)^51` is refused at once.
 
 `python3 bench/loads.py FOLDER` writes these transcripts. The times are on four cores.
 
@@ -112,6 +125,9 @@ accepted a line whose numerators were too large for it, the program would stop w
   general code wouldn't refuse. The bounds of one sum, multiple or product are proved, but not a
   power's, nor that they stay true through a whole line. Tests push a number in a line to the edge of
   what each shortcut accepts, and compare with the general code there.
+- **The limit on terms:** that they're counted as above, and that neither shortcut accepts a line
+  which is past it. `test/runaway.py` tries both numbers to the last term, with and without a shortcut.
+  Memory is only measured by hand.
 - **Reading a line,** on either path, and that one which can be read and fits is never refused.
 - **Looking ahead for an overflow:** that it refuses only what multiplying out would.
 - **The report:** which lines are compared, its wording and order, the tally and the exit codes, and

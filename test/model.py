@@ -15,6 +15,7 @@ from fractions import Fraction
 
 LARGEST = 2**63 - 1
 EXPONENT, FRACTION = "an exponent is too large", "a numerator or denominator is too large"
+MOST_MADE, TOO_MANY = 100_000_000, "it has too many terms to expand"
 
 
 # Reading
@@ -88,12 +89,19 @@ def fits(number):
 
 class Expansion:
     """Some sums of like terms fit in one order and not in another. The program may refuse a line
-    that has one, and only then is `may_overflow` set. Every other line has just one verdict."""
+    that has one, and only then is `may_overflow` set. Every other line has just one verdict.
+
+    The limit on the terms that are held at once is out of this model's reach: see runaway.py."""
 
     def __init__(self, unknowns):
-        self.unknowns, self.may_overflow = unknowns, False
+        self.unknowns, self.may_overflow, self.made = unknowns, False, 0
         self.constant = (0,) * len(unknowns)
         self.highest = 2 ** (64 // max(len(unknowns), 1)) - 1
+
+    def make(self, count):
+        self.made += count
+        if self.made > MOST_MADE:
+            raise Refused(TOO_MANY)
 
     def collect(self, terms):
         groups = {}
@@ -112,14 +120,17 @@ class Expansion:
         return {powers: sum(amounts) for powers, amounts in groups.items() if sum(amounts)}
 
     def product(self, a, b):
+        self.make(len(a) * len(b))
         return self.collect((tuple(map(sum, zip(p, q))), a[p] * b[q]) for p in a for q in b)
 
     def power(self, base, exponent):
         is_too_high = any(max(powers, default=0) * exponent > self.highest for powers in base)
         try:
             if len(base) <= 1 and exponent > 1:
-                half = self.power(base, exponent // 2)
-                return self.product(self.product(half, half), self.power(base, exponent % 2))
+                made, half = self.made, self.power(base, exponent // 2)
+                raised = self.product(self.product(half, half), self.power(base, exponent % 2))
+                self.made = made + len(base)
+                return raised
             raised = {self.constant: Fraction(1)}
             for _ in range(exponent):
                 raised = self.product(raised, base)
@@ -134,9 +145,11 @@ class Expansion:
             case ("unknown", unknown):
                 return {tuple(int(each == unknown) for each in self.unknowns): Fraction(1)}
             case ("-", a):
-                return {powers: -amount for powers, amount in self.of(a).items()}
+                return self.product(self.of(a), {self.constant: Fraction(-1)})
             case ("+", a, b):
-                return self.collect([*self.of(a).items(), *self.of(b).items()])
+                left, right = self.of(a), self.of(b)
+                self.make(min(len(left), len(right)))
+                return self.collect([*left.items(), *right.items()])
             case ("*", a, b):
                 return self.product(self.of(a), self.of(b))
             case ("^", a, exponent):
@@ -264,6 +277,12 @@ def many_terms():
     return pick([f"({a})^5 (({b})^4 + x)", f"({a})^3 - ({b})^3", f"({a})^2 ({b})"])
 
 
+def too_many_terms():
+    """Each of the two factors has 11^4 terms."""
+    factor = "".join(f"({' + '.join(f'{unknown}^{power}' for power in range(11))})" for unknown in "xyzt")
+    return pick([f"({factor})^2", f"({factor})({factor})"])
+
+
 def miscopied(line):
     at = rng.randrange(len(line))
     return line[:at] + pick(["", pick("01x .^()+-*/=_")]) + line[at + rng.randrange(2):]
@@ -302,6 +321,7 @@ KINDS = [
     (40, lambda: problem(lambda: powers_of_sums(SUMS, range(10, 34)), EVERYDAY)),
     (100, lambda: problem(near_exponent_limit, EVERYDAY) + ["a + b + c + d + B + x + y + z = 0"]),
     (12, lambda: problem(many_terms, EVERYDAY)),
+    (2, lambda: ["x = 1", f"{too_many_terms()} = 1", "2x = 2"]),
 ]
 
 problems = [make() for count, make in KINDS for _ in range(count)]

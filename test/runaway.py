@@ -7,6 +7,7 @@ import subprocess
 import sys
 
 TOO_MANY = "  not checked: it has too many terms to expand"
+CHECKED = "  rearrangement of line 1"
 A = "(a+b+c+d+e+f+g+h+i+j)"
 
 
@@ -79,8 +80,24 @@ for side in [
 # However many terms these would have if none were alike, they collect into few.
 for factor in ["(x + 1)", "(x^100 - y^7)", "(b c d e f + 1)", f"({A} + a - 1 - {A})"]:
     count = rng.randint(40, 60)
-    expect_verdict(f"2a + {factor * count} = 8 + {factor}^{count}", "  rearrangement of line 1")
+    expect_verdict(f"2a + {factor * count} = 8 + {factor}^{count}", CHECKED)
 
 # Terms that have canceled cost nothing more.
 part = grid(10**6)
-expect_verdict(f"2a + {'-' * 10**5}({part} - {part}) = 8", "  rearrangement of line 1")
+expect_verdict(f"2a + {'-' * 10**5}({part} - {part}) = 8", CHECKED)
+
+# The limits are exactly README.md's. The numbers that cancel are too large for any shortcut, and
+# make four terms.
+for start, made in [("", 0), ("2^62 - 2^62 + ", 4)]:
+    held = f"({row('x', 2000)}{row('y', 1500)})^0"
+    expect_verdict(f"{start}{held}*2a = 8", CHECKED)
+    expect_verdict(f"{start}2a{held} = 8", TOO_MANY)
+
+    # These are each row's powers from 1 up and its sums, their product, and the rest of the line.
+    made += 2 * (9996 + 9996) + 9997**2 + 4
+    for more, verdict in [(0, CHECKED), (1, TOO_MANY)]:
+        ones = "*1" * (100_000_000 - made + more)
+        expect_verdict(f"{start}({row('x', 9997) * 2})^0{ones}*2a = 8", verdict)
+
+# This never outgrows a short line's table.
+expect_verdict(f"2a + (x + y + 1)^7{'*1' * 3_000_000}*0 = 8", TOO_MANY)
