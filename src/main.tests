@@ -56,6 +56,48 @@ test "a transcript with no steps doesn't pass" with scenarios {
   })
 }
 
+test "a stray blank line doesn't hide a step" with scenarios {
+  with_tool(() => {
+    expect run_command("", input: "2x = 8\nx = 4\n\nx = 5").exit_code == 2
+    expect run_command("", input: "2x = 8\nx = 4\n\n# f. 3v\nx = 5\n\nx/0 = 1\n") == CommandResult {
+      exit_code: 2,
+      stdout: """
+        line 1: 2x = 8
+        line 2: x = 4
+          scaling of line 1 by 1/2
+
+        line 5: x = 5
+          not checked: it's the only equation in its problem
+
+        line 7: x/0 = 1
+          not checked: it divides by zero
+
+        0 rearrangements, 1 scaling, 0 unexplained, 2 not checked
+
+        """,
+    }
+  })
+}
+
+test "each line of a double-spaced transcript is reported, with a hint" with scenarios {
+  with_tool(() => {
+    expect run_command("", input: "2x = 8\n\nx = 4\n") == CommandResult {
+      exit_code: 2,
+      stdout: """
+        line 1: 2x = 8
+          not checked: it's the only equation in its problem
+
+        line 3: x = 4
+          not checked: it's the only equation in its problem
+
+        0 rearrangements, 0 scalings, 0 unexplained, 2 not checked
+
+        """,
+      stderr: "stepcheck: no steps to check: a step is two equations with no blank line between\n",
+    }
+  })
+}
+
 test "bytes that aren't UTF-8 spoil only their own equation" with scenarios {
   with_tool(() => {
     scenarios.write_file("latin", concat(["x = 1 # ", [0xe9], "\nx", [0xb2], " = 1\n1 = x"]))
