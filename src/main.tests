@@ -182,3 +182,40 @@ test "batches divide a transcript as the plain version does" (size: u8) with sce
     expect run_command("", input: input).stdout == plain.output(input)
   })
 }
+
+// These are equivalent. One takes each shortcut, and one the general code.
+const sound_lines: List<Text> = ["2x = 2", "x + (x + 1)^12 = 1 + (1 + x)^12", "x − 1 = 0"]
+
+type ProblemSize = Int where 1 <= it <= 3
+type ProblemSizes = List<ProblemSize> where it.size <= 5
+
+test "every equation is in a step, or else its problem has a line that's not checked" (
+  sizes: ProblemSizes,
+  has_mistakes: Bool,
+) with scenarios {
+  choices = if has_mistakes { sound_lines + ["x/0 = 1", "x ="] } else { sound_lines }
+  input = sizes
+    .map(
+      size => List
+        .filled_by(size, _ => {
+          sim.one_of(choices) + sim.one_of(["\n", " # aside\n", "\n# note\n"])
+        })
+        .join("")
+    )
+    .join("\n")
+
+  trace(input)
+  with_tool(() => {
+    ran = run_command("", input: input)
+    reports = ran.stdout.split_text("\n\n").map(part => "{part}\n")
+    expect reports.size == sizes.size + 1
+    for at, size in sizes {
+      (steps, unchecked) = (reports[at].count(" of line "), reports[at].count("not checked: "))
+      expect if size == 1 { unchecked == 1 } else { steps == max(size - unchecked - 1, 0) }
+    }
+
+    is_all_compared = not sizes.is_empty() and not ran.stdout.contains("not checked: ")
+    expect ran.exit_code == if is_all_compared { 0 } else { 2 }
+    expect ran.stderr.contains("no steps to check") == sizes.all(size => size == 1)
+  })
+}
