@@ -14,8 +14,6 @@
   a part at a time. Both sides are still expanded in full, into tables keyed by packed exponents.
 - **Should `x^1/2` and `1e-5` be refused as doubtful?** They're read as half of x and as e - 5, though
   a transcriber may mean a root and 0.00001.
-- **Should a problem with only one equation be pointed out?** It has no step, so it passes. A stray
-  blank line therefore hides the step across it, and the exit code can still be 0.
 - **Should a lone CR or U+2028 end a line?** Only LF and CR LF do. So after a `#`, an equation that
   follows one of those is part of the comment, and is left out with no warning.
 - **Should Arabic-Indic digits, vowel marks and direction marks be read?** A line with one is
@@ -32,6 +30,8 @@
 7. The report is the same on any number of cores, and whether or not a shortcut applies. Which lines
    are refused depends only on the transcript, and never on the clock or the free memory.
 8. A line with too many terms is reported by its number, and the lines after it are still checked.
+9. Every equation in the transcript appears in the report, and exit code 0 means that each was
+   compared with another.
 
 ## Other rules
 - The report is written while the transcript is still being read, a batch of problems at a time. So

@@ -40,6 +40,9 @@ checked or there are no steps, and 3 if the report couldn't be written (141 if a
 ## Writing a transcript
 Use UTF-8, with one equation on each line and a blank line between problems. `#` starts a comment.
 
+An equation that's alone in its problem is reported as not checked. **A stray blank line with two
+equations on each side can't be noticed:** it makes two problems, and the step across it isn't checked.
+
 - **Numbers** are whole or decimal, and exact. Write two and a half as `5/2`, `2.5` or `(2 + 1/2)`.
 - **An unknown** is one letter of any script, perhaps with a subscript: `x`, `ش`, `x_1`, `x₁`. So `xy`
   is x times y, and a word such as `mal` is m times a times l.

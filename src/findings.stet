@@ -7,6 +7,7 @@ pub data Tally {
   scalings: Int = 0,
   unexplained: Int = 0,
   not_checked: Int = 0,
+  has_steps: Bool = false,  // Some problem has two lines, whether or not they could be checked.
 }
 
 pub Tally is Shown {
@@ -21,6 +22,7 @@ pub fn Tally.add(edit self, other: Tally) {
   @scalings += other.scalings
   @unexplained += other.unexplained
   @not_checked += other.not_checked
+  @has_steps = @has_steps or other.has_steps
 }
 
 pub data Findings { text: List<u8> = [], tally: Tally = Tally {} }
@@ -34,6 +36,17 @@ pub inline fn Findings.add_line(edit self, number: Int, printable: [u8]) {
 pub fn Findings.add_not_checked(edit self, reason: Str) {
   @tally.not_checked += 1
   @text.extend("  not checked: {reason}\n")
+}
+
+// Follows a problem's lines, if it has any, with a blank one. A lone line that wasn't expanded has
+// already been given its reason.
+pub inline fn Findings.end_problem(edit self, line_count: Int, was_any_expanded: Bool) {
+  if line_count == 1 and was_any_expanded {
+    @add_not_checked("it's the only equation in its problem")
+  }
+
+  if line_count > 1 { @tally.has_steps = true }
+  if line_count > 0 { @text.push('\n') }
 }
 
 // Labels the step from the line whose number is `source`.

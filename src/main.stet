@@ -57,7 +57,7 @@ fn main() -> u8 {
   }
 
   // A double-spaced transcript has no steps, and mustn't pass for one without slips.
-  if tally == Tally {} {
+  if not tally.has_steps {
     return io.report(
       2,
       "stepcheck: no steps to check: a step is two equations with no blank line between",

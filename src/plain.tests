@@ -53,6 +53,10 @@ fn check_problem(lines: [Line], edit tally: Tally) -> Text {
       letters = alphabet
         else fail NotChecked { reason: "this problem has more than {monomial.word_bits} unknowns" }
       current = Expanded { line_number: line.number, terms: expand(letters, readings[at]) }
+      if lines.size == 1 {
+        fail NotChecked { reason: "it's the only equation in its problem" }
+      }
+
       if previous is some(before) { report.add(check_step(letters, before, current, edit tally)) }
       previous = current
     } catch e {

@@ -25,9 +25,7 @@ pub fn check_batch(batch: Batch) -> Findings {
   while place.at < batch.text.size {
     if short.check(batch, edit place, edit found) { continue }
 
-    lines = transcript.next_problem(batch, edit place)
-    check_problem(lines, edit found)
-    if not lines.is_empty() { found.text.push('\n') }
+    check_problem(transcript.next_problem(batch, edit place), edit found)
   }
 
   found
@@ -61,6 +59,8 @@ fn check_problem(lines: [Line], edit found: Findings) {
       found.add_not_checked(e.reason)
     }
   }
+
+  found.end_problem(lines.size, was_any_expanded: previous is not none)
 }
 
 fn read(text: Str) -> Reading {

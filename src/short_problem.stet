@@ -54,7 +54,7 @@ inline fn ShortChecker.check_or_decline(
   edit found: Findings,
 ) -> Place {
   @letters.make_room()
-  var at = start.at, number = start.line_number, previous: Int? = none, turn = 0
+  var at = start.at, number = start.line_number, previous: Int? = none, turn = 0, line_count = 0
   while at < text.size {
     at = skip_spaces(text, at)
     is_blank = text[at] is '\n' | '\r'
@@ -71,13 +71,14 @@ inline fn ShortChecker.check_or_decline(
       }
 
       (previous, turn) = (number, 1 - turn)
+      line_count += 1
     }
 
     (at, number) = (after_line_end(text, at), number + 1)
     if is_blank and previous is not none { break }
   }
 
-  if previous is not none { found.text.push('\n') }
+  found.end_problem(line_count, was_any_expanded: previous is not none)
   Place { at, line_number: number }
 }
 

@@ -218,6 +218,8 @@ def check_problem(lines, first_number, report, tally):
         expansion, reasons = Expansion(unknowns), ()
         try:
             terms = expansion.of(read(line))
+            if len(lines) == 1:
+                raise Refused("it's the only equation in its problem")
         except Refused as refused:
             reasons = refused.args
 
@@ -317,6 +319,7 @@ KINDS = [
     (200, lambda: problem(lambda: formula(SCRIPTS, 1), SCRIPTS)),
     (500, lambda: problem(lambda: formula(EXTREME, 1), EXTREME)),
     (400, tied_factors),
+    (100, lambda: problem(lambda: formula(pick([EVERYDAY, EXTREME]), 1), EVERYDAY, slips=0.1)[:1]),
     (100, lambda: problem(lambda: powers_of_sums(SUMS, range(6)), EVERYDAY)),
     (40, lambda: problem(lambda: powers_of_sums(SUMS, range(10, 34)), EVERYDAY)),
     (100, lambda: problem(near_exponent_limit, EVERYDAY) + ["a + b + c + d + B + x + y + z = 0"]),
