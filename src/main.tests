@@ -98,6 +98,54 @@ test "each line of a double-spaced transcript is reported, with a hint" with sce
   })
 }
 
+test "a comment doesn't swallow the equation after a lone CR" with scenarios {
+  with_tool(() => {
+    expect run_command("", input: "2x = 8\r\nx = 4 # halve\rx = 5\n") == CommandResult {
+      exit_code: 1,
+      stdout: """
+        line 1: 2x = 8
+        line 2: x = 4
+          scaling of line 1 by 1/2
+        line 3: x = 5
+          unexplained: not a rearrangement or scaling of line 2, though it may be sound
+          terms of left - right that differ (1 in agreement):
+            term      line 2  line 3
+            constant      -4      -5
+
+        0 rearrangements, 1 scaling, 1 unexplained, 0 not checked
+
+        """,
+    }
+  })
+}
+
+test "the rarer line endings count in line numbers, and make blank lines" with scenarios {
+  input = "2x = 8 # a\u{2028}x = 4 # b\u{2029}\u{2029}3y = 6 # c\u{85}y = 2 # d\u{b}y + 1 = 3\r\r"
+    + "z = 1\r2z = 2\r"
+  with_tool(() => {
+    expect run_command("", input: input) == CommandResult {
+      stdout: """
+        line 1: 2x = 8
+        line 2: x = 4
+          scaling of line 1 by 1/2
+
+        line 4: 3y = 6
+        line 5: y = 2
+          scaling of line 4 by 1/3
+        line 6: y + 1 = 3
+          rearrangement of line 5
+
+        line 8: z = 1
+        line 9: 2z = 2
+          scaling of line 8 by 2
+
+        1 rearrangement, 3 scalings, 0 unexplained, 0 not checked
+
+        """,
+    }
+  })
+}
+
 test "bytes that aren't UTF-8 spoil only their own equation" with scenarios {
   with_tool(() => {
     scenarios.write_file("latin", concat(["x = 1 # ", [0xe9], "\nx", [0xb2], " = 1\n1 = x"]))
