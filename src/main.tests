@@ -267,3 +267,41 @@ test "every equation is in a step, or else its problem has a line that's not che
     expect ran.stderr.contains("no steps to check") == sizes.all(size => size == 1)
   })
 }
+
+const line_endings: List<Text> = ["\n", "\r\n", "\r", "\u{b}", "\u{85}", "\u{2028}", "\u{2029}"]
+
+// The last two have a form feed, and characters that share bytes with a line ending.
+const line_texts: List<Text> = [
+  "",
+  "",
+  " \t",
+  "x = 1",
+  "2x = 2 # aside",
+  "x² − 1 = 0",
+  "# note",
+  "x = 1 # \u{c}x = 2",
+  "م = 1 # م Å \u{2027} \u{2068} … \u{1028} x = 2",
+]
+
+test "the report is the same whichever endings its lines have" (size: u8) with scenarios {
+  usual = sim.one_of(line_endings)
+  var input = "", with_feeds = ""
+  for _ in 0..size {
+    line = sim.one_of(line_texts)
+    var ending = if Sim.below(3) == 0 { sim.one_of(line_endings) } else { usual }
+    input += line
+
+    // Straight after a lone CR, an LF wouldn't be an ending of its own.
+    if input.ends_with("\r") and ending == "\n" { ending = "\r\n" }
+    input += ending
+    with_feeds += "{line}\n"
+  }
+
+  trace(input)
+  last = sim.one_of(line_texts)
+  with_tool(() => {
+    ran = run_command("", input: input + last)
+    expect ran == run_command("", input: with_feeds + last)
+    expect ran.stdout == plain.output(with_feeds + last)
+  })
+}
