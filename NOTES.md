@@ -14,8 +14,6 @@
   a part at a time. Both sides are still expanded in full, into tables keyed by packed exponents.
 - **Should `x^1/2` and `1e-5` be refused as doubtful?** They're read as half of x and as e - 5, though
   a transcriber may mean a root and 0.00001.
-- **Should a lone CR or U+2028 end a line?** Only LF and CR LF do. So after a `#`, an equation that
-  follows one of those is part of the comment, and is left out with no warning.
 - **Should Arabic-Indic digits, vowel marks and direction marks be read?** A line with one is
   reported as not checked. They could be read as digits, and the marks ignored.
 

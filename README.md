@@ -39,6 +39,7 @@ checked or there are no steps, and 3 if the report couldn't be written (141 if a
 
 ## Writing a transcript
 Use UTF-8, with one equation on each line and a blank line between problems. `#` starts a comment.
+A line ends at LF, CR LF, a lone CR, U+000B, U+0085, U+2028 or U+2029, but not at a form feed.
 
 An equation that's alone in its problem is reported as not checked. **A stray blank line with two
 equations on each side can't be noticed:** it makes two problems, and the step across it isn't checked.

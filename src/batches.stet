@@ -1,8 +1,13 @@
 // Cuts a transcript into batches of whole problems as it's read, so that cores can share it.
 import io
+import ./line_endings
 
-// Every line of the text ends with a line feed.
-pub data Batch { first_line: Int, text: List<u8> }
+// Every line of the text ends with LF or CR LF, whatever it ended with in the transcript.
+pub type Batch { pub readonly first_line: Int, pub readonly text: List<u8> }
+
+pub fn Batch.new(first_line: Int, lines: [u8]) -> Batch {
+  Batch { first_line, text: line_endings.with_line_feeds(lines) }
+}
 
 pub type Batches { input: io.Reader, next_line: Int = 1 }
 
@@ -25,8 +30,7 @@ pub fn Batches.next(edit self) -> Batch? {
     for _ in 0..2 { text = text.strip_prefix(byte_order_mark) else text }
   }
 
-  var batch = Batch { first_line: @next_line, text: copy text }
-  if not batch.text.ends_with("\n") { batch.text.push('\n') }
+  batch = Batch(@next_line, text)
   @input.skip(size)
   @next_line += count_lines(batch.text)
   batch
@@ -38,9 +42,11 @@ fn Batches.end_of_problem(edit self, after: Int) -> Int {
   var at = after, is_blank = false
   while @input.fill(at + 1) > at {
     byte = @input.buffered()[at]
-    at += 1
-    if byte == '\n' and is_blank { return at }
-    is_blank = byte == '\n' or (is_blank and byte is ' ' | '\t' | '\r')
+    _ = @input.fill(at + line_endings.bytes_to_decide(byte))
+    ending = line_endings.size_at_start(@input.buffered()[at..])
+    at += max(ending, 1)
+    if ending > 0 and is_blank { return at }
+    is_blank = ending > 0 or (is_blank and byte is ' ' | '\t')
   }
 
   @input.buffered().size

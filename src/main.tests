@@ -208,6 +208,18 @@ test "a read that fails partway leaves the problems before it, no tally, and exi
   expect Log.lines == [`stepcheck: "standard input": access is denied`]
 }
 
+test "a problem is reported once its blank line is read, however the reads cut its endings"
+    with Env = FakeEnv.new(),
+      Log = FakeLog.new(),
+      Stdout, Console = FakeStdout.new(),
+      Fs, Disk, FileInfo, FileControl = FakeDisk.new() {
+  input = "{" ".repeat(each(0..7))}x = 1\n1 = x\n\nx".replace("\n", each(line_endings))
+  with Stdin = FailingStdin { unread: copy input.bytes } { expect main() == 2 }
+
+  expect Stdout.out.utf8_lossy()
+    == "line 1: x = 1\nline 2: 1 = x\n  rearrangement of line 1, with the sides exchanged\n\n"
+}
+
 const scraps: List<Text> = [
   "x = 1\n",
   "2x = 2",

@@ -20,7 +20,11 @@ pub fn output(contents: [u8]) -> Text {
 }
 
 fn problems(contents: [u8]) -> List<List<Line>> {
-  whole_text = contents.utf8_lossy()
+  var whole_text = contents.utf8_lossy()
+  for ending in ["\r\n", "\r", "\u{b}", "\u{85}", "\u{2028}", "\u{2029}"] {
+    whole_text = whole_text.replace(ending, "\n")
+  }
+
   var found = List<List<Line>>(), current = List<Line>()
   for at, line in whole_text.trim_prefix("\u{feff}").lines() {
     (text, comment) = line.cut('#')

@@ -10,7 +10,7 @@ fn summary(texts: [Str]) -> Text {
 }
 
 fn output(transcript: Str) -> Text {
-  found = check_batch(Batch { first_line: 1, text: concat([transcript, "\n"]) })
+  found = check_batch(Batch(1, transcript))
   "{found.text.utf8_lossy()}{found.tally}\n"
 }
 
@@ -94,7 +94,7 @@ test "made-up problems get the plain version's report" (is_extreme: Bool) {
 
 fn is_short(transcript: Str) -> Bool {
   var short = ShortChecker(), place = Place { at: 0, line_number: 1 }, found = Findings {}
-  short.check(Batch { first_line: 1, text: concat([transcript, "\n"]) }, edit place, edit found)
+  short.check(Batch(1, transcript), edit place, edit found)
 }
 
 test "a problem that's only just short gets the plain version's report" {

@@ -32,10 +32,7 @@ pub fn next_problem(batch: Batch, edit place: Place) -> List<Line> {
 }
 
 test "blank lines divide problems, and comments don't" {
-  batch = Batch {
-    first_line: 1,
-    text: copy "# title\r\n\r\na # f. 3r\r\n# aside\n b\n \u{a0}\n\nc\n\n".bytes,
-  }
+  batch = Batch(1, "# title\r\n\r\na # f. 3r\r\n# aside\n b\n \u{a0}\n\nc\n\n")
 
   var place = Place { at: 0, line_number: 1 }
   expect next_problem(batch, edit place)

@@ -80,6 +80,11 @@ awk 'BEGIN {
 }' > expected
 cat many | STET_CORES=4 "$PROGRAM" | sed '$d' | cmp - expected
 
+# So it is with CR LF, CR, U+000B, U+0085, U+2028 or U+2029 at the end of each line.
+for ending in '\r\n' '\r' '\013' '\302\205' '\342\200\250' '\342\200\251'; do
+  LC_ALL=C awk -v ORS="$ending" '{ print }' many | STET_CORES=4 "$PROGRAM" | sed '$d' | cmp - expected
+done
+
 # These products are too large, and each would take billions of steps to multiply out.
 sum='(a + b + c + d + e + f + g + h + i + j)'
 printf '%s\n' "$sum^13 $sum^13 = 1" "$sum^10 (a + b + c + d + e + f + g + h + i + j^6)^9 = 1" > refused
