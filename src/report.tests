@@ -169,3 +169,26 @@ test "a table's columns line up under letters of any width" {
     "{each("天", "ش", "𝑥")}^12 元^34 y + 2a + 4b = 1\n{each("a + 2b", "2a")} = 1000000/7\n"
   expect output(transcript) == plain.output(transcript)
 }
+
+test "a square root isn't read as a half" {
+  expect summary(["x = 16", "x^1/2 = 8", "x¹ ÷ 2 = 8", "2x^1 / 3 = 8", "(x^1)/2 = 8"]) == """
+    not checked: column 2: this exponent may be meant as a fraction
+    not checked: column 2: this exponent may be meant as a fraction
+    not checked: column 3: this exponent may be meant as a fraction
+    scaling of line 1 by 1/2
+    0 rearrangements, 1 scaling, 0 unexplained, 3 not checked
+    """
+}
+
+test "other powers can still be divided, and 1e-5 is still e - 5" {
+  expect summary([
+    "x^2/2 = 8\nx^2 = 16\n",
+    "x^3/2 + x^11/2 = 1\nx^3 + x^11 = 2\n",
+    "x = 1e-5\nx + 5 = e\n",
+  ]) == """
+    scaling of line 1 by 2
+    scaling of line 4 by 2
+    rearrangement of line 7
+    1 rearrangement, 2 scalings, 0 unexplained, 0 not checked
+    """
+}
