@@ -192,3 +192,34 @@ test "other powers can still be divided, and 1e-5 is still e - 5" {
     1 rearrangement, 2 scalings, 0 unexplained, 0 not checked
     """
 }
+
+// The spaces at the end leave room for the short reader's quickest way with a term.
+test "an exponent is doubtful just when it's 1 and a division sign comes next" {
+  base = each("x", "3x", "4", "(x + 1)", "1 + y/2", "2^2/3 x", "ش_1", "(x + y)^9 x")
+  (exponent, is_one) = each(
+    ("^1", true),
+    ("¹", true),
+    ("^ 1", true),
+    ("^01", true),
+    ("^0", false),
+    ("^2", false),
+    ("³", false),
+    ("^11", false),
+    ("²¹", false),
+    ("^10", false),
+  )
+
+  for space in ["", " ", "  ", "\t", "\u{a0}"] {
+    for sign in ["/", "÷", "*", "+"] {
+      start = "y = {base}{space}"
+      report = summary(["x = y", "{start}{exponent}{space}{sign}{space}2{" ".repeat(32)}"])
+      if is_one and sign is "/" | "÷" {
+        expect report.starts_with(
+          "not checked: column {start.char_count() + 1}: this exponent may be meant as a fraction\n"
+        )
+      } else {
+        expect report.ends_with(", 0 not checked")
+      }
+    }
+  }
+}
