@@ -1,21 +1,7 @@
 # Notes
 
 ## Open questions about the spec
-- **Is exchanging the two sides a rearrangement or a scaling by -1?** The collected terms can't tell
-  the two apart. It's called a rearrangement, since moving every term across does the same.
-- **Should roots, and division by an unknown, be understood?** Both are common in the sources, but
-  neither expands into terms with whole exponents. Such a line is reported as not checked.
-- **Does `10/2x` mean (10/2)x or 10/(2x)?** It's read as the first, since `1/2x` is the usual way to
-  transcribe "half a thing".
-- **How large is "too large to hold"?** A numerator or a denominator may reach 2^63 - 1. The unknowns
-  of a problem share one 64-bit word equally, so the largest exponent depends on how many there are.
-- **Does the spec's method allow rewriting a line before it's expanded?** It's taken to. `A^m A^n`
-  becomes `A^(m + n)`, a table's fractions may share one denominator, and a large line is collected
-  a part at a time. Both sides are still expanded in full, into tables keyed by packed exponents.
-- **Should `x^1/2` and `1e-5` be refused as doubtful?** They're read as half of x and as e - 5, though
-  a transcriber may mean a root and 0.00001.
-- **Should Arabic-Indic digits, vowel marks and direction marks be read?** A line with one is
-  reported as not checked. They could be read as digits, and the marks ignored.
+None.
 
 ## Rules that must always hold
 1. Two lines are called equivalent only when their collected terms agree exactly, up to one nonzero
@@ -52,3 +38,9 @@
 - Doubtful notation is refused: `x2`, `2 1/2`, `x^2^3`, `+x`, `.5` and `a = b = c`. The letters `sqrt`,
   `cbrt` and `root`, in either case, are never a product.
 - A line with only a comment doesn't end a problem.
+- `10/2x` is (10/2)x, and `1e-5` is e - 5.
+- An exponent of 1 before a division sign is refused on any base and however it's written, as in
+  `4^1/2`, `(x + 1)^ 1/2` and `x^01/2`.
+- A line with an Arabic-Indic digit, a vowel mark or a direction mark is reported as not checked.
+- A problem's only line gets one reason: that it can't be read or expanded, or else that it's alone.
+- The hint that there are no steps is given just when no problem has two lines, checked or not.

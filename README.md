@@ -49,6 +49,8 @@ equations on each side can't be noticed:** it makes two problems, and the step a
   is x times y, and a word such as `mal` is m times a times l.
 - **Signs** are `+ - * / ( )`, or `− – × · ⋅ ÷`. Powers are whole numbers: `x^2` or `x²`.
 - **Products and quotients go from left to right,** so `1/2x` is half of x.
+- **An exponent of 1 before a division sign,** as in `x^1/2` or `x¹ ÷ 2`, may be meant as a root, and
+  is reported as not checked. `x^2/2`, `x^3/2`, `x^11/2` and `(x^1)/2` are quotients.
 - **Roots, and division by an unknown,** are reported as not checked.
 
 Numerators and denominators go up to 2^63 - 1. The unknowns of a problem, at most 64, share one
@@ -134,8 +136,9 @@ accepted a line whose numerators were too large for it, the program would stop w
   Memory is only measured by hand.
 - **Reading a line,** on either path, and that one which can be read and fits is never refused.
 - **Looking ahead for an overflow:** that it refuses only what multiplying out would.
-- **The report:** which lines are compared, its wording and order, the tally and the exit codes, and
-  that it's the same on any number of cores and after a shortcut declines.
+- **The report:** where lines and problems end, that every equation appears, which are compared,
+  its wording and order, the tally and the exit codes, and that it's the same on any number of cores
+  and after a shortcut declines.
 - **That a read which fails partway** leaves no tally and exits with 2.
 
 Whole reports are compared with two slow versions, on generated transcripts that include ones near

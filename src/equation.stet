@@ -100,6 +100,12 @@ fn Parser.close_parenthesis(edit self) -> Token {
 fn Parser.optional_power(edit self) -> Token {
   token = @tokens.next()
   :power(exponent) = token else return token
+
+  // Nobody writes x^1/2 for half of x.
+  if exponent == 1 and @tokens.is_division_next() {
+    fail @tokens.error("this exponent may be meant as a fraction")
+  }
+
   @operations.push(:power(exponent))
   @tokens.next()
 }

@@ -23,8 +23,8 @@ test "the least budget that the forecast allows is enough for the general code" 
 ) {
   line = List
     .filled_by(2, _ => match kind {
-      :everyday => random_text.formula(random_text.everyday, 2)
-      :extreme => random_text.formula(random_text.extreme, 1)
+      :everyday => random_text.readable_formula(random_text.everyday, 2)
+      :extreme => random_text.readable_formula(random_text.extreme, 1)
       :powers => random_text.powers_of_sums(false)
     })
     .join(" = ")

@@ -44,7 +44,7 @@ test "what the general code refuses is declined" {
 
 test "an accepted line has the general code's terms" (is_extreme: Bool) {
   style = if is_extreme { random_text.extreme } else { random_text.everyday }
-  line = "{random_text.formula(style, 2)} = {random_text.formula(style, 1)}"
+  line = "{random_text.readable_formula(style, 2)} = {random_text.readable_formula(style, 1)}"
   trace(line)
   _ = has_general_terms(line)
 }

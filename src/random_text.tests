@@ -32,6 +32,11 @@ pub fn formula(style: Style, depth: Int) -> Text {
   text
 }
 
+// A formula may have ^1 just before a division, which is refused. This one has the same values.
+pub fn readable_formula(style: Style, depth: Int) -> Text {
+  formula(style, depth).replace("^1/", "^1*1/")
+}
+
 fn factor(style: Style, depth: Int) -> Text {
   base = if depth > 0 and Sim.below(3) == 0 {
     "({formula(style, depth - 1)})"
@@ -96,10 +101,10 @@ pub fn powers_of_sums(is_near_limit: Bool) -> Text {
   sim.one_of([
     "{a}({b} + {number})",
     "({a} - {number})({b} + {c})",
-    "{a}{b}/7 - {c}({number})",
+    "({a}{b})/7 - {c}({number})",
     "({a} + {number})^2 - {b}",
     "({number})({a})^3 + {b}{c}",
-    "(x + 2y + 1)^{usual_exponent} (4 - 2x + 2y)^{usual_exponent}/3 - {a}",
+    "((x + 2y + 1)^{usual_exponent} (4 - 2x + 2y)^{usual_exponent})/3 - {a}",
     "{a}({number})({b} - {c})",
   ])
 }

@@ -269,6 +269,7 @@ inline fn exponent(text: [u8], edit at: Size) -> Int {
   }
 
   at = skip_spaces(text, at + 2)
+  if times == 1 and text[at] == '/' { fail Declined {} }  // This may be meant as a root.
   times
 }
 

@@ -55,6 +55,12 @@ table sign_token(sign: Char) -> Token? {
   else                     => none
 }
 
+// Looks past any spaces, and leaves the latest token as it is.
+pub fn Tokens.is_division_next(edit self) -> Bool {
+  _ = @input.eat_chars_while(c => c.is_space())
+  @input.peek() is some(sign) and sign_token(sign) is some(:divide)
+}
+
 pub fn Tokens.next(edit self) -> Token {
   _ = @input.eat_chars_while(c => c.is_space())
   @token_start = @input.offset()

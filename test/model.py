@@ -60,6 +60,8 @@ def read(line):
         if raised := accept("²", "³"):
             return ("^", tree, "²³".index(raised) + 2)
         if re.fullmatch(r"\^ *\d+", tokens[0]) and int(tokens[0][1:]) < 2**64:
+            if int(tokens[0][1:]) == 1 and tokens[1] == "/":
+                raise Refused("column ")
             return ("^", tree, int(tokens.pop(0)[1:]))
         return tree
 
