@@ -119,6 +119,8 @@ The proofs are about calls that return. They don't show that the program never p
   for every exponent. The general code refuses a product of two monomials only if it doesn't fit.
 - **Fractions.** In the general code, a sum, product or inverse of fractions is exact and in lowest
   terms. A sum or a product is refused only if it doesn't fit.
+- **Terms.** In the general code, a product that's finished has taken every pair of its terms out of
+  the line's budget without overdrawing it, and no expanded line has more terms than may be held.
 - **The three hash tables.** No table holds a canceled term or two like ones, every term that it
   holds can be found, and adding or canceling one term loses no other.
 
@@ -131,9 +133,9 @@ accepted a line whose numerators were too large for it, the program would stop w
   general code wouldn't refuse. The bounds of one sum, multiple or product are proved, but not a
   power's, nor that they stay true through a whole line. Tests push a number in a line to the edge of
   what each shortcut accepts, and compare with the general code there.
-- **The limit on terms:** that they're counted as above, and that neither shortcut accepts a line
-  which is past it. `test/runaway.py` tries both numbers to the last term, with and without a shortcut.
-  Memory is only measured by hand.
+- **The limit on terms:** the rest of the counting, that a line within the limit isn't refused for it,
+  and that neither shortcut accepts one that's past it. `test/runaway.py` tries both numbers to the
+  last term, with and without a shortcut. Memory is only measured by hand.
 - **Reading a line,** on either path, and that one which can be read and fits is never refused.
 - **Looking ahead for an overflow:** that it refuses only what multiplying out would.
 - **The report:** where lines and problems end, that every equation appears, which are compared,

@@ -78,6 +78,7 @@ spec fn have_values(stack: [TermTable], values: List<Rational>?, point: Point) -
 // equation has to be one of those that the alphabet was made for.
 pub fn Alphabet.expand(self, source: Equation, limits: Budget = Budget {}) -> List<Term> {
   claim if succeeds { @are_terms_of(result, source) }
+  claim if succeeds { result.size <= limits.to_hold }
 
   var stack = List<TermTable>(), budget = limits
   for at in 0..source.operations.size {
@@ -86,6 +87,10 @@ pub fn Alphabet.expand(self, source: Equation, limits: Budget = Budget {}) -> Li
         have_values(stack, @stack_after(source.operations[..at], point), point)
       }
     }
+
+    // Every term on the stack has been taken out of the budget.
+    invariant budget.to_hold + stack.sum(part => part.size) == limits.to_hold
+    invariant stack.is_empty() or budget.to_hold >= 0
 
     budget.release(stack.last_items(source.operations[at].operand_count()).sum(part => part.size))
     @apply(source.operations, at, edit stack, edit budget)

@@ -67,6 +67,10 @@ pub fn product(layout: Layout, a: TermTable, b: TermTable, edit budget: Budget) 
     }
   }
 
+  claim if succeeds {
+    0 <= budget.to_make == (old budget).to_make - a.size * b.size
+  }
+
   if a.size > b.size { return product(layout, b, a, edit budget) }
 
   (column, row) = (a.terms(), b.terms())
