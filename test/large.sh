@@ -48,6 +48,11 @@ line 3: (a + b + c + d + e + f + g + h + i + j)^15 = 1 + a^2 b c d^3 e f g h^2 i
 END
 diff expected found
 
+# Neither forty factors nor 1.3 million terms are too many.
+factors=$(awk 'BEGIN { for (i = 0; i < 40; i++) printf "(x + 1)" }')
+printf '%s\n' "$factors = 0" '(x^2 + 2x + 1)^20 = 0' '' "$sum^15 = 1" "$sum^14 $sum/3 = 1/3" > within
+expect_tally within '1 rearrangement, 1 scaling, 0 unexplained, 0 not checked'
+
 # All but two terms cancel. The exponents step by a Fibonacci number, which a weaker hash clusters.
 awk 'BEGIN {
   printf "(1"
