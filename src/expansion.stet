@@ -121,7 +121,6 @@ inline fn Alphabet.apply(
       have_values(stack, @stack_after(operations[..at + 1], point), point)
     }
   } by {
-    unfold @stack_after(operations[..at + 1], point) 1
     if @stack_after(operations[..at], point) is some(values) and values.size > 0 {
       (right, second) = (values[values.size - 1], (old stack)[values.size - 1].value(point))
       top = stack[stack.size - 1].value(point)

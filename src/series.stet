@@ -31,6 +31,7 @@ pub fn product(a: [Int], b: [Int], base: [WholeTerm]) -> List<Int> {
   var series = List.filled(a.size + b.size - 1, 0)
   proof zeros_add_nothing(series, [], base)
   for i, first in a {
+    // Each earlier factor of `a` has been multiplied by all of `b`.
     invariant every point: Point {
       value(series, base, point) == value(a[..i], base, point) * value(b, base, point)
     }
