@@ -1,6 +1,5 @@
 // Checks the steps of each problem, by a shortcut if there is one, and otherwise by the general
 // code.
-import arrays
 import printf
 import unicode
 import ./batches { Batch }
@@ -136,7 +135,7 @@ fn check_step(alphabet: Alphabet, before: Expanded, after: Expanded, edit found:
 fn add_table(edit text: List<u8>, alphabet: Alphabet, found: Mismatch, before: Int, after: Int) {
   is_scaled = found.factor != fraction.one
   heading: Cells = ["term", "line {before}", "times {found.factor}", "line {after}"]
-  var widths = arrays.map(heading, cell => cell.size)
+  var widths = heading.map(cell => cell.size)
   for row in found.differing {
     for at, cell in cells_of(row, alphabet, found.factor) {
       widths[at] = max(widths[at], unicode.display_width(cell))
@@ -154,12 +153,16 @@ type Cells = [Text; 4]
 const scaled_column = 2
 
 fn cells_of(row: Row, alphabet: Alphabet, factor: Fraction) -> Cells {
-  scaled = row.before.times(factor).map(number => "{number}") else "too large"
+  var scaled = ""
+  if factor != fraction.one {
+    scaled = row.before.times(factor).map(number => "{number}") else "too large"
+  }
+
   [alphabet.name(row.monomial), "{row.before}", scaled, "{row.after}"]
 }
 
 // The term is aligned left, and the numbers right.
-fn add_row(edit text: List<u8>, cells: Cells, widths: [Int; 4], is_scaled: Bool) {
+fn add_row(edit text: List<u8>, cells: Cells, widths: [Int], is_scaled: Bool) {
   text.extend("    ")
   text.extend(unicode.pad_end(cells[0], widths[0]))
   for at in 1..cells.size {
