@@ -15,7 +15,9 @@ None.
    are refused depends only on the transcript, and never on the clock or the free memory.
 8. A line with too many terms is reported by its number, and the lines after it are still checked.
 9. Every equation in the transcript appears in the report, and exit code 0 means that each was
-   compared with another.
+   compared with another or, with `--explain`, is an identity.
+10. A step is called a division or a multiplication only when the polynomial shown makes the two
+    lines' terms agree exactly, and it's never called or counted as a rearrangement or scaling.
 
 ## Other rules
 - The report is written while the transcript is still being read, a batch of problems at a time. So
@@ -28,12 +30,12 @@ None.
   unexplained, however large its terms' ratios are.
 - If a line is past more than one limit, on exponents, fractions or terms, any may be the reason given.
 - A decimal has at most 18 places, apart from trailing zeros, and its digits have to fit in a numerator.
-- In a problem with more than 64 unknowns, no line is checked.
+- In a problem with more than 64 unknowns, no line is checked, not even a side computation.
 - An unexplained step's terms are compared under the factor that fits the most of them. A factor
   other than 1 or -1 needs two terms, and mustn't be too large to hold. A tie goes to 1, then -1,
   then the highest term's factor.
 - Terms are listed by falling powers of the unknowns, which are taken in Unicode order. `X` isn't `x`.
-- One identity after another, such as `0 = 0` and `x = x`, is a rearrangement.
+- Without `--explain`, one identity after another, such as `0 = 0` and `x = x`, is a rearrangement.
 - Anything to the power 0 is 1, even 0. A divisor may have unknowns if they all cancel.
 - Doubtful notation is refused: `x2`, `2 1/2`, `x^2^3`, `+x`, `.5` and `a = b = c`. The letters `sqrt`,
   `cbrt` and `root`, in either case, are never a product.
@@ -44,3 +46,10 @@ None.
 - A line with an Arabic-Indic digit, a vowel mark or a direction mark is reported as not checked.
 - A problem's only line gets one reason: that it can't be read or expanded, or else that it's alone.
 - The hint that there are no steps is given just when no problem has two lines, checked or not.
+- With `--explain`, a line that can't be read or expanded is never a side computation. The letters of
+  a side computation, as in `y = y`, still count among its problem's unknowns.
+- A step whose one factor is too large to hold is not checked, and isn't tried as a division.
+- A second solution needs a polynomial with an unknown in it too, so going back to the line that was
+  divided, or to a scaling of it, isn't a division of that line.
+- A try is also too large if a value along the way is. So `x^100 = 1` and then `x = 3` gets the note,
+  though there's no such polynomial. It's left out if the highest terms alone rule one out.
