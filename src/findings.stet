@@ -5,21 +5,30 @@ import ./step { Label }
 pub data Tally {
   rearrangements: Int = 0,
   scalings: Int = 0,
+  divisions: Int = 0,
+  multiplications: Int = 0,
+  identities: Int = 0,
   unexplained: Int = 0,
   not_checked: Int = 0,
   has_steps: Bool = false,  // Some problem has two lines, whether or not they could be checked.
 }
 
-pub Tally is Shown {
-  fn text(self) -> Text {
-    "{@rearrangements.with_noun("rearrangement")}, {@scalings.with_noun("scaling")}, "
-      + "{@unexplained.with_commas()} unexplained, {@not_checked.with_commas()} not checked"
+pub fn Tally.summary(self, is_explaining: Bool = false) -> Text {
+  var text = "{@rearrangements.with_noun("rearrangement")}, {@scalings.with_noun("scaling")}, "
+  if is_explaining {
+    text += "{@divisions.with_noun("division")}, {@multiplications.with_noun("multiplication")}, "
+      + "{@identities.with_noun("identity", "identities")}, "
   }
+
+  text + "{@unexplained.with_commas()} unexplained, {@not_checked.with_commas()} not checked"
 }
 
 pub fn Tally.add(edit self, other: Tally) {
   @rearrangements += other.rearrangements
   @scalings += other.scalings
+  @divisions += other.divisions
+  @multiplications += other.multiplications
+  @identities += other.identities
   @unexplained += other.unexplained
   @not_checked += other.not_checked
   @has_steps = @has_steps or other.has_steps
@@ -38,13 +47,26 @@ pub fn Findings.add_not_checked(edit self, reason: Str) {
   @text.extend("  not checked: {reason}\n")
 }
 
-// Follows a problem's lines, if it has any, with a blank one. A lone line that wasn't expanded has
-// already been given its reason.
-pub inline fn Findings.end_problem(edit self, line_count: Int, was_any_expanded: Bool) {
-  if line_count == 1 and was_any_expanded {
-    @add_not_checked("it's the only equation in its problem")
-  }
+// Side computations may have been reported since the lone line, which ends at this offset.
+pub fn Findings.add_alone(edit self, line_end: Int) {
+  later = @text.split_off(line_end)
+  @add_not_checked("it's the only equation in its problem")
+  @text.extend(later)
+}
 
+// The value is what left minus right comes to.
+pub fn Findings.add_side_computation(edit self, value: Fraction) {
+  if value.is_zero() {
+    @tally.identities += 1
+    @text.extend("  identity\n")
+  } else {
+    @tally.unexplained += 1
+    @text.extend("  unexplained: left - right comes to {value}\n")
+  }
+}
+
+// Follows a problem's lines, if it has any, with a blank one.
+pub inline fn Findings.end_problem(edit self, line_count: Int) {
   if line_count > 1 { @tally.has_steps = true }
   if line_count > 0 { @text.push('\n') }
 }

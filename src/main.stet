@@ -1,4 +1,4 @@
-// stepcheck [FILE]
+// stepcheck [--explain] [FILE]
 import cli
 import cores
 import io
@@ -12,6 +12,7 @@ import ./report
 // A # starts a comment. Exits with 0 if every step is explained, 1 if a step is unexplained, and
 // 2 if something couldn't be checked.
 data Options {
+  explain: Bool,          // follow each problem through to its answer
   file: cli.FileOrDash?,  // the transcript, or standard input if there's none
 }
 
@@ -24,21 +25,21 @@ fn write(bytes: [u8]) {
 }
 
 // Each batch's report is written as soon as those before it are, since a later one may take long.
-fn check_transcript(file: cli.FileOrDash?) -> Tally {
-  input = io.reader_or_stdin(file?.path()) catch e { fail Failure.unreadable(e) }
+fn check_transcript(options: Options) -> Tally {
+  input = io.reader_or_stdin(options.file?.path()) catch e { fail Failure.unreadable(e) }
   (tally, _) = cores.fold_stream(
     Batches(input),
     (edit source) => source.next() catch e { fail Failure.unreadable(e) },
     :in_order,
     Tally {},
-    batch => report.check_batch(batch),
+    batch => report.check_batch(batch, options.explain),
     (edit total, take checked) => {
       write(checked.text)
       total.add(checked.tally)
     },
   )
 
-  write("{tally}\n")
+  write("{tally.summary(options.explain)}\n")
   tally
 }
 
@@ -48,7 +49,7 @@ fn exit_code(tally: Tally) -> u8 {
 
 fn main() -> u8 {
   options = cli.read<Options>("stepcheck") catch e { return cli.report(e) }
-  tally = check_transcript(options.file) catch failure {
+  tally = check_transcript(options) catch failure {
     return match failure {
       :unreadable(e) => io.report(2, "stepcheck: {e}")
       :unwritable(e) if e.reason is :closed => 141  // The usual quiet end after `| head`.

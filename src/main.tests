@@ -317,3 +317,114 @@ test "the report is the same whichever endings its lines have" (size: u8) with s
     expect ran.stdout == plain.output(with_feeds + last)
   })
 }
+
+test "a side computation is no company for a lone equation" with scenarios {
+  input = """
+    5*5 = 25
+
+    x^2 = 9
+    3*3 = 9
+
+    1 + 1 = 2
+    x/0 = 1
+
+    0 = 0
+    x = x
+
+    """
+  with_tool(() => {
+    scenarios.write_file("t.txt", input)
+    expect run_command("--explain t.txt") == CommandResult {
+      exit_code: 2,
+      stdout: """
+        line 1: 5*5 = 25
+          identity
+
+        line 3: x^2 = 9
+          not checked: it's the only equation in its problem
+        line 4: 3*3 = 9
+          identity
+
+        line 6: 1 + 1 = 2
+          identity
+        line 7: x/0 = 1
+          not checked: it divides by zero
+
+        line 9: 0 = 0
+          identity
+        line 10: x = x
+          identity
+
+        0 rearrangements, 0 scalings, 0 divisions, 0 multiplications, 5 identities, 0 unexplained, 2 not checked
+
+        """,
+    }
+  })
+}
+
+test "without --explain, divisions and side computations are steps like any other" with scenarios {
+  input = """
+    x^2 = 8x
+    x = 8
+
+    5*5 = 26
+    39 + 25 = 46
+
+    0 = 0
+    x = x
+
+    """
+  with_tool(() => {
+    expect run_command("", input: input) == CommandResult {
+      exit_code: 1,
+      stdout: """
+        line 1: x^2 = 8x
+        line 2: x = 8
+          unexplained: not a rearrangement or scaling of line 1, though it may be sound
+          terms of left - right that differ (0 in agreement):
+            term      line 1  line 2
+            x^2            1       0
+            x             -8       1
+            constant       0      -8
+
+        line 4: 5*5 = 26
+        line 5: 39 + 25 = 46
+          scaling of line 4 by -18
+
+        line 7: 0 = 0
+        line 8: x = x
+          rearrangement of line 7
+
+        1 rearrangement, 1 scaling, 1 unexplained, 0 not checked
+
+        """,
+    }
+  })
+}
+
+test "with --explain, the hint is still given just when no problem has two lines" with scenarios {
+  with_tool(() => {
+    ran = run_command("--explain", input: "5*5 = 25\n\n1 = {each(1, 2)}\n")
+    expect ran.exit_code == 2 and ran.stderr.contains("no steps to check")
+    expect run_command("--explain", input: "5*5 = 25\n1 = 1\n").exit_code == 0
+    expect run_command("--explain", input: "5*5 = 25\n1 = 2\n").exit_code == 1
+  })
+}
+
+test "with --explain, exit code 0 means that each equation is an identity or in a step" (
+  sizes: ProblemSizes,
+) with scenarios {
+  identities: List<Text> = ["5*5 = 25", "(x + 1)^12 = (1 + x)^12"]
+  choices = sound_lines + identities + [sim.one_of(["0 = 0", "1 = 2", "x/0 = 1", "x ="])]
+  problems = sizes.map(size => List.filled_by(size, _ => sim.one_of(choices)))
+  trace(problems)
+  with_tool(() => {
+    ran = run_command("--explain", input: problems.map(lines => lines.join("\n")).join("\n\n"))
+    is_all_accounted_for = problems.all(lines => {
+      others = lines.filter(line => not identities.has(line) and line != "0 = 0")
+      others.size != 1 and others.all(line => sound_lines.has(line))
+    })
+
+    expect (ran.exit_code == 0) == (is_all_accounted_for and sizes.any(size => size > 1))
+  })
+}

@@ -16,7 +16,7 @@ import ./transcript { Line }
 pub fn output(contents: [u8]) -> Text {
   var tally = Tally {}, text = ""
   for lines in problems(contents) { text.add(check_problem(lines, edit tally) + "\n") }
-  "{text}{tally}\n"
+  "{text}{tally.summary()}\n"
 }
 
 fn problems(contents: [u8]) -> List<List<Line>> {

@@ -5,6 +5,7 @@ import unicode
 import ./batches { Batch }
 import ./equation { Equation }
 import ./expansion { Alphabet }
+import ./explanation
 import ./findings { Findings }
 import ./fraction { Fraction }
 import ./large_line { LargeLine }
@@ -17,14 +18,15 @@ import ./term_table { Term }
 import ./transcript { Line, Place }
 
 // Each problem's report ends with a blank line.
-pub fn check_batch(batch: Batch) -> Findings {
+pub fn check_batch(batch: Batch, is_explaining: Bool = false) -> Findings {
   var found = Findings {}, place = Place { at: 0, line_number: batch.first_line }
   var short = ShortChecker()
   found.text.reserve(4 * batch.text.size)
   while place.at < batch.text.size {
-    if short.check(batch, edit place, edit found) { continue }
+    // The shortcut for short problems knows nothing of --explain.
+    if not is_explaining and short.check(batch, edit place, edit found) { continue }
 
-    check_problem(transcript.next_problem(batch, edit place), edit found)
+    check_problem(transcript.next_problem(batch, edit place), is_explaining, edit found)
   }
 
   found
@@ -38,28 +40,37 @@ type Expanded { line_number: Int, expansion: Expansion }
 
 type NotChecked { reason: Text }
 
-// Each line is compared with the last one before it that could be expanded.
-fn check_problem(lines: [Line], edit found: Findings) {
+// Each line is compared with the last one before it that could be expanded, and isn't a side
+// computation.
+fn check_problem(lines: [Line], is_explaining: Bool, edit found: Findings) {
   readings = lines.map(line => read(line.text))
   alphabet = Alphabet.of(readings.filter_map(reading => {
     if reading is :equation(source) { source } else { none }
   }))
 
-  var previous: Expanded? = none
+  var previous: Expanded? = none, previous_end = 0, side_computations = 0
   for at, line in lines {
     found.add_line(line.number, printable(line.text))
     _ = {
       letters = alphabet
         else fail NotChecked { reason: "this problem has more than {monomial.word_bits} unknowns" }
       current = Expanded { line_number: line.number, expansion: expand(letters, readings[at]) }
+      if is_explaining and current.expansion.with_terms(explanation.side_value) is some(value) {
+        found.add_side_computation(value)
+        side_computations += 1
+        continue
+      }
+
       if previous is some(before) { check_step(letters, before, current, edit found) }
-      previous = current
+      (previous, previous_end) = (current, found.text.size)
     } catch e {
       found.add_not_checked(e.reason)
     }
   }
 
-  found.end_problem(lines.size, was_any_expanded: previous is not none)
+  // A lone line that wasn't expanded has already been given its reason.
+  if lines.size - side_computations == 1 and previous is not none { found.add_alone(previous_end) }
+  found.end_problem(lines.size)
 }
 
 fn read(text: Str) -> Reading {
@@ -93,7 +104,7 @@ fn expand(alphabet: Alphabet, reading: Reading) -> Expansion {
   }
 }
 
-inline fn Expansion.with_terms(self, use: fn([Term])) {
+inline fn Expansion.with_terms<R: Owned>(self, use: fn([Term]) -> R) -> R {
   match self {
     :terms(terms) => use(terms)
     :large(large) => use(large.terms())

@@ -3,15 +3,16 @@ import ./plain
 import ./random_text
 
 // Returns the report without the lines that repeat the input, and then the tally.
-fn summary(texts: [Str]) -> Text {
-  report =
-    output(texts.join("\n")).lines().filter(line => line != "" and not line.starts_with("line "))
+fn summary(texts: [Str], is_explaining: Bool = false) -> Text {
+  report = output(texts.join("\n"), is_explaining)
+    .lines()
+    .filter(line => line != "" and not line.starts_with("line "))
   report.map(line => line.trim_prefix("  ")).join("\n")
 }
 
-fn output(transcript: Str) -> Text {
-  found = check_batch(Batch(1, transcript))
-  "{found.text.utf8_lossy()}{found.tally}\n"
+fn output(transcript: Str, is_explaining: Bool = false) -> Text {
+  found = check_batch(Batch(1, transcript), is_explaining)
+  "{found.text.utf8_lossy()}{found.tally.summary(is_explaining)}\n"
 }
 
 test "each step is labeled against the line before it" {
@@ -82,7 +83,7 @@ test "the letters of an unreadable line take no room from the unknowns" {
 
 expect printable("\tx\t= \u{1b}[2J ") == "x = \u{fffd}[2J"
 
-expect "{Tally { rearrangements: 1000, scalings: 1, unexplained: 2000, not_checked: 3000 }}"
+expect Tally { rearrangements: 1000, scalings: 1, unexplained: 2000, not_checked: 3000 }.summary()
   == "1,000 rearrangements, 1 scaling, 2,000 unexplained, 3,000 not checked"
 
 test "made-up problems get the plain version's report" (is_extreme: Bool) {
@@ -222,4 +223,39 @@ test "an exponent is doubtful just when it's 1 and a division sign comes next" {
       }
     }
   }
+}
+
+expect Tally { divisions: 1000, multiplications: 1, identities: 1 }.summary(is_explaining: true)
+  == "0 rearrangements, 0 scalings, 1,000 divisions, 1 multiplication, 1 identity, 0 unexplained, "
+    + "0 not checked"
+
+// The same as `summary` with --explain, but without the tally.
+fn explained(texts: [Str]) -> Text { copy summary(texts, is_explaining: true).cut_last('\n').0 }
+
+test "a side computation is passed over, however many terms cancel in it" {
+  expect explained([
+    "2x = 8",
+    "5*5 = 26",
+    "39 + 25 = 46",
+    "(x + y)^20 = (y + x)^20",
+    "(x + y)^20 = (y + x)^20 - 1/2",
+    "x = 4",
+  ]) == """
+    unexplained: left - right comes to -1
+    unexplained: left - right comes to 18
+    identity
+    unexplained: left - right comes to 1/2
+    scaling of line 1 by 1/2
+    """
+}
+
+test "a line isn't alone beside one that couldn't be checked" {
+  expect explained(["x = 1", "1 = 1", "1/0 = 1"]) == "identity\nnot checked: it divides by zero"
+}
+
+test "a side computation isn't checked among too many unknowns" {
+  expect explained(["{List.filled_by(65, n => "x_{n}").join(" + ")} = 0", "1 = 1"]) == """
+    not checked: this problem has more than 64 unknowns
+    not checked: this problem has more than 64 unknowns
+    """
 }

@@ -78,7 +78,8 @@ inline fn ShortChecker.check_or_decline(
     if is_blank and previous is not none { break }
   }
 
-  found.end_problem(line_count, was_any_expanded: previous is not none)
+  if line_count == 1 { found.add_alone(found.text.size) }
+  found.end_problem(line_count)
   Place { at, line_number: number }
 }
 
