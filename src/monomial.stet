@@ -147,6 +147,12 @@ pub inline fn Layout.times(self, a: Monomial, b: Monomial) -> Monomial? {
   a +% b
 }
 
+// Returns none if an exponent of `b` is higher than that of `a`. Subtracting then borrows from the
+// next field, so adding back carries into it.
+pub fn Layout.divided(self, a: Monomial, b: Monomial) -> Monomial? {
+  if @times(a -% b, b) is none { none } else { a -% b }
+}
+
 // Returns the bits that a carry comes out of when the two words are added.
 inline fn carries(a: u64, b: u64) -> u64 { (a & b) | ((a | b) & ~(a +% b)) }
 

@@ -23,6 +23,23 @@ test "a product is refused only if an exponent doesn't fit" (fields: FieldCount,
   )
 }
 
+test "one monomial divides another just when none of its exponents is higher" (
+  fields: FieldCount,
+  a: u64,
+  b: u64,
+) {
+  layout = Layout(fields)
+  above = List.filled_by(fields, field => layout.exponent(a, field))
+  divisor = each(b, a & b, (a & b) | (u64(1) << (b % 64)))
+  below = List.filled_by(fields, field => layout.exponent(divisor, field))
+  found = layout.divided(packed(layout, above), packed(layout, below))
+  if fields.all_below(field => below[field] <= above[field]) {
+    expect found == packed(layout, List.filled_by(fields, field => above[field] - below[field]))
+  } else {
+    expect found is none
+  }
+}
+
 test "every field of every layout fills to its limit, and no further" {
   for fields in 1..=64 {
     layout = Layout(fields)

@@ -273,7 +273,7 @@ fn term_power(layout: Layout, base: Term, exponent: u64) -> Term {
   raised
 }
 
-inline fn term_product(layout: Layout, a: Term, b: Term) -> Term {
+pub inline fn term_product(layout: Layout, a: Term, b: Term) -> Term {
   claim if succeeds {
     every point: Point {
       if point.layout == layout {
@@ -292,6 +292,6 @@ inline fn term_product(layout: Layout, a: Term, b: Term) -> Term {
   product
 }
 
-inline fn collect(edit collected: TermTable, term: Term) {
+pub inline fn collect(edit collected: TermTable, term: Term) {
   if not collected.add(term) { fail Refusal.fraction_too_large }
 }

@@ -104,6 +104,11 @@ pub inline fn TermTable.add(edit self, term: Term) -> Bool {
   true
 }
 
+pub fn TermTable.find(self, key: Monomial) -> Term? {
+  held = @slots[find_slot(@slots, key)]
+  if held.coefficient.is_zero() { none } else { held }
+}
+
 // Starts loading the slot for a monomial that will be added soon. It's only a hint.
 pub inline fn TermTable.prefetch(self, key: Monomial) { @slots.prefetch(home(key, @slots.size)) }
 
