@@ -183,6 +183,30 @@ fn Alphabet.first_power(self, unknown: Unknown) -> TermTable {
   polynomial.of_term(Term { monomial: @layout.unknown(@field(unknown)), coefficient: fraction.one })
 }
 
+// Writes collected terms in the form "-1/2 x^2 y + x - 1".
+pub fn Alphabet.written(self, terms: [Term]) -> Text {
+  var text = ""
+  for at, term in terms {
+    is_negative = term.coefficient.numerator < 0
+    if at > 0 {
+      text += if is_negative { " - " } else { " + " }
+    } else if is_negative {
+      text += "-"
+    }
+
+    amount = if is_negative { term.coefficient.negated() } else { term.coefficient }
+    text += if term.monomial == monomial.constant {
+      "{amount}"
+    } else if amount == fraction.one {
+      @name(term.monomial)
+    } else {
+      "{amount} {@name(term.monomial)}"
+    }
+  }
+
+  text
+}
+
 // Writes a monomial in the form "x^2 y".
 pub fn Alphabet.name(self, powers: Monomial) -> Text {
   if powers == monomial.constant { return "constant" }

@@ -13,6 +13,13 @@ expect expanded("(y - x/2)^2 = x_10 x_2") == "1/4 x^2, -1 x y, -1 x_2 x_10, 1 y^
 expect expanded("(a + b)(a - b) = a^2 - b^2") == ""
 expect expanded("1/(x - x + 4) = 0.5") == "-1/4 constant"
 
+test "terms are written as a polynomial" {
+  text = each("x", "-x + 7", "-1/2 x^2 y + 3 x - 1", "2 x_2 - x_10 + ش^2 + 1", "-x y - 5/3")
+  source = equation.parse("{text} = 0")
+  alphabet = Alphabet.of([source]) else panic("these lines have few unknowns")
+  expect alphabet.written(alphabet.expand(source)) == text
+}
+
 fn sum_of_unknowns(count: Int) -> Text { List.filled_by(count, n => "x_{n}").join(" + ") }
 
 test "the unknowns share the word" {

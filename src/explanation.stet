@@ -1,10 +1,48 @@
-// The further ways in which --explain accounts for a line.
+// The further ways in which --explain accounts for a line or a step.
 import ./fraction { Fraction }
-import ./monomial
+import ./long_division
+import ./monomial { Layout }
 import ./term_table { Term }
 
 // Returns what a line's terms come to if they have no unknown, which makes it a side computation.
 pub fn side_value(terms: [Term]) -> Fraction? {
   if terms.any(term => term.monomial != monomial.constant) { return none }
   terms.first()?.coefficient else fraction.zero
+}
+
+pub table Kind   | effect: Str {
+  division       | "lose"
+  multiplication | "add"
+}
+
+// The new line is the one whose number is `source`, divided or multiplied by the polynomial.
+pub data Explanation { kind: Kind, source: Int, polynomial: List<Term> }
+
+pub type Outcome = explained(Explanation) | unexplained | too_large
+
+// Tries a step that would otherwise be unexplained, from the line whose number is `source`.
+pub fn find(layout: Layout, source: Int, before: [Term], after: [Term]) -> Outcome {
+  var is_too_large = false
+  if try_dividing(layout, before, after, edit is_too_large) is some(polynomial) {
+    return :explained(Explanation { kind: :division, source, polynomial })
+  }
+
+  if try_dividing(layout, after, before, edit is_too_large) is some(polynomial) {
+    return :explained(Explanation { kind: :multiplication, source, polynomial })
+  }
+
+  if is_too_large { :too_large } else { :unexplained }
+}
+
+// A try that's past a limit explains nothing, and doesn't stop the others.
+fn try_dividing(
+  layout: Layout,
+  dividend: [Term],
+  divisor: [Term],
+  edit is_too_large: Bool,
+) -> List<Term>? {
+  long_division.quotient(layout, dividend, divisor) catch _ {
+    is_too_large = true
+    none
+  }
 }

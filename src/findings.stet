@@ -1,4 +1,5 @@
 // Words what was found, and counts the steps of each kind.
+import ./explanation { Kind }
 import ./fraction { Fraction }
 import ./step { Label }
 
@@ -95,6 +96,16 @@ pub inline fn Findings.add_label(edit self, label: Label, source: Int) {
     }
     :factor_too_large => @add_not_checked("the factor from line {source} is too large to hold")
   }
+}
+
+pub fn Findings.add_explanation(edit self, kind: Kind, source: Int, polynomial: Str) {
+  match kind {
+    :division => @tally.divisions += 1
+    :multiplication => @tally.multiplications += 1
+  }
+
+  @text.extend("  {kind.name} of line {source} by ({polynomial}), ")
+  @text.extend("which may {kind.effect} a solution\n")
 }
 
 // A table of the terms has to follow.

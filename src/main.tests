@@ -428,3 +428,193 @@ test "with --explain, exit code 0 means that each equation is an identity or in 
     expect (ran.exit_code == 0) == (is_all_accounted_for and sizes.any(size => size > 1))
   })
 }
+
+test "--explain follows roots, divisions and squarings" with scenarios {
+  input = """
+    x^2 + 10x = 39
+    (x + 5)^2 = 64
+    x + 5 = 8
+    x = 3
+    x^2 = 9
+
+    x^2 = 40x - 4x^2
+    5x^2 = 40x
+    x = 8
+
+    x^3 = 27
+    x = 3
+    2x = 6
+
+    """
+  with_tool(() => {
+    expect run_command("--explain", input: input) == CommandResult {
+      stdout: """
+        line 1: x^2 + 10x = 39
+        line 2: (x + 5)^2 = 64
+          rearrangement of line 1
+        line 3: x + 5 = 8
+          division of line 2 by (x + 13), which may lose a solution
+        line 4: x = 3
+          rearrangement of line 3
+        line 5: x^2 = 9
+          multiplication of line 4 by (x + 3), which may add a solution
+
+        line 7: x^2 = 40x - 4x^2
+        line 8: 5x^2 = 40x
+          rearrangement of line 7
+        line 9: x = 8
+          division of line 8 by (5 x), which may lose a solution
+
+        line 11: x^3 = 27
+        line 12: x = 3
+          division of line 11 by (x^2 + 3 x + 9), which may lose a solution
+        line 13: 2x = 6
+          scaling of line 12 by 2
+
+        3 rearrangements, 1 scaling, 3 divisions, 1 multiplication, 0 identities, 0 unexplained, 0 not checked
+
+        """,
+    }
+  })
+}
+
+test "side computations don't break the chain" with scenarios {
+  input = """
+    10/2 = 5
+    x^2 + 10x = 39
+    5*5 = 26
+    39 + 25 = 46
+    (x + 5)^2 = x^2 + 10x + 25
+    x + 1/2 = x
+    x = 4
+    x^2 = 16
+
+    """
+  with_tool(() => {
+    expect run_command("--explain", input: input) == CommandResult {
+      exit_code: 1,
+      stdout: """
+        line 1: 10/2 = 5
+          identity
+        line 2: x^2 + 10x = 39
+        line 3: 5*5 = 26
+          unexplained: left - right comes to -1
+        line 4: 39 + 25 = 46
+          unexplained: left - right comes to 18
+        line 5: (x + 5)^2 = x^2 + 10x + 25
+          identity
+        line 6: x + 1/2 = x
+          unexplained: left - right comes to 1/2
+        line 7: x = 4
+          unexplained: not a rearrangement or scaling of line 2, though it may be sound
+          terms of left - right that differ (0 in agreement):
+            term      line 2  line 7
+            x^2            1       0
+            x             10       1
+            constant     -39      -4
+        line 8: x^2 = 16
+          multiplication of line 7 by (x + 4), which may add a solution
+
+        0 rearrangements, 0 scalings, 0 divisions, 1 multiplication, 2 identities, 4 unexplained, 0 not checked
+
+        """,
+    }
+  })
+}
+
+test "a polynomial's terms are ordered and named as in the tables" with scenarios {
+  input = """
+    x = 2y
+    (x - 2y)(3x - 1 - x^2 y/2) = 0
+
+    ش^3 = 8x_1^3
+    ش/x_1 = 2
+    ش = 2x₁
+
+    x^2 = y^2 + 1
+    x = y + 1
+
+    """
+  with_tool(() => {
+    expect run_command("--explain", input: input) == CommandResult {
+      exit_code: 2,
+      stdout: """
+        line 1: x = 2y
+        line 2: (x - 2y)(3x - 1 - x^2 y/2) = 0
+          multiplication of line 1 by (-1/2 x^2 y + 3 x - 1), which may add a solution
+
+        line 4: ش^3 = 8x_1^3
+        line 5: ش/x_1 = 2
+          not checked: it divides by an unknown, which can't be expanded into terms
+        line 6: ش = 2x₁
+          division of line 4 by (4 x_1^2 + 2 x_1 ش + ش^2), which may lose a solution
+
+        line 8: x^2 = y^2 + 1
+        line 9: x = y + 1
+          unexplained: not a rearrangement or scaling of line 8, though it may be sound
+          terms of left - right that differ (1 in agreement):
+            term  line 8  line 9
+            x^2        1       0
+            x          0       1
+            y^2       -1       0
+            y          0      -1
+
+        0 rearrangements, 0 scalings, 1 division, 1 multiplication, 0 identities, 1 unexplained, 1 not checked
+
+        """,
+    }
+  })
+}
+
+test "a try has a line's limits" with scenarios {
+  input = """
+    x^4000000000 = 1
+    x = 1
+
+    2^62 x^2 = 2^62
+    x/4 = 1/4
+
+    2^60 x^2 = 2^60
+    x/4 = 1/4
+
+    x^4000000000 = 2x^3999999999
+    x = 2
+
+    """
+  with_tool(() => {
+    expect run_command("--explain", input: input) == CommandResult {
+      exit_code: 1,
+      stdout: """
+        line 1: x^4000000000 = 1
+        line 2: x = 1
+          unexplained: not a rearrangement or scaling of line 1, though it may be sound
+          terms of left - right that differ (1 in agreement):
+            term          line 1  line 2
+            x^4000000000       1       0
+            x                  0       1
+          too large to try dividing
+
+        line 4: 2^62 x^2 = 2^62
+        line 5: x/4 = 1/4
+          unexplained: not a rearrangement or scaling of line 4, though it may be sound
+          terms of left - right that differ (0 in agreement):
+            term                    line 4  line 5
+            x^2        4611686018427387904       0
+            x                            0     1/4
+            constant  -4611686018427387904    -1/4
+          too large to try dividing
+
+        line 7: 2^60 x^2 = 2^60
+        line 8: x/4 = 1/4
+          division of line 7 by (4611686018427387904 x + 4611686018427387904), which may lose a solution
+
+        line 10: x^4000000000 = 2x^3999999999
+        line 11: x = 2
+          division of line 10 by (x^3999999999), which may lose a solution
+
+        0 rearrangements, 0 scalings, 2 divisions, 0 multiplications, 0 identities, 2 unexplained, 0 not checked
+
+        """,
+    }
+  })
+}

@@ -5,7 +5,7 @@ import unicode
 import ./batches { Batch }
 import ./equation { Equation }
 import ./expansion { Alphabet }
-import ./explanation
+import ./explanation { Outcome }
 import ./findings { Findings }
 import ./fraction { Fraction }
 import ./large_line { LargeLine }
@@ -61,7 +61,10 @@ fn check_problem(lines: [Line], is_explaining: Bool, edit found: Findings) {
         continue
       }
 
-      if previous is some(before) { check_step(letters, before, current, edit found) }
+      if previous is some(before) {
+        check_step(letters, before, current, is_explaining, edit found)
+      }
+
       (previous, previous_end) = (current, found.text.size)
     } catch e {
       found.add_not_checked(e.reason)
@@ -123,7 +126,13 @@ fn explain(refusal: Refusal, alphabet: Alphabet) -> Text {
   }
 }
 
-fn check_step(alphabet: Alphabet, before: Expanded, after: Expanded, edit found: Findings) {
+fn check_step(
+  alphabet: Alphabet,
+  before: Expanded,
+  after: Expanded,
+  is_explaining: Bool,
+  edit found: Findings,
+) {
   if before.expansion is :large(first)
       and after.expansion is :large(second)
       and large_line.equivalence(first, second) is some(label) {
@@ -132,12 +141,22 @@ fn check_step(alphabet: Alphabet, before: Expanded, after: Expanded, edit found:
 
   before.expansion.with_terms(was => after.expansion.with_terms(now => {
     label = step.label(was, now)
+    var outcome = Outcome.unexplained
+    if is_explaining and label is :unexplained {
+      outcome = explanation.find(alphabet.layout, before.line_number, was, now)
+    }
+
+    if outcome is :explained(how) {
+      return found.add_explanation(how.kind, how.source, alphabet.written(how.polynomial))
+    }
+
     found.add_label(label, before.line_number)
     if label is not :unexplained { return }
 
     differences = mismatch.find(was, now)
     found.introduce_mismatch(differences.agreeing)
     add_table(edit found.text, alphabet, differences, before.line_number, after.line_number)
+    if outcome is :too_large { found.text.extend("  too large to try dividing\n") }
   }))
 }
 

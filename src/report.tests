@@ -259,3 +259,21 @@ test "a side computation isn't checked among too many unknowns" {
     not checked: this problem has more than 64 unknowns
     """
 }
+
+test "a try that's past a limit is noted after the table" {
+  expect explained(["{each("2^62 x^2 = 2^62\nx/4 = 1/4", "x/4 = 1/4\n2^62 x^2 = 2^62")}"])
+    .ends_with("\ntoo large to try dividing")
+}
+
+test "a factor that's too large to hold isn't tried as a division" {
+  expect explained(["x/2^62 = 0", "4x = 0"])
+    == "not checked: the factor from line 1 is too large to hold"
+}
+
+test "large lines are divided and multiplied too" {
+  expect explained(["(x + y + 1)^20 = 0", "(x + y + 1)^19 = 0", "2(x + y + 1)^19 (1 - y) = 0"])
+    == """
+      division of line 1 by (x + y + 1), which may lose a solution
+      multiplication of line 2 by (-2 y + 2), which may add a solution
+      """
+}
