@@ -20,15 +20,34 @@ pub data Explanation { kind: Kind, source: Int, polynomial: List<Term> }
 
 pub type Outcome = explained(Explanation) | unexplained | too_large
 
+// Follows one problem. A second solution comes from the line that its latest division named.
+pub type Explainer { divided: Divided? = none }
+
+type Divided { line_number: Int, terms: List<Term> }
+
+pub fn Explainer.new() -> Explainer { Explainer {} }
+
 // Tries a step that would otherwise be unexplained, from the line whose number is `source`.
-pub fn find(layout: Layout, source: Int, before: [Term], after: [Term]) -> Outcome {
+pub fn Explainer.explain(
+  edit self,
+  layout: Layout,
+  source: Int,
+  before: [Term],
+  after: [Term],
+) -> Outcome {
   var is_too_large = false
   if try_dividing(layout, before, after, edit is_too_large) is some(polynomial) {
+    @divided = Divided { line_number: source, terms: before }
     return :explained(Explanation { kind: :division, source, polynomial })
   }
 
   if try_dividing(layout, after, before, edit is_too_large) is some(polynomial) {
     return :explained(Explanation { kind: :multiplication, source, polynomial })
+  }
+
+  if @divided is some(earlier)
+      and try_dividing(layout, earlier.terms, after, edit is_too_large) is some(polynomial) {
+    return :explained(Explanation { kind: :division, source: earlier.line_number, polynomial })
   }
 
   if is_too_large { :too_large } else { :unexplained }

@@ -618,3 +618,68 @@ test "a try has a line's limits" with scenarios {
     }
   })
 }
+
+test "a second solution is a division of the line that the latest division named" with scenarios {
+  input = """
+    x^2 + 21 = 10x
+    (x - 5)^2 = 4
+    5 - x = 2
+    x = 3
+    x^2 = 9
+    x = 7
+    x^2 = 49
+
+    x = 3
+    x = 7
+
+    x^3 + 11x = 6x^2 + 6
+    x^2 + 6 = 5x
+    x = 2
+    x = 1
+    x = 3
+
+    """
+  with_tool(() => {
+    expect run_command("--explain", input: input) == CommandResult {
+      exit_code: 1,
+      stdout: """
+        line 1: x^2 + 21 = 10x
+        line 2: (x - 5)^2 = 4
+          rearrangement of line 1
+        line 3: 5 - x = 2
+          division of line 2 by (-x + 7), which may lose a solution
+        line 4: x = 3
+          rearrangement of line 3, with the sides exchanged
+        line 5: x^2 = 9
+          multiplication of line 4 by (x + 3), which may add a solution
+        line 6: x = 7
+          division of line 2 by (x - 3), which may lose a solution
+        line 7: x^2 = 49
+          multiplication of line 6 by (x + 7), which may add a solution
+
+        line 9: x = 3
+        line 10: x = 7
+          unexplained: not a rearrangement or scaling of line 9, though it may be sound
+          terms of left - right that differ (1 in agreement):
+            term      line 9  line 10
+            constant      -3       -7
+
+        line 12: x^3 + 11x = 6x^2 + 6
+        line 13: x^2 + 6 = 5x
+          division of line 12 by (x - 1), which may lose a solution
+        line 14: x = 2
+          division of line 13 by (x - 3), which may lose a solution
+        line 15: x = 1
+          unexplained: not a rearrangement or scaling of line 14, though it may be sound
+          terms of left - right that differ (1 in agreement):
+            term      line 14  line 15
+            constant       -2       -1
+        line 16: x = 3
+          division of line 13 by (x - 2), which may lose a solution
+
+        2 rearrangements, 0 scalings, 5 divisions, 2 multiplications, 0 identities, 2 unexplained, 0 not checked
+
+        """,
+    }
+  })
+}

@@ -5,7 +5,7 @@ import unicode
 import ./batches { Batch }
 import ./equation { Equation }
 import ./expansion { Alphabet }
-import ./explanation { Outcome }
+import ./explanation { Explainer, Outcome }
 import ./findings { Findings }
 import ./fraction { Fraction }
 import ./large_line { LargeLine }
@@ -49,6 +49,7 @@ fn check_problem(lines: [Line], is_explaining: Bool, edit found: Findings) {
   }))
 
   var previous: Expanded? = none, previous_end = 0, side_computations = 0
+  var explainer: Explainer? = if is_explaining { Explainer() } else { none }
   for at, line in lines {
     found.add_line(line.number, printable(line.text))
     _ = {
@@ -62,7 +63,7 @@ fn check_problem(lines: [Line], is_explaining: Bool, edit found: Findings) {
       }
 
       if previous is some(before) {
-        check_step(letters, before, current, is_explaining, edit found)
+        check_step(letters, before, current, edit explainer, edit found)
       }
 
       (previous, previous_end) = (current, found.text.size)
@@ -130,7 +131,7 @@ fn check_step(
   alphabet: Alphabet,
   before: Expanded,
   after: Expanded,
-  is_explaining: Bool,
+  edit explainer: Explainer?,
   edit found: Findings,
 ) {
   if before.expansion is :large(first)
@@ -142,8 +143,8 @@ fn check_step(
   before.expansion.with_terms(was => after.expansion.with_terms(now => {
     label = step.label(was, now)
     var outcome = Outcome.unexplained
-    if is_explaining and label is :unexplained {
-      outcome = explanation.find(alphabet.layout, before.line_number, was, now)
+    if label is :unexplained and edit explainer is some(tries) {
+      outcome = tries.explain(alphabet.layout, before.line_number, was, now)
     }
 
     if outcome is :explained(how) {

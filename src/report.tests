@@ -277,3 +277,35 @@ test "large lines are divided and multiplied too" {
       multiplication of line 2 by (-2 y + 2), which may add a solution
       """
 }
+
+test "a second solution can follow side computations, and lines that weren't checked" {
+  expect explained(["x^2 = 9", "x = 3", "3*3 = 9", "x = 1/0", "x = -3"])
+    .ends_with("\ndivision of line 1 by (x - 3), which may lose a solution")
+}
+
+test "a second solution comes from its own problem" {
+  expect explained(["x^2 = 9", "x = 3", "", "x = 3", "x = -3"]).count("division") == 1
+}
+
+test "the line before is tried first, though the divided line would do" {
+  expect explained(["x^3 = x", "x = 1", "x^2 = 1"])
+    .ends_with("\nmultiplication of line 2 by (x + 1), which may add a solution")
+}
+
+test "going back to the divided line isn't a division of it" {
+  report = explained(["x^2 = 9", "x = 3", "x = 4", each("x^2 = 9", "2x^2 = 18")])
+  expect report.count("division") == 1 and report.count("unexplained") == 2
+}
+
+test "a try that's past a limit doesn't stop the next, and is noted only if all fail" {
+  start: List<Text> = ["x^2 = 9", "x = 3", "x^100 = 5"]
+  expect explained(start + ["x = -3"]).ends_with("""
+    too large to try dividing
+    division of line 1 by (x - 3), which may lose a solution
+    """)
+}
+
+test "the note is given once, whichever tries were too large" {
+  report = explained(["x^100 = x^99", "x = 1", each("y = 1", "x^100 = 5"), "x = 3"])
+  expect report.ends_with("\ntoo large to try dividing") and report.count("too large") == 1
+}
