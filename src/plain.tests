@@ -5,18 +5,21 @@ import unicode
 import ./equation { Equation }
 import ./expansion { Alphabet }
 import ./findings { Tally }
-import ./fraction
+import ./fraction { Fraction }
 import ./mismatch { Mismatch }
-import ./monomial
+import ./monomial { Layout, Monomial }
 import ./polynomial { Refusal }
 import ./step
 import ./term_table { Term }
 import ./transcript { Line }
 
-pub fn output(contents: [u8]) -> Text {
+pub fn output(contents: [u8], is_explaining: Bool = false) -> Text {
   var tally = Tally {}, text = ""
-  for lines in problems(contents) { text.add(check_problem(lines, edit tally) + "\n") }
-  "{text}{tally.summary()}\n"
+  for lines in problems(contents) {
+    text.add(check_problem(lines, is_explaining, edit tally) + "\n")
+  }
+
+  "{text}{tally.summary(is_explaining)}\n"
 }
 
 fn problems(contents: [u8]) -> List<List<Line>> {
@@ -44,24 +47,42 @@ type Expanded { line_number: Int, terms: List<Term> }
 type NotChecked { reason: Text }
 
 // Each line is compared with the last one before it that could be expanded.
-fn check_problem(lines: [Line], edit tally: Tally) -> Text {
+fn check_problem(lines: [Line], is_explaining: Bool, edit tally: Tally) -> Text {
   readings = lines.map(line => read(line.text))
   alphabet = Alphabet.of(readings.filter_map(reading => {
     if reading is :equation(source) { source } else { none }
   }))
 
-  var report = "", previous: Expanded? = none
+  are_side = readings.map(reading => {
+    is_explaining and alphabet is some(letters) and is_side_computation(letters, reading)
+  })
+
+  var report = "", previous: Expanded? = none, divided: Expanded? = none
   for at, line in lines {
     report.add("line {line.number}: {printable(line.text)}\n")
     _ = {
       letters = alphabet
         else fail NotChecked { reason: "this problem has more than {monomial.word_bits} unknowns" }
       current = Expanded { line_number: line.number, terms: expand(letters, readings[at]) }
-      if lines.size == 1 {
+      if are_side[at] {
+        report.add(check_side_computation(current.terms, edit tally))
+        continue
+      }
+
+      if are_side.count(is_side => not is_side) == 1 {
         fail NotChecked { reason: "it's the only equation in its problem" }
       }
 
-      if previous is some(before) { report.add(check_step(letters, before, current, edit tally)) }
+      if previous is some(before) {
+        report.add(
+          if is_explaining and step.label(before.terms, current.terms) is :unexplained {
+            explain_step(letters, before, current, edit divided, edit tally)
+          } else {
+            check_step(letters, before, current, edit tally)
+          }
+        )
+      }
+
       previous = current
     } catch e {
       tally.not_checked += 1
@@ -148,3 +169,80 @@ fn mismatch_table(alphabet: Alphabet, found: Mismatch, before: Str, after: Str) 
 
   unicode.format_table(rows, [:left, :right, :right, :right])
 }
+
+fn is_side_computation(alphabet: Alphabet, reading: Reading) -> Bool {
+  terms = expand(alphabet, reading) catch _ { return false }
+  terms.all(term => alphabet.name(term.monomial) == "constant")
+}
+
+fn check_side_computation(terms: [Term], edit tally: Tally) -> Text {
+  if terms is [only] {
+    tally.unexplained += 1
+    return "  unexplained: left - right comes to {only.coefficient}\n"
+  }
+
+  tally.identities += 1
+  "  identity\n"
+}
+
+fn explain_step(
+  alphabet: Alphabet,
+  before: Expanded,
+  after: Expanded,
+  edit divided: Expanded?,
+  edit tally: Tally,
+) -> Text {
+  var tries: List<(Expanded, Bool)> = [(before, true), (before, false)], note = ""
+  if divided is some(earlier) { tries.push((earlier, true)) }
+  for (source, is_division) in tries {
+    (whole, part) = if is_division { (source, after) } else { (after, source) }
+    found = divide(alphabet.layout, whole.terms, part.terms) catch _ {
+      note = "  too large to try dividing\n"
+      continue
+    }
+
+    by = "of line {source.line_number} by ({alphabet.written(found else continue)})"
+    if not is_division {
+      tally.multiplications += 1
+      return "  multiplication {by}, which may add a solution\n"
+    }
+
+    divided = source
+    tally.divisions += 1
+    return "  division {by}, which may lose a solution\n"
+  }
+
+  check_step(alphabet, before, after, edit tally) + note
+}
+
+// Searches a Map for each highest term. The limit on terms is out of this version's reach.
+fn divide(layout: Layout, whole: [Term], part: [Term]) -> List<Term>? {
+  if whole[0].monomial == part[0].monomial { return none }
+
+  var rest = Map.of(whole, term => (term.monomial, term.coefficient)), found = List<Term>()
+  while rest.keys().max() is some(highest) {
+    if layout.fields.any_below(at => {
+      layout.exponent(highest, at) < layout.exponent(part[0].monomial, at)
+    }) {
+      return none
+    }
+
+    powers = highest - part[0].monomial
+    amount = fitting(step.ratio(part[0].coefficient, coefficient_of(rest, highest)))
+    found.push(Term { monomial: powers, coefficient: amount })
+    for term in part {
+      key = layout.times(powers, term.monomial) else fail Refusal.exponent_too_large
+      left =
+        fitting(coefficient_of(rest, key).plus(fitting(amount.times(term.coefficient)).negated()))
+      if left.is_zero() { _ = rest.swap_remove(key) } else { rest[key] = left }
+    }
+  }
+
+  found
+}
+
+fn coefficient_of(terms: Map<Monomial, Fraction>, key: Monomial) -> Fraction {
+  terms.get(key) else fraction.zero
+}
+
+fn fitting(number: Fraction?) -> Fraction { number else fail Refusal.fraction_too_large }

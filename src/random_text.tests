@@ -85,6 +85,22 @@ pub fn problem(style: Style) -> Text {
   text + sim.one_of(["\n", "\n", "\r\n", " \n\n", "\t\n"])
 }
 
+// Returns lines that are products of the same few factors, among side computations and slips.
+pub fn factored_problem(style: Style) -> Text {
+  factors = List.filled_by(3, _ => "({formula(style, 0)})")
+  var text = ""
+  for _ in 0..1 + Sim.below(7) {
+    product = List.filled_by(1 + Sim.below(3), _ => sim.one_of(factors)).join("")
+    text += match Sim.below(10) {
+      0 => "{product} = {product} + {Sim.below(2)}\n"
+      1 => "{product} = 1\n"
+      else => "{product} = 0\n"
+    }
+  }
+
+  text + "\n"
+}
+
 const sums: List<Text> = ["x + 1", "2 - 2x", "x/2 + y/3", "3y + 2x", "x - y", "x^2 + x/5 - 1"]
 
 // The sums often repeat. Near the limit, about half of these formulas are too large.

@@ -309,3 +309,10 @@ test "the note is given once, whichever tries were too large" {
   report = explained(["x^100 = x^99", "x = 1", each("y = 1", "x^100 = 5"), "x = 3"])
   expect report.ends_with("\ntoo large to try dividing") and report.count("too large") == 1
 }
+
+test "with --explain, made-up problems get the plain version's report" (is_extreme: Bool, _: u8) {
+  style = if is_extreme { random_text.extreme } else { random_text.everyday }
+  transcript = random_text.factored_problem(style) + random_text.problem(style)
+  trace(transcript)
+  expect output(transcript, is_explaining: true) == plain.output(transcript, is_explaining: true)
+}
