@@ -163,6 +163,21 @@ class Expansion:
                 return self.product(dividend, {self.constant: 1 / divisor[self.constant]})
 
 
+def divide(whole, part, unknowns):
+    """Returns the quotient if it's exact and has an unknown. The limit on terms is in runaway.py."""
+    limits, top = Expansion(unknowns), max(part)
+    rest, quotient = dict(whole), {}
+    while rest:
+        highest = max(rest)
+        powers = tuple(p - q for p, q in zip(highest, top))
+        if min(powers) < 0 or not (quotient or any(powers)):
+            return None
+        quotient |= limits.collect([(powers, rest[highest] / part[top])])
+        for p, amount in limits.product({powers: -quotient[powers]}, part).items():
+            rest |= limits.collect([(p, rest.pop(p, 0) + amount)])
+    return quotient
+
+
 # Reporting
 
 def name(powers, unknowns):
@@ -203,7 +218,46 @@ def step(before, after, source, number, unknowns):
     ]
 
 
-def check_problem(lines, first_number, report, tally):
+def written(terms, unknowns):
+    def term(powers, amount):
+        if not any(powers):
+            return str(amount)
+        return {1: "", -1: "-"}.get(amount, f"{amount} ") + name(powers, unknowns)
+
+    return " + ".join(term(*each) for each in sorted(terms.items(), reverse=True)).replace("+ -", "- ")
+
+
+def explain(previous, terms, divided, unknowns):
+    """Returns the kind and the source of the first try that works, if any, and the lines to add."""
+    note = []
+    for kind, source in [("division", previous), ("multiplication", previous), ("division", divided)]:
+        if not source:
+            continue
+        whole, part, effect = (source[1], terms, "lose") if kind == "division" else (terms, source[1], "add")
+        try:
+            if quotient := divide(whole, part, unknowns):
+                by = written(quotient, unknowns)
+                return kind, source, [f"  {kind} of line {source[0]} by ({by}), which may {effect} a solution"]
+        except Refused:
+            note = ["  too large to try dividing"]
+    return None, None, note
+
+
+def terms_unless_refused(line, entry, unknowns):
+    expansion, reasons = Expansion(unknowns), ()
+    try:
+        terms = expansion.of(read(line))
+    except Refused as refused:
+        reasons = refused.args
+
+    allowed = reasons + (FRACTION,) * expansion.may_overflow
+    if len(entry) == 2 and entry[1].startswith(tuple(f"  not checked: {each}" for each in allowed)):
+        return None
+    assert not reasons, f"this should be refused for {reasons}: {entry}"
+    return terms
+
+
+def check_problem(lines, first_number, report, tally, is_explaining):
     trees = []
     for line in lines:
         try:
@@ -212,29 +266,33 @@ def check_problem(lines, first_number, report, tally):
             trees.append(None)
     unknowns = sorted(set().union(*(unknowns_in(tree) for tree in trees if tree)))
 
+    def is_side_computation(terms):
+        return is_explaining and terms is not None and not any(map(any, terms))
+
     entries = [entry.split("\n") for entry in re.split(r"\n(?=line )", report)]
     assert len(entries) == len(lines), report
-    previous = None
-    for number, (line, entry) in enumerate(zip(lines, entries), first_number):
+    expanded = [terms_unless_refused(line, entry, unknowns) for line, entry in zip(lines, entries)]
+    is_alone = sum(not is_side_computation(terms) for terms in expanded) == 1
+    previous = divided = None
+    for number, (line, entry, terms) in enumerate(zip(lines, entries, expanded), first_number):
         assert entry[0] == f"line {number}: {line.strip()}", report
-        expansion, reasons = Expansion(unknowns), ()
-        try:
-            terms = expansion.of(read(line))
-            if len(lines) == 1:
-                raise Refused("it's the only equation in its problem")
-        except Refused as refused:
-            reasons = refused.args
+        if terms is None:
+            kind, expected = "not checked", entry[1:]
+        elif is_side_computation(terms):
+            kind = "unexplained" if terms else "identity"
+            expected = [f"  {kind}" + "".join(f": left - right comes to {each}" for each in terms.values())]
+        elif is_alone:
+            kind, expected = "not checked", ["  not checked: it's the only equation in its problem"]
+        else:
+            kind, expected = step(previous[1], terms, previous[0], number, unknowns) if previous else (None, [])
+            if is_explaining and kind == "unexplained":
+                found, source, more = explain(previous, terms, divided, unknowns)
+                kind, expected = (found, more) if found else (kind, expected + more)
+                divided = source if found == "division" else divided
+            previous = (number, terms)
 
-        allowed = reasons + (FRACTION,) * expansion.may_overflow
-        if len(entry) == 2 and entry[1].startswith(tuple(f"  not checked: {each}" for each in allowed)):
-            tally["not checked"] += 1
-            continue
-
-        assert not reasons, f"line {number} should be refused for {reasons}:\n{report}"
-        kind, expected = step(previous[1], terms, previous[0], number, unknowns) if previous else (None, [])
         assert entry[1:] == expected, "\n".join([f"expected for line {number}:", *expected, "in:", report])
         tally[kind] += 1
-        previous = (number, terms)
 
 
 # Making up problems
@@ -315,12 +373,22 @@ def tied_factors():
     return [" + ".join(f"{rng.randint(-3, 3)}{each}{scale}" for each in names) + " = 0" for scale in scales]
 
 
+def products_of_factors(style):
+    """Most of these lines divide one another, and the rest are side computations or slips."""
+    factors, lines = [f"({formula(style, 0)})" for _ in range(3)], []
+    for _ in range(rng.randint(1, 7)):
+        product = "".join(rng.choices(factors, k=rng.randint(1, 3)))
+        lines.append(f"{product} = {pick(['0'] * 7 + ['1', product, f'{product} + 1/2'])}")
+    return lines
+
+
 SUMS = ["x + 1", "2 - 2x", "x/2 + y/3", "3y + 2x", "x - y", "x/2 + 1/3"]
 KINDS = [
     (1200, lambda: problem(lambda: formula(EVERYDAY, 1), EVERYDAY, slips=0.1)),
     (200, lambda: problem(lambda: formula(SCRIPTS, 1), SCRIPTS)),
     (500, lambda: problem(lambda: formula(EXTREME, 1), EXTREME)),
     (400, tied_factors),
+    (500, lambda: products_of_factors(pick([EVERYDAY, EVERYDAY, SCRIPTS, EXTREME]))),
     (100, lambda: problem(lambda: formula(pick([EVERYDAY, EXTREME]), 1), EVERYDAY, slips=0.1)[:1]),
     (100, lambda: problem(lambda: powers_of_sums(SUMS, range(6)), EVERYDAY)),
     (40, lambda: problem(lambda: powers_of_sums(SUMS, range(10, 34)), EVERYDAY)),
@@ -334,22 +402,28 @@ rng.shuffle(problems)
 transcript = "".join("\n".join(lines) + "\n\n" for lines in problems)
 
 
-def run(cores):
+def run(options, cores):
     settings = {**os.environ, "STET_CORES": str(cores)}
-    return subprocess.run([os.environ["PROGRAM"]], input=transcript, env=settings, capture_output=True, encoding="utf-8")
+    command = [os.environ["PROGRAM"], *options]
+    return subprocess.run(command, input=transcript, env=settings, capture_output=True, encoding="utf-8")
 
 
-ran = run(4)
-assert run(1).stdout == ran.stdout, "the report depends on the number of cores"
-*reports, last_line = ran.stdout.split("\n\n")
-assert ran.returncode == 2 and len(reports) == len(problems), (ran.returncode, ran.stderr)
+for options in [[], ["--explain"]]:
+    ran = run(options, 4)
+    assert run(options, 1).stdout == ran.stdout, "the report depends on the number of cores"
+    *reports, last_line = ran.stdout.split("\n\n")
+    assert ran.returncode == 2 and len(reports) == len(problems), (ran.returncode, ran.stderr)
 
-tally, first_number = Counter(), 1
-for lines, report in zip(problems, reports):
-    check_problem(lines, first_number, report, tally)
-    first_number += len(lines) + 1
+    tally, first_number = Counter(), 1
+    for lines, report in zip(problems, reports):
+        check_problem(lines, first_number, report, tally, is_explaining=bool(options))
+        first_number += len(lines) + 1
 
-assert last_line == (
-    f"{tally['rearrangement']:,} rearrangements, {tally['scaling']:,} scalings, "
-    f"{tally['unexplained']:,} unexplained, {tally['not checked']:,} not checked\n"
-), (last_line, tally)
+    further = (
+        f"{tally['division']:,} divisions, {tally['multiplication']:,} multiplications, "
+        f"{tally['identity']:,} identities, "
+    )
+    assert last_line == (
+        f"{tally['rearrangement']:,} rearrangements, {tally['scaling']:,} scalings, {further if options else ''}"
+        f"{tally['unexplained']:,} unexplained, {tally['not checked']:,} not checked\n"
+    ), (last_line, tally)
