@@ -75,6 +75,14 @@ awk 'BEGIN {
 }' > many
 expect_tally many '100,000 rearrangements, 100,000 scalings, 0 unexplained, 0 not checked'
 
+# With --explain, no problem takes the shortcut for short ones.
+awk 'BEGIN {
+  for (i = 0; i < 100000; i++) print "x^2 + 21 = 10x\n5*5 = 25\n5 - x = 2\nx^2 = 9\nx = 7\n"
+}' > solved
+timeout 60 "$PROGRAM" --explain solved > out
+tally='0 rearrangements, 0 scalings, 200,000 divisions, 100,000 multiplications, 100,000 identities'
+[ "$(tail -n 1 out)" = "$tally, 0 unexplained, 0 not checked" ]
+
 # However the cores share the work, the report is in order, with the right line numbers.
 awk 'BEGIN {
   for (n = 1; n < 400000; n += 4) {

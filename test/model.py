@@ -164,7 +164,7 @@ class Expansion:
 
 
 def divide(whole, part, unknowns):
-    """Returns the quotient if it's exact and has an unknown. The limit on terms is in runaway.py."""
+    """Returns the quotient if it's exact and has an unknown. See large_tries.py for the limit on terms."""
     limits, top = Expansion(unknowns), max(part)
     rest, quotient = dict(whole), {}
     while rest:
