@@ -2,10 +2,16 @@
 import ./fraction { Fraction }
 import ./long_division
 import ./monomial { Layout }
-import ./term_table { Term }
+import ./term_table { Term, coefficient_in, is_collected }
 
 // Returns what a line's terms come to if they have no unknown, which makes it a side computation.
 pub fn side_value(terms: [Term]) -> Fraction? {
+  proved require is_collected(terms)
+  claim (result is none) == any term in terms { term.monomial != monomial.constant }
+  claim if result is some(value) {
+    value == coefficient_in(terms, monomial.constant) and value.is_zero() == terms.is_empty()
+  }
+
   if terms.any(term => term.monomial != monomial.constant) { return none }
   terms.first()?.coefficient else fraction.zero
 }
@@ -17,6 +23,14 @@ pub table Kind   | effect: Str {
 
 // The new line is the one whose number is `source`, divided or multiplied by the polynomial.
 pub data Explanation { kind: Kind, source: Int, polynomial: List<Term> }
+
+// Whether the polynomial makes the two lines' terms agree exactly.
+pub spec fn Explanation.links(self, layout: Layout, before: [Term], after: [Term]) -> Bool {
+  match @kind {
+    :division => long_division.is_product(layout, before, @polynomial, after)
+    :multiplication => long_division.is_product(layout, after, @polynomial, before)
+  }
+}
 
 pub type Outcome = explained(Explanation) | unexplained | too_large
 
@@ -35,6 +49,23 @@ pub fn Explainer.explain(
   before: [Term],
   after: [Term],
 ) -> Outcome {
+  claim if result is :explained(how) {
+    (how.source == source and how.links(layout, before, after))
+      or ((old self).divided is some(earlier)
+        and how.kind is :division
+        and how.source == earlier.line_number
+        and how.links(layout, earlier.terms, after))
+  }
+
+  // The line that's kept for a second solution has its own number and terms.
+  claim @divided == (old self).divided
+    or (@divided is some(kept) and kept.line_number == source and kept.terms == before)
+  claim if result is :explained(how) and how.kind is :division {
+    @divided is some(kept) and kept.line_number == how.source
+  } else {
+    @divided == (old self).divided
+  }
+
   var is_too_large = false
   if try_dividing(layout, before, after, edit is_too_large) is some(polynomial) {
     @divided = Divided { line_number: source, terms: before }
@@ -60,6 +91,8 @@ fn try_dividing(
   divisor: [Term],
   edit is_too_large: Bool,
 ) -> List<Term>? {
+  claim if result is some(terms) { long_division.is_product(layout, dividend, terms, divisor) }
+
   long_division.quotient(layout, dividend, divisor) catch _ {
     is_too_large = true
     none

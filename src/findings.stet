@@ -99,6 +99,13 @@ pub inline fn Findings.add_label(edit self, label: Label, source: Int) {
 }
 
 pub fn Findings.add_explanation(edit self, kind: Kind, source: Int, polynomial: Str) {
+  // It's counted once, as its own kind, and so never as a rearrangement or a scaling.
+  claim @tally == Tally {
+    ..old @tally,
+    divisions: old @tally.divisions + Int(kind is :division),
+    multiplications: old @tally.multiplications + Int(kind is :multiplication),
+  }
+
   match kind {
     :division => @tally.divisions += 1
     :multiplication => @tally.multiplications += 1

@@ -1,9 +1,19 @@
 // Divides one line's collected terms by another's, from the highest term down.
 import ./budget { Budget }
+import ./evaluation { Point, scale }
 import ./monomial { Layout, Monomial }
 import ./polynomial { Refusal }
 import ./step
-import ./term_table { Term, TermTable }
+import ./term_table { Term, TermTable, value_of }
+
+// Whether `product` is `a` times `b`, as polynomials: it has that value at every point.
+pub spec fn is_product(layout: Layout, product: [Term], a: [Term], b: [Term]) -> Bool {
+  every point: Point {
+    if point.layout == layout {
+      value_of(product, point) * scale() == value_of(a, point) * value_of(b, point)
+    }
+  }
+}
 
 // Returns the polynomial that multiplies the divisor into exactly the dividend, if there is one and
 // it has an unknown. Fails with a Refusal if it reaches a limit before it can tell.
@@ -13,6 +23,8 @@ pub fn quotient(
   divisor: [Term],
   limits: Budget = Budget {},
 ) -> List<Term>? {
+  claim if succeeds and result is some(terms) { is_product(layout, dividend, terms, divisor) }
+
   // A product's highest term is the product of its factors' highest, which nothing can cancel.
   highest = try divisor.first()
   first = try layout.divided((try dividend.first()).monomial, highest.monomial)
@@ -20,6 +32,13 @@ pub fn quotient(
 
   var found = List<Term>(), rest = Remainder(dividend), budget = limits
   while rest.next_to_cancel() is some(target) {
+    invariant every point: Point {
+      if point.layout == layout {
+        rest.terms.value(point) * scale()
+          == value_of(dividend, point) * scale() - value_of(found, point) * value_of(divisor, point)
+      }
+    }
+
     next = Term {
       monomial: try layout.divided(target.monomial, highest.monomial),
       coefficient: step.ratio(highest.coefficient, target.coefficient)
@@ -29,7 +48,17 @@ pub fn quotient(
     found.push(next)
     budget.make(divisor.size)
     negated = Term { ..next, coefficient: next.coefficient.negated() }
-    for term in divisor {
+    proof evaluation.scaled_negation(next.coefficient)
+    spec earlier = rest.terms
+    for at, term in divisor {
+      invariant every point: Point {
+        if point.layout == layout {
+          rest.terms.value(point) * scale()
+            == earlier.value(point) * scale()
+              + negated.value(point) * value_of(divisor[..at], point)
+        }
+      }
+
       rest.add(polynomial.term_product(layout, negated, term))
       budget.check_room(found.size + rest.terms.size)
     }
@@ -45,9 +74,18 @@ type Remainder { terms: TermTable, queue: Heap<Monomial> }
 fn is_higher(a: Monomial, b: Monomial) -> Bool { a > b }
 
 fn Remainder.new(dividend: [Term]) -> Remainder {
+  claim if succeeds {
+    every point: Point { result.terms.value(point) == value_of(dividend, point) }
+  }
+
   var rest = Remainder { terms: TermTable(), queue: Heap() }
   rest.terms.reserve(dividend.size)
-  for term in dividend { rest.add(term) }
+  for at, term in dividend {
+    invariant every point: Point { rest.terms.value(point) == value_of(dividend[..at], point) }
+
+    rest.add(term)
+  }
+
   rest
 }
 
@@ -59,6 +97,11 @@ inline fn Remainder.add(edit self, term: Term) {
 
 // Returns the highest term, which the caller has to cancel, or none if nothing is left.
 fn Remainder.next_to_cancel(edit self) -> Term? {
+  claim every point: Point { @terms.value(point) == (old self).terms.value(point) }
+  claim if result is none {
+    every point: Point { @terms.value(point) == 0 }
+  }
+
   if @terms.size == 0 { return none }
 
   // The same few terms may be made and canceled millions of times, and mustn't fill the queue.
