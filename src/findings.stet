@@ -14,6 +14,13 @@ pub data Tally {
   has_steps: Bool = false,  // Some problem has two lines, whether or not they could be checked.
 }
 
+pub spec fn Tally.explained_steps(self) -> Int {
+  @rearrangements + @scalings + @divisions + @multiplications
+}
+
+// Any of these makes the exit code nonzero.
+pub spec fn Tally.doubts(self) -> Int { @unexplained + @not_checked }
+
 pub fn Tally.summary(self, is_explaining: Bool = false) -> Text {
   var text = "{@rearrangements.with_noun("rearrangement")}, {@scalings.with_noun("scaling")}, "
   if is_explaining {

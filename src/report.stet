@@ -43,6 +43,15 @@ type NotChecked { reason: Text }
 // Each line is compared with the last one before it that could be expanded, and isn't a side
 // computation.
 fn check_problem(lines: [Line], is_explaining: Bool, edit found: Findings) {
+  spec start = (old found).tally
+
+  // Unless something is in doubt, every line is an identity or is in one chain of explained steps.
+  claim if found.tally.doubts() == start.doubts() {
+    steps = found.tally.explained_steps() - start.explained_steps()
+    lines.size - (found.tally.identities - start.identities)
+      == if steps == 0 { 0 } else { steps + 1 }
+  }
+
   readings = lines.map(line => read(line.text))
   alphabet = Alphabet.of(readings.filter_map(reading => {
     if reading is :equation(source) { source } else { none }
@@ -51,6 +60,15 @@ fn check_problem(lines: [Line], is_explaining: Bool, edit found: Findings) {
   var previous: Expanded? = none, previous_end = 0, side_computations = 0
   var explainer: Explainer? = if is_explaining { Explainer() } else { none }
   for at, line in lines {
+    invariant found.tally.doubts() >= start.doubts()
+    invariant found.tally.explained_steps() >= start.explained_steps()
+    invariant if previous is none { found.tally.explained_steps() == start.explained_steps() }
+    invariant if found.tally.doubts() == start.doubts() {
+      side_computations == found.tally.identities - start.identities
+        and at - side_computations
+          == found.tally.explained_steps() - start.explained_steps() + Int(previous is not none)
+    }
+
     found.add_line(line.number, printable(line.text))
     _ = {
       letters = alphabet
@@ -134,6 +152,15 @@ fn check_step(
   edit explainer: Explainer?,
   edit found: Findings,
 ) {
+  spec start = (old found).tally
+
+  // A step is counted once: as explained, or else as in doubt.
+  claim found.tally.identities == start.identities
+  claim (
+    found.tally.explained_steps() - start.explained_steps(),
+    found.tally.doubts() - start.doubts(),
+  ) is (1, 0) | (0, 1)
+
   if before.expansion is :large(first)
       and after.expansion is :large(second)
       and large_line.equivalence(first, second) is some(label) {
