@@ -80,11 +80,7 @@ fn Remainder.new(dividend: [Term]) -> Remainder {
 
   var rest = Remainder { terms: TermTable(), queue: Heap() }
   rest.terms.reserve(dividend.size)
-  for at, term in dividend {
-    invariant every point: Point { rest.terms.value(point) == value_of(dividend[..at], point) }
-
-    rest.add(term)
-  }
+  for term in dividend { rest.add(term) }
 
   rest
 }

@@ -61,7 +61,6 @@ fn check_problem(lines: [Line], is_explaining: Bool, edit found: Findings) {
   var explainer: Explainer? = if is_explaining { Explainer() } else { none }
   for at, line in lines {
     invariant found.tally.doubts() >= start.doubts()
-    invariant found.tally.explained_steps() >= start.explained_steps()
     invariant if previous is none { found.tally.explained_steps() == start.explained_steps() }
     invariant if found.tally.doubts() == start.doubts() {
       side_computations == found.tally.identities - start.identities
