@@ -31,11 +31,48 @@ With no file, it reads standard input.
 |-|-|
 | rearrangement | the same, or all negated, as when the sides are exchanged |
 | scaling | all multiplied by one other nonzero number |
-| unexplained | anything else. **This doesn't mean false:** taking a root, dividing by an unknown and substituting are all unexplained |
+| unexplained | anything else. **This doesn't mean false:** taking a root, dividing by an unknown and substituting are all unexplained, unless `--explain` accounts for them |
 | not checked | unknown, for the reason given, such as a number that's too large to hold |
 
 It exits with 0 if every step is explained, 1 if one is unexplained, 2 if anything couldn't be
 checked or there are no steps, and 3 if the report couldn't be written (141 if a pipe was closed).
+
+## Following a problem to its answer
+With `--explain`, the report can account for roots, answers and arithmetic on the side:
+
+    line 1: (x - 5)^2 = 4
+    line 2: 2*2 = 4
+      identity
+    line 3: x = 3
+      division of line 1 by (x - 7), which may lose a solution
+    line 4: x = 7
+      division of line 1 by (x - 3), which may lose a solution
+    line 5: x^2 = 49
+      multiplication of line 4 by (x + 7), which may add a solution
+
+    0 rearrangements, 0 scalings, 2 divisions, 1 multiplication, 1 identity, 0 unexplained, 0 not checked
+
+A step that would be unexplained gets up to three tries. Each looks for a polynomial with an unknown
+in it, of any degree, and the first to find one gives the label.
+
+1. **Division:** the earlier line's terms are exactly the new line's times the polynomial.
+2. **Multiplication:** the new line's are exactly the earlier line's times it.
+3. **A second solution:** the new line is a division of the line that this problem's latest division
+   named. Whatever its label, the next line is compared with the new one.
+
+**A slip that lands on another solution will pass.** After `x^2 = 9`, `x = -3` is a division even if
+the author wrote `x = 3`.
+
+A line whose terms have no unknown is a *side computation*. It's judged by itself, and then passed
+over. It's an `identity` if it has no terms, and otherwise it's unexplained, with what left - right
+comes to. If a problem has just one other line, that line is alone, and is not checked. Divisions,
+multiplications and identities count as explained in the exit code.
+
+Each try has a line's limits, below, all to itself. It's a long division from the highest term down.
+Each term that it finds for the polynomial *makes* as many terms as the line that it's dividing by
+has. It *holds* the polynomial so far, and what's left of the line that's being divided. A try that's
+past a limit explains nothing. If no other works, the step's table is followed by `too large to try
+dividing`.
 
 ## Writing a transcript
 Use UTF-8, with one equation on each line and a blank line between problems. `#` starts a comment.
@@ -67,15 +104,15 @@ in all, or hold more than 3 million at once.**
 
 So `(a + b + ... + j)^15`, which makes 20 million terms and holds 1.3 million, is checked, and so are
 forty factors of `(x + 1)`. The worst lines that we've tried take 22 seconds, or 1.3 GB with a table of
-six million differing terms. Each core may be working on such a line, and reading a line takes memory
-in proportion to its length.
+six million differing terms, and the worst try at dividing takes 15 seconds. Each core may be working
+on such a line, and reading a line takes memory in proportion to its length.
 
 ## Speed
 Problems are checked on all cores as the transcript is read. Set `STET_CORES` to use fewer. Like
 terms are always collected in an open-addressed table keyed by packed exponents, in one of three ways:
 
 - **Short problems,** in up to eight ASCII letters with small numbers, are read and expanded in one
-  pass (`src/short_*.stet`).
+  pass (`src/short_*.stet`), except with `--explain`.
 - **Large lines** keep their powers unexpanded for as long as the laws of exponents allow
   (`src/factored.stet`). They're then expanded and compared a band of terms at a time
   (`src/bands.stet`), so an equivalent step never holds all its terms.
@@ -90,6 +127,7 @@ terms are always collected in an open-addressed table keyed by packed exponents,
 | Transcript | What it has | Time | Memory |
 |-|-|-|-|
 | corpus | 500,000 short problems, 48 MB | 90 ms | 8 MB |
+| corpus, with `--explain` | the same | 0.7 s | 8 MB |
 | large | 100 products of powers, and a scaling of 1.3 million terms | 20 ms | 9 MB |
 | tiny | one short problem | 1 ms | 2 MB |
 | arabic | 50,000 short problems with Arabic letters | 100 ms | 8 MB |
@@ -106,6 +144,15 @@ The proofs are about calls that return. They don't show that the program never p
   no such factor, a scaling is never by 1 or -1, and a factor is called too large only if there is
   one and it doesn't fit. This covers the general code and both shortcuts (`step.label`,
   `short_problem.label` and `large_line.equivalence`), and comparing by bands leaves no term out.
+- **Divisions and multiplications.** Given the lines' collected terms, the polynomial that's found
+  makes the new line agree exactly with the one that's named, even for a second solution. Such a step
+  is counted once, and never as a rearrangement or a scaling. Printing the polynomial is only tested.
+- **Side computations.** Given its collected terms, a line is one just when none has an unknown, and
+  its value is its constant term, which is zero just when it has no terms.
+- **Nothing goes uncounted.** If a problem adds nothing to the counts of unexplained and not checked,
+  then apart from its identities it has no lines, or else at least two, with an explained step for
+  each after the first. This covers every problem with `--explain`, but not the shortcut for short
+  ones. Adding up the tally and choosing the exit code are only tested.
 - **The terms that differ.** Under the nonzero factor that's chosen, every term that differs is
   listed once, with each line's own coefficient, and no other is. Choosing that factor, counting the
   terms in agreement and printing the table are only tested.
@@ -136,6 +183,9 @@ accepted a line whose numerators were too large for it, the program would stop w
 - **The limit on terms:** the rest of the counting, that a line within the limit isn't refused for it,
   and that neither shortcut accepts one that's past it. `test/runaway.py` tries both numbers to the
   last term, with and without a shortcut. Memory is only measured by hand.
+- **The tries of `--explain`:** that a polynomial is found whenever there's one within the limits,
+  that it's collected and has an unknown, which steps are tried and in what order, and the note.
+  `test/large_tries.py` tries both limits on terms to the last term.
 - **Reading a line,** on either path, and that one which can be read and fits is never refused.
 - **Looking ahead for an overflow:** that it refuses only what multiplying out would.
 - **The report:** where lines and problems end, that every equation appears, which are compared,
@@ -143,7 +193,7 @@ accepted a line whose numerators were too large for it, the program would stop w
   and after a shortcut declines.
 - **That a read which fails partway** leaves no tally and exits with 2.
 
-Whole reports are compared with two slow versions, on generated transcripts that include ones near
-the limits. `src/plain.tests` is the general code without the shortcuts. `test/model.py` shares no
-code with the program, and takes a seed to try other transcripts. `test/values.py` checks labels a
-third way, by exact evaluation at random points.
+Whole reports, with and without `--explain`, are compared with two slow versions, on generated
+transcripts that include ones near the limits. `src/plain.tests` is the general code without the
+shortcuts. `test/model.py` shares no code with the program, and takes a seed to try other
+transcripts. `test/values.py` checks labels a third way, by exact evaluation at random points.

@@ -11,6 +11,10 @@ import ./report
 // Write one equation on each line, such as x^2 + 10x = 39, with a blank line between problems.
 // A # starts a comment. Exits with 0 if every step is explained, 1 if a step is unexplained, and
 // 2 if something couldn't be checked.
+//
+// With --explain, a step may also be a division or a multiplication by a polynomial, as when a root
+// is taken or a second solution is given, and a line such as 5*5 = 25 is judged by itself. Beware
+// that a slip which lands on another solution will pass.
 data Options {
   explain: Bool,          // follow each problem through to its answer
   file: cli.FileOrDash?,  // the transcript, or standard input if there's none

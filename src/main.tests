@@ -45,6 +45,7 @@ test "an unexplained step exits with 1, and anything unchecked with 2" with scen
     expect run_command("missing")
       == CommandResult { exit_code: 2, stderr: "stepcheck: \"missing\": no such file or folder\n" }
     expect run_command("--help").stdout.contains("one equation on each line")
+    expect run_command("--help").stdout.contains("a slip which lands on another solution will pass")
   })
 }
 
