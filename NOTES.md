@@ -1,7 +1,8 @@
 # Notes
 
 ## Open questions about the spec
-None.
+- How should a sexagesimal report show a number whose places never end, such as 1/7? The ticket
+  doesn't say. Rule 4 forbids cutting it short, so it stays a fraction, among the sexagesimals.
 
 ## Rules that must always hold
 1. Two lines are called equivalent only when their collected terms agree exactly, up to one nonzero
@@ -18,6 +19,7 @@ None.
    compared with another or, with `--explain`, is an identity.
 10. A step is called a division or a multiplication only when the polynomial shown makes the two
     lines' terms agree exactly, and it's never called or counted as a rearrangement or scaling.
+11. A malformed sexagesimal is never read as some other number.
 
 ## Other rules
 - The report is written while the transcript is still being read, a batch of problems at a time. So
@@ -30,6 +32,12 @@ None.
   unexplained, however large its terms' ratios are.
 - If a line is past more than one limit, on exponents, fractions or terms, any may be the reason given.
 - A decimal has at most 18 places, apart from trailing zeros, and its digits have to fit in a numerator.
+- A sexagesimal may have any number of places, so long as its value fits in lowest terms. So any
+  number in a report can be copied into a transcript.
+- A place of 60 or more is the reason given however many digits it has, as in `2;300`, and whatever
+  else is wrong with that number's places. `2;005` is refused for having three digits.
+- Any sexagesimal on a line that can be read sets its whole problem's notation, even `2;0`, and even if
+  the line can't be expanded. One in a comment or on an unreadable line doesn't.
 - In a problem with more than 64 unknowns, no line is checked, not even a side computation.
 - An unexplained step's terms are compared under the factor that fits the most of them. A factor
   other than 1 or -1 needs two terms, and mustn't be too large to hold. A tie goes to 1, then -1,
