@@ -45,3 +45,7 @@ test "a mistake is reported with its column" {
 test "parentheses nest to any depth" {
   expect parse("{"(".repeat(100_000)}x{")".repeat(100_000)} = 1") == parse("x = 1")
 }
+
+test "a sexagesimal is one number, as a decimal is" {
+  expect parse("2;30^2 + 0;30x = -7;30/1;15(x)") == parse("2.5^2 + 0.5x = -7.5/1.25(x)")
+}

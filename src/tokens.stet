@@ -2,6 +2,7 @@
 import scan
 import unicode
 import ./fraction { Fraction }
+import ./sexagesimal { Place, Sexagesimal }
 
 // One letter, as in `x`, perhaps with a subscript, as in `x_1`.
 pub data Unknown { letter: Char, subscript: Int? = none }
@@ -38,8 +39,11 @@ pub fn Tokens.error(self, reason: Str) -> Unreadable {
 }
 
 const digits = ascii_set("0123456789")
+const digits_and_commas = ascii_set("0123456789,")
 const superscript_digits: List<Char> = "⁰¹²³⁴⁵⁶⁷⁸⁹".char_list()
 const subscript_digits: List<Char> = "₀₁₂₃₄₅₆₇₈₉".char_list()
+
+const too_many_digits = "this number has too many digits to hold"
 
 // These would otherwise pass for products of unknowns, as in s*q*r*t*(10).
 const root_names: List<Text> = ["sqrt", "cbrt", "root", "√", "∛"]
@@ -89,6 +93,8 @@ pub fn Tokens.next(edit self) -> Token {
 // A decimal is exact, so 2.5 is 5/2.
 fn Tokens.number(edit self) -> Fraction {
   whole_part = @input.eat_while(digits)
+  if @input.eat(";") { return @sexagesimal_number(whole_part) }
+
   var places = ""
   if @input.eat(".") {
     places = @input.eat_while(digits)
@@ -99,16 +105,35 @@ fn Tokens.number(edit self) -> Fraction {
   (some(numerator), some(denominator)) = (
     "{whole_part}{places}".to_int(),
     Int(10).checked_pow(places.size),
-  ) else fail @error("this number has too many digits to hold")
+  ) else fail @error(too_many_digits)
   Fraction(numerator, denominator)
 }
+
+// Reads the places that follow the semicolon.
+fn Tokens.sexagesimal_number(edit self, whole_part: Str) -> Fraction {
+  written = @input.eat_while(digits_and_commas).split(',').list()
+  var places = List<Place>()
+  for place in written {
+    if place.is_empty() { continue }
+    places.push(place_of(place) else fail @error("a sexagesimal place has to be from 0 to 59"))
+  }
+
+  if not written.all(place => 1 <= place.size <= 2) {
+    fail @error("expected one or two digits in each sexagesimal place")
+  }
+
+  whole = whole_part.to_int() else fail @error(too_many_digits)
+  Sexagesimal { whole, places }.value() else fail @error(too_many_digits)
+}
+
+fn place_of(written: Str) -> Place? { Place.of(try written.to_int()) }
 
 fn Tokens.exponent(edit self) -> u64 {
   var written = ""
   if @input.eat("^") {
     _ = @input.eat_chars_while(c => c.is_space())
     written = @input.eat_while(digits)
-    if written.is_empty() or @input.rest.starts_with(".") {
+    if written.is_empty() or @input.peek() is some('.' | ';') {
       fail @error("expected a whole number after ^")
     }
   } else {

@@ -1,0 +1,23 @@
+// Numbers in sixtieths, such as 75;0,36, which is 75 + 0/60 + 36/3600.
+import ./fraction { Denominator, Fraction }
+
+pub type Place = Int where 0 <= it < 60
+
+// It has no sign, as a number in a transcript has none.
+pub data Sexagesimal { whole: Int where it >= 0, places: List<Place> }
+
+// Returns none only if the value doesn't fit. Working from the last place up, no part has a larger
+// denominator than the value has.
+pub fn Sexagesimal.value(self) -> Fraction? {
+  var part = fraction.zero
+  for place in reverse @places { part = try with_place_before(place, part) }
+  part.plus(fraction.whole(@whole))
+}
+
+// Returns (place + part)/60. The part is in lowest terms, so only a divisor of 60 can cancel.
+fn with_place_before(place: Place, part: Fraction) -> Fraction? {
+  above = i128(place) * part.denominator + part.numerator
+  common = Int(above % 60).gcd(60)
+  below = try Denominator.of(i128(part.denominator) * (60 / common))
+  Fraction(Int(above / common), below)
+}
