@@ -4,6 +4,7 @@ import ./equation { Equation, Operation }
 import ./evaluation { Point, Rational, scale }
 import ./fraction
 import ./monomial { FieldCount, Layout, Monomial }
+import ./notation { Notation }
 import ./polynomial
 import ./term_table { Term, TermTable }
 import ./tokens { Unknown }
@@ -184,7 +185,7 @@ fn Alphabet.first_power(self, unknown: Unknown) -> TermTable {
 }
 
 // Writes collected terms in the form "-1/2 x^2 y + x - 1".
-pub fn Alphabet.written(self, terms: [Term]) -> Text {
+pub fn Alphabet.written(self, terms: [Term], notation: Notation) -> Text {
   var text = ""
   for at, term in terms {
     is_negative = term.coefficient.numerator < 0
@@ -196,11 +197,11 @@ pub fn Alphabet.written(self, terms: [Term]) -> Text {
 
     amount = if is_negative { term.coefficient.negated() } else { term.coefficient }
     text += if term.monomial == monomial.constant {
-      "{amount}"
+      notation.written(amount)
     } else if amount == fraction.one {
       @name(term.monomial)
     } else {
-      "{amount} {@name(term.monomial)}"
+      "{notation.written(amount)} {@name(term.monomial)}"
     }
   }
 

@@ -17,7 +17,7 @@ test "terms are written as a polynomial" {
   text = each("x", "-x + 7", "-1/2 x^2 y + 3 x - 1", "2 x_2 - x_10 + ش^2 + 1", "-x y - 5/3")
   source = equation.parse("{text} = 0")
   alphabet = Alphabet.of([source]) else panic("these lines have few unknowns")
-  expect alphabet.written(alphabet.expand(source)) == text
+  expect alphabet.written(alphabet.expand(source), :fractions) == text
 }
 
 fn sum_of_unknowns(count: Int) -> Text { List.filled_by(count, n => "x_{n}").join(" + ") }

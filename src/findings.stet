@@ -1,6 +1,7 @@
 // Words what was found, and counts the steps of each kind.
 import ./explanation { Kind }
 import ./fraction { Fraction }
+import ./notation { Notation }
 import ./step { Label }
 
 pub data Tally {
@@ -63,13 +64,13 @@ pub fn Findings.add_alone(edit self, line_end: Int) {
 }
 
 // The value is what left minus right comes to.
-pub fn Findings.add_side_computation(edit self, value: Fraction) {
+pub fn Findings.add_side_computation(edit self, value: Fraction, notation: Notation) {
   if value.is_zero() {
     @tally.identities += 1
     @text.extend("  identity\n")
   } else {
     @tally.unexplained += 1
-    @text.extend("  unexplained: left - right comes to {value}\n")
+    @text.extend("  unexplained: left - right comes to {notation.written(value)}\n")
   }
 }
 
@@ -80,7 +81,7 @@ pub inline fn Findings.end_problem(edit self, line_count: Int) {
 }
 
 // Labels the step from the line whose number is `source`.
-pub inline fn Findings.add_label(edit self, label: Label, source: Int) {
+pub inline fn Findings.add_label(edit self, label: Label, source: Int, notation: Notation) {
   match label {
     :rearrangement => {
       @tally.rearrangements += 1
@@ -93,7 +94,11 @@ pub inline fn Findings.add_label(edit self, label: Label, source: Int) {
     :scaling(factor) => {
       @tally.scalings += 1
       @add_numbered("  scaling of line ", source, " by ")
-      add_fraction(edit @text, factor)
+      match notation {
+        :fractions => add_fraction(edit @text, factor)  // Short problems allocate nothing.
+        :sexagesimals => @text.extend(notation.written(factor))
+      }
+
       @text.push('\n')
     }
     :unexplained => {

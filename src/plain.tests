@@ -201,7 +201,7 @@ fn explain_step(
       continue
     }
 
-    by = "of line {source.line_number} by ({alphabet.written(found else continue)})"
+    by = "of line {source.line_number} by ({alphabet.written(found else continue, :fractions)})"
     if not is_division {
       tally.multiplications += 1
       return "  multiplication {by}, which may add a solution\n"

@@ -11,6 +11,7 @@ import ./fraction { Fraction }
 import ./large_line { LargeLine }
 import ./mismatch { Mismatch, Row }
 import ./monomial
+import ./notation { Notation }
 import ./polynomial { Refusal }
 import ./short_problem { ShortChecker }
 import ./step
@@ -57,6 +58,7 @@ fn check_problem(lines: [Line], is_explaining: Bool, edit found: Findings) {
     if reading is :equation(source) { source } else { none }
   }))
 
+  notation = notation_of(lines, readings)
   var previous: Expanded? = none, previous_end = 0, side_computations = 0
   var explainer: Explainer? = if is_explaining { Explainer() } else { none }
   for at, line in lines {
@@ -74,13 +76,13 @@ fn check_problem(lines: [Line], is_explaining: Bool, edit found: Findings) {
         else fail NotChecked { reason: "this problem has more than {monomial.word_bits} unknowns" }
       current = Expanded { line_number: line.number, expansion: expand(letters, readings[at]) }
       if is_explaining and current.expansion.with_terms(explanation.side_value) is some(value) {
-        found.add_side_computation(value)
+        found.add_side_computation(value, notation)
         side_computations += 1
         continue
       }
 
       if previous is some(before) {
-        check_step(letters, before, current, edit explainer, edit found)
+        check_step(letters, notation, before, current, edit explainer, edit found)
       }
 
       (previous, previous_end) = (current, found.text.size)
@@ -96,6 +98,15 @@ fn check_problem(lines: [Line], is_explaining: Bool, edit found: Findings) {
 
 fn read(text: Str) -> Reading {
   :equation(equation.parse(text) catch e { return :unreadable("column {e.column}: {e.reason}") })
+}
+
+// In a line that can be read, a semicolon is always part of a sexagesimal.
+fn notation_of(lines: [Line], readings: [Reading]) -> Notation {
+  for at, line in lines {
+    if readings[at] is :equation(_) and line.text.has(';') { return :sexagesimals }
+  }
+
+  :fractions
 }
 
 fn printable(text: Str) -> Text {
@@ -146,6 +157,7 @@ fn explain(refusal: Refusal, alphabet: Alphabet) -> Text {
 
 fn check_step(
   alphabet: Alphabet,
+  notation: Notation,
   before: Expanded,
   after: Expanded,
   edit explainer: Explainer?,
@@ -163,7 +175,7 @@ fn check_step(
   if before.expansion is :large(first)
       and after.expansion is :large(second)
       and large_line.equivalence(first, second) is some(label) {
-    return found.add_label(label, before.line_number)
+    return found.add_label(label, before.line_number, notation)
   }
 
   before.expansion.with_terms(was => after.expansion.with_terms(now => {
@@ -174,34 +186,54 @@ fn check_step(
     }
 
     if outcome is :explained(how) {
-      return found.add_explanation(how.kind, how.source, alphabet.written(how.polynomial))
+      by = alphabet.written(how.polynomial, notation)
+      return found.add_explanation(how.kind, how.source, by)
     }
 
-    found.add_label(label, before.line_number)
+    found.add_label(label, before.line_number, notation)
     if label is not :unexplained { return }
 
     differences = mismatch.find(was, now)
     found.introduce_mismatch(differences.agreeing)
-    add_table(edit found.text, alphabet, differences, before.line_number, after.line_number)
+    add_table(
+      edit found.text,
+      alphabet,
+      notation,
+      differences,
+      before.line_number,
+      after.line_number,
+    )
     if outcome is :too_large { found.text.extend("  too large to try dividing\n") }
   }))
 }
 
 // If the terms were compared under a factor, a middle column has the earlier line's, scaled by it.
 // There may be millions of rows, so each is worded once to measure it and again to write it.
-fn add_table(edit text: List<u8>, alphabet: Alphabet, found: Mismatch, before: Int, after: Int) {
+fn add_table(
+  edit text: List<u8>,
+  alphabet: Alphabet,
+  notation: Notation,
+  found: Mismatch,
+  before: Int,
+  after: Int,
+) {
   is_scaled = found.factor != fraction.one
-  heading: Cells = ["term", "line {before}", "times {found.factor}", "line {after}"]
+  heading: Cells = [
+    "term",
+    "line {before}",
+    "times {notation.written(found.factor)}",
+    "line {after}",
+  ]
   var widths = heading.map(cell => cell.size)
   for row in found.differing {
-    for at, cell in cells_of(row, alphabet, found.factor) {
+    for at, cell in cells_of(row, alphabet, notation, found.factor) {
       widths[at] = max(widths[at], unicode.display_width(cell))
     }
   }
 
   add_row(edit text, heading, widths, is_scaled)
   for row in found.differing {
-    add_row(edit text, cells_of(row, alphabet, found.factor), widths, is_scaled)
+    add_row(edit text, cells_of(row, alphabet, notation, found.factor), widths, is_scaled)
   }
 }
 
@@ -209,13 +241,13 @@ type Cells = [Text; 4]
 
 const scaled_column = 2
 
-fn cells_of(row: Row, alphabet: Alphabet, factor: Fraction) -> Cells {
+fn cells_of(row: Row, alphabet: Alphabet, notation: Notation, factor: Fraction) -> Cells {
   var scaled = ""
   if factor != fraction.one {
-    scaled = row.before.times(factor).map(number => "{number}") else "too large"
+    scaled = row.before.times(factor).map(number => notation.written(number)) else "too large"
   }
 
-  [alphabet.name(row.monomial), "{row.before}", scaled, "{row.after}"]
+  [alphabet.name(row.monomial), notation.written(row.before), scaled, notation.written(row.after)]
 }
 
 // The term is aligned left, and the numbers right.

@@ -21,3 +21,34 @@ fn with_place_before(place: Place, part: Fraction) -> Fraction? {
   below = try Denominator.of(i128(part.denominator) * (60 / common))
   Fraction(Int(above / common), below)
 }
+
+// Leaves out the number's sign. Returns none if its places would never end, as those of 1/7.
+pub fn Sexagesimal.of(number: Fraction) -> Sexagesimal? {
+  amount = number.numerator.abs()
+  var places = List<Place>(), rest = amount % number.denominator, below = number.denominator
+
+  // What's left to write is rest/below of the latest place. Each place uses up some of `below`.
+  while rest != 0 {
+    common = below.gcd(60)
+    if common == 1 { return none }
+
+    below /= common
+    above = i128(rest) * (60 / common)
+    places.push(Int(above / below))
+    rest = Int(above % below)
+  }
+
+  Sexagesimal { whole: amount / number.denominator, places }
+}
+
+pub Sexagesimal is Shown {
+  fn text(self) -> Text {
+    var text = "{@whole}"
+    for at, place in @places {
+      text.push(if at == 0 { ';' } else { ',' })
+      text.add_int(place)
+    }
+
+    text
+  }
+}

@@ -64,7 +64,7 @@ inline fn ShortChecker.check_or_decline(
       found.add_line(number, text[from..at].trim_end())
       if previous is some(source) {
         step_label = label(@lines[1 - turn], @lines[turn])
-        found.add_label(step_label, source)
+        found.add_label(step_label, source, :fractions)
         if step_label is :unexplained {
           @workspace.show(@letters, @lines[1 - turn], @lines[turn], (source, number), edit found)
         }
