@@ -8,6 +8,7 @@ import ./findings { Tally }
 import ./fraction { Fraction }
 import ./mismatch { Mismatch }
 import ./monomial { Layout, Monomial }
+import ./notation { Notation }
 import ./polynomial { Refusal }
 import ./step
 import ./term_table { Term }
@@ -57,6 +58,9 @@ fn check_problem(lines: [Line], is_explaining: Bool, edit tally: Tally) -> Text 
     is_explaining and alphabet is some(letters) and is_side_computation(letters, reading)
   })
 
+  has_sexagesimal = lines.any(line => read(line.text) is :equation(_) and line.text.contains(";"))
+  notation: Notation = if has_sexagesimal { :sexagesimals } else { :fractions }
+
   var report = "", previous: Expanded? = none, divided: Expanded? = none
   for at, line in lines {
     report.add("line {line.number}: {printable(line.text)}\n")
@@ -65,7 +69,7 @@ fn check_problem(lines: [Line], is_explaining: Bool, edit tally: Tally) -> Text 
         else fail NotChecked { reason: "this problem has more than {monomial.word_bits} unknowns" }
       current = Expanded { line_number: line.number, terms: expand(letters, readings[at]) }
       if are_side[at] {
-        report.add(check_side_computation(current.terms, edit tally))
+        report.add(check_side_computation(current.terms, notation, edit tally))
         continue
       }
 
@@ -76,9 +80,9 @@ fn check_problem(lines: [Line], is_explaining: Bool, edit tally: Tally) -> Text 
       if previous is some(before) {
         report.add(
           if is_explaining and step.label(before.terms, current.terms) is :unexplained {
-            explain_step(letters, before, current, edit divided, edit tally)
+            explain_step(letters, notation, before, current, edit divided, edit tally)
           } else {
-            check_step(letters, before, current, edit tally)
+            check_step(letters, notation, before, current, edit tally)
           }
         )
       }
@@ -122,7 +126,13 @@ fn explain(refusal: Refusal, alphabet: Alphabet) -> Text {
   }
 }
 
-fn check_step(alphabet: Alphabet, before: Expanded, after: Expanded, edit tally: Tally) -> Text {
+fn check_step(
+  alphabet: Alphabet,
+  notation: Notation,
+  before: Expanded,
+  after: Expanded,
+  edit tally: Tally,
+) -> Text {
   source = "line {before.line_number}"
   match step.label(before.terms, after.terms) {
     :rearrangement => {
@@ -135,7 +145,7 @@ fn check_step(alphabet: Alphabet, before: Expanded, after: Expanded, edit tally:
     }
     :scaling(factor) => {
       tally.scalings += 1
-      "  scaling of {source} by {factor}\n"
+      "  scaling of {source} by {notation.written(factor)}\n"
     }
     :factor_too_large => {
       tally.not_checked += 1
@@ -146,22 +156,33 @@ fn check_step(alphabet: Alphabet, before: Expanded, after: Expanded, edit tally:
       found = mismatch.find(before.terms, after.terms)
       "  unexplained: not a rearrangement or scaling of {source}, though it may be sound\n"
         + "  terms of left - right that differ ({found.agreeing} in agreement):\n"
-        + mismatch_table(alphabet, found, source, "line {after.line_number}")
+        + mismatch_table(alphabet, notation, found, source, "line {after.line_number}")
     }
   }
 }
 
 // If the terms were compared under a factor, a middle column has the earlier line's, scaled by it.
-fn mismatch_table(alphabet: Alphabet, found: Mismatch, before: Str, after: Str) -> Text {
+fn mismatch_table(
+  alphabet: Alphabet,
+  notation: Notation,
+  found: Mismatch,
+  before: Str,
+  after: Str,
+) -> Text {
   is_scaled = found.factor != fraction.one
   var heading: List<Text> = ["    term", before, after]
-  if is_scaled { heading.insert(2, "times {found.factor}") }
+  if is_scaled { heading.insert(2, "times {notation.written(found.factor)}") }
 
   var rows: List<List<Text>> = [heading]
   for row in found.differing {
-    var cells: List<Text> = ["    {alphabet.name(row.monomial)}", "{row.before}", "{row.after}"]
+    var cells: List<Text> = [
+      "    {alphabet.name(row.monomial)}",
+      notation.written(row.before),
+      notation.written(row.after),
+    ]
     if is_scaled {
-      cells.insert(2, row.before.times(found.factor).map(scaled => "{scaled}") else "too large")
+      scaled = row.before.times(found.factor)
+      cells.insert(2, scaled.map(number => notation.written(number)) else "too large")
     }
 
     rows.push(cells)
@@ -175,10 +196,10 @@ fn is_side_computation(alphabet: Alphabet, reading: Reading) -> Bool {
   terms.all(term => alphabet.name(term.monomial) == "constant")
 }
 
-fn check_side_computation(terms: [Term], edit tally: Tally) -> Text {
+fn check_side_computation(terms: [Term], notation: Notation, edit tally: Tally) -> Text {
   if terms is [only] {
     tally.unexplained += 1
-    return "  unexplained: left - right comes to {only.coefficient}\n"
+    return "  unexplained: left - right comes to {notation.written(only.coefficient)}\n"
   }
 
   tally.identities += 1
@@ -187,6 +208,7 @@ fn check_side_computation(terms: [Term], edit tally: Tally) -> Text {
 
 fn explain_step(
   alphabet: Alphabet,
+  notation: Notation,
   before: Expanded,
   after: Expanded,
   edit divided: Expanded?,
@@ -201,7 +223,7 @@ fn explain_step(
       continue
     }
 
-    by = "of line {source.line_number} by ({alphabet.written(found else continue, :fractions)})"
+    by = "of line {source.line_number} by ({alphabet.written(found else continue, notation)})"
     if not is_division {
       tally.multiplications += 1
       return "  multiplication {by}, which may add a solution\n"
@@ -212,7 +234,7 @@ fn explain_step(
     return "  division {by}, which may lose a solution\n"
   }
 
-  check_step(alphabet, before, after, edit tally) + note
+  check_step(alphabet, notation, before, after, edit tally) + note
 }
 
 // Searches a Map for each highest term. The limit on terms is out of this version's reach.

@@ -10,6 +10,12 @@ pub const everyday = Style {
   divisors: ["2", "3", "-4", "0.5", "2^2", "(-2/3)"],
 }
 
+pub const sixtieths = Style {
+  atoms: ["x", "x", "y", "1", "3", "2.5", "0;30", "2;05", "75;0,36", "2;60"],
+  powers: ["^2", "²"],
+  divisors: ["2", "3", "7", "-0;45", "1;10"],
+}
+
 // These are near the limits of the shortcuts, or of the program.
 pub const extreme = Style {
   atoms: "x x y a R t x_1 ش 0 1 7 46341 2147483648 3037000500 0.000000001 9223372036854775807".words()

@@ -347,3 +347,14 @@ test "a malformed sexagesimal is never read as another number" {
     expect summary(["x = 1", line]).starts_with("not checked: column ")
   }
 }
+
+test "problems with sexagesimals, among others, get the plain version's report" (
+  is_explaining: Bool,
+  _: u8,
+) {
+  transcript = random_text.problem(random_text.sixtieths)
+    + random_text.problem(random_text.everyday)
+    + random_text.factored_problem(random_text.sixtieths)
+  trace(transcript)
+  expect output(transcript, is_explaining) == plain.output(transcript, is_explaining)
+}

@@ -24,7 +24,7 @@ class Refused(Exception):
     """Its arguments are the ways in which the reason may begin."""
 
 
-TOKEN = re.compile(r"\d+(?:\.\d+)?|[^\W\d_²³](?:_\d+)?|\^ *\d+|\S")
+TOKEN = re.compile(r"\d+(?:\.\d+|;\d+(?:,\d+)*)?|[^\W\d_²³](?:_\d+)?|\^ *\d+|\S")
 
 
 def read(line):
@@ -68,6 +68,12 @@ def read(line):
     def atom(token):
         if is_unknown(token):
             return ("unknown", (token[0], int(token[2:] or -1)))
+        if re.match(r"\d+;", token):
+            whole, *places = re.split("[;,]", token)
+            value = int(whole) + sum(Fraction(int(place), 60**at) for at, place in enumerate(places, 1))
+            if any(len(place) > 2 or int(place) > 59 for place in places) or not fits(value):
+                raise Refused("column ")
+            return ("number", value)
         whole, _, places = token.partition(".")
         places = places.rstrip("0")
         if not whole.isdecimal() or len(places) > 18 or int(whole + places) > LARGEST:
@@ -187,7 +193,17 @@ def name(powers, unknowns):
     ) or "constant"
 
 
-def step(before, after, source, number, unknowns):
+def in_sixtieths(number):
+    """Writes the fewest places that are exact. No denominator that fits needs as many as 63."""
+    count = next((count for count in range(63) if 60**count % number.denominator == 0), 0)
+    if count == 0:
+        return str(number)
+    units = int(abs(number) * 60**count)
+    places = ",".join(str(units // 60**at % 60) for at in reversed(range(count)))
+    return f"{'-' * (number < 0)}{units // 60**count};{places}"
+
+
+def step(before, after, source, number, unknowns, show):
     """Returns the step's kind, and the lines that report it."""
     rows = [(p, before.get(p, 0), after.get(p, 0)) for p in sorted({*before, *after}, reverse=True)]
     votes = Counter(now / was for _, was, now in rows if was and now)
@@ -198,13 +214,13 @@ def step(before, after, source, number, unknowns):
     if list(votes.values()) == [len(rows)]:
         [factor] = votes
         if fits(factor):
-            return "scaling", [f"  scaling of line {source} by {factor}"]
+            return "scaling", [f"  scaling of line {source} by {show(factor)}"]
         return "not checked", [f"  not checked: the factor from line {source} is too large to hold"]
 
     candidates = [1, -1] + [factor for factor in votes if votes[factor] >= 2 and fits(factor)]
     factor = max(candidates, key=lambda each: votes[each])
-    table = [["term", f"line {source}", f"times {factor}", f"line {number}"]] + [
-        [name(p, unknowns), str(was), str(was * factor) if fits(was * factor) else "too large", str(now)]
+    table = [["term", f"line {source}", f"times {show(factor)}", f"line {number}"]] + [
+        [name(p, unknowns), show(was), show(was * factor) if fits(was * factor) else "too large", show(now)]
         for p, was, now in rows if was * factor != now
     ]
     widths = [max(map(len, column)) for column in zip(*table)]
@@ -218,16 +234,16 @@ def step(before, after, source, number, unknowns):
     ]
 
 
-def written(terms, unknowns):
+def written(terms, unknowns, show):
     def term(powers, amount):
         if not any(powers):
-            return str(amount)
-        return {1: "", -1: "-"}.get(amount, f"{amount} ") + name(powers, unknowns)
+            return show(amount)
+        return {1: "", -1: "-"}.get(amount, f"{show(amount)} ") + name(powers, unknowns)
 
     return " + ".join(term(*each) for each in sorted(terms.items(), reverse=True)).replace("+ -", "- ")
 
 
-def explain(previous, terms, divided, unknowns):
+def explain(previous, terms, divided, unknowns, show):
     """Returns the kind and the source of the first try that works, if any, and the lines to add."""
     note = []
     for kind, source in [("division", previous), ("multiplication", previous), ("division", divided)]:
@@ -236,7 +252,7 @@ def explain(previous, terms, divided, unknowns):
         whole, part, effect = (source[1], terms, "lose") if kind == "division" else (terms, source[1], "add")
         try:
             if quotient := divide(whole, part, unknowns):
-                by = written(quotient, unknowns)
+                by = written(quotient, unknowns, show)
                 return kind, source, [f"  {kind} of line {source[0]} by ({by}), which may {effect} a solution"]
         except Refused:
             note = ["  too large to try dividing"]
@@ -265,6 +281,7 @@ def check_problem(lines, first_number, report, tally, is_explaining):
         except Refused:
             trees.append(None)
     unknowns = sorted(set().union(*(unknowns_in(tree) for tree in trees if tree)))
+    show = in_sixtieths if any(tree and ";" in line for tree, line in zip(trees, lines)) else str
 
     def is_side_computation(terms):
         return is_explaining and terms is not None and not any(map(any, terms))
@@ -280,13 +297,13 @@ def check_problem(lines, first_number, report, tally, is_explaining):
             kind, expected = "not checked", entry[1:]
         elif is_side_computation(terms):
             kind = "unexplained" if terms else "identity"
-            expected = [f"  {kind}" + "".join(f": left - right comes to {each}" for each in terms.values())]
+            expected = [f"  {kind}" + "".join(f": left - right comes to {show(each)}" for each in terms.values())]
         elif is_alone:
             kind, expected = "not checked", ["  not checked: it's the only equation in its problem"]
         else:
-            kind, expected = step(previous[1], terms, previous[0], number, unknowns) if previous else (None, [])
+            kind, expected = step(previous[1], terms, previous[0], number, unknowns, show) if previous else (None, [])
             if is_explaining and kind == "unexplained":
-                found, source, more = explain(previous, terms, divided, unknowns)
+                found, source, more = explain(previous, terms, divided, unknowns, show)
                 kind, expected = (found, more) if found else (kind, expected + more)
                 divided = source if found == "division" else divided
             previous = (number, terms)
@@ -308,6 +325,7 @@ EXTREME = (
     ["^0", "^2", "^2", "^7"],
     "2 0 65537 2147483647 4611686018427387904 x (x-x)".split(),
 )
+SIXTIETHS = ("x x y 1 3 2.5 0;30 2;05 75;0,36 1;24,51,10 7;0".split(), ["^2", "²"], "2 3 7 -0;45 1;10".split())
 
 
 def formula(style, depth):
@@ -373,6 +391,17 @@ def tied_factors():
     return [" + ".join(f"{rng.randint(-3, 3)}{each}{scale}" for each in names) + " = 0" for scale in scales]
 
 
+def long_sexagesimals():
+    """These are near the limit on fractions, on either side of it, or else are malformed."""
+    most_of_each = pick([{2: 66}, {3: 42}, {5: 30}, {2: 25, 3: 17, 5: 12}])
+    below = math.prod(prime ** rng.randrange(most) for prime, most in most_of_each.items())
+    number = Fraction(rng.randrange(2 ** pick([4, 40, 64])), below)
+    text = in_sixtieths(number)
+    at = rng.randrange(len(text) + 1)
+    damaged = text[:at] + pick(["", *";,. 069"]) + text[at + rng.randrange(2):]
+    return [f"x = {text}", f"x = {number}", f"x = {damaged}", "x = 0"]
+
+
 def products_of_factors(style):
     """Most of these lines divide one another, and the rest are side computations or slips."""
     factors, lines = [f"({formula(style, 0)})" for _ in range(3)], []
@@ -388,6 +417,9 @@ KINDS = [
     (200, lambda: problem(lambda: formula(SCRIPTS, 1), SCRIPTS)),
     (500, lambda: problem(lambda: formula(EXTREME, 1), EXTREME)),
     (400, tied_factors),
+    (400, lambda: problem(lambda: formula(SIXTIETHS, 1), SIXTIETHS, slips=0.2)),
+    (200, lambda: products_of_factors(SIXTIETHS)),
+    (400, long_sexagesimals),
     (500, lambda: products_of_factors(pick([EVERYDAY, EVERYDAY, SCRIPTS, EXTREME]))),
     (100, lambda: problem(lambda: formula(pick([EVERYDAY, EXTREME]), 1), EVERYDAY, slips=0.1)[:1]),
     (100, lambda: problem(lambda: powers_of_sums(SUMS, range(6)), EVERYDAY)),
