@@ -104,3 +104,16 @@ printf '%s\n' "$sum^13 $sum^13 = 1" "$sum^10 (a + b + c + d + e + f + g + h + i 
 timeout 30 "$PROGRAM" refused > out || [ $? = 2 ]
 sed -n 2p out | grep -q 'not checked: a numerator or denominator is too large'
 sed -n 4p out | grep -q 'not checked: an exponent is too large'
+
+# A sexagesimal of a million places is read if its value fits, and is refused if it doesn't.
+awk 'BEGIN {
+  print "2x = 5"
+  for (place = 0; place < 2; place++) {
+    printf "x = 2;30"
+    for (i = 0; i < 1000000; i++) printf ",%d", place
+    print ""
+  }
+}' > places
+timeout 30 "$PROGRAM" places > out || [ $? = 2 ]
+[ "$(sed -n 3p out)" = '  scaling of line 1 by 0;30' ]
+[ "$(sed -n 5p out)" = '  not checked: column 5: this number has too many digits to hold' ]
