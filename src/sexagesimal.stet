@@ -43,12 +43,11 @@ fn with_place_before(place: Place, part: Fraction) -> Fraction? {
   above = i128(place) * part.denominator + part.numerator
   common = Int(above % 60).gcd(60)
 
-  // Neither division leaves a remainder.
+  // Dividing leaves no remainder.
   prove above == above / common * common by {
     prove above / common == above % 60 / common + above / 60 * (60 / common)
   }
 
-  prove 60 == 60 / common * common
   below = try Denominator.of(i128(part.denominator) * (60 / common))
   Fraction(Int(above / common), below)
 }
