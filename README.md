@@ -81,7 +81,8 @@ A line ends at LF, CR LF, a lone CR, U+000B, U+0085, U+2028 or U+2029, but not a
 An equation that's alone in its problem is reported as not checked. **A stray blank line with two
 equations on each side can't be noticed:** it makes two problems, and the step across it isn't checked.
 
-- **Numbers** are whole or decimal, and exact. Write two and a half as `5/2`, `2.5` or `(2 + 1/2)`.
+- **Numbers** are whole, decimal or sexagesimal, and exact. Write two and a half as `5/2`, `2.5`,
+  `2;30` or `(2 + 1/2)`.
 - **An unknown** is one letter of any script, perhaps with a subscript: `x`, `ش`, `x_1`, `x₁`. So `xy`
   is x times y, and a word such as `mal` is m times a times l.
 - **Signs** are `+ - * / ( )`, or `− – × · ⋅ ÷`. Powers are whole numbers: `x^2` or `x²`.
@@ -107,12 +108,36 @@ forty factors of `(x + 1)`. The worst lines that we've tried take 22 seconds, or
 six million differing terms, and the worst try at dividing takes 15 seconds. Each core may be working
 on such a line, and reading a line takes memory in proportion to its length.
 
+## Sexagesimals
+A sexagesimal can stand wherever a decimal can. It has a whole part in ordinary digits, a semicolon,
+and one or more places with commas between, with no spaces. So `75;0,36` is 75 + 36/3600. A place has
+one or two digits, so `2;05` is `2;5,0`. It's one number: `2;30^2` is `6;15`, and `0;30x` is half of x.
+
+A line with a place of 60 or more is not checked, and nor is one with any other malformed number, such
+as `2;`, `;30`, `2; 30`, `2;30,`, `2;30.5`, `1,15;30` or `x^0;30`. The report gives a column and a reason.
+
+**If any readable line of a problem has a sexagesimal, that problem's report uses them too,** in a
+scaling's factor, in the table and its heading, and with `--explain` in polynomials and in what a side
+computation comes to:
+
+    line 1: 2x^2 + 5x = 18;45
+    line 2: x^2 + 2;30x = 9;22
+      unexplained: not a rearrangement or scaling of line 1, though it may be sound
+      terms of left - right that differ (2 in agreement):
+        term      line 1  times 0;30  line 2
+        constant  -18;45    -9;22,30   -9;22
+
+Places have no leading zeros, the last is never 0, and whole numbers stay as they are. **Nothing is
+rounded,** so a number whose places would never end, such as `1/7` or `15/14`, stays a fraction. The
+rest are written in full, which can take 39 places. A table of six million terms with that many takes
+22 seconds and 2.3 GB.
+
 ## Speed
 Problems are checked on all cores as the transcript is read. Set `STET_CORES` to use fewer. Like
 terms are always collected in an open-addressed table keyed by packed exponents, in one of three ways:
 
 - **Short problems,** in up to eight ASCII letters with small numbers, are read and expanded in one
-  pass (`src/short_*.stet`), except with `--explain`.
+  pass (`src/short_*.stet`), except with `--explain` or a sexagesimal.
 - **Large lines** keep their powers unexpanded for as long as the laws of exponents allow
   (`src/factored.stet`). They're then expanded and compared a band of terms at a time
   (`src/bands.stet`), so an equivalent step never holds all its terms.
@@ -166,6 +191,9 @@ The proofs are about calls that return. They don't show that the program never p
   for every exponent. The general code refuses a product of two monomials only if it doesn't fit.
 - **Fractions.** In the general code, a sum, product or inverse of fractions is exact and in lowest
   terms. A sum or a product is refused only if it doesn't fit.
+- **Sexagesimals.** Given a sexagesimal's whole part and places, any fraction that's made of them is
+  exactly its value. Any whole part and places that are worked out for a report equal the number
+  exactly, apart from its sign. The last place is never 0, and a whole number has none.
 - **Terms.** In the general code, a product that's finished has taken every pair of its terms out of
   the line's budget without overdrawing it, and no expanded line has more terms than may be held.
 - **The three hash tables.** No table holds a canceled term or two like ones, every term that it
@@ -187,6 +215,9 @@ accepted a line whose numerators were too large for it, the program would stop w
   that it's collected and has an unknown, which steps are tried and in what order, and the note.
   `test/large_tries.py` tries both limits on terms to the last term.
 - **Reading a line,** on either path, and that one which can be read and fits is never refused.
+- **Sexagesimals as text:** reading the digits, that a malformed one is refused and one that fits
+  isn't, which problems' reports use them, printing the sign and the places, and that a number stays a
+  fraction only if its places would never end.
 - **Looking ahead for an overflow:** that it refuses only what multiplying out would.
 - **The report:** where lines and problems end, that every equation appears, which are compared,
   its wording and order, the tally and the exit codes, and that it's the same on any number of cores
