@@ -162,42 +162,42 @@ terms are always collected in an open-addressed table keyed by packed exponents,
 
 ## What's proved, and what's tested
 ### Proved, for every input
-The proofs are about calls that return. They don't show that the program never panics or always ends.
+The proofs cover the algebra, from a line that has been read to what's found about it. **Reading the
+transcript and making the report are only tested.** That includes which lines are compared and named,
+that each finding is printed and counted as what it is, and the exit code. Nor is it proved that the
+program never crashes or always ends.
 
-- **Labels.** Given two lines' collected terms, a step is a rearrangement or a scaling only if they
-  agree exactly, up to the one nonzero factor that the label gives. It's unexplained only if there's
-  no such factor, a scaling is never by 1 or -1, and a factor is called too large only if there is
-  one and it doesn't fit. This covers the general code and both shortcuts (`step.label`,
-  `short_problem.label` and `large_line.equivalence`), and comparing by bands leaves no term out.
-- **Divisions and multiplications.** Given the lines' collected terms, the polynomial that's found
-  makes the new line agree exactly with the one that's named, even for a second solution. Such a step
-  is counted once, and never as a rearrangement or a scaling. Printing the polynomial is only tested.
-- **Side computations.** Given its collected terms, a line is one just when none has an unknown, and
-  its value is its constant term, which is zero just when it has no terms.
-- **Nothing goes uncounted.** If a problem adds nothing to the counts of unexplained and not checked,
-  then apart from its identities it has no lines, or else at least two, with an explained step for
-  each after the first. This covers every problem with `--explain`, but not the shortcut for short
-  ones. Adding up the tally and choosing the exit code are only tested.
+A *short problem* is one that takes the first shortcut under Speed, as most everyday ones do.
+
+- **Labels.** A step is a rearrangement or a scaling only if the two lines' collected terms agree
+  exactly, up to the one nonzero factor that the label gives. It's unexplained only if there's no such
+  factor. A scaling is never by 1 or -1, and a factor is called too large only if there is one and it
+  doesn't fit.
+- **Divisions and multiplications.** Any polynomial that's found makes the two lines' terms agree
+  exactly, even for a second solution. That such a step is never called or counted as a rearrangement
+  or a scaling is only tested.
+- **Side computations.** A line is one just when none of its collected terms has an unknown. It comes
+  to its constant term, or to zero if it has no terms.
+- **Nothing goes uncounted.** If nothing in a problem is counted as unexplained or not checked, then
+  each of its lines is counted as an identity, or is part of a step that's counted as explained. For a
+  short problem, this is only tested.
 - **The terms that differ.** Under the nonzero factor that's chosen, every term that differs is
-  listed once, with each line's own coefficient, and no other is. Choosing that factor, counting the
-  terms in agreement and printing the table are only tested.
-- **Expansion.** Once a line has been read, what the general code or the shortcut for large lines
-  makes of it equals its left side minus its right side, as polynomials. The claims say so by
-  comparing values at whole numbers of any size (`src/evaluation.stet`). For a short line, only each
-  sum and product in its table is proved exact, and the pass that reads it and chooses those is
-  tested.
-- **Exponents.** When any of the three tables' terms are multiplied, each unknown's exponent is
-  exactly the sum of its two, so nothing spills. For large lines that's because the bounds leave room
-  for every exponent. The general code refuses a product of two monomials only if it doesn't fit.
-- **Fractions.** In the general code, a sum, product or inverse of fractions is exact and in lowest
-  terms. A sum or a product is refused only if it doesn't fit.
-- **Sexagesimals.** Given a sexagesimal's whole part and places, any fraction that's made of them is
-  exactly its value. Any whole part and places that are worked out for a report equal the number
-  exactly, apart from its sign. The last place is never 0, and a whole number has none.
-- **Terms.** In the general code, a product that's finished has taken every pair of its terms out of
-  the line's budget without overdrawing it, and no expanded line has more terms than may be held.
-- **The three hash tables.** No table holds a canceled term or two like ones, every term that it
-  holds can be found, and adding or canceling one term loses no other.
+  listed once, with each line's own coefficient, and no other is. Choosing that factor and counting
+  the terms in agreement are only tested.
+- **Expansion.** A line's collected terms equal its left side minus its right side, as polynomials.
+  For a short problem, each sum and product of collected terms is proved exact, but that they make up
+  the line is only tested.
+- **Exponents.** When two terms are multiplied, each unknown's exponent is exactly the sum of its two,
+  so none spills into another unknown's.
+- **Fractions.** A sum, product or inverse of fractions is exact and in lowest terms. A sum or a
+  product of two is refused only if it doesn't fit.
+- **Sexagesimals.** Converting a whole part and places to a fraction is exact, and so is converting
+  back for a report. There the last place is never 0, and a whole number has no places.
+- **The limit on terms.** Outside the shortcuts, multiplying m terms by n counts m × n toward the
+  line's limit, or is refused if that would pass it, and no line ends up with more terms than may be
+  held.
+- **Collecting terms.** None of the three hash tables holds a canceled term or two like ones. Every
+  term that's held can be found, and adding or canceling one loses no other.
 
 ### Checked as the program runs
 Indexes and arithmetic that aren't proved safe are checked, so a numerator can't wrap. If a shortcut
@@ -212,9 +212,9 @@ accepted a line whose numerators were too large for it, the program would stop w
   and that neither shortcut accepts one that's past it. `test/runaway.py` tries both numbers to the
   last term, with and without a shortcut. Memory is only measured by hand.
 - **The tries of `--explain`:** that a polynomial is found whenever there's one within the limits,
-  that it's collected and has an unknown, which steps are tried and in what order, and the note.
-  `test/large_tries.py` tries both limits on terms to the last term.
-- **Reading a line,** on either path, and that one which can be read and fits is never refused.
+  that its like terms are collected and it has an unknown, which steps are tried and in what order,
+  and the note. `test/large_tries.py` tries both limits on terms to the last term.
+- **Reading a line,** and that one which can be read and fits is never refused.
 - **Sexagesimals as text:** reading the digits, that a malformed one is refused and one that fits
   isn't, which problems' reports use them, printing the sign and the places, and that a number stays a
   fraction only if its places would never end.
