@@ -883,3 +883,122 @@ test "a line with a place of 60 or more isn't checked, and doesn't set the notat
     }
   })
 }
+
+test "a miscopied product doesn't pass as a division" with scenarios {
+  input = """
+    x^2 = 4x(10 - x)
+    4x(10 - x) = 30x - 4x^2
+    x^2 = 30x - 4x^2
+    5x^2 = 30x
+    x = 6
+
+    x(10 - x) = 12x - x^2
+    x(10 - x) = 3x
+    x = 7
+
+    """
+  with_tool(() => {
+    expect run_command("--explain", input: input) == CommandResult {
+      exit_code: 1,
+      stdout: """
+        line 1: x^2 = 4x(10 - x)
+        line 2: 4x(10 - x) = 30x - 4x^2
+          unexplained: not a rearrangement or scaling of line 1, though it may be sound
+          terms of left - right that differ (0 in agreement):
+            term  line 1  line 2
+            x^2        5       0
+            x        -40      10
+        line 3: x^2 = 30x - 4x^2
+          unexplained: not a rearrangement or scaling of line 2, though it may be sound
+          terms of left - right that differ (0 in agreement):
+            term  line 2  line 3
+            x^2        0       5
+            x         10     -30
+        line 4: 5x^2 = 30x
+          rearrangement of line 3
+        line 5: x = 6
+          division of line 4 by (5 x), which may lose a solution
+
+        line 7: x(10 - x) = 12x - x^2
+        line 8: x(10 - x) = 3x
+          unexplained: not a rearrangement or scaling of line 7, though it may be sound
+          terms of left - right that differ (0 in agreement):
+            term  line 7  line 8
+            x^2        0      -1
+            x         -2       7
+        line 9: x = 7
+          division of line 8 by (-x), which may lose a solution
+
+        1 rearrangement, 0 scalings, 2 divisions, 0 multiplications, 0 identities, 3 unexplained, 0 not checked
+
+        """,
+    }
+  })
+}
+
+test "a line of one term stops only the tries that it's part of" with scenarios {
+  input = """
+    x^2 = 8x
+    x = 8
+    x = 0
+    2x = 0
+
+    x^2 + 21 = 10x
+    x = 3
+    x = 0
+    x = 7
+
+    x^2 y = 0
+    xy = 0
+
+    x^2 = 4x(10 - x)
+    4x(10 - x) = 40x - 4x^2
+    x = 8
+
+    """
+  with_tool(() => {
+    expect run_command("--explain", input: input) == CommandResult {
+      exit_code: 1,
+      stdout: """
+        line 1: x^2 = 8x
+        line 2: x = 8
+          division of line 1 by (x), which may lose a solution
+        line 3: x = 0
+          unexplained: not a rearrangement or scaling of line 2, though it may be sound
+          terms of left - right that differ (1 in agreement):
+            term      line 2  line 3
+            constant      -8       0
+        line 4: 2x = 0
+          scaling of line 3 by 2
+
+        line 6: x^2 + 21 = 10x
+        line 7: x = 3
+          division of line 6 by (x - 7), which may lose a solution
+        line 8: x = 0
+          unexplained: not a rearrangement or scaling of line 7, though it may be sound
+          terms of left - right that differ (1 in agreement):
+            term      line 7  line 8
+            constant      -3       0
+        line 9: x = 7
+          division of line 6 by (x - 3), which may lose a solution
+
+        line 11: x^2 y = 0
+        line 12: xy = 0
+          unexplained: not a rearrangement or scaling of line 11, though it may be sound
+          terms of left - right that differ (0 in agreement):
+            term   line 11  line 12
+            x^2 y        1        0
+            x y          0        1
+
+        line 14: x^2 = 4x(10 - x)
+        line 15: 4x(10 - x) = 40x - 4x^2
+          identity
+        line 16: x = 8
+          division of line 14 by (5 x), which may lose a solution
+
+        0 rearrangements, 1 scaling, 4 divisions, 0 multiplications, 1 identity, 3 unexplained, 0 not checked
+
+        """,
+    }
+  })
+}
