@@ -24,9 +24,9 @@ pub table Kind   | effect: Str {
 // The new line is the one whose number is `source`, divided or multiplied by the polynomial.
 pub data Explanation { kind: Kind, source: Int, polynomial: List<Term> }
 
-// Whether the polynomial makes the two lines' terms agree exactly.
+// Whether the polynomial makes the two lines' terms agree exactly, and neither line has just one.
 pub spec fn Explanation.links(self, layout: Layout, before: [Term], after: [Term]) -> Bool {
-  match @kind {
+  before.size != 1 and after.size != 1 and match @kind {
     :division => long_division.is_product(layout, before, @polynomial, after)
     :multiplication => long_division.is_product(layout, after, @polynomial, before)
   }

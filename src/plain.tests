@@ -217,6 +217,8 @@ fn explain_step(
   var tries: List<(Expanded, Bool)> = [(before, true), (before, false)], note = ""
   if divided is some(earlier) { tries.push((earlier, true)) }
   for (source, is_division) in tries {
+    if source.terms is [_] or after.terms is [_] { continue }
+
     (whole, part) = if is_division { (source, after) } else { (after, source) }
     found = divide(alphabet.layout, whole.terms, part.terms) catch _ {
       note = "  too large to try dividing\n"

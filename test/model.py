@@ -247,7 +247,7 @@ def explain(previous, terms, divided, unknowns, show):
     """Returns the kind and the source of the first try that works, if any, and the lines to add."""
     note = []
     for kind, source in [("division", previous), ("multiplication", previous), ("division", divided)]:
-        if not source:
+        if not source or 1 in (len(source[1]), len(terms)):
             continue
         whole, part, effect = (source[1], terms, "lose") if kind == "division" else (terms, source[1], "add")
         try:
