@@ -20,6 +20,7 @@
 10. A step is called a division or a multiplication only when the polynomial shown makes the two
     lines' terms agree exactly, and it's never called or counted as a rearrangement or scaling.
 11. A malformed sexagesimal is never read as some other number.
+12. A line with exactly one collected term is never part of a division or a multiplication.
 
 ## Other rules
 - The report is written while the transcript is still being read, a batch of problems at a time. So
@@ -61,3 +62,4 @@
   divided, or to a scaling of it, isn't a division of that line.
 - A try is also too large if a value along the way is. So `x^100 = 1` and then `x = 3` gets the note,
   though there's no such polynomial. It's left out if the highest terms alone rule one out.
+- A try that isn't made, because a line has one term, never gets that note.

@@ -60,6 +60,10 @@ in it, of any degree, and the first to find one gives the label.
 3. **A second solution:** the new line is a division of the line that this problem's latest division
    named. Whatever its label, the next line is compared with the new one.
 
+No try is made between two lines if either has exactly one collected term, as `x = 0` and the
+miscopied product `4x(10 - x) = 30x - 4x^2` have, since zero is never given as a solution. The
+remaining tries are still made, so a second solution can follow such a line.
+
 **A slip that lands on another solution will pass.** After `x^2 = 9`, `x = -3` is a division even if
 the author wrote `x = 3`.
 
@@ -174,8 +178,8 @@ A *short problem* is one that takes the first shortcut under Speed, as most ever
   factor. A scaling is never by 1 or -1, and a factor is called too large only if there is one and it
   doesn't fit.
 - **Divisions and multiplications.** Any polynomial that's found makes the two lines' terms agree
-  exactly, even for a second solution. That such a step is never called or counted as a rearrangement
-  or a scaling is only tested.
+  exactly, and neither line has exactly one term, even for a second solution. That such a step is never
+  called or counted as a rearrangement or a scaling is only tested.
 - **Side computations.** A line is one just when none of its collected terms has an unknown. It comes
   to its constant term, or to zero if it has no terms.
 - **Nothing goes uncounted.** If nothing in a problem is counted as unexplained or not checked, then

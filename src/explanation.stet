@@ -93,6 +93,9 @@ fn try_dividing(
 ) -> List<Term>? {
   claim if result is some(terms) { long_division.is_product(layout, dividend, terms, divisor) }
 
+  // One term says that an unknown is zero. No author means that, but a slip may come to it.
+  if dividend.size == 1 or divisor.size == 1 { return none }
+
   long_division.quotient(layout, dividend, divisor) catch _ {
     is_too_large = true
     none
