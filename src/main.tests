@@ -221,6 +221,32 @@ test "a problem is reported once its blank line is read, however the reads cut i
     == "line 1: x = 1\nline 2: 1 = x\n  rearrangement of line 1, with the sides exchanged\n\n"
 }
 
+test "whenever a file is saved, a tally follows the whole report of one version" with scenarios {
+  // The comments spread these few problems over several reads.
+  (sound, slip) = ("2x = 8 #{" ".repeat(3000)}\nx = 4\n\n".repeat(5), "2x = 8\nx = 5\n\n")
+  (first, saved) = (sound + slip, each(slip + sound, sound + sound + slip, slip))
+  operation = each(1..=20)
+  with_tool(() => {
+    scenarios.write_file("t.txt", first)
+    (ran, save) = sim.pause_at_file_operation(
+      operation,
+      1m,
+      () => run_command("t.txt"),
+      _ => scenarios.write_file("t.txt", saved),
+    )
+
+    if operation == 20 { expect save is none }  // So no operation was left out.
+    if ran.exit_code == 2 and save is not none {
+      expect ran.stderr == "stepcheck: \"t.txt\": it changed during the run, so check it again\n"
+      expect not ran.stdout.contains(" unexplained, ")
+    } else {
+      expect [first, saved].any(version => {
+        ran == CommandResult { exit_code: 1, stdout: plain.output(version) }
+      })
+    }
+  })
+}
+
 const scraps: List<Text> = [
   "x = 1\n",
   "2x = 2",
