@@ -21,6 +21,8 @@
     lines' terms agree exactly, and it's never called or counted as a rearrangement or scaling.
 11. A malformed sexagesimal is never read as some other number.
 12. A line with exactly one collected term is never part of a division or a multiplication.
+13. A report that ends in a tally describes one version of my file, apart from the changes that
+    README.md says can't be noticed.
 
 ## Other rules
 - The report is written while the transcript is still being read, a batch of problems at a time. So

@@ -37,6 +37,20 @@ With no file, it reads standard input.
 It exits with 0 if every step is explained, 1 if one is unexplained, 2 if anything couldn't be
 checked or there are no steps, and 3 if the report couldn't be written (141 if a pipe was closed).
 
+## Saving during a run
+If the file is saved in place or added to during a run, standard error says that it changed, there's
+no tally, and the exit code is 2. Disregard what was printed, and check it again. If your editor saves
+by putting a new file in the old one's place, you get the whole report for the old version. Both hold
+for `stepcheck < FILE` too.
+
+**These changes can't be noticed:**
+- Any change behind a pipe, as in `cat FILE | stepcheck`, or to a standard input that's also open for
+  writing or was partly read by another program first.
+- A save that was already under way when the run began.
+- One that leaves the file's size and all its times as they were, as far as the system says. That can
+  happen within one tick of the disk's clock after the save before (a few milliseconds, or 2 seconds
+  on FAT), on a network disk, or when a program writes through a memory mapping.
+
 ## Following a problem to its answer
 With `--explain`, the report can account for roots, answers and arithmetic on the side:
 
@@ -226,7 +240,8 @@ accepted a line whose numerators were too large for it, the program would stop w
 - **The report:** where lines and problems end, that every equation appears, which are compared,
   its wording and order, the tally and the exit codes, and that it's the same on any number of cores
   and after a shortcut declines.
-- **That a read which fails partway** leaves no tally and exits with 2.
+- **That a read which fails partway** leaves no tally and exits with 2, and that a save during a run
+  does too.
 
 Whole reports, with and without `--explain`, are compared with two slow versions, on generated
 transcripts that include ones near the limits. `src/plain.tests` is the general code without the

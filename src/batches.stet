@@ -1,4 +1,5 @@
 // Cuts a transcript into batches of whole problems as it's read, so that cores can share it.
+import crc
 import io
 import ./line_endings
 
@@ -9,7 +10,8 @@ pub fn Batch.new(first_line: Int, lines: [u8]) -> Batch {
   Batch { first_line, text: line_endings.with_line_feeds(lines) }
 }
 
-pub type Batches { input: io.Reader, next_line: Int = 1 }
+// The checksum is the CRC-64 of the transcript so far, as it was read.
+pub type Batches { input: io.Reader, next_line: Int = 1, pub readonly checksum: u64 = 0 }
 
 pub fn Batches.new(take input: io.Reader) -> Batches { Batches { input } }
 
@@ -25,6 +27,7 @@ pub fn Batches.next(edit self) -> Batch? {
   if size == 0 { return none }
 
   var text = @input.buffered()[..size]
+  @checksum = crc.crc64(@checksum, text)
   if @next_line == 1 {
     // Some editors add a mark to a file that already has one.
     for _ in 0..2 { text = text.strip_prefix(byte_order_mark) else text }

@@ -2,9 +2,11 @@
 import cli
 import cores
 import io
+import system
 import ./batches { Batches }
 import ./findings { Tally }
 import ./report
+import ./source { Source }
 
 // Labels each step of a worked algebra problem as rearrangement, scaling or unexplained.
 //
@@ -30,10 +32,10 @@ fn write(bytes: [u8]) {
 
 // Each batch's report is written as soon as those before it are, since a later one may take long.
 fn check_transcript(options: Options) -> Tally {
-  input = io.reader_or_stdin(options.file?.path()) catch e { fail Failure.unreadable(e) }
-  (tally, _) = cores.fold_stream(
-    Batches(input),
-    (edit source) => source.next() catch e { fail Failure.unreadable(e) },
+  input = Source.open(options.file?.path()) catch e { fail Failure.unreadable(e) }
+  (tally, finished) = cores.fold_stream(
+    Batches(input.reader()),
+    (edit unread) => unread.next() catch e { fail Failure.unreadable(e) },
     :in_order,
     Tally {},
     batch => report.check_batch(batch, options.explain),
@@ -43,6 +45,7 @@ fn check_transcript(options: Options) -> Tally {
     },
   )
 
+  input.fail_if_saved(finished.checksum) catch e { fail Failure.unreadable(e) }
   write("{tally.summary(options.explain)}\n")
   tally
 }
@@ -55,6 +58,11 @@ fn main() -> u8 {
   options = cli.read<Options>("stepcheck") catch e { return cli.report(e) }
   tally = check_transcript(options) catch failure {
     return match failure {
+      // A read fails with :busy if the file has become shorter.
+      :unreadable(e) if e.reason is :changed | :busy => io.report(
+        2,
+        "stepcheck: \"{system.unquoted_line(e.path)}\": it changed during the run, so check it again",
+      )
       :unreadable(e) => io.report(2, "stepcheck: {e}")
       :unwritable(e) if e.reason is :closed => 141  // The usual quiet end after `| head`.
       :unwritable(e) => io.report(3, "stepcheck: the report is incomplete: {e}")
