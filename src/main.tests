@@ -1028,3 +1028,83 @@ test "a line of one term stops only the tries that it's part of" with scenarios 
     }
   })
 }
+
+test "a function isn't read as a product" with scenarios {
+  input = """
+    sin(a+b) = c
+    sin(a) + sin(b) = c
+
+    2x = 8
+    x = 4Cos x
+    x = yTAN(x)
+    cot x = 1
+    x + log(x) = 1
+    x = جيب(x)
+    وتر(x) = 1
+    جذر(x+9) = 5
+    x = 4
+
+    """
+  with_tool(() => {
+    expect run_command("", input: input) == CommandResult {
+      exit_code: 2,
+      stdout: """
+        line 1: sin(a+b) = c
+          not checked: column 1: functions can't be expanded into terms
+        line 2: sin(a) + sin(b) = c
+          not checked: column 1: functions can't be expanded into terms
+
+        line 4: 2x = 8
+        line 5: x = 4Cos x
+          not checked: column 6: functions can't be expanded into terms
+        line 6: x = yTAN(x)
+          not checked: column 6: functions can't be expanded into terms
+        line 7: cot x = 1
+          not checked: column 1: functions can't be expanded into terms
+        line 8: x + log(x) = 1
+          not checked: column 5: functions can't be expanded into terms
+        line 9: x = جيب(x)
+          not checked: column 5: functions can't be expanded into terms
+        line 10: وتر(x) = 1
+          not checked: column 1: functions can't be expanded into terms
+        line 11: جذر(x+9) = 5
+          not checked: column 1: roots can't be expanded into terms
+        line 12: x = 4
+          scaling of line 4 by 1/2
+
+        0 rearrangements, 1 scaling, 0 unexplained, 9 not checked
+
+        """,
+    }
+  })
+}
+
+test "a function isn't an identity either, but spaced letters and other words are products"
+    with scenarios {
+  input = """
+    crd(2x) = 2crd(x)
+    2chord(x) = chord(2x)
+
+    s i n = 2mal
+    n*i*s/2 = lam
+
+    """
+  with_tool(() => {
+    expect run_command("--explain", input: input) == CommandResult {
+      exit_code: 2,
+      stdout: """
+        line 1: crd(2x) = 2crd(x)
+          not checked: column 1: functions can't be expanded into terms
+        line 2: 2chord(x) = chord(2x)
+          not checked: column 2: functions can't be expanded into terms
+
+        line 4: s i n = 2mal
+        line 5: n*i*s/2 = lam
+          scaling of line 4 by 1/2
+
+        0 rearrangements, 1 scaling, 0 divisions, 0 multiplications, 0 identities, 0 unexplained, 2 not checked
+
+        """,
+    }
+  })
+}
