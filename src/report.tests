@@ -358,3 +358,27 @@ test "problems with sexagesimals, among others, get the plain version's report" 
   trace(transcript)
   expect output(transcript, is_explaining) == plain.output(transcript, is_explaining)
 }
+
+// The letters are already known from the line before, and the spaces at the end leave room, so the
+// short reader tries its quickest way with a term.
+test "a function's or a root's name is refused in any case and place, unless it's spaced out" {
+  roots: List<Text> = ["sqrt", "cbrt", "root", "جذر"]
+  name = each(roots + ["sin", "cos", "tan", "cot", "crd", "chord", "log", "جيب", "وتر"])
+  reason = "{if roots.has(name) { "roots" } else { "functions" }} can't be expanded into terms"
+  (lower, upper) = (name.char_list(), name.upper_ascii().char_list())
+  for capitals in 0..1 << lower.size {
+    letters = List.filled_by(lower.size, at => {
+      if (capitals >> at) % 2 == 1 { "{upper[at]}" } else { "{lower[at]}" }
+    })
+
+    for start in ["", "2", "2*", "1/2 ", "x", "x^2", "1 - ", "(x + 1)", "ش"] {
+      for end in ["", "x", " x", "(x)", "^2"] {
+        lines = [" ", ""].map(gap => "{start}{letters.join(gap)}{end} = 1{" ".repeat(32)}")
+        expect summary(lines) == """
+          not checked: column {start.char_count() + 1}: {reason}
+          0 rearrangements, 0 scalings, 0 unexplained, 1 not checked
+          """
+      }
+    }
+  }
+}

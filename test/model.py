@@ -29,7 +29,7 @@ TOKEN = re.compile(r"\d+(?:\.\d+|;\d+(?:,\d+)*)?|[^\W\d_²³](?:_\d+)?|\^ *\d+|\
 
 def read(line):
     """Returns the tree of the left side minus the right side."""
-    if re.search("sqrt|cbrt|root", line, re.IGNORECASE):
+    if re.search("sqrt|cbrt|root|جذر|sin|cos|tan|cot|crd|chord|log|جيب|وتر", line, re.IGNORECASE):
         raise Refused("column ")
     tokens = TOKEN.findall(line) + ["end of line"]
 
@@ -391,6 +391,14 @@ def tied_factors():
     return [" + ".join(f"{rng.randint(-3, 3)}{each}{scale}" for each in names) + " = 0" for scale in scales]
 
 
+def words():
+    """Some of these are the names of functions or roots, and the rest are a letter away from one."""
+    word = pick("sqrt cbrt root جذر sin Cos TAN cot crd chord loG جيب وتر".split())
+    at = rng.randrange(len(word) + 1)
+    word = word[:at] + pick(["", *"ost "]) + word[at + rng.randrange(2):]
+    return [f"{word}(x + 1) = 2", f"{word}(x) + {word}(1) = 2"]
+
+
 def long_sexagesimals():
     """These are near the limit on fractions, on either side of it, or else are malformed."""
     most_of_each = pick([{2: 66}, {3: 42}, {5: 30}, {2: 25, 3: 17, 5: 12}])
@@ -417,6 +425,7 @@ KINDS = [
     (200, lambda: problem(lambda: formula(SCRIPTS, 1), SCRIPTS)),
     (500, lambda: problem(lambda: formula(EXTREME, 1), EXTREME)),
     (400, tied_factors),
+    (200, words),
     (400, lambda: problem(lambda: formula(SIXTIETHS, 1), SIXTIETHS, slips=0.2)),
     (200, lambda: products_of_factors(SIXTIETHS)),
     (400, long_sexagesimals),
