@@ -48,8 +48,7 @@
 - Terms are listed by falling powers of the unknowns, which are taken in Unicode order. `X` isn't `x`.
 - Without `--explain`, one identity after another, such as `0 = 0` and `x = x`, is a rearrangement.
 - Anything to the power 0 is 1, even 0. A divisor may have unknowns if they all cancel.
-- Doubtful notation is refused: `x2`, `2 1/2`, `x^2^3`, `+x`, `.5` and `a = b = c`. The letters `sqrt`,
-  `cbrt` and `root`, in either case, are never a product.
+- Doubtful notation is refused: `x2`, `2 1/2`, `x^2^3`, `+x`, `.5` and `a = b = c`.
 - A line with only a comment doesn't end a problem.
 - `10/2x` is (10/2)x, and `1e-5` is e - 5.
 - An exponent of 1 before a division sign is refused on any base and however it's written, as in

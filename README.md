@@ -108,6 +108,10 @@ equations on each side can't be noticed:** it makes two problems, and the step a
 - **An exponent of 1 before a division sign,** as in `x^1/2` or `x¹ ÷ 2`, may be meant as a root, and
   is reported as not checked. `x^2/2`, `x^3/2`, `x^11/2` and `(x^1)/2` are quotients.
 - **Roots, and division by an unknown,** are reported as not checked.
+- **These names make a line unreadable,** in either case and even within a longer word. **No others are
+  noticed:** `sec(x)` is a product, and so are spaced letters such as `s i n`.
+  - Roots: `sqrt`, `cbrt`, `root` and `جذر`.
+  - Functions: `sin`, `cos`, `tan`, `cot`, `crd`, `chord`, `log`, `جيب` and `وتر`.
 
 Numerators and denominators go up to 2^63 - 1. The unknowns of a problem, at most 64, share one
 64-bit word, so an exponent can reach 4,294,967,295 with two unknowns, 255 with eight and 63 with ten.

@@ -7,6 +7,7 @@ import ./monomial { Monomial }
 import ./short_alphabet { Letters }
 import ./shortcut { Declined }
 import ./small_table { SmallTable, slot_count, small }
+import ./tokens
 
 // Each level of parentheses works in one spare table, and needs two more for a product.
 pub const spare_tables = 8
@@ -160,8 +161,9 @@ fn add_product(
       numerator = small(numerator * (if is_dividing { below } else { above }))
       denominator = small(denominator * (if is_dividing { above } else { below }))
     } else if first.is_letter() and not is_dividing {
-      // This may be part of sqrt, cbrt or root.
-      if first.lower_ascii() == 'r' and text[at + 1].lower_ascii() is 't' | 'o' { fail Declined {} }
+      if text[at + 1].is_letter() and tokens.name_at_start(text[at..]) is not none {
+        fail Declined {}
+      }
 
       at += 1
       powers = small_table.times(powers, letters.first_power(first) * u64(exponent(text, edit at)))

@@ -46,7 +46,8 @@ const subscript_digits: List<Char> = "₀₁₂₃₄₅₆₇₈₉".char_list(
 const too_many_digits = "this number has too many digits to hold"
 
 // These would otherwise pass for products of unknowns, as in s*q*r*t*(10).
-const root_names: List<Text> = ["sqrt", "cbrt", "root", "√", "∛"]
+const root_names: List<Text> = ["sqrt", "cbrt", "root", "جذر", "√", "∛"]
+const function_names: List<Text> = ["sin", "cos", "tan", "cot", "crd", "chord", "log", "جيب", "وتر"]
 
 table sign_token(sign: Char) -> Token? {
   '+'                      => :plus
@@ -77,7 +78,10 @@ pub fn Tokens.next(edit self) -> Token {
   }
 
   if first == '^' or superscript_digits.has(first) { return :power(@exponent()) }
-  if starts_with_root(@input.rest) { fail @error("roots can't be expanded into terms") }
+  if name_at_start(@input.rest) is some(kind) {
+    fail @error("{kind.name} can't be expanded into terms")
+  }
+
   if is_unknown(first) {
     _ = @input.next()
     return :unknown(Unknown { letter: first, subscript: @subscript() })
@@ -170,8 +174,17 @@ fn Tokens.small_digits(edit self, zero_to_nine: [Char]) -> Text {
   written
 }
 
-fn starts_with_root(rest: Str) -> Bool {
-  root_names.any(name => rest.first_bytes(name.size).equals_no_case_ascii(name))
+pub type NameKind = roots | functions
+
+pub fn name_at_start(text: [u8]) -> NameKind? {
+  if starts_with_any(text, root_names) { return :roots }
+  if starts_with_any(text, function_names) { :functions } else { none }
+}
+
+// Every unknown comes here, so the first byte is tried by itself.
+inline fn starts_with_any(text: [u8], names: [Text]) -> Bool {
+  first = text[0].lower_ascii()
+  names.any(name => name[0] == first and text.first_items(name.size).equals_no_case_ascii(name))
 }
 
 // A raised letter, as in xⁿ, is an exponent and not a factor.
