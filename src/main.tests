@@ -1108,3 +1108,36 @@ test "a function isn't an identity either, but spaced letters and other words ar
     }
   })
 }
+
+test "a page break doesn't hide a step, though a blank line beside it ends a problem"
+    with scenarios {
+  input = "2x = 8\nx = 4\n\u{c}\nx = 5\n \u{c}\t\u{c} \r\n2x = 10\n\u{c}\n\n3y = 6\n\u{c}y = 2\n\n\u{c}\nz = 1\n2z = 2\n"
+  with_tool(() => {
+    expect run_command("", input: input) == CommandResult {
+      exit_code: 1,
+      stdout: """
+        line 1: 2x = 8
+        line 2: x = 4
+          scaling of line 1 by 1/2
+        line 4: x = 5
+          unexplained: not a rearrangement or scaling of line 2, though it may be sound
+          terms of left - right that differ (1 in agreement):
+            term      line 2  line 4
+            constant      -4      -5
+        line 6: 2x = 10
+          scaling of line 4 by 2
+
+        line 9: 3y = 6
+        line 10: y = 2
+          scaling of line 9 by 1/3
+
+        line 13: z = 1
+        line 14: 2z = 2
+          scaling of line 13 by 2
+
+        0 rearrangements, 4 scalings, 1 unexplained, 0 not checked
+
+        """,
+    }
+  })
+}
