@@ -258,6 +258,7 @@ const scraps: List<Text> = [
   "\t",
   "\u{a0}",
   "\u{b}",
+  "\u{c}",
   "# note",
   "\u{feff}",
 ]
@@ -342,6 +343,22 @@ test "the report is the same whichever endings its lines have" (size: u8) with s
     ran = run_command("", input: input + last)
     expect ran == run_command("", input: with_feeds + last)
     expect ran.stdout == plain.output(with_feeds + last)
+  })
+}
+
+const page_breaks: List<Text> = ["\u{c}", " \u{c}", "\u{c}\t\u{c} ", "\u{a0}\u{c}\u{2003}"]
+
+test "a page break is passed over as a comment is, wherever it falls" (
+  size: u8,
+  is_explaining: Bool,
+) with scenarios {
+  ending = sim.one_of(line_endings)
+  lines = List.filled_by(size, _ => if Sim.below(3) == 0 { "#" } else { sim.one_of(line_texts) })
+  input = lines.map(line => if line == "#" { sim.one_of(page_breaks) } else { line }).join(ending)
+  trace(input)
+  options = if is_explaining { "--explain" } else { "" }
+  with_tool(() => {
+    expect run_command(options, input: input) == run_command(options, input: lines.join(ending))
   })
 }
 

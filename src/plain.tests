@@ -34,7 +34,7 @@ fn problems(contents: [u8]) -> List<List<Line>> {
     (text, comment) = line.cut('#')
     if not unicode.trim(text).is_empty() {
       current.push(Line { number: at + 1, text: text.trim_end() })
-    } else if comment is none and not current.is_empty() {
+    } else if comment is none and not line.contains("\u{c}") and not current.is_empty() {
       found.push(replace(edit current, []))
     }
   }

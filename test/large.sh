@@ -98,6 +98,10 @@ for ending in '\r\n' '\r' '\013' '\302\205' '\342\200\250' '\342\200\251'; do
   LC_ALL=C awk -v ORS="$ending" '{ print }' many | STET_CORES=4 "$PROGRAM" | sed '$d' | cmp - expected
 done
 
+# A page break after every line ends no problem, wherever the batches are cut.
+awk '{ print; print "\f" }' many > paged
+expect_tally paged '100,000 rearrangements, 100,000 scalings, 0 unexplained, 0 not checked'
+
 # These products are too large, and each would take billions of steps to multiply out.
 sum='(a + b + c + d + e + f + g + h + i + j)'
 printf '%s\n' "$sum^13 $sum^13 = 1" "$sum^10 (a + b + c + d + e + f + g + h + i + j^6)^9 = 1" > refused
