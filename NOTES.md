@@ -23,6 +23,7 @@
 12. A line with exactly one collected term is never part of a division or a multiplication.
 13. A report that ends in a tally describes one version of my file, apart from the changes that
     README.md says can't be noticed.
+14. A page break never ends a problem, wherever it falls in a long transcript.
 
 ## Other rules
 - The report is written while the transcript is still being read, a batch of problems at a time. So

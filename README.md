@@ -96,6 +96,9 @@ dividing`.
 Use UTF-8, with one equation on each line and a blank line between problems. `#` starts a comment.
 A line ends at LF, CR LF, a lone CR, U+000B, U+0085, U+2028 or U+2029, but not at a form feed.
 
+A line that has a form feed and is otherwise blank is a page break. Like a comment, it counts in line
+numbers and doesn't end a problem. A blank line beside it still does.
+
 An equation that's alone in its problem is reported as not checked. **A stray blank line with two
 equations on each side can't be noticed:** it makes two problems, and the step across it isn't checked.
 
@@ -241,9 +244,9 @@ accepted a line whose numerators were too large for it, the program would stop w
   isn't, which problems' reports use them, printing the sign and the places, and that a number stays a
   fraction only if its places would never end.
 - **Looking ahead for an overflow:** that it refuses only what multiplying out would.
-- **The report:** where lines and problems end, that every equation appears, which are compared,
-  its wording and order, the tally and the exit codes, and that it's the same on any number of cores
-  and after a shortcut declines.
+- **The report:** where lines and problems end, that a page break ends none, that every equation
+  appears, which are compared, its wording and order, the tally and the exit codes, and that it's the
+  same on any number of cores and after a shortcut declines.
 - **That a read which fails partway** leaves no tally and exits with 2, and that a save during a run
   does too.
 

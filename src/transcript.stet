@@ -8,10 +8,12 @@ pub data Line { number: Int, text: Text }
 // The start of a line in a batch.
 pub data Place { at: Int, line_number: Int }
 
+const form_feed: u8 = 0x0c
+
 // Reads a problem and moves past it. It has no lines only if the batch has no more equations.
 //
-// A blank line ends a problem, and a line with only a comment doesn't. Bytes that aren't UTF-8
-// become U+FFFD, which no equation accepts, so they're harmless only in a comment.
+// A blank line ends a problem, and a line with only a comment or a page break doesn't. Bytes that
+// aren't UTF-8 become U+FFFD, which no equation accepts, so they're harmless only in a comment.
 pub fn next_problem(batch: Batch, edit place: Place) -> List<Line> {
   var lines = List<Line>()
   while place.at < batch.text.size {
@@ -23,7 +25,7 @@ pub fn next_problem(batch: Batch, edit place: Place) -> List<Line> {
     text = bytes.trim_end().utf8_lossy()
     if not unicode.trim(text).is_empty() {
       lines.push(Line { number, text })
-    } else if comment is none and not lines.is_empty() {
+    } else if comment is none and not line.has(form_feed) and not lines.is_empty() {
       break
     }
   }
