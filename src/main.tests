@@ -1158,3 +1158,86 @@ test "a page break doesn't hide a step, though a blank line beside it ends a pro
     }
   })
 }
+
+test "an equation's number isn't read as a factor" with scenarios {
+  input = """
+    2x = 8   (1)
+    x = 2   (2)
+
+    x = 8
+    (2) x = 16
+    8 = x (1) # f. 3v
+    (x + 1) = 3^2 (12)
+    2x = 16
+
+    """
+  with_tool(() => {
+    expect run_command("", input: input) == CommandResult {
+      exit_code: 2,
+      stdout: """
+        line 1: 2x = 8   (1)
+          not checked: column 10: this may be meant as the equation's number
+        line 2: x = 2   (2)
+          not checked: column 9: this may be meant as the equation's number
+
+        line 4: x = 8
+        line 5: (2) x = 16
+          not checked: column 1: this may be meant as the equation's number
+        line 6: 8 = x (1)
+          not checked: column 7: this may be meant as the equation's number
+        line 7: (x + 1) = 3^2 (12)
+          not checked: column 15: this may be meant as the equation's number
+        line 8: 2x = 16
+          scaling of line 4 by 2
+
+        0 rearrangements, 1 scaling, 0 unexplained, 5 not checked
+
+        """,
+    }
+  })
+}
+
+test "other numbers in parentheses are factors" with scenarios {
+  input = """
+    x = 10(3)
+    x = 10 * (3)
+    x = (30)
+    (1/2) x = 15
+    (2)x = 60
+    (30) = x
+    x = 10 (3) + 0
+    x = 60 (1/2)
+
+    x = 2(1/2)
+    10x = 2·5
+
+    """
+  with_tool(() => {
+    expect run_command("", input: input) == CommandResult {
+      stdout: """
+        line 1: x = 10(3)
+        line 2: x = 10 * (3)
+          rearrangement of line 1
+        line 3: x = (30)
+          rearrangement of line 2
+        line 4: (1/2) x = 15
+          scaling of line 3 by 1/2
+        line 5: (2)x = 60
+          scaling of line 4 by 4
+        line 6: (30) = x
+          scaling of line 5 by -1/2
+        line 7: x = 10 (3) + 0
+          rearrangement of line 6, with the sides exchanged
+        line 8: x = 60 (1/2)
+          rearrangement of line 7
+
+        line 10: x = 2(1/2)
+        line 11: 10x = 2·5
+          scaling of line 10 by 10
+
+        4 rearrangements, 4 scalings, 0 unexplained, 0 not checked
+
+        """,
+    }
+  })
+}
