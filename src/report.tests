@@ -382,3 +382,42 @@ test "a function's or a root's name is refused in any case and place, unless it'
     }
   }
 }
+
+test "digits in parentheses are doubtful just at either end, joined by spaces alone" {
+  (number, is_digits) = each(
+    ("(2)", true),
+    ("(0)", true),
+    ("(012)", true),
+    ("( 2 )", false),
+    ("(-2)", false),
+    ("(2.0)", false),
+    ("(2;0)", false),
+    ("(1/2)", false),
+    ("((2))", false),
+    ("(2)^2", false),
+  )
+
+  margin = each("", " ".repeat(32), "\u{a0}")
+  for factor in ["x", "x^1", "x²", "x₁", "ش", "(x + 1)", "x/4"] {
+    for joint in ["", " ", "   ", "\t", "\u{a0}", " * ", " - ", " × ", "+ ", " -"] {
+      for (before, after, is_at_end) in [
+        ("", "{joint}{factor} = y", true),
+        ("y = {factor}{joint}", "", true),
+        ("-", "{joint}{factor} = y", false),
+        ("y = ", "{joint}{factor}", false),
+        ("{factor}{joint}", " = y", false),
+        ("y = ({factor}{joint}", ")", false),
+      ] {
+        report = summary(["x = y", "{margin}{before}{number}{after}{margin}# note"])
+        if is_digits and is_at_end and joint != "" and unicode.trim(joint) == "" {
+          column = "{margin}{before}".char_count() + 1
+          expect report.starts_with(
+            "not checked: column {column}: this may be meant as the equation's number\n"
+          )
+        } else {
+          expect report.ends_with(", 0 not checked")
+        }
+      }
+    }
+  }
+}

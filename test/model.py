@@ -31,6 +31,8 @@ def read(line):
     """Returns the tree of the left side minus the right side."""
     if re.search("sqrt|cbrt|root|جذر|sin|cos|tan|cot|crd|chord|log|جيب|وتر", line, re.IGNORECASE):
         raise Refused("column ")
+    if re.search(r"^\s*\(\d+\)\s+(?![²³])[\w(]|[\w)]\s+\(\d+\)\s*$", line):
+        raise Refused("column ")
     tokens = TOKEN.findall(line) + ["end of line"]
 
     def accept(*signs):
@@ -399,6 +401,15 @@ def words():
     return [f"{word}(x + 1) = 2", f"{word}(x) + {word}(1) = 2"]
 
 
+def numbered():
+    """Each line has a number in parentheses at one end, which may be damaged or joined by a sign."""
+    lines = []
+    for at, line in enumerate(problem(lambda: formula(EVERYDAY, 0), EVERYDAY), 9):
+        number, joint = pick([f"({at})", miscopied(f"({at})")]), pick(["", " ", "   ", " * "])
+        lines.append(pick([number + joint + line, line + joint + number]))
+    return lines
+
+
 def long_sexagesimals():
     """These are near the limit on fractions, on either side of it, or else are malformed."""
     most_of_each = pick([{2: 66}, {3: 42}, {5: 30}, {2: 25, 3: 17, 5: 12}])
@@ -426,6 +437,7 @@ KINDS = [
     (500, lambda: problem(lambda: formula(EXTREME, 1), EXTREME)),
     (400, tied_factors),
     (200, words),
+    (200, numbered),
     (400, lambda: problem(lambda: formula(SIXTIETHS, 1), SIXTIETHS, slips=0.2)),
     (200, lambda: products_of_factors(SIXTIETHS)),
     (400, long_sexagesimals),
