@@ -1,8 +1,8 @@
 # Notes
 
 ## Open questions about the spec
-- How should a sexagesimal report show a number whose places never end, such as 1/7? The ticket
-  doesn't say. Rule 4 forbids cutting it short, so it stays a fraction, among the sexagesimals.
+- Should `( 1 )`, `(1a)` or `(2.1)` at the end of a line be refused as an equation's number too? The
+  ticket names only "a whole number's digits alone in parentheses", so these are factors.
 
 ## Rules that must always hold
 1. Two lines are called equivalent only when their collected terms agree exactly, up to one nonzero
@@ -51,10 +51,14 @@
 - Anything to the power 0 is 1, even 0. A divisor may have unknowns if they all cancel.
 - Doubtful notation is refused: `x2`, `2 1/2`, `x^2^3`, `+x`, `.5` and `a = b = c`.
 - A line with only a comment doesn't end a problem.
-- `10/2x` is (10/2)x, and `1e-5` is e - 5.
+- `10/2x` is (10/2)x, and `1e-5` is e - 5. `2(1/2)` and `2·5` are products.
+- Tabs, no-break spaces and Unicode's other spaces count as spaces, beside an equation's number and on
+  a page break's line.
+- A line that's unreadable for two reasons may get either.
 - An exponent of 1 before a division sign is refused on any base and however it's written, as in
   `4^1/2`, `(x + 1)^ 1/2` and `x^01/2`.
 - A line with an Arabic-Indic digit, a vowel mark or a direction mark is reported as not checked.
+  The report adds no direction marks.
 - A problem's only line gets one reason: that it can't be read or expanded, or else that it's alone.
 - The hint that there are no steps is given just when no problem has two lines, checked or not.
 - With `--explain`, a line that can't be read or expanded is never a side computation. The letters of

@@ -110,6 +110,10 @@ equations on each side can't be noticed:** it makes two problems, and the step a
 - **Products and quotients go from left to right,** so `1/2x` is half of x.
 - **An exponent of 1 before a division sign,** as in `x^1/2` or `x¹ ÷ 2`, may be meant as a root, and
   is reported as not checked. `x^2/2`, `x^3/2`, `x^11/2` and `(x^1)/2` are quotients.
+- **Put an equation's number in a comment.** A line is unreadable if its equation starts or ends with
+  a whole number's digits alone in parentheses, joined to the neighboring factor by spaces and no sign,
+  as in `2x = 8 (1)` or `(2) x = 16`. In `x = 10(3)`, `x = 10 * (3)`, `x = (3)` and `(1/2) x = 4` the
+  parentheses are part of the equation, and **so are labels such as `(1a)`, `(2.1)` and `( 1 )`.**
 - **Roots, and division by an unknown,** are reported as not checked.
 - **These names make a line unreadable,** in either case and even within a longer word. **No others are
   noticed:** `sec(x)` is a product, and so are spaced letters such as `s i n`.

@@ -38,9 +38,10 @@ pub fn formula(style: Style, depth: Int) -> Text {
   text
 }
 
-// A formula may have ^1 just before a division, which is refused. This one has the same values.
+// A formula may have ^1 just before a division, or what looks like an equation's number, and both
+// are refused. This one has the same values.
 pub fn readable_formula(style: Style, depth: Int) -> Text {
-  formula(style, depth).replace("^1/", "^1*1/")
+  formula(style, depth).replace("^1/", "^1*1/").replace(" (", "(").replace(") ", ")")
 }
 
 fn factor(style: Style, depth: Int) -> Text {

@@ -221,6 +221,12 @@ fn multiply_by_parentheses(
   (closing, equals_signs) = read_sum(text, start, edit letters, edit spare[0], edit spare[1..])
   if text[closing] != ')' or equals_signs > 0 { fail Declined {} }
 
+  // Digits alone, with a space beside their parentheses, may be the equation's number.
+  if text.skip(start, tokens.digits) == closing
+      and (text[..start].ends_with(" (") or text[closing + 1] == ' ') {
+    fail Declined {}
+  }
+
   var at: Size = closing + 1
   times = exponent(text, edit at)
   if times > 1 { spare[1].set(spare[0]) }

@@ -38,7 +38,7 @@ pub fn Tokens.error(self, reason: Str) -> Unreadable {
   Unreadable { column: scan.position(@input.text, @token_start).column, reason }
 }
 
-const digits = ascii_set("0123456789")
+pub const digits = ascii_set("0123456789")
 const digits_and_commas = ascii_set("0123456789,")
 const superscript_digits: List<Char> = "⁰¹²³⁴⁵⁶⁷⁸⁹".char_list()
 const subscript_digits: List<Char> = "₀₁₂₃₄₅₆₇₈₉".char_list()
@@ -72,6 +72,10 @@ pub fn Tokens.next(edit self) -> Token {
   first = @input.peek() else return :end
 
   if first.is_digit() { return :number(@number()) }
+  if first == '(' and is_equation_number(@input.text[..@token_start], @input.rest) {
+    fail @error("this may be meant as the equation's number")
+  }
+
   if sign_token(first) is some(token) {
     _ = @input.next()
     return token
@@ -185,6 +189,21 @@ pub fn name_at_start(text: [u8]) -> NameKind? {
 inline fn starts_with_any(text: [u8], names: [Text]) -> Bool {
   first = text[0].lower_ascii()
   names.any(name => name[0] == first and text.first_items(name.size).equals_no_case_ascii(name))
+}
+
+// Whether the parenthesis that starts `rest` has just digits in it, and is at one end of the line
+// with only spaces between it and a factor, as in "(1) 2x = 8" or "2x = 8 (1)".
+fn is_equation_number(earlier: Str, rest: Str) -> Bool {
+  closing = rest.skip(1, digits)
+  if closing == 1 or not rest[closing..].starts_with(")") { return false }
+
+  (before, gap_before) = unicode.split_suffix_where(earlier, c => c.is_space())
+  (gap_after, after) = unicode.split_prefix_where(rest[closing + 1..], c => c.is_space())
+  match (before.chars.last(), after.chars.first()) {
+    (none, some(next)) => gap_after != "" and (next == '(' or next.is_digit() or is_unknown(next))
+    (some(last), none) => gap_before != "" and sign_token(last) is none | some(:close)
+    else => false
+  }
 }
 
 // A raised letter, as in xⁿ, is an exponent and not a factor.
