@@ -199,12 +199,15 @@ fn is_equation_number(earlier: Str, rest: Str) -> Bool {
 
   (before, gap_before) = unicode.split_suffix_where(earlier, c => c.is_space())
   (gap_after, after) = unicode.split_prefix_where(rest[closing + 1..], c => c.is_space())
-  match (before.chars.last(), after.chars.first()) {
+  match (last_char(before), after.chars.first()) {
     (none, some(next)) => gap_after != "" and (next == '(' or next.is_digit() or is_unknown(next))
     (some(last), none) => gap_before != "" and sign_token(last) is none | some(:close)
     else => false
   }
 }
+
+// `text.chars.last()` would walk the whole text. No character has more than four bytes.
+fn last_char(text: Str) -> Char? { text.last_bytes(4).chars.last() }
 
 // A raised letter, as in xⁿ, is an exponent and not a factor.
 fn is_unknown(c: Char) -> Bool {

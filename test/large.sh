@@ -121,3 +121,8 @@ awk 'BEGIN {
 timeout 30 "$PROGRAM" places > out || [ $? = 2 ]
 [ "$(sed -n 3p out)" = '  scaling of line 1 by 0;30' ]
 [ "$(sed -n 5p out)" = '  not checked: column 5: this number has too many digits to hold' ]
+
+# Of a million numbers in parentheses, just the last may be the equation's.
+awk 'BEGIN { printf "x = 1"; for (i = 0; i < 1000000; i++) printf " (1)"; print "" }' > numbered
+timeout 30 "$PROGRAM" numbered > out 2> err || [ $? = 2 ]
+[ "$(sed -n 2p out)" = "  not checked: column 4000003: this may be meant as the equation's number" ]
