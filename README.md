@@ -105,9 +105,10 @@ equations on each side can't be noticed:** it makes two problems, and the step a
 - **Numbers** are whole, decimal or sexagesimal, and exact. Write two and a half as `5/2`, `2.5`,
   `2;30` or `(2 + 1/2)`.
 - **An unknown** is one letter of any script, perhaps with a subscript: `x`, `ش`, `x_1`, `x₁`. So `xy`
-  is x times y, and a word such as `mal` is m times a times l.
+  is x times y, a word such as `mal` is m times a times l, and `1e-5` is e - 5. `X` isn't `x`.
 - **Signs** are `+ - * / ( )`, or `− – × · ⋅ ÷`. Powers are whole numbers: `x^2` or `x²`.
-- **Products and quotients go from left to right,** so `1/2x` is half of x.
+- **Products and quotients go from left to right,** so `1/2x` is half of x. `2(1/2)` and `2·5` are
+  products.
 - **An exponent of 1 before a division sign,** as in `x^1/2` or `x¹ ÷ 2`, may be meant as a root, and
   is reported as not checked. `x^2/2`, `x^3/2`, `x^11/2` and `(x^1)/2` are quotients.
 - **Put an equation's number in a comment.** A line is unreadable if its equation starts or ends with
