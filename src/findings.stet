@@ -1,7 +1,10 @@
 // Words what was found, and counts the steps of each kind.
 import ./explanation { Kind }
 import ./fraction { Fraction }
+import ./monomial { Layout }
 import ./notation { Notation }
+import ./polynomial { Refusal }
+import ./problem { Obstacle }
 import ./step { Label }
 
 pub data Tally {
@@ -51,9 +54,31 @@ pub inline fn Findings.add_line(edit self, number: Int, printable: [u8]) {
   @text.push('\n')
 }
 
-pub fn Findings.add_not_checked(edit self, reason: Str) {
+fn Findings.add_not_checked(edit self, reason: Str) {
   @tally.not_checked += 1
   @text.extend("  not checked: {reason}\n")
+}
+
+pub fn Findings.add_too_many_unknowns(edit self) {
+  @add_not_checked("this problem has more than {monomial.word_bits} unknowns")
+}
+
+pub fn Findings.add_obstacle(edit self, obstacle: Obstacle, layout: Layout) {
+  match obstacle {
+    :unreadable(mistake) => @add_not_checked("column {mistake.column}: {mistake.reason}")
+    :refused(refusal) => @add_not_checked(reason_for(refusal, layout))
+  }
+}
+
+fn reason_for(refusal: Refusal, layout: Layout) -> Text {
+  match refusal {
+    :exponent_too_large => "an exponent is too large to hold (the most is {layout.max_exponent()} "
+      + "in a problem with {layout.fields.with_noun("unknown")})"
+    :fraction_too_large => "a numerator or denominator is too large to hold (the most is 2^63 - 1)"
+    :too_many_terms => "it has too many terms to expand"
+    :division_by_zero => "it divides by zero"
+    :division_by_unknown => "it divides by an unknown, which can't be expanded into terms"
+  }
 }
 
 // Side computations may have been reported since the lone line, which ends at this offset.

@@ -3,19 +3,17 @@
 import printf
 import unicode
 import ./batches { Batch }
-import ./equation { Equation }
 import ./expansion { Alphabet }
 import ./explanation { Explainer, Outcome }
 import ./findings { Findings }
-import ./large_line { LargeLine }
+import ./large_line
 import ./mismatch
 import ./mismatch_table
-import ./monomial
 import ./notation { Notation }
-import ./polynomial { Refusal }
+import ./problem { Expansion, Problem }
 import ./short_problem { ShortChecker }
 import ./step
-import ./term_table { Term }
+import ./term_table
 import ./transcript { Line, Place }
 
 // Each problem's report ends with a blank line.
@@ -33,13 +31,8 @@ pub fn check_batch(batch: Batch, is_explaining: Bool = false) -> Findings {
   found
 }
 
-type Reading = equation(Equation) | unreadable(Text)
-type Expansion = terms(List<Term>) | large(LargeLine)
-
 type Expanded { line_number: Int, expansion: Expansion }
   claim if @expansion is :terms(terms) { term_table.is_collected(terms) }
-
-type NotChecked { reason: Text }
 
 // Each line is compared with the last one before it that could be expanded, and isn't a side
 // computation.
@@ -53,12 +46,15 @@ fn check_problem(lines: [Line], is_explaining: Bool, edit found: Findings) {
       == if steps == 0 { 0 } else { steps + 1 }
   }
 
-  readings = lines.map(line => read(line.text))
-  alphabet = Alphabet.of(readings.filter_map(reading => {
-    if reading is :equation(source) { source } else { none }
-  }))
+  problem = Problem.read(lines) else {
+    for line in lines {
+      found.add_line(line.number, printable(line.text))
+      found.add_too_many_unknowns()
+    }
 
-  notation = notation_of(lines, readings)
+    return found.end_problem(lines.size)
+  }
+
   var previous: Expanded? = none, previous_end = 0, side_computations = 0
   var explainer: Explainer? = if is_explaining { Explainer() } else { none }
   for at, line in lines {
@@ -71,24 +67,23 @@ fn check_problem(lines: [Line], is_explaining: Bool, edit found: Findings) {
     }
 
     found.add_line(line.number, printable(line.text))
-    _ = {
-      letters = alphabet
-        else fail NotChecked { reason: "this problem has more than {monomial.word_bits} unknowns" }
-      current = Expanded { line_number: line.number, expansion: expand(letters, readings[at]) }
-      if is_explaining and current.expansion.with_terms(explanation.side_value) is some(value) {
-        found.add_side_computation(value, notation)
-        side_computations += 1
-        continue
-      }
-
-      if previous is some(before) {
-        check_step(letters, notation, before, current, edit explainer, edit found)
-      }
-
-      (previous, previous_end) = (current, found.text.size)
-    } catch e {
-      found.add_not_checked(e.reason)
+    expansion = problem.expand(at) catch obstacle {
+      found.add_obstacle(obstacle, problem.alphabet.layout)
+      continue
     }
+
+    current = Expanded { line_number: line.number, expansion }
+    if is_explaining and current.expansion.with_terms(explanation.side_value) is some(value) {
+      found.add_side_computation(value, problem.notation)
+      side_computations += 1
+      continue
+    }
+
+    if previous is some(before) {
+      check_step(problem.alphabet, problem.notation, before, current, edit explainer, edit found)
+    }
+
+    (previous, previous_end) = (current, found.text.size)
   }
 
   // A lone line that wasn't expanded has already been given its reason.
@@ -96,63 +91,8 @@ fn check_problem(lines: [Line], is_explaining: Bool, edit found: Findings) {
   found.end_problem(lines.size)
 }
 
-fn read(text: Str) -> Reading {
-  :equation(equation.parse(text) catch e { return :unreadable("column {e.column}: {e.reason}") })
-}
-
-// In a line that can be read, a semicolon is always part of a sexagesimal.
-fn notation_of(lines: [Line], readings: [Reading]) -> Notation {
-  for at, line in lines {
-    if readings[at] is :equation(_) and line.text.has(';') { return :sexagesimals }
-  }
-
-  :fractions
-}
-
 fn printable(text: Str) -> Text {
   printf.replace_control_chars(unicode.trim(text).replace("\t", " "))
-}
-
-spec fn Expansion.expands(self, source: Equation, alphabet: Alphabet) -> Bool {
-  match self {
-    :terms(terms) => alphabet.are_terms_of(terms, source)
-    :large(large) => large.expands(source, alphabet)
-  }
-}
-
-fn expand(alphabet: Alphabet, reading: Reading) -> Expansion {
-  claim if succeeds {
-    reading is :equation(source) and result.expands(source, alphabet)
-  }
-
-  match reading {
-    :unreadable(reason) => fail NotChecked { reason }
-    :equation(source) => {
-      if LargeLine.of(source, alphabet) is some(large) { return :large(large) }
-      :terms(alphabet.expand(source) catch refusal {
-        fail NotChecked { reason: explain(refusal, alphabet) }
-      })
-    }
-  }
-}
-
-inline fn Expansion.with_terms<R: Owned>(self, use: fn([Term]) -> R) -> R {
-  match self {
-    :terms(terms) => use(terms)
-    :large(large) => use(large.terms())
-  }
-}
-
-fn explain(refusal: Refusal, alphabet: Alphabet) -> Text {
-  layout = alphabet.layout
-  match refusal {
-    :exponent_too_large => "an exponent is too large to hold (the most is {layout.max_exponent()} "
-      + "in a problem with {layout.fields.with_noun("unknown")})"
-    :fraction_too_large => "a numerator or denominator is too large to hold (the most is 2^63 - 1)"
-    :too_many_terms => "it has too many terms to expand"
-    :division_by_zero => "it divides by zero"
-    :division_by_unknown => "it divides by an unknown, which can't be expanded into terms"
-  }
 }
 
 fn check_step(
