@@ -1,11 +1,16 @@
 // Words what was found, and counts the steps of each kind.
+import printf
+import unicode
+import ./chain { Verdict }
 import ./explanation { Kind }
 import ./fraction { Fraction }
+import ./mismatch_table
 import ./monomial { Layout }
 import ./notation { Notation }
 import ./polynomial { Refusal }
-import ./problem { Obstacle }
+import ./problem { Obstacle, Problem }
 import ./step { Label }
+import ./transcript { Line }
 
 pub data Tally {
   rearrangements: Int = 0,
@@ -48,9 +53,64 @@ pub fn Tally.add(edit self, other: Tally) {
 
 pub data Findings { text: List<u8> = [], tally: Tally = Tally {} }
 
-pub inline fn Findings.add_line(edit self, number: Int, printable: [u8]) {
+// Reports each of a problem's lines with its verdict. A verdict may hold millions of terms, so each
+// is dropped once it's worded.
+pub fn Findings.add_verdicts(edit self, problem: Problem, take verdicts: List<Verdict>) {
+  claim @tally.identities == old @tally.identities + chain.identities(old verdicts)
+  claim @tally.explained_steps() == (old @tally).explained_steps() + chain.steps(old verdicts)
+  claim @tally.doubts() == (old @tally).doubts() + chain.doubts(old verdicts)
+
+  for at, verdict in take verdicts {
+    line = problem.lines[at]
+    @add_line(line.number, printable(line.text))
+    @add_verdict(verdict, line.number, problem)
+  }
+}
+
+fn Findings.add_verdict(edit self, verdict: Verdict, line_number: Int, problem: Problem) {
+  // It's counted once, as what it is.
+  claim @tally.identities == old @tally.identities + Int(verdict.is_identity())
+  claim @tally.explained_steps()
+    == (old @tally).explained_steps() + Int(verdict.is_explained_step())
+  claim @tally.doubts() == (old @tally).doubts() + Int(verdict.is_doubt())
+
+  alphabet = problem.alphabet
+  notation = problem.notation
+  match verdict {
+    :passed_over(obstacle) => @add_obstacle(obstacle, alphabet.layout)
+    :side_computation(value) => @add_side_computation(value, notation)
+    :first => {}
+    :alone => @add_alone()
+    :labeled(source, label) => @add_label(label, source, notation)
+    :explained(how) =>
+      @add_explanation(how.kind, how.source, alphabet.written(how.polynomial, notation))
+    :unexplained(source, differences, was_try_too_large) => {
+      @add_label(:unexplained, source, notation)
+      @introduce_mismatch(differences.agreeing)
+      mismatch_table.write(edit @text, alphabet, notation, differences, source, line_number)
+      if was_try_too_large { @text.extend("  too large to try dividing\n") }
+    }
+  }
+}
+
+pub fn Findings.add_too_many_unknowns(edit self, lines: [Line]) {
+  claim @tally == Tally { ..old @tally, not_checked: old @tally.not_checked + lines.size }
+
+  for line in lines {
+    @add_line(line.number, printable(line.text))
+    @add_not_checked("this problem has more than {monomial.word_bits} unknowns")
+  }
+}
+
+fn printable(text: Str) -> Text {
+  printf.replace_control_chars(unicode.trim(text).replace("\t", " "))
+}
+
+expect printable("\tx\t= \u{1b}[2J ") == "x = \u{fffd}[2J"
+
+pub inline fn Findings.add_line(edit self, number: Int, text: [u8]) {
   @add_numbered("line ", number, ": ")
-  @text.extend(printable)
+  @text.extend(text)
   @text.push('\n')
 }
 
@@ -59,11 +119,7 @@ fn Findings.add_not_checked(edit self, reason: Str) {
   @text.extend("  not checked: {reason}\n")
 }
 
-pub fn Findings.add_too_many_unknowns(edit self) {
-  @add_not_checked("this problem has more than {monomial.word_bits} unknowns")
-}
-
-pub fn Findings.add_obstacle(edit self, obstacle: Obstacle, layout: Layout) {
+fn Findings.add_obstacle(edit self, obstacle: Obstacle, layout: Layout) {
   match obstacle {
     :unreadable(mistake) => @add_not_checked("column {mistake.column}: {mistake.reason}")
     :refused(refusal) => @add_not_checked(reason_for(refusal, layout))
@@ -81,15 +137,10 @@ fn reason_for(refusal: Refusal, layout: Layout) -> Text {
   }
 }
 
-// Side computations may have been reported since the lone line, which ends at this offset.
-pub fn Findings.add_alone(edit self, line_end: Int) {
-  later = @text.split_off(line_end)
-  @add_not_checked("it's the only equation in its problem")
-  @text.extend(later)
-}
+pub fn Findings.add_alone(edit self) { @add_not_checked("it's the only equation in its problem") }
 
 // The value is what left minus right comes to.
-pub fn Findings.add_side_computation(edit self, value: Fraction, notation: Notation) {
+fn Findings.add_side_computation(edit self, value: Fraction, notation: Notation) {
   if value.is_zero() {
     @tally.identities += 1
     @text.extend("  identity\n")
@@ -135,7 +186,7 @@ pub inline fn Findings.add_label(edit self, label: Label, source: Int, notation:
   }
 }
 
-pub fn Findings.add_explanation(edit self, kind: Kind, source: Int, polynomial: Str) {
+fn Findings.add_explanation(edit self, kind: Kind, source: Int, polynomial: Str) {
   // It's counted once, as its own kind, and so never as a rearrangement or a scaling.
   claim @tally == Tally {
     ..old @tally,

@@ -10,6 +10,7 @@ import ./transcript { Line }
 
 // There's a reading for each line. The alphabet and the notation come from those that are readable.
 pub type Problem {
+  pub readonly lines: [Line],
   readings: List<Reading>,
   pub readonly alphabet: Alphabet,
   pub readonly notation: Notation,
@@ -19,12 +20,14 @@ type Reading = equation(Equation) | unreadable(Unreadable)
 
 // Returns none if the lines have too many unknowns.
 pub fn Problem.read(lines: [Line]) -> Problem? {
+  claim if result is some(problem) { problem.lines.size == lines.size }
+
   readings = lines.map(line => read(line.text))
   alphabet = try Alphabet.of(readings.filter_map(reading => {
     if reading is :equation(source) { source } else { none }
   }))
 
-  Problem { notation: notation_of(lines, readings), readings, alphabet }
+  Problem { lines, notation: notation_of(lines, readings), readings, alphabet }
 }
 
 fn read(text: Str) -> Reading {

@@ -1,3 +1,4 @@
+import unicode
 import ./findings { Tally }
 import ./plain
 import ./random_text
@@ -80,8 +81,6 @@ test "the letters of an unreadable line take no room from the unknowns" {
   expect summary(["x^5000000000 = 1", "and then he says", "1 = x^5000000000"])
     .contains("rearrangement of line 1")
 }
-
-expect printable("\tx\t= \u{1b}[2J ") == "x = \u{fffd}[2J"
 
 expect Tally { rearrangements: 1000, scalings: 1, unexplained: 2000, not_checked: 3000 }.summary()
   == "1,000 rearrangements, 1 scaling, 2,000 unexplained, 3,000 not checked"

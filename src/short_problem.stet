@@ -78,7 +78,7 @@ inline fn ShortChecker.check_or_decline(
     if is_blank and previous is not none { break }
   }
 
-  if line_count == 1 { found.add_alone(found.text.size) }
+  if line_count == 1 { found.add_alone() }
   found.end_problem(line_count)
   Place { at, line_number: number }
 }
