@@ -3,6 +3,7 @@ import sim
 import system { FakeDisk, FakeEnv, FakeLog, FakeStdout, FsError, OpenFile, Stat }
 import server/scenarios { CommandResult, run_command, start_command }
 import ./plain
+import ./running { expect_report, with_tool }
 
 const sample = """
   # A square and ten roots
@@ -26,15 +27,13 @@ const sample_report = """
 
   """
 
-fn with_tool(scene: fn()) {
-  scenarios.run(main, autostart: false, files: [("in", sample)], scene)
-}
-
 test "a transcript comes from a file or from standard input" with scenarios {
   with_tool(() => {
+    scenarios.write_file("in", sample)
     expect run_command("in") == CommandResult { stdout: sample_report }
     expect run_command("", input: sample) == CommandResult { stdout: sample_report }
     expect run_command("-", input: sample) == CommandResult { stdout: sample_report }
+    expect run_command("--explain in") == run_command("--explain", input: sample)
   })
 }
 
@@ -60,24 +59,22 @@ test "a transcript with no steps doesn't pass" with scenarios {
 test "a stray blank line doesn't hide a step" with scenarios {
   with_tool(() => {
     expect run_command("", input: "2x = 8\nx = 4\n\nx = 5").exit_code == 2
-    expect run_command("", input: "2x = 8\nx = 4\n\n# f. 3v\nx = 5\n\nx/0 = 1\n") == CommandResult {
-      exit_code: 2,
-      stdout: """
-        line 1: 2x = 8
-        line 2: x = 4
-          scaling of line 1 by 1/2
-
-        line 5: x = 5
-          not checked: it's the only equation in its problem
-
-        line 7: x/0 = 1
-          not checked: it divides by zero
-
-        0 rearrangements, 1 scaling, 0 unexplained, 2 not checked
-
-        """,
-    }
   })
+
+  input = "2x = 8\nx = 4\n\n# f. 3v\nx = 5\n\nx/0 = 1\n"
+  expect_report("", exit_code: 2, input: input, report: """
+    line 1: 2x = 8
+    line 2: x = 4
+      scaling of line 1 by 1/2
+
+    line 5: x = 5
+      not checked: it's the only equation in its problem
+
+    line 7: x/0 = 1
+      not checked: it divides by zero
+
+    0 rearrangements, 1 scaling, 0 unexplained, 2 not checked
+    """)
 }
 
 test "each line of a double-spaced transcript is reported, with a hint" with scenarios {
@@ -100,51 +97,40 @@ test "each line of a double-spaced transcript is reported, with a hint" with sce
 }
 
 test "a comment doesn't swallow the equation after a lone CR" with scenarios {
-  with_tool(() => {
-    expect run_command("", input: "2x = 8\r\nx = 4 # halve\rx = 5\n") == CommandResult {
-      exit_code: 1,
-      stdout: """
-        line 1: 2x = 8
-        line 2: x = 4
-          scaling of line 1 by 1/2
-        line 3: x = 5
-          unexplained: not a rearrangement or scaling of line 2, though it may be sound
-          terms of left - right that differ (1 in agreement):
-            term      line 2  line 3
-            constant      -4      -5
+  expect_report("", exit_code: 1, input: "2x = 8\r\nx = 4 # halve\rx = 5\n", report: """
+    line 1: 2x = 8
+    line 2: x = 4
+      scaling of line 1 by 1/2
+    line 3: x = 5
+      unexplained: not a rearrangement or scaling of line 2, though it may be sound
+      terms of left - right that differ (1 in agreement):
+        term      line 2  line 3
+        constant      -4      -5
 
-        0 rearrangements, 1 scaling, 1 unexplained, 0 not checked
-
-        """,
-    }
-  })
+    0 rearrangements, 1 scaling, 1 unexplained, 0 not checked
+    """)
 }
 
 test "the rarer line endings count in line numbers, and make blank lines" with scenarios {
   input = "2x = 8 # a\u{2028}x = 4 # b\u{2029}\u{2029}3y = 6 # c\u{85}y = 2 # d\u{b}y + 1 = 3\r\r"
     + "z = 1\r2z = 2\r"
-  with_tool(() => {
-    expect run_command("", input: input) == CommandResult {
-      stdout: """
-        line 1: 2x = 8
-        line 2: x = 4
-          scaling of line 1 by 1/2
+  expect_report("", exit_code: 0, input: input, report: """
+    line 1: 2x = 8
+    line 2: x = 4
+      scaling of line 1 by 1/2
 
-        line 4: 3y = 6
-        line 5: y = 2
-          scaling of line 4 by 1/3
-        line 6: y + 1 = 3
-          rearrangement of line 5
+    line 4: 3y = 6
+    line 5: y = 2
+      scaling of line 4 by 1/3
+    line 6: y + 1 = 3
+      rearrangement of line 5
 
-        line 8: z = 1
-        line 9: 2z = 2
-          scaling of line 8 by 2
+    line 8: z = 1
+    line 9: 2z = 2
+      scaling of line 8 by 2
 
-        1 rearrangement, 3 scalings, 0 unexplained, 0 not checked
-
-        """,
-    }
-  })
+    1 rearrangement, 3 scalings, 0 unexplained, 0 not checked
+    """)
 }
 
 test "bytes that aren't UTF-8 spoil only their own equation" with scenarios {
@@ -168,6 +154,7 @@ test "bytes that aren't UTF-8 spoil only their own equation" with scenarios {
 
 test "a reader that goes away ends the tool with 141" with scenarios {
   with_tool(() => {
+    scenarios.write_file("in", sample)
     process = start_command("in")
     process.close_output()
     expect process.wait_for_exit(1m) == 141
@@ -363,87 +350,50 @@ test "a page break is passed over as a comment is, wherever it falls" (
 }
 
 test "a side computation is no company for a lone equation" with scenarios {
-  input = """
-    5*5 = 25
+  expect_report("--explain", exit_code: 2, report: """
+    line 1: 5*5 = 25
+      identity
 
-    x^2 = 9
-    3*3 = 9
+    line 3: x^2 = 9
+      not checked: it's the only equation in its problem
+    line 4: 3*3 = 9
+      identity
 
-    1 + 1 = 2
-    x/0 = 1
+    line 6: 1 + 1 = 2
+      identity
+    line 7: x/0 = 1
+      not checked: it divides by zero
 
-    0 = 0
-    x = x
+    line 9: 0 = 0
+      identity
+    line 10: x = x
+      identity
 
-    """
-  with_tool(() => {
-    scenarios.write_file("t.txt", input)
-    expect run_command("--explain t.txt") == CommandResult {
-      exit_code: 2,
-      stdout: """
-        line 1: 5*5 = 25
-          identity
-
-        line 3: x^2 = 9
-          not checked: it's the only equation in its problem
-        line 4: 3*3 = 9
-          identity
-
-        line 6: 1 + 1 = 2
-          identity
-        line 7: x/0 = 1
-          not checked: it divides by zero
-
-        line 9: 0 = 0
-          identity
-        line 10: x = x
-          identity
-
-        0 rearrangements, 0 scalings, 0 divisions, 0 multiplications, 5 identities, 0 unexplained, 2 not checked
-
-        """,
-    }
-  })
+    0 rearrangements, 0 scalings, 0 divisions, 0 multiplications, 5 identities, 0 unexplained, 2 not checked
+    """)
 }
 
 test "without --explain, divisions and side computations are steps like any other" with scenarios {
-  input = """
-    x^2 = 8x
-    x = 8
+  expect_report("", exit_code: 1, report: """
+    line 1: x^2 = 8x
+    line 2: x = 8
+      unexplained: not a rearrangement or scaling of line 1, though it may be sound
+      terms of left - right that differ (0 in agreement):
+        term      line 1  line 2
+        x^2            1       0
+        x             -8       1
+        constant       0      -8
 
-    5*5 = 26
-    39 + 25 = 46
+    line 4: 5*5 = 26
+    line 5: 39 + 25 = 46
+      scaling of line 4 by -18
 
-    0 = 0
-    x = x
+    line 7: 0 = 0
+    line 8: x = x
+      rearrangement of line 7
 
-    """
-  with_tool(() => {
-    expect run_command("", input: input) == CommandResult {
-      exit_code: 1,
-      stdout: """
-        line 1: x^2 = 8x
-        line 2: x = 8
-          unexplained: not a rearrangement or scaling of line 1, though it may be sound
-          terms of left - right that differ (0 in agreement):
-            term      line 1  line 2
-            x^2            1       0
-            x             -8       1
-            constant       0      -8
-
-        line 4: 5*5 = 26
-        line 5: 39 + 25 = 46
-          scaling of line 4 by -18
-
-        line 7: 0 = 0
-        line 8: x = x
-          rearrangement of line 7
-
-        1 rearrangement, 1 scaling, 1 unexplained, 0 not checked
-
-        """,
-    }
-  })
+    1 rearrangement, 1 scaling, 1 unexplained, 0 not checked
+    """)
 }
 
 test "with --explain, the hint is still given just when no problem has two lines" with scenarios {
@@ -474,295 +424,177 @@ test "with --explain, exit code 0 means that each equation is an identity or in 
 }
 
 test "--explain follows roots, divisions and squarings" with scenarios {
-  input = """
-    x^2 + 10x = 39
-    (x + 5)^2 = 64
-    x + 5 = 8
-    x = 3
-    x^2 = 9
+  expect_report("--explain", exit_code: 0, report: """
+    line 1: x^2 + 10x = 39
+    line 2: (x + 5)^2 = 64
+      rearrangement of line 1
+    line 3: x + 5 = 8
+      division of line 2 by (x + 13), which may lose a solution
+    line 4: x = 3
+      rearrangement of line 3
+    line 5: x^2 = 9
+      multiplication of line 4 by (x + 3), which may add a solution
 
-    x^2 = 40x - 4x^2
-    5x^2 = 40x
-    x = 8
+    line 7: x^2 = 40x - 4x^2
+    line 8: 5x^2 = 40x
+      rearrangement of line 7
+    line 9: x = 8
+      division of line 8 by (5 x), which may lose a solution
 
-    x^3 = 27
-    x = 3
-    2x = 6
+    line 11: x^3 = 27
+    line 12: x = 3
+      division of line 11 by (x^2 + 3 x + 9), which may lose a solution
+    line 13: 2x = 6
+      scaling of line 12 by 2
 
-    """
-  with_tool(() => {
-    expect run_command("--explain", input: input) == CommandResult {
-      stdout: """
-        line 1: x^2 + 10x = 39
-        line 2: (x + 5)^2 = 64
-          rearrangement of line 1
-        line 3: x + 5 = 8
-          division of line 2 by (x + 13), which may lose a solution
-        line 4: x = 3
-          rearrangement of line 3
-        line 5: x^2 = 9
-          multiplication of line 4 by (x + 3), which may add a solution
-
-        line 7: x^2 = 40x - 4x^2
-        line 8: 5x^2 = 40x
-          rearrangement of line 7
-        line 9: x = 8
-          division of line 8 by (5 x), which may lose a solution
-
-        line 11: x^3 = 27
-        line 12: x = 3
-          division of line 11 by (x^2 + 3 x + 9), which may lose a solution
-        line 13: 2x = 6
-          scaling of line 12 by 2
-
-        3 rearrangements, 1 scaling, 3 divisions, 1 multiplication, 0 identities, 0 unexplained, 0 not checked
-
-        """,
-    }
-  })
+    3 rearrangements, 1 scaling, 3 divisions, 1 multiplication, 0 identities, 0 unexplained, 0 not checked
+    """)
 }
 
 test "side computations don't break the chain" with scenarios {
-  input = """
-    10/2 = 5
-    x^2 + 10x = 39
-    5*5 = 26
-    39 + 25 = 46
-    (x + 5)^2 = x^2 + 10x + 25
-    x + 1/2 = x
-    x = 4
-    x^2 = 16
+  expect_report("--explain", exit_code: 1, report: """
+    line 1: 10/2 = 5
+      identity
+    line 2: x^2 + 10x = 39
+    line 3: 5*5 = 26
+      unexplained: left - right comes to -1
+    line 4: 39 + 25 = 46
+      unexplained: left - right comes to 18
+    line 5: (x + 5)^2 = x^2 + 10x + 25
+      identity
+    line 6: x + 1/2 = x
+      unexplained: left - right comes to 1/2
+    line 7: x = 4
+      unexplained: not a rearrangement or scaling of line 2, though it may be sound
+      terms of left - right that differ (0 in agreement):
+        term      line 2  line 7
+        x^2            1       0
+        x             10       1
+        constant     -39      -4
+    line 8: x^2 = 16
+      multiplication of line 7 by (x + 4), which may add a solution
 
-    """
-  with_tool(() => {
-    expect run_command("--explain", input: input) == CommandResult {
-      exit_code: 1,
-      stdout: """
-        line 1: 10/2 = 5
-          identity
-        line 2: x^2 + 10x = 39
-        line 3: 5*5 = 26
-          unexplained: left - right comes to -1
-        line 4: 39 + 25 = 46
-          unexplained: left - right comes to 18
-        line 5: (x + 5)^2 = x^2 + 10x + 25
-          identity
-        line 6: x + 1/2 = x
-          unexplained: left - right comes to 1/2
-        line 7: x = 4
-          unexplained: not a rearrangement or scaling of line 2, though it may be sound
-          terms of left - right that differ (0 in agreement):
-            term      line 2  line 7
-            x^2            1       0
-            x             10       1
-            constant     -39      -4
-        line 8: x^2 = 16
-          multiplication of line 7 by (x + 4), which may add a solution
-
-        0 rearrangements, 0 scalings, 0 divisions, 1 multiplication, 2 identities, 4 unexplained, 0 not checked
-
-        """,
-    }
-  })
+    0 rearrangements, 0 scalings, 0 divisions, 1 multiplication, 2 identities, 4 unexplained, 0 not checked
+    """)
 }
 
 test "a polynomial's terms are ordered and named as in the tables" with scenarios {
-  input = """
-    x = 2y
-    (x - 2y)(3x - 1 - x^2 y/2) = 0
+  expect_report("--explain", exit_code: 2, report: """
+    line 1: x = 2y
+    line 2: (x - 2y)(3x - 1 - x^2 y/2) = 0
+      multiplication of line 1 by (-1/2 x^2 y + 3 x - 1), which may add a solution
 
-    ش^3 = 8x_1^3
-    ش/x_1 = 2
-    ش = 2x₁
+    line 4: ش^3 = 8x_1^3
+    line 5: ش/x_1 = 2
+      not checked: it divides by an unknown, which can't be expanded into terms
+    line 6: ش = 2x₁
+      division of line 4 by (4 x_1^2 + 2 x_1 ش + ش^2), which may lose a solution
 
-    x^2 = y^2 + 1
-    x = y + 1
+    line 8: x^2 = y^2 + 1
+    line 9: x = y + 1
+      unexplained: not a rearrangement or scaling of line 8, though it may be sound
+      terms of left - right that differ (1 in agreement):
+        term  line 8  line 9
+        x^2        1       0
+        x          0       1
+        y^2       -1       0
+        y          0      -1
 
-    """
-  with_tool(() => {
-    expect run_command("--explain", input: input) == CommandResult {
-      exit_code: 2,
-      stdout: """
-        line 1: x = 2y
-        line 2: (x - 2y)(3x - 1 - x^2 y/2) = 0
-          multiplication of line 1 by (-1/2 x^2 y + 3 x - 1), which may add a solution
-
-        line 4: ش^3 = 8x_1^3
-        line 5: ش/x_1 = 2
-          not checked: it divides by an unknown, which can't be expanded into terms
-        line 6: ش = 2x₁
-          division of line 4 by (4 x_1^2 + 2 x_1 ش + ش^2), which may lose a solution
-
-        line 8: x^2 = y^2 + 1
-        line 9: x = y + 1
-          unexplained: not a rearrangement or scaling of line 8, though it may be sound
-          terms of left - right that differ (1 in agreement):
-            term  line 8  line 9
-            x^2        1       0
-            x          0       1
-            y^2       -1       0
-            y          0      -1
-
-        0 rearrangements, 0 scalings, 1 division, 1 multiplication, 0 identities, 1 unexplained, 1 not checked
-
-        """,
-    }
-  })
+    0 rearrangements, 0 scalings, 1 division, 1 multiplication, 0 identities, 1 unexplained, 1 not checked
+    """)
 }
 
 test "a try has a line's limits" with scenarios {
-  input = """
-    x^4000000000 = 1
-    x = 1
+  expect_report("--explain", exit_code: 1, report: """
+    line 1: x^4000000000 = 1
+    line 2: x = 1
+      unexplained: not a rearrangement or scaling of line 1, though it may be sound
+      terms of left - right that differ (1 in agreement):
+        term          line 1  line 2
+        x^4000000000       1       0
+        x                  0       1
+      too large to try dividing
 
-    2^62 x^2 = 2^62
-    x/4 = 1/4
+    line 4: 2^62 x^2 = 2^62
+    line 5: x/4 = 1/4
+      unexplained: not a rearrangement or scaling of line 4, though it may be sound
+      terms of left - right that differ (0 in agreement):
+        term                    line 4  line 5
+        x^2        4611686018427387904       0
+        x                            0     1/4
+        constant  -4611686018427387904    -1/4
+      too large to try dividing
 
-    2^60 x^2 = 2^60
-    x/4 = 1/4
+    line 7: 2^60 x^2 = 2^60
+    line 8: x/4 = 1/4
+      division of line 7 by (4611686018427387904 x + 4611686018427387904), which may lose a solution
 
-    x^4000000000 = 2x^3999999999
-    x = 2
+    line 10: x^4000000000 = 2x^3999999999
+    line 11: x = 2
+      division of line 10 by (x^3999999999), which may lose a solution
 
-    """
-  with_tool(() => {
-    expect run_command("--explain", input: input) == CommandResult {
-      exit_code: 1,
-      stdout: """
-        line 1: x^4000000000 = 1
-        line 2: x = 1
-          unexplained: not a rearrangement or scaling of line 1, though it may be sound
-          terms of left - right that differ (1 in agreement):
-            term          line 1  line 2
-            x^4000000000       1       0
-            x                  0       1
-          too large to try dividing
-
-        line 4: 2^62 x^2 = 2^62
-        line 5: x/4 = 1/4
-          unexplained: not a rearrangement or scaling of line 4, though it may be sound
-          terms of left - right that differ (0 in agreement):
-            term                    line 4  line 5
-            x^2        4611686018427387904       0
-            x                            0     1/4
-            constant  -4611686018427387904    -1/4
-          too large to try dividing
-
-        line 7: 2^60 x^2 = 2^60
-        line 8: x/4 = 1/4
-          division of line 7 by (4611686018427387904 x + 4611686018427387904), which may lose a solution
-
-        line 10: x^4000000000 = 2x^3999999999
-        line 11: x = 2
-          division of line 10 by (x^3999999999), which may lose a solution
-
-        0 rearrangements, 0 scalings, 2 divisions, 0 multiplications, 0 identities, 2 unexplained, 0 not checked
-
-        """,
-    }
-  })
+    0 rearrangements, 0 scalings, 2 divisions, 0 multiplications, 0 identities, 2 unexplained, 0 not checked
+    """)
 }
 
 test "a second solution is a division of the line that the latest division named" with scenarios {
-  input = """
-    x^2 + 21 = 10x
-    (x - 5)^2 = 4
-    5 - x = 2
-    x = 3
-    x^2 = 9
-    x = 7
-    x^2 = 49
+  expect_report("--explain", exit_code: 1, report: """
+    line 1: x^2 + 21 = 10x
+    line 2: (x - 5)^2 = 4
+      rearrangement of line 1
+    line 3: 5 - x = 2
+      division of line 2 by (-x + 7), which may lose a solution
+    line 4: x = 3
+      rearrangement of line 3, with the sides exchanged
+    line 5: x^2 = 9
+      multiplication of line 4 by (x + 3), which may add a solution
+    line 6: x = 7
+      division of line 2 by (x - 3), which may lose a solution
+    line 7: x^2 = 49
+      multiplication of line 6 by (x + 7), which may add a solution
 
-    x = 3
-    x = 7
+    line 9: x = 3
+    line 10: x = 7
+      unexplained: not a rearrangement or scaling of line 9, though it may be sound
+      terms of left - right that differ (1 in agreement):
+        term      line 9  line 10
+        constant      -3       -7
 
-    x^3 + 11x = 6x^2 + 6
-    x^2 + 6 = 5x
-    x = 2
-    x = 1
-    x = 3
+    line 12: x^3 + 11x = 6x^2 + 6
+    line 13: x^2 + 6 = 5x
+      division of line 12 by (x - 1), which may lose a solution
+    line 14: x = 2
+      division of line 13 by (x - 3), which may lose a solution
+    line 15: x = 1
+      unexplained: not a rearrangement or scaling of line 14, though it may be sound
+      terms of left - right that differ (1 in agreement):
+        term      line 14  line 15
+        constant       -2       -1
+    line 16: x = 3
+      division of line 13 by (x - 2), which may lose a solution
 
-    """
-  with_tool(() => {
-    expect run_command("--explain", input: input) == CommandResult {
-      exit_code: 1,
-      stdout: """
-        line 1: x^2 + 21 = 10x
-        line 2: (x - 5)^2 = 4
-          rearrangement of line 1
-        line 3: 5 - x = 2
-          division of line 2 by (-x + 7), which may lose a solution
-        line 4: x = 3
-          rearrangement of line 3, with the sides exchanged
-        line 5: x^2 = 9
-          multiplication of line 4 by (x + 3), which may add a solution
-        line 6: x = 7
-          division of line 2 by (x - 3), which may lose a solution
-        line 7: x^2 = 49
-          multiplication of line 6 by (x + 7), which may add a solution
-
-        line 9: x = 3
-        line 10: x = 7
-          unexplained: not a rearrangement or scaling of line 9, though it may be sound
-          terms of left - right that differ (1 in agreement):
-            term      line 9  line 10
-            constant      -3       -7
-
-        line 12: x^3 + 11x = 6x^2 + 6
-        line 13: x^2 + 6 = 5x
-          division of line 12 by (x - 1), which may lose a solution
-        line 14: x = 2
-          division of line 13 by (x - 3), which may lose a solution
-        line 15: x = 1
-          unexplained: not a rearrangement or scaling of line 14, though it may be sound
-          terms of left - right that differ (1 in agreement):
-            term      line 14  line 15
-            constant       -2       -1
-        line 16: x = 3
-          division of line 13 by (x - 2), which may lose a solution
-
-        2 rearrangements, 0 scalings, 5 divisions, 2 multiplications, 0 identities, 2 unexplained, 0 not checked
-
-        """,
-    }
-  })
+    2 rearrangements, 0 scalings, 5 divisions, 2 multiplications, 0 identities, 2 unexplained, 0 not checked
+    """)
 }
 
 test "sexagesimals mix with decimals and fractions" with scenarios {
-  input = """
-    x^2 + x = 0;45
-    (x + 0;30)^2 = 1
-    0;30x^2 + x/2 = 0.375
+  expect_report("", exit_code: 0, report: """
+    line 1: x^2 + x = 0;45
+    line 2: (x + 0;30)^2 = 1
+      rearrangement of line 1
+    line 3: 0;30x^2 + x/2 = 0.375
+      scaling of line 2 by 0;30
 
-    x = 75;0,36
-    100x = 7501
+    line 5: x = 75;0,36
+    line 6: 100x = 7501
+      scaling of line 5 by 100
 
-    x = 2;05
-    2;5,0 = x
+    line 8: x = 2;05
+    line 9: 2;5,0 = x
+      rearrangement of line 8, with the sides exchanged
 
-    """
-  with_tool(() => {
-    expect run_command("", input: input) == CommandResult {
-      stdout: """
-        line 1: x^2 + x = 0;45
-        line 2: (x + 0;30)^2 = 1
-          rearrangement of line 1
-        line 3: 0;30x^2 + x/2 = 0.375
-          scaling of line 2 by 0;30
-
-        line 5: x = 75;0,36
-        line 6: 100x = 7501
-          scaling of line 5 by 100
-
-        line 8: x = 2;05
-        line 9: 2;5,0 = x
-          rearrangement of line 8, with the sides exchanged
-
-        2 rearrangements, 2 scalings, 0 unexplained, 0 not checked
-
-        """,
-    }
-  })
+    2 rearrangements, 2 scalings, 0 unexplained, 0 not checked
+    """)
 }
 
 test "one sexagesimal sets its own problem's notation, unless it's in a comment" with scenarios {
@@ -775,388 +607,240 @@ test "one sexagesimal sets its own problem's notation, unless it's in a comment"
     x = 2.5 # 2;30 in the margin
 
     """
-  with_tool(() => {
-    expect run_command("", input: input) == CommandResult {
-      stdout: """
-        line 1: 3x = 15/2
-        line 2: x = 2.5
-          scaling of line 1 by 0;20
-        line 3: -7;30x = -18;45
-          scaling of line 2 by -7;30
+  expect_report("", exit_code: 0, input: input, report: """
+    line 1: 3x = 15/2
+    line 2: x = 2.5
+      scaling of line 1 by 0;20
+    line 3: -7;30x = -18;45
+      scaling of line 2 by -7;30
 
-        line 5: 3x = 15/2
-        line 6: x = 2.5
-          scaling of line 5 by 1/3
+    line 5: 3x = 15/2
+    line 6: x = 2.5
+      scaling of line 5 by 1/3
 
-        0 rearrangements, 3 scalings, 0 unexplained, 0 not checked
-
-        """,
-    }
-  })
+    0 rearrangements, 3 scalings, 0 unexplained, 0 not checked
+    """)
 }
 
 test "a table and its heading are in sexagesimals" with scenarios {
-  input = """
-    x^2 + 10x = 39;22,30
-    x^2 + 10x = 39;22,3
+  expect_report("", exit_code: 1, report: """
+    line 1: x^2 + 10x = 39;22,30
+    line 2: x^2 + 10x = 39;22,3
+      unexplained: not a rearrangement or scaling of line 1, though it may be sound
+      terms of left - right that differ (2 in agreement):
+        term         line 1    line 2
+        constant  -39;22,30  -39;22,3
 
-    2x^2 + 5x = 18;45
-    x^2 + 2;30x = 9;22
+    line 4: 2x^2 + 5x = 18;45
+    line 5: x^2 + 2;30x = 9;22
+      unexplained: not a rearrangement or scaling of line 4, though it may be sound
+      terms of left - right that differ (2 in agreement):
+        term      line 4  times 0;30  line 5
+        constant  -18;45    -9;22,30   -9;22
 
-    """
-  with_tool(() => {
-    expect run_command("", input: input) == CommandResult {
-      exit_code: 1,
-      stdout: """
-        line 1: x^2 + 10x = 39;22,30
-        line 2: x^2 + 10x = 39;22,3
-          unexplained: not a rearrangement or scaling of line 1, though it may be sound
-          terms of left - right that differ (2 in agreement):
-            term         line 1    line 2
-            constant  -39;22,30  -39;22,3
-
-        line 4: 2x^2 + 5x = 18;45
-        line 5: x^2 + 2;30x = 9;22
-          unexplained: not a rearrangement or scaling of line 4, though it may be sound
-          terms of left - right that differ (2 in agreement):
-            term      line 4  times 0;30  line 5
-            constant  -18;45    -9;22,30   -9;22
-
-        0 rearrangements, 0 scalings, 2 unexplained, 0 not checked
-
-        """,
-    }
-  })
+    0 rearrangements, 0 scalings, 2 unexplained, 0 not checked
+    """)
 }
 
 test "a polynomial is in sexagesimals" with scenarios {
-  input = """
-    0;30x^2 + x = 5;37,30
-    2;30^2 = 6;15
-    x = 2;30
-    x^2 = 6;15
+  expect_report("--explain", exit_code: 0, report: """
+    line 1: 0;30x^2 + x = 5;37,30
+    line 2: 2;30^2 = 6;15
+      identity
+    line 3: x = 2;30
+      division of line 1 by (0;30 x + 2;15), which may lose a solution
+    line 4: x^2 = 6;15
+      multiplication of line 3 by (x + 2;30), which may add a solution
 
-    x = 75;30
-    x^2 = 5700;15
+    line 6: x = 75;30
+    line 7: x^2 = 5700;15
+      multiplication of line 6 by (x + 75;30), which may add a solution
 
-    """
-  with_tool(() => {
-    expect run_command("--explain", input: input) == CommandResult {
-      stdout: """
-        line 1: 0;30x^2 + x = 5;37,30
-        line 2: 2;30^2 = 6;15
-          identity
-        line 3: x = 2;30
-          division of line 1 by (0;30 x + 2;15), which may lose a solution
-        line 4: x^2 = 6;15
-          multiplication of line 3 by (x + 2;30), which may add a solution
-
-        line 6: x = 75;30
-        line 7: x^2 = 5700;15
-          multiplication of line 6 by (x + 75;30), which may add a solution
-
-        0 rearrangements, 0 scalings, 1 division, 2 multiplications, 1 identity, 0 unexplained, 0 not checked
-
-        """,
-    }
-  })
+    0 rearrangements, 0 scalings, 1 division, 2 multiplications, 1 identity, 0 unexplained, 0 not checked
+    """)
 }
 
 test "what a side computation comes to is in sexagesimals" with scenarios {
-  input = """
-    1;24,51,10^2 = 2
-    1;24,51,10 * 30 = 42;25,35
-    1/2 + 1/3 = 0;45
+  expect_report("--explain", exit_code: 1, report: """
+    line 1: 1;24,51,10^2 = 2
+      unexplained: left - right comes to -0;0,0,0,21,58,20
+    line 2: 1;24,51,10 * 30 = 42;25,35
+      identity
+    line 3: 1/2 + 1/3 = 0;45
+      unexplained: left - right comes to 0;5
 
-    1/2 + 1/3 = 3/4
+    line 5: 1/2 + 1/3 = 3/4
+      unexplained: left - right comes to 1/12
 
-    """
-  with_tool(() => {
-    expect run_command("--explain", input: input) == CommandResult {
-      exit_code: 1,
-      stdout: """
-        line 1: 1;24,51,10^2 = 2
-          unexplained: left - right comes to -0;0,0,0,21,58,20
-        line 2: 1;24,51,10 * 30 = 42;25,35
-          identity
-        line 3: 1/2 + 1/3 = 0;45
-          unexplained: left - right comes to 0;5
-
-        line 5: 1/2 + 1/3 = 3/4
-          unexplained: left - right comes to 1/12
-
-        0 rearrangements, 0 scalings, 0 divisions, 0 multiplications, 1 identity, 3 unexplained, 0 not checked
-
-        """,
-    }
-  })
+    0 rearrangements, 0 scalings, 0 divisions, 0 multiplications, 1 identity, 3 unexplained, 0 not checked
+    """)
 }
 
 test "a line with a place of 60 or more isn't checked, and doesn't set the notation"
     with scenarios {
-  input = """
-    2x = 5
-    x = 2;60
-    x = 5/2
+  expect_report("", exit_code: 2, report: """
+    line 1: 2x = 5
+    line 2: x = 2;60
+      not checked: column 5: a sexagesimal place has to be from 0 to 59
+    line 3: x = 5/2
+      scaling of line 1 by 1/2
 
-    2x = 5
-    x + 1 = 3;30,75
-    x = 2;30,0
+    line 5: 2x = 5
+    line 6: x + 1 = 3;30,75
+      not checked: column 9: a sexagesimal place has to be from 0 to 59
+    line 7: x = 2;30,0
+      scaling of line 5 by 0;30
 
-    """
-  with_tool(() => {
-    expect run_command("", input: input) == CommandResult {
-      exit_code: 2,
-      stdout: """
-        line 1: 2x = 5
-        line 2: x = 2;60
-          not checked: column 5: a sexagesimal place has to be from 0 to 59
-        line 3: x = 5/2
-          scaling of line 1 by 1/2
-
-        line 5: 2x = 5
-        line 6: x + 1 = 3;30,75
-          not checked: column 9: a sexagesimal place has to be from 0 to 59
-        line 7: x = 2;30,0
-          scaling of line 5 by 0;30
-
-        0 rearrangements, 2 scalings, 0 unexplained, 2 not checked
-
-        """,
-    }
-  })
+    0 rearrangements, 2 scalings, 0 unexplained, 2 not checked
+    """)
 }
 
 test "a miscopied product doesn't pass as a division" with scenarios {
-  input = """
-    x^2 = 4x(10 - x)
-    4x(10 - x) = 30x - 4x^2
-    x^2 = 30x - 4x^2
-    5x^2 = 30x
-    x = 6
+  expect_report("--explain", exit_code: 1, report: """
+    line 1: x^2 = 4x(10 - x)
+    line 2: 4x(10 - x) = 30x - 4x^2
+      unexplained: not a rearrangement or scaling of line 1, though it may be sound
+      terms of left - right that differ (0 in agreement):
+        term  line 1  line 2
+        x^2        5       0
+        x        -40      10
+    line 3: x^2 = 30x - 4x^2
+      unexplained: not a rearrangement or scaling of line 2, though it may be sound
+      terms of left - right that differ (0 in agreement):
+        term  line 2  line 3
+        x^2        0       5
+        x         10     -30
+    line 4: 5x^2 = 30x
+      rearrangement of line 3
+    line 5: x = 6
+      division of line 4 by (5 x), which may lose a solution
 
-    x(10 - x) = 12x - x^2
-    x(10 - x) = 3x
-    x = 7
+    line 7: x(10 - x) = 12x - x^2
+    line 8: x(10 - x) = 3x
+      unexplained: not a rearrangement or scaling of line 7, though it may be sound
+      terms of left - right that differ (0 in agreement):
+        term  line 7  line 8
+        x^2        0      -1
+        x         -2       7
+    line 9: x = 7
+      division of line 8 by (-x), which may lose a solution
 
-    """
-  with_tool(() => {
-    expect run_command("--explain", input: input) == CommandResult {
-      exit_code: 1,
-      stdout: """
-        line 1: x^2 = 4x(10 - x)
-        line 2: 4x(10 - x) = 30x - 4x^2
-          unexplained: not a rearrangement or scaling of line 1, though it may be sound
-          terms of left - right that differ (0 in agreement):
-            term  line 1  line 2
-            x^2        5       0
-            x        -40      10
-        line 3: x^2 = 30x - 4x^2
-          unexplained: not a rearrangement or scaling of line 2, though it may be sound
-          terms of left - right that differ (0 in agreement):
-            term  line 2  line 3
-            x^2        0       5
-            x         10     -30
-        line 4: 5x^2 = 30x
-          rearrangement of line 3
-        line 5: x = 6
-          division of line 4 by (5 x), which may lose a solution
-
-        line 7: x(10 - x) = 12x - x^2
-        line 8: x(10 - x) = 3x
-          unexplained: not a rearrangement or scaling of line 7, though it may be sound
-          terms of left - right that differ (0 in agreement):
-            term  line 7  line 8
-            x^2        0      -1
-            x         -2       7
-        line 9: x = 7
-          division of line 8 by (-x), which may lose a solution
-
-        1 rearrangement, 0 scalings, 2 divisions, 0 multiplications, 0 identities, 3 unexplained, 0 not checked
-
-        """,
-    }
-  })
+    1 rearrangement, 0 scalings, 2 divisions, 0 multiplications, 0 identities, 3 unexplained, 0 not checked
+    """)
 }
 
 test "a line of one term stops only the tries that it's part of" with scenarios {
-  input = """
-    x^2 = 8x
-    x = 8
-    x = 0
-    2x = 0
+  expect_report("--explain", exit_code: 1, report: """
+    line 1: x^2 = 8x
+    line 2: x = 8
+      division of line 1 by (x), which may lose a solution
+    line 3: x = 0
+      unexplained: not a rearrangement or scaling of line 2, though it may be sound
+      terms of left - right that differ (1 in agreement):
+        term      line 2  line 3
+        constant      -8       0
+    line 4: 2x = 0
+      scaling of line 3 by 2
 
-    x^2 + 21 = 10x
-    x = 3
-    x = 0
-    x = 7
+    line 6: x^2 + 21 = 10x
+    line 7: x = 3
+      division of line 6 by (x - 7), which may lose a solution
+    line 8: x = 0
+      unexplained: not a rearrangement or scaling of line 7, though it may be sound
+      terms of left - right that differ (1 in agreement):
+        term      line 7  line 8
+        constant      -3       0
+    line 9: x = 7
+      division of line 6 by (x - 3), which may lose a solution
 
-    x^2 y = 0
-    xy = 0
+    line 11: x^2 y = 0
+    line 12: xy = 0
+      unexplained: not a rearrangement or scaling of line 11, though it may be sound
+      terms of left - right that differ (0 in agreement):
+        term   line 11  line 12
+        x^2 y        1        0
+        x y          0        1
 
-    x^2 = 4x(10 - x)
-    4x(10 - x) = 40x - 4x^2
-    x = 8
+    line 14: x^2 = 4x(10 - x)
+    line 15: 4x(10 - x) = 40x - 4x^2
+      identity
+    line 16: x = 8
+      division of line 14 by (5 x), which may lose a solution
 
-    """
-  with_tool(() => {
-    expect run_command("--explain", input: input) == CommandResult {
-      exit_code: 1,
-      stdout: """
-        line 1: x^2 = 8x
-        line 2: x = 8
-          division of line 1 by (x), which may lose a solution
-        line 3: x = 0
-          unexplained: not a rearrangement or scaling of line 2, though it may be sound
-          terms of left - right that differ (1 in agreement):
-            term      line 2  line 3
-            constant      -8       0
-        line 4: 2x = 0
-          scaling of line 3 by 2
-
-        line 6: x^2 + 21 = 10x
-        line 7: x = 3
-          division of line 6 by (x - 7), which may lose a solution
-        line 8: x = 0
-          unexplained: not a rearrangement or scaling of line 7, though it may be sound
-          terms of left - right that differ (1 in agreement):
-            term      line 7  line 8
-            constant      -3       0
-        line 9: x = 7
-          division of line 6 by (x - 3), which may lose a solution
-
-        line 11: x^2 y = 0
-        line 12: xy = 0
-          unexplained: not a rearrangement or scaling of line 11, though it may be sound
-          terms of left - right that differ (0 in agreement):
-            term   line 11  line 12
-            x^2 y        1        0
-            x y          0        1
-
-        line 14: x^2 = 4x(10 - x)
-        line 15: 4x(10 - x) = 40x - 4x^2
-          identity
-        line 16: x = 8
-          division of line 14 by (5 x), which may lose a solution
-
-        0 rearrangements, 1 scaling, 4 divisions, 0 multiplications, 1 identity, 3 unexplained, 0 not checked
-
-        """,
-    }
-  })
+    0 rearrangements, 1 scaling, 4 divisions, 0 multiplications, 1 identity, 3 unexplained, 0 not checked
+    """)
 }
 
 test "a function isn't read as a product" with scenarios {
-  input = """
-    sin(a+b) = c
-    sin(a) + sin(b) = c
+  expect_report("", exit_code: 2, report: """
+    line 1: sin(a+b) = c
+      not checked: column 1: functions can't be expanded into terms
+    line 2: sin(a) + sin(b) = c
+      not checked: column 1: functions can't be expanded into terms
 
-    2x = 8
-    x = 4Cos x
-    x = yTAN(x)
-    cot x = 1
-    x + log(x) = 1
-    x = جيب(x)
-    وتر(x) = 1
-    جذر(x+9) = 5
-    x = 4
+    line 4: 2x = 8
+    line 5: x = 4Cos x
+      not checked: column 6: functions can't be expanded into terms
+    line 6: x = yTAN(x)
+      not checked: column 6: functions can't be expanded into terms
+    line 7: cot x = 1
+      not checked: column 1: functions can't be expanded into terms
+    line 8: x + log(x) = 1
+      not checked: column 5: functions can't be expanded into terms
+    line 9: x = جيب(x)
+      not checked: column 5: functions can't be expanded into terms
+    line 10: وتر(x) = 1
+      not checked: column 1: functions can't be expanded into terms
+    line 11: جذر(x+9) = 5
+      not checked: column 1: roots can't be expanded into terms
+    line 12: x = 4
+      scaling of line 4 by 1/2
 
-    """
-  with_tool(() => {
-    expect run_command("", input: input) == CommandResult {
-      exit_code: 2,
-      stdout: """
-        line 1: sin(a+b) = c
-          not checked: column 1: functions can't be expanded into terms
-        line 2: sin(a) + sin(b) = c
-          not checked: column 1: functions can't be expanded into terms
-
-        line 4: 2x = 8
-        line 5: x = 4Cos x
-          not checked: column 6: functions can't be expanded into terms
-        line 6: x = yTAN(x)
-          not checked: column 6: functions can't be expanded into terms
-        line 7: cot x = 1
-          not checked: column 1: functions can't be expanded into terms
-        line 8: x + log(x) = 1
-          not checked: column 5: functions can't be expanded into terms
-        line 9: x = جيب(x)
-          not checked: column 5: functions can't be expanded into terms
-        line 10: وتر(x) = 1
-          not checked: column 1: functions can't be expanded into terms
-        line 11: جذر(x+9) = 5
-          not checked: column 1: roots can't be expanded into terms
-        line 12: x = 4
-          scaling of line 4 by 1/2
-
-        0 rearrangements, 1 scaling, 0 unexplained, 9 not checked
-
-        """,
-    }
-  })
+    0 rearrangements, 1 scaling, 0 unexplained, 9 not checked
+    """)
 }
 
 test "a function isn't an identity either, but spaced letters and other words are products"
     with scenarios {
-  input = """
-    crd(2x) = 2crd(x)
-    2chord(x) = chord(2x)
+  expect_report("--explain", exit_code: 2, report: """
+    line 1: crd(2x) = 2crd(x)
+      not checked: column 1: functions can't be expanded into terms
+    line 2: 2chord(x) = chord(2x)
+      not checked: column 2: functions can't be expanded into terms
 
-    s i n = 2mal
-    n*i*s/2 = lam
+    line 4: s i n = 2mal
+    line 5: n*i*s/2 = lam
+      scaling of line 4 by 1/2
 
-    """
-  with_tool(() => {
-    expect run_command("--explain", input: input) == CommandResult {
-      exit_code: 2,
-      stdout: """
-        line 1: crd(2x) = 2crd(x)
-          not checked: column 1: functions can't be expanded into terms
-        line 2: 2chord(x) = chord(2x)
-          not checked: column 2: functions can't be expanded into terms
-
-        line 4: s i n = 2mal
-        line 5: n*i*s/2 = lam
-          scaling of line 4 by 1/2
-
-        0 rearrangements, 1 scaling, 0 divisions, 0 multiplications, 0 identities, 0 unexplained, 2 not checked
-
-        """,
-    }
-  })
+    0 rearrangements, 1 scaling, 0 divisions, 0 multiplications, 0 identities, 0 unexplained, 2 not checked
+    """)
 }
 
 test "a page break doesn't hide a step, though a blank line beside it ends a problem"
     with scenarios {
   input = "2x = 8\nx = 4\n\u{c}\nx = 5\n \u{c}\t\u{c} \r\n2x = 10\n\u{c}\n\n3y = 6\n\u{c}y = 2\n\n\u{c}\nz = 1\n2z = 2\n"
-  with_tool(() => {
-    expect run_command("", input: input) == CommandResult {
-      exit_code: 1,
-      stdout: """
-        line 1: 2x = 8
-        line 2: x = 4
-          scaling of line 1 by 1/2
-        line 4: x = 5
-          unexplained: not a rearrangement or scaling of line 2, though it may be sound
-          terms of left - right that differ (1 in agreement):
-            term      line 2  line 4
-            constant      -4      -5
-        line 6: 2x = 10
-          scaling of line 4 by 2
+  expect_report("", exit_code: 1, input: input, report: """
+    line 1: 2x = 8
+    line 2: x = 4
+      scaling of line 1 by 1/2
+    line 4: x = 5
+      unexplained: not a rearrangement or scaling of line 2, though it may be sound
+      terms of left - right that differ (1 in agreement):
+        term      line 2  line 4
+        constant      -4      -5
+    line 6: 2x = 10
+      scaling of line 4 by 2
 
-        line 9: 3y = 6
-        line 10: y = 2
-          scaling of line 9 by 1/3
+    line 9: 3y = 6
+    line 10: y = 2
+      scaling of line 9 by 1/3
 
-        line 13: z = 1
-        line 14: 2z = 2
-          scaling of line 13 by 2
+    line 13: z = 1
+    line 14: 2z = 2
+      scaling of line 13 by 2
 
-        0 rearrangements, 4 scalings, 1 unexplained, 0 not checked
-
-        """,
-    }
-  })
+    0 rearrangements, 4 scalings, 1 unexplained, 0 not checked
+    """)
 }
 
 test "an equation's number isn't read as a factor" with scenarios {
@@ -1171,73 +855,48 @@ test "an equation's number isn't read as a factor" with scenarios {
     2x = 16
 
     """
-  with_tool(() => {
-    expect run_command("", input: input) == CommandResult {
-      exit_code: 2,
-      stdout: """
-        line 1: 2x = 8   (1)
-          not checked: column 10: this may be meant as the equation's number
-        line 2: x = 2   (2)
-          not checked: column 9: this may be meant as the equation's number
+  expect_report("", exit_code: 2, input: input, report: """
+    line 1: 2x = 8   (1)
+      not checked: column 10: this may be meant as the equation's number
+    line 2: x = 2   (2)
+      not checked: column 9: this may be meant as the equation's number
 
-        line 4: x = 8
-        line 5: (2) x = 16
-          not checked: column 1: this may be meant as the equation's number
-        line 6: 8 = x (1)
-          not checked: column 7: this may be meant as the equation's number
-        line 7: (x + 1) = 3^2 (12)
-          not checked: column 15: this may be meant as the equation's number
-        line 8: 2x = 16
-          scaling of line 4 by 2
+    line 4: x = 8
+    line 5: (2) x = 16
+      not checked: column 1: this may be meant as the equation's number
+    line 6: 8 = x (1)
+      not checked: column 7: this may be meant as the equation's number
+    line 7: (x + 1) = 3^2 (12)
+      not checked: column 15: this may be meant as the equation's number
+    line 8: 2x = 16
+      scaling of line 4 by 2
 
-        0 rearrangements, 1 scaling, 0 unexplained, 5 not checked
-
-        """,
-    }
-  })
+    0 rearrangements, 1 scaling, 0 unexplained, 5 not checked
+    """)
 }
 
 test "other numbers in parentheses are factors" with scenarios {
-  input = """
-    x = 10(3)
-    x = 10 * (3)
-    x = (30)
-    (1/2) x = 15
-    (2)x = 60
-    (30) = x
-    x = 10 (3) + 0
-    x = 60 (1/2)
+  expect_report("", exit_code: 0, report: """
+    line 1: x = 10(3)
+    line 2: x = 10 * (3)
+      rearrangement of line 1
+    line 3: x = (30)
+      rearrangement of line 2
+    line 4: (1/2) x = 15
+      scaling of line 3 by 1/2
+    line 5: (2)x = 60
+      scaling of line 4 by 4
+    line 6: (30) = x
+      scaling of line 5 by -1/2
+    line 7: x = 10 (3) + 0
+      rearrangement of line 6, with the sides exchanged
+    line 8: x = 60 (1/2)
+      rearrangement of line 7
 
-    x = 2(1/2)
-    10x = 2·5
+    line 10: x = 2(1/2)
+    line 11: 10x = 2·5
+      scaling of line 10 by 10
 
-    """
-  with_tool(() => {
-    expect run_command("", input: input) == CommandResult {
-      stdout: """
-        line 1: x = 10(3)
-        line 2: x = 10 * (3)
-          rearrangement of line 1
-        line 3: x = (30)
-          rearrangement of line 2
-        line 4: (1/2) x = 15
-          scaling of line 3 by 1/2
-        line 5: (2)x = 60
-          scaling of line 4 by 4
-        line 6: (30) = x
-          scaling of line 5 by -1/2
-        line 7: x = 10 (3) + 0
-          rearrangement of line 6, with the sides exchanged
-        line 8: x = 60 (1/2)
-          rearrangement of line 7
-
-        line 10: x = 2(1/2)
-        line 11: 10x = 2·5
-          scaling of line 10 by 10
-
-        4 rearrangements, 4 scalings, 0 unexplained, 0 not checked
-
-        """,
-    }
-  })
+    4 rearrangements, 4 scalings, 0 unexplained, 0 not checked
+    """)
 }

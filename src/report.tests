@@ -2,19 +2,7 @@ import unicode
 import ./findings { Tally }
 import ./plain
 import ./random_text
-
-// Returns the report without the lines that repeat the input, and then the tally.
-fn summary(texts: [Str], is_explaining: Bool = false) -> Text {
-  report = output(texts.join("\n"), is_explaining)
-    .lines()
-    .filter(line => line != "" and not line.starts_with("line "))
-  report.map(line => line.trim_prefix("  ")).join("\n")
-}
-
-fn output(transcript: Str, is_explaining: Bool = false) -> Text {
-  found = check_batch(Batch(1, transcript), is_explaining)
-  "{found.text.utf8_lossy()}{found.tally.summary(is_explaining)}\n"
-}
+import ./running { explained, output, summary }
 
 test "each step is labeled against the line before it" {
   expect summary(["2x^2 + 10x = 48", "x^2 + 5x = 24", "x^2 = 24 - 5x", "24 - 5x = x^2"]) == """
@@ -227,9 +215,6 @@ test "an exponent is doubtful just when it's 1 and a division sign comes next" {
 expect Tally { divisions: 1000, multiplications: 1, identities: 1 }.summary(is_explaining: true)
   == "0 rearrangements, 0 scalings, 1,000 divisions, 1 multiplication, 1 identity, 0 unexplained, "
     + "0 not checked"
-
-// The same as `summary` with --explain, but without the tally.
-fn explained(texts: [Str]) -> Text { copy summary(texts, is_explaining: true).cut_last('\n').0 }
 
 test "a side computation is passed over, however many terms cancel in it" {
   expect explained([
