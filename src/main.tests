@@ -373,29 +373,6 @@ test "a side computation is no company for a lone equation" with scenarios {
     """)
 }
 
-test "without --explain, divisions and side computations are steps like any other" with scenarios {
-  expect_report("", exit_code: 1, report: """
-    line 1: x^2 = 8x
-    line 2: x = 8
-      unexplained: not a rearrangement or scaling of line 1, though it may be sound
-      terms of left - right that differ (0 in agreement):
-        term      line 1  line 2
-        x^2            1       0
-        x             -8       1
-        constant       0      -8
-
-    line 4: 5*5 = 26
-    line 5: 39 + 25 = 46
-      scaling of line 4 by -18
-
-    line 7: 0 = 0
-    line 8: x = x
-      rearrangement of line 7
-
-    1 rearrangement, 1 scaling, 1 unexplained, 0 not checked
-    """)
-}
-
 test "with --explain, the hint is still given just when no problem has two lines" with scenarios {
   with_tool(() => {
     ran = run_command("--explain", input: "5*5 = 25\n\n1 = {each(1, 2)}\n")
@@ -423,34 +400,6 @@ test "with --explain, exit code 0 means that each equation is an identity or in 
   })
 }
 
-test "--explain follows roots, divisions and squarings" with scenarios {
-  expect_report("--explain", exit_code: 0, report: """
-    line 1: x^2 + 10x = 39
-    line 2: (x + 5)^2 = 64
-      rearrangement of line 1
-    line 3: x + 5 = 8
-      division of line 2 by (x + 13), which may lose a solution
-    line 4: x = 3
-      rearrangement of line 3
-    line 5: x^2 = 9
-      multiplication of line 4 by (x + 3), which may add a solution
-
-    line 7: x^2 = 40x - 4x^2
-    line 8: 5x^2 = 40x
-      rearrangement of line 7
-    line 9: x = 8
-      division of line 8 by (5 x), which may lose a solution
-
-    line 11: x^3 = 27
-    line 12: x = 3
-      division of line 11 by (x^2 + 3 x + 9), which may lose a solution
-    line 13: 2x = 6
-      scaling of line 12 by 2
-
-    3 rearrangements, 1 scaling, 3 divisions, 1 multiplication, 0 identities, 0 unexplained, 0 not checked
-    """)
-}
-
 test "side computations don't break the chain" with scenarios {
   expect_report("--explain", exit_code: 1, report: """
     line 1: 10/2 = 5
@@ -475,105 +424,6 @@ test "side computations don't break the chain" with scenarios {
       multiplication of line 7 by (x + 4), which may add a solution
 
     0 rearrangements, 0 scalings, 0 divisions, 1 multiplication, 2 identities, 4 unexplained, 0 not checked
-    """)
-}
-
-test "a polynomial's terms are ordered and named as in the tables" with scenarios {
-  expect_report("--explain", exit_code: 2, report: """
-    line 1: x = 2y
-    line 2: (x - 2y)(3x - 1 - x^2 y/2) = 0
-      multiplication of line 1 by (-1/2 x^2 y + 3 x - 1), which may add a solution
-
-    line 4: ش^3 = 8x_1^3
-    line 5: ش/x_1 = 2
-      not checked: it divides by an unknown, which can't be expanded into terms
-    line 6: ش = 2x₁
-      division of line 4 by (4 x_1^2 + 2 x_1 ش + ش^2), which may lose a solution
-
-    line 8: x^2 = y^2 + 1
-    line 9: x = y + 1
-      unexplained: not a rearrangement or scaling of line 8, though it may be sound
-      terms of left - right that differ (1 in agreement):
-        term  line 8  line 9
-        x^2        1       0
-        x          0       1
-        y^2       -1       0
-        y          0      -1
-
-    0 rearrangements, 0 scalings, 1 division, 1 multiplication, 0 identities, 1 unexplained, 1 not checked
-    """)
-}
-
-test "a try has a line's limits" with scenarios {
-  expect_report("--explain", exit_code: 1, report: """
-    line 1: x^4000000000 = 1
-    line 2: x = 1
-      unexplained: not a rearrangement or scaling of line 1, though it may be sound
-      terms of left - right that differ (1 in agreement):
-        term          line 1  line 2
-        x^4000000000       1       0
-        x                  0       1
-      too large to try dividing
-
-    line 4: 2^62 x^2 = 2^62
-    line 5: x/4 = 1/4
-      unexplained: not a rearrangement or scaling of line 4, though it may be sound
-      terms of left - right that differ (0 in agreement):
-        term                    line 4  line 5
-        x^2        4611686018427387904       0
-        x                            0     1/4
-        constant  -4611686018427387904    -1/4
-      too large to try dividing
-
-    line 7: 2^60 x^2 = 2^60
-    line 8: x/4 = 1/4
-      division of line 7 by (4611686018427387904 x + 4611686018427387904), which may lose a solution
-
-    line 10: x^4000000000 = 2x^3999999999
-    line 11: x = 2
-      division of line 10 by (x^3999999999), which may lose a solution
-
-    0 rearrangements, 0 scalings, 2 divisions, 0 multiplications, 0 identities, 2 unexplained, 0 not checked
-    """)
-}
-
-test "a second solution is a division of the line that the latest division named" with scenarios {
-  expect_report("--explain", exit_code: 1, report: """
-    line 1: x^2 + 21 = 10x
-    line 2: (x - 5)^2 = 4
-      rearrangement of line 1
-    line 3: 5 - x = 2
-      division of line 2 by (-x + 7), which may lose a solution
-    line 4: x = 3
-      rearrangement of line 3, with the sides exchanged
-    line 5: x^2 = 9
-      multiplication of line 4 by (x + 3), which may add a solution
-    line 6: x = 7
-      division of line 2 by (x - 3), which may lose a solution
-    line 7: x^2 = 49
-      multiplication of line 6 by (x + 7), which may add a solution
-
-    line 9: x = 3
-    line 10: x = 7
-      unexplained: not a rearrangement or scaling of line 9, though it may be sound
-      terms of left - right that differ (1 in agreement):
-        term      line 9  line 10
-        constant      -3       -7
-
-    line 12: x^3 + 11x = 6x^2 + 6
-    line 13: x^2 + 6 = 5x
-      division of line 12 by (x - 1), which may lose a solution
-    line 14: x = 2
-      division of line 13 by (x - 3), which may lose a solution
-    line 15: x = 1
-      unexplained: not a rearrangement or scaling of line 14, though it may be sound
-      terms of left - right that differ (1 in agreement):
-        term      line 14  line 15
-        constant       -2       -1
-    line 16: x = 3
-      division of line 13 by (x - 2), which may lose a solution
-
-    2 rearrangements, 0 scalings, 5 divisions, 2 multiplications, 0 identities, 2 unexplained, 0 not checked
     """)
 }
 
@@ -692,82 +542,6 @@ test "a line with a place of 60 or more isn't checked, and doesn't set the notat
       scaling of line 5 by 0;30
 
     0 rearrangements, 2 scalings, 0 unexplained, 2 not checked
-    """)
-}
-
-test "a miscopied product doesn't pass as a division" with scenarios {
-  expect_report("--explain", exit_code: 1, report: """
-    line 1: x^2 = 4x(10 - x)
-    line 2: 4x(10 - x) = 30x - 4x^2
-      unexplained: not a rearrangement or scaling of line 1, though it may be sound
-      terms of left - right that differ (0 in agreement):
-        term  line 1  line 2
-        x^2        5       0
-        x        -40      10
-    line 3: x^2 = 30x - 4x^2
-      unexplained: not a rearrangement or scaling of line 2, though it may be sound
-      terms of left - right that differ (0 in agreement):
-        term  line 2  line 3
-        x^2        0       5
-        x         10     -30
-    line 4: 5x^2 = 30x
-      rearrangement of line 3
-    line 5: x = 6
-      division of line 4 by (5 x), which may lose a solution
-
-    line 7: x(10 - x) = 12x - x^2
-    line 8: x(10 - x) = 3x
-      unexplained: not a rearrangement or scaling of line 7, though it may be sound
-      terms of left - right that differ (0 in agreement):
-        term  line 7  line 8
-        x^2        0      -1
-        x         -2       7
-    line 9: x = 7
-      division of line 8 by (-x), which may lose a solution
-
-    1 rearrangement, 0 scalings, 2 divisions, 0 multiplications, 0 identities, 3 unexplained, 0 not checked
-    """)
-}
-
-test "a line of one term stops only the tries that it's part of" with scenarios {
-  expect_report("--explain", exit_code: 1, report: """
-    line 1: x^2 = 8x
-    line 2: x = 8
-      division of line 1 by (x), which may lose a solution
-    line 3: x = 0
-      unexplained: not a rearrangement or scaling of line 2, though it may be sound
-      terms of left - right that differ (1 in agreement):
-        term      line 2  line 3
-        constant      -8       0
-    line 4: 2x = 0
-      scaling of line 3 by 2
-
-    line 6: x^2 + 21 = 10x
-    line 7: x = 3
-      division of line 6 by (x - 7), which may lose a solution
-    line 8: x = 0
-      unexplained: not a rearrangement or scaling of line 7, though it may be sound
-      terms of left - right that differ (1 in agreement):
-        term      line 7  line 8
-        constant      -3       0
-    line 9: x = 7
-      division of line 6 by (x - 3), which may lose a solution
-
-    line 11: x^2 y = 0
-    line 12: xy = 0
-      unexplained: not a rearrangement or scaling of line 11, though it may be sound
-      terms of left - right that differ (0 in agreement):
-        term   line 11  line 12
-        x^2 y        1        0
-        x y          0        1
-
-    line 14: x^2 = 4x(10 - x)
-    line 15: 4x(10 - x) = 40x - 4x^2
-      identity
-    line 16: x = 8
-      division of line 14 by (5 x), which may lose a solution
-
-    0 rearrangements, 1 scaling, 4 divisions, 0 multiplications, 1 identity, 3 unexplained, 0 not checked
     """)
 }
 

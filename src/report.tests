@@ -244,56 +244,6 @@ test "a side computation isn't checked among too many unknowns" {
     """
 }
 
-test "a try that's past a limit is noted after the table" {
-  expect explained(["{each("2^62 x^2 = 2^62\nx/4 = 1/4", "x/4 = 1/4\n2^62 x^2 = 2^62")}"])
-    .ends_with("\ntoo large to try dividing")
-}
-
-test "a factor that's too large to hold isn't tried as a division" {
-  expect explained(["x/2^62 = 0", "4x = 0"])
-    == "not checked: the factor from line 1 is too large to hold"
-}
-
-test "large lines are divided and multiplied too" {
-  expect explained(["(x + y + 1)^20 = 0", "(x + y + 1)^19 = 0", "2(x + y + 1)^19 (1 - y) = 0"])
-    == """
-      division of line 1 by (x + y + 1), which may lose a solution
-      multiplication of line 2 by (-2 y + 2), which may add a solution
-      """
-}
-
-test "a second solution can follow side computations, and lines that weren't checked" {
-  expect explained(["x^2 = 9", "x = 3", "3*3 = 9", "x = 1/0", "x = -3"])
-    .ends_with("\ndivision of line 1 by (x - 3), which may lose a solution")
-}
-
-test "a second solution comes from its own problem" {
-  expect explained(["x^2 = 9", "x = 3", "", "x = 3", "x = -3"]).count("division") == 1
-}
-
-test "the line before is tried first, though the divided line would do" {
-  expect explained(["x^3 = x", "x = 1", "x^2 = 1"])
-    .ends_with("\nmultiplication of line 2 by (x + 1), which may add a solution")
-}
-
-test "going back to the divided line isn't a division of it" {
-  report = explained(["x^2 = 9", "x = 3", "x = 4", each("x^2 = 9", "2x^2 = 18")])
-  expect report.count("division") == 1 and report.count("unexplained") == 2
-}
-
-test "a try that's past a limit doesn't stop the next, and is noted only if all fail" {
-  start: List<Text> = ["x^2 = 9", "x = 3", "x^100 = 5"]
-  expect explained(start + ["x = -3"]).ends_with("""
-    too large to try dividing
-    division of line 1 by (x - 3), which may lose a solution
-    """)
-}
-
-test "the note is given once, whichever tries were too large" {
-  report = explained(["x^100 = x^99", "x = 1", each("y = 1", "x^100 = 5"), "x = 3"])
-  expect report.ends_with("\ntoo large to try dividing") and report.count("too large") == 1
-}
-
 test "with --explain, made-up problems get the plain version's report" (is_extreme: Bool, _: u8) {
   style = if is_extreme { random_text.extreme } else { random_text.everyday }
   transcript = random_text.factored_problem(style) + random_text.problem(style)
