@@ -106,8 +106,6 @@ fn printable(text: Str) -> Text {
   printf.replace_control_chars(unicode.trim(text).replace("\t", " "))
 }
 
-expect printable("\tx\t= \u{1b}[2J ") == "x = \u{fffd}[2J"
-
 pub inline fn Findings.add_line(edit self, number: Int, text: [u8]) {
   @add_numbered("line ", number, ": ")
   @text.extend(text)

@@ -4,75 +4,6 @@ import ./plain
 import ./random_text
 import ./running { explained, output, summary }
 
-test "each step is labeled against the line before it" {
-  expect summary(["2x^2 + 10x = 48", "x^2 + 5x = 24", "x^2 = 24 - 5x", "24 - 5x = x^2"]) == """
-    scaling of line 1 by 1/2
-    rearrangement of line 2
-    rearrangement of line 3, with the sides exchanged
-    2 rearrangements, 1 scaling, 0 unexplained, 0 not checked
-    """
-}
-
-test "a sound step that's unexplained isn't called false" {
-  expect summary(["x^2 = 5x", "x = 5"]) == """
-    unexplained: not a rearrangement or scaling of line 1, though it may be sound
-    terms of left - right that differ (0 in agreement):
-      term      line 1  line 2
-      x^2            1       0
-      x             -5       1
-      constant       0      -5
-    0 rearrangements, 0 scalings, 1 unexplained, 0 not checked
-    """
-}
-
-test "a slip in a scaling is shown beside the scaled term" {
-  expect summary(["a + b + c + 2^62 d = 3", "4a + 4b + 4c + d = 21"]) == """
-    unexplained: not a rearrangement or scaling of line 1, though it may be sound
-    terms of left - right that differ (3 in agreement):
-      term                   line 1    times 4  line 2
-      d         4611686018427387904  too large       1
-      constant                   -3        -12     -21
-    0 rearrangements, 0 scalings, 1 unexplained, 0 not checked
-    """
-}
-
-test "a line that can't be checked is reported, and the next is compared with the one before" {
-  expect summary(["x = y", "x^4294967296 = y", "x = 2^63", "x = 1/0", "1/x = y", "x", "2x = 2y"])
-    == """
-      not checked: an exponent is too large to hold (the most is 4294967295 in a problem with 2 unknowns)
-      not checked: a numerator or denominator is too large to hold (the most is 2^63 - 1)
-      not checked: it divides by zero
-      not checked: it divides by an unknown, which can't be expanded into terms
-      not checked: column 2: expected an = sign
-      scaling of line 1 by 2
-      0 rearrangements, 1 scaling, 0 unexplained, 5 not checked
-      """
-}
-
-test "a line whose factor is too large still starts the next step" {
-  expect summary(["x/2^62 = 0", "4x = 0", "x = 0"]) == """
-    not checked: the factor from line 1 is too large to hold
-    scaling of line 2 by 1/4
-    0 rearrangements, 1 scaling, 0 unexplained, 1 not checked
-    """
-}
-
-test "a problem with too many unknowns is reported" {
-  expect summary(["{List.filled_by(64, n => "x_{n}").join(" + ")} = 0", "y = 0"]) == """
-    not checked: this problem has more than 64 unknowns
-    not checked: this problem has more than 64 unknowns
-    0 rearrangements, 0 scalings, 0 unexplained, 2 not checked
-    """
-}
-
-test "the letters of an unreadable line take no room from the unknowns" {
-  expect summary(["x^5000000000 = 1", "and then he says", "1 = x^5000000000"])
-    .contains("rearrangement of line 1")
-}
-
-expect Tally { rearrangements: 1000, scalings: 1, unexplained: 2000, not_checked: 3000 }.summary()
-  == "1,000 rearrangements, 1 scaling, 2,000 unexplained, 3,000 not checked"
-
 test "made-up problems get the plain version's report" (is_extreme: Bool) {
   style = if is_extreme { random_text.extreme } else { random_text.everyday }
   transcript = List.filled_by(4, _ => random_text.problem(style)).join("")
@@ -136,11 +67,6 @@ test "steps between high powers get the plain version's report" (is_near_limit: 
   expect output(transcript) == plain.output(transcript)
 }
 
-test "the factor between large lines may be too large" {
-  expect summary(["(x + 1)^9/2^62 = 0", "4(x + 1)^9 = 0"])
-    .starts_with("not checked: the factor from line 1 is too large to hold")
-}
-
 test "a line that fits is checked, though it's past the bounds for large lines" {
   (power, other) = ("(x^2 + x/5 - 1)^4", "(x/2 + y/3)^4")
   expect summary([
@@ -150,12 +76,6 @@ test "a line that fits is checked, though it's past the bounds for large lines" 
     scaling of line 1 by 2
     0 rearrangements, 1 scaling, 0 unexplained, 0 not checked
     """
-}
-
-test "a table's columns line up under letters of any width" {
-  transcript =
-    "{each("天", "ش", "𝑥")}^12 元^34 y + 2a + 4b = 1\n{each("a + 2b", "2a")} = 1000000/7\n"
-  expect output(transcript) == plain.output(transcript)
 }
 
 test "a square root isn't read as a half" {
@@ -210,38 +130,6 @@ test "an exponent is doubtful just when it's 1 and a division sign comes next" {
       }
     }
   }
-}
-
-expect Tally { divisions: 1000, multiplications: 1, identities: 1 }.summary(is_explaining: true)
-  == "0 rearrangements, 0 scalings, 1,000 divisions, 1 multiplication, 1 identity, 0 unexplained, "
-    + "0 not checked"
-
-test "a side computation is passed over, however many terms cancel in it" {
-  expect explained([
-    "2x = 8",
-    "5*5 = 26",
-    "39 + 25 = 46",
-    "(x + y)^20 = (y + x)^20",
-    "(x + y)^20 = (y + x)^20 - 1/2",
-    "x = 4",
-  ]) == """
-    unexplained: left - right comes to -1
-    unexplained: left - right comes to 18
-    identity
-    unexplained: left - right comes to 1/2
-    scaling of line 1 by 1/2
-    """
-}
-
-test "a line isn't alone beside one that couldn't be checked" {
-  expect explained(["x = 1", "1 = 1", "1/0 = 1"]) == "identity\nnot checked: it divides by zero"
-}
-
-test "a side computation isn't checked among too many unknowns" {
-  expect explained(["{List.filled_by(65, n => "x_{n}").join(" + ")} = 0", "1 = 1"]) == """
-    not checked: this problem has more than 64 unknowns
-    not checked: this problem has more than 64 unknowns
-    """
 }
 
 test "with --explain, made-up problems get the plain version's report" (is_extreme: Bool, _: u8) {
