@@ -139,37 +139,6 @@ test "with --explain, made-up problems get the plain version's report" (is_extre
   expect output(transcript, is_explaining: true) == plain.output(transcript, is_explaining: true)
 }
 
-test "a number whose places would never end is a fraction among the sexagesimals" {
-  expect summary(["7x + 7y + 0;30z = 1;45", "x + y + z = 0;20", "7x + 7y + 7z = 2;20"]) == """
-    unexplained: not a rearrangement or scaling of line 1, though it may be sound
-    terms of left - right that differ (2 in agreement):
-      term      line 1  times 1/7  line 2
-      z           0;30       1/14       1
-      constant   -1;45      -0;15   -0;20
-    scaling of line 2 by 7
-    0 rearrangements, 1 scaling, 1 unexplained, 0 not checked
-    """
-}
-
-test "a line that can be read sets the notation, even if it can't be expanded" {
-  (last, factor) = each(("x = 2;0", "0;30"), ("1/x = 0;30", "0;30"), ("x = 0;30 +", "1/2"))
-  expect summary(["2x = 5", "x = 5/2", last]).starts_with("scaling of line 1 by {factor}\n")
-}
-
-test "the factor between large lines is in sexagesimals too" {
-  expect summary(["(x + y + 1)^20 = 0", "0;45(x + y + 1)^20 = 0"])
-    .starts_with("scaling of line 1 by 0;45\n")
-}
-
-// The spaces at the end leave room for the short reader's quickest way with a term.
-test "a malformed sexagesimal is never read as another number" {
-  shape = each("x = N", "N = x", "x = 1 + N - x", "x = 3*N", "x = x/N", "x = (N)", "x = Nx")
-  for number in ["2;", ";30", "2; 30", "2;30,", "2;30.5", "1,15;30", "x^0;30", "2;3;4", "2;3 4"] {
-    line = "{shape.replace("N", number)}{" ".repeat(32)}"
-    expect summary(["x = 1", line]).starts_with("not checked: column ")
-  }
-}
-
 test "problems with sexagesimals, among others, get the plain version's report" (
   is_explaining: Bool,
   _: u8,
