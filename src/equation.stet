@@ -1,5 +1,6 @@
 // Reads an equation into operations in postfix order. Neither reading them nor running them
 // recurses, so parentheses can nest to any depth.
+import ./doubtful
 import ./fraction { Fraction }
 import ./tokens { Token, Tokens, Unknown }
 
@@ -42,15 +43,25 @@ pub fn parse(line: Str) -> Equation {
   Equation { operations: take parser.operations + [:negate, :add] }
 }
 
+// Every token is read here, so this is the one place where doubtful notation is refused.
+inline fn Parser.next(edit self, follows_base: Bool = false) -> Token {
+  token = @tokens.next()
+  if doubtful.about(token, @tokens, follows_base) is some(doubt) {
+    fail @tokens.error(doubt.reason)
+  }
+
+  token
+}
+
 // Reads one side, and returns the token that ends it, which is `equals` or `end`.
 fn Parser.side(edit self) -> Token {
-  var token = @operand(@tokens.next())
+  var token = @operand(@next())
   loop {
     token = match token {
-      :plus => @infix(:add, @tokens.next())
+      :plus => @infix(:add, @next())
       :minus => @infix(:add, :minus)  // To subtract is to add the negation.
-      :times => @infix(:multiply, @tokens.next())
-      :divide => @infix(:divide, @tokens.next())
+      :times => @infix(:multiply, @next())
+      :divide => @infix(:divide, @next())
       :unknown(_) | :open => @infix(:multiply, token)
       :close => @close_parenthesis()
 
@@ -79,7 +90,7 @@ fn Parser.operand(edit self, first: Token) -> Token {
   var token = first
   while token is :minus | :open {
     @pending.push(if token is :minus { :negate } else { :parenthesis })
-    token = @tokens.next()
+    token = @next()
   }
 
   match token {
@@ -98,16 +109,10 @@ fn Parser.close_parenthesis(edit self) -> Token {
 }
 
 fn Parser.optional_power(edit self) -> Token {
-  token = @tokens.next()
+  token = @next(follows_base: true)
   :power(exponent) = token else return token
-
-  // Nobody writes x^1/2 for half of x.
-  if exponent == 1 and @tokens.is_division_next() {
-    fail @tokens.error("this exponent may be meant as a fraction")
-  }
-
   @operations.push(:power(exponent))
-  @tokens.next()
+  @next()
 }
 
 // Writes out the pending operations that bind at least as tightly as `weakest`.

@@ -39,6 +39,7 @@ test "a mistake is reported with its column" {
   expect postfix("(x = 1)") == "4: expected a closing parenthesis"
   expect postfix("x = 1)") == "6: this parenthesis was never opened"
   expect postfix("x^2^3 = 1") == "4: a power of a power needs parentheses"
+  expect postfix("x^2^1/2 = 1") == "4: a power of a power needs parentheses"
   expect postfix(each("2 1/2 = x", "3x2 = 1")) == "3: expected +, -, *, / or ^ before this number"
 }
 

@@ -300,51 +300,6 @@ test "with --explain, the hint is still given just when no problem has two lines
   })
 }
 
-test "a function isn't read as a product" with scenarios {
-  expect_report("", exit_code: 2, report: """
-    line 1: sin(a+b) = c
-      not checked: column 1: functions can't be expanded into terms
-    line 2: sin(a) + sin(b) = c
-      not checked: column 1: functions can't be expanded into terms
-
-    line 4: 2x = 8
-    line 5: x = 4Cos x
-      not checked: column 6: functions can't be expanded into terms
-    line 6: x = yTAN(x)
-      not checked: column 6: functions can't be expanded into terms
-    line 7: cot x = 1
-      not checked: column 1: functions can't be expanded into terms
-    line 8: x + log(x) = 1
-      not checked: column 5: functions can't be expanded into terms
-    line 9: x = جيب(x)
-      not checked: column 5: functions can't be expanded into terms
-    line 10: وتر(x) = 1
-      not checked: column 1: functions can't be expanded into terms
-    line 11: جذر(x+9) = 5
-      not checked: column 1: roots can't be expanded into terms
-    line 12: x = 4
-      scaling of line 4 by 1/2
-
-    0 rearrangements, 1 scaling, 0 unexplained, 9 not checked
-    """)
-}
-
-test "a function isn't an identity either, but spaced letters and other words are products"
-    with scenarios {
-  expect_report("--explain", exit_code: 2, report: """
-    line 1: crd(2x) = 2crd(x)
-      not checked: column 1: functions can't be expanded into terms
-    line 2: 2chord(x) = chord(2x)
-      not checked: column 2: functions can't be expanded into terms
-
-    line 4: s i n = 2mal
-    line 5: n*i*s/2 = lam
-      scaling of line 4 by 1/2
-
-    0 rearrangements, 1 scaling, 0 divisions, 0 multiplications, 0 identities, 0 unexplained, 2 not checked
-    """)
-}
-
 test "a page break doesn't hide a step, though a blank line beside it ends a problem"
     with scenarios {
   input = "2x = 8\nx = 4\n\u{c}\nx = 5\n \u{c}\t\u{c} \r\n2x = 10\n\u{c}\n\n3y = 6\n\u{c}y = 2\n\n\u{c}\nz = 1\n2z = 2\n"
@@ -369,63 +324,5 @@ test "a page break doesn't hide a step, though a blank line beside it ends a pro
       scaling of line 13 by 2
 
     0 rearrangements, 4 scalings, 1 unexplained, 0 not checked
-    """)
-}
-
-test "an equation's number isn't read as a factor" with scenarios {
-  input = """
-    2x = 8   (1)
-    x = 2   (2)
-
-    x = 8
-    (2) x = 16
-    8 = x (1) # f. 3v
-    (x + 1) = 3^2 (12)
-    2x = 16
-
-    """
-  expect_report("", exit_code: 2, input: input, report: """
-    line 1: 2x = 8   (1)
-      not checked: column 10: this may be meant as the equation's number
-    line 2: x = 2   (2)
-      not checked: column 9: this may be meant as the equation's number
-
-    line 4: x = 8
-    line 5: (2) x = 16
-      not checked: column 1: this may be meant as the equation's number
-    line 6: 8 = x (1)
-      not checked: column 7: this may be meant as the equation's number
-    line 7: (x + 1) = 3^2 (12)
-      not checked: column 15: this may be meant as the equation's number
-    line 8: 2x = 16
-      scaling of line 4 by 2
-
-    0 rearrangements, 1 scaling, 0 unexplained, 5 not checked
-    """)
-}
-
-test "other numbers in parentheses are factors" with scenarios {
-  expect_report("", exit_code: 0, report: """
-    line 1: x = 10(3)
-    line 2: x = 10 * (3)
-      rearrangement of line 1
-    line 3: x = (30)
-      rearrangement of line 2
-    line 4: (1/2) x = 15
-      scaling of line 3 by 1/2
-    line 5: (2)x = 60
-      scaling of line 4 by 4
-    line 6: (30) = x
-      scaling of line 5 by -1/2
-    line 7: x = 10 (3) + 0
-      rearrangement of line 6, with the sides exchanged
-    line 8: x = 60 (1/2)
-      rearrangement of line 7
-
-    line 10: x = 2(1/2)
-    line 11: 10x = 2·5
-      scaling of line 10 by 10
-
-    4 rearrangements, 4 scalings, 0 unexplained, 0 not checked
     """)
 }

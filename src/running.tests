@@ -1,8 +1,11 @@
 // The ways in which tests get a report. The tests of a rule are beside the module that has it.
 import server/scenarios { CommandResult, run_command }
 import ./batches { Batch }
+import ./findings { Findings }
 import ./main
 import ./report { check_batch }
+import ./short_problem { ShortChecker }
+import ./transcript { Place }
 
 // Runs a scene on a simulated machine that has the real command.
 pub fn with_tool(scene: fn()) { scenarios.run(main.main, autostart: false, scene) }
@@ -46,3 +49,9 @@ pub fn summary(texts: [Str], is_explaining: Bool = false) -> Text {
 
 // The same as `summary` with --explain, but without the tally.
 pub fn explained(texts: [Str]) -> Text { copy summary(texts, is_explaining: true).cut_last('\n').0 }
+
+// Whether the first problem takes the shortcut for short ones.
+pub fn is_short(transcript: Str) -> Bool {
+  var short = ShortChecker(), place = Place { at: 0, line_number: 1 }, found = Findings {}
+  short.check(Batch(1, transcript), edit place, edit found)
+}

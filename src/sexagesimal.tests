@@ -2,6 +2,7 @@
 // tokens.tests, and the writing of one in notation.tests.
 import server/scenarios
 import ./running { expect_report, summary }
+import ./short_line { window_size }
 
 test "sexagesimals mix with decimals and fractions" with scenarios {
   expect_report("", exit_code: 0, report: """
@@ -76,7 +77,7 @@ test "a line with a place of 60 or more isn't checked, and doesn't set the notat
 test "a malformed sexagesimal is never read as another number" {
   shape = each("x = N", "N = x", "x = 1 + N - x", "x = 3*N", "x = x/N", "x = (N)", "x = Nx")
   for number in ["2;", ";30", "2; 30", "2;30,", "2;30.5", "1,15;30", "x^0;30", "2;3;4", "2;3 4"] {
-    line = "{shape.replace("N", number)}{" ".repeat(32)}"
+    line = "{shape.replace("N", number)}{" ".repeat(window_size)}"
     expect summary(["x = 1", line]).starts_with("not checked: column ")
   }
 }

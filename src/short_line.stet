@@ -1,13 +1,14 @@
 // Reads a short equation and expands it in the same pass, straight into a small table.
 //
-// It declines every mistake and all rarer notation, so it never has to say what's wrong. The text
-// has to end with a line feed, which stops every scan.
+// It declines every mistake and all rarer notation, so it never has to say what's wrong. It has to
+// decline all that doubtful.stet lists too, though it could read it. The text has to end with a
+// line feed, which stops every scan.
 import ./budget
+import ./doubtful
 import ./monomial { Monomial }
 import ./short_alphabet { Letters }
 import ./shortcut { Declined }
 import ./small_table { SmallTable, slot_count, small }
-import ./tokens
 
 // Each level of parentheses works in one spare table, and needs two more for a product.
 pub const spare_tables = 8
@@ -70,10 +71,11 @@ fn separator_table() -> [Separator; 256] {
 }
 
 // A usual term, with the spaces around it, is shorter than this.
-const window_size = 32
+pub const window_size = 32
 
 // Adds a term such as -3x^2, 5/4, x/2, 1/2 x or 2*x, and returns the offset of what follows it.
 // Returns none for any other. Which parts a term has is hard to predict, so this hardly branches.
+// None is doubtful, since it has no two letters together, no parentheses and no exponent but 2.
 inline fn add_usual_term(
   text: [u8],
   start: Size,
@@ -161,12 +163,7 @@ fn add_product(
       numerator = small(numerator * (if is_dividing { below } else { above }))
       denominator = small(denominator * (if is_dividing { above } else { below }))
     } else if first.is_letter() and not is_dividing {
-      if text[at + 1].is_letter() and tokens.name_at_start(text[at..]) is not none {
-        fail Declined {}
-      }
-
-      at += 1
-      powers = small_table.times(powers, letters.first_power(first) * u64(exponent(text, edit at)))
+      powers = small_table.times(powers, unknown(text, edit at, edit letters))
     } else if first == '-' {
       (numerator, at) = (-numerator, at + 1)
       continue
@@ -220,12 +217,7 @@ fn multiply_by_parentheses(
 
   (closing, equals_signs) = read_sum(text, start, edit letters, edit spare[0], edit spare[1..])
   if text[closing] != ')' or equals_signs > 0 { fail Declined {} }
-
-  // Digits alone, with a space beside their parentheses, may be the equation's number.
-  if text.skip(start, tokens.digits) == closing
-      and (text[..start].ends_with(" (") or text[closing + 1] == ' ') {
-    fail Declined {}
-  }
+  doubtful.decline_equation_number(text, start, closing)
 
   var at: Size = closing + 1
   times = exponent(text, edit at)
@@ -237,6 +229,14 @@ fn multiply_by_parentheses(
 inline fn multiply(edit total: SmallTable, by: SmallTable, edit scratch: SmallTable) {
   scratch.set_product(total, by)
   total.set(scratch)
+}
+
+// Reads a letter, with any power.
+inline fn unknown(text: [u8], edit at: Size, edit letters: Letters) -> Monomial {
+  doubtful.decline_name(text, at)
+  first_power = letters.first_power(text[at])
+  at += 1
+  first_power * u64(exponent(text, edit at))
 }
 
 // Reads a whole or decimal number, with any power, as a numerator and a denominator.
@@ -277,7 +277,7 @@ inline fn exponent(text: [u8], edit at: Size) -> Int {
   }
 
   at = skip_spaces(text, at + 2)
-  if times == 1 and text[at] == '/' { fail Declined {} }  // This may be meant as a root.
+  doubtful.decline_fraction(times, text[at])
   times
 }
 

@@ -38,18 +38,20 @@ pub fn Tokens.error(self, reason: Str) -> Unreadable {
   Unreadable { column: scan.position(@input.text, @token_start).column, reason }
 }
 
+// The line's text before the latest token, from its start on, and after it.
+pub fn Tokens.before_latest(self) -> Str { @input.text[..@token_start] }
+pub fn Tokens.from_latest(self) -> Str { @input.text[@token_start..] }
+pub fn Tokens.after_latest(self) -> Str { @input.rest }
+
 pub const digits = ascii_set("0123456789")
 const digits_and_commas = ascii_set("0123456789,")
 const superscript_digits: List<Char> = "⁰¹²³⁴⁵⁶⁷⁸⁹".char_list()
 const subscript_digits: List<Char> = "₀₁₂₃₄₅₆₇₈₉".char_list()
 
 const too_many_digits = "this number has too many digits to hold"
+pub const no_roots = "roots can't be expanded into terms"
 
-// These would otherwise pass for products of unknowns, as in s*q*r*t*(10).
-const root_names: List<Text> = ["sqrt", "cbrt", "root", "جذر", "√", "∛"]
-const function_names: List<Text> = ["sin", "cos", "tan", "cot", "crd", "chord", "log", "جيب", "وتر"]
-
-table sign_token(sign: Char) -> Token? {
+pub table sign_token(sign: Char) -> Token? {
   '+'                      => :plus
   '-' or '−' or '–'        => :minus
   '*' or '×' or '·' or '⋅' => :times
@@ -60,37 +62,24 @@ table sign_token(sign: Char) -> Token? {
   else                     => none
 }
 
-// Looks past any spaces, and leaves the latest token as it is.
-pub fn Tokens.is_division_next(edit self) -> Bool {
-  _ = @input.eat_chars_while(c => c.is_space())
-  @input.peek() is some(sign) and sign_token(sign) is some(:divide)
-}
-
 pub fn Tokens.next(edit self) -> Token {
   _ = @input.eat_chars_while(c => c.is_space())
   @token_start = @input.offset()
   first = @input.peek() else return :end
 
   if first.is_digit() { return :number(@number()) }
-  if first == '(' and is_equation_number(@input.text[..@token_start], @input.rest) {
-    fail @error("this may be meant as the equation's number")
-  }
-
   if sign_token(first) is some(token) {
     _ = @input.next()
     return token
   }
 
   if first == '^' or superscript_digits.has(first) { return :power(@exponent()) }
-  if name_at_start(@input.rest) is some(kind) {
-    fail @error("{kind.name} can't be expanded into terms")
-  }
-
   if is_unknown(first) {
     _ = @input.next()
     return :unknown(Unknown { letter: first, subscript: @subscript() })
   }
 
+  if first is '√' | '∛' { fail @error(no_roots) }
   if first == '\u{fffd}' {
     fail @error("this character is damaged, or the file isn't UTF-8")
   }
@@ -178,39 +167,8 @@ fn Tokens.small_digits(edit self, zero_to_nine: [Char]) -> Text {
   written
 }
 
-pub type NameKind = roots | functions
-
-pub fn name_at_start(text: [u8]) -> NameKind? {
-  if starts_with_any(text, root_names) { return :roots }
-  if starts_with_any(text, function_names) { :functions } else { none }
-}
-
-// Every unknown comes here, so the first byte is tried by itself.
-inline fn starts_with_any(text: [u8], names: [Text]) -> Bool {
-  first = text[0].lower_ascii()
-  names.any(name => name[0] == first and text.first_items(name.size).equals_no_case_ascii(name))
-}
-
-// Whether the parenthesis that starts `rest` has just digits in it, and is at one end of the line
-// with only spaces between it and a factor, as in "(1) 2x = 8" or "2x = 8 (1)".
-fn is_equation_number(earlier: Str, rest: Str) -> Bool {
-  closing = rest.skip(1, digits)
-  if closing == 1 or not rest[closing..].starts_with(")") { return false }
-
-  (before, gap_before) = unicode.split_suffix_where(earlier, c => c.is_space())
-  (gap_after, after) = unicode.split_prefix_where(rest[closing + 1..], c => c.is_space())
-  match (last_char(before), after.chars.first()) {
-    (none, some(next)) => gap_after != "" and (next == '(' or next.is_digit() or is_unknown(next))
-    (some(last), none) => gap_before != "" and sign_token(last) is none | some(:close)
-    else => false
-  }
-}
-
-// `text.chars.last()` would walk the whole text. No character has more than four bytes.
-fn last_char(text: Str) -> Char? { text.last_bytes(4).chars.last() }
-
 // A raised letter, as in xⁿ, is an exponent and not a factor.
-fn is_unknown(c: Char) -> Bool {
+pub fn is_unknown(c: Char) -> Bool {
   unicode.is_letter(c) and unicode.category(c) != :modifier_letter and c is not 'ª' | 'º'
 }
 

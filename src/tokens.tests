@@ -41,8 +41,6 @@ test "what's too large to hold is reported" {
 }
 
 test "other notation is refused, and not guessed at" {
-  expect complaint(each("2 sqrt(10)", "2 Sqrt 10", "2 √10", "2 roots"))
-    == "3: roots can't be expanded into terms"
   expect complaint(each("x^-1", "x^n", "x^0.5", "x^(1/2)", "x^"))
     == "2: expected a whole number after ^"
   expect complaint("x_a") == "1: expected a whole number after _"
