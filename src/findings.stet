@@ -103,7 +103,12 @@ pub fn Findings.add_too_many_unknowns(edit self, lines: [Line]) {
 }
 
 fn printable(text: Str) -> Text {
-  printf.replace_control_chars(unicode.trim(text).replace("\t", " "))
+  trimmed = unicode.trim(text)
+  if trimmed.has('\t') {
+    return printf.replace_control_chars(trimmed.replace("\t", " "))
+  }
+
+  printf.replace_control_chars(trimmed)
 }
 
 pub inline fn Findings.add_line(edit self, number: Int, text: [u8]) {

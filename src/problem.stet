@@ -8,39 +8,39 @@ import ./term_table { Term }
 import ./tokens { Unreadable }
 import ./transcript { Line }
 
-// There's a reading for each line. The alphabet and the notation come from those that are readable.
+// There's a reading for each line. The rest comes from those that are readable.
 pub type Problem {
   pub readonly lines: [Line],
   readings: List<Reading>,
+  equations: List<Equation>,
   pub readonly alphabet: Alphabet,
   pub readonly notation: Notation,
 }
 
-type Reading = equation(Equation) | unreadable(Unreadable)
+type Reading = equation(index: Int) | unreadable(Unreadable)
 
 // Returns none if the lines have too many unknowns.
 pub fn Problem.read(lines: [Line]) -> Problem? {
   claim if result is some(problem) { problem.lines.size == lines.size }
 
-  readings = lines.map(line => read(line.text))
-  alphabet = try Alphabet.of(readings.filter_map(reading => {
-    if reading is :equation(source) { source } else { none }
-  }))
+  var readings = List<Reading>(), equations = List<Equation>(), notation = Notation.fractions
+  readings.reserve(lines.size)
+  equations.reserve(lines.size)
+  for line in lines {
+    source = equation.parse(line.text) catch mistake {
+      readings.push(:unreadable(mistake))
+      continue
+    }
 
-  Problem { lines, notation: notation_of(lines, readings), readings, alphabet }
-}
+    readings.push(:equation(equations.size))
+    equations.push(source)
 
-fn read(text: Str) -> Reading {
-  :equation(equation.parse(text) catch e { return :unreadable(e) })
-}
-
-// In a line that can be read, a semicolon is always part of a sexagesimal.
-fn notation_of(lines: [Line], readings: [Reading]) -> Notation {
-  for at, line in lines {
-    if readings[at] is :equation(_) and line.text.has(';') { return :sexagesimals }
+    // In a line that can be read, a semicolon is always part of a sexagesimal.
+    if line.text.has(';') { notation = :sexagesimals }
   }
 
-  :fractions
+  alphabet = try Alphabet.of(equations)
+  Problem { lines, readings, equations, alphabet, notation }
 }
 
 pub type Expansion = terms(List<Term>) | large(LargeLine)
@@ -59,12 +59,13 @@ spec fn Expansion.expands(self, source: Equation, alphabet: Alphabet) -> Bool {
 pub fn Problem.expand(self, at: Int) -> Expansion {
   require 0 <= at < @readings.size
   claim if succeeds {
-    @readings[at] is :equation(source) and result.expands(source, @alphabet)
+    @readings[at] is :equation(index) and result.expands(@equations[index], @alphabet)
   }
 
   match @readings[at] {
     :unreadable(mistake) => fail Obstacle.unreadable(mistake)
-    :equation(source) => {
+    :equation(index) => {
+      source = @equations[index]
       if LargeLine.of(source, @alphabet) is some(large) { return :large(large) }
       :terms(@alphabet.expand(source) catch refusal { fail Obstacle.refused(refusal) })
     }
