@@ -5,18 +5,18 @@ import ./chain
 import ./findings { Findings }
 import ./problem { Problem }
 import ./short_problem { ShortChecker }
-import ./transcript { Line, Place }
+import ./transcript { Line, Position }
 
 // Each problem's report ends with a blank line.
 pub fn check_batch(batch: Batch, is_explaining: Bool = false) -> Findings {
-  var found = Findings {}, place = Place { at: 0, line_number: batch.first_line }
+  var found = Findings {}, position = Position { at: 0, line_number: batch.first_line }
   var short = ShortChecker()
   found.text.reserve(4 * batch.text.size)
-  while place.at < batch.text.size {
+  while position.at < batch.text.size {
     // The shortcut for short problems knows nothing of --explain.
-    if not is_explaining and short.check(batch, edit place, edit found) { continue }
+    if not is_explaining and short.check(batch, edit position, edit found) { continue }
 
-    check_problem(transcript.next_problem(batch, edit place), is_explaining, edit found)
+    check_problem(transcript.next_problem(batch, edit position), is_explaining, edit found)
   }
 
   found

@@ -5,7 +5,7 @@ import ./findings { Findings }
 import ./main
 import ./report { check_batch }
 import ./short_problem { ShortChecker }
-import ./transcript { Place }
+import ./transcript { Position }
 
 // Runs a scene on a simulated machine that has the real command.
 pub fn with_tool(scene: fn()) { scenarios.run(main.main, autostart: false, scene) }
@@ -52,6 +52,6 @@ pub fn explained(texts: [Str]) -> Text { copy summary(texts, is_explaining: true
 
 // Whether the first problem takes the shortcut for short ones.
 pub fn is_short(transcript: Str) -> Bool {
-  var short = ShortChecker(), place = Place { at: 0, line_number: 1 }, found = Findings {}
-  short.check(Batch(1, transcript), edit place, edit found)
+  var short = ShortChecker(), position = Position { at: 0, line_number: 1 }, found = Findings {}
+  short.check(Batch(1, transcript), edit position, edit found)
 }

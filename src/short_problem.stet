@@ -9,7 +9,7 @@ import ./short_mismatch { Workspace }
 import ./shortcut { Declined }
 import ./small_table { SmallTable }
 import ./step { Label }
-import ./transcript { Place }
+import ./transcript { Position }
 import ./whole_terms
 
 // The lines of a problem take turns in the two tables of `lines`.
@@ -29,16 +29,16 @@ pub fn ShortChecker.new() -> ShortChecker {
   }
 }
 
-// Checks the next problem, if there is one, and moves past it. Returns false, with the place and
+// Checks the next problem, if there is one, and moves past it. Returns false, with the position and
 // the findings as they were, if it needs the general code.
 pub fn ShortChecker.check(
   edit self,
   batch: Batch,
-  edit place: Place,
+  edit position: Position,
   edit found: Findings,
 ) -> Bool {
   (size, tally) = (found.text.size, found.tally)
-  place = @check_or_decline(batch.text, place, edit found) catch Declined {} {
+  position = @check_or_decline(batch.text, position, edit found) catch Declined {} {
     found.text.truncate(size)
     found.tally = tally
     return false
@@ -50,9 +50,9 @@ pub fn ShortChecker.check(
 inline fn ShortChecker.check_or_decline(
   edit self,
   text: [u8],
-  start: Place,
+  start: Position,
   edit found: Findings,
-) -> Place {
+) -> Position {
   @letters.make_room()
   var at = start.at, number = start.line_number, previous: Int? = none, turn = 0, line_count = 0
   while at < text.size {
@@ -80,7 +80,7 @@ inline fn ShortChecker.check_or_decline(
 
   if line_count == 1 { found.add_alone() }
   found.end_problem(line_count)
-  Place { at, line_number: number }
+  Position { at, line_number: number }
 }
 
 // Only a comment may come before the end of the line.
