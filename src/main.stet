@@ -3,7 +3,6 @@ import cli
 import cores
 import io
 import system
-import ./batches { Batches }
 import ./findings { Tally }
 import ./report
 import ./source { Source }
@@ -34,8 +33,8 @@ fn write(bytes: [u8]) {
 fn check_transcript(options: Options) -> Tally {
   input = Source.open(options.file?.path()) catch e { fail Failure.unreadable(e) }
   (tally, finished) = cores.fold_stream(
-    Batches(input.reader()),
-    (edit unread) => unread.next() catch e { fail Failure.unreadable(e) },
+    input,
+    (edit unread) => unread.next_batch() catch e { fail Failure.unreadable(e) },
     :in_order,
     Tally {},
     batch => report.check_batch(batch, options.explain),
@@ -45,7 +44,7 @@ fn check_transcript(options: Options) -> Tally {
     },
   )
 
-  input.fail_if_saved(finished.checksum) catch e { fail Failure.unreadable(e) }
+  finished.fail_if_saved() catch e { fail Failure.unreadable(e) }
   write("{tally.summary(options.explain)}\n")
   tally
 }
@@ -58,8 +57,7 @@ fn main() -> u8 {
   options = cli.read<Options>("stepcheck") catch e { return cli.report(e) }
   tally = check_transcript(options) catch failure {
     return match failure {
-      // A read fails with :busy if the file has become shorter.
-      :unreadable(e) if e.reason is :changed | :busy => io.report(
+      :unreadable(e) if e.reason is :changed => io.report(
         2,
         "stepcheck: \"{system.unquoted_line(e.path)}\": it changed during the run, so check it again",
       )

@@ -1,11 +1,10 @@
 // Checks each problem of a batch, by the shortcut for short problems if that applies, and otherwise
 // by the general code: problem.stet reads it, chain.stet judges it and findings.stet words it.
-import ./batches { Batch }
 import ./chain
 import ./findings { Findings }
 import ./problem { Problem }
 import ./short_problem { ShortChecker }
-import ./transcript { Line, Position }
+import ./transcript { Batch, Line, Position }
 
 // Each problem's report ends with a blank line.
 pub fn check_batch(batch: Batch, is_explaining: Bool = false) -> Findings {

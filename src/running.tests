@@ -1,11 +1,10 @@
 // The ways in which tests get a report. The tests of a rule are beside the module that has it.
 import server/scenarios { CommandResult, run_command }
-import ./batches { Batch }
 import ./findings { Findings }
 import ./main
 import ./report { check_batch }
 import ./short_problem { ShortChecker }
-import ./transcript { Position }
+import ./transcript { Batch, Position }
 
 // Runs a scene on a simulated machine that has the real command.
 pub fn with_tool(scene: fn()) { scenarios.run(main.main, autostart: false, scene) }

@@ -281,7 +281,7 @@ inline fn exponent(text: [u8], edit at: Size) -> Int {
   times
 }
 
-pub inline fn skip_spaces(text: [u8], start: Size) -> Size {
+inline fn skip_spaces(text: [u8], start: Size) -> Size {
   var at = start
   while text[at] == ' ' { at += 1 }
   at

@@ -1,15 +1,14 @@
 // Checks a problem whose lines are all short, with no allocation. Most problems are like that.
-import ./batches { Batch }
 import ./evaluation { Rational }
 import ./findings { Findings }
 import ./monomial { Monomial }
 import ./short_alphabet { Letters }
-import ./short_line { skip_spaces }
+import ./short_line
 import ./short_mismatch { Workspace }
 import ./shortcut { Declined }
 import ./small_table { SmallTable }
 import ./step { Label }
-import ./transcript { Position }
+import ./transcript { Batch, Position }
 import ./whole_terms
 
 // The lines of a problem take turns in the two tables of `lines`.
@@ -54,11 +53,14 @@ inline fn ShortChecker.check_or_decline(
   edit found: Findings,
 ) -> Position {
   @letters.make_room()
-  var at = start.at, number = start.line_number, previous: Int? = none, turn = 0, line_count = 0
+  var at: Size = start.at
+  var number = start.line_number
+  var previous: Int? = none
+  var turn = 0
+  var line_count = 0
   while at < text.size {
-    at = skip_spaces(text, at)
-    is_blank = text[at] is '\n' | '\r'
-    if not is_blank and text[at] != '#' {
+    kind = transcript.glance(text, edit at)
+    if kind is :equation {
       from = at
       at = short_line.expand(text, from, edit @letters, edit @lines[turn], edit @spare)
       found.add_line(number, text[from..at].trim_end())
@@ -75,7 +77,7 @@ inline fn ShortChecker.check_or_decline(
     }
 
     (at, number) = (after_line_end(text, at), number + 1)
-    if is_blank and previous is not none { break }
+    if kind is :blank and previous is not none { break }
   }
 
   if line_count == 1 { found.add_alone() }
