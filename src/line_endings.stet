@@ -45,14 +45,3 @@ simd fn may_have_others(text: [u8]) -> Bool {
 
   found != 0
 }
-
-test "one ending is found wherever it is, even beside bytes that aren't UTF-8" {
-  ending = each("\r", "\u{b}", "\u{85}", "\u{2028}", "\u{2029}")
-  other: u8 = each('x', 0x0c, 0x80, 0x85, 0xa8, 0xc2, 0xe2)
-  for size in 0..100 {
-    (before, after) = (List.filled(size, other), List.filled(100 - size, other))
-    expect with_line_feeds(concat([before, ending, after, "\n"]))
-      == concat([before, "\n", after, "\n"])
-    expect with_line_feeds(concat([before, ending])) == concat([before, "\n"])
-  }
-}

@@ -143,3 +143,18 @@ pub fn at_edge(shape: Str, is_accepted: fn(Str) -> Bool) -> Text {
 
   shape.replace("K", "{low}")
 }
+
+pub const endings: List<Text> = ["\n", "\r\n", "\r", "\u{b}", "\u{85}", "\u{2028}", "\u{2029}"]
+
+// The last two have a form feed, and characters that share bytes with a line ending.
+pub const line_texts: List<Text> = [
+  "",
+  "",
+  " \t",
+  "x = 1",
+  "2x = 2 # aside",
+  "x² − 1 = 0",
+  "# note",
+  "x = 1 # \u{c}x = 2",
+  "م = 1 # م Å \u{2027} \u{2068} … \u{1028} x = 2",
+]

@@ -1,3 +1,4 @@
+// Whichever way a problem is checked, its report is the plain version's.
 import ./plain
 import ./random_text
 import ./running { is_short, output, summary }

@@ -54,3 +54,25 @@ pub fn is_short(transcript: Str) -> Bool {
   var short = ShortChecker(), position = Position { at: 0, line_number: 1 }, found = Findings {}
   short.check(Batch(1, transcript), edit position, edit found)
 }
+
+pub const sample = """
+  # A square and ten roots
+  x² + 10x = 39
+  (x + 5)^2 = 64  # complete the square
+
+  2.5x_1 = 10/(3 - 1)
+  x_1 = 2
+  """
+
+pub const sample_report = """
+  line 2: x² + 10x = 39
+  line 3: (x + 5)^2 = 64
+    rearrangement of line 2
+
+  line 5: 2.5x_1 = 10/(3 - 1)
+  line 6: x_1 = 2
+    scaling of line 5 by 2/5
+
+  1 rearrangement, 1 scaling, 0 unexplained, 0 not checked
+
+  """

@@ -102,13 +102,3 @@ pub inline fn glance(text: [u8], edit at: Size) -> LineKind {
     else => :equation
   }
 }
-
-test "blank lines divide problems, and comments don't" {
-  batch = Batch(1, "# title\r\n\r\na # f. 3r\r\n# aside\n b\n \u{a0}\n\nc\n\n")
-
-  var position = Position { at: 0, line_number: 1 }
-  expect next_problem(batch, edit position)
-    == [Line { number: 3, text: "a" }, Line { number: 5, text: " b" }]
-  expect next_problem(batch, edit position) == [Line { number: 8, text: "c" }]
-  expect next_problem(batch, edit position).is_empty()
-}
