@@ -1,14 +1,15 @@
+import ./building { terms_of }
+
 type Small = Int where -2 <= it <= 2
 
-// The numerators are those of a polynomial in one unknown, from the constant up.
-fn terms_of(numerators: [Int]) -> List<WholeTerm> {
-  List
-    .filled_by(numerators.size, at => WholeTerm { monomial: u64(at), numerator: numerators[at] })
-    .filter(term => term.numerator != 0)
-}
-
+// Each side has the numerators of a polynomial in one unknown, from the constant up.
 fn product_of(factor: Int, left: [Int], right: [Int]) -> Product {
-  Product { factor, left: terms_of(left), right: terms_of(right) }
+  keys = List.filled_by(max(left.size, right.size), at => u64(at))
+  Product {
+    factor,
+    left: terms_of(keys[..left.size], left),
+    right: terms_of(keys[..right.size], right),
+  }
 }
 
 fn in_bands(count: Int) -> Banding { Banding { layout: Layout(1), mask: u64.max_value(), count } }

@@ -1,15 +1,10 @@
+import ./building { terms_of }
 import ./whole_table { WholeTable, unit }
 import ./powers
 
 const layout = Layout(8)
 
 type Small = Int where -9 <= it <= 9
-
-fn sum_of(keys: [u64], numerators: [Int]) -> List<WholeTerm> {
-  List
-    .filled_by(keys.size, at => WholeTerm { monomial: keys[at], numerator: numerators[at] })
-    .filter(term => term.numerator != 0)
-}
 
 fn without_signs(terms: [WholeTerm]) -> List<WholeTerm> {
   terms.map(term => WholeTerm { ..term, numerator: term.numerator.abs() })
@@ -30,7 +25,7 @@ test "a power, a product and a sum stay within bounds, even if nothing cancels" 
   times: u8,
 ) {
   keys: [u64; 4] = [0, 0x02, 0x0100, if shares_unknown { 0x01 } else { 0x03050000 }]
-  (sum, exponent) = (sum_of(keys, numerators.map(n => Int(n))), 1 + times % 8)
+  (sum, exponent) = (terms_of(keys, numerators.map(n => Int(n))), 1 + times % 8)
 
   var raised: List<WholeTerm> = [unit], collected = WholeTable()
   for _ in 0..exponent {
@@ -48,7 +43,7 @@ test "a power, a product and a sum stay within bounds, even if nothing cancels" 
 }
 
 test "a power is declined once it doesn't fit" {
-  (x, sum) = (sum_of([1], [-1]), sum_of([1, 0], [1, -1]))
+  (x, sum) = (terms_of([1], [-1]), terms_of([1, 0], [1, -1]))
   expect Bounds.of(sum).raised(66, sum, layout).largest == 7219428434016265740
   expect Bounds.of(sum).raised(each(67, 1 << 62), sum, Layout(1)) fails Declined {}
   expect Bounds.of(x).raised(1 << 62, x, Layout(1)).exponents == 1 << 62

@@ -1,4 +1,5 @@
 import random
+import ./building { alphabet_of }
 
 fn expanded(line: Str) -> Text {
   source = equation.parse(line)
@@ -16,7 +17,7 @@ expect expanded("1/(x - x + 4) = 0.5") == "-1/4 constant"
 test "terms are written as a polynomial" {
   text = each("x", "-x + 7", "-1/2 x^2 y + 3 x - 1", "2 x_2 - x_10 + ش^2 + 1", "-x y - 5/3")
   source = equation.parse("{text} = 0")
-  alphabet = Alphabet.of([source]) else panic("these lines have few unknowns")
+  alphabet = alphabet_of([source])
   expect alphabet.written(alphabet.expand(source), :fractions) == text
 }
 
@@ -102,7 +103,7 @@ fn plain(tree: Tree) -> Plain {
 test "an expansion has the plain version's terms, from the highest down" (seed: u32) {
   var rng = random.new(seed)
   (left, right) = (random_tree(edit rng, 4), random_tree(edit rng, 3))
-  alphabet = Alphabet.of([equation.parse("x + y = z")]) else panic("three unknowns fit")
+  alphabet = alphabet_of([equation.parse("x + y = z")])
   found = alphabet.expand(equation.parse("{written(left)} = {written(right)}")).map(term => {
     [z, y, x] = List.filled_by(3, field => Int(alphabet.layout.exponent(term.monomial, field)))
       else panic("there are three fields")
@@ -133,7 +134,7 @@ test "a line is refused just when it makes or holds more terms than its budget" 
     ("a + b + (c + d)(e + f)*0 = 0", 3 + 4, 6),
   )
   source = equation.parse(line)
-  alphabet = Alphabet.of([source]) else panic("these lines have few unknowns")
+  alphabet = alphabet_of([source])
   expect alphabet.expand(source, Budget { to_make, to_hold }) == alphabet.expand(source)
   expect alphabet.expand(source, Budget { to_make: to_make - 1, to_hold }) fails :too_many_terms
   expect alphabet.expand(source, Budget { to_make, to_hold: to_hold - 1 }) fails :too_many_terms

@@ -1,8 +1,5 @@
+import ./building { alphabet_of }
 import ./random_text
-
-fn alphabet_of(source: Equation) -> Alphabet {
-  Alphabet.of([source]) else panic("these tests use few unknowns")
-}
 
 // Returns the least number that passes, or `most` if no smaller one does.
 fn least(most: Int, passes: fn(Int) -> Bool) -> Int {
@@ -31,7 +28,7 @@ test "the least budget that the forecast allows is enough for the general code" 
 
   trace(line)
   source = equation.parse(line)
-  alphabet = alphabet_of(source)
+  alphabet = alphabet_of([source])
   tightest = Budget {
     to_make: least(
       budget.most_made,
@@ -55,7 +52,7 @@ test "the least budget that the forecast allows is enough for the general code" 
 
 fn is_within_limits(line: Str) -> Bool {
   source = equation.parse(line.replace("A", "(a + b + c + d + e + f + g + h + i + j)"))
-  is_surely_within(Budget {}, source, alphabet_of(source))
+  is_surely_within(Budget {}, source, alphabet_of([source]))
 }
 
 test "the forecast is close enough to leave the usual large lines to their shortcut" {

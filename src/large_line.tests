@@ -1,10 +1,11 @@
 import sim
+import ./building { alphabet_of }
 import ./random_text
 
 // Returns false if the line is declined.
 fn has_general_terms(line: Str) -> Bool {
   source = equation.parse(line)
-  alphabet = Alphabet.of([source]) else panic("these tests use few unknowns")
+  alphabet = alphabet_of([source])
   large = evaluate_in_any_units(source, alphabet) else return false
   expect large.terms() == alphabet.expand(source)
   true
@@ -74,7 +75,7 @@ const near_edges: List<Text> = [
 
 fn is_accepted(line: Str) -> Bool {
   source = equation.parse(line)
-  alphabet = Alphabet.of([source]) else panic("these tests use few unknowns")
+  alphabet = alphabet_of([source])
   evaluate_in_any_units(source, alphabet) is not none
 }
 
@@ -111,7 +112,7 @@ test "the laws of exponents keep a product of powers small" {
     "{sum}^12 {signed}^12 = 0",
   )
   source = equation.parse(line)
-  alphabet = Alphabet.of([source]) else panic("six unknowns fit")
+  alphabet = alphabet_of([source])
   found = LargeLine.of(source, alphabet) else panic("these lines fit")
   expect found.products.sum(product => product.left.size * product.right.size) < 200_000
 }

@@ -1,11 +1,10 @@
 import sim
+import ./building { alphabet_of }
 import ./equation
 import ./expansion { Alphabet }
 import ./random_text
 
-fn three_unknowns() -> Alphabet {
-  Alphabet.of([equation.parse("x + y = z")]) else panic("three unknowns fit")
-}
+fn three_unknowns() -> Alphabet { alphabet_of([equation.parse("x + y = z")]) }
 
 fn terms_of(formula: Str) -> List<Term> { three_unknowns().expand(equation.parse("{formula} = 0")) }
 

@@ -1,12 +1,10 @@
+import ./building { terms_of }
+
 // Each unknown has eight bits, so in hex a monomial reads as its exponents.
 const layout = Layout(8)
 
-fn of_pairs(pairs: [(u64, Int)]) -> List<WholeTerm> {
-  pairs.map(((key, numerator)) => WholeTerm { monomial: key, numerator })
-}
-
 fn halves(keys: [u64]) -> (List<u64>, List<u64>)? {
-  (first, second) = try split(layout, of_pairs(keys.map(key => (key, 1))))
+  (first, second) = try split(layout, terms_of(keys, List.filled(keys.size, 1)))
   (first.map(term => term.monomial), second.map(term => term.monomial))
 }
 
@@ -16,16 +14,14 @@ test "a sum is split between unknowns that share no term" {
   expect halves([0x010000, 0x0101, 0x010100, 0]) is none
 }
 
-expect Power(of_pairs([(0, 4), (1, -6)]), 3)
-  == Power { factor: -8, base: of_pairs([(1, 3), (0, -2)]), exponent: 3 }
+expect Power(terms_of([0, 1], [4, -6]), 3)
+  == Power { factor: -8, base: terms_of([1, 0], [3, -2]), exponent: 3 }
 
 type Small = Int where -3 <= it <= 3
 
 test "the products add up to the sum multiplied by itself" (numerators: [Small; 8], times: u8) {
   keys: [u64; 8] = [0, 0x01, 0x02, 0x0100, 0x010000, 0x01010000, 0x02000000, 0x0101]
-  sum = of_pairs(
-    List.filled_by(8, at => (keys[at], Int(numerators[at]))).filter(pair => pair.1 != 0)
-  )
+  sum = terms_of(keys, numerators.map(n => Int(n)))
   if sum.size < 2 { return }
 
   var expected: List<WholeTerm> = [unit], collected = WholeTable()

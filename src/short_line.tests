@@ -1,6 +1,6 @@
 import sim
+import ./building { alphabet_of }
 import ./equation
-import ./expansion { Alphabet }
 import ./fraction { Fraction }
 import ./random_text
 
@@ -22,7 +22,7 @@ fn short_terms(line: Str) -> List<Text>? {
 
 fn general_terms(line: Str) -> List<Text> {
   source = equation.parse(line)
-  alphabet = Alphabet.of([source]) else panic("these tests use few unknowns")
+  alphabet = alphabet_of([source])
   alphabet.expand(source).map(term => "{term.coefficient} {alphabet.name(term.monomial)}").sorted()
 }
 

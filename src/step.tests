@@ -1,9 +1,9 @@
+import ./building { alphabet_of }
 import ./equation
-import ./expansion { Alphabet }
 
 fn expand_both(first: Str, second: Str) -> (List<Term>, List<Term>) {
   equations = [equation.parse(first), equation.parse(second)]
-  alphabet = Alphabet.of(equations) else panic("these tests use few unknowns")
+  alphabet = alphabet_of(equations)
   (alphabet.expand(equations[0]), alphabet.expand(equations[1]))
 }
 
