@@ -16,7 +16,7 @@ type Kind = everyday | extreme | powers
 
 test "the least budget that the forecast allows is enough for the general code" (
   kind: Kind,
-  _: u8,
+  _: random_text.Round,
 ) {
   line = List
     .filled_by(2, _ => match kind {

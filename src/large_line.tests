@@ -85,7 +85,7 @@ fn with_drawn_parts(shape: Str) -> Text {
     .replace("B", random_text.powers_of_sums(false))
 }
 
-test "so has a line that's only just accepted" (_: u8) {
+test "so has a line that's only just accepted" (_: random_text.Round) {
   for shape in near_edges {
     // Very rarely, the parts are past the bounds whatever K is, and there's no edge to find.
     var drawn = with_drawn_parts(shape)

@@ -32,7 +32,7 @@ test "no exponent is borrowed from another unknown" {
   expect divide("x y + x", "y") is none
 }
 
-test "every product is divided back, and none with a term too many" (_: u8) {
+test "every product is divided back, and none with a term too many" (_: random_text.Round) {
   [a, b] = List.filled_by(2, _ => random_text.readable_formula(random_text.everyday, 0))
     else panic("there are two")
   (divisor, factor) = ("({a} + x^20)", "({b} + {sim.one_of(["x", "y", "z"])}^20)")

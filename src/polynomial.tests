@@ -1,4 +1,5 @@
 import sim
+import ./random_text
 
 // Each unknown has eight bits, so in hex a monomial reads as its exponents.
 const layout = Layout(8)
@@ -80,14 +81,14 @@ fn drawn_sum(keys: [u64], numerators: [Int], denominators: [Int]) -> TermTable {
 }
 
 // With such small coefficients, there are millions of terms before the first one overflows.
-test "a power of many unknowns that's far too large is refused at once" (_: u8) {
+test "a power of many unknowns that's far too large is refused at once" (_: random_text.Round) {
   wide = Layout(10)
   keys = List.filled_by(10, field => wide.unknown(field)) + [monomial.constant]
   base = drawn_sum(keys[Sim.below(2)..10 + Sim.below(2)], [1, 1, -1, 2], [1, 1, 1, 2, 3])
   expect power_of(wide, base, u64(45 + Sim.below(19))) fails :fraction_too_large
 }
 
-test "a power is refused just when multiplying it out would be" (_: u8) {
+test "a power is refused just when multiplying it out would be" (_: random_text.Round) {
   keys: [u64; 3] = [0x01, 0x0200, sim.one_of([0, 0x010000, 0x02, 0x0101])]
   base = drawn_sum(keys, [1, 1, -1, 2, -3, 1000], [1, 1, 1, 2, 3, 7])
   var raised = copy base, exponent: u64 = 1
@@ -101,7 +102,10 @@ test "a power is refused just when multiplying it out would be" (_: u8) {
 }
 
 // Multiplying one of these out as far as its one bad term takes about a billion steps.
-test "a long product with a term that's too large is refused at once" (is_exponent: Bool, _: u8) {
+test "a long product with a term that's too large is refused at once" (
+  is_exponent: Bool,
+  _: random_text.Round,
+) {
   wide = Layout(2)
   [a, b] = List.filled_by(2, _ => {
     var pairs = List.filled_by(40_000, at => (u64(at), 1 + at % 7))

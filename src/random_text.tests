@@ -1,6 +1,11 @@
 // Makes up equations and transcripts, for comparing the fast code with the plain version.
 import sim
 
+// A test that draws its input from `Sim` takes an unused Round, so that it's run many times with
+// different draws. With no parameters it would run only once, and a slow one gets fewer runs if it
+// has just a Bool.
+pub type Round = u8
+
 // What a formula is made of. A choice that's listed twice is twice as likely.
 pub data Style { atoms: List<Text>, powers: List<Text>, divisors: List<Text> }
 

@@ -72,7 +72,10 @@ test "a line that fits is checked, though it's past the bounds for large lines" 
     """
 }
 
-test "with --explain, made-up problems get the plain version's report" (is_extreme: Bool, _: u8) {
+test "with --explain, made-up problems get the plain version's report" (
+  is_extreme: Bool,
+  _: random_text.Round,
+) {
   style = if is_extreme { random_text.extreme } else { random_text.everyday }
   transcript = random_text.factored_problem(style) + random_text.problem(style)
   trace(transcript)
@@ -81,7 +84,7 @@ test "with --explain, made-up problems get the plain version's report" (is_extre
 
 test "problems with sexagesimals, among others, get the plain version's report" (
   is_explaining: Bool,
-  _: u8,
+  _: random_text.Round,
 ) {
   transcript = random_text.problem(random_text.sixtieths)
     + random_text.problem(random_text.everyday)
