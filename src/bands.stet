@@ -9,9 +9,9 @@ part proofs/bands
 import parallel
 import ./monomial { Layout, Monomial }
 import ./powers { Product, all_have_room, numerator_in_products }
-import ./whole_table { WholeTable, WholeTerm }
+import ./whole_table { WholeTable }
 import ./whole_terms {
-  have_room, is_collected, numerator_in, numerator_in_product, numerator_in_row,
+  WholeTerm, have_room, is_collected, numerator_in, numerator_in_product, numerator_in_row,
 }
 
 // The numerators that one monomial has in each sum, or two zeros if there are no terms.
@@ -317,7 +317,7 @@ fn Banded.new(terms: [WholeTerm], banding: Banding) -> Banded {
     starts[band + 1] += starts[band]
   }
 
-  var sorted = List.filled(terms.size, whole_table.unit)
+  var sorted = List.filled(terms.size, whole_terms.one)
   for at, band in reverse bands {
     invariant every each_band in 0..=banding.count {
       starts[each_band] == banding.place(terms, each_band, at)

@@ -71,7 +71,7 @@ test "a power agrees with its terms, when only some unknowns decide the band" {
     collected.add_product(5 * product.factor, product.left, product.right, layout)
   }
 
-  var flat = [Product { factor: 1, left: [whole_table.unit], right: collected.terms }]
+  var flat = [Product { factor: 1, left: [whole_terms.one], right: collected.terms }]
 
   banding = choose_banding(products, flat, layout)
   expect banding.count == 5 and banding.mask == 0x0fff_ffff_c000_0000

@@ -6,8 +6,9 @@ part proofs/bounds
 
 import ./monomial { Layout, Monomial }
 import ./shortcut { Declined }
-import ./whole_table { WholeTerm }
-import ./whole_terms { degree, is_collected, numerator_in, numerator_in_product, numerator_in_row }
+import ./whole_terms {
+  WholeTerm, degree, is_collected, numerator_in, numerator_in_product, numerator_in_row,
+}
 
 // - `largest` is at least the size of any one numerator.
 // - `total` is at least the sum of their sizes, unless it's `unknown_total`.

@@ -1,5 +1,6 @@
 import ./building { terms_of }
-import ./whole_table { WholeTable, unit }
+import ./whole_table { WholeTable }
+import ./whole_terms { one }
 import ./powers
 
 const layout = Layout(8)
@@ -27,7 +28,7 @@ test "a power, a product and a sum stay within bounds, even if nothing cancels" 
   keys: [u64; 4] = [0, 0x02, 0x0100, if shares_unknown { 0x01 } else { 0x03050000 }]
   (sum, exponent) = (terms_of(keys, numerators.map(n => Int(n))), 1 + times % 8)
 
-  var raised: List<WholeTerm> = [unit], collected = WholeTable()
+  var raised: List<WholeTerm> = [one], collected = WholeTable()
   for _ in 0..exponent {
     raised = powers.multiplied(raised, without_signs(sum), layout, edit collected)
   }
@@ -38,7 +39,7 @@ test "a power, a product and a sum stay within bounds, even if nothing cancels" 
 
   longer = powers.multiplied(raised, without_signs(sum), layout, edit collected)
   expect_within(longer, limit.times(Bounds.of(sum), layout))
-  collected.add_product(3, [unit], raised, layout)
+  collected.add_product(3, [one], raised, layout)
   expect_within(collected.terms, Bounds.of(longer).plus(limit.scaled(-3)))
 }
 

@@ -2,7 +2,7 @@
 import ./equation { Equation }
 import ./expansion { Alphabet }
 import ./monomial { Monomial }
-import ./whole_table { WholeTerm }
+import ./whole_terms { WholeTerm }
 
 pub fn alphabet_of(equations: [Equation]) -> Alphabet {
   Alphabet.of(equations) else panic("these tests use few unknowns")

@@ -13,8 +13,8 @@ import ./monomial { Layout, Monomial }
 import ./powers { Power, Product, value_of_products }
 import ./series
 import ./shortcut { Declined }
-import ./whole_table { WholeTable, WholeTerm, unit }
-import ./whole_terms { degree, value_of }
+import ./whole_table { WholeTable }
+import ./whole_terms { WholeTerm, degree, one, value_of }
 
 // The numerator is the sum of the collected terms, the powers and the products.
 //
@@ -86,7 +86,7 @@ pub fn Factored.of_number(number: Fraction) -> Factored {
     and every point: Point { result.numerator(point) == number.numerator }
   claim every layout: Layout { result.is_bounded(layout) }
 
-  Factored(WholeTerm { ..unit, numerator: number.numerator }, number.denominator)
+  Factored(WholeTerm { ..one, numerator: number.numerator }, number.denominator)
 }
 
 // Returns `size` times a new unknown, which stands for the line's own divided by `size`.
@@ -137,7 +137,7 @@ pub fn Factored.into_products(take self, layout: Layout) -> List<Product> {
     found.append(power.products(layout))
   }
 
-  found.push(Product { factor: 1, left: [unit], right: (take @collected).into_terms() })
+  found.push(Product { factor: 1, left: [one], right: (take @collected).into_terms() })
   found
 }
 
@@ -336,7 +336,7 @@ pub fn Factored.raise(edit self, exponent: Int, layout: Layout) {
 
   claim if succeeds { @is_bounded(layout) }
 
-  if exponent == 0 { self = Factored(unit, 1) }
+  if exponent == 0 { self = Factored(one, 1) }
   if exponent <= 1 { return }
 
   // (A^m)^n is A^(mn).
@@ -485,7 +485,7 @@ fn Factored.set_series(edit self, base: [WholeTerm], factors: [Int]) {
 
     if factor == 0 { continue }
     if exponent == 0 {
-      @collected.add_terms([WholeTerm { ..unit, numerator: factor }])
+      @collected.add_terms([WholeTerm { ..one, numerator: factor }])
     } else {
       @powers.push(Power { factor, base, exponent })
     }

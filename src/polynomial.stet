@@ -18,7 +18,7 @@ const prefetch_distance = 16
 // If both factors have this many terms, looking ahead for an overflow costs little by comparison.
 const long_factor = 256
 
-const unit = Term { monomial: monomial.constant, coefficient: fraction.one }
+const one = Term { monomial: monomial.constant, coefficient: fraction.one }
 
 pub fn of_term(term: Term) -> TermTable {
   claim succeeds and every point: Point { result.value(point) == term.value(point) }
@@ -188,7 +188,7 @@ pub fn power(layout: Layout, base: TermTable, exponent: u64, edit budget: Budget
     }
   }
 
-  if exponent == 0 { return of_term(unit) }
+  if exponent == 0 { return of_term(one) }
 
   budget.make(base.size)
   terms = base.terms()
@@ -216,7 +216,7 @@ pub fn power(layout: Layout, base: TermTable, exponent: u64, edit budget: Budget
 fn foresee_power(layout: Layout, terms: [Term], exponent: u64) {
   // An unknown's highest power never cancels.
   for term in terms {
-    _ = term_power(layout, Term { ..unit, monomial: term.monomial }, exponent)
+    _ = term_power(layout, Term { ..one, monomial: term.monomial }, exponent)
   }
 
   // With no unknown in common, the multinomial theorem gives each of the power's coefficients.
@@ -242,7 +242,7 @@ fn term_power(layout: Layout, base: Term, exponent: u64) -> Term {
     }
   }
 
-  var raised = unit
+  var raised = one
   for bit in reverse 0..exponent.bit_width() {
     invariant every point: Point {
       if point.layout == layout {

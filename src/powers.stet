@@ -8,8 +8,10 @@ part proofs/powers
 import ./binomial
 import ./evaluation { Point }
 import ./monomial { Layout, Monomial }
-import ./whole_table { WholeTable, WholeTerm, unit }
-import ./whole_terms { degree, has_room_for_power, have_room, is_collected, value_of }
+import ./whole_table { WholeTable }
+import ./whole_terms {
+  WholeTerm, degree, has_room_for_power, have_room, is_collected, one, value_of,
+}
 
 // A product that has yet to be multiplied out. The factor isn't zero.
 pub data Product { factor: Int, left: List<WholeTerm>, right: List<WholeTerm> }
@@ -151,14 +153,14 @@ pub fn Power.products(self, layout: Layout) -> List<Product> {
   }
 
   (first, second) = split(layout, @base) else {
-    var raised: List<WholeTerm> = [unit], collected = WholeTable()
+    var raised: List<WholeTerm> = [one], collected = WholeTable()
     for done in 0..@exponent {
       invariant is_power_of(raised, @base, done, layout)
 
       raised = multiplied(raised, @base, layout, edit collected)
     }
 
-    return [Product { factor: @factor, left: [unit], right: raised }]
+    return [Product { factor: @factor, left: [one], right: raised }]
   }
 
   var falling = all_powers(layout, second, @exponent), found = List<Product>(), ways = 1
@@ -224,7 +226,7 @@ fn all_powers(layout: Layout, sum: [WholeTerm], highest: Int) -> List<List<Whole
   proved require has_room_for_power(sum, highest, layout)
   claim result.size == highest + 1 and are_powers_of(result, sum, layout)
 
-  var found: List<List<WholeTerm>> = [[unit]], collected = WholeTable()
+  var found: List<List<WholeTerm>> = [[one]], collected = WholeTable()
   (first, second) = split(layout, sum) else {
     for exponent in 0..highest {
       invariant found.size == exponent + 1 and are_powers_of(found, sum, layout)

@@ -24,7 +24,7 @@ test "the products add up to the sum multiplied by itself" (numerators: [Small; 
   sum = terms_of(keys, numerators.map(n => Int(n)))
   if sum.size < 2 { return }
 
-  var expected: List<WholeTerm> = [unit], collected = WholeTable()
+  var expected: List<WholeTerm> = [one], collected = WholeTable()
   for _ in 0..times % 6 { expected = multiplied(expected, sum, layout, edit collected) }
 
   collected.clear(0)

@@ -1,7 +1,6 @@
 // A sum of multiples of one base's powers, as a list of how many times it has each, from 0 up.
 import ./evaluation { Point }
-import ./whole_table { WholeTerm }
-import ./whole_terms { value_of }
+import ./whole_terms { WholeTerm, value_of }
 
 pub spec fn value(series: [Int], base: [WholeTerm], point: Point) -> Int {
   last = series.last() else return 0

@@ -10,8 +10,7 @@ import ./evaluation { Point }
 import ./monomial { Layout, Monomial }
 import ./probing { passes }
 import ./shortcut { Declined }
-import ./whole_table { WholeTerm }
-import ./whole_terms { are_distinct, numerator_in, value_of }
+import ./whole_terms { WholeTerm, are_distinct, numerator_in, value_of }
 
 // Any two numbers up to this can be multiplied.
 pub const max_small = 1 << 31

@@ -11,10 +11,8 @@ import ./evaluation { Point }
 import ./monomial { Layout, Monomial }
 import ./probing { passes }
 import ./whole_terms {
-  degree, is_collected, numerator_in, numerator_in_product, numerator_in_row, value_of,
+  WholeTerm, degree, is_collected, numerator_in, numerator_in_product, numerator_in_row, value_of,
 }
-
-pub data WholeTerm { monomial: Monomial, numerator: Int }
 
 // A slot holds a position in `terms` plus one, or zero. `most_terms` is the most that it has had
 // when it was cleared.
@@ -24,8 +22,6 @@ pub type WholeTable { pub readonly terms: List<WholeTerm>, slots: List<u32>, mos
 
 const fewest_slots_per_term = 4
 const usual_slots_per_term = 6
-
-pub const unit = WholeTerm { monomial: monomial.constant, numerator: 1 }
 
 pub fn WholeTable.new() -> WholeTable {
   claim result.terms.size == 0

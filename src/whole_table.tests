@@ -34,7 +34,7 @@ test "a product's canceled terms are gone" {
 test "a table stays small when its terms cancel" {
   var collected = WholeTable()
   for key in 0..10_000 {
-    collected.add_row(term(u64(key), 1), [unit, term(0, -1)], Layout(1))
+    collected.add_row(term(u64(key), 1), [whole_terms.one, term(0, -1)], Layout(1))
   }
 
   expect collected.terms.is_empty() and collected.slots.size == 8

@@ -1,7 +1,10 @@
-// What a list of terms with whole numerators means, for the proofs of both shortcuts.
+// Terms with whole numerators, and what a list of them means, for the proofs of both shortcuts.
 import ./evaluation { Point }
 import ./monomial { Layout, Monomial }
-import ./whole_table { WholeTerm }
+
+pub data WholeTerm { monomial: Monomial, numerator: Int }
+
+pub const one = WholeTerm { monomial: monomial.constant, numerator: 1 }
 
 pub spec fn value_of(terms: [WholeTerm], point: Point) -> Int {
   terms.sum(term => term.numerator * point.value_of(term.monomial))
