@@ -1,5 +1,5 @@
 // Limits the terms that one line's expansion may make and hold, and so its time and memory.
-import ./polynomial { Refusal }
+import ./refusal { Refusal }
 
 // README.md gives these two limits, and says how terms are counted.
 pub const most_made = 100_000_000

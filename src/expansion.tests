@@ -1,5 +1,6 @@
 import random
 import ./building { alphabet_of }
+import ./refusal { Refusal }
 
 fn expanded(line: Str) -> Text {
   source = equation.parse(line)
@@ -25,11 +26,11 @@ fn sum_of_unknowns(count: Int) -> Text { List.filled_by(count, n => "x_{n}").joi
 
 test "the unknowns share the word" {
   expect expanded("x^18446744073709551615 = 0") == "1 x^18446744073709551615"
-  expect expanded("x^18446744073709551615 x = 0") fails polynomial.Refusal.exponent_too_large
+  expect expanded("x^18446744073709551615 x = 0") fails Refusal.exponent_too_large
   expect expanded("x y^4294967295 = 0") == "1 x y^4294967295"
 
   // A spill would make these two sides the same.
-  expect expanded("y^4294967296 = x") fails polynomial.Refusal.exponent_too_large
+  expect expanded("y^4294967296 = x") fails Refusal.exponent_too_large
   expect expanded("{sum_of_unknowns(64)} = 0").ends_with("1 x_62, 1 x_63")
   expect expanded("{sum_of_unknowns(65)} = 0") == "too many unknowns"
 }
@@ -116,9 +117,7 @@ test "an expansion has the plain version's terms, from the highest down" (seed: 
 }
 
 test "a power that's too large is refused before it's multiplied out" {
-  expect expanded(
-    "({sum_of_unknowns(10)})^{each(25, 51)} = 1"
-  ) fails polynomial.Refusal.fraction_too_large
+  expect expanded("({sum_of_unknowns(10)})^{each(25, 51)} = 1") fails Refusal.fraction_too_large
 }
 
 test "a line is refused just when it makes or holds more terms than its budget" {

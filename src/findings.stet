@@ -7,8 +7,8 @@ import ./fraction { Fraction }
 import ./mismatch_table
 import ./monomial { Layout }
 import ./notation { Notation }
-import ./polynomial { Refusal }
 import ./problem { Obstacle, Problem }
+import ./refusal { Refusal }
 import ./step { Label }
 import ./transcript { Line }
 

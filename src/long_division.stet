@@ -2,7 +2,8 @@
 import ./budget { Budget }
 import ./evaluation { Point, scale }
 import ./monomial { Layout, Monomial }
-import ./polynomial { Refusal }
+import ./polynomial
+import ./refusal { Refusal }
 import ./step
 import ./term_table { Term, TermTable, value_of }
 

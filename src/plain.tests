@@ -9,7 +9,7 @@ import ./fraction { Fraction }
 import ./mismatch { Mismatch }
 import ./monomial { Layout, Monomial }
 import ./notation { Notation }
-import ./polynomial { Refusal }
+import ./refusal { Refusal }
 import ./step
 import ./term_table { Term }
 import ./transcript { Line }

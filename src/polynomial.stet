@@ -3,14 +3,8 @@ import ./budget { Budget }
 import ./evaluation { Point, is_power, scale }
 import ./fraction { Fraction }
 import ./monomial { Layout }
+import ./refusal { Refusal }
 import ./term_table { Term, TermTable, value_of }
-
-pub type Refusal =
-  | exponent_too_large
-  | fraction_too_large
-  | too_many_terms
-  | division_by_zero
-  | division_by_unknown
 
 // A large product mostly waits for memory, so it asks for each slot this many terms ahead.
 const prefetch_distance = 16

@@ -3,7 +3,7 @@ import ./equation { Equation }
 import ./expansion { Alphabet }
 import ./large_line { LargeLine }
 import ./notation { Notation }
-import ./polynomial { Refusal }
+import ./refusal { Refusal }
 import ./term_table { Term }
 import ./tokens { Unreadable }
 import ./transcript { Line }
