@@ -24,6 +24,11 @@ pub fn Operation.operand_count(self) -> Size {
 // Run on a stack, the operations leave one value: the left side minus the right side.
 pub type Equation { pub readonly operations: List<Operation> }
 
+// Takes the top value from a stack that an equation's operations are being run on.
+pub fn pop_operand<T>(edit stack: List<T>) -> T {
+  stack.pop() else panic("the parser gives every operation its operands")
+}
+
 // What is waiting for the end of its right operand. Higher strengths bind more tightly.
 table Pending | strength: Int | operation: Operation? {
   parenthesis | 0             | none

@@ -1,6 +1,6 @@
 // Expands an equation into collected terms, with everything moved to the left side.
 import ./budget { Budget }
-import ./equation { Equation, Operation }
+import ./equation { Equation, Operation, pop_operand }
 import ./evaluation { Point, Rational, scale }
 import ./fraction
 import ./monomial { FieldCount, Layout, Monomial }
@@ -98,7 +98,7 @@ pub fn Alphabet.expand(self, source: Equation, limits: Budget = Budget {}) -> Li
     budget.hold(stack[stack.size - 1].size)
   }
 
-  var terms = pop(edit stack).terms()
+  var terms = pop_operand(edit stack).terms()
   terms.sort_by(term => ~term.monomial)
   terms
 }
@@ -144,27 +144,23 @@ inline fn Alphabet.apply(
       stack[stack.size - 1].negate()
     }
     :power(exponent) => {
-      base = pop(edit stack)
+      base = pop_operand(edit stack)
       stack.push(polynomial.power(@layout, base, exponent, edit budget))
     }
     :add => {
-      right = pop(edit stack)
+      right = pop_operand(edit stack)
       budget.make(min(stack[stack.size - 1].size, right.size))
       polynomial.add(edit stack[stack.size - 1], right)
     }
     :multiply => {
-      (right, left) = (pop(edit stack), pop(edit stack))
+      (right, left) = (pop_operand(edit stack), pop_operand(edit stack))
       stack.push(polynomial.product(@layout, left, right, edit budget))
     }
     :divide => {
-      (right, left) = (pop(edit stack), pop(edit stack))
+      (right, left) = (pop_operand(edit stack), pop_operand(edit stack))
       stack.push(polynomial.quotient(@layout, left, right, edit budget))
     }
   }
-}
-
-fn pop(edit stack: List<TermTable>) -> TermTable {
-  stack.pop() else panic("the parser gives every operation its operands")
 }
 
 pub fn Alphabet.field(self, unknown: Unknown) -> Int {

@@ -1,7 +1,7 @@
 // Works out the most terms that the general code could make and hold for a line, without expanding
 // it. Nothing is assumed to cancel.
 import ./budget { Budget }
-import ./equation { Equation }
+import ./equation { Equation, pop_operand }
 import ./expansion { Alphabet }
 import ./shortcut { Declined }
 
@@ -30,14 +30,14 @@ fn spend(limits: Budget, source: Equation, alphabet: Alphabet) {
         lowest: 1,
         highest: 1,
       }
-      :negate => product(pop(edit stack), number, edit budget)
+      :negate => product(pop_operand(edit stack), number, edit budget)
       :power(exponent) =>
-        power(pop(edit stack), Int.of(exponent) else fail Declined {}, edit budget)
-      :add => sum(pop(edit stack), pop(edit stack), edit budget)
-      :multiply => product(pop(edit stack), pop(edit stack), edit budget)
+        power(pop_operand(edit stack), Int.of(exponent) else fail Declined {}, edit budget)
+      :add => sum(pop_operand(edit stack), pop_operand(edit stack), edit budget)
+      :multiply => product(pop_operand(edit stack), pop_operand(edit stack), edit budget)
       :divide => {
-        _ = pop(edit stack)
-        product(pop(edit stack), number, edit budget)
+        _ = pop_operand(edit stack)
+        product(pop_operand(edit stack), number, edit budget)
       }
     }
 
@@ -106,8 +106,4 @@ fn count_monomials(unknowns: Int, degree: Int) -> Int? {
   }
 
   count
-}
-
-fn pop(edit stack: List<Outline>) -> Outline {
-  stack.pop() else panic("the parser gives every operation its operands")
 }

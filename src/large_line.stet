@@ -4,7 +4,7 @@ part proofs/large_line
 import parallel
 import ./bands
 import ./budget { Budget }
-import ./equation { Equation, Operation }
+import ./equation { Equation, Operation, pop_operand }
 import ./evaluation { Point, Rational }
 import ./expansion { Alphabet }
 import ./factored { Factored }
@@ -173,11 +173,11 @@ fn has_few_terms(source: Equation) -> Bool {
   for operation in source.operations {
     count = match operation {
       :number(_) | :unknown(_) => 1
-      :negate => pop(edit counts)
+      :negate => pop_operand(edit counts)
       :power(exponent) =>
-        pop(edit counts).checked_pow(Int(min(exponent, few_terms))) else return false
-      :add => pop(edit counts) + pop(edit counts)
-      :multiply | :divide => pop(edit counts) * pop(edit counts)
+        pop_operand(edit counts).checked_pow(Int(min(exponent, few_terms))) else return false
+      :add => pop_operand(edit counts) + pop_operand(edit counts)
+      :multiply | :divide => pop_operand(edit counts) * pop_operand(edit counts)
     }
 
     if count > few_terms { return false }
@@ -202,7 +202,7 @@ fn evaluate(source: Equation, alphabet: Alphabet, units: [Unit], edit better: [U
     stack[stack.size - 1].check_denominators()
   }
 
-  difference = pop(edit stack)
+  difference = pop_operand(edit stack)
   LargeLine {
     layout,
     units,
@@ -299,15 +299,15 @@ inline fn apply(
       base.raise(Int.of(exponent) else fail Declined {}, layout)
     }
     :add => {
-      right = pop(edit stack)
+      right = pop_operand(edit stack)
       stack[stack.size - 1].add(right, layout)
     }
     :multiply => {
-      right = pop(edit stack)
+      right = pop_operand(edit stack)
       stack[stack.size - 1].multiply(right, layout)
     }
     :divide => {
-      right = pop(edit stack)
+      right = pop_operand(edit stack)
       stack[stack.size - 1].divide(right, layout)
     }
   }
@@ -324,8 +324,4 @@ fn suggest_units(base: Factored, layout: Layout, edit better: [Unit]) {
       }
     }
   }
-}
-
-fn pop<T>(edit stack: List<T>) -> T {
-  stack.pop() else panic("the parser gives every operation its operands")
 }
