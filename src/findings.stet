@@ -173,11 +173,7 @@ pub inline fn Findings.add_label(edit self, label: Label, source: Int, notation:
     :scaling(factor) => {
       @tally.scalings += 1
       @add_numbered("  scaling of line ", source, " by ")
-      match notation {
-        :fractions => add_fraction(edit @text, factor)  // Short problems allocate nothing.
-        :sexagesimals => @text.extend(notation.written(factor))
-      }
-
+      notation.write(factor, edit @text)
       @text.push('\n')
     }
     :unexplained => {
@@ -215,12 +211,4 @@ inline fn Findings.add_numbered(edit self, before: Str, number: Int, after: Str)
   @text.extend(before)
   @text.extend_number(number, 10)
   @text.extend(after)
-}
-
-pub inline fn add_fraction(edit text: List<u8>, number: Fraction) {
-  text.extend_number(number.numerator, 10)
-  if number.denominator != 1 {
-    text.push('/')
-    text.extend_number(number.denominator, 10)
-  }
 }

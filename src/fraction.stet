@@ -231,8 +231,19 @@ pub proof fn same_value(a: Int, b: Int, c: Int, d: Int, e: Int, f: Int) {
   claim (a * d == c * b) == (a * f == e * b)
 }
 
+// Appends it in the form "-5/2" or "3". Short problems rely on this to allocate nothing.
+pub inline fn Fraction.write(self, edit text: List<u8>) {
+  text.extend_number(@numerator, 10)
+  if @denominator != 1 {
+    text.push('/')
+    text.extend_number(@denominator, 10)
+  }
+}
+
 pub Fraction is Shown {
   fn text(self) -> Text {
-    if @denominator == 1 { "{@numerator}" } else { "{@numerator}/{@denominator}" }
+    var text = List<u8>()
+    @write(edit text)
+    text.utf8_lossy()
   }
 }

@@ -101,6 +101,12 @@ fn read(text: Str) -> Reading {
   :equation(equation.parse(text) catch e { return :unreadable("column {e.column}: {e.reason}") })
 }
 
+// This has its own wording of a fraction, to check the one that both kinds of problem share.
+fn written(notation: Notation, number: Fraction) -> Text {
+  if notation is :sexagesimals { return notation.written(number) }
+  "{number.numerator}/{number.denominator}".trim_suffix("/1")
+}
+
 fn printable(text: Str) -> Text {
   printf.replace_control_chars(unicode.trim(text).replace("\t", " "))
 }
@@ -145,7 +151,7 @@ fn check_step(
     }
     :scaling(factor) => {
       tally.scalings += 1
-      "  scaling of {source} by {notation.written(factor)}\n"
+      "  scaling of {source} by {written(notation, factor)}\n"
     }
     :factor_too_large => {
       tally.not_checked += 1
@@ -171,18 +177,18 @@ fn mismatch_table(
 ) -> Text {
   is_scaled = found.factor != fraction.one
   var heading: List<Text> = ["    term", before, after]
-  if is_scaled { heading.insert(2, "times {notation.written(found.factor)}") }
+  if is_scaled { heading.insert(2, "times {written(notation, found.factor)}") }
 
   var rows: List<List<Text>> = [heading]
   for row in found.differing {
     var cells: List<Text> = [
       "    {alphabet.name(row.monomial)}",
-      notation.written(row.before),
-      notation.written(row.after),
+      written(notation, row.before),
+      written(notation, row.after),
     ]
     if is_scaled {
       scaled = row.before.times(found.factor)
-      cells.insert(2, scaled.map(number => notation.written(number)) else "too large")
+      cells.insert(2, scaled.map(number => written(notation, number)) else "too large")
     }
 
     rows.push(cells)
@@ -199,7 +205,7 @@ fn is_side_computation(alphabet: Alphabet, reading: Reading) -> Bool {
 fn check_side_computation(terms: [Term], notation: Notation, edit tally: Tally) -> Text {
   if terms is [only] {
     tally.unexplained += 1
-    return "  unexplained: left - right comes to {notation.written(only.coefficient)}\n"
+    return "  unexplained: left - right comes to {written(notation, only.coefficient)}\n"
   }
 
   tally.identities += 1

@@ -79,14 +79,10 @@ pub fn Sexagesimal.of(number: Fraction) -> Sexagesimal? {
   Sexagesimal { whole: amount / number.denominator, places }
 }
 
-pub Sexagesimal is Shown {
-  fn text(self) -> Text {
-    var text = "{@whole}"
-    for at, place in @places {
-      text.push(if at == 0 { ';' } else { ',' })
-      text.add_int(place)
-    }
-
-    text
+pub fn Sexagesimal.write(self, edit text: List<u8>) {
+  text.extend_number(@whole, 10)
+  for at, place in @places {
+    text.push(if at == 0 { ';' } else { ',' })
+    text.extend_number(place, 10)
   }
 }

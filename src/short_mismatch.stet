@@ -39,7 +39,7 @@ pub fn Workspace.show(
     @add_cell((edit text) => {
       text.extend("times ")
       factor = quotient(closest.after * before.denominator, closest.before * after.denominator)
-      findings.add_fraction(edit text, factor)
+      factor.write(edit text)
     })
   }
 
@@ -190,7 +190,7 @@ inline fn Workspace.add_heading(edit self, line_number: Int) {
 }
 
 inline fn Workspace.add_number(edit self, above: Int, below: Int) {
-  @add_cell((edit text) => findings.add_fraction(edit text, quotient(above, below)))
+  @add_cell((edit text) => quotient(above, below).write(edit text))
 }
 
 // The first column is aligned left, and the others right.
