@@ -53,14 +53,11 @@ inline fn ShortChecker.check_or_decline(
   edit found: Findings,
 ) -> Position {
   @letters.make_room()
-  var at: Size = start.at
-  var number = start.line_number
-  var previous: Int? = none
-  var turn = 0
-  var line_count = 0
+  var at: Size = start.at, number = start.line_number
+  var previous: Int? = none, turn = 0, line_count = 0
   while at < text.size {
-    kind = transcript.glance(text, edit at)
-    if kind is :equation {
+    is_blank = transcript.skip_indent(text, edit at)
+    if not is_blank and text[at] != '#' {
       from = at
       at = short_line.expand(text, from, edit @letters, edit @lines[turn], edit @spare)
       found.add_line(number, text[from..at].trim_end())
@@ -77,7 +74,7 @@ inline fn ShortChecker.check_or_decline(
     }
 
     (at, number) = (after_line_end(text, at), number + 1)
-    if kind is :blank and previous is not none { break }
+    if is_blank and previous is not none { break }
   }
 
   if line_count == 1 { found.add_alone() }

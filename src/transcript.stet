@@ -10,7 +10,7 @@ import unicode
 import ./line_endings
 
 // A comment or a page break is passed over, and doesn't end a problem.
-pub type LineKind = equation | passed_over | blank
+type LineKind = equation | passed_over | blank
 
 const form_feed: u8 = 0x0c
 
@@ -90,15 +90,9 @@ pub fn next_problem(batch: Batch, edit position: Position) -> List<Line> {
   lines
 }
 
-// For the short reader, moves past the plain spaces that start a line of a batch, and guesses its
-// kind. It's sure unless it says `equation`, as it does of a page break, which that reader
-// declines.
-pub inline fn glance(text: [u8], edit at: Size) -> LineKind {
+// For the short reader, moves past the plain spaces that start a line of a batch. Returns whether
+// the line is plainly blank.
+pub inline fn skip_indent(text: [u8], edit at: Size) -> Bool {
   while is_plain_space(text[at]) { at += 1 }
-
-  match text[at] {
-    '\n' | '\r' => :blank
-    '#' => :passed_over
-    else => :equation
-  }
+  text[at] is '\n' | '\r'
 }
