@@ -121,7 +121,7 @@ fn choose_banding(before: [Product], after: [Product], layout: Layout) -> Bandin
   cut_rows = count_cut_rows(before, mask) + count_cut_rows(after, mask)
   most = min(pairs / pairs_in_band, pairs / max(cut_rows * shortest_row, 1))
 
-  // If every field's unit had a remainder of 1, all the terms of one degree would share a band.
+  // If every unknown's word had a remainder of 1, all the terms of one degree would share a band.
   count = primes.last_where(prime => {
     prime <= most and (layout.fields == 1 or layout.unknown(1) % u64(prime) != 1)
   })

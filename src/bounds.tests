@@ -11,11 +11,11 @@ fn without_signs(terms: [WholeTerm]) -> List<WholeTerm> {
   terms.map(term => WholeTerm { ..term, numerator: term.numerator.abs() })
 }
 
-fn expect_within(terms: [WholeTerm], limit: Bounds) {
-  expect Bounds.of(terms).largest <= limit.largest and Bounds.of(terms).total <= limit.total
+fn expect_within(terms: [WholeTerm], bound: Bounds) {
+  expect Bounds.of(terms).largest <= bound.largest and Bounds.of(terms).total <= bound.total
   for term in terms {
     expect 8.all_below(field => {
-      layout.exponent(term.monomial, field) <= layout.exponent(limit.exponents, field)
+      layout.exponent(term.monomial, field) <= layout.exponent(bound.exponents, field)
     })
   }
 }
@@ -33,14 +33,14 @@ test "a power, a product and a sum stay within bounds, even if nothing cancels" 
     raised = powers.multiplied(raised, without_signs(sum), layout, edit collected)
   }
 
-  limit = Bounds.of(sum).raised(exponent, sum, layout)
-  expect_within(raised, limit)
-  if not shares_unknown { expect limit.largest == Bounds.of(raised).largest }
+  bound = Bounds.of(sum).raised(exponent, sum, layout)
+  expect_within(raised, bound)
+  if not shares_unknown { expect bound.largest == Bounds.of(raised).largest }
 
   longer = powers.multiplied(raised, without_signs(sum), layout, edit collected)
-  expect_within(longer, limit.times(Bounds.of(sum), layout))
+  expect_within(longer, bound.times(Bounds.of(sum), layout))
   collected.add_product(3, [one], raised, layout)
-  expect_within(collected.terms, Bounds.of(longer).plus(limit.scaled(-3)))
+  expect_within(collected.terms, Bounds.of(longer).plus(bound.scaled(-3)))
 }
 
 test "a power is declined once it doesn't fit" {

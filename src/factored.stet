@@ -26,7 +26,7 @@ pub type Factored {
   products: List<Product> = [],
   pub readonly denominator: Denominator,
   unit_divisor: Int = 1,
-  limits: Bounds,
+  bounds: Bounds,
 }
 
 pub spec fn Factored.numerator(self, point: Point) -> Int {
@@ -47,18 +47,16 @@ pub spec fn Factored.has_value(self, value: Rational, point: Point) -> Bool {
   value.equals(@numerator(point), @denominator)
 }
 
-// Whether the limits cover every exponent that multiplying out the parts would give.
-pub spec fn Factored.is_bounded(self, layout: Layout) -> Bool { @is_within(@limits, layout) }
+// Whether the bounds cover every exponent that multiplying out the parts would give.
+pub spec fn Factored.is_bounded(self, layout: Layout) -> Bool { @is_within(@bounds, layout) }
 
-spec fn Factored.is_within(self, limits: Bounds, layout: Layout) -> Bool {
+spec fn Factored.is_within(self, bound: Bounds, layout: Layout) -> Bool {
   (every power in @powers { power.is_valid() and power.exponent >= 1 })
     and every field in 0..layout.fields {
-      degree(@collected.terms, layout, field) <= limits.highest(layout, field)
-        and (every power in @powers {
-          power.degree(layout, field) <= limits.highest(layout, field)
-        })
+      degree(@collected.terms, layout, field) <= bound.highest(layout, field)
+        and (every power in @powers { power.degree(layout, field) <= bound.highest(layout, field) })
         and every product in @products {
-          product.degree(layout, field) <= limits.highest(layout, field)
+          product.degree(layout, field) <= bound.highest(layout, field)
         }
     }
 }
@@ -78,7 +76,7 @@ pub fn Factored.new(term: WholeTerm, denominator: Int) -> Factored {
 
   var collected = WholeTable()
   collected.add_terms([term])
-  Factored { collected, denominator, limits: Bounds.of([term]) }
+  Factored { collected, denominator, bounds: Bounds.of([term]) }
 }
 
 pub fn Factored.of_number(number: Fraction) -> Factored {
@@ -188,7 +186,7 @@ pub fn Factored.add(edit self, take other: Factored, layout: Layout) {
   spec (first, second) = (self, other)
 
   // Adding the smaller to the larger makes a long sum quick however it's grouped.
-  @limits = @limits.plus(other.limits)
+  @bounds = @bounds.plus(other.bounds)
   @unit_divisor = max(@unit_divisor, other.unit_divisor)
   if other.collected.terms.size > @collected.terms.size {
     swap(edit @collected, edit other.collected)
@@ -381,13 +379,13 @@ pub fn Factored.raise(edit self, exponent: Int, layout: Layout) {
 }
 
 fn Factored.multiply_bounds(edit self, other: Factored, layout: Layout) {
-  @limits = @limits.times(other.limits, layout)
+  @bounds = @bounds.times(other.bounds, layout)
   @denominator = bounds.product(@denominator, other.denominator)
   @unit_divisor = bounds.product(@unit_divisor, other.unit_divisor)
 }
 
 fn Factored.raise_bounds(edit self, exponent: Int, terms: [WholeTerm], layout: Layout) {
-  @limits = @limits.raised(exponent, terms, layout)
+  @bounds = @bounds.raised(exponent, terms, layout)
   @denominator = bounds.power(@denominator, exponent)
   @unit_divisor = bounds.power(@unit_divisor, exponent)
 }
@@ -402,7 +400,7 @@ fn Factored.series_in(self, base: [WholeTerm]) -> List<Int>? {
 
   claim every layout: Layout {
     if result is some(factors) and @is_bounded(layout) {
-      is_series_within(factors, base, @limits, layout)
+      is_series_within(factors, base, @bounds, layout)
     }
   }
 
@@ -421,7 +419,7 @@ fn Factored.series_in(self, base: [WholeTerm]) -> List<Int>? {
     }
 
     invariant every layout: Layout {
-      if @is_bounded(layout) { is_series_within(factors, base, @limits, layout) }
+      if @is_bounded(layout) { is_series_within(factors, base, @bounds, layout) }
     }
 
     series.add(edit factors, power.factor, power.exponent, base)
@@ -430,14 +428,9 @@ fn Factored.series_in(self, base: [WholeTerm]) -> List<Int>? {
   factors
 }
 
-spec fn is_series_within(
-  factors: [Int],
-  base: [WholeTerm],
-  limits: Bounds,
-  layout: Layout,
-) -> Bool {
+spec fn is_series_within(factors: [Int], base: [WholeTerm], bound: Bounds, layout: Layout) -> Bool {
   factors.size > 0 and every field in 0..layout.fields {
-    (factors.size - 1) * degree(base, layout, field) <= limits.highest(layout, field)
+    (factors.size - 1) * degree(base, layout, field) <= bound.highest(layout, field)
   }
 }
 
@@ -473,7 +466,7 @@ fn Factored.set_series(edit self, base: [WholeTerm], factors: [Int]) {
   claim @denominator == old @denominator
     and every point: Point { @numerator(point) == series.value(factors, base, point) }
   claim every layout: Layout {
-    if is_series_within(factors, base, @limits, layout) { @is_bounded(layout) }
+    if is_series_within(factors, base, @bounds, layout) { @is_bounded(layout) }
   }
 
   @collected = WholeTable()
@@ -547,7 +540,7 @@ fn Factored.scale_numerator(edit self, factor: Int) {
 
   if factor == 1 { return }
 
-  @limits = @limits.scaled(factor)
+  @bounds = @bounds.scaled(factor)
   @collected.multiply(factor)
   proof whole_terms.of_multiple(@collected.terms, old @collected.terms, factor)
   for edit power in @powers { power.factor *= factor }
@@ -626,5 +619,5 @@ fn Factored.reduce(edit self) {
     proof whole_terms.of_multiple(old @collected.terms, @collected.terms, common)
   }
 
-  @limits = Bounds.of(@collected.terms)
+  @bounds = Bounds.of(@collected.terms)
 }

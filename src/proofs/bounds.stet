@@ -10,9 +10,9 @@ pub proof fn sum_is_covered(a: [WholeTerm], b: [WholeTerm], first: Bounds, secon
   }
 }
 
-pub proof fn multiple_is_covered(terms: [WholeTerm], factor: Int, limits: Bounds) {
-  require limits.covers(terms)
-  claim if limits.scaled(factor) returns scaled {
+pub proof fn multiple_is_covered(terms: [WholeTerm], factor: Int, bound: Bounds) {
+  require bound.covers(terms)
+  claim if bound.scaled(factor) returns scaled {
     scaled.covers_total(max(factor, -factor) * total_size(terms))
       and every term in terms { scaled.covers_numerator(factor * term.numerator) }
   }
