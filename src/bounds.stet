@@ -105,7 +105,7 @@ pub fn Bounds.times(self, other: Bounds, layout: Layout) -> Bounds {
 }
 
 // The exponent is at least 1. If the terms are known, they may give a closer bound.
-pub fn Bounds.raised(self, exponent: Int, terms: [WholeTerm], layout: Layout) -> Bounds {
+pub fn Bounds.raised(self, exponent: Int, known_terms: [WholeTerm]?, layout: Layout) -> Bounds {
   claim if succeeds {
     every field in 0..layout.fields {
       result.highest(layout, field) == exponent * @highest(layout, field)
@@ -118,7 +118,9 @@ pub fn Bounds.raised(self, exponent: Int, terms: [WholeTerm], layout: Layout) ->
     }
   }
 
-  largest = if terms.size > 1 and layout.share_no_unknown(terms.map(term => term.monomial)) {
+  largest = if known_terms is some(terms)
+      and terms.size > 1
+      and layout.share_no_unknown(terms.map(term => term.monomial)) {
     largest_multinomial(terms, exponent)
   } else {
     product(@largest, power(@total, exponent - 1))

@@ -24,12 +24,17 @@ pub table Kind   | effect: Str {
 // The new line is the one whose number is `source`, divided or multiplied by the polynomial.
 pub data Explanation { kind: Kind, source: Int, polynomial: List<Term> }
 
-// Whether the polynomial makes the two lines' terms agree exactly, and neither line has just one.
+// Whether the polynomial makes the two lines' terms agree exactly.
 pub spec fn Explanation.links(self, layout: Layout, before: [Term], after: [Term]) -> Bool {
-  before.size != 1 and after.size != 1 and match @kind {
+  match @kind {
     :division => long_division.is_product(layout, before, @polynomial, after)
     :multiplication => long_division.is_product(layout, after, @polynomial, before)
   }
+}
+
+// A line of one term is never part of a division or a multiplication.
+pub spec fn neither_has_one_term(before: [Term], after: [Term]) -> Bool {
+  before.size != 1 and after.size != 1
 }
 
 pub type Outcome = explained(Explanation) | unexplained | too_large
@@ -50,11 +55,14 @@ pub fn Explainer.explain(
   after: [Term],
 ) -> Outcome {
   claim if result is :explained(how) {
-    (how.source == source and how.links(layout, before, after))
+    (how.source == source
+        and how.links(layout, before, after)
+        and neither_has_one_term(before, after))
       or ((old self).divided is some(earlier)
         and how.kind is :division
         and how.source == earlier.line_number
-        and how.links(layout, earlier.terms, after))
+        and how.links(layout, earlier.terms, after)
+        and neither_has_one_term(earlier.terms, after))
   }
 
   // The line that's kept for a second solution has its own number and terms.

@@ -340,7 +340,7 @@ pub fn Factored.raise(edit self, exponent: Int, layout: Layout) {
   // (A^m)^n is A^(mn).
   if @powers.first() is some(first) and @series_in(first.base) is some(factors) {
     base = copy first.base
-    @raise_bounds(exponent, [], layout)
+    @raise_bounds(exponent, layout, known_terms: none)
     return @set_series(base, series.power(factors, exponent, base))
   }
 
@@ -355,8 +355,8 @@ pub fn Factored.raise(edit self, exponent: Int, layout: Layout) {
     evaluation.power_has_value((old self).value(point), @numerator(point), @denominator, exponent)
   }
 
-  @raise_bounds(exponent, @collected.terms, layout)
   base = replace(edit @collected, WholeTable()).into_terms()
+  @raise_bounds(exponent, layout, known_terms: base)
   if base.size > 1 {
     @powers.push(Power(base, exponent))
   } else if base is [only] {
@@ -384,8 +384,8 @@ fn Factored.multiply_bounds(edit self, other: Factored, layout: Layout) {
   @unit_divisor = bounds.product(@unit_divisor, other.unit_divisor)
 }
 
-fn Factored.raise_bounds(edit self, exponent: Int, terms: [WholeTerm], layout: Layout) {
-  @bounds = @bounds.raised(exponent, terms, layout)
+fn Factored.raise_bounds(edit self, exponent: Int, layout: Layout, known_terms: [WholeTerm]?) {
+  @bounds = @bounds.raised(exponent, known_terms, layout)
   @denominator = bounds.power(@denominator, exponent)
   @unit_divisor = bounds.power(@unit_divisor, exponent)
 }

@@ -88,7 +88,7 @@ pub inline fn TermTable.add(edit self, term: Term) -> Bool {
   if held.is_zero() {
     put(edit @slots, at, term)
     @size += 1
-    if 2 * @size > @slots.size { @reserve(0) }
+    if 2 * @size > @slots.size { @grow() }
     return true
   }
 
@@ -102,6 +102,14 @@ pub inline fn TermTable.add(edit self, term: Term) -> Bool {
   }
 
   true
+}
+
+// Doubles the slots, once a term has taken them past half full.
+fn TermTable.grow(edit self) {
+  claim every key: Monomial { @coefficient(key) == (old self).coefficient(key) }
+  claim every point: Point { @value(point) == (old self).value(point) }
+
+  @slots = rehashed(@slots, 2 * @slots.size)
 }
 
 pub fn TermTable.find(self, key: Monomial) -> Term? {
