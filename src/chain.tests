@@ -185,3 +185,49 @@ test "with --explain, exit code 0 means that each equation is an identity or in 
     expect (ran.exit_code == 0) == (is_all_accounted_for and sizes.any(size => size > 1))
   })
 }
+
+test "a line past a limit is passed over, but one whose factor is too large isn't" with scenarios {
+  expect_report("", exit_code: 2, report: """
+    line 1: x = y^4294967295
+    line 2: x = y^4294967296
+      not checked: an exponent is too large to hold (the most is 4294967295 in a problem with 2 unknowns)
+    line 3: x = 2^63
+      not checked: a numerator or denominator is too large to hold (the most is 2^63 - 1)
+    line 4: 2x = 2y^4294967295
+      scaling of line 1 by 2
+
+    line 6: x/2^62 = 1/2^62
+    line 7: 4x = 4
+      not checked: the factor from line 6 is too large to hold
+    line 8: x = 1
+      scaling of line 7 by 1/4
+
+    0 rearrangements, 2 scalings, 0 unexplained, 3 not checked
+    """)
+}
+
+test "a step is found across any number of unreadable lines" with scenarios {
+  expect_report("", exit_code: 2, report: """
+    line 1: 2x = 5
+    line 2: x = 2 1/2
+      not checked: column 7: expected +, -, *, / or ^ before this number
+    line 3: x2 = 5
+      not checked: column 2: expected +, -, *, / or ^ before this number
+    line 4: x^2^3 = 1
+      not checked: column 4: a power of a power needs parentheses
+    line 5: +x = 1
+      not checked: column 1: expected a number, an unknown or an opening parenthesis
+    line 6: x = y = 1
+      not checked: column 7: a line can have only one = sign
+    line 7: x = √4
+      not checked: column 5: roots can't be expanded into terms
+    line 8: x = ٣
+      not checked: column 5: unexpected character U+0663
+    line 9: (x = 1
+      not checked: column 4: expected a closing parenthesis
+    line 10: x = 5/2
+      scaling of line 1 by 1/2
+
+    0 rearrangements, 1 scaling, 0 unexplained, 8 not checked
+    """)
+}

@@ -243,3 +243,24 @@ test "an exponent is doubtful just when it's 1 and a division sign comes next" {
     }
   }
 }
+
+test "any space may join an equation's number, but other labels are factors" with scenarios {
+  input = "x = 8\nx = 4 ( 2 )\nx = 4\t(2)\n(2)\u{a0}x = 16\n(2.1) x = 16.8\n\nx = 8a\nx = 8 (1a)\n"
+  expect_report("", exit_code: 2, input: input, report: """
+    line 1: x = 8
+    line 2: x = 4 ( 2 )
+      rearrangement of line 1
+    line 3: x = 4 (2)
+      not checked: column 7: this may be meant as the equation's number
+    line 4: (2)\u{a0}x = 16
+      not checked: column 1: this may be meant as the equation's number
+    line 5: (2.1) x = 16.8
+      scaling of line 2 by 21/10
+
+    line 7: x = 8a
+    line 8: x = 8 (1a)
+      rearrangement of line 7
+
+    2 rearrangements, 1 scaling, 0 unexplained, 2 not checked
+    """)
+}

@@ -277,3 +277,37 @@ test "the note is given once, whichever tries were too large" {
   report = explained(["x^100 = x^99", "x = 1", each("y = 1", "x^100 = 5"), "x = 3"])
   expect report.ends_with("\ntoo large to try dividing") and report.count("too large") == 1
 }
+
+test "a lone line, a try that's too large and one that isn't made each get their own words"
+    with scenarios {
+  expect_report("--explain", exit_code: 2, report: """
+    line 1: 2*2 = 4
+      identity
+    line 2: x = 2
+      not checked: it's the only equation in its problem
+    line 3: 3*3 = 8
+      unexplained: left - right comes to 1
+    line 4: y = y
+      identity
+
+    line 6: x^100 = 1
+    line 7: x = 3
+      unexplained: not a rearrangement or scaling of line 6, though it may be sound
+      terms of left - right that differ (0 in agreement):
+        term      line 6  line 7
+        x^100          1       0
+        x              0       1
+        constant      -1      -3
+      too large to try dividing
+
+    line 9: 2^62 x^2 = 2^62 x
+    line 10: x/4 = 0
+      unexplained: not a rearrangement or scaling of line 9, though it may be sound
+      terms of left - right that differ (0 in agreement):
+        term                line 9  line 10
+        x^2    4611686018427387904        0
+        x     -4611686018427387904      1/4
+
+    0 rearrangements, 0 scalings, 0 divisions, 0 multiplications, 2 identities, 3 unexplained, 1 not checked
+    """)
+}

@@ -152,3 +152,24 @@ test "the factor between large lines is in sexagesimals too" {
   expect summary(["(x + y + 1)^20 = 0", "0;45(x + y + 1)^20 = 0"])
     .starts_with("scaling of line 1 by 0;45\n")
 }
+
+test "sevenths stay fractions, and malformed numbers are passed over" with scenarios {
+  expect_report("", exit_code: 2, report: """
+    line 1: 7x = 1;45
+    line 2: x = 0;15
+      scaling of line 1 by 1/7
+    line 3: 2;005x = 1
+      not checked: column 1: expected one or two digits in each sexagesimal place
+    line 4: x = 1,15;30
+      not checked: column 6: unexpected character ','
+
+    line 6: x/7 + y = 0;30
+    line 7: x/7 + y = 1/14
+      unexplained: not a rearrangement or scaling of line 6, though it may be sound
+      terms of left - right that differ (2 in agreement):
+        term      line 6  line 7
+        constant   -0;30   -1/14
+
+    0 rearrangements, 1 scaling, 1 unexplained, 2 not checked
+    """)
+}

@@ -104,3 +104,18 @@ test "a page break is passed over as a comment is, wherever it falls" (
     expect run_command(options, input: input) == run_command(options, input: lines.join(ending))
   })
 }
+
+test "a no-break space is blank, unless there's a page break beside it" with scenarios {
+  input = "\u{feff}2 × x₁ − 6 = X\nx_1 – 3 = X ÷ 2\n\u{a0}\n3y = 6\n\u{a0}\u{c}\ny = 2\n"
+  expect_report("", exit_code: 0, input: input, report: """
+    line 1: 2 × x₁ − 6 = X
+    line 2: x_1 – 3 = X ÷ 2
+      scaling of line 1 by 1/2
+
+    line 4: 3y = 6
+    line 6: y = 2
+      scaling of line 4 by 1/3
+
+    0 rearrangements, 2 scalings, 0 unexplained, 0 not checked
+    """)
+}
