@@ -19,14 +19,28 @@ pub type Problem {
 
 type Reading = equation(index: Int) | unreadable(Unreadable)
 
+// Each readable line has the next of the equations, and no equation is left over.
+spec fn are_in_order(readings: [Reading], equations: Int) -> Bool {
+  count_readable(readings) == equations and every at in 0..readings.size {
+    if readings[at] is :equation(index) { index == count_readable(readings[..at]) }
+  }
+}
+
+spec fn count_readable(readings: [Reading]) -> Int { readings.count(each => each is :equation(_)) }
+
 // Returns none if the lines have too many unknowns.
 pub fn Problem.read(lines: [Line]) -> Problem? {
   claim if result is some(problem) { problem.lines.size == lines.size }
+  claim if result is some(problem) {
+    problem.readings.size == lines.size and are_in_order(problem.readings, problem.equations.size)
+  }
 
   var readings = List<Reading>(), equations = List<Equation>(), notation = Notation.fractions
   readings.reserve(lines.size)
   equations.reserve(lines.size)
-  for line in lines {
+  for at, line in lines {
+    invariant readings.size == at and are_in_order(readings, equations.size)
+
     source = equation.parse(line.text) catch mistake {
       readings.push(:unreadable(mistake))
       continue
