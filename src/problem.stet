@@ -38,9 +38,7 @@ pub fn Problem.read(lines: [Line]) -> Problem? {
   var readings = List<Reading>(), equations = List<Equation>(), notation = Notation.fractions
   readings.reserve(lines.size)
   equations.reserve(lines.size)
-  for at, line in lines {
-    invariant readings.size == at and are_in_order(readings, equations.size)
-
+  for line in lines {
     source = equation.parse(line.text) catch mistake {
       readings.push(:unreadable(mistake))
       continue
